@@ -1,0 +1,14 @@
+# Notes
+
+## Open questions about the spec
+- **Is a pointer just past the end of an array a pointer to that array, or to the slot after it?** The address can't say, so the layout does. A field listed in `pointers` names the byte at its address. One listed in `cursors` may also be just past its slot, and where two slots touch it keeps both.
+- **What about a live pointer that leads into the stack, but to no slot?** Nothing could be kept for it, so the freeze is refused, and the task can stay where it is.
+- **What about pointers from outside into the stack?** They can't be seen, so they aren't repaired, and they keep nothing.
+
+## Rules that must always hold
+1. Every live value comes back as it was.
+2. Each pointer into the stack comes back to the same byte of the same object, at any suitably aligned address.
+3. A slot that can be reached through live pointers is kept, however long the chain.
+4. Nothing else is ever adjusted: not an integer that looks like a stack address, nor a null pointer, nor a pointer to other memory.
+5. A waiting task doesn't pay for bytes that it can't use.
+6. A thaw writes only to the slots that were kept, and a refused thaw writes nothing.
