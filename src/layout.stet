@@ -1,0 +1,67 @@
+// How a caller describes a frame at one waiting point, and what makes such a description unusable.
+
+pub const pointer_size = 8
+
+// A frame at one waiting point. Its slots may be in any order, and bytes in no slot are padding.
+pub data Layout { size: Size, slots: List<Slot>, alignment: Size = 8 }
+
+// One object in a frame: a number, a pointer, a record or an array. It's kept or dropped whole.
+pub data Slot {
+  offset: Size,
+  // The size of one item, which for anything but an array is the size of the slot.
+  size: Size,
+  // Whether the task may use the slot by name after it resumes.
+  is_live: Bool,
+  // The number of items, if it's an array.
+  count: Size = 1,
+  // Where each item holds a pointer.
+  pointers: List<Size> = [],
+}
+
+// A case's number is a slot's position in the layout's list.
+pub type BadLayout =
+  | alignment_not_power_of_two
+  | empty_slot(Size)
+  | slot_outside_frame(Size)
+  | slots_overlap(Size, Size)
+  | pointer_outside_item(Size)
+  | pointers_overlap(Size)
+
+BadLayout is Shown {
+  fn text(self) -> Text {
+    match self {
+      :alignment_not_power_of_two => "the frame's alignment isn't a power of two"
+      :empty_slot(slot) => "slot {slot} has no bytes"
+      :slot_outside_frame(slot) => "slot {slot} runs past the end of the frame"
+      :slots_overlap(first, second) => "slots {first} and {second} overlap"
+      :pointer_outside_item(slot) => "a pointer in slot {slot} runs past the end of its item"
+      :pointers_overlap(slot) => "two pointers in slot {slot} overlap"
+    }
+  }
+}
+
+pub fn Slot.end(self) -> Size { @offset + @size * @count }
+
+// Fails unless each byte of the frame has at most one meaning.
+pub fn check(layout: Layout) fails BadLayout {
+  if not layout.alignment.is_power_of_two() { fail :alignment_not_power_of_two }
+  for index, slot in layout.slots { check_slot(slot, index, layout.size) }
+
+  order = layout.slots.sorted_indexes((a, b) => a.offset < b.offset)
+  for i in 1..order.size {
+    (lower, upper) = (order[i - 1], order[i])
+    if layout.slots[lower].end() > layout.slots[upper].offset { fail :slots_overlap(lower, upper) }
+  }
+}
+
+fn check_slot(slot: Slot, index: Size, frame_size: Size) fails BadLayout {
+  if slot.size == 0 or slot.count == 0 { fail :empty_slot(index) }
+  if i128(slot.size) * slot.count > frame_size - slot.offset { fail :slot_outside_frame(index) }
+
+  var previous_end = 0
+  for offset in slot.pointers.sorted() {
+    if offset + pointer_size > slot.size { fail :pointer_outside_item(index) }
+    if offset < previous_end { fail :pointers_overlap(index) }
+    previous_end = offset + pointer_size
+  }
+}

@@ -1,0 +1,44 @@
+fn slot_at(offset: Size, size: Size, count: Size = 1, pointers: [Size] = []) -> Slot {
+  Slot { offset, size, count, pointers, is_live: true }
+}
+
+fn check_slots(slots: [Slot]) { check(Layout { size: 32, slots }) }
+
+test "slots may touch, fill the frame and come in any order" {
+  check_slots([])
+  check_slots([slot_at(16, 16, pointers: [8, 0]), slot_at(0, 4, count: 4)])
+}
+
+test "a pointer in a packed record needn't be aligned" {
+  check_slots([slot_at(1, 9, count: 3, pointers: [1])])
+}
+
+test "an alignment is a power of two" {
+  layout = Layout { size: 48, slots: [], alignment: each(0, 3, 24) }
+  expect check(layout) fails :alignment_not_power_of_two
+}
+
+test "a slot has at least one byte, and none outside its frame" {
+  expect check_slots([slot_at(0, 0)]) fails :empty_slot(0)
+  expect check_slots([slot_at(0, 8), slot_at(8, 8, count: 0)]) fails :empty_slot(1)
+  expect check_slots([slot_at(25, 8)]) fails :slot_outside_frame(0)
+  expect check_slots([slot_at(40, 1)]) fails :slot_outside_frame(0)
+  expect check_slots([slot_at(1, 8, count: 4)]) fails :slot_outside_frame(0)
+  expect check_slots([slot_at(0, 1 << 40, count: 1 << 40)]) fails :slot_outside_frame(0)
+}
+
+test "slots don't overlap" {
+  expect check_slots([
+    slot_at(15, 1),
+    slot_at(24, 8),
+    slot_at(0, 8, count: 2),
+  ]) fails :slots_overlap(2, 0)
+
+  expect check_slots([slot_at(8, 1), slot_at(8, 1)]) fails :slots_overlap(0, 1)
+}
+
+test "pointers stay inside their item, and don't overlap" {
+  expect check_slots([slot_at(0, 8, count: 2, pointers: [1])]) fails :pointer_outside_item(0)
+  expect check_slots([slot_at(0, 16, pointers: [7, 0])]) fails :pointers_overlap(0)
+  expect check_slots([slot_at(0, 16, pointers: [8, 8])]) fails :pointers_overlap(0)
+}
