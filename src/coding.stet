@@ -1,0 +1,36 @@
+// How numbers and pointers are written in a block. Blocks never come from outside, so the readers
+// treat damage as a bug.
+//
+// A pointer is one byte and then its value, lowest byte first, without the high bytes that are 0.
+// The first byte has the value's length in its low four bits. Its next bit says that the value is
+// relative, which means that it's a distance from the start of the frames and not an address.
+import leb128
+
+const length_mask: u8 = 0x0f
+const relative_flag: u8 = 0x10
+
+const value_masks: [u64; 9] = [
+  0, 0xff, 0xffff, 0xff_ffff, 0xffff_ffff, 0xff_ffff_ffff, 0xffff_ffff_ffff, 0xff_ffff_ffff_ffff,
+  0xffff_ffff_ffff_ffff,
+]
+
+pub fn put_number(edit out: List<u8>, number: Size) { leb128.put(edit out, u64(number)) }
+
+pub fn read_number(bytes: [u8], edit at: Int) -> Size {
+  Size(leb128.read(bytes, edit at) else panic("a block holds whole numbers"))
+}
+
+pub fn put_pointer(edit out: List<u8>, value: u64, is_relative: Bool) {
+  length = (value.bit_width() + 7) / 8
+  out.push(u8(length) | if is_relative { relative_flag } else { 0 })
+  out.extend(value.le_bytes()[..length])
+}
+
+// Returns the address that a saved pointer has when the frames start at `origin`.
+pub fn read_pointer(bytes: [u8], edit at: Int, origin: u64) -> u64 {
+  head = bytes[at]
+  length = Int(head & length_mask)
+  value = bytes[at + 1..].load_le64_padded() & value_masks[length]
+  at += 1 + length
+  value + if head & relative_flag != 0 { origin } else { 0 }
+}
