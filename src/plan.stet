@@ -1,0 +1,65 @@
+// A layout, worked out once into the steps that each freeze and thaw will follow.
+import ./layout { BadLayout, Layout, Slot, check, pointer_size }
+
+// Bytes that hold no pointer, and are copied as they are.
+pub data Run { offset: Size, size: Size }
+
+// What to save of one or more slots. Its offsets count from the start of the frame.
+pub data Plan { runs: List<Run> = [], pointers: List<Size> = [] }
+
+pub data PlannedSlot { start: Size, end: Size }
+
+pub data FramePlan {
+  size: Size,
+  alignment: Size,
+  // All the live slots together, so that neighbors are copied as one run.
+  live: Plan,
+  // In order of offset.
+  slots: List<PlannedSlot>,
+}
+
+pub fn FramePlan.new(layout: Layout) -> FramePlan fails BadLayout {
+  check(layout)
+
+  var live = Plan {}, slots = List<PlannedSlot>()
+  for slot in layout.slots.sorted_by(slot => slot.offset) {
+    if slot.is_live { live.add_slot(slot) }
+    slots.push(PlannedSlot { start: slot.offset, end: slot.end() })
+  }
+
+  FramePlan { size: layout.size, alignment: layout.alignment, live, slots }
+}
+
+// Returns the index of the slot that holds a byte, unless the byte is in none.
+pub fn FramePlan.slot_at(self, offset: Int) -> Size? {
+  index = @slots.partition_point(slot => slot.end <= offset)
+  if index < @slots.size and @slots[index].start <= offset { index } else { none }
+}
+
+// The slot has to come after those that were added before.
+fn Plan.add_slot(edit self, slot: Slot) {
+  var start = slot.offset
+  fields = slot.pointers.sorted()
+
+  // A large array of plain data shouldn't cost a step for each item.
+  if not fields.is_empty() {
+    for item in slot.offset..slot.end() by slot.size {
+      for field in fields {
+        @add_run(start, item + field)
+        @pointers.push(item + field)
+        start = item + field + pointer_size
+      }
+    }
+  }
+
+  @add_run(start, slot.end())
+}
+
+fn Plan.add_run(edit self, start: Size, end: Size) {
+  if start == end { return }
+  if edit @runs.last() is some(last) and last.offset + last.size == start {
+    last.size += end - start
+  } else {
+    @runs.push(Run { offset: start, size: end - start })
+  }
+}

@@ -1,0 +1,36 @@
+const mixed = Layout {
+  size: 80,
+  slots: [
+    Slot { offset: 60, size: 4, is_live: true },
+    Slot { offset: 0, size: 4, is_live: true },
+    Slot { offset: 4, size: 20, count: 2, pointers: [4], is_live: true },
+    Slot { offset: 48, size: 12, pointers: [0], is_live: false },
+  ],
+}
+
+test "live bytes are joined into runs, around the pointers" {
+  plan = FramePlan.new(mixed)
+  expect plan.live.runs.map(run => (run.offset, run.size)) == [(0, 8), (16, 12), (36, 8), (60, 4)]
+  expect plan.live.pointers == [8, 28]
+}
+
+test "a huge array of plain data is one run" {
+  slot = Slot { offset: 0, size: 1, count: 1 << 40, is_live: true }
+  plan = FramePlan.new(Layout { size: 1 << 40, slots: [slot] })
+  expect plan.live.runs == [Run { offset: 0, size: 1 << 40 }]
+}
+
+test "each byte is found in its own slot, and padding in none" {
+  plan = FramePlan.new(mixed)
+  for offset in -1..90 {
+    expected: Size? = match offset {
+      0..=3 => 0
+      4..=43 => 1
+      48..=59 => 2
+      60..=63 => 3
+      else => none
+    }
+
+    expect plan.slot_at(offset) == expected
+  }
+}
