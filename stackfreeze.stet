@@ -1,9 +1,48 @@
 // Freezes a waiting task's stack frames into a compact block, and restores them at another address.
+//
+// A stack is a slice of bytes, together with the address that the task sees its first byte at.
+// Pointers have 64 bits, lowest byte first.
 
 pub module
 
-import ./src/layout
+import ./src/block as blocks
+import ./src/freezing
+import ./src/layout as layouts
+import ./src/plan { FramePlan }
+import ./src/thawing
 
-pub type Layout = layout.Layout
-pub type Slot = layout.Slot
-pub type BadLayout = layout.BadLayout
+pub type Layout = layouts.Layout
+pub type Slot = layouts.Slot
+pub type LayoutId = blocks.LayoutId
+pub type Frame = blocks.Frame
+pub type Block = blocks.Block
+pub type Room = blocks.Room
+
+pub type BadLayout = layouts.BadLayout
+pub type FreezeError = freezing.FreezeError
+pub type StrayPointer = freezing.StrayPointer
+pub type ThawError = thawing.ThawError
+
+// Knows the layout of each waiting point in a program. One freezer serves any number of tasks.
+pub type Freezer { plans: List<FramePlan>, workspace: freezing.Workspace }
+
+pub fn Freezer.new() -> Freezer { Freezer { plans: [], workspace: freezing.Workspace.new() } }
+
+pub fn Freezer.add_layout(edit self, layout: Layout) -> LayoutId fails BadLayout {
+  @plans.push(FramePlan.new(layout))
+  LayoutId(@plans.size - 1)
+}
+
+// Saves what the task can still use of its frames, which are listed from the lowest address up.
+// Pass the whole stack, since a pointer that leads outside it is taken to be to other memory.
+pub fn Freezer.freeze(edit self, stack: [u8], address: u64, frames: [Frame]) -> Block
+    fails FreezeError {
+  @workspace.freeze(@plans, stack, address, frames)
+}
+
+// Restores the frames at the start of `stack`, and returns where they now are. `block.room()` says
+// how large and how aligned the stack has to be. Bytes that weren't saved aren't written.
+pub fn Freezer.thaw(self, block: Block, edit stack: [u8], address: u64) -> List<Frame>
+    fails ThawError {
+  thawing.thaw(@plans, block, edit stack, address)
+}

@@ -14,10 +14,10 @@ const value_masks: [u64; 9] = [
   0xffff_ffff_ffff_ffff,
 ]
 
-pub fn put_number(edit out: List<u8>, number: Size) { leb128.put(edit out, u64(number)) }
+pub fn put_number(edit out: List<u8>, number: Int) { leb128.put(edit out, u64(number)) }
 
-pub fn read_number(bytes: [u8], edit at: Int) -> Size {
-  Size(leb128.read(bytes, edit at) else panic("a block holds whole numbers"))
+pub fn read_number(bytes: [u8], edit at: Int) -> Int {
+  Int(leb128.read(bytes, edit at) else panic("a block holds whole numbers"))
 }
 
 pub fn put_pointer(edit out: List<u8>, value: u64, is_relative: Bool) {

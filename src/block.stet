@@ -1,0 +1,47 @@
+// A frozen stack. Its bytes are, in order:
+//
+//   - the room that the frames need, their alignment as a power of two, and how many there are
+//   - for each frame, its layout and the gap before it
+//   - for each frame, its live slots: first their plain bytes, and then their pointers
+//
+// Positions count from the origin, which is the first frame's address rounded down to the
+// strictest alignment of any frame. So if the origin is aligned, then every frame is.
+import ./coding { put_number, read_number }
+
+pub type LayoutId = distinct Int
+
+// One frame of a stack. Its address is that of its lowest byte.
+pub data Frame { layout: LayoutId, address: u64 }
+
+// What a block needs of the memory that it's thawed into.
+pub data Room { size: Int, alignment: Size }
+
+pub data Header { room: Room, frame_count: Size }
+
+pub type Block { internal bytes: List<u8> }
+
+// The number of bytes that the block holds.
+pub fn Block.size(self) -> Size { @bytes.size }
+
+pub fn Block.room(self) -> Room {
+  var at = 0
+  read_header(@bytes, edit at).room
+}
+
+pub fn put_header(edit out: List<u8>, header: Header) {
+  put_number(edit out, header.room.size)
+  put_number(edit out, u64(header.room.alignment).trailing_zeros())
+  put_number(edit out, header.frame_count)
+}
+
+pub fn read_header(bytes: [u8], edit at: Int) -> Header {
+  size = read_number(bytes, edit at)
+  alignment = 1 << read_number(bytes, edit at)
+  Header { room: Room { size, alignment }, frame_count: read_number(bytes, edit at) }
+}
+
+// Whether memory of this size can be at this address. No byte of a stack may have the address 0,
+// and nor may the one after its last, since a pointer to it would be taken for null.
+pub fn is_addressable(address: u64, size: Int) -> Bool {
+  address != 0 and u64(size) <= u64.max_value() - address
+}

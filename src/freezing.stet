@@ -1,0 +1,128 @@
+// Turns a stack into a block, in one pass over what's kept.
+import ./block { Block, Frame, Header, Room, is_addressable, put_header }
+import ./coding { put_number, put_pointer }
+import ./plan { FramePlan, Plan }
+
+// A case's number is a frame's position in the caller's list.
+pub type FreezeError =
+  | bad_stack_address
+  | unknown_layout(Size)
+  | frame_misaligned(Size)
+  | frame_outside_stack(Size)
+  | frame_out_of_order(Size)
+  | stray_pointer(StrayPointer)
+
+// A pointer that leads into the stack but not to a slot, and the address that it's stored at.
+pub data StrayPointer { stored_at: u64, target: u64 }
+
+FreezeError is Shown {
+  fn text(self) -> Text {
+    match self {
+      :bad_stack_address => "the stack is at address 0, or reaches the end of the address space"
+      :unknown_layout(frame) => "frame {frame} has a layout that wasn't added to this freezer"
+      :frame_misaligned(frame) => "frame {frame} isn't aligned as its layout asks"
+      :frame_outside_stack(frame) => "frame {frame} isn't wholly inside the stack"
+      :frame_out_of_order(frame) => "frame {frame} starts below the end of the one before it"
+      :stray_pointer(stray) =>
+        "the pointer at 0x{stray.stored_at.hex(1)} leads to 0x{stray.target.hex(1)}, in no slot"
+    }
+  }
+}
+
+// Where a frame is, in bytes from the start of the stack.
+data Place { layout: Size, start: Size, end: Size }
+
+// What one freeze reads.
+data Source { plans: [FramePlan], stack: [u8], address: u64, origin: u64 }
+
+// Memory that's reused by each freeze, so that the block is its only allocation.
+pub type Workspace { out: List<u8> = [], places: List<Place> = [] }
+
+pub fn Workspace.new() -> Workspace { Workspace {} }
+
+pub fn Workspace.freeze(
+  edit self,
+  plans: [FramePlan],
+  stack: [u8],
+  address: u64,
+  frames: [Frame],
+) -> Block fails FreezeError {
+  if not is_addressable(address, stack.size) { fail :bad_stack_address }
+  alignment = @place_frames(plans, stack.size, address, frames)
+  origin = (frames.first()?.address else address) & ~u64(alignment - 1)
+  source = Source { plans, stack, address, origin }
+
+  @out.clear()
+  @put_places(source, alignment)
+  for frame in 0..frames.size { @save(source, frame, plans[@places[frame].layout].live) }
+  Block { bytes: copy @out[..] }
+}
+
+// Checks where the caller says that the frames are, and returns their strictest alignment.
+fn Workspace.place_frames(
+  edit self,
+  plans: [FramePlan],
+  stack_size: Size,
+  address: u64,
+  frames: [Frame],
+) -> Size fails FreezeError {
+  @places.clear()
+  var alignment: Size = 1, previous_end = 0
+  for index, frame in frames {
+    layout = Int(frame.layout)
+    plan = plans.get(layout) else fail :unknown_layout(index)
+    if frame.address & u64(plan.alignment - 1) != 0 { fail :frame_misaligned(index) }
+    start = i128(frame.address) - address
+    if not 0 <= start <= stack_size - plan.size { fail :frame_outside_stack(index) }
+    if start < previous_end { fail :frame_out_of_order(index) }
+
+    previous_end = Int(start) + plan.size
+    alignment = max(alignment, plan.alignment)
+    @places.push(Place { layout, start: Int(start), end: previous_end })
+  }
+
+  alignment
+}
+
+fn Workspace.put_places(edit self, source: Source, alignment: Size) {
+  // This is negative if rounding down took the origin out of the stack.
+  origin = Int(i128(source.origin) - source.address)
+  size = if @places.last() is some(last) { last.end - origin } else { 0 }
+  put_header(edit @out, Header { room: Room { size, alignment }, frame_count: @places.size })
+
+  var previous_end = origin
+  for place in @places {
+    put_number(edit @out, place.layout)
+    put_number(edit @out, place.start - previous_end)
+    previous_end = place.end
+  }
+}
+
+fn Workspace.save(edit self, source: Source, frame: Size, plan: Plan) fails FreezeError {
+  start = @places[frame].start
+  bytes = source.stack[start..]
+  for run in plan.runs { @out.extend(bytes[run.offset..run.offset + run.size]) }
+
+  for offset in plan.pointers {
+    target = bytes.load_le64(offset)
+
+    // An address below the stack wraps around, to a distance that's beyond it.
+    distance = target -% source.address
+    if distance >= u64(source.stack.size) {
+      put_pointer(edit @out, target, false)
+    } else if @slot_at(source.plans, Int(distance)) is not none {
+      put_pointer(edit @out, target - source.origin, true)
+    } else {
+      fail :stray_pointer(StrayPointer { stored_at: source.address + u64(start + offset), target })
+    }
+  }
+}
+
+// A frame's position in the stack, and a slot's position in that frame's plan.
+data SlotId { frame: Size, slot: Size }
+
+fn Workspace.slot_at(self, plans: [FramePlan], offset: Int) -> SlotId? {
+  frame = @places.partition_point(place => place.end <= offset)
+  place = try @places.get(frame)
+  SlotId { frame, slot: try plans[place.layout].slot_at(offset - place.start) }
+}

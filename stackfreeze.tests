@@ -1,0 +1,109 @@
+const old_address: u64 = 0x1000
+const new_address: u64 = 0x7f00_0000_0040
+
+// What a stack holds before anything is thawed into it.
+const untouched: u64 = 0xeeee_eeee_eeee_eeee
+
+fn bytes_of(words: [u64]) -> List<u8> { words.flat_map(word => word.le_bytes().list()) }
+
+fn number(offset: Size, is_live: Bool = true) -> Slot { Slot { offset, size: 8, is_live } }
+
+fn pointer(offset: Size, is_live: Bool = true) -> Slot {
+  Slot { offset, size: 8, pointers: [0], is_live }
+}
+
+// Moves a stack that's one frame from the old address to the new, and returns its words.
+fn moved(slots: [Slot], words: [u64]) -> List<u64> {
+  var freezer = Freezer.new()
+  layout = freezer.add_layout(Layout { size: 8 * words.size, slots })
+  block = freezer.freeze(bytes_of(words), old_address, [Frame { layout, address: old_address }])
+
+  var stack = bytes_of(words.map(_ => untouched))
+  _ = freezer.thaw(block, edit stack, new_address)
+  stack.load_le64s(word => word)
+}
+
+test "live values come back, and dead slots and padding aren't written" {
+  expect moved([number(0), number(8, is_live: false), number(24)], [1, 2, 3, 4])
+    == [1, untouched, untouched, 4]
+}
+
+test "a pointer moves, and an integer with the same bits doesn't" {
+  expect moved([number(0), pointer(8), number(16)], [7, 0x1003, 0x1003])
+    == [7, new_address + 3, 0x1003]
+}
+
+test "a pointer that's null or leads to other memory doesn't move" {
+  target: u64 = each(0, 0xfff, 0x1008, new_address, u64.max_value())
+  expect moved([pointer(0)], [target]) == [target]
+}
+
+test "a pointer into padding is refused" {
+  expect moved([number(0), pointer(16)], [1, 2, 0x1008]) fails :stray_pointer(StrayPointer {
+    stored_at: 0x1010,
+    target: 0x1008,
+  })
+}
+
+test "pointers between frames are repaired, and each frame keeps its alignment" {
+  var freezer = Freezer.new()
+  inner = freezer.add_layout(Layout { size: 8, slots: [pointer(0)] })
+  outer = freezer.add_layout(Layout { size: 16, slots: [pointer(0), number(8)], alignment: 32 })
+  block = freezer.freeze(bytes_of([0, 0, 0, 0, 0, 0, 0x104d, 0, 0x1030, 5]), old_address, [
+    Frame { layout: inner, address: 0x1030 },
+    Frame { layout: outer, address: 0x1040 },
+  ])
+
+  expect block.room() == Room { size: 48, alignment: 32 }
+  var stack = bytes_of([9, 9, 9, 9, 9, 9])
+  expect freezer.thaw(block, edit stack, 0x20)
+    == [Frame { layout: inner, address: 0x30 }, Frame { layout: outer, address: 0x40 }]
+
+  expect stack == bytes_of([9, 9, 0x4d, 9, 0x30, 5])
+}
+
+test "a stack with no frames needs no room" {
+  var freezer = Freezer.new(), stack = List<u8>()
+  block = freezer.freeze(bytes_of([1]), old_address, [])
+  expect block.room() == Room { size: 0, alignment: 1 }
+  expect freezer.thaw(block, edit stack, 1) == []
+}
+
+// Freezes frames of 16 bytes, in a stack of 64 whose words all hold `word`.
+fn freeze_at(edit freezer: Freezer, address: u64, frame_addresses: [u64], word: u64 = 0) -> Block {
+  layout = freezer.add_layout(Layout { size: 16, slots: [pointer(0)] })
+  frames = frame_addresses.map(at => Frame { layout, address: at })
+  freezer.freeze(bytes_of([word; 8]), address, frames)
+}
+
+test "frames that can't be where the caller says are refused" {
+  var freezer = Freezer.new()
+  expect freezer.freeze([], old_address, [
+    Frame { layout: LayoutId(0), address: old_address },
+  ]) fails :unknown_layout(0)
+
+  expect freeze_at(edit freezer, 0, [0]) fails :bad_stack_address
+  expect freeze_at(edit freezer, u64.max_value() - 63, []) fails :bad_stack_address
+  expect freeze_at(edit freezer, 0x1000, [0x1000, 0x1014]) fails :frame_misaligned(1)
+  expect freeze_at(edit freezer, 0x1000, [0xff8]) fails :frame_outside_stack(0)
+  expect freeze_at(edit freezer, 0x1000, [0x1038]) fails :frame_outside_stack(0)
+  expect freeze_at(edit freezer, 0x1000, [u64.max_value() - 7]) fails :frame_outside_stack(0)
+  expect freeze_at(edit freezer, 0x1000, [0x1000, 0x1008]) fails :frame_out_of_order(1)
+  expect freeze_at(edit freezer, 0x1000, [0x1020, 0x1000]) fails :frame_out_of_order(1)
+}
+
+test "a pointer to a part of the stack that no frame is using is refused" {
+  var freezer = Freezer.new()
+  target: u64 = each(0x1000, 0x1018, 0x103f)
+  expect freeze_at(edit freezer, 0x1000, [0x1008, 0x1020], target) fails :stray_pointer(_)
+}
+
+test "a thaw into an unsuitable stack is refused, and writes nothing" {
+  var freezer = Freezer.new(), stack = bytes_of([1, 2, 3, 4])
+  block = freeze_at(edit freezer, 0x1000, [0x1000, 0x1010])
+  expect freezer.thaw(block, edit stack, 0) fails :bad_stack_address
+  expect freezer.thaw(block, edit stack, u64.max_value() - 31) fails :bad_stack_address
+  expect freezer.thaw(block, edit stack, 0x2004) fails :stack_misaligned(_)
+  expect freezer.thaw(block, edit stack[..31], 0x2000) fails :stack_too_small(_)
+  expect stack == bytes_of([1, 2, 3, 4])
+}
