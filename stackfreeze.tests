@@ -107,3 +107,60 @@ test "a thaw into an unsuitable stack is refused, and writes nothing" {
   expect freezer.thaw(block, edit stack[..31], 0x2000) fails :stack_too_small(_)
   expect stack == bytes_of([1, 2, 3, 4])
 }
+
+test "a pointer into the middle of a dead array keeps all of it, and not its neighbors" {
+  array = Slot { offset: 16, size: 8, count: 3, is_live: false }
+  slots = [pointer(0), number(8, is_live: false), array, number(40, is_live: false)]
+  byte = u64(each(16, 27, 39))
+  expect moved(slots, [old_address + byte, 1, 2, 3, 4, 5])
+    == [new_address + byte, untouched, 2, 3, 4, untouched]
+}
+
+test "the pointers in a reached array of records are followed too" {
+  records = Slot { offset: 8, size: 16, count: 2, pointers: [8], is_live: false }
+  slots = [pointer(0), records, number(40, is_live: false), number(48, is_live: false)]
+  expect moved(slots, [0x1008, 0x1028, 0, 6, 0x1030, 7, 8])
+    == [new_address + 8, 0x1028, 0, 6, new_address + 48, untouched, 8]
+}
+
+test "a cycle is kept only if a live pointer leads into it" {
+  slots = [pointer(0), pointer(8, is_live: false), pointer(16, is_live: false)]
+  expect moved(slots, [0x1010, 0x1010, 0x1008])
+    == [new_address + 16, new_address + 16, new_address + 8]
+
+  expect moved(slots, [0, 0x1010, 0x1008]) == [0, untouched, untouched]
+}
+
+test "a dead pointer may hold anything, unless it's reached" {
+  slots = [pointer(0), pointer(8, is_live: false)]
+  expect moved(slots, [0, 0x1010, 0]) == [0, untouched, untouched]
+  expect moved(slots, [0x1008, 0x1010, 0]) fails :stray_pointer(_)
+}
+
+test "a refused freeze leaves nothing behind for the next" {
+  var freezer = Freezer.new(), stack = bytes_of([0, 0, 0])
+  slots = [pointer(0), pointer(8, is_live: false)]
+  frames = [Frame { layout: freezer.add_layout(Layout { size: 24, slots }), address: old_address }]
+  expect freezer.freeze(bytes_of([0x1008, 0x1010, 0]), old_address, frames) fails :stray_pointer(_)
+
+  block = freezer.freeze(bytes_of([0x1008, 42, 0]), old_address, frames)
+  _ = freezer.thaw(block, edit stack, new_address)
+  expect stack == bytes_of([new_address + 8, 42, 0])
+}
+
+test "a chain through 100,000 frames is kept to its end" {
+  depth = 100_000
+  var freezer = Freezer.new()
+  head = freezer.add_layout(Layout { size: 8, slots: [pointer(0)] })
+  link = freezer.add_layout(Layout { size: 8, slots: [pointer(0, is_live: false)] })
+  frames = List.filled_by(depth, i => Frame {
+    layout: if i == depth - 1 { head } else { link },
+    address: old_address + u64(8 * i),
+  })
+
+  // Each frame points at the one below, and the lowest points outside the stack.
+  block = freezer.freeze(bytes_of(frames.map(frame => frame.address - 8)), old_address, frames)
+  var stack = List.filled(8 * depth, u8(0))
+  expected = freezer.thaw(block, edit stack, new_address).map(frame => frame.address - 8)
+  expect stack.load_le64(0) == old_address - 8 and stack[8..] == bytes_of(expected[1..])
+}

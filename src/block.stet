@@ -3,6 +3,7 @@
 //   - the room that the frames need, their alignment as a power of two, and how many there are
 //   - for each frame, its layout and the gap before it
 //   - for each frame, its live slots: first their plain bytes, and then their pointers
+//   - for each other slot that a pointer reached, its frame, its index, and its contents likewise
 //
 // Positions count from the origin, which is the first frame's address rounded down to the
 // strictest alignment of any frame. So if the origin is aligned, then every frame is.

@@ -29,14 +29,25 @@ FreezeError is Shown {
   }
 }
 
-// Where a frame is, in bytes from the start of the stack.
-data Place { layout: Size, start: Size, end: Size }
+// Where a frame is, in bytes from the start of the stack. The stack's slots are numbered through
+// all its frames, and this frame's begin at `first_slot`.
+data Place { layout: Size, start: Size, end: Size, first_slot: Size }
+
+// A frame's position in the stack, and a slot's position in that frame and in the whole stack.
+data SlotId { frame: Size, slot: Size, number: Size }
 
 // What one freeze reads.
 data Source { plans: [FramePlan], stack: [u8], address: u64, origin: u64 }
 
 // Memory that's reused by each freeze, so that the block is its only allocation.
-pub type Workspace { out: List<u8> = [], places: List<Place> = [] }
+pub type Workspace {
+  out: List<u8> = [],
+  places: List<Place> = [],
+  // The slots that aren't live but that a pointer leads to, in the order that they were found.
+  reached: List<SlotId> = [],
+  // By a slot's number, whether it's in `reached`.
+  is_reached: List<Bool> = [],
+}
 
 pub fn Workspace.new() -> Workspace { Workspace {} }
 
@@ -48,14 +59,23 @@ pub fn Workspace.freeze(
   frames: [Frame],
 ) -> Block fails FreezeError {
   if not is_addressable(address, stack.size) { fail :bad_stack_address }
+  @reset()
   alignment = @place_frames(plans, stack.size, address, frames)
   origin = (frames.first()?.address else address) & ~u64(alignment - 1)
   source = Source { plans, stack, address, origin }
 
-  @out.clear()
   @put_places(source, alignment)
   for frame in 0..frames.size { @save(source, frame, plans[@places[frame].layout].live) }
+  @save_reached(source)
   Block { bytes: copy @out[..] }
+}
+
+// This comes first and not last, so that a freeze that was refused leaves nothing for the next.
+fn Workspace.reset(edit self) {
+  for id in @reached { @is_reached[id.number] = false }
+  @reached.clear()
+  @places.clear()
+  @out.clear()
 }
 
 // Checks where the caller says that the frames are, and returns their strictest alignment.
@@ -66,8 +86,7 @@ fn Workspace.place_frames(
   address: u64,
   frames: [Frame],
 ) -> Size fails FreezeError {
-  @places.clear()
-  var alignment: Size = 1, previous_end = 0
+  var alignment: Size = 1, previous_end = 0, slot_count: Size = 0
   for index, frame in frames {
     layout = Int(frame.layout)
     plan = plans.get(layout) else fail :unknown_layout(index)
@@ -78,9 +97,11 @@ fn Workspace.place_frames(
 
     previous_end = Int(start) + plan.size
     alignment = max(alignment, plan.alignment)
-    @places.push(Place { layout, start: Int(start), end: previous_end })
+    @places.push(Place { layout, start: Int(start), end: previous_end, first_slot: slot_count })
+    slot_count += plan.slots.size
   }
 
+  @is_reached.grow_to(slot_count, false)
   alignment
 }
 
@@ -98,6 +119,18 @@ fn Workspace.put_places(edit self, source: Source, alignment: Size) {
   }
 }
 
+// Saving a slot may reach more of them, so the list grows as it's read.
+fn Workspace.save_reached(edit self, source: Source) fails FreezeError {
+  var done = 0
+  while done < @reached.size {
+    id = @reached[done]
+    put_number(edit @out, id.frame)
+    put_number(edit @out, id.slot)
+    @save(source, id.frame, source.plans[@places[id.frame].layout].reached_plan(id.slot))
+    done += 1
+  }
+}
+
 fn Workspace.save(edit self, source: Source, frame: Size, plan: Plan) fails FreezeError {
   start = @places[frame].start
   bytes = source.stack[start..]
@@ -110,7 +143,8 @@ fn Workspace.save(edit self, source: Source, frame: Size, plan: Plan) fails Free
     distance = target -% source.address
     if distance >= u64(source.stack.size) {
       put_pointer(edit @out, target, false)
-    } else if @slot_at(source.plans, Int(distance)) is not none {
+    } else if @slot_at(source.plans, Int(distance)) is some(id) {
+      @keep(source.plans, id)
       put_pointer(edit @out, target - source.origin, true)
     } else {
       fail :stray_pointer(StrayPointer { stored_at: source.address + u64(start + offset), target })
@@ -118,11 +152,16 @@ fn Workspace.save(edit self, source: Source, frame: Size, plan: Plan) fails Free
   }
 }
 
-// A frame's position in the stack, and a slot's position in that frame's plan.
-data SlotId { frame: Size, slot: Size }
+fn Workspace.keep(edit self, plans: [FramePlan], id: SlotId) {
+  is_live = plans[@places[id.frame].layout].slots[id.slot].if_reached is none
+  if is_live or @is_reached[id.number] { return }
+  @is_reached[id.number] = true
+  @reached.push(id)
+}
 
 fn Workspace.slot_at(self, plans: [FramePlan], offset: Int) -> SlotId? {
   frame = @places.partition_point(place => place.end <= offset)
   place = try @places.get(frame)
-  SlotId { frame, slot: try plans[place.layout].slot_at(offset - place.start) }
+  slot = try plans[place.layout].slot_at(offset - place.start)
+  SlotId { frame, slot, number: place.first_slot + slot }
 }

@@ -7,7 +7,8 @@ pub data Run { offset: Size, size: Size }
 // What to save of one or more slots. Its offsets count from the start of the frame.
 pub data Plan { runs: List<Run> = [], pointers: List<Size> = [] }
 
-pub data PlannedSlot { start: Size, end: Size }
+// A slot that isn't live has a plan of its own, for when a pointer reaches it.
+pub data PlannedSlot { start: Size, end: Size, if_reached: Plan? }
 
 pub data FramePlan {
   size: Size,
@@ -24,7 +25,8 @@ pub fn FramePlan.new(layout: Layout) -> FramePlan fails BadLayout {
   var live = Plan {}, slots = List<PlannedSlot>()
   for slot in layout.slots.sorted_by(slot => slot.offset) {
     if slot.is_live { live.add_slot(slot) }
-    slots.push(PlannedSlot { start: slot.offset, end: slot.end() })
+    if_reached = if slot.is_live { none } else { some(Plan.of(slot)) }
+    slots.push(PlannedSlot { start: slot.offset, end: slot.end(), if_reached })
   }
 
   FramePlan { size: layout.size, alignment: layout.alignment, live, slots }
@@ -34,6 +36,16 @@ pub fn FramePlan.new(layout: Layout) -> FramePlan fails BadLayout {
 pub fn FramePlan.slot_at(self, offset: Int) -> Size? {
   index = @slots.partition_point(slot => slot.end <= offset)
   if index < @slots.size and @slots[index].start <= offset { index } else { none }
+}
+
+pub fn FramePlan.reached_plan(self, slot: Size) -> read Plan {
+  @slots[slot].if_reached else panic("only a slot that isn't live is saved by itself")
+}
+
+fn Plan.of(slot: Slot) -> Plan {
+  var plan = Plan {}
+  plan.add_slot(slot)
+  plan
 }
 
 // The slot has to come after those that were added before.

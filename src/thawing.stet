@@ -27,6 +27,12 @@ pub fn thaw(plans: [FramePlan], block: Block, edit stack: [u8], address: u64) ->
     restore(plan, block.bytes, edit at, edit stack[Int(frame.address - address)..], address)
   }
 
+  while at < block.bytes.size {
+    frame = frames[read_number(block.bytes, edit at)]
+    plan = plans[Int(frame.layout)].reached_plan(read_number(block.bytes, edit at))
+    restore(plan, block.bytes, edit at, edit stack[Int(frame.address - address)..], address)
+  }
+
   frames
 }
 
