@@ -1,8 +1,8 @@
 # Notes
 
 ## Open questions about the spec
-- **Is a pointer just past the end of an array a pointer to that array, or to the slot after it?** The address can't say, so the layout does. A field listed in `pointers` names the byte at its address. One listed in `cursors` may also be just past its slot, and where two slots touch it keeps both.
-- **What about a live pointer that leads into the stack, but to no slot?** Nothing could be kept for it, so the freeze is refused, and the task can stay where it is.
+- **Is a pointer just past the end of an array a pointer to that array, or to the slot after it?** The address can't say, so the layout does. A field listed in `pointers` names the byte at its address. One listed in `cursors` may also be just past its slot, and where two slots touch it keeps both. A cursor on the very edge of the stack is taken to belong to the slot there, if there is one, so other memory shouldn't touch a stack.
+- **What about a live pointer that leads into the stack, but to no slot?** Nothing could be kept for it, so the freeze is refused, and the task can stay where it is. The exception is a pointer in a slot that's kept only because a cursor might belong to it. That may be stale, and is saved as it is.
 - **What about pointers from outside into the stack?** They can't be seen, so they aren't repaired, and they keep nothing.
 
 ## Rules that must always hold

@@ -12,6 +12,10 @@ fn pointer(offset: Size, is_live: Bool = true) -> Slot {
   Slot { offset, size: 8, pointers: [0], is_live }
 }
 
+fn cursor(offset: Size, is_live: Bool = true) -> Slot {
+  Slot { offset, size: 8, cursors: [0], is_live }
+}
+
 // Moves a stack that's one frame from the old address to the new, and returns its words.
 fn moved(slots: [Slot], words: [u64]) -> List<u64> {
   var freezer = Freezer.new()
@@ -163,4 +167,30 @@ test "a chain through 100,000 frames is kept to its end" {
   var stack = List.filled(8 * depth, u8(0))
   expected = freezer.thaw(block, edit stack, new_address).map(frame => frame.address - 8)
   expect stack.load_le64(0) == old_address - 8 and stack[8..] == bytes_of(expected[1..])
+}
+
+test "a cursor keeps its array from the first byte to just past the last" {
+  slots = [cursor(0), Slot { offset: 16, size: 8, count: 2, is_live: false }]
+  byte = u64(each(16, 24, 32))
+  expect moved(slots, [old_address + byte, 1, 2, 3, 4])
+    == [new_address + byte, untouched, 2, 3, untouched]
+
+  expect moved(slots, [old_address + each(u64(15), 33), 1, 2, 3, 4]) fails :stray_pointer(_)
+}
+
+test "a cursor at the end of the stack moves only if a slot ends there" {
+  expect moved([cursor(0), number(8, is_live: false)], [0x1010, 1]) == [new_address + 16, 1]
+  expect moved([cursor(0)], [0x1010, 1]) == [0x1010, untouched]
+}
+
+test "a cursor between two slots keeps both, and a pointer there only the second" {
+  dead = [number(8, is_live: false), number(16, is_live: false)]
+  expect moved([cursor(0)] + dead, [0x1010, 1, 2]) == [new_address + 16, 1, 2]
+  expect moved([pointer(0)] + dead, [0x1010, 1, 2]) == [new_address + 16, untouched, 2]
+}
+
+test "a stale pointer in a cursor's neighbor is refused only if something else reaches it" {
+  slots = [cursor(0), pointer(8), number(16, is_live: false), pointer(24, is_live: false)]
+  expect moved(slots, [0x1018, 0, 1, 0x1020, 0]) == [new_address + 24, 0, 1, 0x1020, untouched]
+  expect moved(slots, [0x1018, 0x1018, 1, 0x1020, 0]) fails :stray_pointer(_)
 }

@@ -47,6 +47,10 @@ pub type Workspace {
   reached: List<SlotId> = [],
   // By a slot's number, whether it's in `reached`.
   is_reached: List<Bool> = [],
+  // The slots on both sides of each cursor that's where two slots touch.
+  candidates: List<SlotId> = [],
+  // False once all that's left to save is what the candidates lead to.
+  is_certain: Bool = true,
 }
 
 pub fn Workspace.new() -> Workspace { Workspace {} }
@@ -66,7 +70,8 @@ pub fn Workspace.freeze(
 
   @put_places(source, alignment)
   for frame in 0..frames.size { @save(source, frame, plans[@places[frame].layout].live) }
-  @save_reached(source)
+  @save_reached(source, from: 0)
+  @save_candidates(source)
   Block { bytes: copy @out[..] }
 }
 
@@ -74,6 +79,8 @@ pub fn Workspace.freeze(
 fn Workspace.reset(edit self) {
   for id in @reached { @is_reached[id.number] = false }
   @reached.clear()
+  @candidates.clear()
+  @is_certain = true
   @places.clear()
   @out.clear()
 }
@@ -120,8 +127,8 @@ fn Workspace.put_places(edit self, source: Source, alignment: Size) {
 }
 
 // Saving a slot may reach more of them, so the list grows as it's read.
-fn Workspace.save_reached(edit self, source: Source) fails FreezeError {
-  var done = 0
+fn Workspace.save_reached(edit self, source: Source, from: Size) fails FreezeError {
+  var done = from
   while done < @reached.size {
     id = @reached[done]
     put_number(edit @out, id.frame)
@@ -131,25 +138,49 @@ fn Workspace.save_reached(edit self, source: Source) fails FreezeError {
   }
 }
 
+// A cursor between two slots belongs to only one of them. The other may be dead and full of stale
+// pointers, which mustn't get a sound stack refused. So these are saved last, and leniently.
+fn Workspace.save_candidates(edit self, source: Source) fails FreezeError {
+  done = @reached.size
+  @is_certain = false
+  while @candidates.pop() is some(id) { @keep(source.plans, id) }
+  @save_reached(source, from: done)
+}
+
 fn Workspace.save(edit self, source: Source, frame: Size, plan: Plan) fails FreezeError {
   start = @places[frame].start
   bytes = source.stack[start..]
   for run in plan.runs { @out.extend(bytes[run.offset..run.offset + run.size]) }
 
-  for offset in plan.pointers {
-    target = bytes.load_le64(offset)
+  for field in plan.pointers {
+    target = bytes.load_le64(field.offset)
 
     // An address below the stack wraps around, to a distance that's beyond it.
     distance = target -% source.address
-    if distance >= u64(source.stack.size) {
-      put_pointer(edit @out, target, false)
-    } else if @slot_at(source.plans, Int(distance)) is some(id) {
-      @keep(source.plans, id)
+    size = u64(source.stack.size)
+    if distance <= size and @follow(source.plans, Int(distance), field.is_cursor) {
       put_pointer(edit @out, target - source.origin, true)
+    } else if distance < size and @is_certain {
+      stored_at = source.address + u64(start + field.offset)
+      fail :stray_pointer(StrayPointer { stored_at, target })
     } else {
-      fail :stray_pointer(StrayPointer { stored_at: source.address + u64(start + offset), target })
+      put_pointer(edit @out, target, false)
     }
   }
+}
+
+// Keeps what a pointer to this offset in the stack leads to. Returns false if that's no slot.
+fn Workspace.follow(edit self, plans: [FramePlan], offset: Int, is_cursor: Bool) -> Bool {
+  here = @slot_at(plans, offset)
+  before = if is_cursor { @slot_at(plans, offset - 1) } else { none }
+  if here is some(upper) and before is some(lower) and lower != upper and @is_certain {
+    @candidates.extend([lower, upper])
+    return true
+  }
+
+  if here is some(id) { @keep(plans, id) }
+  if before is some(id) { @keep(plans, id) }
+  here is not none or before is not none
 }
 
 fn Workspace.keep(edit self, plans: [FramePlan], id: SlotId) {

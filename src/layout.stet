@@ -15,8 +15,11 @@ pub data Slot {
   is_live: Bool,
   // The number of items, if it's an array.
   count: Size = 1,
-  // Where each item holds a pointer.
+  // Where each item holds a pointer to a byte of some object.
   pointers: List<Size> = [],
+  // Where each item holds a pointer that may also be just past its object, as the end of a range
+  // is.
+  cursors: List<Size> = [],
 }
 
 // A case's number is a slot's position in the layout's list.
@@ -60,7 +63,7 @@ fn check_slot(slot: Slot, index: Size, frame_size: Size) fails BadLayout {
   if i128(slot.size) * slot.count > frame_size - slot.offset { fail :slot_outside_frame(index) }
 
   var previous_end = 0
-  for offset in slot.pointers.sorted() {
+  for offset in (slot.pointers + slot.cursors).sorted() {
     if offset + pointer_size > slot.size { fail :pointer_outside_item(index) }
     if offset < previous_end { fail :pointers_overlap(index) }
     previous_end = offset + pointer_size

@@ -42,3 +42,10 @@ test "pointers stay inside their item, and don't overlap" {
   expect check_slots([slot_at(0, 16, pointers: [7, 0])]) fails :pointers_overlap(0)
   expect check_slots([slot_at(0, 16, pointers: [8, 8])]) fails :pointers_overlap(0)
 }
+
+test "cursors obey the same rules as pointers" {
+  slot = slot_at(0, 16, pointers: [0])
+  check_slots([Slot { ..slot, cursors: [8] }])
+  expect check_slots([Slot { ..slot, cursors: [7] }]) fails :pointers_overlap(0)
+  expect check_slots([Slot { ..slot, cursors: [9] }]) fails :pointer_outside_item(0)
+}

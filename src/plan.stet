@@ -4,8 +4,10 @@ import ./layout { BadLayout, Layout, Slot, check, pointer_size }
 // Bytes that hold no pointer, and are copied as they are.
 pub data Run { offset: Size, size: Size }
 
+pub data Field { offset: Size, is_cursor: Bool }
+
 // What to save of one or more slots. Its offsets count from the start of the frame.
-pub data Plan { runs: List<Run> = [], pointers: List<Size> = [] }
+pub data Plan { runs: List<Run> = [], pointers: List<Field> = [] }
 
 // A slot that isn't live has a plan of its own, for when a pointer reaches it.
 pub data PlannedSlot { start: Size, end: Size, if_reached: Plan? }
@@ -51,15 +53,18 @@ fn Plan.of(slot: Slot) -> Plan {
 // The slot has to come after those that were added before.
 fn Plan.add_slot(edit self, slot: Slot) {
   var start = slot.offset
-  fields = slot.pointers.sorted()
+  var fields = slot.pointers.map(offset => Field { offset, is_cursor: false })
+  fields.append(slot.cursors.map(offset => Field { offset, is_cursor: true }))
+  fields.sort_by(field => field.offset)
 
   // A large array of plain data shouldn't cost a step for each item.
   if not fields.is_empty() {
     for item in slot.offset..slot.end() by slot.size {
       for field in fields {
-        @add_run(start, item + field)
-        @pointers.push(item + field)
-        start = item + field + pointer_size
+        offset = item + field.offset
+        @add_run(start, offset)
+        @pointers.push(Field { ..field, offset })
+        start = offset + pointer_size
       }
     }
   }

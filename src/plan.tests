@@ -11,7 +11,7 @@ const mixed = Layout {
 test "live bytes are joined into runs, around the pointers" {
   plan = FramePlan.new(mixed)
   expect plan.live.runs.map(run => (run.offset, run.size)) == [(0, 8), (16, 12), (36, 8), (60, 4)]
-  expect plan.live.pointers == [8, 28]
+  expect plan.live.pointers.map(field => field.offset) == [8, 28]
 }
 
 test "a huge array of plain data is one run" {

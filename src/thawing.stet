@@ -67,7 +67,7 @@ fn restore(plan: Plan, bytes: [u8], edit at: Int, edit frame: [u8], origin: u64)
     at += run.size
   }
 
-  for offset in plan.pointers {
-    frame.store_le64(offset, read_pointer(bytes, edit at, origin))
+  for field in plan.pointers {
+    frame.store_le64(field.offset, read_pointer(bytes, edit at, origin))
   }
 }
