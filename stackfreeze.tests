@@ -194,3 +194,29 @@ test "a stale pointer in a cursor's neighbor is refused only if something else r
   expect moved(slots, [0x1018, 0, 1, 0x1020, 0]) == [new_address + 24, 0, 1, 0x1020, untouched]
   expect moved(slots, [0x1018, 0x1018, 1, 0x1020, 0]) fails :stray_pointer(_)
 }
+
+fn freezer_with(slots: [Slot], size: Size = 16) -> Freezer {
+  var freezer = Freezer.new()
+  _ = freezer.add_layout(Layout { size, slots })
+  freezer
+}
+
+test "another freezer thaws a block only if it has the same layouts" {
+  var freezer = freezer_with([number(0), pointer(8)]), stack = bytes_of([1, 2])
+  frames = [Frame { layout: LayoutId(0), address: old_address }]
+  block = freezer.freeze(bytes_of([5, old_address]), old_address, frames)
+
+  for other in [
+    Freezer.new(),
+    freezer_with([number(0), number(8)]),
+    freezer_with([number(0), cursor(8)]),
+    freezer_with([number(0, is_live: false), pointer(8)]),
+    freezer_with([number(0), pointer(8)], size: 1 << 50),
+  ] {
+    expect other.thaw(block, edit stack, u64.max_value() - 23) fails :other_layouts
+    expect stack == bytes_of([1, 2])
+  }
+
+  _ = freezer_with([pointer(8), number(0)]).thaw(block, edit stack, new_address)
+  expect stack == bytes_of([5, new_address])
+}

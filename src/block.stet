@@ -2,6 +2,7 @@
 //
 //   - the room that the frames need, their alignment as a power of two, and how many there are
 //   - for each frame, its layout and the gap before it
+//   - four bytes of a hash of those layouts
 //   - for each frame, its live slots: first their plain bytes, and then their pointers
 //   - for each other slot that a pointer reached, its frame, its index, and its contents likewise
 //
@@ -39,6 +40,11 @@ pub fn read_header(bytes: [u8], edit at: Int) -> Header {
   size = read_number(bytes, edit at)
   alignment = 1 << read_number(bytes, edit at)
   Header { room: Room { size, alignment }, frame_count: read_number(bytes, edit at) }
+}
+
+// Adds one frame's layout to the hash, which starts at 0.
+pub fn add_to_hash(hash: u32, fingerprint: u64) -> u32 {
+  u32(((u64(hash) ^ fingerprint) *% 0x9e37_79b9_7f4a_7c15) >> 32)
 }
 
 // Whether memory of this size can be at this address. No byte of a stack may have the address 0,

@@ -1,5 +1,5 @@
 // Turns a stack into a block, in one pass over what's kept.
-import ./block { Block, Frame, Header, Room, is_addressable, put_header }
+import ./block { Block, Frame, Header, Room, add_to_hash, is_addressable, put_header }
 import ./coding { put_number, put_pointer }
 import ./plan { FramePlan, Plan }
 
@@ -118,12 +118,15 @@ fn Workspace.put_places(edit self, source: Source, alignment: Size) {
   size = if @places.last() is some(last) { last.end - origin } else { 0 }
   put_header(edit @out, Header { room: Room { size, alignment }, frame_count: @places.size })
 
-  var previous_end = origin
+  var previous_end = origin, hash = u32(0)
   for place in @places {
     put_number(edit @out, place.layout)
     put_number(edit @out, place.start - previous_end)
     previous_end = place.end
+    hash = add_to_hash(hash, source.plans[place.layout].fingerprint)
   }
+
+  @out.put_le32(hash)
 }
 
 // Saving a slot may reach more of them, so the list grows as it's read.

@@ -1,4 +1,5 @@
 // A layout, worked out once into the steps that each freeze and thaw will follow.
+import fnv
 import ./layout { BadLayout, Layout, Slot, check, pointer_size }
 
 // Bytes that hold no pointer, and are copied as they are.
@@ -19,6 +20,8 @@ pub data FramePlan {
   live: Plan,
   // In order of offset.
   slots: List<PlannedSlot>,
+  // A hash of all the above.
+  fingerprint: u64,
 }
 
 pub fn FramePlan.new(layout: Layout) -> FramePlan fails BadLayout {
@@ -31,7 +34,8 @@ pub fn FramePlan.new(layout: Layout) -> FramePlan fails BadLayout {
     slots.push(PlannedSlot { start: slot.offset, end: slot.end(), if_reached })
   }
 
-  FramePlan { size: layout.size, alignment: layout.alignment, live, slots }
+  fingerprint = fnv.hash_64("{layout.size} {layout.alignment} {live} {slots}")
+  FramePlan { size: layout.size, alignment: layout.alignment, live, slots, fingerprint }
 }
 
 // Returns the index of the slot that holds a byte, unless the byte is in none.

@@ -1,9 +1,13 @@
 // Writes a block's frames into a stack.
-import ./block { Block, Frame, LayoutId, Room, is_addressable, read_header }
+import ./block { Block, Frame, LayoutId, Room, add_to_hash, is_addressable, read_header }
 import ./coding { read_number, read_pointer }
 import ./plan { FramePlan, Plan }
 
-pub type ThawError = bad_stack_address | stack_misaligned(Room) | stack_too_small(Room)
+pub type ThawError =
+  | bad_stack_address
+  | stack_misaligned(Room)
+  | stack_too_small(Room)
+  | other_layouts
 
 ThawError is Shown {
   fn text(self) -> Text {
@@ -11,6 +15,7 @@ ThawError is Shown {
       :bad_stack_address => "the stack is at address 0, or reaches the end of the address space"
       :stack_misaligned(room) => "the stack's address isn't a multiple of {room.alignment}"
       :stack_too_small(room) => "the stack is smaller than the {room.size} bytes that are needed"
+      :other_layouts => "the block was frozen with layouts that this freezer doesn't have"
     }
   }
 }
@@ -48,16 +53,22 @@ fn read_frames(
   edit at: Int,
   count: Size,
   origin: u64,
-) -> List<Frame> {
-  var frames = List<Frame>(), previous_end = origin
+) -> List<Frame> fails ThawError {
+  var frames = List<Frame>(), previous_end = origin, hash = u32(0)
   frames.reserve_exact(count)
   for _ in 0..count {
     layout = read_number(bytes, edit at)
-    address = previous_end + u64(read_number(bytes, edit at))
+    plan = plans.get(layout) else fail :other_layouts
+
+    // These sums wrap only with the wrong layouts, which the hash then refuses.
+    address = previous_end +% u64(read_number(bytes, edit at))
+    previous_end = address +% u64(plan.size)
+    hash = add_to_hash(hash, plan.fingerprint)
     frames.push(Frame { layout: LayoutId(layout), address })
-    previous_end = address + u64(plans[layout].size)
   }
 
+  if bytes.load_le32(at) != hash { fail :other_layouts }
+  at += 4
   frames
 }
 
