@@ -193,7 +193,7 @@ fn Workspace.keep(edit self, plans: [FramePlan], id: SlotId) {
   @reached.push(id)
 }
 
-fn Workspace.slot_at(self, plans: [FramePlan], offset: Int) -> SlotId? {
+inline fn Workspace.slot_at(self, plans: [FramePlan], offset: Int) -> SlotId? {
   frame = @places.partition_point(place => place.end <= offset)
   place = try @places.get(frame)
   slot = try plans[place.layout].slot_at(offset - place.start)

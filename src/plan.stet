@@ -20,7 +20,11 @@ pub data FramePlan {
   live: Plan,
   // In order of offset.
   slots: List<PlannedSlot>,
-  // A hash of all the above.
+  // The frame is cut into cells of 2^cell_shift bytes. For each, the first slot that ends after the
+  // cell's start, which is where a search begins.
+  first_slots: List<u32>,
+  cell_shift: Int,
+  // A hash of the layout.
   fingerprint: u64,
 }
 
@@ -35,12 +39,31 @@ pub fn FramePlan.new(layout: Layout) -> FramePlan fails BadLayout {
   }
 
   fingerprint = fnv.hash_64("{layout.size} {layout.alignment} {live} {slots}")
-  FramePlan { size: layout.size, alignment: layout.alignment, live, slots, fingerprint }
+  cell_shift = cell_shift_for(layout.size, slots.size)
+  first_slots = List.filled_by(
+    (layout.size >> cell_shift) + 1,
+    cell => u32(slots.partition_point(slot => slot.end <= cell << cell_shift)),
+  )
+  FramePlan {
+    size: layout.size,
+    alignment: layout.alignment,
+    live,
+    slots,
+    first_slots,
+    cell_shift,
+    fingerprint,
+  }
+}
+
+// A cell is a word, unless that would make the table far larger than the list of slots.
+fn cell_shift_for(frame_size: Size, slot_count: Size) -> Int {
+  max(3, u64(frame_size / (32 * (slot_count + 1))).bit_width())
 }
 
 // Returns the index of the slot that holds a byte, unless the byte is in none.
-pub fn FramePlan.slot_at(self, offset: Int) -> Size? {
-  index = @slots.partition_point(slot => slot.end <= offset)
+pub inline fn FramePlan.slot_at(self, offset: Int) -> Size? {
+  var index = Int(try @first_slots.get(offset >> @cell_shift))
+  while index < @slots.size and @slots[index].end <= offset { index += 1 }
   if index < @slots.size and @slots[index].start <= offset { index } else { none }
 }
 

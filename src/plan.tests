@@ -34,3 +34,16 @@ test "each byte is found in its own slot, and padding in none" {
     expect plan.slot_at(offset) == expected
   }
 }
+
+test "small slots are found beside a huge one, where a cell holds many of them" {
+  huge = Slot { offset: 0, size: 1 << 30, is_live: false }
+  small = List.filled_by(50, i => Slot { offset: huge.size + 3 * i + 1, size: 2, is_live: true })
+  plan = FramePlan.new(Layout { size: huge.size + 200, slots: [huge] + small })
+
+  expect plan.first_slots.size <= 32 * 52
+  expect plan.slot_at(0) == 0 and plan.slot_at(huge.size - 1) == 0
+  for past in 0..250 {
+    expected: Size? = if past < 150 and past % 3 != 0 { 1 + past / 3 } else { none }
+    expect plan.slot_at(huge.size + past) == expected
+  }
+}
