@@ -29,6 +29,8 @@ pub type Freezer { plans: List<FramePlan>, workspace: freezing.Workspace }
 pub fn Freezer.new() -> Freezer { Freezer { plans: [], workspace: freezing.Workspace.new() } }
 
 pub fn Freezer.add_layout(edit self, layout: Layout) -> LayoutId fails BadLayout {
+  claim if succeeds { layouts.is_unambiguous(layout) }
+
   @plans.push(FramePlan.new(layout))
   LayoutId(@plans.size - 1)
 }
@@ -44,5 +46,10 @@ pub fn Freezer.freeze(edit self, stack: [u8], address: u64, frames: [Frame]) -> 
 // how large and how aligned the stack has to be. Bytes that weren't saved aren't written.
 pub fn Freezer.thaw(self, block: Block, edit stack: [u8], address: u64) -> List<Frame>
     fails ThawError {
+  claim if fails { stack == old stack }
+  claim if succeeds {
+    stack.size >= block.room().size and address % u64(block.room().alignment) == 0
+  }
+
   thawing.thaw(@plans, block, edit stack, address)
 }

@@ -26,6 +26,8 @@ pub type Block { internal bytes: List<u8> }
 pub fn Block.size(self) -> Size { @bytes.size }
 
 pub fn Block.room(self) -> Room {
+  claim u64(result.alignment).is_power_of_two()
+
   var at = 0
   read_header(@bytes, edit at).room
 }

@@ -34,3 +34,13 @@ pub fn read_pointer(bytes: [u8], edit at: Int, origin: u64) -> u64 {
   at += 1 + length
   value + if head & relative_flag != 0 { origin } else { 0 }
 }
+
+// Whatever follows a value's own bytes in the word that's loaded, the mask takes it away.
+pub proof fn mask_recovers(value: u64, loaded: u64, length: Int) {
+  require length == (value.bit_width() + 7) / 8
+  require every k in 0..8 {
+    k >= length or u8.wrap(loaded >> (8 * k)) == u8.wrap(value >> (8 * k))
+  }
+
+  claim loaded & value_masks[length] == value by { cases length }
+}

@@ -46,19 +46,47 @@ BadLayout is Shown {
 
 pub fn Slot.end(self) -> Size { @offset + @size * @count }
 
+// Each slot is inside the frame, each pointer is inside its item, and no two slots share a byte.
+pub spec fn is_unambiguous(layout: Layout) -> Bool {
+  (every slot in layout.slots { fits(slot, layout.size) }) and every i, a in layout.slots {
+    every j, b in layout.slots { i == j or end_of(a) <= b.offset or end_of(b) <= a.offset }
+  }
+}
+
+spec fn end_of(slot: Slot) -> Int { slot.offset + slot.size * slot.count }
+
+spec fn fits(slot: Slot, frame_size: Int) -> Bool {
+  slot.offset < end_of(slot) <= frame_size
+    and every offset in slot.pointers + slot.cursors { offset + 8 <= slot.size }
+}
+
 // Fails unless each byte of the frame has at most one meaning.
 pub fn check(layout: Layout) fails BadLayout {
+  claim if succeeds { is_unambiguous(layout) }
+
   if not layout.alignment.is_power_of_two() { fail :alignment_not_power_of_two }
-  for index, slot in layout.slots { check_slot(slot, index, layout.size) }
+  for index, slot in layout.slots {
+    invariant every i in 0..index { fits(layout.slots[i], layout.size) }
+
+    check_slot(slot, index, layout.size)
+  }
 
   order = layout.slots.sorted_indexes((a, b) => a.offset < b.offset)
   for i in 1..order.size {
+    invariant every b in 0..min(i, order.size) {
+      every a in 0..b {
+        end_of(layout.slots[order[a]]) <= layout.slots[order[b]].offset
+      }
+    }
+
     (lower, upper) = (order[i - 1], order[i])
     if layout.slots[lower].end() > layout.slots[upper].offset { fail :slots_overlap(lower, upper) }
   }
 }
 
 fn check_slot(slot: Slot, index: Size, frame_size: Size) fails BadLayout {
+  claim if succeeds { fits(slot, frame_size) }
+
   if slot.size == 0 or slot.count == 0 { fail :empty_slot(index) }
   if i128(slot.size) * slot.count > frame_size - slot.offset { fail :slot_outside_frame(index) }
 

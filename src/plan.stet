@@ -62,6 +62,8 @@ fn cell_shift_for(frame_size: Size, slot_count: Size) -> Int {
 
 // Returns the index of the slot that holds a byte, unless the byte is in none.
 pub inline fn FramePlan.slot_at(self, offset: Int) -> Size? {
+  claim if result is some(found) { @slots[found].start <= offset < @slots[found].end }
+
   var index = Int(try @first_slots.get(offset >> @cell_shift))
   while index < @slots.size and @slots[index].end <= offset { index += 1 }
   if index < @slots.size and @slots[index].start <= offset { index } else { none }
