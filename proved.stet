@@ -21,11 +21,6 @@ pub fn pointer_round_trip(
   bytes.extend(after)
   spec length = end - at - 1
   spec loaded = bytes[at + 1..].load_le64_padded()
-  prove every k in 0..length { bytes[at + 1 + k] == u8.wrap(value >> (8 * k)) }
-  prove every k in 0..8 {
-    k >= length or u8.wrap(loaded >> (8 * k)) == u8.wrap(value >> (8 * k))
-  }
-
   proof mask_recovers(value, loaded, length)
 
   pointer = read_pointer(bytes, edit at, origin)

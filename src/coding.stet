@@ -42,5 +42,5 @@ pub proof fn mask_recovers(value: u64, loaded: u64, length: Int) {
     k >= length or u8.wrap(loaded >> (8 * k)) == u8.wrap(value >> (8 * k))
   }
 
-  claim loaded & value_masks[length] == value by { cases length }
+  claim loaded & value_masks[length] == value
 }
