@@ -31,14 +31,15 @@ pub data FramePlan {
 pub fn FramePlan.new(layout: Layout) -> FramePlan fails BadLayout {
   check(layout)
 
+  in_order = layout.slots.sorted_by(slot => slot.offset)
   var live = Plan {}, slots = List<PlannedSlot>()
-  for slot in layout.slots.sorted_by(slot => slot.offset) {
+  for slot in in_order {
     if slot.is_live { live.add_slot(slot) }
     if_reached = if slot.is_live { none } else { some(Plan.of(slot)) }
     slots.push(PlannedSlot { start: slot.offset, end: slot.end(), if_reached })
   }
 
-  fingerprint = fnv.hash_64("{layout.size} {layout.alignment} {live} {slots}")
+  fingerprint = fnv.hash_64("{layout.size} {layout.alignment} {in_order}")
   cell_shift = cell_shift_for(layout.size, slots.size)
   first_slots = List.filled_by(
     (layout.size >> cell_shift) + 1,
