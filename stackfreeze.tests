@@ -220,3 +220,8 @@ test "another freezer thaws a block only if it has the same layouts" {
   _ = freezer_with([pointer(8), number(0)]).thaw(block, edit stack, new_address)
   expect stack == bytes_of([5, new_address])
 }
+
+test "a cursor inside a record leaves no doubt, so a stray pointer there is refused" {
+  record = Slot { offset: 8, size: 16, pointers: [0], is_live: false }
+  expect moved([cursor(0), record], [0x1010, 0x1018, 1, 2]) fails :stray_pointer(_)
+}
