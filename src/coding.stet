@@ -28,6 +28,9 @@ pub fn put_pointer(edit out: List<u8>, value: u64, is_relative: Bool) {
 
 // Returns the address that a saved pointer has when the frames start at `origin`.
 pub fn read_pointer(bytes: [u8], edit at: Int, origin: u64) -> u64 {
+  require 0 <= at < bytes.size
+  require Int(bytes[at] & length_mask) <= min(8, bytes.size - at - 1)
+
   head = bytes[at]
   length = Int(head & length_mask)
   value = bytes[at + 1..].load_le64_padded() & value_masks[length]
