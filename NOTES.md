@@ -12,3 +12,10 @@
 4. Nothing else is ever adjusted: not an integer that looks like a stack address, nor a null pointer, nor a pointer to other memory.
 5. A waiting task doesn't pay for bytes that it can't use.
 6. A thaw writes only to the slots that were kept, and a refused thaw writes nothing.
+
+## Other rules
+- A thaw leaves dead slots and padding as it found them, so they may hold another task's old bytes. A caller who minds that clears the stack first.
+- A stack can't start at address 0 or include the highest address, since a pointer into it, or just past it, could be taken for null.
+- A slot has at least one byte. A frame may have none, and a stack may have no frames.
+- A block can be thawed any number of times, by any freezer that was given the same layouts in the same order. It lives in memory only, and has no saved form.
+- A pointer to other memory comes back unchanged even if the new stack now covers its target.
