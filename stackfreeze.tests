@@ -225,3 +225,55 @@ test "a cursor inside a record leaves no doubt, so a stray pointer there is refu
   record = Slot { offset: 8, size: 16, pointers: [0], is_live: false }
   expect moved([cursor(0), record], [0x1010, 0x1018, 1, 2]) fails :stray_pointer(_)
 }
+
+test "a task waits again at another point, with another task's old bytes in its dead slots" {
+  var freezer = Freezer.new()
+  dead = [pointer(16, is_live: false), number(24, is_live: false)]
+  first = freezer.add_layout(Layout { size: 40, slots: [pointer(0), number(8, false)] + dead })
+  second = freezer.add_layout(Layout { size: 40, slots: [pointer(0), number(8)] + dead })
+  block = freezer.freeze(bytes_of([0x1008, 1, 0, 2, 3]), old_address, [
+    Frame { layout: first, address: old_address },
+  ])
+
+  // The last task here left a pointer to one of our dead slots, or to our padding.
+  leftover = new_address + each(u64(24), 32)
+  var stack = bytes_of([leftover; 5])
+  _ = freezer.thaw(block, edit stack, new_address)
+  expect stack == bytes_of([new_address + 8, 1, leftover, leftover, leftover])
+
+  // The task runs on, and keeps its pointer's address as a number.
+  stack.store_le64(8, stack.load_le64(0))
+  again = freezer.freeze(stack, new_address, [Frame { layout: second, address: new_address }])
+  stack = bytes_of([untouched; 5])
+  _ = freezer.thaw(again, edit stack, old_address)
+  expect stack == bytes_of([0x1008, new_address + 8, untouched, untouched, untouched])
+}
+
+test "a cursor's dead neighbor may hold another task's pointer to anywhere in the stack" {
+  var freezer = Freezer.new()
+  slots = [cursor(0), number(8, is_live: false), pointer(16, is_live: false)]
+  layout = freezer.add_layout(Layout { size: 32, slots })
+  frames = [Frame { layout, address: new_address }]
+  block = freezer.freeze(bytes_of([new_address + 8, 7, 0, 0]), new_address, frames)
+
+  leftover = new_address + u64(each(24..=32))
+  var stack = bytes_of([leftover; 4])
+  _ = freezer.thaw(block, edit stack, new_address)
+
+  // The task moves its cursor to the end of its number, where the neighbor starts.
+  stack.store_le64(0, new_address + 16)
+  _ = freezer.thaw(freezer.freeze(stack, new_address, frames), edit stack, old_address)
+  expect stack == bytes_of([old_address + 16, 7, leftover, leftover])
+}
+
+test "a block still thaws after more layouts are added and other tasks are frozen" {
+  var freezer = Freezer.new()
+  block = freeze_at(edit freezer, 0x1000, [0x1000], word: 0x1004)
+  _ = freeze_at(edit freezer, 0x2000, [0x2000, 0x2020], word: 0x2020)
+
+  for address in [old_address, new_address, new_address] {
+    var stack = bytes_of([untouched; 2])
+    _ = freezer.thaw(block, edit stack, address)
+    expect stack == bytes_of([address + 4, untouched])
+  }
+}

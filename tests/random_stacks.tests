@@ -1,6 +1,6 @@
 // Compares the package with the model, on stacks that are made to be awkward.
 import random { Rng }
-import stackfreeze { Frame, Freezer, Layout, Slot }
+import stackfreeze { Block, Frame, Freezer, Layout, LayoutId, Slot }
 import ./model { Object, PlacedFrame, Task }
 
 fn pick<T: Copy>(edit rng: Rng, choices: [T]) -> T { choices[rng.below(choices.size)] }
@@ -88,6 +88,8 @@ fn random_task(edit rng: Rng, layouts: [Layout]) -> Task {
 fn check_move(edit rng: Rng, edit freezer: Freezer, task: Task, frames: [Frame]) -> Bool {
   block = freezer.freeze(task.stack, task.address, frames) catch e {
     expect e is :stray_pointer(stray) and task.strays().has(stray.stored_at)
+    expect e is :stray_pointer(stray)
+      and stray.target == task.stack.load_le64(Int(stray.stored_at - task.address))
     return false
   }
 
@@ -122,6 +124,13 @@ fn check_move(edit rng: Rng, edit freezer: Freezer, task: Task, frames: [Frame])
   true
 }
 
+fn frames_of(task: Task, layouts: [Layout], ids: [LayoutId]) -> List<Frame> {
+  task.frames.map(frame => Frame {
+    layout: ids[layouts.find(frame.layout) else panic("a task uses only these layouts")],
+    address: frame.address,
+  })
+}
+
 // Moves several tasks with one freezer, and returns how many could be frozen.
 fn check_program(seed: u32, task_count: Int) -> Int {
   var rng = random.new(seed), freezer = Freezer.new(), frozen = 0
@@ -129,12 +138,7 @@ fn check_program(seed: u32, task_count: Int) -> Int {
   ids = layouts.map(layout => freezer.add_layout(layout))
   for _ in 0..task_count {
     task = random_task(edit rng, layouts)
-    frames = task.frames.map(frame => Frame {
-      layout: ids[layouts.find(frame.layout) else panic("a task uses only these layouts")],
-      address: frame.address,
-    })
-
-    if check_move(edit rng, edit freezer, task, frames) { frozen += 1 }
+    if check_move(edit rng, edit freezer, task, frames_of(task, layouts, ids)) { frozen += 1 }
   }
 
   frozen
@@ -145,4 +149,49 @@ test "a moved stack is byte for byte what the model says" (seed: u32) { _ = chec
 test "most random stacks are moved, and some are refused" {
   frozen = List.filled_by(100, seed => check_program(u32(seed), 4)).sum()
   expect 320 <= frozen < 400
+}
+
+// A task as it first was, and as it now waits.
+data Waiter { original: Task, first_size: Size, block: Block }
+
+// Tasks take turns on a few stacks that are never cleared, so each is thawed over the others'
+// pointers and frozen again with those in its dead slots. Returns how many turns were taken.
+fn check_turns(seed: u32) -> Int {
+  var rng = random.new(seed), freezer = Freezer.new(), waiters = List<Waiter>()
+  layouts = List.filled_by(4, _ => random_layout(edit rng))
+  ids = layouts.map(layout => freezer.add_layout(layout))
+  for _ in 0..3 {
+    task = random_task(edit rng, layouts)
+    if task.frames.is_empty() or not task.strays().is_empty() { continue }
+    block = freezer.freeze(task.stack, task.address, frames_of(task, layouts, ids))
+    waiters.push(Waiter { original: task, first_size: block.size(), block })
+  }
+
+  size = (waiters.map(waiter => waiter.block.room().size).max() else return 0) + 128
+  var stacks = List.filled_by(2, _ => rng.bytes(size))
+  turn_count = 4 * waiters.size
+  for _ in 0..turn_count {
+    edit waiter = waiters[rng.below(waiters.size)]
+    which = rng.below(stacks.size)
+    edit stack = stacks[which]
+    (base, start) = (0x5500_0000_0000 + u64(which << 32), 64 * rng.below(3))
+    before = copy stack
+    frames = freezer.thaw(waiter.block, edit stack[start..], base + u64(start))
+
+    // However often a task has moved, it's as if it had moved just once, and it costs no more.
+    shift = i128(frames[0].address) - waiter.original.frames[0].address
+    expect stack == waiter.original.moved(before, base, shift)
+    waiter.block = freezer.freeze(stack, base, frames)
+    expect waiter.block.size() == waiter.first_size
+  }
+
+  turn_count
+}
+
+test "tasks that wait many times on shared stacks lose nothing and gain nothing" (seed: u32) {
+  _ = check_turns(seed)
+}
+
+test "most of the tasks that are made for sharing stacks do take turns" {
+  expect List.filled_by(30, seed => check_turns(u32(seed))).sum() >= 200
 }
