@@ -29,7 +29,7 @@ pub type Freezer { plans: List<FramePlan>, workspace: freezing.Workspace }
 pub fn Freezer.new() -> Freezer { Freezer { plans: [], workspace: freezing.Workspace.new() } }
 
 pub fn Freezer.add_layout(edit self, layout: Layout) -> LayoutId fails BadLayout {
-  claim if succeeds { layouts.is_unambiguous(layout) }
+  claim succeeds == layouts.is_sound(layout)
 
   @plans.push(FramePlan.new(layout))
   LayoutId(@plans.size - 1)

@@ -46,23 +46,33 @@ BadLayout is Shown {
 
 pub fn Slot.end(self) -> Size { @offset + @size * @count }
 
-// Each slot is inside the frame, each pointer is inside its item, and no two slots share a byte.
+// Each slot is inside the frame, each pointer is inside its item, and no two slots or pointers
+// share a byte.
 pub spec fn is_unambiguous(layout: Layout) -> Bool {
   (every slot in layout.slots { fits(slot, layout.size) }) and every i, a in layout.slots {
     every j, b in layout.slots { i == j or end_of(a) <= b.offset or end_of(b) <= a.offset }
   }
 }
 
-spec fn end_of(slot: Slot) -> Int { slot.offset + slot.size * slot.count }
+pub spec fn is_sound(layout: Layout) -> Bool {
+  layout.alignment.is_power_of_two() and is_unambiguous(layout)
+}
 
-spec fn fits(slot: Slot, frame_size: Int) -> Bool {
-  slot.offset < end_of(slot) <= frame_size
-    and every offset in slot.pointers + slot.cursors { offset + 8 <= slot.size }
+pub spec fn end_of(slot: Slot) -> Int { slot.offset + slot.size * slot.count }
+
+pub spec fn fits(slot: Slot, frame_size: Int) -> Bool {
+  slot.offset < end_of(slot) <= frame_size and words_fit(slot.pointers + slot.cursors, slot.size)
+}
+
+spec fn words_fit(offsets: [Size], item_size: Int) -> Bool {
+  (every offset in offsets { offset + 8 <= item_size }) and every i, a in offsets {
+    every j, b in offsets { i == j or a + 8 <= b or b + 8 <= a }
+  }
 }
 
 // Fails unless each byte of the frame has at most one meaning.
 pub fn check(layout: Layout) fails BadLayout {
-  claim if succeeds { is_unambiguous(layout) }
+  claim succeeds == is_sound(layout)
 
   if not layout.alignment.is_power_of_two() { fail :alignment_not_power_of_two }
   for index, slot in layout.slots {
@@ -85,13 +95,19 @@ pub fn check(layout: Layout) fails BadLayout {
 }
 
 fn check_slot(slot: Slot, index: Size, frame_size: Size) fails BadLayout {
-  claim if succeeds { fits(slot, frame_size) }
+  claim succeeds == fits(slot, frame_size)
 
   if slot.size == 0 or slot.count == 0 { fail :empty_slot(index) }
   if i128(slot.size) * slot.count > frame_size - slot.offset { fail :slot_outside_frame(index) }
 
   var previous_end = 0
-  for offset in (slot.pointers + slot.cursors).sorted() {
+  offsets = (slot.pointers + slot.cursors).sorted()
+  for done, offset in offsets {
+    invariant previous_end == if done == 0 { 0 } else { offsets[done - 1] + 8 }
+    invariant every b in 0..done {
+      offsets[b] + 8 <= slot.size and every a in 0..b { offsets[a] + 8 <= offsets[b] }
+    }
+
     if offset + pointer_size > slot.size { fail :pointer_outside_item(index) }
     if offset < previous_end { fail :pointers_overlap(index) }
     previous_end = offset + pointer_size
