@@ -46,6 +46,17 @@ BadLayout is Shown {
 
 pub fn Slot.end(self) -> Size { @offset + @size * @count }
 
+// What a slot says of the byte that's `at` this distance from the start of its frame.
+pub spec fn Slot.holds(self, at: Int) -> Bool { @offset <= at < end_of(self) }
+
+pub spec fn Slot.has_pointer(self, at: Int, is_cursor: Bool) -> Bool {
+  any item in 0..@count {
+    any offset in (if is_cursor { @cursors } else { @pointers }) {
+      at == @offset + item * @size + offset
+    }
+  }
+}
+
 // Each slot is inside the frame, each pointer is inside its item, and no two slots or pointers
 // share a byte.
 pub spec fn is_unambiguous(layout: Layout) -> Bool {

@@ -1,6 +1,6 @@
 // A layout, worked out once into the steps that each freeze and thaw will follow.
 import fnv
-import ./layout { BadLayout, Layout, Slot, check, pointer_size }
+import ./layout { BadLayout, Layout, Slot, check, end_of, fits, is_sound, pointer_size }
 
 // Bytes that hold no pointer, and are copied as they are.
 pub data Run { offset: Size, size: Size }
@@ -10,50 +10,192 @@ pub data Field { offset: Size, is_cursor: Bool }
 // What to save of one or more slots. Its offsets count from the start of the frame.
 pub data Plan { runs: List<Run> = [], pointers: List<Field> = [] }
 
+pub spec fn Plan.copies(self, at: Int) -> Bool {
+  any run in @runs { run.offset <= at < run.offset + run.size }
+}
+
+pub spec fn Plan.repairs(self, at: Int) -> Bool {
+  any field in @pointers { field.offset <= at < field.offset + 8 }
+}
+
+pub spec fn Plan.covers(self, at: Int) -> Bool { @copies(at) or @repairs(at) }
+
+pub spec fn Plan.has_pointer(self, at: Int, is_cursor: Bool) -> Bool {
+  any field in @pointers { field.offset == at and field.is_cursor == is_cursor }
+}
+
+// No byte is saved twice, and none at or after `end`.
+pub spec fn Plan.is_disjoint(self, end: Int) -> Bool {
+  (every j, run in @runs {
+    run.offset + run.size <= end
+      and every i in 0..j { @runs[i].offset + @runs[i].size <= run.offset }
+  })
+    and (every j, field in @pointers {
+      field.offset + 8 <= end and every i in 0..j { @pointers[i].offset + 8 <= field.offset }
+    })
+    and every run in @runs {
+      every field in @pointers {
+        run.offset + run.size <= field.offset or field.offset + 8 <= run.offset
+      }
+    }
+}
+
+// A frame is saved in parts. One part is all its live slots, and each other slot is one `alone`.
+pub spec fn is_in_part(layout: Layout, alone: Int?, slot: Int) -> Bool {
+  0 <= slot < layout.slots.size
+    and if alone is some(index) { slot == index } else { layout.slots[slot].is_live }
+}
+
+// The plan has each byte of that part exactly once, and no other. Its pointers are just those that
+// were declared.
+pub spec fn Plan.saves(self, layout: Layout, alone: Int?) -> Bool {
+  opaque
+  @is_disjoint(layout.size)
+    and (every at: Int {
+      @covers(at) == any i, slot in layout.slots { is_in_part(layout, alone, i) and slot.holds(at) }
+    })
+    and every at: Int {
+      every is_cursor: Bool {
+        @has_pointer(at, is_cursor) == any i, slot in layout.slots {
+          is_in_part(layout, alone, i) and slot.has_pointer(at, is_cursor)
+        }
+      }
+    }
+}
+
 // A slot that isn't live has a plan of its own, for when a pointer reaches it.
 pub data PlannedSlot { start: Size, end: Size, if_reached: Plan? }
 
-pub data FramePlan {
-  size: Size,
-  alignment: Size,
+spec fn PlannedSlot.is_for(self, layout: Layout, index: Int) -> Bool {
+  layout.slots.get(index) is some(slot)
+    and @start == slot.offset
+    and @end == end_of(slot)
+    and if @if_reached is some(plan) {
+      not slot.is_live and plan.saves(layout, index)
+    } else {
+      slot.is_live
+    }
+}
+
+pub type FramePlan {
+  // The layout as it was declared, with its slots put in order of offset.
+  pub readonly layout: ProofOnly<Layout>,
+  pub readonly size: Size,
+  pub readonly alignment: Size,
   // All the live slots together, so that neighbors are copied as one run.
-  live: Plan,
-  // In order of offset.
-  slots: List<PlannedSlot>,
+  pub readonly live: Plan,
+  pub readonly slots: List<PlannedSlot>,
   // The frame is cut into cells of 2^cell_shift bytes. For each, the first slot that ends after the
   // cell's start, which is where a search begins.
   first_slots: List<u32>,
   cell_shift: Int,
   // A hash of the layout.
-  fingerprint: u64,
+  pub readonly fingerprint: u64,
+}
+  claim @size == @layout.size and @alignment == @layout.alignment and @alignment.is_power_of_two()
+  claim is_in_order(@layout)
+  claim @live.saves(@layout, none)
+  claim @slots.size == @layout.slots.size and every i, slot in @slots { slot.is_for(@layout, i) }
+  claim is_index_of(@first_slots, @cell_shift, @slots, @size)
+
+pub spec fn is_in_order(layout: Layout) -> Bool {
+  every j, slot in layout.slots {
+    fits(slot, layout.size) and every i in 0..j { end_of(layout.slots[i]) <= slot.offset }
+  }
+}
+
+// The table covers the frame, and a search that starts from it skips no slot that it needs.
+spec fn is_index_of(first_slots: [u32], cell_shift: Int, slots: [PlannedSlot], size: Int) -> Bool {
+  opaque
+  0 <= cell_shift < 64
+    and first_slots.size > size >> cell_shift
+    and every cell, first in first_slots {
+      first == 0 or (first <= slots.size and slots[first - 1].end <= cell << cell_shift)
+    }
 }
 
 pub fn FramePlan.new(layout: Layout) -> FramePlan fails BadLayout {
-  check(layout)
-
-  in_order = layout.slots.sorted_by(slot => slot.offset)
-  var live = Plan {}, slots = List<PlannedSlot>()
-  for slot in in_order {
-    if slot.is_live { live.add_slot(slot) }
-    if_reached = if slot.is_live { none } else { some(Plan.of(slot)) }
-    slots.push(PlannedSlot { start: slot.offset, end: slot.end(), if_reached })
+  claim succeeds == is_sound(layout)
+  claim if succeeds {
+    result.size == layout.size
+      and result.alignment == layout.alignment
+      and is_permutation(result.layout.slots, layout.slots)
   }
 
-  fingerprint = fnv.hash_64("{layout.size} {layout.alignment} {in_order}")
+  check(layout)
+
+  in_order = Layout { ..layout, slots: layout.slots.sorted_by(slot => slot.offset) }
+  prove is_in_order(in_order)
+  slots = planned_slots(in_order)
   cell_shift = cell_shift_for(layout.size, slots.size)
-  first_slots = List.filled_by(
-    (layout.size >> cell_shift) + 1,
-    cell => u32(slots.partition_point(slot => slot.end <= cell << cell_shift)),
-  )
   FramePlan {
     size: layout.size,
     alignment: layout.alignment,
-    live,
+    live: live_plan(in_order),
+    first_slots: index_of(slots, layout.size, cell_shift),
     slots,
-    first_slots,
     cell_shift,
-    fingerprint,
+    fingerprint: fnv.hash_64("{layout.size} {layout.alignment} {in_order.slots}"),
+    layout: proof_only(in_order),
   }
+}
+
+fn live_plan(layout: Layout) -> Plan {
+  proved require is_in_order(layout)
+  claim result.saves(layout, none)
+
+  var plan = Plan {}
+  for done, slot in layout.slots {
+    invariant plan.is_disjoint(if done == 0 { 0 } else { end_of(layout.slots[done - 1]) })
+    invariant every at: Int {
+      plan.covers(at) == any i in 0..done { layout.slots[i].is_live and layout.slots[i].holds(at) }
+    }
+
+    invariant every at: Int {
+      every is_cursor: Bool {
+        plan.has_pointer(at, is_cursor) == any i in 0..done {
+          layout.slots[i].is_live and layout.slots[i].has_pointer(at, is_cursor)
+        }
+      }
+    }
+
+    if slot.is_live { plan.add_slot(slot) }
+  }
+
+  plan
+}
+
+fn planned_slots(layout: Layout) -> List<PlannedSlot> {
+  proved require is_in_order(layout)
+  claim result.size == layout.slots.size and every i, slot in result { slot.is_for(layout, i) }
+
+  var slots = List<PlannedSlot>()
+  for index, slot in layout.slots {
+    invariant slots.size == index and every i, planned in slots { planned.is_for(layout, i) }
+
+    if_reached = if slot.is_live { none } else { some(plan_alone(layout, index)) }
+    slots.push(PlannedSlot { start: slot.offset, end: slot.end(), if_reached })
+  }
+
+  slots
+}
+
+fn plan_alone(layout: Layout, index: Size) -> Plan {
+  proved require is_in_order(layout)
+  claim result.saves(layout, index)
+
+  var plan = Plan {}
+  plan.add_slot(layout.slots[index])
+  plan
+}
+
+fn index_of(slots: [PlannedSlot], frame_size: Size, cell_shift: Int) -> List<u32> {
+  claim is_index_of(result, cell_shift, slots, frame_size)
+
+  List.filled_by(
+    (frame_size >> cell_shift) + 1,
+    cell => u32(slots.partition_point(slot => slot.end <= cell << cell_shift)),
+  )
 }
 
 // A cell is a word, unless that would make the table far larger than the list of slots.
@@ -63,46 +205,134 @@ fn cell_shift_for(frame_size: Size, slot_count: Size) -> Int {
 
 // Returns the index of the slot that holds a byte, unless the byte is in none.
 pub inline fn FramePlan.slot_at(self, offset: Int) -> Size? {
-  claim if result is some(found) { @slots[found].start <= offset < @slots[found].end }
+  claim if result is some(found) { found < @slots.size }
+  claim every i, slot in @layout.slots {
+    slot.holds(offset) == (result is some(found) and found == i)
+  }
 
   var index = Int(try @first_slots.get(offset >> @cell_shift))
-  while index < @slots.size and @slots[index].end <= offset { index += 1 }
+  while index < @slots.size and @slots[index].end <= offset {
+    invariant index == 0 or (0 < index <= @slots.size and @slots[index - 1].end <= offset)
+
+    index += 1
+  }
+
   if index < @slots.size and @slots[index].start <= offset { index } else { none }
 }
 
 pub fn FramePlan.reached_plan(self, slot: Size) -> read Plan {
-  @slots[slot].if_reached else panic("only a slot that isn't live is saved by itself")
-}
+  claim slot < @slots.size and result.saves(@layout, slot)
 
-fn Plan.of(slot: Slot) -> Plan {
-  var plan = Plan {}
-  plan.add_slot(slot)
-  plan
+  @slots[slot].if_reached else panic("only a slot that isn't live is saved by itself")
 }
 
 // The slot has to come after those that were added before.
 fn Plan.add_slot(edit self, slot: Slot) {
+  proved require fits(slot, end_of(slot)) and @is_disjoint(slot.offset)
+  claim @is_disjoint(end_of(slot))
+  claim every at: Int { @covers(at) == ((old self).covers(at) or slot.holds(at)) }
+  claim every at: Int {
+    every is_cursor: Bool {
+      @has_pointer(at, is_cursor)
+        == ((old self).has_pointer(at, is_cursor) or slot.has_pointer(at, is_cursor))
+    }
+  }
+
   var start = slot.offset
-  var fields = slot.pointers.map(offset => Field { offset, is_cursor: false })
-  fields.append(slot.cursors.map(offset => Field { offset, is_cursor: true }))
-  fields.sort_by(field => field.offset)
+  fields = fields_of(slot)
 
   // A large array of plain data shouldn't cost a step for each item.
   if not fields.is_empty() {
-    for item in slot.offset..slot.end() by slot.size {
-      for field in fields {
-        offset = item + field.offset
-        @add_run(start, offset)
-        @pointers.push(Field { ..field, offset })
-        start = offset + pointer_size
+    for item in 0..slot.count {
+      invariant slot.offset <= start <= slot.offset + item * slot.size and @is_disjoint(start)
+      invariant every at: Int {
+        @covers(at) == ((old self).covers(at) or slot.offset <= at < start)
       }
+
+      invariant every at: Int {
+        every is_cursor: Bool {
+          @has_pointer(at, is_cursor)
+            == ((old self).has_pointer(at, is_cursor)
+              or Slot { ..slot, count: item }.has_pointer(at, is_cursor))
+        }
+      }
+
+      @add_item(slot.offset + item * slot.size, fields, edit start)
     }
   }
 
   @add_run(start, slot.end())
 }
 
+// An item's pointers and cursors together, in order.
+fn fields_of(slot: Slot) -> List<Field> {
+  proved require fits(slot, end_of(slot))
+  claim every j, field in result {
+    field.offset + 8 <= slot.size and every i in 0..j { result[i].offset + 8 <= field.offset }
+  }
+
+  claim every field in result {
+    (if field.is_cursor { slot.cursors } else { slot.pointers }).has(field.offset)
+  }
+
+  claim every offset in slot.pointers { result.has(Field { offset, is_cursor: false }) }
+  claim every offset in slot.cursors { result.has(Field { offset, is_cursor: true }) }
+
+  var fields = slot.pointers.map(offset => Field { offset, is_cursor: false })
+  fields.append(slot.cursors.map(offset => Field { offset, is_cursor: true }))
+  fields.sort_by(field => field.offset)
+  fields
+}
+
+// Adds the pointers of the item that's at `item`, and the plain bytes from `start` up to each.
+fn Plan.add_item(edit self, item: Size, fields: [Field], edit start: Size) {
+  proved require start <= item and @is_disjoint(start)
+  proved require every j, field in fields {
+    every i in 0..j { fields[i].offset + 8 <= field.offset }
+  }
+
+  claim start == if fields.last() is some(last) { item + last.offset + 8 } else { old start }
+  claim @is_disjoint(start)
+  claim every at: Int {
+    @covers(at) == ((old self).covers(at) or old start <= at < start)
+  }
+
+  claim every at: Int {
+    every is_cursor: Bool {
+      @has_pointer(at, is_cursor)
+        == ((old self).has_pointer(at, is_cursor)
+          or any field in fields { at == item + field.offset and is_cursor == field.is_cursor })
+    }
+  }
+
+  for done, field in fields {
+    invariant start == if done > 0 { item + fields[done - 1].offset + 8 } else { old start }
+    invariant @is_disjoint(start)
+    invariant every at: Int {
+      @covers(at) == ((old self).covers(at) or old start <= at < start)
+    }
+
+    invariant every at: Int {
+      every is_cursor: Bool {
+        @has_pointer(at, is_cursor)
+          == ((old self).has_pointer(at, is_cursor) or any i in 0..done {
+            at == item + fields[i].offset and is_cursor == fields[i].is_cursor
+          })
+      }
+    }
+
+    offset = item + field.offset
+    @add_run(start, offset)
+    @pointers.push(Field { ..field, offset })
+    start = offset + pointer_size
+  }
+}
+
 fn Plan.add_run(edit self, start: Size, end: Size) {
+  proved require start <= end and @is_disjoint(start)
+  claim @is_disjoint(end) and @pointers == old @pointers
+  claim every at: Int { @copies(at) == ((old self).copies(at) or start <= at < end) }
+
   if start == end { return }
   if edit @runs.last() is some(last) and last.offset + last.size == start {
     last.size += end - start
