@@ -8,8 +8,15 @@ pub module
 import ./src/block as blocks
 import ./src/freezing
 import ./src/layout as layouts
-import ./src/plan { FramePlan }
+import ./src/plan { FramePlan, layouts_of }
+import ./src/task
 import ./src/thawing
+
+pub type Pointer = task.Pointer
+
+pub type Object = task.Object
+
+pub type Task = task.Task
 
 pub type Layout = layouts.Layout
 pub type Slot = layouts.Slot
@@ -26,10 +33,33 @@ pub type ThawError = thawing.ThawError
 // Knows the layout of each waiting point in a program. One freezer serves any number of tasks.
 pub type Freezer { plans: List<FramePlan>, workspace: freezing.Workspace }
 
-pub fn Freezer.new() -> Freezer { Freezer { plans: [], workspace: freezing.Workspace.new() } }
+pub fn Freezer.new() -> Freezer {
+  claim result.layouts().is_empty()
+
+  Freezer { plans: [], workspace: freezing.Workspace.new() }
+}
+
+// The layouts that have been added, by id, each with its slots in order of offset.
+pub spec fn Freezer.layouts(self) -> List<Layout> { layouts_of(@plans) }
+
+// The task that a stack holds, as this freezer's layouts describe it.
+pub spec fn Freezer.task(self, stack: [u8], address: u64, frames: [Frame]) -> Task {
+  Task { layouts: @layouts(), stack, address, frames }
+}
 
 pub fn Freezer.add_layout(edit self, layout: Layout) -> LayoutId fails BadLayout {
   claim succeeds == layouts.is_sound(layout)
+  claim if fails { identical(self, old self) }
+
+  // The new id stands for the layout as it was declared, and the others keep their meanings.
+  claim if succeeds {
+    Int(result) == (old self).layouts().size
+      and @layouts().last() is some(added)
+      and identical(@layouts(), (old self).layouts() + [added])
+      and added.size == layout.size
+      and added.alignment == layout.alignment
+      and is_permutation(added.slots, layout.slots)
+  }
 
   @plans.push(FramePlan.new(layout))
   LayoutId(@plans.size - 1)
@@ -39,6 +69,9 @@ pub fn Freezer.add_layout(edit self, layout: Layout) -> LayoutId fails BadLayout
 // Pass the whole stack, since a pointer that leads outside it is taken to be to other memory.
 pub fn Freezer.freeze(edit self, stack: [u8], address: u64, frames: [Frame]) -> Block
     fails FreezeError {
+  claim succeeds == (old self).task(stack, address, frames).can_be_frozen()
+  claim identical(@layouts(), (old self).layouts())
+
   @workspace.freeze(@plans, stack, address, frames)
 }
 

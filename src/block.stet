@@ -54,3 +54,12 @@ pub fn add_to_hash(hash: u32, fingerprint: u64) -> u32 {
 pub fn is_addressable(address: u64, size: Int) -> Bool {
   address != 0 and u64(size) <= u64.max_value() - address
 }
+
+// The code tests and rounds addresses with masks, where claims use remainders.
+pub proof fn masks_align(address: u64, alignment: Size) {
+  require alignment.is_power_of_two()
+  claim address & u64(alignment - 1) == address % alignment
+  claim address & ~u64(alignment - 1) == address - address % alignment
+
+  prove u64(alignment).is_power_of_two()
+}

@@ -1,7 +1,13 @@
 // Turns a stack into a block, in one pass over what's kept.
-import ./block { Block, Frame, Header, Room, add_to_hash, is_addressable, put_header }
+part proofs/freezing
+
+import ./block { Block, Frame, Header, Room, add_to_hash, is_addressable, masks_align, put_header }
 import ./coding { put_number, put_pointer }
-import ./plan { FramePlan, Plan }
+import ./plan { Field, FramePlan, Plan, is_in_part, layouts_of }
+import ./task {
+  Object, Pointer, Task, closed_has_needed, live_is_needed, surely_needed_is_needed,
+  targets_are_needed,
+}
 
 // A case's number is a frame's position in the caller's list.
 pub type FreezeError =
@@ -37,7 +43,9 @@ data Place { layout: Size, start: Size, end: Size, first_slot: Size }
 data SlotId { frame: Size, slot: Size, number: Size }
 
 // What one freeze reads.
-data Source { plans: [FramePlan], stack: [u8], address: u64, origin: u64 }
+type Source { plans: [FramePlan], stack: [u8], address: u64, origin: u64, task: ProofOnly<Task> }
+  claim identical(@task.layouts, layouts_of(@plans)) and @task.stack == @stack
+  claim @task.address == @address and @task.is_well_placed()
 
 // Memory that's reused by each freeze, so that the block is its only allocation.
 pub type Workspace {
@@ -52,6 +60,7 @@ pub type Workspace {
   // False once all that's left to save is what the candidates lead to.
   is_certain: Bool = true,
 }
+  claim marks_match(@is_reached, @reached)
 
 pub fn Workspace.new() -> Workspace { Workspace {} }
 
@@ -62,22 +71,46 @@ pub fn Workspace.freeze(
   address: u64,
   frames: [Frame],
 ) -> Block fails FreezeError {
+  spec task = Task { layouts: layouts_of(plans), stack, address, frames }
+
+  claim succeeds == task.can_be_frozen()
+  claim if succeeds {
+    every object: Object {
+      task.is_kept(objects_of(@reached), object) == task.needs(object, surely: false)
+    }
+  }
+
   if not is_addressable(address, stack.size) { fail :bad_stack_address }
   @reset()
-  alignment = @place_frames(plans, stack.size, address, frames)
+  alignment = @place_frames(plans, stack.size, address, frames, proof_only(task))
   origin = (frames.first()?.address else address) & ~u64(alignment - 1)
-  source = Source { plans, stack, address, origin }
+  source = Source { plans, stack, address, origin, task: proof_only(task) }
 
   @put_places(source, alignment)
-  for frame in 0..frames.size { @save(source, frame, plans[@places[frame].layout].live) }
+  @save_live(source)
   @save_reached(source, from: 0)
+  proof search_is_over(task, @found())
   @save_candidates(source)
+  proof search_is_over(task, @found())
+  proof live_is_needed(task, false)
   Block { bytes: copy @out[..] }
 }
 
 // This comes first and not last, so that a freeze that was refused leaves nothing for the next.
 fn Workspace.reset(edit self) {
-  for id in @reached { @is_reached[id.number] = false }
+  claim @reached.is_empty() and @candidates.is_empty() and @is_certain
+  claim @places.is_empty() and @out.is_empty()
+
+  for done, id in @reached {
+    invariant every number, is_marked in @is_reached {
+      if is_marked {
+        any i in done..@reached.size { @reached[i].number == number }
+      }
+    }
+
+    @is_reached[id.number] = false
+  }
+
   @reached.clear()
   @candidates.clear()
   @is_certain = true
@@ -92,11 +125,29 @@ fn Workspace.place_frames(
   stack_size: Size,
   address: u64,
   frames: [Frame],
+  task: ProofOnly<Task>,
 ) -> Size fails FreezeError {
+  proved require identical(task.layouts, layouts_of(plans)) and task.frames == frames
+  proved require task.stack.size == stack_size and task.address == address
+  proved require is_addressable(address, stack_size) and @places.is_empty()
+  claim succeeds == task.is_well_placed()
+  claim if succeeds { are_places_of(task, @places) }
+
   var alignment: Size = 1, previous_end = 0, slot_count: Size = 0
   for index, frame in frames {
+    invariant @places.size == index and every i in 0..index {
+      task.is_frame_well_placed(i)
+        and is_place_of(task, @places, i)
+        and @places[i].end <= previous_end
+        and @places[i].first_slot + task.layout(i).slots.size <= slot_count
+    }
+
+    invariant previous_end == if index == 0 { 0 } else { @places[index - 1].end }
+
     layout = Int(frame.layout)
     plan = plans.get(layout) else fail :unknown_layout(index)
+    prove identical(task.layout(index), plan.layout)
+    proof masks_align(frame.address, plan.alignment)
     if frame.address & u64(plan.alignment - 1) != 0 { fail :frame_misaligned(index) }
     start = i128(frame.address) - address
     if not 0 <= start <= stack_size - plan.size { fail :frame_outside_stack(index) }
@@ -129,14 +180,50 @@ fn Workspace.put_places(edit self, source: Source, alignment: Size) {
   @out.put_le32(hash)
 }
 
+fn Workspace.save_live(edit self, source: Source) fails FreezeError {
+  proved require @is_searching(source.task) and @is_certain
+  claim if fails { not source.task.can_be_frozen() }
+  claim if succeeds {
+    @is_searching(source.task) and @found().has_followed(source.task, 0)
+  }
+
+  for frame in 0..@places.size {
+    invariant @is_searching(source.task)
+    invariant every owner: Object {
+      if owner.frame < frame and source.task.slot(owner).is_live {
+        @found().has_followed_from(source.task, owner)
+      }
+    }
+
+    proof live_is_needed(source.task, true)
+    @save(source, frame, source.plans[@places[frame].layout].live, proof_only(none))
+  }
+}
+
 // Saving a slot may reach more of them, so the list grows as it's read.
 fn Workspace.save_reached(edit self, source: Source, from: Size) fails FreezeError {
+  proved require @is_searching(source.task)
+    and from <= @reached.size
+    and @found().has_followed(source.task, from)
+  claim if fails { @is_certain and not source.task.can_be_frozen() }
+  claim if succeeds {
+    @is_searching(source.task) and @found().has_followed(source.task, @reached.size)
+  }
+
+  claim @is_certain or @candidates == old @candidates
+
   var done = from
   while done < @reached.size {
+    invariant @is_searching(source.task)
+      and done <= @reached.size
+      and @found().has_followed(source.task, done)
+    invariant @is_certain or @candidates == old @candidates
+
     id = @reached[done]
     put_number(edit @out, id.frame)
     put_number(edit @out, id.slot)
-    @save(source, id.frame, source.plans[@places[id.frame].layout].reached_plan(id.slot))
+    plan = source.plans[@places[id.frame].layout].reached_plan(id.slot)
+    @save(source, id.frame, plan, proof_only(id.slot))
     done += 1
   }
 }
@@ -144,58 +231,161 @@ fn Workspace.save_reached(edit self, source: Source, from: Size) fails FreezeErr
 // A cursor between two slots belongs to only one of them. The other may be dead and full of stale
 // pointers, which mustn't get a sound stack refused. So these are saved last, and leniently.
 fn Workspace.save_candidates(edit self, source: Source) fails FreezeError {
+  proved require @is_searching(source.task) and @found().has_followed(source.task, @reached.size)
+  claim succeeds
+    and @is_searching(source.task)
+    and @found().has_followed(source.task, @reached.size)
+  claim @candidates.is_empty() and not @is_certain
+
   done = @reached.size
+  proof surely_needed_is_needed(source.task)
   @is_certain = false
-  while @candidates.pop() is some(id) { @keep(source.plans, id) }
+  while @candidates.pop() is some(id) {
+    invariant @is_searching(source.task) and @found().has_followed(source.task, done)
+
+    spec earlier = Found { ..@found(), candidates: objects_of(@candidates + [id]) }
+    @keep(source, id)
+    proof finds_add_up(source.task, earlier, @found())
+  }
+
   @save_reached(source, from: done)
 }
 
-fn Workspace.save(edit self, source: Source, frame: Size, plan: Plan) fails FreezeError {
+// Saves the part of a frame that the plan is for, and follows its pointers.
+fn Workspace.save(edit self, source: Source, frame: Size, plan: Plan, alone: ProofOnly<Int?>)
+    fails FreezeError {
+  spec task = source.task
+
+  proved require @is_searching(task) and frame < @places.size
+  proved require plan.saves(task.layout(frame), alone)
+  proved require every slot in 0..task.layout(frame).slots.size {
+    if is_in_part(task.layout(frame), alone, slot) {
+      task.needs(Object { frame, slot }, @is_certain)
+    }
+  }
+
+  claim if fails { @is_certain and not task.can_be_frozen() }
+  claim @is_searching(task) and @found().extends(task, (old self).found())
+  claim @is_certain or @candidates == old @candidates
+  claim if succeeds {
+    every owner: Object {
+      if owner.frame == frame and is_in_part(task.layout(frame), alone, owner.slot) {
+        @found().has_followed_from(task, owner)
+      }
+    }
+  }
+
   start = @places[frame].start
   bytes = source.stack[start..]
   for run in plan.runs { @out.extend(bytes[run.offset..run.offset + run.size]) }
 
-  for field in plan.pointers {
-    target = bytes.load_le64(field.offset)
-
-    // An address below the stack wraps around, to a distance that's beyond it.
-    distance = target -% source.address
-    size = u64(source.stack.size)
-    if distance <= size and @follow(source.plans, Int(distance), field.is_cursor) {
-      put_pointer(edit @out, target - source.origin, true)
-    } else if distance < size and @is_certain {
-      stored_at = source.address + u64(start + field.offset)
-      fail :stray_pointer(StrayPointer { stored_at, target })
-    } else {
-      put_pointer(edit @out, target, false)
+  for done, field in plan.pointers {
+    invariant @is_searching(task) and @found().extends(task, (old self).found())
+    invariant @is_certain or @candidates == old @candidates
+    invariant every i in 0..done {
+      @found().has_dealt_with(task, pointer_in(task, frame, plan.pointers[i]))
     }
+
+    proof plan_has_pointers(task, frame, plan, alone)
+    @save_pointer(source, start + field.offset, bytes.load_le64(field.offset), field.is_cursor)
+  }
+
+  proof plan_has_pointers(task, frame, plan, alone)
+}
+
+inline fn Workspace.save_pointer(edit self, source: Source, at: Int, target: u64, is_cursor: Bool)
+    fails FreezeError {
+  spec task = source.task
+  spec pointer = Pointer { target, is_cursor }
+
+  proved require @is_searching(task) and task.uses(pointer, @is_certain)
+  claim fails == (@is_certain and task.is_stray(pointer))
+  claim @is_searching(task) and @found().extends(task, (old self).found())
+  claim @is_certain or @candidates == old @candidates
+  claim if succeeds { @found().has_dealt_with(task, pointer) }
+
+  proof objects_are_in_stack(source, @places)
+
+  // An address below the stack wraps around, to a distance that's beyond it.
+  distance = target -% source.address
+  size = u64(source.stack.size)
+  if distance <= size and @follow(source, Int(distance), is_cursor) {
+    put_pointer(edit @out, target - source.origin, true)
+  } else if distance < size and @is_certain {
+    fail :stray_pointer(StrayPointer { stored_at: source.address + u64(at), target })
+  } else {
+    put_pointer(edit @out, target, false)
   }
 }
 
 // Keeps what a pointer to this offset in the stack leads to. Returns false if that's no slot.
-fn Workspace.follow(edit self, plans: [FramePlan], offset: Int, is_cursor: Bool) -> Bool {
-  here = @slot_at(plans, offset)
-  before = if is_cursor { @slot_at(plans, offset - 1) } else { none }
+fn Workspace.follow(edit self, source: Source, offset: Int, is_cursor: Bool) -> Bool {
+  spec task = source.task
+  spec pointer = Pointer { target: source.address + offset, is_cursor }
+
+  proved require @is_searching(task) and task.uses(pointer, @is_certain)
+  claim result == task.points_to_any(pointer)
+  claim @is_certain or @candidates == old @candidates
+  claim @is_searching(task)
+    and @found().extends(task, (old self).found())
+    and @found().has_targets(task, pointer)
+
+  here = @slot_at(source, offset)
+  before = if is_cursor { @slot_at(source, offset - 1) } else { none }
+  prove every object: Object {
+    task.points_to(pointer, object) == (names(here, object) or names(before, object))
+  }
+
+  proof surely_needed_is_needed(task)
+  proof targets_are_needed(task, pointer, @is_certain)
+  proof targets_are_needed(task, pointer, false)
+
   if here is some(upper) and before is some(lower) and lower != upper and @is_certain {
+    prove task.points_to(pointer, lower.object()) and task.points_to(pointer, upper.object())
+    prove lower.object() != upper.object()
     @candidates.extend([lower, upper])
+    prove objects_of(@candidates).has(lower.object())
+      and objects_of(@candidates).has(upper.object())
+    prove @found().has_targets(task, pointer)
+    proof finds_add_up(task, (old self).found(), @found())
     return true
   }
 
-  if here is some(id) { @keep(plans, id) }
-  if before is some(id) { @keep(plans, id) }
+  if here is some(id) { @keep(source, id) }
+  if before is some(id) { @keep(source, id) }
+  prove @found().has_targets(task, pointer)
   here is not none or before is not none
 }
 
-fn Workspace.keep(edit self, plans: [FramePlan], id: SlotId) {
-  is_live = plans[@places[id.frame].layout].slots[id.slot].if_reached is none
+fn Workspace.keep(edit self, source: Source, id: SlotId) {
+  spec task = source.task
+
+  proved require @is_searching(task)
+    and id.is_in(task, @places)
+    and task.needs(id.object(), @is_certain)
+  claim @is_searching(task)
+    and @found().extends(task, (old self).found())
+    and task.is_kept(objects_of(@reached), id.object())
+
+  is_live = source.plans[@places[id.frame].layout].slots[id.slot].if_reached is none
   if is_live or @is_reached[id.number] { return }
   @is_reached[id.number] = true
   @reached.push(id)
+  proof finds_add_up(task, (old self).found(), @found())
 }
 
-inline fn Workspace.slot_at(self, plans: [FramePlan], offset: Int) -> SlotId? {
+inline fn Workspace.slot_at(self, source: Source, offset: Int) -> SlotId? {
+  spec task = source.task
+
+  proved require are_places_of(task, @places)
+  claim if result is some(id) { id.is_in(task, @places) }
+  claim every object: Object {
+    (task.start(object) <= source.address + offset < task.end(object)) == names(result, object)
+  }
+
+  proof objects_are_in_stack(source, @places)
   frame = @places.partition_point(place => place.end <= offset)
   place = try @places.get(frame)
-  slot = try plans[place.layout].slot_at(offset - place.start)
+  slot = try source.plans[place.layout].slot_at(offset - place.start)
   SlotId { frame, slot, number: place.first_slot + slot }
 }

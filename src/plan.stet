@@ -98,6 +98,8 @@ pub type FramePlan {
   claim @slots.size == @layout.slots.size and every i, slot in @slots { slot.is_for(@layout, i) }
   claim is_index_of(@first_slots, @cell_shift, @slots, @size)
 
+pub spec fn layouts_of(plans: [FramePlan]) -> List<Layout> { plans.map(plan => plan.layout) }
+
 pub spec fn is_in_order(layout: Layout) -> Bool {
   every j, slot in layout.slots {
     fits(slot, layout.size) and every i in 0..j { end_of(layout.slots[i]) <= slot.offset }

@@ -1,0 +1,129 @@
+// The spec's words, for claims to use. They're about layouts as they were declared, and share no
+// code with freezing or thawing. Nothing here is ever run.
+part proofs/task
+
+import ./block { Frame }
+import ./layout { Layout, Slot, end_of }
+
+// A task at a waiting point: its stack, where that is, its frames, and the layouts that they name.
+pub spec data Task { layouts: List<Layout>, stack: List<u8>, address: Int, frames: List<Frame> }
+
+// A frame's position in the task's list, and a slot's position in that frame's layout.
+pub spec data Object { frame: Int, slot: Int }
+
+// What a field that's declared as a pointer or a cursor holds.
+pub spec data Pointer { target: Int, is_cursor: Bool }
+
+// ## Where things are
+// A frame that the task doesn't have has no slots, and an object that it doesn't have has no bytes.
+
+pub spec fn Task.layout(self, frame: Int) -> Layout {
+  if @frames.get(frame) is some(found) and @layouts.get(Int(found.layout)) is some(layout) {
+    layout
+  } else {
+    Layout { size: 0, slots: [], alignment: 1 }
+  }
+}
+
+pub spec fn Task.slot(self, object: Object) -> Slot {
+  @layout(object.frame).slots.get(object.slot)
+    else Slot { offset: 0, size: 0, count: 0, is_live: false }
+}
+
+pub spec fn Task.frame_start(self, frame: Int) -> Int {
+  if @frames.get(frame) is some(found) { Int(found.address) } else { @address }
+}
+
+pub spec fn Task.frame_end(self, frame: Int) -> Int { @frame_start(frame) + @layout(frame).size }
+
+pub spec fn Task.start(self, object: Object) -> Int {
+  @frame_start(object.frame) + @slot(object).offset
+}
+
+pub spec fn Task.end(self, object: Object) -> Int {
+  @frame_start(object.frame) + end_of(@slot(object))
+}
+
+// The 64 bits that are `at` this distance from the start of a frame.
+pub spec fn Task.word(self, frame: Int, at: Int) -> u64 {
+  index = @frame_start(frame) - @address + at
+  if 0 <= index <= @stack.size - 8 { @stack.load_le64(index) } else { 0 }
+}
+
+// The stack avoids both ends of the address space, and its frames are known, aligned, inside it,
+// and in order.
+pub spec fn Task.is_well_placed(self) -> Bool {
+  0 < @address
+    and @address + @stack.size < 1 << 64
+    and every frame in 0..@frames.size { @is_frame_well_placed(frame) }
+}
+
+pub spec fn Task.is_frame_well_placed(self, frame: Int) -> Bool {
+  @frames.get(frame) is some(found)
+    and 0 <= Int(found.layout) < @layouts.size
+    and @layout(frame).alignment > 0
+    and @frame_start(frame) % @layout(frame).alignment == 0
+    and @address <= @frame_start(frame)
+    and @frame_end(frame) <= @address + @stack.size
+    and every earlier in 0..frame { @frame_end(earlier) <= @frame_start(frame) }
+}
+
+// ## What's needed
+
+pub spec fn Task.holds(self, owner: Object, pointer: Pointer) -> Bool {
+  any at: Int {
+    @slot(owner).has_pointer(at, pointer.is_cursor) and @word(owner.frame, at) == pointer.target
+  }
+}
+
+pub spec fn Task.points_to(self, pointer: Pointer, object: Object) -> Bool {
+  @start(object) < @end(object)
+    and @start(object) <= pointer.target
+    and (pointer.target < @end(object) or (pointer.is_cursor and pointer.target == @end(object)))
+}
+
+pub spec fn Task.points_to_any(self, pointer: Pointer) -> Bool {
+  any object: Object { @points_to(pointer, object) }
+}
+
+// A cursor that's where two objects touch leads to both, but to neither of them `surely`.
+pub spec fn Task.leads_to(self, pointer: Pointer, object: Object, surely: Bool) -> Bool {
+  @points_to(pointer, object)
+    and (not surely or every other: Object { other == object or not @points_to(pointer, other) })
+}
+
+spec data Chain { objects: List<Object> }
+
+// Whether the object is live, or a chain of pointers of any length leads to it from a live one.
+pub spec fn Task.needs(self, object: Object, surely: Bool) -> Bool {
+  opaque
+  any chain: Chain { @is_chain_to(chain, object, surely) }
+}
+
+spec fn Task.is_chain_to(self, chain: Chain, end: Object, surely: Bool) -> Bool {
+  objects = chain.objects
+  objects.size > 0
+    and @slot(objects[0]).is_live
+    and objects[objects.size - 1] == end
+    and every i in 1..objects.size { @links(objects[i - 1], objects[i], surely) }
+}
+
+pub spec fn Task.links(self, owner: Object, object: Object, surely: Bool) -> Bool {
+  any pointer: Pointer {
+    @holds(owner, pointer) and @leads_to(pointer, object, surely)
+  }
+}
+
+pub spec fn Task.uses(self, pointer: Pointer, surely: Bool) -> Bool {
+  any owner: Object { @needs(owner, surely) and @holds(owner, pointer) }
+}
+
+// It leads into the stack, but to no object.
+pub spec fn Task.is_stray(self, pointer: Pointer) -> Bool {
+  @address <= pointer.target < @address + @stack.size and not @points_to_any(pointer)
+}
+
+pub spec fn Task.can_be_frozen(self) -> Bool {
+  @is_well_placed()
+    and every pointer: Pointer { not (@uses(pointer, surely: true) and @is_stray(pointer)) }
+}
