@@ -72,6 +72,9 @@ pub fn Freezer.freeze(edit self, stack: [u8], address: u64, frames: [Frame]) -> 
   claim succeeds == (old self).task(stack, address, frames).can_be_frozen()
   claim identical(@layouts(), (old self).layouts())
 
+  // By its type's claim, a block holds just the objects that its task needs.
+  claim if succeeds { identical(result.task(), @task(stack, address, frames)) }
+
   @workspace.freeze(@plans, stack, address, frames)
 }
 

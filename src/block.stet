@@ -8,7 +8,9 @@
 //
 // Positions count from the origin, which is the first frame's address rounded down to the
 // strictest alignment of any frame. So if the origin is aligned, then every frame is.
-import ./coding { put_number, read_number }
+import ./coding { number_bytes, put_number, read_number }
+import ./format { Contents }
+import ./task { Task }
 
 pub type LayoutId = distinct Int
 
@@ -20,7 +22,21 @@ pub data Room { size: Int, alignment: Size }
 
 pub data Header { room: Room, frame_count: Size }
 
-pub type Block { internal bytes: List<u8> }
+pub type Block {
+  internal readonly bytes: List<u8>,
+  internal readonly contents: ProofOnly<Contents>,
+}
+  claim @contents.is_complete() and @bytes == @contents.bytes()
+
+internal fn Block.new(take bytes: List<u8>, contents: ProofOnly<Contents>) -> Block {
+  proved require contents.is_complete() and bytes == contents.bytes()
+  claim identical(result.contents, contents)
+
+  Block { bytes, contents }
+}
+
+// The task that was frozen, as it then was.
+pub spec fn Block.task(self) -> Task { @contents.task }
 
 // The number of bytes that the block holds.
 pub fn Block.size(self) -> Size { @bytes.size }
@@ -33,6 +49,12 @@ pub fn Block.room(self) -> Room {
 }
 
 pub fn put_header(edit out: List<u8>, header: Header) {
+  claim out
+    == old out
+      + number_bytes(header.room.size)
+      + number_bytes(u64(header.room.alignment).trailing_zeros())
+      + number_bytes(header.frame_count)
+
   put_number(edit out, header.room.size)
   put_number(edit out, u64(header.room.alignment).trailing_zeros())
   put_number(edit out, header.frame_count)

@@ -14,13 +14,33 @@ const value_masks: [u64; 9] = [
   0xffff_ffff_ffff_ffff,
 ]
 
-pub fn put_number(edit out: List<u8>, number: Int) { leb128.put(edit out, u64(number)) }
+pub spec fn number_bytes(number: Int) -> List<u8> {
+  opaque
+
+  claim result.size >= 1
+
+  leb128.encoding(max(number, 0))
+}
+
+pub fn put_number(edit out: List<u8>, number: Int) {
+  claim out == old out + number_bytes(number)
+
+  leb128.put(edit out, u64(number))
+}
 
 pub fn read_number(bytes: [u8], edit at: Int) -> Int {
   Int(leb128.read(bytes, edit at) else panic("a block holds whole numbers"))
 }
 
+pub spec fn pointer_bytes(value: u64, is_relative: Bool) -> List<u8> {
+  opaque
+  length = (value.bit_width() + 7) / 8
+  [u8(length + if is_relative { 16 } else { 0 })] + value.le_bytes()[..length]
+}
+
 pub fn put_pointer(edit out: List<u8>, value: u64, is_relative: Bool) {
+  claim out == old out + pointer_bytes(value, is_relative)
+
   length = (value.bit_width() + 7) / 8
   out.push(u8(length) | if is_relative { relative_flag } else { 0 })
   out.extend(value.le_bytes()[..length])

@@ -3,6 +3,10 @@ part proofs/freezing
 
 import ./block { Block, Frame, Header, Room, add_to_hash, is_addressable, masks_align, put_header }
 import ./coding { put_number, put_pointer }
+import ./format {
+  Contents, all_live_bytes, end_before, hash_of, header_bytes, live_bytes, part_bytes, place_bytes,
+  places_bytes, pointer_in, reached_bytes, run_bytes, saved_pointer,
+}
 import ./plan { Field, FramePlan, Plan, is_in_part, layouts_of }
 import ./task {
   Object, Pointer, Task, closed_has_needed, live_is_needed, surely_needed_is_needed,
@@ -45,7 +49,7 @@ data SlotId { frame: Size, slot: Size, number: Size }
 // What one freeze reads.
 type Source { plans: [FramePlan], stack: [u8], address: u64, origin: u64, task: ProofOnly<Task> }
   claim identical(@task.layouts, layouts_of(@plans)) and @task.stack == @stack
-  claim @task.address == @address and @task.is_well_placed()
+  claim @task.address == @address and @task.is_well_placed() and @task.origin() == @origin
 
 // Memory that's reused by each freeze, so that the block is its only allocation.
 pub type Workspace {
@@ -75,25 +79,25 @@ pub fn Workspace.freeze(
 
   claim succeeds == task.can_be_frozen()
   claim if succeeds {
-    every object: Object {
-      task.is_kept(objects_of(@reached), object) == task.needs(object, surely: false)
-    }
+    identical(result.contents.task, task) and identical(result.contents.plans, plans)
   }
 
   if not is_addressable(address, stack.size) { fail :bad_stack_address }
   @reset()
   alignment = @place_frames(plans, stack.size, address, frames, proof_only(task))
+  proof masks_align(frames.first()?.address else address, alignment)
   origin = (frames.first()?.address else address) & ~u64(alignment - 1)
   source = Source { plans, stack, address, origin, task: proof_only(task) }
 
   @put_places(source, alignment)
   @save_live(source)
+  prove @has_written(source, 0)
   @save_reached(source, from: 0)
   proof search_is_over(task, @found())
   @save_candidates(source)
   proof search_is_over(task, @found())
   proof live_is_needed(task, false)
-  Block { bytes: copy @out[..] }
+  Block.new(copy @out[..], proof_only(Contents { task, plans, reached: objects_of(@reached) }))
 }
 
 // This comes first and not last, so that a freeze that was refused leaves nothing for the next.
@@ -132,6 +136,7 @@ fn Workspace.place_frames(
   proved require is_addressable(address, stack_size) and @places.is_empty()
   claim succeeds == task.is_well_placed()
   claim if succeeds { are_places_of(task, @places) }
+  claim if succeeds { result == task.alignment() and result.is_power_of_two() }
 
   var alignment: Size = 1, previous_end = 0, slot_count: Size = 0
   for index, frame in frames {
@@ -142,6 +147,7 @@ fn Workspace.place_frames(
         and @places[i].first_slot + task.layout(i).slots.size <= slot_count
     }
 
+    invariant alignment == task.alignment_of_first(index) and alignment.is_power_of_two()
     invariant previous_end == if index == 0 { 0 } else { @places[index - 1].end }
 
     layout = Int(frame.layout)
@@ -164,13 +170,23 @@ fn Workspace.place_frames(
 }
 
 fn Workspace.put_places(edit self, source: Source, alignment: Size) {
+  spec task = source.task
+
+  proved require are_places_of(task, @places) and alignment == task.alignment() and @out.is_empty()
+  claim @out == header_bytes(task) + places_bytes(task, source.plans)
+
   // This is negative if rounding down took the origin out of the stack.
   origin = Int(i128(source.origin) - source.address)
   size = if @places.last() is some(last) { last.end - origin } else { 0 }
   put_header(edit @out, Header { room: Room { size, alignment }, frame_count: @places.size })
 
   var previous_end = origin, hash = u32(0)
-  for place in @places {
+  for done, place in @places {
+    invariant @out
+      == header_bytes(task) + range_list(0, done).flat_map(frame => place_bytes(task, frame))
+    invariant previous_end == end_before(task, done) - task.address
+    invariant hash == hash_of(task, source.plans, done)
+
     put_number(edit @out, place.layout)
     put_number(edit @out, place.start - previous_end)
     previous_end = place.end
@@ -187,7 +203,12 @@ fn Workspace.save_live(edit self, source: Source) fails FreezeError {
     @is_searching(source.task) and @found().has_followed(source.task, 0)
   }
 
+  claim if succeeds { @out == old @out + all_live_bytes(source.task, source.plans) }
+
   for frame in 0..@places.size {
+    invariant @out
+      == old @out
+        + range_list(0, frame).flat_map(each => live_bytes(source.task, source.plans, each))
     invariant @is_searching(source.task)
     invariant every owner: Object {
       if owner.frame < frame and source.task.slot(owner).is_live {
@@ -212,18 +233,26 @@ fn Workspace.save_reached(edit self, source: Source, from: Size) fails FreezeErr
 
   claim @is_certain or @candidates == old @candidates
 
+  proved require @has_written(source, from)
+  claim if succeeds { @has_written(source, @reached.size) }
+
   var done = from
   while done < @reached.size {
+    invariant @has_written(source, done)
     invariant @is_searching(source.task)
       and done <= @reached.size
       and @found().has_followed(source.task, done)
     invariant @is_certain or @candidates == old @candidates
 
     id = @reached[done]
+    spec (saved, out) = (objects_of(@reached)[..done], @out)
     put_number(edit @out, id.frame)
     put_number(edit @out, id.slot)
     plan = source.plans[@places[id.frame].layout].reached_plan(id.slot)
     @save(source, id.frame, plan, proof_only(id.slot))
+    prove @out == out + reached_bytes(source.task, source.plans, id.object())
+    prove identical(objects_of(@reached)[..done + 1], saved + [id.object()])
+    proof one_more_reached(source.task, source.plans, saved, id.object())
     done += 1
   }
 }
@@ -235,12 +264,15 @@ fn Workspace.save_candidates(edit self, source: Source) fails FreezeError {
   claim succeeds
     and @is_searching(source.task)
     and @found().has_followed(source.task, @reached.size)
-  claim @candidates.is_empty() and not @is_certain
+  proved require @has_written(source, @reached.size)
+  claim @candidates.is_empty() and not @is_certain and @has_written(source, @reached.size)
 
   done = @reached.size
   proof surely_needed_is_needed(source.task)
   @is_certain = false
   while @candidates.pop() is some(id) {
+    invariant @found().reached.size >= done
+      and identical(objects_of(@reached)[..done], objects_of(old @reached))
     invariant @is_searching(source.task) and @found().has_followed(source.task, done)
 
     spec earlier = Found { ..@found(), candidates: objects_of(@candidates + [id]) }
@@ -275,11 +307,21 @@ fn Workspace.save(edit self, source: Source, frame: Size, plan: Plan, alone: Pro
     }
   }
 
+  claim if succeeds { @out == old @out + part_bytes(task, frame, plan) }
+
   start = @places[frame].start
   bytes = source.stack[start..]
-  for run in plan.runs { @out.extend(bytes[run.offset..run.offset + run.size]) }
+  for done, run in plan.runs {
+    invariant @out == old @out + plan.runs[..done].flat_map(each => run_bytes(task, frame, each))
 
+    @out.extend(bytes[run.offset..run.offset + run.size])
+  }
+
+  spec with_runs = @out
   for done, field in plan.pointers {
+    invariant @out
+      == with_runs
+        + plan.pointers[..done].flat_map(each => saved_pointer(task, pointer_in(task, frame, each)))
     invariant @is_searching(task) and @found().extends(task, (old self).found())
     invariant @is_certain or @candidates == old @candidates
     invariant every i in 0..done {
@@ -303,6 +345,7 @@ inline fn Workspace.save_pointer(edit self, source: Source, at: Int, target: u64
   claim @is_searching(task) and @found().extends(task, (old self).found())
   claim @is_certain or @candidates == old @candidates
   claim if succeeds { @found().has_dealt_with(task, pointer) }
+  claim if succeeds { @out == old @out + saved_pointer(task, pointer) }
 
   proof objects_are_in_stack(source, @places)
 

@@ -25,6 +25,10 @@ pub spec fn Task.layout(self, frame: Int) -> Layout {
   }
 }
 
+pub spec fn Task.has(self, object: Object) -> Bool {
+  0 <= object.slot < @layout(object.frame).slots.size
+}
+
 pub spec fn Task.slot(self, object: Object) -> Slot {
   @layout(object.frame).slots.get(object.slot)
     else Slot { offset: 0, size: 0, count: 0, is_live: false }
@@ -66,6 +70,27 @@ pub spec fn Task.is_frame_well_placed(self, frame: Int) -> Bool {
     and @address <= @frame_start(frame)
     and @frame_end(frame) <= @address + @stack.size
     and every earlier in 0..frame { @frame_end(earlier) <= @frame_start(frame) }
+}
+
+// ## The room that the frames need
+
+// The strictest alignment of any frame.
+pub spec fn Task.alignment(self) -> Int { @alignment_of_first(@frames.size) }
+
+pub spec fn Task.alignment_of_first(self, count: Int) -> Int {
+  claim result >= 1
+
+  if count <= 0 {
+    1
+  } else {
+    max(@alignment_of_first(count - 1), @layout(count - 1).alignment)
+  }
+}
+
+pub spec fn Task.origin(self) -> Int { @frame_start(0) - @frame_start(0) % @alignment() }
+
+pub spec fn Task.room_size(self) -> Int {
+  if @frames.is_empty() { 0 } else { @frame_end(@frames.size - 1) - @origin() }
 }
 
 // ## What's needed

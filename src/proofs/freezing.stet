@@ -42,7 +42,9 @@ spec fn marks_match(marks: [Bool], reached: [SlotId]) -> Bool {
 spec fn Workspace.is_searching(self, task: Task) -> Bool {
   are_places_of(task, @places)
     and (every id in @reached {
-      id.is_in(task, @places) and task.needs(id.object(), @is_certain)
+      id.is_in(task, @places)
+        and task.needs(id.object(), @is_certain)
+        and not task.slot(id.object()).is_live
     })
     and every id in @candidates { id.is_in(task, @places) and task.needs(id.object(), false) }
 }
@@ -121,10 +123,6 @@ proof fn search_is_over(task: Task, found: Found) {
   closed_has_needed(task, found.reached, found.is_certain)
 }
 
-spec fn pointer_in(task: Task, frame: Int, field: Field) -> Pointer {
-  Pointer { target: task.word(frame, field.offset), is_cursor: field.is_cursor }
-}
-
 proof fn plan_has_pointers(task: Task, frame: Int, plan: Plan, alone: Int?) {
   require plan.saves(task.layout(frame), alone)
   claim every field in plan.pointers {
@@ -156,4 +154,20 @@ proof fn objects_are_in_stack(source: Source, places: [Place]) {
           <= source.address + source.stack.size
     }
   }
+}
+
+// What `out` holds once the first `count` of the reached slots have been saved.
+spec fn Workspace.has_written(self, source: Source, count: Int) -> Bool {
+  0 <= count <= @reached.size
+    and @out
+      == Contents {
+        task: source.task,
+        plans: source.plans,
+        reached: objects_of(@reached)[..count],
+      }.bytes()
+}
+
+proof fn one_more_reached(task: Task, plans: [FramePlan], reached: [Object], object: Object) {
+  claim Contents { task, plans, reached: reached + [object] }.bytes()
+    == Contents { task, plans, reached }.bytes() + reached_bytes(task, plans, object)
 }

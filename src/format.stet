@@ -1,0 +1,109 @@
+// The bytes that a task freezes into, for claims to use. block.stet describes them in words.
+// Freezing is proved to write these, and thawing to restore the task from them.
+import ./block { add_to_hash }
+import ./coding { number_bytes, pointer_bytes }
+import ./plan { Field, FramePlan, Plan, Run, layouts_of }
+import ./task { Object, Pointer, Task }
+
+// A task, the plans that it was frozen by, and the objects that only pointers keep.
+pub spec data Contents { task: Task, plans: List<FramePlan>, reached: List<Object> }
+
+// The objects that are saved are exactly those that the task needs.
+pub spec fn Contents.is_complete(self) -> Bool {
+  identical(@task.layouts, layouts_of(@plans))
+    and @task.is_well_placed()
+    and (every object: Object {
+      @task.is_kept(@reached, object) == @task.needs(object, false)
+    })
+    and every object in @reached { @task.has(object) and not @task.slot(object).is_live }
+}
+
+pub spec fn Contents.bytes(self) -> List<u8> {
+  opaque
+  header_bytes(@task)
+    + places_bytes(@task, @plans)
+    + all_live_bytes(@task, @plans)
+    + all_reached_bytes(@task, @plans, @reached)
+}
+
+pub spec fn header_bytes(task: Task) -> List<u8> {
+  opaque
+  number_bytes(task.room_size())
+    + number_bytes(u64.wrap(task.alignment()).trailing_zeros())
+    + number_bytes(task.frames.size)
+}
+
+pub spec fn places_bytes(task: Task, plans: [FramePlan]) -> List<u8> {
+  opaque
+  range_list(0, task.frames.size).flat_map(frame => place_bytes(task, frame))
+    + hash_of(task, plans, task.frames.size).le_bytes()
+}
+
+pub spec fn place_bytes(task: Task, frame: Int) -> List<u8> {
+  opaque
+  number_bytes(layout_id(task, frame))
+    + number_bytes(task.frame_start(frame) - end_before(task, frame))
+}
+
+pub spec fn end_before(task: Task, frame: Int) -> Int {
+  if frame == 0 { task.origin() } else { task.frame_end(frame - 1) }
+}
+
+pub spec fn layout_id(task: Task, frame: Int) -> Int {
+  if task.frames.get(frame) is some(found) { Int(found.layout) } else { -1 }
+}
+
+// The hash of the first `count` frames' layouts.
+pub spec fn hash_of(task: Task, plans: [FramePlan], count: Int) -> u32 {
+  if count <= 0 { return 0 }
+  plan = plans.get(layout_id(task, count - 1)) else return 0
+  add_to_hash(hash_of(task, plans, count - 1), plan.fingerprint)
+}
+
+pub spec fn all_live_bytes(task: Task, plans: [FramePlan]) -> List<u8> {
+  range_list(0, task.frames.size).flat_map(frame => live_bytes(task, plans, frame))
+}
+
+pub spec fn live_bytes(task: Task, plans: [FramePlan], frame: Int) -> List<u8> {
+  if plans.get(layout_id(task, frame)) is some(plan) {
+    part_bytes(task, frame, plan.live)
+  } else {
+    []
+  }
+}
+
+pub spec fn all_reached_bytes(task: Task, plans: [FramePlan], reached: [Object]) -> List<u8> {
+  reached.flat_map(object => reached_bytes(task, plans, object))
+}
+
+pub spec fn reached_bytes(task: Task, plans: [FramePlan], object: Object) -> List<u8> {
+  opaque
+  frame_plan = plans.get(layout_id(task, object.frame)) else return []
+  slot = frame_plan.slots.get(object.slot) else return []
+  plan = slot.if_reached else return []
+  number_bytes(object.frame) + number_bytes(object.slot) + part_bytes(task, object.frame, plan)
+}
+
+pub spec fn part_bytes(task: Task, frame: Int, plan: Plan) -> List<u8> {
+  opaque
+  plan.runs.flat_map(run => run_bytes(task, frame, run))
+    + plan.pointers.flat_map(field => saved_pointer(task, pointer_in(task, frame, field)))
+}
+
+pub spec fn run_bytes(task: Task, frame: Int, run: Run) -> List<u8> {
+  start = task.frame_start(frame) - task.address + run.offset
+  if 0 <= start <= task.stack.size - run.size { task.stack[start..start + run.size] } else { [] }
+}
+
+pub spec fn pointer_in(task: Task, frame: Int, field: Field) -> Pointer {
+  Pointer { target: task.word(frame, field.offset), is_cursor: field.is_cursor }
+}
+
+pub spec fn saved_pointer(task: Task, pointer: Pointer) -> List<u8> {
+  opaque
+  if task.points_to_any(pointer) {
+    pointer_bytes(u64.wrap(pointer.target - task.origin()), true)
+  } else {
+    pointer_bytes(u64.wrap(pointer.target), false)
+  }
+}
