@@ -12,12 +12,6 @@ import ./src/plan { FramePlan, layouts_of }
 import ./src/task
 import ./src/thawing
 
-pub type Pointer = task.Pointer
-
-pub type Object = task.Object
-
-pub type Task = task.Task
-
 pub type Layout = layouts.Layout
 pub type Slot = layouts.Slot
 pub type LayoutId = blocks.LayoutId
@@ -29,6 +23,11 @@ pub type BadLayout = layouts.BadLayout
 pub type FreezeError = freezing.FreezeError
 pub type StrayPointer = freezing.StrayPointer
 pub type ThawError = thawing.ThawError
+
+// These are only for claims.
+pub type Task = task.Task
+pub type Object = task.Object
+pub type Pointer = task.Pointer
 
 // Knows the layout of each waiting point in a program. One freezer serves any number of tasks.
 pub type Freezer { plans: List<FramePlan>, workspace: freezing.Workspace }
@@ -46,6 +45,9 @@ pub spec fn Freezer.layouts(self) -> List<Layout> { layouts_of(@plans) }
 pub spec fn Freezer.task(self, stack: [u8], address: u64, frames: [Frame]) -> Task {
   Task { layouts: @layouts(), stack, address, frames }
 }
+
+// Whether this freezer has the layouts that the block's frames were frozen by, under the same ids.
+pub spec fn Freezer.knows(self, block: Block) -> Bool { thawing.are_plans_for(@plans, block) }
 
 pub fn Freezer.add_layout(edit self, layout: Layout) -> LayoutId fails BadLayout {
   claim succeeds == layouts.is_sound(layout)
@@ -73,7 +75,9 @@ pub fn Freezer.freeze(edit self, stack: [u8], address: u64, frames: [Frame]) -> 
   claim identical(@layouts(), (old self).layouts())
 
   // By its type's claim, a block holds just the objects that its task needs.
-  claim if succeeds { identical(result.task(), @task(stack, address, frames)) }
+  claim if succeeds {
+    identical(result.task(), @task(stack, address, frames)) and @knows(result)
+  }
 
   @workspace.freeze(@plans, stack, address, frames)
 }
@@ -85,6 +89,12 @@ pub fn Freezer.thaw(self, block: Block, edit stack: [u8], address: u64) -> List<
   claim if fails { stack == old stack }
   claim if succeeds {
     stack.size >= block.room().size and address % u64(block.room().alignment) == 0
+  }
+
+  claim if @knows(block) { succeeds == block.task().fits_in(stack.size, address) }
+  claim if @knows(block) and succeeds {
+    Task { ..block.task(), stack, address, frames: result }.has_frames_of(block.task())
+      and Task { ..block.task(), stack, address, frames: result }.is_well_placed()
   }
 
   thawing.thaw(@plans, block, edit stack, address)

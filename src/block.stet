@@ -8,8 +8,8 @@
 //
 // Positions count from the origin, which is the first frame's address rounded down to the
 // strictest alignment of any frame. So if the origin is aligned, then every frame is.
-import ./coding { number_bytes, put_number, read_number }
-import ./format { Contents }
+import ./coding { both_appear, number_bytes, put_number, read_number }
+import ./format { Contents, header_bytes, room_is_sound, sections_appear }
 import ./task { Task }
 
 pub type LayoutId = distinct Int
@@ -43,9 +43,10 @@ pub fn Block.size(self) -> Size { @bytes.size }
 
 pub fn Block.room(self) -> Room {
   claim u64(result.alignment).is_power_of_two()
+  claim result.size == @task().room_size() and result.alignment == @task().alignment()
 
   var at = 0
-  read_header(@bytes, edit at).room
+  @read_header(edit at).room
 }
 
 pub fn put_header(edit out: List<u8>, header: Header) {
@@ -60,10 +61,27 @@ pub fn put_header(edit out: List<u8>, header: Header) {
   put_number(edit out, header.frame_count)
 }
 
-pub fn read_header(bytes: [u8], edit at: Int) -> Header {
-  size = read_number(bytes, edit at)
-  alignment = 1 << read_number(bytes, edit at)
-  Header { room: Room { size, alignment }, frame_count: read_number(bytes, edit at) }
+internal fn Block.read_header(self, edit at: Int) -> Header {
+  spec task = @task()
+
+  proved require at == 0
+  claim result.room.size == task.room_size() and result.room.alignment == task.alignment()
+  claim result.frame_count == task.frames.size and at == header_bytes(task).size
+  claim result.room.alignment.is_power_of_two()
+
+  proof {
+    sections_appear(@contents, @bytes)
+    room_is_sound(@contents)
+    first = number_bytes(task.room_size())
+    second = number_bytes(u64.wrap(task.alignment()).trailing_zeros())
+    both_appear(@bytes, first + second, number_bytes(task.frames.size), 0)
+    both_appear(@bytes, first, second, 0)
+    unfold header_bytes(task)
+  }
+
+  size = read_number(@bytes, edit at)
+  alignment = 1 << read_number(@bytes, edit at)
+  Header { room: Room { size, alignment }, frame_count: read_number(@bytes, edit at) }
 }
 
 // Adds one frame's layout to the hash, which starts at 0.

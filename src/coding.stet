@@ -29,6 +29,21 @@ pub fn put_number(edit out: List<u8>, number: Int) {
 }
 
 pub fn read_number(bytes: [u8], edit at: Int) -> Int {
+  claim every number: Int {
+    if number >= 0 and appears_at(bytes, number_bytes(number), old at) {
+      result == number and at == old at + number_bytes(number).size
+    }
+  }
+
+  prove every number: Int {
+    if number >= 0 and appears_at(bytes, number_bytes(number), at) {
+      leb128.end(bytes[at..], 0) == number_bytes(number).size
+        and leb128.first(bytes[at..]) == number
+    }
+  } by {
+    leb128.reads_back(bytes[at..], u64(number))
+  }
+
   Int(leb128.read(bytes, edit at) else panic("a block holds whole numbers"))
 }
 
@@ -66,4 +81,34 @@ pub proof fn mask_recovers(value: u64, loaded: u64, length: Int) {
   }
 
   claim loaded & value_masks[length] == value
+}
+
+// A reader finds a joined list one piece at a time.
+pub proof fn both_appear(bytes: [u8], first: [u8], second: [u8], at: Int) {
+  claim if appears_at(bytes, first + second, at) {
+    appears_at(bytes, first, at) and appears_at(bytes, second, at + first.size)
+  }
+}
+
+pub proof fn piece_appears<T: Exact>(
+  bytes: [u8],
+  items: [T],
+  piece: fn(T) -> List<u8>,
+  at: Int,
+  i: Int,
+) {
+  require 0 <= i < items.size
+  claim items[..i + 1].flat_map(piece).size
+    == items[..i].flat_map(piece).size + piece(items[i]).size
+  claim items[..i + 1].flat_map(piece).size <= items.flat_map(piece).size
+  claim if appears_at(bytes, items.flat_map(piece), at) {
+    appears_at(bytes, piece(items[i]), at + items[..i].flat_map(piece).size)
+  }
+
+  prove identical(items, items[..i + 1] + items[i + 1..])
+
+  flat_map_join(items[..i + 1], items[i + 1..], piece)
+  prove items[..i + 1].flat_map(piece) == items[..i].flat_map(piece) + piece(items[i])
+  both_appear(bytes, items[..i + 1].flat_map(piece), items[i + 1..].flat_map(piece), at)
+  both_appear(bytes, items[..i].flat_map(piece), piece(items[i]), at)
 }

@@ -1,7 +1,9 @@
 // The bytes that a task freezes into, for claims to use. block.stet describes them in words.
 // Freezing is proved to write these, and thawing to restore the task from them.
+part proofs/format
+
 import ./block { add_to_hash }
-import ./coding { number_bytes, pointer_bytes }
+import ./coding { both_appear, number_bytes, pointer_bytes }
 import ./plan { Field, FramePlan, Plan, Run, layouts_of }
 import ./task { Object, Pointer, Task }
 
@@ -12,6 +14,8 @@ pub spec data Contents { task: Task, plans: List<FramePlan>, reached: List<Objec
 pub spec fn Contents.is_complete(self) -> Bool {
   identical(@task.layouts, layouts_of(@plans))
     and @task.is_well_placed()
+    and @task.stack.size <= 1 << 56
+    and @task.frames.size <= 1 << 56
     and (every object: Object {
       @task.is_kept(@reached, object) == @task.needs(object, false)
     })

@@ -93,6 +93,11 @@ pub spec fn Task.room_size(self) -> Int {
   if @frames.is_empty() { 0 } else { @frame_end(@frames.size - 1) - @origin() }
 }
 
+// Whether the frames can be restored into this many bytes at this address.
+pub spec fn Task.fits_in(self, size: Int, address: Int) -> Bool {
+  0 < address and address + size < 1 << 64 and address % @alignment() == 0 and size >= @room_size()
+}
+
 // ## What's needed
 
 pub spec fn Task.holds(self, owner: Object, pointer: Pointer) -> Bool {
@@ -151,4 +156,17 @@ pub spec fn Task.is_stray(self, pointer: Pointer) -> Bool {
 pub spec fn Task.can_be_frozen(self) -> Bool {
   @is_well_placed()
     and every pointer: Pointer { not (@uses(pointer, surely: true) and @is_stray(pointer)) }
+}
+
+// ## What a move promises
+
+// The same frames are as far apart as they were, and as near to the start of the stack as the
+// strictest alignment allows.
+pub spec fn Task.has_frames_of(self, earlier: Task) -> Bool {
+  identical(@layouts, earlier.layouts)
+    and @frames.size == earlier.frames.size
+    and every i, frame in @frames {
+      frame.layout == earlier.frames[i].layout
+        and frame.address - @address == earlier.frame_start(i) - earlier.origin()
+    }
 }
