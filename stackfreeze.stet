@@ -93,8 +93,7 @@ pub fn Freezer.thaw(self, block: Block, edit stack: [u8], address: u64) -> List<
 
   claim if @knows(block) { succeeds == block.task().fits_in(stack.size, address) }
   claim if @knows(block) and succeeds {
-    Task { ..block.task(), stack, address, frames: result }.has_frames_of(block.task())
-      and Task { ..block.task(), stack, address, frames: result }.is_well_placed()
+    Task { ..block.task(), stack, address, frames: result }.is_move_of(block.task(), old stack)
   }
 
   thawing.thaw(@plans, block, edit stack, address)

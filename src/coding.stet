@@ -66,11 +66,45 @@ pub fn read_pointer(bytes: [u8], edit at: Int, origin: u64) -> u64 {
   require 0 <= at < bytes.size
   require Int(bytes[at] & length_mask) <= min(8, bytes.size - at - 1)
 
+  claim every value: u64 {
+    every is_relative: Bool {
+      if appears_at(bytes, pointer_bytes(value, is_relative), old at) {
+        result == value + (if is_relative { origin } else { 0 })
+          and at == old at + pointer_bytes(value, is_relative).size
+      }
+    }
+  } by {
+    pointer_appears(bytes, old at, value, is_relative)
+  }
+
   head = bytes[at]
   length = Int(head & length_mask)
   value = bytes[at + 1..].load_le64_padded() & value_masks[length]
   at += 1 + length
   value + if head & relative_flag != 0 { origin } else { 0 }
+}
+
+proof fn pointer_appears(bytes: [u8], at: Int, value: u64, is_relative: Bool) {
+  spec length = (value.bit_width() + 7) / 8
+
+  require bytes.size <= 1 << 48
+
+  claim if appears_at(bytes, pointer_bytes(value, is_relative), at) {
+    pointer_bytes(value, is_relative).size == 1 + length
+      and Int(bytes[at] & length_mask) == length
+      and (bytes[at] & relative_flag != 0) == is_relative
+      and bytes[at + 1..].load_le64_padded() & value_masks[length] == value
+  }
+
+  unfold pointer_bytes(value, is_relative)
+  if appears_at(bytes, pointer_bytes(value, is_relative), at) {
+    prove bytes[at] == pointer_bytes(value, is_relative)[0]
+    prove every k in 0..length {
+      bytes[at + 1 + k] == pointer_bytes(value, is_relative)[1 + k]
+    }
+
+    mask_recovers(value, bytes[at + 1..].load_le64_padded(), length)
+  }
 }
 
 // Whatever follows a value's own bytes in the word that's loaded, the mask takes it away.

@@ -57,6 +57,13 @@ pub spec fn Slot.has_pointer(self, at: Int, is_cursor: Bool) -> Bool {
   }
 }
 
+// The byte is in the slot, and isn't part of a pointer.
+pub spec fn Slot.has_plain_byte(self, at: Int) -> Bool {
+  @holds(at) and every start in at - 7..=at {
+    not @has_pointer(start, false) and not @has_pointer(start, true)
+  }
+}
+
 // Each slot is inside the frame, each pointer is inside its item, and no two slots or pointers
 // share a byte.
 pub spec fn is_unambiguous(layout: Layout) -> Bool {

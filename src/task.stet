@@ -48,7 +48,11 @@ pub spec fn Task.end(self, object: Object) -> Int {
   @frame_start(object.frame) + end_of(@slot(object))
 }
 
-// The 64 bits that are `at` this distance from the start of a frame.
+// The byte, or the 64 bits, `at` this distance from the start of a frame.
+pub spec fn Task.byte(self, frame: Int, at: Int) -> u8? {
+  @stack.get(@frame_start(frame) - @address + at)
+}
+
 pub spec fn Task.word(self, frame: Int, at: Int) -> u64 {
   index = @frame_start(frame) - @address + at
   if 0 <= index <= @stack.size - 8 { @stack.load_le64(index) } else { 0 }
@@ -168,5 +172,55 @@ pub spec fn Task.has_frames_of(self, earlier: Task) -> Bool {
     and every i, frame in @frames {
       frame.layout == earlier.frames[i].layout
         and frame.address - @address == earlier.frame_start(i) - earlier.origin()
+    }
+}
+
+// Each of the object's bytes that isn't part of a pointer is as it was, whatever it looks like.
+pub spec fn Task.has_values_of(self, earlier: Task, object: Object) -> Bool {
+  every at: Int {
+    if earlier.slot(object).has_plain_byte(at) {
+      @byte(object.frame, at) == earlier.byte(object.frame, at)
+    }
+  }
+}
+
+// Each of the object's pointers leads to the same byte of the same object, or if it led to none, is
+// as it was.
+pub spec fn Task.has_pointers_of(self, earlier: Task, owner: Object) -> Bool {
+  every at: Int {
+    every is_cursor: Bool {
+      if earlier.slot(owner).has_pointer(at, is_cursor) {
+        @has_repaired(
+          earlier,
+          Pointer { target: earlier.word(owner.frame, at), is_cursor },
+          @word(owner.frame, at),
+        )
+      }
+    }
+  }
+}
+
+pub spec fn Task.has_repaired(self, earlier: Task, pointer: Pointer, now: Int) -> Bool {
+  (earlier.points_to_any(pointer) or now == pointer.target) and every object: Object {
+    if earlier.points_to(pointer, object) {
+      now - @start(object) == pointer.target - earlier.start(object)
+    }
+  }
+}
+
+// This task is the earlier one, moved into memory that held `overwritten`.
+pub spec fn Task.is_move_of(self, earlier: Task, overwritten: [u8]) -> Bool {
+  @has_frames_of(earlier)
+    and @is_well_placed()
+    and (every object: Object {
+      if earlier.needs(object, surely: false) {
+        @has_values_of(earlier, object) and @has_pointers_of(earlier, object)
+      }
+    })
+    and @stack.size == overwritten.size
+    and every i, byte in @stack {
+      byte == overwritten[i] or any object: Object {
+        earlier.needs(object, surely: false) and @start(object) <= @address + i < @end(object)
+      }
     }
 }

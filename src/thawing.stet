@@ -1,14 +1,18 @@
 // Writes a block's frames into a stack.
-part proofs/thawing
+part proofs/frames, proofs/parts, proofs/restoring
 
 import ./block { Block, Frame, LayoutId, Room, add_to_hash, is_addressable, masks_align }
-import ./coding { both_appear, number_bytes, piece_appears, read_number, read_pointer }
+import ./coding {
+  both_appear, number_bytes, piece_appears, pointer_bytes, read_number, read_pointer,
+}
 import ./format {
   Contents, alignment_is_strictest, end_before, hash_of, header_bytes, layout_id, place_bytes,
-  places_bytes, room_is_sound, sections_appear,
+  places_bytes, room_is_sound, sections_appear, all_live_bytes, all_reached_bytes, live_bytes,
+  part_bytes, pointer_in, reached_bytes, run_bytes, saved_pointer,
 }
-import ./plan { FramePlan, Plan }
-import ./task { Task }
+import ./plan { Field, FramePlan, Plan, Run, is_in_order, is_in_part }
+import ./task { Object, Pointer, Task }
+import ./layout { Slot, fits, end_of }
 
 pub type ThawError =
   | bad_stack_address
@@ -45,8 +49,7 @@ pub fn thaw(plans: [FramePlan], block: Block, edit stack: [u8], address: u64) ->
   claim if succeeds { task.fits_in(stack.size, address) }
   claim if is_known and task.fits_in(stack.size, address) { succeeds }
   claim if is_known and succeeds {
-    Task { ..task, stack, address, frames: result }.has_frames_of(task)
-      and Task { ..task, stack, address, frames: result }.is_well_placed()
+    Task { ..task, stack, address, frames: result }.is_move_of(task, old stack)
   }
 
   var at = 0
@@ -54,19 +57,66 @@ pub fn thaw(plans: [FramePlan], block: Block, edit stack: [u8], address: u64) ->
   check_room(header.room, stack.size, address)
   frames = read_frames(plans, block, edit at, header.frame_count, address)
 
-  for frame in frames {
+  spec move = Move { task, address, overwritten: stack }
+
+  proof sections_appear(block.contents, block.bytes)
+  for done, frame in frames {
+    invariant if is_known {
+      at == live_at(block, done) and move.has_restored(stack, done, [])
+    }
+
     plan = plans[Int(frame.layout)].live
-    restore(plan, block.bytes, edit at, edit stack[Int(frame.address - address)..], address)
+    spec before = stack
+    proof live_appears(block, done)
+    restore(
+      plan,
+      block.bytes,
+      edit at,
+      edit stack,
+      Int(frame.address - address),
+      address,
+      proof_only(Part { task, frame: done, alone: none }),
+    )
+    proof if is_known {
+      restores_live(block.contents, move, before, stack, done, plan)
+    }
   }
 
+  spec reached = block.contents.reached
+  spec var count = 0
   while at < block.bytes.size {
-    frame = frames[read_number(block.bytes, edit at)]
-    plan = plans[Int(frame.layout)].reached_plan(read_number(block.bytes, edit at))
-    restore(plan, block.bytes, edit at, edit stack[Int(frame.address - address)..], address)
+    invariant if is_known {
+      0 <= count <= reached.size
+        and at == reached_at(block, count)
+        and move.has_restored(stack, frames.size, reached[..count])
+    }
+
+    proof if is_known { reached_appears(block, count) }
+    index = read_number(block.bytes, edit at)
+    frame = frames[index]
+    slot = read_number(block.bytes, edit at)
+    plan = plans[Int(frame.layout)].reached_plan(slot)
+    spec before = stack
+    restore(
+      plan,
+      block.bytes,
+      edit at,
+      edit stack,
+      Int(frame.address - address),
+      address,
+      proof_only(Part { task, frame: index, alone: slot }),
+    )
+    proof if is_known {
+      restores_reached(block.contents, move, before, stack, count, plan)
+    }
+
+    spec count += 1
   }
 
   proof if is_known {
-    moved_is_well_placed(block.contents, Task { ..task, stack, address, frames })
+    reached_appears(block, count)
+    prove identical(reached[..count], reached)
+    move_is_done(block.contents, move, Task { ..task, stack, address, frames })
   }
 
   frames
@@ -134,13 +184,50 @@ fn read_frames(
   frames
 }
 
-fn restore(plan: Plan, bytes: [u8], edit at: Int, edit frame: [u8], origin: u64) {
-  for run in plan.runs {
-    frame[run.offset..run.offset + run.size].copy_from(bytes[at..at + run.size])
+// Writes one part of the frame that's at `start` in the stack.
+fn restore(
+  plan: Plan,
+  bytes: [u8],
+  edit at: Int,
+  edit stack: [u8],
+  start: Int,
+  origin: u64,
+  part: ProofOnly<Part>,
+) {
+  spec task = part.task
+  spec frame = part.frame
+  spec is_next = part.is_at(bytes, old at, plan)
+
+  claim every i in 0..stack.size { plan.covers(i - start) or stack[i] == (old stack)[i] }
+  claim if is_next {
+    at == old at + part_bytes(task, frame, plan).size
+      and part.is_written(plan, stack, start, origin)
+  }
+
+  for done, run in plan.runs {
+    invariant every i in 0..stack.size { plan.copies(i - start) or stack[i] == (old stack)[i] }
+    invariant if is_next {
+      at == old at + part.runs_size(plan, done)
+        and every k in 0..done { part.has_run(plan.runs[k], stack, start) }
+    }
+
+    proof if is_next { run_appears(part, bytes, old at, plan, done) }
+    to = start + run.offset
+    stack[to..to + run.size].copy_from(bytes[at..at + run.size])
     at += run.size
   }
 
-  for field in plan.pointers {
-    frame.store_le64(field.offset, read_pointer(bytes, edit at, origin))
+  spec with_runs = stack
+  for done, field in plan.pointers {
+    invariant every i in 0..stack.size { plan.repairs(i - start) or stack[i] == with_runs[i] }
+    invariant if is_next {
+      at == old at + part.runs_size(plan, plan.runs.size) + part.pointers_size(plan, done)
+        and every k in 0..done { part.has_field(plan.pointers[k], stack, start, origin) }
+    }
+
+    proof if is_next { field_appears(part, bytes, old at, plan, done) }
+    stack.store_le64(start + field.offset, read_pointer(bytes, edit at, origin))
   }
+
+  proof unfold part_bytes(task, frame, plan)
 }

@@ -1,7 +1,5 @@
-// What holds while a thaw works through a block.
+// Why a thaw finds the frames that were frozen.
 part of thawing
-
-// ## The frames
 
 // These are the task's first frames, as they'd be with their origin at this address.
 spec fn are_moved(frames: [Frame], task: Task, origin: Int) -> Bool {

@@ -1,0 +1,224 @@
+// Why a thaw finds each part of a frame, and each of its runs and pointers, where they were saved.
+part of thawing
+
+// The live slots of one of a task's frames, or else one other slot `alone`.
+spec data Part { task: Task, frame: Int, alone: Int? }
+
+spec fn Part.is_at(self, bytes: [u8], at: Int, plan: Plan) -> Bool {
+  @task.is_well_placed()
+    and 0 <= @frame < @task.frames.size
+    and is_in_order(@task.layout(@frame))
+    and plan.is_disjoint(@task.layout(@frame).size)
+    and appears_at(bytes, part_bytes(@task, @frame, plan), at)
+    and targets_are_above_origin(@task)
+}
+
+spec fn targets_are_above_origin(task: Task) -> Bool {
+  opaque
+  every pointer: Pointer {
+    if task.points_to_any(pointer) { 0 <= task.origin() <= pointer.target }
+  }
+}
+
+spec fn Part.runs_size(self, plan: Plan, count: Int) -> Int {
+  plan.runs[..count.clamp(0, plan.runs.size)].flat_map(run => run_bytes(@task, @frame, run)).size
+}
+
+spec fn Part.pointers_size(self, plan: Plan, count: Int) -> Int {
+  plan.pointers[..count.clamp(0, plan.pointers.size)].flat_map(
+    field => saved_pointer(@task, pointer_in(@task, @frame, field))
+  ).size
+}
+
+spec fn moved_target(task: Task, pointer: Pointer, origin: Int) -> Int {
+  if task.points_to_any(pointer) { pointer.target - task.origin() + origin } else { pointer.target }
+}
+
+spec fn has_word(stack: [u8], at: Int, word: Int) -> Bool {
+  0 <= at <= stack.size - 8 and stack.load_le64(at) == word
+}
+
+spec fn Part.has_run(self, run: Run, stack: [u8], start: Int) -> Bool {
+  every i in start + run.offset..start + run.offset + run.size {
+    stack.get(i) == @task.byte(@frame, i - start)
+  }
+}
+
+spec fn Part.has_field(self, field: Field, stack: [u8], start: Int, origin: Int) -> Bool {
+  has_word(
+    stack,
+    start + field.offset,
+    moved_target(@task, pointer_in(@task, @frame, field), origin),
+  )
+}
+
+spec fn Part.is_written(self, plan: Plan, stack: [u8], start: Int, origin: Int) -> Bool {
+  (every run in plan.runs { @has_run(run, stack, start) })
+    and every field in plan.pointers { @has_field(field, stack, start, origin) }
+}
+
+proof fn halves_appear(part: Part, bytes: [u8], at: Int, plan: Plan) {
+  spec (task, frame) = (part.task, part.frame)
+  spec runs = plan.runs.flat_map(run => run_bytes(task, frame, run))
+  spec pointers =
+    plan.pointers.flat_map(field => saved_pointer(task, pointer_in(task, frame, field)))
+
+  require appears_at(bytes, part_bytes(task, frame, plan), at)
+
+  claim appears_at(bytes, runs, at)
+    and appears_at(bytes, pointers, at + part.runs_size(plan, plan.runs.size))
+
+  unfold part_bytes(task, frame, plan)
+  both_appear(bytes, runs, pointers, at)
+}
+
+proof fn run_appears(part: Part, bytes: [u8], at: Int, plan: Plan, index: Int) {
+  spec (task, frame) = (part.task, part.frame)
+  spec from = at + part.runs_size(plan, index)
+
+  require part.is_at(bytes, at, plan) and 0 <= index < plan.runs.size
+
+  claim part.runs_size(plan, index + 1) == part.runs_size(plan, index) + plan.runs[index].size
+  claim every i in from..from + plan.runs[index].size {
+    bytes.get(i) == task.byte(frame, plan.runs[index].offset + i - from)
+  }
+
+  halves_appear(part, bytes, at, plan)
+  piece_appears(bytes, plan.runs, run => run_bytes(task, frame, run), at, index)
+}
+
+proof fn field_appears(part: Part, bytes: [u8], at: Int, plan: Plan, index: Int) {
+  spec (task, frame) = (part.task, part.frame)
+  spec first = at + part.runs_size(plan, plan.runs.size)
+
+  require part.is_at(bytes, at, plan) and 0 <= index < plan.pointers.size
+
+  spec pointer = pointer_in(task, frame, plan.pointers[index])
+  spec is_relative = task.points_to_any(pointer)
+  spec value = u64.wrap(moved_target(task, pointer, 0))
+  claim value == moved_target(task, pointer, 0)
+  claim part.pointers_size(plan, index + 1)
+    == part.pointers_size(plan, index) + pointer_bytes(value, is_relative).size
+  claim appears_at(
+    bytes,
+    pointer_bytes(value, is_relative),
+    first + part.pointers_size(plan, index),
+  )
+
+  halves_appear(part, bytes, at, plan)
+  piece_appears(
+    bytes,
+    plan.pointers,
+    field => saved_pointer(task, pointer_in(task, frame, field)),
+    first,
+    index,
+  )
+  unfold saved_pointer(task, pointer)
+}
+
+// ## The parts in a block
+
+spec fn live_at(block: Block, frame: Int) -> Int {
+  contents = block.contents
+  contents.live_at()
+    + range_list(0, frame).flat_map(each => live_bytes(contents.task, contents.plans, each)).size
+}
+
+spec fn reached_at(block: Block, count: Int) -> Int {
+  contents = block.contents
+  contents.reached_at()
+    + all_reached_bytes(
+      contents.task,
+      contents.plans,
+      contents.reached[..count.clamp(0, contents.reached.size)],
+    ).size
+}
+
+proof fn frame_is_planned(contents: Contents, frame: Int) {
+  spec task = contents.task
+
+  require contents.is_complete() and 0 <= frame < task.frames.size
+
+  claim contents.plans.get(layout_id(task, frame)) is some(plan)
+    and identical(task.layout(frame), plan.layout)
+  claim is_in_order(task.layout(frame)) and targets_are_above_origin(task)
+
+  room_is_sound(contents)
+}
+
+proof fn live_appears(block: Block, frame: Int) {
+  spec (task, plans) = (block.contents.task, block.contents.plans)
+
+  require 0 <= frame < task.frames.size
+
+  claim plans.get(layout_id(task, frame)) is some(plan)
+    and plan.live.saves(task.layout(frame), none)
+    and Part { task, frame, alone: none }.is_at(block.bytes, live_at(block, frame), plan.live)
+    and live_at(block, frame + 1) == live_at(block, frame) + part_bytes(task, frame, plan.live).size
+
+  frame_is_planned(block.contents, frame)
+  sections_appear(block.contents, block.bytes)
+  frames = range_list(0, task.frames.size)
+  piece_appears(
+    block.bytes,
+    frames,
+    each => live_bytes(task, plans, each),
+    block.contents.live_at(),
+    frame,
+  )
+  prove identical(frames[..frame], range_list(0, frame))
+  prove identical(frames[..frame + 1], range_list(0, frame + 1))
+}
+
+proof fn reached_appears(block: Block, count: Int) {
+  spec (task, plans, reached) = (block.contents.task, block.contents.plans, block.contents.reached)
+  spec at = reached_at(block, count)
+
+  require 0 <= count <= reached.size
+
+  claim (at < block.bytes.size) == (count < reached.size)
+  claim if reached.get(count) is some(object) {
+    0 <= object.frame < task.frames.size
+      and object.frame <= 1 << 56
+      and 0 <= object.slot <= 1 << 56
+      and plans.get(layout_id(task, object.frame)) is some(frame_plan)
+      and frame_plan.slots.get(object.slot) is some(slot)
+      and slot.if_reached is some(plan)
+      and plan.saves(task.layout(object.frame), object.slot)
+      and appears_at(block.bytes, number_bytes(object.frame), at)
+      and appears_at(block.bytes, number_bytes(object.slot), at + number_bytes(object.frame).size)
+      and Part { task, frame: object.frame, alone: object.slot }.is_at(
+        block.bytes,
+        at + name_size(object),
+        plan,
+      )
+      and reached_at(block, count + 1)
+        == at + name_size(object) + part_bytes(task, object.frame, plan).size
+  }
+
+  sections_appear(block.contents, block.bytes)
+  if reached.get(count) is some(object) {
+    frame_is_planned(block.contents, object.frame)
+    piece_appears(
+      block.bytes,
+      reached,
+      each => reached_bytes(task, plans, each),
+      block.contents.reached_at(),
+      count,
+    )
+    unfold reached_bytes(task, plans, object)
+    if plans[layout_id(task, object.frame)].slots[object.slot].if_reached is some(plan) {
+      both_appear(
+        block.bytes,
+        number_bytes(object.frame) + number_bytes(object.slot),
+        part_bytes(task, object.frame, plan),
+        at,
+      )
+      both_appear(block.bytes, number_bytes(object.frame), number_bytes(object.slot), at)
+    }
+  }
+}
+
+spec fn name_size(object: Object) -> Int {
+  number_bytes(object.frame).size + number_bytes(object.slot).size
+}
