@@ -1,5 +1,10 @@
 // Laws about more than one call. This file is only here for its proofs.
 import ./src/coding { mask_recovers, put_pointer, read_pointer }
+import ./src/layout { fits }
+import ./src/task { live_is_needed, targets_are_needed }
+import ./stackfreeze {
+  BadLayout, Frame, FreezeError, Freezer, Layout, Object, Pointer, Slot, Task, ThawError,
+}
 
 // Saves a pointer anywhere in a block, and reads it back for frames that now start at `origin`.
 pub fn pointer_round_trip(
@@ -26,4 +31,137 @@ pub fn pointer_round_trip(
   pointer = read_pointer(bytes, edit at, origin)
   prove at == end
   pointer
+}
+
+// Freezes a task and thaws it into `memory`, by the calls that a user makes.
+pub fn move(
+  edit freezer: Freezer,
+  stack: [u8],
+  address: u64,
+  frames: [Frame],
+  edit memory: [u8],
+  new_address: u64,
+) -> List<Frame> fails FreezeError | ThawError {
+  spec task = (old freezer).task(stack, address, frames)
+
+  claim succeeds == (task.can_be_frozen() and task.fits_in(memory.size, new_address))
+  claim if succeeds {
+    freezer.task(memory, new_address, result).is_move_of(task, old memory)
+  }
+
+  claim if fails { memory == old memory }
+
+  freezer.thaw(freezer.freeze(stack, address, frames), edit memory, new_address)
+}
+
+// The claims above are only as good as the words in task.stet. These say what must never happen to
+// one frame without them, in terms of just the layout that was passed in and the bytes.
+pub fn move_one_frame(layout: Layout, frame: [u8], from: u64, edit memory: [u8], to: u64)
+    fails BadLayout | FreezeError | ThawError {
+  claim if succeeds { loses_no_number(layout.slots, frame, memory) }
+  claim if succeeds { breaks_no_pointer(layout.slots, frame, from, memory, to) }
+  claim writes_only_slots(layout.slots, old memory, memory)
+
+  var freezer = Freezer.new()
+  id = freezer.add_layout(layout)
+  frames: List<Frame> = [Frame { layout: id, address: from }]
+  spec task = freezer.task(frame, from, frames)
+  spec before = memory
+  moved = move(edit freezer, frame, from, frames, edit memory, to)
+  proof one_frame_is_moved(task, freezer.task(memory, to, moved), before)
+  proof permutation_has_same_items(task.layouts[0].slots, layout.slots)
+}
+
+// No live slot of numbers is lost or adjusted.
+spec fn loses_no_number(slots: [Slot], frame: [u8], memory: [u8]) -> Bool {
+  every slot in slots {
+    if slot.is_live { keeps_numbers(slot, frame, memory) }
+  }
+}
+
+// No pointer in a live slot's first item is left leading to the old frame, or to numbers that are
+// gone.
+spec fn breaks_no_pointer(slots: [Slot], frame: [u8], from: Int, memory: [u8], to: Int) -> Bool {
+  every slot in slots {
+    every offset in slot.pointers {
+      every target in slots {
+        if slot.is_live
+            and frame.le64(slot.offset + offset) is some(pointer)
+            and is_inside(pointer - from, target) {
+          memory.le64(slot.offset + offset) is some(moved)
+            and moved - to == pointer - from
+            and keeps_numbers(target, frame, memory)
+        }
+      }
+    }
+  }
+}
+
+spec fn writes_only_slots(slots: [Slot], before: [u8], after: [u8]) -> Bool {
+  every i, byte in after {
+    before.get(i) == byte or any slot in slots { is_inside(i, slot) }
+  }
+}
+
+spec fn is_inside(at: Int, slot: Slot) -> Bool {
+  slot.offset <= at < slot.offset + slot.size * slot.count
+}
+
+spec fn keeps_numbers(slot: Slot, frame: [u8], memory: [u8]) -> Bool {
+  slot.pointers.size + slot.cursors.size > 0
+    or every at in slot.offset..slot.offset + slot.size * slot.count {
+      at < frame.size and at < memory.size and memory[at] == frame[at]
+    }
+}
+
+proof fn one_frame_is_moved(task: Task, moved: Task, overwritten: [u8]) {
+  require task.layouts.size == 1
+    and task.frames.size == 1
+    and task.frames[0].address == task.address
+  require task.is_well_placed() and moved.is_move_of(task, overwritten)
+
+  spec layout = task.layouts[0]
+
+  require layout.size <= 1 << 56 and every slot in layout.slots { fits(slot, layout.size) }
+
+  claim loses_no_number(layout.slots, task.stack, moved.stack)
+  claim breaks_no_pointer(layout.slots, task.stack, task.address, moved.stack, moved.address)
+  claim writes_only_slots(layout.slots, overwritten, moved.stack)
+
+  prove identical(task.layout(0), layout) and identical(moved.layout(0), layout)
+  prove task.alignment() == layout.alignment by { unfold task.alignment_of_first(1) 2 }
+  prove moved.frame_start(0) == moved.address
+  live_is_needed(task, false)
+  prove every i, slot in layout.slots {
+    if task.needs(Object { frame: 0, slot: i }, false) {
+      keeps_numbers(slot, task.stack, moved.stack)
+    }
+  } by {
+    prove moved.has_values_of(task, Object { frame: 0, slot: i })
+    prove every at in slot.offset..slot.offset + slot.size * slot.count {
+      slot.pointers.size + slot.cursors.size > 0 or slot.has_plain_byte(at)
+    }
+  }
+
+  prove every i, slot in layout.slots {
+    every offset in slot.pointers {
+      every j, target in layout.slots {
+        if slot.is_live
+            and task.stack.le64(slot.offset + offset) is some(pointer)
+            and is_inside(pointer - task.address, target) {
+          moved.stack.le64(slot.offset + offset) is some(now)
+            and now - moved.address == pointer - task.address
+            and task.needs(Object { frame: 0, slot: j }, false)
+        }
+      }
+    }
+  } by {
+    at = slot.offset + offset
+    owner = Object { frame: 0, slot: i }
+    held = Pointer { target: task.word(0, at), is_cursor: false }
+    prove slot.has_pointer(slot.offset + 0 * slot.size + offset, false)
+    prove task.holds(owner, held) and task.points_to(held, Object { frame: 0, slot: j })
+    targets_are_needed(task, held, false)
+    prove moved.has_repaired(task, held, moved.word(0, at))
+  }
 }

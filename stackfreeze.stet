@@ -63,6 +63,11 @@ pub fn Freezer.add_layout(edit self, layout: Layout) -> LayoutId fails BadLayout
       and is_permutation(added.slots, layout.slots)
   }
 
+  // Blocks that are waiting can still be thawed.
+  claim every block: Block {
+    if (old self).knows(block) { @knows(block) }
+  }
+
   @plans.push(FramePlan.new(layout))
   LayoutId(@plans.size - 1)
 }
@@ -73,6 +78,7 @@ pub fn Freezer.freeze(edit self, stack: [u8], address: u64, frames: [Frame]) -> 
     fails FreezeError {
   claim succeeds == (old self).task(stack, address, frames).can_be_frozen()
   claim identical(@layouts(), (old self).layouts())
+  claim every block: Block { @knows(block) == (old self).knows(block) }
 
   // By its type's claim, a block holds just the objects that its task needs.
   claim if succeeds {
