@@ -76,6 +76,8 @@ pub fn Freezer.add_layout(edit self, layout: Layout) -> LayoutId fails BadLayout
 // Pass the whole stack, since a pointer that leads outside it is taken to be to other memory.
 pub fn Freezer.freeze(edit self, stack: [u8], address: u64, frames: [Frame]) -> Block
     fails FreezeError {
+  claim never panics
+  claim terminates
   claim succeeds == (old self).task(stack, address, frames).can_be_frozen()
   claim identical(@layouts(), (old self).layouts())
   claim every block: Block { @knows(block) == (old self).knows(block) }
@@ -92,6 +94,7 @@ pub fn Freezer.freeze(edit self, stack: [u8], address: u64, frames: [Frame]) -> 
 // how large and how aligned the stack has to be. Bytes that weren't saved aren't written.
 pub fn Freezer.thaw(self, block: Block, edit stack: [u8], address: u64) -> List<Frame>
     fails ThawError {
+  claim terminates
   claim if fails { stack == old stack }
   claim if succeeds {
     stack.size >= block.room().size and address % u64(block.room().alignment) == 0

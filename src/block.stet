@@ -50,6 +50,7 @@ pub fn Block.room(self) -> Room {
 }
 
 pub fn put_header(edit out: List<u8>, header: Header) {
+  proved require header.room.size >= 0
   claim out
     == old out
       + number_bytes(header.room.size)

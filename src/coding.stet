@@ -23,12 +23,14 @@ pub spec fn number_bytes(number: Int) -> List<u8> {
 }
 
 pub fn put_number(edit out: List<u8>, number: Int) {
+  proved require number >= 0
   claim out == old out + number_bytes(number)
 
   leb128.put(edit out, u64(number))
 }
 
 pub fn read_number(bytes: [u8], edit at: Int) -> Int {
+  claim at > old at
   claim every number: Int {
     if number >= 0 and appears_at(bytes, number_bytes(number), old at) {
       result == number and at == old at + number_bytes(number).size

@@ -7,7 +7,7 @@ import ./format {
   Contents, all_live_bytes, end_before, hash_of, header_bytes, live_bytes, part_bytes, place_bytes,
   places_bytes, pointer_in, reached_bytes, run_bytes, saved_pointer,
 }
-import ./plan { Field, FramePlan, Plan, is_in_part, layouts_of }
+import ./plan { Field, FramePlan, Plan, is_in_part, layouts_of, slots_are_few }
 import ./task {
   Object, Pointer, Task, closed_has_needed, live_is_needed, surely_needed_is_needed,
   targets_are_needed,
@@ -65,6 +65,8 @@ pub type Workspace {
   is_certain: Bool = true,
 }
   claim marks_match(@is_reached, @reached)
+  // So no slot is reached twice, and the search ends.
+  claim @reached.size == @is_reached.count(is_marked => is_marked)
 
 pub fn Workspace.new() -> Workspace { Workspace {} }
 
@@ -135,7 +137,10 @@ fn Workspace.place_frames(
   proved require task.stack.size == stack_size and task.address == address
   proved require is_addressable(address, stack_size) and @places.is_empty()
   claim succeeds == task.is_well_placed()
-  claim if succeeds { are_places_of(task, @places) }
+  claim if succeeds {
+    are_places_of(task, @places) and has_marks_for(task, @places, @is_reached.size)
+  }
+
   claim if succeeds { result == task.alignment() and result.is_power_of_two() }
 
   var alignment: Size = 1, previous_end = 0, slot_count: Size = 0
@@ -148,6 +153,7 @@ fn Workspace.place_frames(
     }
 
     invariant alignment == task.alignment_of_first(index) and alignment.is_power_of_two()
+    invariant slot_count <= previous_end
     invariant previous_end == if index == 0 { 0 } else { @places[index - 1].end }
 
     layout = Int(frame.layout)
@@ -162,6 +168,7 @@ fn Workspace.place_frames(
     previous_end = Int(start) + plan.size
     alignment = max(alignment, plan.alignment)
     @places.push(Place { layout, start: Int(start), end: previous_end, first_slot: slot_count })
+    proof slots_are_few(plan.layout, plan.slots.size)
     slot_count += plan.slots.size
   }
 
@@ -238,6 +245,7 @@ fn Workspace.save_reached(edit self, source: Source, from: Size) fails FreezeErr
 
   var done = from
   while done < @reached.size {
+    decreases @is_reached.size - done
     invariant @has_written(source, done)
     invariant @is_searching(source.task)
       and done <= @reached.size
@@ -420,7 +428,7 @@ fn Workspace.keep(edit self, source: Source, id: SlotId) {
 inline fn Workspace.slot_at(self, source: Source, offset: Int) -> SlotId? {
   spec task = source.task
 
-  proved require are_places_of(task, @places)
+  proved require are_places_of(task, @places) and has_marks_for(task, @places, @is_reached.size)
   claim if result is some(id) { id.is_in(task, @places) }
   claim every object: Object {
     (task.start(object) <= source.address + offset < task.end(object)) == names(result, object)

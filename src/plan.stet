@@ -106,6 +106,15 @@ pub spec fn is_in_order(layout: Layout) -> Bool {
   }
 }
 
+// Each slot has a byte of its own.
+pub proof fn slots_are_few(layout: Layout, count: Int) {
+  require is_in_order(layout) and 0 <= count <= layout.slots.size
+  decreases count
+  claim count <= layout.size and (count == 0 or count <= end_of(layout.slots[count - 1]))
+
+  if count > 0 { slots_are_few(layout, count - 1) }
+}
+
 // The table covers the frame, and a search that starts from it skips no slot that it needs.
 spec fn is_index_of(first_slots: [u32], cell_shift: Int, slots: [PlannedSlot], size: Int) -> Bool {
   opaque

@@ -85,6 +85,7 @@ pub fn thaw(plans: [FramePlan], block: Block, edit stack: [u8], address: u64) ->
   spec reached = block.contents.reached
   spec var count = 0
   while at < block.bytes.size {
+    decreases block.bytes.size - at
     invariant if is_known {
       0 <= count <= reached.size
         and at == reached_at(block, count)
@@ -198,6 +199,7 @@ fn restore(
   spec frame = part.frame
   spec is_next = part.is_at(bytes, old at, plan)
 
+  claim at >= old at
   claim every i in 0..stack.size { plan.covers(i - start) or stack[i] == (old stack)[i] }
   claim if is_next {
     at == old at + part_bytes(task, frame, plan).size

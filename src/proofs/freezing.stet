@@ -30,6 +30,10 @@ spec fn names(id: SlotId?, object: Object) -> Bool {
   id is some(found) and found.object() == object
 }
 
+spec fn has_marks_for(task: Task, places: [Place], mark_count: Int) -> Bool {
+  every i, place in places { place.first_slot + task.layout(i).slots.size <= mark_count }
+}
+
 spec fn marks_match(marks: [Bool], reached: [SlotId]) -> Bool {
   (every id in reached { marks.get(id.number) == true }) and every number, is_marked in marks {
     if is_marked {
@@ -41,6 +45,7 @@ spec fn marks_match(marks: [Bool], reached: [SlotId]) -> Bool {
 // All that has been found is needed.
 spec fn Workspace.is_searching(self, task: Task) -> Bool {
   are_places_of(task, @places)
+    and has_marks_for(task, @places, @is_reached.size)
     and (every id in @reached {
       id.is_in(task, @places)
         and task.needs(id.object(), @is_certain)
