@@ -277,3 +277,24 @@ test "a block still thaws after more layouts are added and other tasks are froze
     expect stack == bytes_of([address + 4, untouched])
   }
 }
+
+test "one wrong layout is noticed among several, and so are two that have changed places" {
+  var freezer = Freezer.new(), other = Freezer.new(), stack = bytes_of([1, 2, 3])
+  right = [number(0), pointer(0), number(0, is_live: false)]
+  wrong = each(
+    [cursor(0), right[1], right[2]],
+    [right[0], cursor(0), right[2]],
+    [right[0], right[1], cursor(0)],
+    [right[1], right[0], right[2]],
+  )
+
+  for slot in wrong { _ = other.add_layout(Layout { size: 8, slots: [slot] }) }
+  frames = List.filled_by(3, i => Frame {
+    layout: freezer.add_layout(Layout { size: 8, slots: [right[i]] }),
+    address: old_address + u64(8 * i),
+  })
+
+  block = freezer.freeze(bytes_of([5, old_address, 6]), old_address, frames)
+  expect other.thaw(block, edit stack, new_address) fails :other_layouts
+  expect stack == bytes_of([1, 2, 3])
+}

@@ -155,7 +155,8 @@ test "most random stacks are moved, and some are refused" {
 data Waiter { original: Task, first_size: Size, block: Block }
 
 // Tasks take turns on a few stacks that are never cleared, so each is thawed over the others'
-// pointers and frozen again with those in its dead slots. Returns how many turns were taken.
+// pointers and frozen again with those in its dead slots. Each stack has a freezer of its own.
+// Returns how many turns were taken.
 fn check_turns(seed: u32) -> Int {
   var rng = random.new(seed), freezer = Freezer.new(), waiters = List<Waiter>()
   layouts = List.filled_by(4, _ => random_layout(edit rng))
@@ -168,7 +169,8 @@ fn check_turns(seed: u32) -> Int {
   }
 
   size = (waiters.map(waiter => waiter.block.room().size).max() else return 0) + 128
-  var stacks = List.filled_by(2, _ => rng.bytes(size))
+  var stacks = List.filled_by(2, _ => rng.bytes(size)), freezers = [freezer, Freezer.new()]
+  for layout in layouts { _ = freezers[1].add_layout(layout) }
   turn_count = 4 * waiters.size
   for _ in 0..turn_count {
     edit waiter = waiters[rng.below(waiters.size)]
@@ -176,12 +178,12 @@ fn check_turns(seed: u32) -> Int {
     edit stack = stacks[which]
     (base, start) = (0x5500_0000_0000 + u64(which << 32), 64 * rng.below(3))
     before = copy stack
-    frames = freezer.thaw(waiter.block, edit stack[start..], base + u64(start))
+    frames = freezers[which].thaw(waiter.block, edit stack[start..], base + u64(start))
 
     // However often a task has moved, it's as if it had moved just once, and it costs no more.
     shift = i128(frames[0].address) - waiter.original.frames[0].address
     expect stack == waiter.original.moved(before, base, shift)
-    waiter.block = freezer.freeze(stack, base, frames)
+    waiter.block = freezers[which].freeze(stack, base, frames)
     expect waiter.block.size() == waiter.first_size
   }
 
