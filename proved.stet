@@ -29,6 +29,8 @@ pub fn pointer_round_trip(
   proof mask_recovers(value, loaded, length)
 
   pointer = read_pointer(bytes, edit at, origin)
+
+  // The read stops where the write did.
   prove at == end
   pointer
 }
@@ -69,7 +71,6 @@ pub fn move_one_frame(layout: Layout, frame: [u8], from: u64, edit memory: [u8],
   spec before = memory
   moved = move(edit freezer, frame, from, frames, edit memory, to)
   proof one_frame_is_moved(task, freezer.task(memory, to, moved), before)
-  proof permutation_has_same_items(task.layouts[0].slots, layout.slots)
 }
 
 // No live slot of numbers is lost or adjusted.
@@ -129,17 +130,11 @@ proof fn one_frame_is_moved(task: Task, moved: Task, overwritten: [u8]) {
   claim writes_only_slots(layout.slots, overwritten, moved.stack)
 
   prove identical(task.layout(0), layout) and identical(moved.layout(0), layout)
-  prove task.alignment() == layout.alignment by { unfold task.alignment_of_first(1) 2 }
   prove moved.frame_start(0) == moved.address
   live_is_needed(task, false)
   prove every i, slot in layout.slots {
     if task.needs(Object { frame: 0, slot: i }, false) {
       keeps_numbers(slot, task.stack, moved.stack)
-    }
-  } by {
-    prove moved.has_values_of(task, Object { frame: 0, slot: i })
-    prove every at in slot.offset..slot.offset + slot.size * slot.count {
-      slot.pointers.size + slot.cursors.size > 0 or slot.has_plain_byte(at)
     }
   }
 

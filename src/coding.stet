@@ -37,15 +37,6 @@ pub fn read_number(bytes: [u8], edit at: Int) -> Int {
     }
   }
 
-  prove every number: Int {
-    if number >= 0 and appears_at(bytes, number_bytes(number), at) {
-      leb128.end(bytes[at..], 0) == number_bytes(number).size
-        and leb128.first(bytes[at..]) == number
-    }
-  } by {
-    leb128.reads_back(bytes[at..], u64(number))
-  }
-
   Int(leb128.read(bytes, edit at) else panic("a block holds whole numbers"))
 }
 
@@ -98,13 +89,7 @@ proof fn pointer_appears(bytes: [u8], at: Int, value: u64, is_relative: Bool) {
       and bytes[at + 1..].load_le64_padded() & value_masks[length] == value
   }
 
-  unfold pointer_bytes(value, is_relative)
   if appears_at(bytes, pointer_bytes(value, is_relative), at) {
-    prove bytes[at] == pointer_bytes(value, is_relative)[0]
-    prove every k in 0..length {
-      bytes[at + 1 + k] == pointer_bytes(value, is_relative)[1 + k]
-    }
-
     mask_recovers(value, bytes[at + 1..].load_le64_padded(), length)
   }
 }
@@ -140,11 +125,4 @@ pub proof fn piece_appears<T: Exact>(
   claim if appears_at(bytes, items.flat_map(piece), at) {
     appears_at(bytes, piece(items[i]), at + items[..i].flat_map(piece).size)
   }
-
-  prove identical(items, items[..i + 1] + items[i + 1..])
-
-  flat_map_join(items[..i + 1], items[i + 1..], piece)
-  prove items[..i + 1].flat_map(piece) == items[..i].flat_map(piece) + piece(items[i])
-  both_appear(bytes, items[..i + 1].flat_map(piece), items[i + 1..].flat_map(piece), at)
-  both_appear(bytes, items[..i].flat_map(piece), piece(items[i]), at)
 }

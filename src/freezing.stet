@@ -152,7 +152,6 @@ fn Workspace.place_frames(
         and @places[i].first_slot + task.layout(i).slots.size <= slot_count
     }
 
-    invariant alignment == task.alignment_of_first(index) and alignment.is_power_of_two()
     invariant slot_count <= previous_end
     invariant previous_end == if index == 0 { 0 } else { @places[index - 1].end }
 

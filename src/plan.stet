@@ -136,7 +136,6 @@ pub fn FramePlan.new(layout: Layout) -> FramePlan fails BadLayout {
   check(layout)
 
   in_order = Layout { ..layout, slots: layout.slots.sorted_by(slot => slot.offset) }
-  prove is_in_order(in_order)
   slots = planned_slots(in_order)
   cell_shift = cell_shift_for(layout.size, slots.size)
   FramePlan {
@@ -182,8 +181,6 @@ fn planned_slots(layout: Layout) -> List<PlannedSlot> {
 
   var slots = List<PlannedSlot>()
   for index, slot in layout.slots {
-    invariant slots.size == index and every i, planned in slots { planned.is_for(layout, i) }
-
     if_reached = if slot.is_live { none } else { some(plan_alone(layout, index)) }
     slots.push(PlannedSlot { start: slot.offset, end: slot.end(), if_reached })
   }
@@ -316,22 +313,7 @@ fn Plan.add_item(edit self, item: Size, fields: [Field], edit start: Size) {
     }
   }
 
-  for done, field in fields {
-    invariant start == if done > 0 { item + fields[done - 1].offset + 8 } else { old start }
-    invariant @is_disjoint(start)
-    invariant every at: Int {
-      @covers(at) == ((old self).covers(at) or old start <= at < start)
-    }
-
-    invariant every at: Int {
-      every is_cursor: Bool {
-        @has_pointer(at, is_cursor)
-          == ((old self).has_pointer(at, is_cursor) or any i in 0..done {
-            at == item + fields[i].offset and is_cursor == fields[i].is_cursor
-          })
-      }
-    }
-
+  for field in fields {
     offset = item + field.offset
     @add_run(start, offset)
     @pointers.push(Field { ..field, offset })

@@ -59,7 +59,6 @@ pub fn thaw(plans: [FramePlan], block: Block, edit stack: [u8], address: u64) ->
 
   spec move = Move { task, address, overwritten: stack }
 
-  proof sections_appear(block.contents, block.bytes)
   for done, frame in frames {
     invariant if is_known {
       at == live_at(block, done) and move.has_restored(stack, done, [])
@@ -116,7 +115,6 @@ pub fn thaw(plans: [FramePlan], block: Block, edit stack: [u8], address: u64) ->
 
   proof if is_known {
     reached_appears(block, count)
-    prove identical(reached[..count], reached)
     move_is_done(block.contents, move, Task { ..task, stack, address, frames })
   }
 
@@ -207,13 +205,13 @@ fn restore(
   }
 
   for done, run in plan.runs {
+    // Only the runs have been written.
     invariant every i in 0..stack.size { plan.copies(i - start) or stack[i] == (old stack)[i] }
     invariant if is_next {
       at == old at + part.runs_size(plan, done)
         and every k in 0..done { part.has_run(plan.runs[k], stack, start) }
     }
 
-    proof if is_next { run_appears(part, bytes, old at, plan, done) }
     to = start + run.offset
     stack[to..to + run.size].copy_from(bytes[at..at + run.size])
     at += run.size
@@ -221,6 +219,7 @@ fn restore(
 
   spec with_runs = stack
   for done, field in plan.pointers {
+    // No pointer shares a byte with a run, so those stay as they are.
     invariant every i in 0..stack.size { plan.repairs(i - start) or stack[i] == with_runs[i] }
     invariant if is_next {
       at == old at + part.runs_size(plan, plan.runs.size) + part.pointers_size(plan, done)
@@ -230,6 +229,4 @@ fn restore(
     proof if is_next { field_appears(part, bytes, old at, plan, done) }
     stack.store_le64(start + field.offset, read_pointer(bytes, edit at, origin))
   }
-
-  proof unfold part_bytes(task, frame, plan)
 }

@@ -18,8 +18,6 @@ pub proof fn sections_appear(contents: Contents, bytes: [u8]) {
   claim appears_at(bytes, all_live_bytes(task, plans), contents.live_at())
   claim appears_at(bytes, all_reached_bytes(task, plans, contents.reached), contents.reached_at())
   claim bytes.size == contents.reached_at() + all_reached_bytes(task, plans, contents.reached).size
-
-  unfold contents.bytes()
 }
 
 pub proof fn room_is_sound(contents: Contents) {
@@ -50,8 +48,5 @@ pub proof fn alignment_is_strictest(contents: Contents, count: Int) {
       and task.layout(frame).alignment.is_power_of_two()
   }
 
-  if count > 0 {
-    alignment_is_strictest(contents, count - 1)
-    prove identical(task.layout(count - 1), contents.plans[layout_id(task, count - 1)].layout)
-  }
+  if count > 0 { alignment_is_strictest(contents, count - 1) }
 }

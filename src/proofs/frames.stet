@@ -38,7 +38,6 @@ proof fn place_appears(block: Block, frame: Int) {
   prove identical(frames[..frame], range_list(0, frame))
   prove identical(frames[..frame + 1], range_list(0, frame + 1))
   unfold place_bytes(task, frame)
-  both_appear(block.bytes, id, number_bytes(gap), at)
 }
 
 proof fn hash_appears(block: Block) {
@@ -51,9 +50,6 @@ proof fn hash_appears(block: Block) {
   claim at + 4 == block.contents.live_at() <= block.bytes.size and block.bytes.load_le32(at) == hash
 
   sections_appear(block.contents, block.bytes)
-  unfold places_bytes(task, block.contents.plans)
-  both_appear(block.bytes, places, hash.le_bytes(), header_bytes(task).size)
-  prove every k in 0..4 { block.bytes[at + k] == hash.le_bytes()[k] }
 }
 
 proof fn moved_is_well_placed(contents: Contents, moved: Task) {
@@ -64,9 +60,7 @@ proof fn moved_is_well_placed(contents: Contents, moved: Task) {
 
   claim moved.is_well_placed()
 
-  room_is_sound(contents)
   alignment_is_strictest(contents, task.frames.size)
-  prove every frame in 0..task.frames.size { identical(moved.layout(frame), task.layout(frame)) }
   prove every frame in 0..task.frames.size {
     moved.frame_start(frame) % task.layout(frame).alignment == 0
   } by {
@@ -88,12 +82,4 @@ proof fn stays_aligned(start: Int, first: Int, to: Int, alignment: Int, strictes
   require 0 <= start and 0 <= first and 0 <= to
   require start % alignment == 0 and to % strictest == 0
   claim (start - (first - first % strictest) + to) % alignment == 0
-
-  prove strictest & (alignment - 1) == 0 by bits
-  prove strictest % alignment == 0
-
-  factor = strictest / alignment
-  prove strictest == factor * alignment
-  prove start - (first - first % strictest) + to
-    == (start / alignment - first / strictest * factor + to / strictest * factor) * alignment
 }

@@ -121,10 +121,6 @@ proof fn search_is_over(task: Task, found: Found) {
     not (found.is_certain and task.uses(pointer, true) and task.is_stray(pointer))
   }
 
-  prove every owner: Object {
-    if task.is_kept(found.reached, owner) { found.has_followed_from(task, owner) }
-  }
-
   closed_has_needed(task, found.reached, found.is_certain)
 }
 

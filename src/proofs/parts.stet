@@ -57,36 +57,6 @@ spec fn Part.is_written(self, plan: Plan, stack: [u8], start: Int, origin: Int) 
     and every field in plan.pointers { @has_field(field, stack, start, origin) }
 }
 
-proof fn halves_appear(part: Part, bytes: [u8], at: Int, plan: Plan) {
-  spec (task, frame) = (part.task, part.frame)
-  spec runs = plan.runs.flat_map(run => run_bytes(task, frame, run))
-  spec pointers =
-    plan.pointers.flat_map(field => saved_pointer(task, pointer_in(task, frame, field)))
-
-  require appears_at(bytes, part_bytes(task, frame, plan), at)
-
-  claim appears_at(bytes, runs, at)
-    and appears_at(bytes, pointers, at + part.runs_size(plan, plan.runs.size))
-
-  unfold part_bytes(task, frame, plan)
-  both_appear(bytes, runs, pointers, at)
-}
-
-proof fn run_appears(part: Part, bytes: [u8], at: Int, plan: Plan, index: Int) {
-  spec (task, frame) = (part.task, part.frame)
-  spec from = at + part.runs_size(plan, index)
-
-  require part.is_at(bytes, at, plan) and 0 <= index < plan.runs.size
-
-  claim part.runs_size(plan, index + 1) == part.runs_size(plan, index) + plan.runs[index].size
-  claim every i in from..from + plan.runs[index].size {
-    bytes.get(i) == task.byte(frame, plan.runs[index].offset + i - from)
-  }
-
-  halves_appear(part, bytes, at, plan)
-  piece_appears(bytes, plan.runs, run => run_bytes(task, frame, run), at, index)
-}
-
 proof fn field_appears(part: Part, bytes: [u8], at: Int, plan: Plan, index: Int) {
   spec (task, frame) = (part.task, part.frame)
   spec first = at + part.runs_size(plan, plan.runs.size)
@@ -105,7 +75,6 @@ proof fn field_appears(part: Part, bytes: [u8], at: Int, plan: Plan, index: Int)
     first + part.pointers_size(plan, index),
   )
 
-  halves_appear(part, bytes, at, plan)
   piece_appears(
     bytes,
     plan.pointers,
@@ -142,8 +111,6 @@ proof fn frame_is_planned(contents: Contents, frame: Int) {
   claim contents.plans.get(layout_id(task, frame)) is some(plan)
     and identical(task.layout(frame), plan.layout)
   claim is_in_order(task.layout(frame)) and targets_are_above_origin(task)
-
-  room_is_sound(contents)
 }
 
 proof fn live_appears(block: Block, frame: Int) {
@@ -157,7 +124,6 @@ proof fn live_appears(block: Block, frame: Int) {
     and live_at(block, frame + 1) == live_at(block, frame) + part_bytes(task, frame, plan.live).size
 
   frame_is_planned(block.contents, frame)
-  sections_appear(block.contents, block.bytes)
   frames = range_list(0, task.frames.size)
   piece_appears(
     block.bytes,
@@ -214,7 +180,6 @@ proof fn reached_appears(block: Block, count: Int) {
         part_bytes(task, object.frame, plan),
         at,
       )
-      both_appear(block.bytes, number_bytes(object.frame), number_bytes(object.slot), at)
     }
   }
 }

@@ -63,19 +63,6 @@ spec fn Move.is_step(self, before: [u8], after: [u8], part: Part, plan: Plan) ->
     and every i in 0..after.size { plan.covers(i - @start(part.frame)) or after[i] == before[i] }
 }
 
-proof fn pointers_are_inside(slot: Slot, frame_size: Int) {
-  require fits(slot, frame_size)
-  claim every at: Int {
-    every is_cursor: Bool {
-      if slot.has_pointer(at, is_cursor) { slot.offset <= at and at + 8 <= end_of(slot) }
-    }
-  }
-
-  prove every item in 0..slot.count {
-    0 <= item * slot.size and item * slot.size + slot.size <= slot.size * slot.count
-  }
-}
-
 proof fn objects_are_apart(contents: Contents, a: Object, b: Object) {
   spec task = contents.task
 
@@ -99,14 +86,11 @@ proof fn plain_byte_is_copied(contents: Contents, part: Part, plan: Plan, object
 
   frame_is_planned(contents, part.frame)
   layout = task.layout(part.frame)
-  unfold plan.saves(layout, part.alone)
   prove plan.covers(at)
   prove every slot in layout.slots {
     every start in at - 7..=at {
       not slot.has_pointer(start, false) and not slot.has_pointer(start, true)
     }
-  } by {
-    pointers_are_inside(slot, layout.size)
   }
 
   prove every field in plan.pointers { plan.has_pointer(field.offset, field.is_cursor) }
@@ -164,8 +148,6 @@ proof fn step_stays_inside(
       part.has(Object { frame: part.frame, slot })
         and move.covers(Object { frame: part.frame, slot }, i)
     }
-  } by {
-    unfold plan.saves(layout, part.alone)
   }
 }
 
@@ -195,28 +177,16 @@ proof fn step_leaves(
     objects_are_apart(contents, object, other)
   }
 
-  objects_are_apart(contents, object, object)
   same_bytes_hold(move, before, after, object, task.layout(object.frame).size)
 }
 
 proof fn same_bytes_hold(move: Move, before: [u8], after: [u8], object: Object, frame_size: Int) {
   spec slot = move.task.slot(object)
-  spec start = move.start(object.frame)
 
   require fits(slot, frame_size) and move.has_object(before, object) and after.size == before.size
   require every i in 0..after.size { not move.covers(object, i) or after[i] == before[i] }
 
   claim move.has_object(after, object)
-
-  pointers_are_inside(slot, frame_size)
-  prove every at in slot.offset..=end_of(slot) - 8 {
-    if 0 <= start + at <= after.size - 8 {
-      after.load_le64(start + at) == before.load_le64(start + at)
-    }
-  }
-
-  unfold move.has_object(before, object)
-  unfold move.has_object(after, object)
 }
 
 proof fn step_restores(
@@ -283,11 +253,6 @@ proof fn restores_reached(
   claim move.has_restored(after, frame_count, reached[..count + 1])
 
   step_restores(contents, move, before, after, part, plan)
-  step_stays_inside(contents, move, before, after, part, plan)
-  prove every object: Object {
-    move.is_done(object, frame_count, reached[..count + 1])
-      == (move.is_done(object, frame_count, reached[..count]) or part.has(object))
-  }
 }
 
 proof fn object_is_moved(move: Move, moved: Task, object: Object) {
@@ -299,7 +264,6 @@ proof fn object_is_moved(move: Move, moved: Task, object: Object) {
   claim moved.has_values_of(task, object) and moved.has_pointers_of(task, object)
 
   objects_move_together(move, moved)
-  unfold move.has_object(moved.stack, object)
 }
 
 proof fn objects_move_together(move: Move, moved: Task) {

@@ -89,12 +89,4 @@ pub proof fn surely_needed_is_needed(task: Task) {
   claim every object: Object {
     if task.needs(object, true) { task.needs(object, false) }
   }
-
-  prove every chain: Chain {
-    every object: Object {
-      if task.is_chain_to(chain, object, true) { task.needs(object, false) }
-    }
-  } by {
-    chain_is_needed(task, chain, object, false)
-  }
 }
