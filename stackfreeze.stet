@@ -24,7 +24,7 @@ pub type FreezeError = freezing.FreezeError
 pub type StrayPointer = freezing.StrayPointer
 pub type ThawError = thawing.ThawError
 
-// These are only for claims.
+// These are only for claims. src/task.stet defines them, and the words that the claims below use.
 pub type Task = task.Task
 pub type Object = task.Object
 pub type Pointer = task.Pointer
@@ -100,6 +100,7 @@ pub fn Freezer.thaw(self, block: Block, edit stack: [u8], address: u64) -> List<
     stack.size >= block.room().size and address % u64(block.room().alignment) == 0
   }
 
+  // Memory with enough room is accepted, and the task is then restored as SPEC.md promises.
   claim if @knows(block) { succeeds == block.task().fits_in(stack.size, address) }
   claim if @knows(block) and succeeds {
     Task { ..block.task(), stack, address, frames: result }.is_move_of(block.task(), old stack)

@@ -22,6 +22,7 @@ pub data Room { size: Int, alignment: Size }
 
 pub data Header { room: Room, frame_count: Size }
 
+// Only proofs see `contents`, which takes no memory.
 pub type Block {
   internal readonly bytes: List<u8>,
   internal readonly contents: ProofOnly<Contents>,

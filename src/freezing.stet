@@ -46,7 +46,7 @@ data Place { layout: Size, start: Size, end: Size, first_slot: Size }
 // A frame's position in the stack, and a slot's position in that frame and in the whole stack.
 data SlotId { frame: Size, slot: Size, number: Size }
 
-// What one freeze reads.
+// What one freeze reads, and the task that this is to a proof.
 type Source { plans: [FramePlan], stack: [u8], address: u64, origin: u64, task: ProofOnly<Task> }
   claim identical(@task.layouts, layouts_of(@plans)) and @task.stack == @stack
   claim @task.address == @address and @task.is_well_placed() and @task.origin() == @origin
@@ -232,14 +232,13 @@ fn Workspace.save_reached(edit self, source: Source, from: Size) fails FreezeErr
   proved require @is_searching(source.task)
     and from <= @reached.size
     and @found().has_followed(source.task, from)
+  proved require @has_written(source, from)
   claim if fails { @is_certain and not source.task.can_be_frozen() }
   claim if succeeds {
     @is_searching(source.task) and @found().has_followed(source.task, @reached.size)
   }
 
   claim @is_certain or @candidates == old @candidates
-
-  proved require @has_written(source, from)
   claim if succeeds { @has_written(source, @reached.size) }
 
   var done = from
@@ -268,10 +267,10 @@ fn Workspace.save_reached(edit self, source: Source, from: Size) fails FreezeErr
 // pointers, which mustn't get a sound stack refused. So these are saved last, and leniently.
 fn Workspace.save_candidates(edit self, source: Source) fails FreezeError {
   proved require @is_searching(source.task) and @found().has_followed(source.task, @reached.size)
+  proved require @has_written(source, @reached.size)
   claim succeeds
     and @is_searching(source.task)
     and @found().has_followed(source.task, @reached.size)
-  proved require @has_written(source, @reached.size)
   claim @candidates.is_empty() and not @is_certain and @has_written(source, @reached.size)
 
   done = @reached.size
