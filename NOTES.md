@@ -18,4 +18,5 @@
 - A stack can't start at address 0 or include the highest address, since a pointer into it, or just past it, could be taken for null.
 - A slot has at least one byte. A frame may have none, and a stack may have no frames.
 - A block can be thawed any number of times, by any freezer that was given the same layouts in the same order. It lives in memory only, and has no saved form.
-- A pointer to other memory comes back unchanged even if the new stack now covers its target.
+- A pointer to other memory comes back unchanged even if the new stack now covers its target. The next freeze then takes it for a pointer into the stack.
+- A dead slot that's kept because a cursor touches it may hold another task's old pointers. Any that lead to a slot are repaired, and keep that slot too.

@@ -54,12 +54,31 @@ A block holds the kept slots' plain bytes, 1 to 9 bytes for each pointer (2 or 3
 The demo's million tasks wait in 68 bytes each, and the whole run takes 0.7 s and 115 MB. bench/ has varied stacks of eight frames and 1,540 bytes, which become 480. On one core, each takes about 1.1 µs to set up and freeze, and 0.45 µs to thaw.
 
 ## What's proved
-- A saved pointer reads back correctly, wherever it is in a block. A relative reference comes back as its distance added to the new address, and any other pointer as it was. Choosing which are relative, and working out the distance, are only tested.
-- A refused thaw writes nothing, and a thaw never succeeds in memory that's smaller or less aligned than `block.room()` says.
-- In a layout that's accepted, each slot is inside its frame, each pointer is inside its item, and no two slots overlap.
-- When a slot is found for a byte of a frame, that byte is between the slot's recorded start and end. That one is always found is only tested.
+These are claims on the calls in stackfreeze.stet, for every layout, stack and address. Their words are defined in src/task.stet, from the layouts as you declared them. A slot is *needed* if it's live, or if a chain of pointers of any length leads to it from a live one. A cursor that's where two slots touch leads to both.
+
+After a thaw by the freezer that froze the block, whatever else that has frozen or been given since:
+- **Every value survives.** Each byte of a needed slot that isn't part of a declared pointer is as it was. So an integer that looks like an address is never adjusted.
+- **Each pointer returns to the same byte of the same object.** That holds for every pointer in a needed slot. One that led to no slot, as null and pointers to other memory do, is as it was.
+- **Nothing but the needed slots is written.** Nor does the block hold any other slot.
+- **The frames** have their layouts, and are aligned, inside the new stack and as far apart as they were.
+
+What's accepted:
+- `add_layout` accepts a layout exactly when its alignment is a power of two, each slot has a byte and is inside the frame, each pointer is inside its item, and no two slots or pointers overlap. A refusal changes nothing.
+- `freeze` accepts a stack exactly when it avoids both ends of the address space, its frames are known, aligned, inside it and in order, and no pointer in a needed slot leads into the stack but to no slot. That last test leaves out slots that are needed only through a cursor between two slots. It always ends, and never panics.
+- `block.room()` gives the frames' strictest alignment, and the distance from the first frame, rounded down to that, to the end of the last.
+- `thaw`, by that freezer, accepts memory exactly when it has that room and avoids both ends of the address space. With any freezer, it ends, never accepts other memory, and writes nothing if it refuses.
+
+proved.stet joins a freeze and a thaw into one claim. As a check on the definitions, it also proves the main promises for one frame in terms of bare bytes.
+
+## Where the proofs stop
+- They believe your layouts. A pointer that isn't declared is an integer to them, and they can't see pointers into the stack from other memory.
+- They're about calls that return, and don't cover running out of memory. That `add_layout`, `block.room()` and `thaw` don't panic is only tested, and their unproved indexes and sums are checked at run time.
+- A thaw with the wrong layouts is caught at run time by a 32-bit hash, which misses about one such mistake in four billion. After a miss, the thaw may write wrong bytes into the stack, or panic.
 
 ## What's only tested
-The promises about a whole move: that live values survive, that each stack pointer returns to the same byte of the same object, that reachable slots are kept and others aren't, that integers are never adjusted, and that nothing else is written. They're tested by examples, and by comparing every byte with a plain model (tests/) on random stacks full of integers that look like addresses. So is the rule that sound layouts and stacks are accepted. The scripts in test/ run a million tasks, and one stack of a million frames.
+- That a second freezer with the same layouts thaws a block, and that one with other layouts refuses it.
+- Which error a refusal gives, and the positions and addresses in it.
+- How many bytes a block takes.
+- That a thawed task can be frozen again. Each move that's accepted is proved. Tests have tasks take turns on stacks that are never cleared, and find that many moves give the same bytes as one, in a block of the same size.
 
-Indexes and sums that aren't proved are checked at run time. A thaw with the wrong layouts is caught by a 32-bit hash, which misses about one such mistake in four billion.
+Tests also compare every byte with a plain model (tests/), on random stacks full of integers that look like addresses. The scripts in test/ run a million tasks, and one stack of a million frames.
