@@ -54,7 +54,7 @@ A block holds the kept slots' plain bytes, 1 to 9 bytes for each pointer (2 or 3
 The demo's million tasks wait in 68 bytes each, and the whole run takes 0.7 s and 115 MB. bench/ has varied stacks of eight frames and 1,540 bytes, which become 480. On one core, each takes about 1.1 µs to set up and freeze, and 0.45 µs to thaw.
 
 ## What's proved
-These are claims on the calls in stackfreeze.stet, for every layout, stack and address. Their words are defined in src/task.stet, from the layouts as you declared them. A slot is *needed* if it's live, or if a chain of pointers of any length leads to it from a live one. A cursor that's where two slots touch leads to both.
+These are claims on the calls above and on `Block`, for every layout, stack and address. Their words are defined in src/task.stet and src/layout.stet, from the layouts as you declared them. A slot is *needed* if it's live, or if a chain of pointers of any length leads to it from a live one. A cursor that's where two slots touch leads to both.
 
 After a thaw by the freezer that froze the block, whatever else that has frozen or been given since:
 - **Every value survives.** Each byte of a needed slot that isn't part of a declared pointer is as it was. So an integer that looks like an address is never adjusted.

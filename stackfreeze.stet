@@ -96,6 +96,7 @@ pub fn Freezer.thaw(self, block: Block, edit stack: [u8], address: u64) -> List<
     fails ThawError {
   claim terminates
   claim if fails { stack == old stack }
+  claim if succeeds { block.task().fits_in(stack.size, address) }
   claim if succeeds {
     stack.size >= block.room().size and address % u64(block.room().alignment) == 0
   }
