@@ -74,7 +74,8 @@ pub fn read_pointer(bytes: [u8], edit at: Int, origin: u64) -> u64 {
   length = Int(head & length_mask)
   value = bytes[at + 1..].load_le64_padded() & value_masks[length]
   at += 1 + length
-  value + if head & relative_flag != 0 { origin } else { 0 }
+  base = if head & relative_flag != 0 { origin } else { 0 }
+  value.checked_add(base) else panic("a relative pointer leads into the frames")
 }
 
 proof fn pointer_appears(bytes: [u8], at: Int, value: u64, is_relative: Bool) {
