@@ -298,3 +298,18 @@ test "one wrong layout is noticed among several, and so are two that have change
   expect other.thaw(block, edit stack, new_address) fails :other_layouts
   expect stack == bytes_of([1, 2, 3])
 }
+
+// The two layouts were found by a search, as a pair that a hash which forgets can't tell apart.
+test "one wrong layout is noticed with 10,000 right ones after it" {
+  size = 16_384
+  var freezer = freezer_with([number(10_584)], size), other = freezer_with([number(12_144)], size)
+  small = Layout { size: 8, slots: [number(0)] }
+  layout = freezer.add_layout(small)
+  _ = other.add_layout(small)
+  frames = [Frame { layout: LayoutId(0), address: old_address }]
+    + List.filled_by(10_000, i => Frame { layout, address: old_address + u64(size + 8 * i) })
+
+  var stack = List.filled(size + 8 * 10_000, u8(1))
+  block = freezer.freeze(stack, old_address, frames)
+  expect other.thaw(block, edit stack, new_address) fails :other_layouts
+}
