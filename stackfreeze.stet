@@ -101,6 +101,9 @@ pub fn Freezer.thaw(self, block: Block, edit stack: [u8], address: u64) -> List<
     stack.size >= block.room().size and address % u64(block.room().alignment) == 0
   }
 
+  // A wrong layout isn't hidden by the right ones around it, however many frames there are.
+  claim if thawing.has_one_wrong_layout(@plans, block) { fails }
+
   // Memory with enough room is accepted, and the task is then restored as SPEC.md promises.
   claim if @knows(block) { succeeds == block.task().fits_in(stack.size, address) }
   claim if @knows(block) and succeeds {

@@ -91,6 +91,13 @@ pub fn add_to_hash(hash: u32, fingerprint: u64) -> u32 {
   u32(((u64(hash) ^ fingerprint) *% 0x9e37_79b9_7f4a_7c15) >> 32)
 }
 
+// Another layout gives another hash, and the layouts that follow it can't hide that.
+pub proof fn hash_keeps_difference(hash: u32, other_hash: u32, layout: u64, other_layout: u64) {
+  claim if (hash != other_hash) != (layout != other_layout) {
+    add_to_hash(hash, layout) != add_to_hash(other_hash, other_layout)
+  }
+}
+
 // Whether memory of this size can be at this address. No byte of a stack may have the address 0,
 // and nor may the one after its last, since a pointer to it would be taken for null.
 pub fn is_addressable(address: u64, size: Int) -> Bool {

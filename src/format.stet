@@ -2,7 +2,7 @@
 // Freezing is proved to write these, and thawing to restore the task from them.
 part proofs/format
 
-import ./block { add_to_hash }
+import ./block { add_to_hash, hash_keeps_difference }
 import ./coding { both_appear, number_bytes, pointer_bytes }
 import ./plan { Field, FramePlan, Plan, Run, layouts_of }
 import ./task { Object, Pointer, Task }
@@ -62,6 +62,15 @@ pub spec fn hash_of(task: Task, plans: [FramePlan], count: Int) -> u32 {
   if count <= 0 { return 0 }
   plan = plans.get(layout_id(task, count - 1)) else return 0
   add_to_hash(hash_of(task, plans, count - 1), plan.fingerprint)
+}
+
+// These plans give one frame another fingerprint than it was frozen with, and no other frame.
+pub spec fn Contents.differs_only_at(self, plans: [FramePlan], wrong: Int) -> Bool {
+  0 <= wrong < @task.frames.size and every frame in 0..@task.frames.size {
+    plans.get(layout_id(@task, frame)) is some(plan)
+      and @plans.get(layout_id(@task, frame)) is some(original)
+      and (plan.fingerprint != original.fingerprint) == (frame == wrong)
+  }
 }
 
 pub spec fn all_live_bytes(task: Task, plans: [FramePlan]) -> List<u8> {

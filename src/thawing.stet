@@ -8,7 +8,7 @@ import ./coding {
 import ./format {
   Contents, alignment_is_strictest, end_before, hash_of, header_bytes, layout_id, place_bytes,
   places_bytes, room_is_sound, sections_appear, all_live_bytes, all_reached_bytes, live_bytes,
-  part_bytes, pointer_in, reached_bytes, run_bytes, saved_pointer,
+  part_bytes, pointer_in, reached_bytes, run_bytes, saved_pointer, wrong_layout_shows,
 }
 import ./plan { Field, FramePlan, Plan, Run, is_in_order, is_in_part }
 import ./task { Object, Pointer, Task }
@@ -40,6 +40,11 @@ pub spec fn are_plans_for(plans: [FramePlan], block: Block) -> Bool {
   }
 }
 
+// Whether just one of the block's frames has another layout here, as far as fingerprints can tell.
+pub spec fn has_one_wrong_layout(plans: [FramePlan], block: Block) -> Bool {
+  any wrong: Int { block.contents.differs_only_at(plans, wrong) }
+}
+
 pub fn thaw(plans: [FramePlan], block: Block, edit stack: [u8], address: u64) -> List<Frame>
     fails ThawError {
   spec task = block.task()
@@ -47,6 +52,7 @@ pub fn thaw(plans: [FramePlan], block: Block, edit stack: [u8], address: u64) ->
 
   claim if fails { stack == old stack }
   claim if succeeds { task.fits_in(stack.size, address) }
+  claim if has_one_wrong_layout(plans, block) { fails }
   claim if is_known and task.fits_in(stack.size, address) { succeeds }
   claim if is_known and succeeds {
     Task { ..task, stack, address, frames: result }.is_move_of(task, old stack)
@@ -146,6 +152,7 @@ fn read_frames(
 
   proved require at == header_bytes(task).size and count == task.frames.size
   proved require origin + task.room_size() < 1 << 64
+  claim if has_one_wrong_layout(plans, block) { fails }
   claim if is_known {
     succeeds
       and at == block.contents.live_at()
@@ -158,9 +165,9 @@ fn read_frames(
   var frames = List<Frame>(), previous_end = origin, hash = u32(0)
   frames.reserve_exact(count)
   for done in 0..count {
+    invariant at == place_at(task, done) and hash == hash_of(task, plans, done)
     invariant if is_known {
-      at == place_at(task, done)
-        and frames.size == done
+      frames.size == done
         and are_moved(frames, task, origin)
         and previous_end - origin == end_before(task, done) - task.origin()
         and hash == hash_of(task, block.contents.plans, done)
@@ -178,6 +185,14 @@ fn read_frames(
   }
 
   proof hash_appears(block)
+  prove every wrong: Int {
+    if block.contents.differs_only_at(plans, wrong) {
+      hash != hash_of(task, block.contents.plans, count)
+    }
+  } by {
+    wrong_layout_shows(block.contents, plans, wrong, count)
+  }
+
   if bytes.load_le32(at) != hash { fail :other_layouts }
   at += 4
   frames

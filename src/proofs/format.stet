@@ -50,3 +50,23 @@ pub proof fn alignment_is_strictest(contents: Contents, count: Int) {
 
   if count > 0 { alignment_is_strictest(contents, count - 1) }
 }
+
+pub proof fn wrong_layout_shows(contents: Contents, plans: [FramePlan], wrong: Int, count: Int) {
+  spec task = contents.task
+
+  require contents.differs_only_at(plans, wrong) and 0 <= count <= task.frames.size
+  decreases count
+
+  claim (hash_of(task, plans, count) != hash_of(task, contents.plans, count)) == (count > wrong)
+
+  if count > 0 {
+    wrong_layout_shows(contents, plans, wrong, count - 1)
+    id = layout_id(task, count - 1)
+    hash_keeps_difference(
+      hash_of(task, plans, count - 1),
+      hash_of(task, contents.plans, count - 1),
+      plans[id].fingerprint,
+      contents.plans[id].fingerprint,
+    )
+  }
+}
