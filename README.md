@@ -73,7 +73,7 @@ proved.stet joins a freeze and a thaw into one claim. As a check on the definiti
 ## Where the proofs stop
 - They believe your layouts. A pointer that isn't declared is an integer to them, and they can't see pointers into the stack from other memory.
 - They're about calls that return, and don't cover running out of memory. That `add_layout`, `block.room()` and `thaw` don't panic is only tested, and their unproved indexes and sums are checked at run time.
-- A thaw with the wrong layouts is caught at run time by a 32-bit hash, which misses about one such mistake in four billion. After a miss, the thaw may write wrong bytes into the stack, or panic.
+- A thaw with the wrong layouts is caught at run time by a 32-bit hash of each layout. If just one frame's hash differs, the refusal is proved, however many frames there are. The chance of a miss is only measured, at about one mistake in two billion. After a miss, the thaw may write wrong bytes into the stack, or panic.
 
 ## What's only tested
 - That a second freezer with the same layouts thaws a block, and that one with other layouts refuses it.

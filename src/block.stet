@@ -86,16 +86,35 @@ internal fn Block.read_header(self, edit at: Int) -> Header {
   Header { room: Room { size, alignment }, frame_count: read_number(@bytes, edit at) }
 }
 
+const hash_multiplier: u32 = 0x9e37_79b1
+
 // Adds one frame's layout to the hash, which starts at 0.
-pub fn add_to_hash(hash: u32, fingerprint: u64) -> u32 {
-  u32(((u64(hash) ^ fingerprint) *% 0x9e37_79b9_7f4a_7c15) >> 32)
+pub fn add_to_hash(hash: u32, fingerprint: u32) -> u32 {
+  ((hash ^ fingerprint) *% hash_multiplier).rotate_left(15)
 }
 
 // Another layout gives another hash, and the layouts that follow it can't hide that.
-pub proof fn hash_keeps_difference(hash: u32, other_hash: u32, layout: u64, other_layout: u64) {
+pub proof fn hash_keeps_difference(hash: u32, other_hash: u32, layout: u32, other_layout: u32) {
   claim if (hash != other_hash) != (layout != other_layout) {
     add_to_hash(hash, layout) != add_to_hash(other_hash, other_layout)
   }
+
+  (a, b) = (hash ^ layout, other_hash ^ other_layout)
+  prove if (hash != other_hash) != (layout != other_layout) { a != b }
+  products_differ(a, b)
+  rotations_differ(a *% hash_multiplier, b *% hash_multiplier)
+}
+
+proof fn products_differ(a: u32, b: u32) {
+  claim if a != b { a *% hash_multiplier != b *% hash_multiplier }
+
+  // The multiplier is odd, so it has an inverse.
+  prove a *% hash_multiplier *% 0x0e8b_2f51 == a
+  prove b *% hash_multiplier *% 0x0e8b_2f51 == b
+}
+
+proof fn rotations_differ(a: u32, b: u32) {
+  claim if a != b { a.rotate_left(15) != b.rotate_left(15) }
 }
 
 // Whether memory of this size can be at this address. No byte of a stack may have the address 0,

@@ -90,7 +90,7 @@ pub type FramePlan {
   first_slots: List<u32>,
   cell_shift: Int,
   // A hash of the layout.
-  pub readonly fingerprint: u64,
+  pub readonly fingerprint: u32,
 }
   claim @size == @layout.size and @alignment == @layout.alignment and @alignment.is_power_of_two()
   claim is_in_order(@layout)
@@ -145,7 +145,7 @@ pub fn FramePlan.new(layout: Layout) -> FramePlan fails BadLayout {
     first_slots: index_of(slots, layout.size, cell_shift),
     slots,
     cell_shift,
-    fingerprint: fnv.hash_64("{layout.size} {layout.alignment} {in_order.slots}"),
+    fingerprint: fnv.hash_32("{layout.size} {layout.alignment} {in_order.slots}"),
     layout: proof_only(in_order),
   }
 }
