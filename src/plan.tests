@@ -47,3 +47,14 @@ test "small slots are found beside a huge one, where a cell holds many of them" 
     expect plan.slot_at(huge.size + past) == expected
   }
 }
+
+// Stepping through the cell for each of these would take far longer than a test may.
+test "a million bytes are found quickly among 50,000 slots that share a cell" {
+  count = 50_000
+  small = List.filled_by(count, offset => Slot { offset, size: 1, is_live: true })
+  plan = FramePlan.new(Layout { size: 1 << 40, slots: small })
+  for i in 0..1_000_000 {
+    offset = count - 1 - i % 100
+    expect plan.slot_at(offset) == offset
+  }
+}
