@@ -222,11 +222,10 @@ pub inline fn FramePlan.slot_at(self, offset: Int) -> Size? {
     slot.holds(offset) == (result is some(found) and found == i)
   }
 
+  // It's nearly always the cell's first slot, but a large cell can hold any number of them.
   var index = Int(try @first_slots.get(offset >> @cell_shift))
-  while index < @slots.size and @slots[index].end <= offset {
-    invariant index == 0 or (0 < index <= @slots.size and @slots[index - 1].end <= offset)
-
-    index += 1
+  if index < @slots.size and @slots[index].end <= offset {
+    index = @slots.partition_point(slot => slot.end <= offset)
   }
 
   if index < @slots.size and @slots[index].start <= offset { index } else { none }
