@@ -65,14 +65,14 @@ After a thaw by the freezer that froze the block, whatever else that has frozen 
 What's accepted:
 - `add_layout` accepts a layout exactly when its alignment is a power of two, each slot has a byte and is inside the frame, each pointer is inside its item, and no two slots or pointers overlap. A refusal changes nothing.
 - `freeze` accepts a stack exactly when it avoids both ends of the address space, its frames are known, aligned, inside it and in order, and no pointer in a needed slot leads into the stack but to no slot. That last test leaves out slots that are needed only through a cursor between two slots. It always ends, and never panics.
-- `block.room()` gives the frames' strictest alignment, and the distance from the first frame, rounded down to that, to the end of the last.
+- `block.room()` gives the frames' strictest alignment, and the distance from the first frame, rounded down to that, to the end of the last. It never panics.
 - `thaw`, by that freezer, accepts memory exactly when it has that room and avoids both ends of the address space. With any freezer, it ends, never accepts other memory, and writes nothing if it refuses.
 
 proved.stet joins a freeze and a thaw into one claim. As a check on the definitions, it also proves the main promises for one frame in terms of bare bytes.
 
 ## Where the proofs stop
 - They believe your layouts. A pointer that isn't declared is an integer to them, and they can't see pointers into the stack from other memory.
-- They're about calls that return, and don't cover running out of memory. That `add_layout`, `block.room()` and `thaw` don't panic is only tested, and their unproved indexes and sums are checked at run time.
+- They're about calls that return, and don't cover running out of memory. That `add_layout` and `thaw` don't panic is only tested, and their unproved indexes and sums are checked at run time.
 - A thaw with the wrong layouts is caught at run time by a 32-bit hash of each layout. If just one frame's hash differs, the refusal is proved, however many frames there are. The chance of a miss is only measured, at about one mistake in two billion. After a miss, the thaw may write wrong bytes into the stack, or panic.
 
 ## What's only tested

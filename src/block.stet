@@ -43,6 +43,7 @@ pub spec fn Block.task(self) -> Task { @contents.task }
 pub fn Block.size(self) -> Size { @bytes.size }
 
 pub fn Block.room(self) -> Room {
+  claim never panics
   claim u64(result.alignment).is_power_of_two()
   claim result.size == @task().room_size() and result.alignment == @task().alignment()
 
