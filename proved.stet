@@ -1,5 +1,5 @@
 // Laws about more than one call. This file is only here for its proofs.
-import ./src/coding { mask_recovers, put_pointer, read_pointer }
+import ./src/coding { put_pointer, read_pointer }
 import ./src/layout { fits }
 import ./src/task { live_is_needed, targets_are_needed }
 import ./stackfreeze {
@@ -24,9 +24,6 @@ pub fn pointer_round_trip(
   put_pointer(edit bytes, value, is_relative)
   end = bytes.size
   bytes.extend(after)
-  spec length = end - at - 1
-  spec loaded = bytes[at + 1..].load_le64_padded()
-  proof mask_recovers(value, loaded, length)
 
   pointer = read_pointer(bytes, edit at, origin)
 

@@ -103,19 +103,14 @@ pub proof fn hash_keeps_difference(hash: u32, other_hash: u32, layout: u32, othe
   (a, b) = (hash ^ layout, other_hash ^ other_layout)
   prove if (hash != other_hash) != (layout != other_layout) { a != b }
   products_differ(a, b)
-  rotations_differ(a *% hash_multiplier, b *% hash_multiplier)
 }
 
 proof fn products_differ(a: u32, b: u32) {
   claim if a != b { a *% hash_multiplier != b *% hash_multiplier }
 
-  // The multiplier is odd, so it has an inverse.
+  // The multiplier is odd, so it has an inverse, which gives both numbers back.
   prove a *% hash_multiplier *% 0x0e8b_2f51 == a
   prove b *% hash_multiplier *% 0x0e8b_2f51 == b
-}
-
-proof fn rotations_differ(a: u32, b: u32) {
-  claim if a != b { a.rotate_left(15) != b.rotate_left(15) }
 }
 
 // Whether memory of this size can be at this address. No byte of a stack may have the address 0,

@@ -96,7 +96,7 @@ proof fn pointer_appears(bytes: [u8], at: Int, value: u64, is_relative: Bool) {
 }
 
 // Whatever follows a value's own bytes in the word that's loaded, the mask takes it away.
-pub proof fn mask_recovers(value: u64, loaded: u64, length: Int) {
+proof fn mask_recovers(value: u64, loaded: u64, length: Int) {
   require length == (value.bit_width() + 7) / 8
   require every k in 0..8 {
     k >= length or u8.wrap(loaded >> (8 * k)) == u8.wrap(value >> (8 * k))

@@ -37,7 +37,6 @@ proof fn place_appears(block: Block, frame: Int) {
   )
   prove identical(frames[..frame], range_list(0, frame))
   prove identical(frames[..frame + 1], range_list(0, frame + 1))
-  unfold place_bytes(task, frame)
 }
 
 proof fn hash_appears(block: Block) {
