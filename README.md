@@ -53,6 +53,8 @@ A block holds the kept slots' plain bytes, 1 to 9 bytes for each pointer (2 or 3
 
 The demo's million tasks wait in 68 bytes each, and the whole run takes 0.7 s and 115 MB. bench/ has varied stacks of eight frames and 1,540 bytes, which become 480. On one core, each takes about 1.1 µs to set up and freeze, and 0.45 µs to thaw.
 
+A freezer keeps up to 32 bytes for each pointer that a layout declares, in every item of an array, whether or not it's live.
+
 ## What's proved
 These are claims on the calls above and on `Block`, for every layout, stack and address. Their words are defined in src/task.stet and src/layout.stet, from the layouts as you declared them. A slot is *needed* if it's live, or if a chain of pointers of any length leads to it from a live one. A cursor that's where two slots touch leads to both.
 
@@ -71,12 +73,13 @@ What's accepted:
 proved.stet joins a freeze and a thaw into one claim. As a check on the definitions, it also proves the main promises for one frame in terms of bare bytes.
 
 ## Where the proofs stop
-- They believe your layouts. A pointer that isn't declared is an integer to them, and they can't see pointers into the stack from other memory.
+- They believe your layouts. A pointer that isn't declared is an integer to them, and they can't see pointers into the stack from other memory. An id that came from another freezer means this freezer's layout of that number.
+- They know a pointer only by its address at the freeze. A pointer to other memory is taken for a stack pointer if a thaw has put the stack over its target, and so is a cursor that's on the stack's edge. So keep a gap between a stack and anything else that its task points to.
 - They're about calls that return, and don't cover running out of memory. That `add_layout` and `thaw` don't panic is only tested, and their unproved indexes and sums are checked at run time.
-- A thaw with the wrong layouts is caught at run time by a 32-bit hash of each layout. If just one frame's hash differs, the refusal is proved, however many frames there are. The chance of a miss is only measured, at about one mistake in two billion. After a miss, the thaw may write wrong bytes into the stack, or panic.
+- A thaw with the wrong layouts is caught at run time by a 32-bit hash of each layout. If that hash differs for just one frame, the refusal is proved, however many frames there are. Hashes can also match by chance, which was measured at about one mistake in two billion. After such a miss, the thaw may write wrong bytes into the stack, or panic.
 
 ## What's only tested
-- That a second freezer with the same layouts thaws a block, and that one with other layouts refuses it.
+- That a second freezer with the same layouts thaws a block, and that other layouts give other hashes.
 - Which error a refusal gives, and the positions and addresses in it.
 - How many bytes a block takes.
 - That a thawed task can be frozen again. Each move that's accepted is proved. Tests have tasks take turns on stacks that are never cleared, and find that many moves give the same bytes as one, in a block of the same size.
