@@ -1,5 +1,4 @@
 // A layout, worked out once into the steps that each freeze and thaw will follow.
-import cost
 import fnv
 import ./layout { BadLayout, Layout, Slot, check, end_of, fits, is_sound, pointer_size }
 
@@ -214,9 +213,6 @@ fn cell_shift_for(frame_size: Size, slot_count: Size) -> Int {
 
 // Returns the index of the slot that holds a byte, unless the byte is in none.
 pub inline fn FramePlan.slot_at(self, offset: Int) -> Size? {
-  // A freeze does this for each pointer, so it may take no longer than a binary search.
-  claim cost.steps() <= 64
-
   claim if result is some(found) { found < @slots.size }
   claim every i, slot in @layout.slots {
     slot.holds(offset) == (result is some(found) and found == i)

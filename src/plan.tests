@@ -48,13 +48,15 @@ test "small slots are found beside a huge one, where a cell holds many of them" 
   }
 }
 
-// Stepping through the cell for each of these would take far longer than a test may.
+// Stepping through the cell from either end would take far longer than a test may.
 test "a million bytes are found quickly among 50,000 slots that share a cell" {
-  count = 50_000
-  small = List.filled_by(count, offset => Slot { offset, size: 1, is_live: true })
-  plan = FramePlan.new(Layout { size: 1 << 40, slots: small })
+  (count, size) = (50_000, 1 << 40)
+  (start, stride) = each((0, 1), (size / 2, 2), (size - 3 * count, 3))
+  slots = List.filled_by(count, i => Slot { offset: start + stride * i, size: 1, is_live: true })
+  plan = FramePlan.new(Layout { size, slots })
   for i in 0..1_000_000 {
-    offset = count - 1 - i % 100
-    expect plan.slot_at(offset) == offset
+    past = i % (stride * count)
+    expected: Size? = if past % stride == 0 { past / stride } else { none }
+    expect plan.slot_at(start + past) == expected
   }
 }
