@@ -1,25 +1,39 @@
 # Notes
 
 ## Open questions about the spec
-- **Is a pointer just past the end of an array a pointer to that array, or to the slot after it?** The address can't say, so the layout does. A field listed in `pointers` names the byte at its address. One listed in `cursors` may also be just past its slot, and where two slots touch it keeps both, even if the other is a large dead buffer. A layout could instead name each cursor's object.
-- **Whose is a cursor on the very edge of the stack?** It's taken to belong to the slot there, so one that belongs to touching memory is wrongly moved. With no slot there, it's left alone at the high edge, and refused at the low edge. So other memory shouldn't touch a stack. The low edge could be left alone too, at the price of not noticing an undeclared slot there.
-- **What about a live pointer that leads into the stack, but to no slot?** Nothing could be kept for it, so the freeze is refused, and the task can stay where it is. The exception is a pointer in a slot that's kept only because a cursor might belong to it. That may be stale, and is saved as it is, so if it's real it goes on leading to the old stack. Refusing it would refuse sound tasks too.
-- **What about a pointer to other memory that the new stack covers?** It comes back unchanged, and the next freeze takes it for a pointer into the stack, which it moves or refuses. The thaw could be refused instead, but a stale pointer could then keep a sound task off a stack.
-- **What about pointers from outside into the stack?** They can't be seen, so they aren't repaired, and they keep nothing.
-- **Should a layout's id belong to one freezer?** It's just a position, so that freezers with the same layouts can share ids. A freezer that's given another's id uses its own layout of that number, with no warning, and may then adjust an integer. An id could carry its layout's hash, which would make each frame larger.
-- **Is the address that a stack came from always "suitably aligned"?** A thaw needs an address with the frames' strictest alignment. So a stack at 0x1008 that has a frame aligned to 16 can't be thawed at 0x1008. `block.room()` could give a remainder as well as an alignment.
+- **Is a cursor in doubt where an array touches its own length's slot?** Both are kept whichever it belongs to, so they could be judged. But each is kept only because the cursor might belong to it or to the other, so they're taken to be possibly stale. A length that's too large there isn't refused, and the array has nothing in use.
 
 ## Rules that must always hold
-1. Every live value comes back as it was.
-2. Each pointer into the stack comes back to the same byte of the same object, at any suitably aligned address.
-3. A slot that can be reached through live pointers is kept, however long the chain.
-4. Nothing else is ever adjusted: not an integer that looks like a stack address, nor a null pointer, nor a pointer to other memory.
+1. Every value that's in use comes back as it was.
+2. Each pointer into the stack that's in use comes back to the same byte of the same object, at any suitably aligned address.
+3. A slot that can be reached through pointers in use is kept, however long the chain. An array and its length's slot are kept or dropped together.
+4. Nothing else is ever adjusted: not an integer that looks like a stack address, even where another case has a pointer, nor a null pointer, nor a pointer to other memory.
 5. A waiting task doesn't pay for bytes that it can't use.
-6. A thaw writes only to the slots that were kept, and a refused thaw writes nothing.
+6. A thaw writes only the bytes in use of the slots that were kept, and a refused thaw writes nothing.
+7. Bytes that aren't in use have no effect. Two tasks that differ only there are accepted alike, take the same space and come back the same.
 
 ## Other rules
-- A thaw leaves dead slots and padding as it found them, so they may hold another task's old bytes. A caller who minds that clears the stack first.
+### Pointers and cursors
+- The layout says whether an address just past an array belongs to it. A field listed in `pointers` names the byte at its address. One listed in `cursors` may also be just past its slot, and where two slots touch it keeps both, even if the other is a large dead buffer.
+- A cursor on the very edge of the stack belongs to the slot there, so one that's really for touching memory is moved. With no slot there, it's left alone at the high edge, and refused at the low edge.
+- A pointer in use that leads into the stack, but to no slot, gets the freeze refused.
+- A slot that's kept only because a cursor might belong to it, or through such a slot, may be stale, and never gets a freeze refused. Its pointers that lead to a slot are repaired, and keep that slot too. One that leads to no slot is saved as it is. An array there with too large a length, or an item with an unknown tag, has nothing in use.
+- A pointer to other memory that the new stack covers comes back unchanged. The next freeze takes it for a pointer into the stack, which it moves or refuses.
+- Pointers from outside into the stack aren't repaired, and keep nothing.
+
+### Lengths and tags
+- A length or a tag is an unsigned number of 1, 2, 4 or 8 bytes, lowest byte first, at any alignment.
+- Only as many items as an array's length says, from the first, are in use. Of a tagged item, the tag and its case's bytes are in use, and only that case's pointers and cursors count.
+- Bytes that aren't in use aren't saved, followed or written, and items past a length take no time. A pointer or a cursor to such bytes keeps their slot and is repaired, but brings no more of it into use.
+- All the arrays whose lengths are in one slot are kept together, whether or not it's the same length. Each is judged against its own count.
+- A freeze is refused if a kept array's length exceeds its count, or a kept item's tag has no case. The error gives the frame, the slot as it was listed, the value and, for a tag, the item. Dropped slots and items past the length aren't judged.
+- A stale item's unknown tag isn't in use, so a thaw doesn't write it. The next freeze goes by whatever the new stack held there, and its block may be larger.
+- A layout is refused, with its slot and the reason, for another width, a length that isn't wholly in one other slot or is in its pointers or cursors, a length in a slot that has a length or a tag, a tag outside its item, no cases, two cases of one value, a value too large for the tag, a case larger than the item, pointers or cursors declared beside cases, or a case's pointer or cursor that leaves its bytes or overlaps the tag or another.
+
+### Layouts, blocks and stacks
+- A layout's id is just a position, so freezers with the same layouts share ids. A freezer that's given another's id uses its own layout of that number, with no warning.
+- A thaw needs an address with the frames' strictest alignment, even if the stack came from one without it. So a stack at 0x1008 that has a frame aligned to 16 can't be thawed at 0x1008.
+- A thaw leaves dead slots, padding and bytes that aren't in use as it found them, so they may hold another task's old bytes. A caller who minds that clears the stack first.
 - A stack can't start at address 0 or include the highest address, since a pointer into it, or just past it, could be taken for null.
 - A slot has at least one byte. A frame may have none, and a stack may have no frames.
-- A block can be thawed any number of times, by any freezer that was given the same layouts in the same order. A layout's slots may be listed in another order, but a slot's pointers may not. A block lives in memory only, and has no saved form.
-- A dead slot that's kept because a cursor touches it may hold another task's old pointers. Any that lead to a slot are repaired, and keep that slot too.
+- A block can be thawed any number of times, by any freezer that was given the same layouts in the same order, with the same lengths, tags and cases. A layout's slots and a tag's cases may be listed in another order, but a slot's or a case's pointers may not. A block lives in memory only, and has no saved form.
