@@ -14,6 +14,7 @@ import ./src/thawing
 
 pub type Layout = layouts.Layout
 pub type Slot = layouts.Slot
+pub type Length = layouts.Length
 pub type LayoutId = blocks.LayoutId
 pub type Frame = blocks.Frame
 pub type Block = blocks.Block

@@ -20,7 +20,13 @@ pub data Slot {
   // Where each item holds a pointer that may also be just past its object, as the end of a range
   // is.
   cursors: List<Size> = [],
+  // Where the frame says how many items, from the first, are in use. Without one, they all are.
+  length: Length? = none,
 }
+
+// An unsigned number of 1, 2, 4 or 8 bytes, lowest byte first, at this offset in the frame. It lies
+// in one other slot, outside its pointers, and that slot is kept or dropped with the array.
+pub data Length { offset: Size, width: Size }
 
 // A case's number is a slot's position in the layout's list.
 pub type BadLayout =
@@ -30,6 +36,8 @@ pub type BadLayout =
   | slots_overlap(Size, Size)
   | pointer_outside_item(Size)
   | pointers_overlap(Size)
+  | bad_width(Size)
+  | length_misplaced(Size)
 
 BadLayout is Shown {
   fn text(self) -> Text {
@@ -40,11 +48,17 @@ BadLayout is Shown {
       :slots_overlap(first, second) => "slots {first} and {second} overlap"
       :pointer_outside_item(slot) => "a pointer in slot {slot} runs past the end of its item"
       :pointers_overlap(slot) => "two pointers in slot {slot} overlap"
+      :bad_width(slot) => "slot {slot} has a length that isn't 1, 2, 4 or 8 bytes wide"
+      :length_misplaced(slot) =>
+        "slot {slot}'s length isn't in the plain bytes of one slot that has no length"
     }
   }
 }
 
 pub fn Slot.end(self) -> Size { @offset + @size * @count }
+
+// Whether all of the slot is in use, whatever the frame holds.
+pub fn Slot.is_fixed(self) -> Bool { @length is none }
 
 // What a slot says of the byte that's `at` this distance from the start of its frame.
 pub spec fn Slot.holds(self, at: Int) -> Bool { @offset <= at < end_of(self) }
@@ -73,7 +87,17 @@ pub spec fn is_unambiguous(layout: Layout) -> Bool {
 }
 
 pub spec fn is_sound(layout: Layout) -> Bool {
-  layout.alignment.is_power_of_two() and is_unambiguous(layout)
+  layout.alignment.is_power_of_two() and is_unambiguous(layout) and every slot in layout.slots {
+    if slot.length is some(length) { is_well_placed(length, layout) }
+  }
+}
+
+// The length lies in the plain bytes of one fixed slot, which therefore isn't its own array.
+pub spec fn is_well_placed(length: Length, layout: Layout) -> Bool {
+  length.width is 1 | 2 | 4 | 8 and any slot in layout.slots {
+    slot.is_fixed()
+      and every at in length.offset..length.offset + length.width { slot.has_plain_byte(at) }
+  }
 }
 
 pub spec fn end_of(slot: Slot) -> Int { slot.offset + slot.size * slot.count }
@@ -110,6 +134,31 @@ pub fn check(layout: Layout) fails BadLayout {
     (lower, upper) = (order[i - 1], order[i])
     if layout.slots[lower].end() > layout.slots[upper].offset { fail :slots_overlap(lower, upper) }
   }
+
+  for index, slot in layout.slots {
+    if slot.length is some(length) { check_length(length, index, layout, order) }
+  }
+}
+
+// `order` has the positions of the layout's slots, from the lowest offset up.
+fn check_length(length: Length, index: Size, layout: Layout, order: [Int]) fails BadLayout {
+  if length.width is not 1 | 2 | 4 | 8 { fail :bad_width(index) }
+
+  below = order.partition_point(i => layout.slots[i].end() <= length.offset)
+  holder = layout.slots[order.get(below) else fail :length_misplaced(index)]
+  if not holder.is_fixed() { fail :length_misplaced(index) }
+  for at in length.offset..length.offset + length.width {
+    if not holder.is_plain_at(at) { fail :length_misplaced(index) }
+  }
+}
+
+fn Slot.is_plain_at(self, at: Int) -> Bool {
+  proved require fits(self, end_of(self))
+  claim result == @has_plain_byte(at)
+
+  if not @offset <= at < @end() { return false }
+  in_item = (at - @offset) % @size
+  not (@pointers + @cursors).any(offset => offset <= in_item < offset + pointer_size)
 }
 
 fn check_slot(slot: Slot, index: Size, frame_size: Size) fails BadLayout {
