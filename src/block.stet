@@ -3,8 +3,11 @@
 //   - the room that the frames need, their alignment as a power of two, and how many there are
 //   - for each frame, its layout and the gap before it
 //   - four bytes of a hash of those layouts
-//   - for each frame, its live slots: first their plain bytes, and then their pointers
-//   - for each other slot that a pointer reached, its frame, its index, and its contents likewise
+//   - for each frame, its slots that are live and fixed: first their plain bytes, and then their
+//     pointers
+//   - for each other slot that's kept, its frame, its index, and its contents likewise
+//
+// The contents of a slot with a length are the number of items in use, and then each of those.
 //
 // Positions count from the origin, which is the first frame's address rounded down to the
 // strictest alignment of any frame. So if the origin is aligned, then every frame is.

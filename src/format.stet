@@ -93,7 +93,7 @@ pub spec fn reached_bytes(task: Task, plans: [FramePlan], object: Object) -> Lis
   opaque
   frame_plan = plans.get(layout_id(task, object.frame)) else return []
   slot = frame_plan.slots.get(object.slot) else return []
-  plan = slot.if_reached else return []
+  :whole(plan) = slot.saving else return []
   number_bytes(object.frame) + number_bytes(object.slot) + part_bytes(task, object.frame, plan)
 }
 

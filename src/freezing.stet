@@ -7,6 +7,7 @@ import ./format {
   Contents, all_live_bytes, end_before, hash_of, header_bytes, live_bytes, part_bytes, place_bytes,
   places_bytes, pointer_in, reached_bytes, run_bytes, saved_pointer,
 }
+import ./items { ItemPlan, load_unsigned }
 import ./plan { Field, FramePlan, Plan, is_in_part, layouts_of, slots_are_few }
 import ./task {
   Object, Pointer, Task, closed_has_needed, live_is_needed, surely_needed_is_needed,
@@ -21,9 +22,13 @@ pub type FreezeError =
   | frame_outside_stack(Size)
   | frame_out_of_order(Size)
   | stray_pointer(StrayPointer)
+  | length_too_large(LongLength)
 
 // A pointer that leads into the stack but not to a slot, and the address that it's stored at.
 pub data StrayPointer { stored_at: u64, target: u64 }
+
+// An array's length that exceeds its count. `slot` is the array's position in its layout's list.
+pub data LongLength { frame: Size, slot: Size, value: u64 }
 
 FreezeError is Shown {
   fn text(self) -> Text {
@@ -35,6 +40,8 @@ FreezeError is Shown {
       :frame_out_of_order(frame) => "frame {frame} starts below the end of the one before it"
       :stray_pointer(stray) =>
         "the pointer at 0x{stray.stored_at.hex(1)} leads to 0x{stray.target.hex(1)}, in no slot"
+      :length_too_large(array) =>
+        "slot {array.slot} of frame {array.frame} has a length of {array.value}, over its count"
     }
   }
 }
@@ -55,7 +62,8 @@ type Source { plans: [FramePlan], stack: [u8], address: u64, origin: u64, task: 
 pub type Workspace {
   out: List<u8> = [],
   places: List<Place> = [],
-  // The slots that aren't live but that a pointer leads to, in the order that they were found.
+  // The slots that are kept but aren't in their frame's live plan, in the order that they were
+  // found.
   reached: List<SlotId> = [],
   // By a slot's number, whether it's in `reached`.
   is_reached: List<Bool> = [],
@@ -223,7 +231,9 @@ fn Workspace.save_live(edit self, source: Source) fails FreezeError {
     }
 
     proof live_is_needed(source.task, true)
-    @save(source, frame, source.plans[@places[frame].layout].live, proof_only(none))
+    plan = source.plans[@places[frame].layout]
+    @save(source, frame, 0, plan.live, proof_only(none))
+    @keep_all(source, frame, plan.always_kept)
   }
 }
 
@@ -254,8 +264,12 @@ fn Workspace.save_reached(edit self, source: Source, from: Size) fails FreezeErr
     spec (saved, out) = (objects_of(@reached)[..done], @out)
     put_number(edit @out, id.frame)
     put_number(edit @out, id.slot)
-    plan = source.plans[@places[id.frame].layout].reached_plan(id.slot)
-    @save(source, id.frame, plan, proof_only(id.slot))
+    match source.plans[@places[id.frame].layout].slots[id.slot].saving {
+      :with_live => panic("a slot in the live plan isn't saved by itself")
+      :whole(plan) => @save(source, id.frame, 0, plan, proof_only(id.slot))
+      :by_item(items) => @save_items(source, id, items.value)
+    }
+
     prove @out == out + reached_bytes(source.task, source.plans, id.object())
     prove identical(objects_of(@reached)[..done + 1], saved + [id.object()])
     proof one_more_reached(source.task, source.plans, saved, id.object())
@@ -289,9 +303,43 @@ fn Workspace.save_candidates(edit self, source: Source) fails FreezeError {
   @save_reached(source, from: done)
 }
 
-// Saves the part of a frame that the plan is for, and follows its pointers.
-fn Workspace.save(edit self, source: Source, frame: Size, plan: Plan, alone: ProofOnly<Int?>)
+// Saves how many of a slot's items are in use, and then those items.
+fn Workspace.save_items(edit self, source: Source, id: SlotId, items: ItemPlan) fails FreezeError {
+  bytes = source.stack[@places[id.frame].start..]
+  count = @count_in_use(bytes, id, items)
+  put_number(edit @out, count)
+  if items.is_plain() {
+    @out.extend(bytes[items.offset..items.start(count)])
+    return
+  }
+
+  for item in 0..count {
+    @save(source, id.frame, items.start(item), items.item, proof_only(none))
+  }
+}
+
+fn Workspace.count_in_use(self, bytes: [u8], id: SlotId, items: ItemPlan) -> Size
     fails FreezeError {
+  length = items.length else return items.count
+  value = load_unsigned(bytes, length.offset, length.width)
+  if value <= u64(items.count) { return Int(value) }
+  if @is_certain {
+    fail :length_too_large(LongLength { frame: id.frame, slot: items.listed_at, value })
+  }
+
+  0
+}
+
+// Saves the part of a frame that the plan is for, and follows its pointers. The plan's offsets
+// count from `base` in the frame.
+fn Workspace.save(
+  edit self,
+  source: Source,
+  frame: Size,
+  base: Size,
+  plan: Plan,
+  alone: ProofOnly<Int?>,
+) fails FreezeError {
   spec task = source.task
 
   proved require @is_searching(task) and frame < @places.size
@@ -315,7 +363,7 @@ fn Workspace.save(edit self, source: Source, frame: Size, plan: Plan, alone: Pro
 
   claim if succeeds { @out == old @out + part_bytes(task, frame, plan) }
 
-  start = @places[frame].start
+  start = @places[frame].start + base
   bytes = source.stack[start..]
   for done, run in plan.runs {
     invariant @out == old @out + plan.runs[..done].flat_map(each => run_bytes(task, frame, each))
@@ -406,6 +454,12 @@ fn Workspace.follow(edit self, source: Source, offset: Int, is_cursor: Bool) -> 
   here is not none or before is not none
 }
 
+inline fn Workspace.keep_all(edit self, source: Source, frame: Size, slots: [Size]) {
+  for slot in slots {
+    @keep(source, SlotId { frame, slot, number: @places[frame].first_slot + slot })
+  }
+}
+
 fn Workspace.keep(edit self, source: Source, id: SlotId) {
   spec task = source.task
 
@@ -416,8 +470,8 @@ fn Workspace.keep(edit self, source: Source, id: SlotId) {
     and @found().extends(task, (old self).found())
     and task.is_kept(objects_of(@reached), id.object())
 
-  is_live = source.plans[@places[id.frame].layout].slots[id.slot].if_reached is none
-  if is_live or @is_reached[id.number] { return }
+  is_saved = source.plans[@places[id.frame].layout].slots[id.slot].saving is :with_live
+  if is_saved or @is_reached[id.number] { return }
   @is_reached[id.number] = true
   @reached.push(id)
   proof finds_add_up(task, (old self).found(), @found())

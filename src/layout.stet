@@ -60,6 +60,8 @@ pub fn Slot.end(self) -> Size { @offset + @size * @count }
 // Whether all of the slot is in use, whatever the frame holds.
 pub fn Slot.is_fixed(self) -> Bool { @length is none }
 
+pub fn Slot.is_always_in_use(self) -> Bool { @is_live and @is_fixed() }
+
 // What a slot says of the byte that's `at` this distance from the start of its frame.
 pub spec fn Slot.holds(self, at: Int) -> Bool { @offset <= at < end_of(self) }
 

@@ -1,5 +1,6 @@
 // A layout, worked out once into the steps that each freeze and thaw will follow.
 import fnv
+import ./items { ItemPlan }
 import ./layout { BadLayout, Layout, Slot, check, end_of, fits, is_sound, pointer_size }
 
 // Bytes that hold no pointer, and are copied as they are.
@@ -7,7 +8,8 @@ pub data Run { offset: Size, size: Size }
 
 pub data Field { offset: Size, is_cursor: Bool }
 
-// What to save of one or more slots. Its offsets count from the start of the frame.
+// What to save of one or more slots, or of an item. Its offsets count from the start of the frame,
+// or of that item.
 pub data Plan { runs: List<Run> = [], pointers: List<Field> = [] }
 
 pub spec fn Plan.copies(self, at: Int) -> Bool {
@@ -40,10 +42,11 @@ pub spec fn Plan.is_disjoint(self, end: Int) -> Bool {
     }
 }
 
-// A frame is saved in parts. One part is all its live slots, and each other slot is one `alone`.
+// A frame is saved in parts. One part is all its slots that are live and fixed, and each other slot
+// is one `alone`.
 pub spec fn is_in_part(layout: Layout, alone: Int?, slot: Int) -> Bool {
   0 <= slot < layout.slots.size
-    and if alone is some(index) { slot == index } else { layout.slots[slot].is_live }
+    and if alone is some(index) { slot == index } else { layout.slots[slot].is_always_in_use() }
 }
 
 // The plan has each byte of that part exactly once, and no other. Its pointers are just those that
@@ -63,17 +66,19 @@ pub spec fn Plan.saves(self, layout: Layout, alone: Int?) -> Bool {
     }
 }
 
-// A slot that isn't live has a plan of its own, for when a pointer reaches it.
-pub data PlannedSlot { start: Size, end: Size, if_reached: Plan? }
+// A slot that isn't always in use has a plan of its own, for when it's kept.
+pub type Saving = with_live | whole(Plan) | by_item(Box<ItemPlan>)
+
+pub data PlannedSlot { start: Size, end: Size, saving: Saving }
 
 spec fn PlannedSlot.is_for(self, layout: Layout, index: Int) -> Bool {
   layout.slots.get(index) is some(slot)
     and @start == slot.offset
     and @end == end_of(slot)
-    and if @if_reached is some(plan) {
-      not slot.is_live and plan.saves(layout, index)
-    } else {
-      slot.is_live
+    and match @saving {
+      :with_live => slot.is_always_in_use()
+      :whole(plan) => not slot.is_live and slot.is_fixed() and plan.saves(layout, index)
+      :by_item(_) => not slot.is_fixed()
     }
 }
 
@@ -82,8 +87,10 @@ pub type FramePlan {
   pub readonly layout: ProofOnly<Layout>,
   pub readonly size: Size,
   pub readonly alignment: Size,
-  // All the live slots together, so that neighbors are copied as one run.
+  // All the slots that are live and fixed, so that neighbors are copied as one run.
   pub readonly live: Plan,
+  // The other slots that are kept whatever the frame holds.
+  pub readonly always_kept: List<Size>,
   pub readonly slots: List<PlannedSlot>,
   // The frame is cut into cells of 2^cell_shift bytes. For each, the first slot that ends after the
   // cell's start, which is where a search begins.
@@ -135,13 +142,15 @@ pub fn FramePlan.new(layout: Layout) -> FramePlan fails BadLayout {
 
   check(layout)
 
-  in_order = Layout { ..layout, slots: layout.slots.sorted_by(slot => slot.offset) }
-  slots = planned_slots(in_order)
+  order = layout.slots.sorted_indexes((a, b) => a.offset < b.offset)
+  in_order = Layout { ..layout, slots: order.map(index => layout.slots[index]) }
+  slots = planned_slots(in_order, order)
   cell_shift = cell_shift_for(layout.size, slots.size)
   FramePlan {
     size: layout.size,
     alignment: layout.alignment,
     live: live_plan(in_order),
+    always_kept: always_kept(in_order),
     first_slots: index_of(slots, layout.size, cell_shift),
     slots,
     cell_shift,
@@ -158,31 +167,49 @@ fn live_plan(layout: Layout) -> Plan {
   for done, slot in layout.slots {
     invariant plan.is_disjoint(if done == 0 { 0 } else { end_of(layout.slots[done - 1]) })
     invariant every at: Int {
-      plan.covers(at) == any i in 0..done { layout.slots[i].is_live and layout.slots[i].holds(at) }
+      plan.covers(at)
+        == any i in 0..done { is_in_part(layout, none, i) and layout.slots[i].holds(at) }
     }
 
     invariant every at: Int {
       every is_cursor: Bool {
         plan.has_pointer(at, is_cursor) == any i in 0..done {
-          layout.slots[i].is_live and layout.slots[i].has_pointer(at, is_cursor)
+          is_in_part(layout, none, i) and layout.slots[i].has_pointer(at, is_cursor)
         }
       }
     }
 
-    if slot.is_live { plan.add_slot(slot) }
+    if slot.is_always_in_use() { plan.add_slot(slot) }
   }
 
   plan
 }
 
-fn planned_slots(layout: Layout) -> List<PlannedSlot> {
+fn always_kept(layout: Layout) -> List<Size> {
+  var kept = List<Size>()
+  for index, slot in layout.slots {
+    if slot.is_live and not slot.is_fixed() { kept.push(index) }
+  }
+
+  kept
+}
+
+// `listed_at` has each slot's position in the caller's list.
+fn planned_slots(layout: Layout, listed_at: [Int]) -> List<PlannedSlot> {
   proved require is_in_order(layout)
   claim result.size == layout.slots.size and every i, slot in result { slot.is_for(layout, i) }
 
   var slots = List<PlannedSlot>()
   for index, slot in layout.slots {
-    if_reached = if slot.is_live { none } else { some(plan_alone(layout, index)) }
-    slots.push(PlannedSlot { start: slot.offset, end: slot.end(), if_reached })
+    saving: Saving = if not slot.is_fixed() {
+      :by_item(Box.of(ItemPlan.new(slot, listed_at[index])))
+    } else if slot.is_live {
+      :with_live
+    } else {
+      :whole(plan_alone(layout, index))
+    }
+
+    slots.push(PlannedSlot { start: slot.offset, end: slot.end(), saving })
   }
 
   slots
@@ -227,14 +254,8 @@ pub inline fn FramePlan.slot_at(self, offset: Int) -> Size? {
   if index < @slots.size and @slots[index].start <= offset { index } else { none }
 }
 
-pub fn FramePlan.reached_plan(self, slot: Size) -> read Plan {
-  claim slot < @slots.size and result.saves(@layout, slot)
-
-  @slots[slot].if_reached else panic("only a slot that isn't live is saved by itself")
-}
-
 // The slot has to come after those that were added before.
-fn Plan.add_slot(edit self, slot: Slot) {
+pub fn Plan.add_slot(edit self, slot: Slot) {
   proved require fits(slot, end_of(slot)) and @is_disjoint(slot.offset)
   claim @is_disjoint(end_of(slot))
   claim every at: Int { @covers(at) == ((old self).covers(at) or slot.holds(at)) }

@@ -10,6 +10,7 @@ import ./format {
   places_bytes, room_is_sound, sections_appear, all_live_bytes, all_reached_bytes, live_bytes,
   part_bytes, pointer_in, reached_bytes, run_bytes, saved_pointer, wrong_layout_shows,
 }
+import ./items { ItemPlan }
 import ./plan { Field, FramePlan, Plan, Run, is_in_order, is_in_part }
 import ./task { Object, Pointer, Task }
 import ./layout { Slot, fits, end_of }
@@ -101,19 +102,26 @@ pub fn thaw(plans: [FramePlan], block: Block, edit stack: [u8], address: u64) ->
     index = read_number(block.bytes, edit at)
     frame = frames[index]
     slot = read_number(block.bytes, edit at)
-    plan = plans[Int(frame.layout)].reached_plan(slot)
+    start = Int(frame.address - address)
+    spec part = Part { task, frame: index, alone: slot }
     spec before = stack
-    restore(
-      plan,
-      block.bytes,
-      edit at,
-      edit stack,
-      Int(frame.address - address),
-      address,
-      proof_only(Part { task, frame: index, alone: slot }),
-    )
-    proof if is_known {
-      restores_reached(block.contents, move, before, stack, count, plan)
+    match plans[Int(frame.layout)].slots[slot].saving {
+      :with_live => panic("a slot in the live plan isn't saved by itself")
+      :whole(plan) => {
+        restore(plan, block.bytes, edit at, edit stack, start, address, proof_only(part))
+        proof if is_known {
+          restores_reached(block.contents, move, before, stack, count, plan)
+        }
+      }
+      :by_item(items) => restore_items(
+        items.value,
+        block.bytes,
+        edit at,
+        edit stack,
+        start,
+        address,
+        proof_only(part),
+      )
     }
 
     spec count += 1
@@ -198,7 +206,31 @@ fn read_frames(
   frames
 }
 
-// Writes one part of the frame that's at `start` in the stack.
+// Writes the items in use of one slot, in the frame that's at `start` in the stack.
+fn restore_items(
+  items: ItemPlan,
+  bytes: [u8],
+  edit at: Int,
+  edit stack: [u8],
+  start: Int,
+  origin: u64,
+  part: ProofOnly<Part>,
+) {
+  count = read_number(bytes, edit at)
+  if items.is_plain() {
+    size = count * items.size
+    to = start + items.offset
+    stack[to..to + size].copy_from(bytes[at..at + size])
+    at += size
+    return
+  }
+
+  for item in 0..count {
+    restore(items.item, bytes, edit at, edit stack, start + items.start(item), origin, part)
+  }
+}
+
+// Writes one part of the frame, or the item, that's at `start` in the stack.
 fn restore(
   plan: Plan,
   bytes: [u8],

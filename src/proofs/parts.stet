@@ -149,7 +149,7 @@ proof fn reached_appears(block: Block, count: Int) {
       and 0 <= object.slot <= 1 << 56
       and plans.get(layout_id(task, object.frame)) is some(frame_plan)
       and frame_plan.slots.get(object.slot) is some(slot)
-      and slot.if_reached is some(plan)
+      and slot.saving is :whole(plan)
       and plan.saves(task.layout(object.frame), object.slot)
       and appears_at(block.bytes, number_bytes(object.frame), at)
       and appears_at(block.bytes, number_bytes(object.slot), at + number_bytes(object.frame).size)
@@ -173,7 +173,7 @@ proof fn reached_appears(block: Block, count: Int) {
       count,
     )
     unfold reached_bytes(task, plans, object)
-    if plans[layout_id(task, object.frame)].slots[object.slot].if_reached is some(plan) {
+    if plans[layout_id(task, object.frame)].slots[object.slot].saving is :whole(plan) {
       both_appear(
         block.bytes,
         number_bytes(object.frame) + number_bytes(object.slot),

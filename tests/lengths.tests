@@ -1,0 +1,72 @@
+import stackfreeze { Frame, Freezer, Layout, Length, LongLength, Slot, StrayPointer }
+import ./one_frame { expect_moved, freezer_with, frozen, number, stack_size, stack_with }
+
+fn bytes_at(offset: Size, count: Size, length_at: Size, is_live: Bool, width: Size = 8) -> Slot {
+  Slot { offset, size: 1, count, is_live, length: Length { offset: length_at, width } }
+}
+
+fn buffer(length_at: Size = 0, width: Size = 8) -> Layout {
+  Layout { size: 4104, slots: [number(0), bytes_at(8, 4096, length_at, true, width)] }
+}
+
+test "a buffer costs only the bytes that are in use" {
+  expect frozen(buffer(), stack_with([(0, 12)])).size() <= 40
+  length = each(12, 0, 4096)
+  expect_moved(buffer(), stack_with([(0, u64(length))]), [(0, 7 + length)])
+}
+
+test "a length that exceeds the count is refused" {
+  value: u64 = each(4097, 1 << 32, 1 << 63, u64.max_value())
+  expect frozen(buffer(), stack_with([(0, value)])) fails :length_too_large(LongLength {
+    frame: 0,
+    slot: 1,
+    value,
+  })
+}
+
+test "a length is read at its own width and offset, lowest byte first" {
+  (at, width, length) = each((1, 1, 0x02), (1, 2, 0x0102), (2, 4, 1), (6, 2, 0x0fff))
+  expect_moved(buffer(at, width), stack_with([(0, 0x0fff_0000_0001_02ff)]), [(0, 7 + length)])
+}
+
+test "a stale item in a list of pointers isn't followed" {
+  list = Slot { ..bytes_at(8, 16, 0, true), size: 8, pointers: [0] }
+  layout = Layout { size: 152, slots: [number(0), list, number(136, false), number(144, false)] }
+  items: List<(Int, u64)> = [(8, 0x1088), (16, 0x1090), (24, 0x1800)]
+
+  expect_moved(layout, stack_with(items + [(0, 1)]), [(0, 15), (136, 143)], [(8, 0x9088)])
+  expect_moved(
+    layout,
+    stack_with(items + [(0, 2)]),
+    [(0, 23), (136, 151)],
+    [(8, 0x9088), (16, 0x9090)],
+  )
+  expect frozen(layout, stack_with(items + [(0, 3)])) fails :stray_pointer(StrayPointer {
+    stored_at: 0x1018,
+    target: 0x1800,
+  })
+}
+
+test "a refusal gives the frame, and the slot as it was listed" {
+  var freezer = Freezer.new()
+  slots = [number(16), number(0), bytes_at(8, 4, 0, true), number(24)]
+  layout = freezer.add_layout(Layout { size: 32, slots })
+  frames = [Frame { layout, address: 0x1000 }, Frame { layout, address: 0x1020 }]
+  expect freezer.freeze(stack_with([(0, 4), (32, 5)]), 0x1000, frames) fails :length_too_large(
+    LongLength { frame: 1, slot: 2, value: 5 }
+  )
+}
+
+test "a layout with a length of another width, or in its own array, is refused" {
+  expect freezer_with(buffer(width: 3)) fails :bad_width(1)
+  expect freezer_with(buffer(length_at: 8)) fails :length_misplaced(1)
+}
+
+test "a freezer with another length refuses the block" {
+  block = frozen(buffer(), stack_with([(0, 12)]))
+  fixed = Layout { size: 4104, slots: [number(0), Slot { ..buffer().slots[1], length: none }] }
+  other = each(buffer(width: 4), buffer(4, 4), fixed)
+  var memory = List.filled(stack_size, u8(0xee))
+  expect freezer_with(other).thaw(block, edit memory, 0x9000) fails :other_layouts
+  expect memory.all(byte => byte == 0xee)
+}
