@@ -264,7 +264,9 @@ fn Workspace.save_reached(edit self, source: Source, from: Size) fails FreezeErr
     spec (saved, out) = (objects_of(@reached)[..done], @out)
     put_number(edit @out, id.frame)
     put_number(edit @out, id.slot)
-    match source.plans[@places[id.frame].layout].slots[id.slot].saving {
+    slot = source.plans[@places[id.frame].layout].slots[id.slot]
+    @keep_all(source, id.frame, slot.ties)
+    match slot.saving {
       :with_live => panic("a slot in the live plan isn't saved by itself")
       :whole(plan) => @save(source, id.frame, 0, plan, proof_only(id.slot))
       :by_item(items) => @save_items(source, id, items.value)

@@ -69,7 +69,13 @@ pub spec fn Plan.saves(self, layout: Layout, alone: Int?) -> Bool {
 // A slot that isn't always in use has a plan of its own, for when it's kept.
 pub type Saving = with_live | whole(Plan) | by_item(Box<ItemPlan>)
 
-pub data PlannedSlot { start: Size, end: Size, saving: Saving }
+pub data PlannedSlot {
+  start: Size,
+  end: Size,
+  saving: Saving,
+  // What's kept with it: the slot that holds its length, or the arrays whose lengths it holds.
+  ties: List<Size>,
+}
 
 spec fn PlannedSlot.is_for(self, layout: Layout, index: Int) -> Bool {
   layout.slots.get(index) is some(slot)
@@ -144,13 +150,14 @@ pub fn FramePlan.new(layout: Layout) -> FramePlan fails BadLayout {
 
   order = layout.slots.sorted_indexes((a, b) => a.offset < b.offset)
   in_order = Layout { ..layout, slots: order.map(index => layout.slots[index]) }
-  slots = planned_slots(in_order, order)
+  ties = ties_of(in_order)
+  slots = planned_slots(in_order, order, ties)
   cell_shift = cell_shift_for(layout.size, slots.size)
   FramePlan {
     size: layout.size,
     alignment: layout.alignment,
     live: live_plan(in_order),
-    always_kept: always_kept(in_order),
+    always_kept: always_kept(in_order, ties),
     first_slots: index_of(slots, layout.size, cell_shift),
     slots,
     cell_shift,
@@ -185,17 +192,35 @@ fn live_plan(layout: Layout) -> Plan {
   plan
 }
 
-fn always_kept(layout: Layout) -> List<Size> {
+// For each slot, the others that it's tied to by a length.
+fn ties_of(layout: Layout) -> List<List<Size>> {
+  var ties = List.filled(layout.slots.size, List<Size>())
+  for index, slot in layout.slots {
+    length = slot.length else continue
+    holder = layout.slots.partition_point(other => other.end() <= length.offset)
+    ties[index].push(holder)
+    ties[holder].push(index)
+  }
+
+  ties
+}
+
+// A slot that's saved by itself keeps its ties then, so only the live plan's are needed here.
+fn always_kept(layout: Layout, ties: [List<Size>]) -> List<Size> {
   var kept = List<Size>()
   for index, slot in layout.slots {
-    if slot.is_live and not slot.is_fixed() { kept.push(index) }
+    if slot.is_always_in_use() {
+      kept.extend(ties[index])
+    } else if slot.is_live {
+      kept.push(index)
+    }
   }
 
   kept
 }
 
 // `listed_at` has each slot's position in the caller's list.
-fn planned_slots(layout: Layout, listed_at: [Int]) -> List<PlannedSlot> {
+fn planned_slots(layout: Layout, listed_at: [Int], ties: [List<Size>]) -> List<PlannedSlot> {
   proved require is_in_order(layout)
   claim result.size == layout.slots.size and every i, slot in result { slot.is_for(layout, i) }
 
@@ -209,7 +234,7 @@ fn planned_slots(layout: Layout, listed_at: [Int]) -> List<PlannedSlot> {
       :whole(plan_alone(layout, index))
     }
 
-    slots.push(PlannedSlot { start: slot.offset, end: slot.end(), saving })
+    slots.push(PlannedSlot { start: slot.offset, end: slot.end(), saving, ties: ties[index] })
   }
 
   slots

@@ -1,5 +1,7 @@
 import stackfreeze { Frame, Freezer, Layout, Length, LongLength, Slot, StrayPointer }
-import ./one_frame { expect_moved, freezer_with, frozen, number, stack_size, stack_with }
+import ./one_frame {
+  cursor, expect_moved, freezer_with, frozen, number, pointer, stack_size, stack_with,
+}
 
 fn bytes_at(offset: Size, count: Size, length_at: Size, is_live: Bool, width: Size = 8) -> Slot {
   Slot { offset, size: 1, count, is_live, length: Length { offset: length_at, width } }
@@ -69,4 +71,66 @@ test "a freezer with another length refuses the block" {
   var memory = List.filled(stack_size, u8(0xee))
   expect freezer_with(other).thaw(block, edit memory, 0x9000) fails :other_layouts
   expect memory.all(byte => byte == 0xee)
+}
+
+fn dead_buffer(length_at: Size = 8) -> Layout {
+  Layout { size: 48, slots: [pointer(0), number(8, false), bytes_at(16, 32, length_at, false)] }
+}
+
+test "a pointer to a length, or to an item that isn't in use, keeps the length and its array" {
+  offset: u64 = each(0x08, 0x24)
+  stack = stack_with([(0, 0x1000 + offset), (8, 3)])
+  expect_moved(dead_buffer(), stack, [(0, 18)], [(0, 0x9000 + offset)])
+}
+
+test "the length of an array that's dropped isn't judged" {
+  expect_moved(dead_buffer(), stack_with([(0, 0), (8, 999)]), [(0, 7)])
+}
+
+test "a layout with a length in a pointer is refused" {
+  expect freezer_with(dead_buffer(length_at: 0)) fails :length_misplaced(2)
+}
+
+test "one live slot keeps a length's slot, and every array that has a length there" {
+  live = each(0..4)
+  layout = Layout {
+    size: 32,
+    slots: [
+      bytes_at(0, 8, 8, live == 0, width: 4),
+      number(8, live == 1),
+      bytes_at(16, 8, 8, live == 2, width: 4),
+      bytes_at(24, 8, 12, live == 3, width: 4),
+    ],
+  }
+
+  expect_moved(layout, stack_with([(8, 0x5_0000_0002)]), [(0, 1), (8, 17), (24, 28)])
+  expect frozen(layout, stack_with([(8, 0x9_0000_0002)])) fails :length_too_large(LongLength {
+    frame: 0,
+    slot: 3,
+    value: 9,
+  })
+}
+
+test "the pointers in a length's slot are followed when only its array is live" {
+  record = Slot { offset: 8, size: 16, pointers: [8], is_live: false }
+  layout = Layout { size: 32, slots: [bytes_at(0, 8, 8, true), record, number(24, false)] }
+  expect_moved(layout, stack_with([(8, 0), (16, 0x1018)]), [(8, 31)], [(16, 0x9018)])
+}
+
+test "too large a length is refused only if its array is surely kept" {
+  neighbor = Slot { offset: 8, size: 24, is_live: false }
+  slots = [cursor(0), neighbor, bytes_at(32, 24, 56, false), number(56, false)]
+  layout = Layout { size: 64, slots }
+  expect_moved(layout, stack_with([(0, 0x1020), (56, 999)]), [(0, 31), (56, 63)], [(0, 0x9020)])
+  expect frozen(layout, stack_with([(0, 0x1021), (56, 999)])) fails :length_too_large(LongLength {
+    frame: 0,
+    slot: 2,
+    value: 999,
+  })
+}
+
+test "a cursor between an array and its own length leaves both in doubt" {
+  layout = Layout { size: 24, slots: [cursor(0), number(8, false), bytes_at(16, 8, 8, false)] }
+  (length, last) = each((u64(3), 18), (9, 15))
+  expect_moved(layout, stack_with([(0, 0x1010), (8, length)]), [(0, last)], [(0, 0x9010)])
 }
