@@ -15,6 +15,8 @@ import ./src/thawing
 pub type Layout = layouts.Layout
 pub type Slot = layouts.Slot
 pub type Length = layouts.Length
+pub type Tag = layouts.Tag
+pub type Case = layouts.Case
 pub type LayoutId = blocks.LayoutId
 pub type Frame = blocks.Frame
 pub type Block = blocks.Block

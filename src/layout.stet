@@ -22,13 +22,27 @@ pub data Slot {
   cursors: List<Size> = [],
   // Where the frame says how many items, from the first, are in use. Without one, they all are.
   length: Length? = none,
+  // Where each item says which case it is. The slot then has no `pointers` or `cursors` of its own.
+  tag: Tag? = none,
 }
 
 // An unsigned number of 1, 2, 4 or 8 bytes, lowest byte first, at this offset in the frame. It lies
 // in one other slot, outside its pointers, and that slot is kept or dropped with the array.
 pub data Length { offset: Size, width: Size }
 
-// A case's number is a slot's position in the layout's list.
+// A number like a length, but at this offset in each item. The tag and its case's bytes are in use.
+pub data Tag { offset: Size, width: Size, cases: List<Case> }
+
+// What an item holds when its tag has this value. Its offsets count from the start of the item.
+pub data Case {
+  value: u64,
+  // How many bytes it uses, from the start of the item.
+  size: Size,
+  pointers: List<Size> = [],
+  cursors: List<Size> = [],
+}
+
+// An error's number is a slot's position in the layout's list.
 pub type BadLayout =
   | alignment_not_power_of_two
   | empty_slot(Size)
@@ -38,6 +52,14 @@ pub type BadLayout =
   | pointers_overlap(Size)
   | bad_width(Size)
   | length_misplaced(Size)
+  | tag_outside_item(Size)
+  | pointers_beside_cases(Size)
+  | no_cases(Size)
+  | duplicate_case(Size)
+  | case_value_too_large(Size)
+  | case_larger_than_item(Size)
+  | pointer_outside_case(Size)
+  | pointer_overlaps_tag(Size)
 
 BadLayout is Shown {
   fn text(self) -> Text {
@@ -48,9 +70,17 @@ BadLayout is Shown {
       :slots_overlap(first, second) => "slots {first} and {second} overlap"
       :pointer_outside_item(slot) => "a pointer in slot {slot} runs past the end of its item"
       :pointers_overlap(slot) => "two pointers in slot {slot} overlap"
-      :bad_width(slot) => "slot {slot} has a length that isn't 1, 2, 4 or 8 bytes wide"
+      :bad_width(slot) => "slot {slot} has a length or a tag that isn't 1, 2, 4 or 8 bytes wide"
       :length_misplaced(slot) =>
-        "slot {slot}'s length isn't in the plain bytes of one slot that has no length"
+        "slot {slot}'s length isn't in the plain bytes of one slot that has no length or tag"
+      :tag_outside_item(slot) => "slot {slot}'s tag runs past the end of its item"
+      :pointers_beside_cases(slot) => "slot {slot} has a tag, and pointers that are in no case"
+      :no_cases(slot) => "slot {slot}'s tag has no cases"
+      :duplicate_case(slot) => "two cases of slot {slot} have the same value"
+      :case_value_too_large(slot) => "a case of slot {slot} has a value that its tag can't hold"
+      :case_larger_than_item(slot) => "a case of slot {slot} uses more bytes than its item has"
+      :pointer_outside_case(slot) => "a pointer in slot {slot} runs past the bytes of its case"
+      :pointer_overlaps_tag(slot) => "a pointer in slot {slot} overlaps its tag"
     }
   }
 }
@@ -58,7 +88,7 @@ BadLayout is Shown {
 pub fn Slot.end(self) -> Size { @offset + @size * @count }
 
 // Whether all of the slot is in use, whatever the frame holds.
-pub fn Slot.is_fixed(self) -> Bool { @length is none }
+pub fn Slot.is_fixed(self) -> Bool { @length is none and @tag is none }
 
 pub fn Slot.is_always_in_use(self) -> Bool { @is_live and @is_fixed() }
 
@@ -105,7 +135,31 @@ pub spec fn is_well_placed(length: Length, layout: Layout) -> Bool {
 pub spec fn end_of(slot: Slot) -> Int { slot.offset + slot.size * slot.count }
 
 pub spec fn fits(slot: Slot, frame_size: Int) -> Bool {
-  slot.offset < end_of(slot) <= frame_size and words_fit(slot.pointers + slot.cursors, slot.size)
+  slot.offset < end_of(slot) <= frame_size
+    and words_fit(slot.pointers + slot.cursors, slot.size)
+    and if slot.tag is some(tag) {
+      slot.pointers.is_empty() and slot.cursors.is_empty() and tag.fits(slot.size)
+    }
+}
+
+pub spec fn Tag.fits(self, item_size: Int) -> Bool {
+  opaque
+  @width is 1 | 2 | 4 | 8
+    and @offset + @width <= item_size
+    and not @cases.is_empty()
+    and (every case in @cases { case.fits(self, item_size) })
+    and every i, a in @cases {
+      every j, b in @cases { i == j or a.value != b.value }
+    }
+}
+
+pub spec fn Case.fits(self, tag: Tag, item_size: Int) -> Bool {
+  @value < 1 << (8 * tag.width)
+    and @size <= item_size
+    and words_fit(@pointers + @cursors, @size)
+    and every offset in @pointers + @cursors {
+      offset + 8 <= tag.offset or tag.offset + tag.width <= offset
+    }
 }
 
 spec fn words_fit(offsets: [Size], item_size: Int) -> Bool {
@@ -169,15 +223,57 @@ fn check_slot(slot: Slot, index: Size, frame_size: Size) fails BadLayout {
   if slot.size == 0 or slot.count == 0 { fail :empty_slot(index) }
   if i128(slot.size) * slot.count > frame_size - slot.offset { fail :slot_outside_frame(index) }
 
+  words = slot.pointers + slot.cursors
+  if slot.tag is some(tag) {
+    if not words.is_empty() { fail :pointers_beside_cases(index) }
+    check_tag(tag, index, slot.size)
+  }
+
+  check_words(words, index, slot.size, if_outside: :pointer_outside_item(index))
+}
+
+fn check_tag(tag: Tag, index: Size, item_size: Size) fails BadLayout {
+  claim succeeds == tag.fits(item_size)
+
+  if tag.width is not 1 | 2 | 4 | 8 { fail :bad_width(index) }
+  if tag.offset + tag.width > item_size { fail :tag_outside_item(index) }
+  if tag.cases.is_empty() { fail :no_cases(index) }
+
+  var values = Set<u64>()
+  for case in tag.cases {
+    if values.has(case.value) { fail :duplicate_case(index) }
+    values.add(case.value)
+    check_case(case, tag, index, item_size)
+  }
+}
+
+fn check_case(case: Case, tag: Tag, index: Size, item_size: Size) fails BadLayout {
+  proved require tag.width is 1 | 2 | 4 | 8
+  claim succeeds == case.fits(tag, item_size)
+
+  if case.value > u64.max_value() >> (64 - 8 * tag.width) { fail :case_value_too_large(index) }
+  if case.size > item_size { fail :case_larger_than_item(index) }
+
+  words = case.pointers + case.cursors
+  check_words(words, index, case.size, if_outside: :pointer_outside_case(index))
+  if words.any(offset => tag.offset - pointer_size < offset < tag.offset + tag.width) {
+    fail :pointer_overlaps_tag(index)
+  }
+}
+
+// Fails unless the pointers at these offsets are apart, and within `size` bytes.
+fn check_words(words: [Size], index: Size, size: Size, if_outside: BadLayout) fails BadLayout {
+  claim succeeds == words_fit(words, size)
+
   var previous_end = 0
-  offsets = (slot.pointers + slot.cursors).sorted()
+  offsets = words.sorted()
   for done, offset in offsets {
     invariant previous_end == if done == 0 { 0 } else { offsets[done - 1] + 8 }
     invariant every b in 0..done {
-      offsets[b] + 8 <= slot.size and every a in 0..b { offsets[a] + 8 <= offsets[b] }
+      offsets[b] + 8 <= size and every a in 0..b { offsets[a] + 8 <= offsets[b] }
     }
 
-    if offset + pointer_size > slot.size { fail :pointer_outside_item(index) }
+    if offset + pointer_size > size { fail if_outside }
     if offset < previous_end { fail :pointers_overlap(index) }
     previous_end = offset + pointer_size
   }

@@ -82,3 +82,67 @@ test "arrays may share a length, but one with a length can't hold another" {
   check_slots([slot_at(0, 2), other, array_with(0, 2)])
   expect check_slots([slot_at(0, 2), other, array_with(8, 2)]) fails :length_misplaced(2)
 }
+
+// Checks a frame whose second slot has an item of 24 bytes, with this tag.
+fn check_cases(cases: [Case], offset: Size = 8, width: Size = 2) {
+  check_slots([slot_at(0, 8), Slot { ..slot_at(8, 24), tag: Tag { offset, width, cases } }])
+}
+
+const empty_case = Case { value: 0, size: 0 }
+
+test "a tag has 1, 2, 4 or 8 bytes, inside its item" {
+  width: Size = each(1, 2, 4, 8)
+  check_cases([empty_case], each(0, 3, 24 - width), width)
+  expect check_cases([empty_case], 25 - width, width) fails :tag_outside_item(1)
+  expect check_cases([empty_case], 0, each(0, 3, 16)) fails :bad_width(1)
+}
+
+test "a tag has cases, each with a value of its own that the tag can hold" {
+  expect check_cases([]) fails :no_cases(1)
+  expect check_cases([
+    empty_case,
+    Case { value: 1, size: 0 },
+    Case { value: 0, size: 8 },
+  ]) fails :duplicate_case(1)
+
+  check_cases([Case { value: u64.max_value(), size: 0 }], width: 8)
+  width: Size = each(1, 2, 4)
+  limit = u64(1) << (8 * width)
+  check_cases([Case { value: limit - 1, size: 0 }], width: width)
+  expect check_cases([Case { value: limit, size: 0 }], width: width) fails :case_value_too_large(1)
+}
+
+test "a case is no larger than its item" {
+  check_cases([Case { value: 0, size: 24 }])
+  expect check_cases([Case { value: 0, size: 25 }]) fails :case_larger_than_item(1)
+}
+
+test "a case's pointers and cursors stay in its bytes, off the tag and apart" {
+  is_cursor = each(false, true)
+  for (offset, error) in [
+    (16, BadLayout.pointer_outside_case(1)),
+    (9, :pointer_overlaps_tag(1)),
+    (0, :pointers_overlap(1)),
+  ] {
+    case = if is_cursor {
+      Case { value: 1, size: 23, pointers: [0], cursors: [offset] }
+    } else {
+      Case { value: 1, size: 23, pointers: [0, offset] }
+    }
+
+    expect check_cases([empty_case, case]) fails found and found == error
+  }
+
+  expect check_cases([Case { value: 0, size: 24, pointers: [1] }]) fails :pointer_overlaps_tag(1)
+  check_cases([
+    Case { value: 0, size: 18, pointers: [0], cursors: [10] },
+    Case { value: 1, size: 24, pointers: [11] },
+  ])
+}
+
+test "a slot with a tag has no pointers of its own, and holds no length" {
+  tagged = Slot { ..slot_at(0, 24), tag: Tag { offset: 0, width: 1, cases: [empty_case] } }
+  with_words = each(Slot { ..tagged, pointers: [8] }, Slot { ..tagged, cursors: [8] })
+  expect check_slots([with_words]) fails :pointers_beside_cases(0)
+  expect check_slots([tagged, array_with(each(0, 8), 1)]) fails :length_misplaced(1)
+}
