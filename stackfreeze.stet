@@ -26,6 +26,7 @@ pub type BadLayout = layouts.BadLayout
 pub type FreezeError = freezing.FreezeError
 pub type StrayPointer = freezing.StrayPointer
 pub type LongLength = freezing.LongLength
+pub type UnknownTag = freezing.UnknownTag
 pub type ThawError = thawing.ThawError
 
 // These are only for claims. src/task.stet defines them, and the words that the claims below use.

@@ -7,7 +7,9 @@
 //     pointers
 //   - for each other slot that's kept, its frame, its index, and its contents likewise
 //
-// The contents of a slot with a length are the number of items in use, and then each of those.
+// The contents of a slot with a length or a tag are the number of items in use, and then each of
+// those. A tagged item begins with its case's position in order of value. For a stale item with an
+// unknown tag, that's the number of cases, and nothing follows it.
 //
 // Positions count from the origin, which is the first frame's address rounded down to the
 // strictest alignment of any frame. So if the origin is aligned, then every frame is.

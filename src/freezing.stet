@@ -23,12 +23,16 @@ pub type FreezeError =
   | frame_out_of_order(Size)
   | stray_pointer(StrayPointer)
   | length_too_large(LongLength)
+  | unknown_tag(UnknownTag)
 
 // A pointer that leads into the stack but not to a slot, and the address that it's stored at.
 pub data StrayPointer { stored_at: u64, target: u64 }
 
 // An array's length that exceeds its count. `slot` is the array's position in its layout's list.
 pub data LongLength { frame: Size, slot: Size, value: u64 }
+
+// An item's tag that has no case. `slot` is a position in its layout's list.
+pub data UnknownTag { frame: Size, slot: Size, item: Size, value: u64 }
 
 FreezeError is Shown {
   fn text(self) -> Text {
@@ -42,6 +46,8 @@ FreezeError is Shown {
         "the pointer at 0x{stray.stored_at.hex(1)} leads to 0x{stray.target.hex(1)}, in no slot"
       :length_too_large(array) =>
         "slot {array.slot} of frame {array.frame} has a length of {array.value}, over its count"
+      :unknown_tag(tag) =>
+        "item {tag.item} in slot {tag.slot} of frame {tag.frame} has the unknown tag {tag.value}"
     }
   }
 }
@@ -316,7 +322,11 @@ fn Workspace.save_items(edit self, source: Source, id: SlotId, items: ItemPlan) 
   }
 
   for item in 0..count {
-    @save(source, id.frame, items.start(item), items.item, proof_only(none))
+    index = @case_in_use(bytes, id, items, item)
+    if items.tag is not none { put_number(edit @out, index) }
+    if items.cases.get(index) is some(case) {
+      @save(source, id.frame, items.start(item), case.plan, proof_only(none))
+    }
   }
 }
 
@@ -330,6 +340,19 @@ fn Workspace.count_in_use(self, bytes: [u8], id: SlotId, items: ItemPlan) -> Siz
   }
 
   0
+}
+
+// Returns the position of an item's case, which is past the last if it's stale and has none.
+fn Workspace.case_in_use(self, bytes: [u8], id: SlotId, items: ItemPlan, item: Size) -> Size
+    fails FreezeError {
+  tag = items.tag else return 0
+  value = load_unsigned(bytes, items.start(item) + tag.offset, tag.width)
+  index = items.find_case(value)
+  if index == items.cases.size and @is_certain {
+    fail :unknown_tag(UnknownTag { frame: id.frame, slot: items.listed_at, item, value })
+  }
+
+  index
 }
 
 // Saves the part of a frame that the plan is for, and follows its pointers. The plan's offsets

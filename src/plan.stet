@@ -161,9 +161,19 @@ pub fn FramePlan.new(layout: Layout) -> FramePlan fails BadLayout {
     first_slots: index_of(slots, layout.size, cell_shift),
     slots,
     cell_shift,
-    fingerprint: fnv.hash_32("{layout.size} {layout.alignment} {in_order.slots}"),
+    fingerprint: fingerprint_of(in_order),
     layout: proof_only(in_order),
   }
+}
+
+// The order that a tag's cases were listed in makes no difference, as they're planned by value.
+fn fingerprint_of(layout: Layout) -> u32 {
+  var slots = copy layout.slots
+  for edit slot in slots {
+    if edit slot.tag is some(tag) { tag.cases.sort_by(case => case.value) }
+  }
+
+  fnv.hash_32("{layout.size} {layout.alignment} {slots}")
 }
 
 fn live_plan(layout: Layout) -> Plan {
@@ -366,7 +376,7 @@ fn Plan.add_item(edit self, item: Size, fields: [Field], edit start: Size) {
   }
 }
 
-fn Plan.add_run(edit self, start: Size, end: Size) {
+pub fn Plan.add_run(edit self, start: Size, end: Size) {
   proved require start <= end and @is_disjoint(start)
   claim @is_disjoint(end) and @pointers == old @pointers
   claim every at: Int { @copies(at) == ((old self).copies(at) or start <= at < end) }

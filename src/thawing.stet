@@ -226,7 +226,10 @@ fn restore_items(
   }
 
   for item in 0..count {
-    restore(items.item, bytes, edit at, edit stack, start + items.start(item), origin, part)
+    index = if items.tag is none { 0 } else { read_number(bytes, edit at) }
+    if items.cases.get(index) is some(case) {
+      restore(case.plan, bytes, edit at, edit stack, start + items.start(item), origin, part)
+    }
   }
 }
 

@@ -42,7 +42,7 @@ pub fn expect_moved(
   for filling in [u8(0xee), 0x11] {
     var memory = List.filled(stack_size, filling), expected = copy memory
     _ = freezer_with(layout).thaw(frozen(layout, stack), edit memory, 0x9000)
-    for (first, last) in written { expected[first..=last].copy_from(stack[first..=last]) }
+    for (first, last) in written { expected[first..last + 1].copy_from(stack[first..last + 1]) }
     expect memory == with_words(expected, changed)
   }
 }
