@@ -299,10 +299,12 @@ test "one wrong layout is noticed among several, and so are two that have change
   expect stack == bytes_of([1, 2, 3])
 }
 
-// The two layouts were found by a search, as a pair that a hash which forgets can't tell apart.
+// Each pair of layouts was found by a search, as one that a hash which forgets can't tell apart:
+// the first before a slot's length and tag were hashed too, and the second since.
 test "one wrong layout is noticed with 10,000 right ones after it" {
   size = 16_384
-  var freezer = freezer_with([number(10_584)], size), other = freezer_with([number(12_144)], size)
+  (right, wrong) = each((10_584, 12_144), (1692, 2896))
+  var freezer = freezer_with([number(right)], size), other = freezer_with([number(wrong)], size)
   small = Layout { size: 8, slots: [number(0)] }
   layout = freezer.add_layout(small)
   _ = other.add_layout(small)

@@ -1,30 +1,92 @@
 // A slow, plain version of moving a stack, written from the spec. It works on whole addresses, one
 // byte at a time, and shares no code with the package.
-import stackfreeze { Layout, Slot }
+import stackfreeze { Case, FreezeError, Layout, LongLength, Slot, StrayPointer, UnknownTag }
 
 pub data PlacedFrame { layout: Layout, address: u64 }
 
 // A task's stack before it's frozen.
 pub data Task { address: u64, stack: List<u8>, frames: List<PlacedFrame> }
 
-pub data Object { start: u64, end: u64, is_live: Bool, fields: List<Field> }
+pub data Object {
+  start: u64,
+  end: u64,
+  is_live: Bool,
+  length_at: u64? = none,
+  // The addresses of its bytes that are in use, and its pointers that are.
+  used: List<u64> = [],
+  fields: List<Field> = [],
+  // How many items had their tags read, and the addresses of the bytes of those that have no case.
+  tag_count: Int = 0,
+  unknown_tags: List<u64> = [],
+  // What's wrong with its length or its tags.
+  faults: List<FreezeError> = [],
+}
+
 pub data Field { address: u64, is_cursor: Bool }
 
 pub fn Task.objects(self) -> List<Object> {
-  @frames.flat_map(frame => frame.layout.slots.map(slot => object_of(slot, frame.address)))
+  var objects = List<Object>()
+  for frame, placed in @frames {
+    for slot in 0..placed.layout.slots.size { objects.push(@object(frame, slot)) }
+  }
+
+  objects
 }
 
-fn object_of(slot: Slot, frame_address: u64) -> Object {
+fn addresses(start: u64, size: Int) -> List<u64> { List.filled_by(size, i => start + u64(i)) }
+
+fn Task.number(self, address: u64, width: Int) -> u64 {
+  var value = u64(0)
+  for i in 0..width { value |= u64(@stack[Int(address - @address) + i]) << (8 * i) }
+  value
+}
+
+fn Task.object(self, frame: Size, index: Size) -> Object {
+  (frame_address, slot) = (@frames[frame].address, @frames[frame].layout.slots[index])
   start = frame_address + u64(slot.offset)
-  var fields = List<Field>()
-  for item in 0..slot.count {
-    for offset in slot.pointers + slot.cursors {
-      address = start + u64(item * slot.size + offset)
-      fields.push(Field { address, is_cursor: slot.cursors.has(offset) })
+  var object = Object { start, end: start + u64(slot.count * slot.size), is_live: slot.is_live }
+  var count = slot.count
+  if slot.length is some(length) {
+    object.length_at = frame_address + u64(length.offset)
+    value = @number(frame_address + u64(length.offset), length.width)
+    if value > u64(slot.count) {
+      object.faults.push(:length_too_large(LongLength { frame, slot: index, value }))
+      return object
+    }
+
+    count = Int(value)
+  }
+
+  for item in 0..count {
+    at = start + u64(item * slot.size)
+    if slot.tag is some(tag) {
+      tag_bytes = addresses(at + u64(tag.offset), tag.width)
+      value = @number(tag_bytes[0], tag.width)
+      object.tag_count += 1
+      if tag.cases.first_where(case => case.value == value) is some(case) {
+        object.add_item(at, case.size, case.pointers, case.cursors)
+        object.used.extend(tag_bytes.filter(byte => byte >= at + u64(case.size)))
+      } else {
+        object.unknown_tags.extend(tag_bytes)
+        object.faults.push(:unknown_tag(UnknownTag { frame, slot: index, item, value }))
+      }
+    } else {
+      object.add_item(at, slot.size, slot.pointers, slot.cursors)
     }
   }
 
-  Object { start, end: start + u64(slot.count * slot.size), is_live: slot.is_live, fields }
+  object
+}
+
+fn Object.add_item(edit self, at: u64, size: Int, pointers: [Size], cursors: [Size]) {
+  @used.extend(addresses(at, size))
+  for offset in pointers + cursors {
+    @fields.push(Field { address: at + u64(offset), is_cursor: cursors.has(offset) })
+  }
+}
+
+fn Object.holds_length_of(self, array: Object) -> Bool {
+  array.length_at is some(address) and @start <= address < @end
 }
 
 fn Task.target(self, field: Field) -> u64 { @stack.load_le64(Int(field.address - @address)) }
@@ -34,8 +96,8 @@ fn Task.leads_to(self, field: Field, object: Object) -> Bool {
   object.start <= target < object.end or (field.is_cursor and target == object.end)
 }
 
-// The live objects, and all that they lead to. With `only_certain`, a pointer that could belong to
-// two objects isn't followed.
+// The live objects, and all that they lead to or are tied to by a length. With `only_certain`, a
+// pointer that could belong to two objects isn't followed.
 pub fn Task.needed(self, only_certain: Bool = false) -> List<Object> {
   objects = @objects()
   var needed = objects.filter(object => object.is_live)
@@ -47,25 +109,38 @@ pub fn Task.needed(self, only_certain: Bool = false) -> List<Object> {
       for target in targets { needed.push_unique(target) }
     }
 
+    for object in objects {
+      if needed.any(other => other.holds_length_of(object) or object.holds_length_of(other)) {
+        needed.push_unique(object)
+      }
+    }
+
     if needed.size == size_before { return needed }
   }
 }
 
-// The addresses of the pointers in use that lead into the stack, but to no object.
-pub fn Task.strays(self) -> List<u64> {
+// Every reason to refuse the freeze: a pointer in use that leads into the stack but to no object,
+// too large a length, or an unknown tag.
+pub fn Task.refusals(self) -> List<FreezeError> {
   objects = @objects()
-  @needed(only_certain: true)
-    .flat_map(object => object.fields)
-    .filter(field => @address <= @target(field) < @address + u64(@stack.size))
-    .filter(field => not objects.any(object => @leads_to(field, object)))
-    .map(field => field.address)
+  certain = @needed(only_certain: true)
+  var refusals = certain.flat_map(object => object.faults)
+  for field in certain.flat_map(object => object.fields) {
+    target = @target(field)
+    is_inside = @address <= target < @address + u64(@stack.size)
+    if is_inside and not objects.any(object => @leads_to(field, object)) {
+      refusals.push(:stray_pointer(StrayPointer { stored_at: field.address, target }))
+    }
+  }
+
+  refusals
 }
 
 // What the memory at `address` should hold once every frame has moved by `shift`.
 pub fn Task.moved(self, take memory: List<u8>, address: u64, shift: i128) -> List<u8> {
   objects = @objects()
   for object in @needed() {
-    for byte in object.start..object.end {
+    for byte in object.used {
       memory[Int(i128(byte) + shift - address)] = @stack[Int(byte - @address)]
     }
 

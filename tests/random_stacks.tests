@@ -1,6 +1,6 @@
 // Compares the package with the model, on stacks that are made to be awkward.
 import random { Rng }
-import stackfreeze { Block, Frame, Freezer, Layout, LayoutId, Slot }
+import stackfreeze { Block, Case, Frame, FreezeError, Freezer, Layout, LayoutId, Length, Slot, Tag }
 import ./model { Object, PlacedFrame, Task }
 
 fn pick<T: Copy>(edit rng: Rng, choices: [T]) -> T { choices[rng.below(choices.size)] }
@@ -21,15 +21,69 @@ fn random_slot(edit rng: Rng, offset: Size) -> Slot {
   slot
 }
 
-fn random_layout(edit rng: Rng) -> Layout {
+// The tag may be before, inside, across the end of or after a case's bytes.
+fn random_union(edit rng: Rng, offset: Size) -> Slot {
+  width: Size = pick(edit rng, [1, 2, 4, 8])
+  size = width + rng.below(40)
+  var tag = Tag { offset: rng.below(size - width + 1), width, cases: [] }
+  highest = u64.max_value() >> (64 - 8 * width)
+  for value in rng.sample([0, 1, 2, highest / 2 + 1, highest], 1 + rng.below(4)) {
+    var case = Case { value, size: pick(edit rng, [0, size, size, rng.below(size + 1)]) }
+    var at = random_gap(edit rng)
+    while at + 8 <= case.size {
+      if at + 8 <= tag.offset or at >= tag.offset + width {
+        if rng.chance(0.3) {
+          case.cursors.push(at)
+        } else if rng.chance(0.7) {
+          case.pointers.push(at)
+        }
+      }
+
+      at += 8 + random_gap(edit rng)
+    }
+
+    rng.shuffle(edit case.pointers)
+    tag.cases.push(case)
+  }
+
+  Slot { offset, size, count: pick(edit rng, [1, 1, 2, 4]), is_live: rng.chance(0.25), tag }
+}
+
+// Gives lengths to some of the slots in the first half of the list, in slots of the second.
+fn add_lengths(edit rng: Rng, edit slots: [Slot]) {
+  holders = slots[slots.size / 2..].filter(slot => slot.tag is none)
+  if holders.is_empty() { return }
+
+  var lengths = List<Length>()
+  for edit array in slots[..slots.size / 2] {
+    holder = pick(edit rng, holders)
+    width: Size = pick(edit rng, [1, 2, 4, 8])
+    at = rng.below(holder.size * holder.count)
+    is_plain = at + width <= holder.size * holder.count and every byte in at..at + width {
+      (holder.pointers + holder.cursors).all(word => not word <= byte % holder.size < word + 8)
+    }
+
+    if is_plain { lengths.push(Length { offset: holder.offset + at, width }) }
+    if not lengths.is_empty() and rng.chance(0.7) { array.length = pick(edit rng, lengths) }
+  }
+}
+
+// Only if it `varies` does it have lengths and tags.
+fn random_layout(edit rng: Rng, varies: Bool) -> Layout {
   var slots = List<Slot>(), size = random_gap(edit rng)
   for _ in 0..rng.below(pick(edit rng, [4, 6, 14])) {
-    slot = random_slot(edit rng, size)
+    is_union = varies and rng.chance(0.3)
+    slot = if is_union { random_union(edit rng, size) } else { random_slot(edit rng, size) }
     size += slot.size * slot.count + random_gap(edit rng)
     slots.push(slot)
   }
 
   rng.shuffle(edit slots)
+  if varies {
+    add_lengths(edit rng, edit slots)
+    rng.shuffle(edit slots)
+  }
+
   Layout { size, slots, alignment: pick(edit rng, [1, 1, 8, 16, 64]) }
 }
 
@@ -53,6 +107,27 @@ fn random_target(edit rng: Rng, task: Task, objects: [Object], is_cursor: Bool) 
   }
 }
 
+// Gives a frame's slots lengths and tags that are mostly sound, and less often in dead slots.
+fn set_lengths_and_tags(edit rng: Rng, edit frame: [u8], layout: Layout) {
+  for slot in layout.slots {
+    odds = if slot.is_live { 0.01 } else { 0.06 }
+    if slot.length is some(length) {
+      value = if rng.chance(odds) { slot.count + 1 } else { rng.below(slot.count + 1) }
+      store(edit frame[length.offset..], u64(value), length.width)
+    }
+
+    tag = slot.tag else continue
+    for item in 0..slot.count {
+      value = if rng.chance(odds) { rng.next() } else { pick(edit rng, tag.cases).value }
+      store(edit frame[slot.offset + item * slot.size + tag.offset..], value, tag.width)
+    }
+  }
+}
+
+fn store(edit bytes: [u8], value: u64, width: Int) {
+  bytes[..width].copy_from(value.le_bytes()[..width])
+}
+
 fn random_task(edit rng: Rng, layouts: [Layout]) -> Task {
   // The frames are first placed from the address 0, and then moved up together.
   start = u64(random_gap(edit rng))
@@ -68,13 +143,24 @@ fn random_task(edit rng: Rng, layouts: [Layout]) -> Task {
   for edit frame in frames { frame.address += base }
   var task = Task { address: base + start, stack: rng.bytes(Int(end - start)), frames }
 
-  // Integers that look like stack addresses go everywhere, and then the real pointers over them.
+  // Integers that look like stack addresses go everywhere, and then the lengths, the tags and the
+  // real pointers over them.
   objects = task.objects()
   for object in objects {
     for at in Int(object.start - task.address)..Int(object.end - task.address) - 7 by 16 {
       task.stack.store_le64(at, pick(edit rng, objects).start)
     }
+  }
 
+  for frame in frames {
+    set_lengths_and_tags(
+      edit rng,
+      edit task.stack[Int(frame.address - task.address)..],
+      frame.layout,
+    )
+  }
+
+  for object in task.objects() {
     for field in object.fields {
       target = random_target(edit rng, task, objects, field.is_cursor)
       task.stack.store_le64(Int(field.address - task.address), target)
@@ -87,19 +173,24 @@ fn random_task(edit rng: Rng, layouts: [Layout]) -> Task {
 // Returns whether the task could be frozen.
 fn check_move(edit rng: Rng, edit freezer: Freezer, task: Task, frames: [Frame]) -> Bool {
   block = freezer.freeze(task.stack, task.address, frames) catch e {
-    expect e is :stray_pointer(stray) and task.strays().has(stray.stored_at)
-    expect e is :stray_pointer(stray)
-      and stray.target == task.stack.load_le64(Int(stray.stored_at - task.address))
+    expect task.refusals().has(e)
     return false
   }
 
-  expect task.strays().is_empty()
+  expect task.refusals().is_empty()
 
-  // Beyond what's needed, there's only a small charge for each frame, slot and pointer.
+  // Beyond what's needed, there's only a small charge for each frame, slot, pointer and tag.
   allowed = task.needed().sum(
-    object => Int(object.end - object.start)
+    object => object.used.size
       + object.fields.size
-      + if object.is_live { 0 } else { 2 }
+      + object.tag_count
+      + if object.length_at is not none or object.tag_count > 0 {
+        3
+      } else if object.is_live {
+        0
+      } else {
+        2
+      }
   )
   expect block.size() <= 8 + 2 * frames.size + allowed
 
@@ -132,9 +223,9 @@ fn frames_of(task: Task, layouts: [Layout], ids: [LayoutId]) -> List<Frame> {
 }
 
 // Moves several tasks with one freezer, and returns how many could be frozen.
-fn check_program(seed: u32, task_count: Int) -> Int {
+fn check_program(seed: u32, task_count: Int, varies: Bool) -> Int {
   var rng = random.new(seed), freezer = Freezer.new(), frozen = 0
-  layouts = List.filled_by(4, _ => random_layout(edit rng))
+  layouts = List.filled_by(4, _ => random_layout(edit rng, varies))
   ids = layouts.map(layout => freezer.add_layout(layout))
   for _ in 0..task_count {
     task = random_task(edit rng, layouts)
@@ -144,11 +235,52 @@ fn check_program(seed: u32, task_count: Int) -> Int {
   frozen
 }
 
-test "a moved stack is byte for byte what the model says" (seed: u32) { _ = check_program(seed, 3) }
+test "a moved stack is byte for byte what the model says" (seed: u32) {
+  _ = check_program(seed, 3, varies: each(false, true))
+}
 
 test "most random stacks are moved, and some are refused" {
-  frozen = List.filled_by(100, seed => check_program(u32(seed), 4)).sum()
+  frozen = List.filled_by(100, seed => check_program(u32(seed), 4, varies: false)).sum()
   expect 320 <= frozen < 400
+}
+
+test "so are most of those with lengths and tags" {
+  frozen = List.filled_by(100, seed => check_program(u32(seed), 4, varies: true)).sum()
+  expect 280 <= frozen < 380
+}
+
+// What a caller can see of a move.
+type Outcome = refused(FreezeError) | moved(Size, List<u8>)
+
+fn outcome(edit freezer: Freezer, task: Task, frames: [Frame]) -> Outcome {
+  block = freezer.freeze(task.stack, task.address, frames) catch e { return :refused(e) }
+  var memory = List.filled(block.room().size, u8(0xee))
+  _ = freezer.thaw(block, edit memory, 0x9000)
+  :moved(block.size(), memory)
+}
+
+test "bytes that aren't in use have no effect" (seed: u32) {
+  var rng = random.new(seed), freezer = Freezer.new()
+  layouts = List.filled_by(4, _ => random_layout(edit rng, varies: true))
+  ids = layouts.map(layout => freezer.add_layout(layout))
+  task = random_task(edit rng, layouts)
+  frames = frames_of(task, layouts, ids)
+
+  // The other task has noise, zeros or stack addresses everywhere else. An unknown tag stays, as
+  // another value could bring its item into use.
+  var other = Task { ..task, stack: rng.bytes(task.stack.size) }
+  for at in rng.below(8)..task.stack.size - 7 by 8 {
+    address = task.address + u64(rng.below(task.stack.size))
+    if rng.chance(0.7) {
+      other.stack.store_le64(at, pick(edit rng, [0, address, address]))
+    }
+  }
+
+  for address in task.needed().flat_map(object => object.used + object.unknown_tags) {
+    other.stack[Int(address - task.address)] = task.stack[Int(address - task.address)]
+  }
+
+  expect outcome(edit freezer, other, frames) == outcome(edit freezer, task, frames)
 }
 
 // A task as it first was, and as it now waits.
@@ -157,13 +289,16 @@ data Waiter { original: Task, first_size: Size, block: Block }
 // Tasks take turns on a few stacks that are never cleared, so each is thawed over the others'
 // pointers and frozen again with those in its dead slots. Each stack has a freezer of its own.
 // Returns how many turns were taken.
-fn check_turns(seed: u32) -> Int {
+fn check_turns(seed: u32, varies: Bool) -> Int {
   var rng = random.new(seed), freezer = Freezer.new(), waiters = List<Waiter>()
-  layouts = List.filled_by(4, _ => random_layout(edit rng))
+  layouts = List.filled_by(4, _ => random_layout(edit rng, varies))
   ids = layouts.map(layout => freezer.add_layout(layout))
   for _ in 0..3 {
     task = random_task(edit rng, layouts)
-    if task.frames.is_empty() or not task.strays().is_empty() { continue }
+    if task.frames.is_empty() or not task.refusals().is_empty() { continue }
+
+    // A stale item's unknown tag isn't restored, so its next freeze may find a case there.
+    if task.needed().any(object => not object.unknown_tags.is_empty()) { continue }
     block = freezer.freeze(task.stack, task.address, frames_of(task, layouts, ids))
     waiters.push(Waiter { original: task, first_size: block.size(), block })
   }
@@ -191,9 +326,10 @@ fn check_turns(seed: u32) -> Int {
 }
 
 test "tasks that wait many times on shared stacks lose nothing and gain nothing" (seed: u32) {
-  _ = check_turns(seed)
+  _ = check_turns(seed, varies: each(false, true))
 }
 
 test "most of the tasks that are made for sharing stacks do take turns" {
-  expect List.filled_by(30, seed => check_turns(u32(seed))).sum() >= 200
+  varies = each(false, true)
+  expect List.filled_by(30, seed => check_turns(u32(seed), varies)).sum() >= 200
 }
