@@ -1,7 +1,7 @@
 // Laws about more than one call. This file is only here for its proofs.
 import ./src/coding { put_pointer, read_pointer }
 import ./src/layout { fits }
-import ./src/task { live_is_needed, targets_are_needed }
+import ./src/task { item_decides, live_is_needed, targets_are_needed, untagged_items_are_whole }
 import ./stackfreeze {
   BadLayout, Frame, FreezeError, Freezer, Layout, Object, Pointer, Slot, Task, ThawError,
 }
@@ -70,7 +70,7 @@ pub fn move_one_frame(layout: Layout, frame: [u8], from: u64, edit memory: [u8],
   proof one_frame_is_moved(task, freezer.task(memory, to, moved), before)
 }
 
-// No live slot of numbers is lost or adjusted.
+// No live slot of numbers is lost or adjusted, up to its length.
 spec fn loses_no_number(slots: [Slot], frame: [u8], memory: [u8]) -> Bool {
   every slot in slots {
     if slot.is_live { keeps_numbers(slot, frame, memory) }
@@ -84,6 +84,7 @@ spec fn breaks_no_pointer(slots: [Slot], frame: [u8], from: Int, memory: [u8], t
     every offset in slot.pointers {
       every target in slots {
         if slot.is_live
+            and items_in_use(slot, frame) > 0
             and frame.le64(slot.offset + offset) is some(pointer)
             and is_inside(pointer - from, target) {
           memory.le64(slot.offset + offset) is some(moved)
@@ -105,9 +106,20 @@ spec fn is_inside(at: Int, slot: Slot) -> Bool {
   slot.offset <= at < slot.offset + slot.size * slot.count
 }
 
+spec fn number_at(frame: [u8], at: Int, width: Size) -> Int {
+  if 0 <= at <= frame.size - width { little_endian(frame[at..at + width]) } else { 0 }
+}
+
+spec fn items_in_use(slot: Slot, frame: [u8]) -> Int {
+  length = slot.length else return slot.count
+  value = number_at(frame, length.offset, length.width)
+  if value <= slot.count { value } else { 0 }
+}
+
 spec fn keeps_numbers(slot: Slot, frame: [u8], memory: [u8]) -> Bool {
   slot.pointers.size + slot.cursors.size > 0
-    or every at in slot.offset..slot.offset + slot.size * slot.count {
+    or slot.tag is not none
+    or every at in slot.offset..slot.offset + slot.size * items_in_use(slot, frame) {
       at < frame.size and at < memory.size and memory[at] == frame[at]
     }
 }
@@ -130,8 +142,25 @@ proof fn one_frame_is_moved(task: Task, moved: Task, overwritten: [u8]) {
   prove moved.frame_start(0) == moved.address
   live_is_needed(task, false)
   prove every i, slot in layout.slots {
+    items_in_use(slot, task.stack) == task.item_count(Object { frame: 0, slot: i })
+  }
+
+  prove every i, slot in layout.slots {
     if task.needs(Object { frame: 0, slot: i }, false) {
       keeps_numbers(slot, task.stack, moved.stack)
+    }
+  } by {
+    if slot.tag is none and slot.pointers.is_empty() and slot.cursors.is_empty() {
+      object = Object { frame: 0, slot: i }
+      untagged_items_are_whole(task, object)
+      prove every at: Int {
+        every is_cursor: Bool { not task.has_pointer(object, at, is_cursor) }
+      }
+
+      prove moved.has_values_of(task, object)
+      prove every at in slot.offset..slot.item_start(task.item_count(object)) {
+        moved.byte(0, at) == task.byte(0, at)
+      }
     }
   }
 
@@ -139,6 +168,7 @@ proof fn one_frame_is_moved(task: Task, moved: Task, overwritten: [u8]) {
     every offset in slot.pointers {
       every j, target in layout.slots {
         if slot.is_live
+            and items_in_use(slot, task.stack) > 0
             and task.stack.le64(slot.offset + offset) is some(pointer)
             and is_inside(pointer - task.address, target) {
           moved.stack.le64(slot.offset + offset) is some(now)
@@ -151,7 +181,8 @@ proof fn one_frame_is_moved(task: Task, moved: Task, overwritten: [u8]) {
     at = slot.offset + offset
     owner = Object { frame: 0, slot: i }
     held = Pointer { target: task.word(0, at), is_cursor: false }
-    prove slot.has_pointer(slot.offset + 0 * slot.size + offset, false)
+    item_decides(task, owner, 0)
+    prove task.has_pointer(owner, at, false)
     prove task.holds(owner, held) and task.points_to(held, Object { frame: 0, slot: j })
     targets_are_needed(task, held, false)
     prove moved.has_repaired(task, held, moved.word(0, at))

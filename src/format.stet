@@ -4,10 +4,11 @@ part proofs/format
 
 import ./block { add_to_hash, hash_keeps_difference }
 import ./coding { both_appear, number_bytes, pointer_bytes }
-import ./plan { Field, FramePlan, Plan, Run, layouts_of }
+import ./items { ItemPlan, are_cases_of, saves_item }
+import ./plan { Field, FramePlan, Plan, Run, Saving, layouts_of }
 import ./task { Object, Pointer, Task }
 
-// A task, the plans that it was frozen by, and the objects that only pointers keep.
+// A task, the plans that it was frozen by, and the objects that are saved by themselves.
 pub spec data Contents { task: Task, plans: List<FramePlan>, reached: List<Object> }
 
 // The objects that are saved are exactly those that the task needs.
@@ -19,7 +20,9 @@ pub spec fn Contents.is_complete(self) -> Bool {
     and (every object: Object {
       @task.is_kept(@reached, object) == @task.needs(object, false)
     })
-    and every object in @reached { @task.has(object) and not @task.slot(object).is_live }
+    and every object in @reached {
+      @task.has(object) and not @task.slot(object).is_always_in_use()
+    }
 }
 
 pub spec fn Contents.bytes(self) -> List<u8> {
@@ -79,7 +82,7 @@ pub spec fn all_live_bytes(task: Task, plans: [FramePlan]) -> List<u8> {
 
 pub spec fn live_bytes(task: Task, plans: [FramePlan], frame: Int) -> List<u8> {
   if plans.get(layout_id(task, frame)) is some(plan) {
-    part_bytes(task, frame, plan.live)
+    part_bytes(task, frame, 0, plan.live)
   } else {
     []
   }
@@ -93,23 +96,69 @@ pub spec fn reached_bytes(task: Task, plans: [FramePlan], object: Object) -> Lis
   opaque
   frame_plan = plans.get(layout_id(task, object.frame)) else return []
   slot = frame_plan.slots.get(object.slot) else return []
-  :whole(plan) = slot.saving else return []
-  number_bytes(object.frame) + number_bytes(object.slot) + part_bytes(task, object.frame, plan)
+  number_bytes(object.frame) + number_bytes(object.slot) + slot_bytes(task, object, slot.saving)
 }
 
-pub spec fn part_bytes(task: Task, frame: Int, plan: Plan) -> List<u8> {
+pub spec fn slot_bytes(task: Task, object: Object, saving: Saving) -> List<u8> {
+  match saving {
+    :with_live => []
+    :whole(plan) => part_bytes(task, object.frame, 0, plan)
+    :by_item(items) => items_bytes(task, object, items.value)
+  }
+}
+
+pub spec fn items_bytes(task: Task, object: Object, items: ItemPlan) -> List<u8> {
   opaque
-  plan.runs.flat_map(run => run_bytes(task, frame, run))
-    + plan.pointers.flat_map(field => saved_pointer(task, pointer_in(task, frame, field)))
+  count = task.item_count(object)
+  number_bytes(count)
+    + if items.is_plain() {
+      frame_bytes(task, object.frame, items.offset, count * items.size)
+    } else {
+      first_items_bytes(task, object, items, count)
+    }
 }
 
-pub spec fn run_bytes(task: Task, frame: Int, run: Run) -> List<u8> {
-  start = task.frame_start(frame) - task.address + run.offset
-  if 0 <= start <= task.stack.size - run.size { task.stack[start..start + run.size] } else { [] }
+pub spec fn first_items_bytes(task: Task, object: Object, items: ItemPlan, count: Int) -> List<u8> {
+  range_list(0, count).flat_map(item => item_bytes(task, object, items, item))
 }
 
-pub spec fn pointer_in(task: Task, frame: Int, field: Field) -> Pointer {
-  Pointer { target: task.word(frame, field.offset), is_cursor: field.is_cursor }
+pub spec fn item_bytes(task: Task, object: Object, items: ItemPlan, item: Int) -> List<u8> {
+  opaque
+  index = case_index(task, object, items, item)
+  (if items.tag is none { [] } else { number_bytes(index) })
+    + if items.cases.get(index) is some(case) {
+      part_bytes(task, object.frame, task.slot(object).item_start(item), case.plan)
+    } else {
+      []
+    }
+}
+
+pub spec fn case_index(task: Task, object: Object, items: ItemPlan, item: Int) -> Int {
+  opaque
+
+  claim 0 <= result <= items.cases.size
+
+  items.cases.find_where(case => case.value == task.tag(object, item)) else items.cases.size
+}
+
+// The plan's offsets count from `base` in the frame.
+pub spec fn part_bytes(task: Task, frame: Int, base: Int, plan: Plan) -> List<u8> {
+  opaque
+  plan.runs.flat_map(run => run_bytes(task, frame, base, run))
+    + plan.pointers.flat_map(field => saved_pointer(task, pointer_in(task, frame, base, field)))
+}
+
+pub spec fn run_bytes(task: Task, frame: Int, base: Int, run: Run) -> List<u8> {
+  frame_bytes(task, frame, base + run.offset, run.size)
+}
+
+pub spec fn frame_bytes(task: Task, frame: Int, at: Int, size: Int) -> List<u8> {
+  start = task.frame_start(frame) - task.address + at
+  if 0 <= start <= start + size <= task.stack.size { task.stack[start..start + size] } else { [] }
+}
+
+pub spec fn pointer_in(task: Task, frame: Int, base: Int, field: Field) -> Pointer {
+  Pointer { target: task.word(frame, base + field.offset), is_cursor: field.is_cursor }
 }
 
 pub spec fn saved_pointer(task: Task, pointer: Pointer) -> List<u8> {

@@ -1,17 +1,22 @@
 // Turns a stack into a block, in one pass over what's kept.
-part proofs/freezing
+part proofs/freezing, proofs/following
 
 import ./block { Block, Frame, Header, Room, add_to_hash, is_addressable, masks_align, put_header }
 import ./coding { put_number, put_pointer }
 import ./format {
-  Contents, all_live_bytes, end_before, hash_of, header_bytes, live_bytes, part_bytes, place_bytes,
-  places_bytes, pointer_in, reached_bytes, run_bytes, saved_pointer,
+  Contents, all_live_bytes, case_index, case_is_planned, end_before, first_items_bytes, frame_bytes,
+  hash_of, header_bytes, item_bytes, items_bytes, live_bytes, part_bytes, place_bytes, places_bytes,
+  plain_items_have_no_pointers, pointer_in, reached_bytes, run_bytes, saved_pointer, slot_bytes,
 }
-import ./items { ItemPlan, load_unsigned }
-import ./plan { Field, FramePlan, Plan, is_in_part, layouts_of, slots_are_few }
+import ./items { ItemPlan, are_cases_of, load_unsigned, saves_item }
+import ./layout { are_tied, end_of, fits, has_sound_lengths }
+import ./plan {
+  Field, FramePlan, Plan, are_always_kept, are_ties_of, is_in_order, is_in_part,
+  is_kept_beside_live, layouts_of, slots_are_few,
+}
 import ./task {
-  Object, Pointer, Task, closed_has_needed, live_is_needed, surely_needed_is_needed,
-  targets_are_needed,
+  Object, Pointer, Task, closed_has_needed, fixed_slot_is_whole, item_decides, item_stays_inside,
+  live_is_needed, surely_needed_is_needed, targets_are_needed, ties_are_needed, use_stays_inside,
 }
 
 // A case's number is a frame's position in the caller's list.
@@ -231,16 +236,35 @@ fn Workspace.save_live(edit self, source: Source) fails FreezeError {
         + range_list(0, frame).flat_map(each => live_bytes(source.task, source.plans, each))
     invariant @is_searching(source.task)
     invariant every owner: Object {
-      if owner.frame < frame and source.task.slot(owner).is_live {
-        @found().has_followed_from(source.task, owner)
-      }
+      if owner.frame < frame { @found().has_started(source.task, owner) }
     }
 
-    proof live_is_needed(source.task, true)
-    plan = source.plans[@places[frame].layout]
-    @save(source, frame, 0, plan.live, proof_only(none))
-    @keep_all(source, frame, plan.always_kept)
+    @save_live_of(source, frame)
   }
+}
+
+inline fn Workspace.save_live_of(edit self, source: Source, frame: Size) fails FreezeError {
+  spec task = source.task
+
+  proved require @is_searching(task) and @is_certain and frame < @places.size
+  claim if fails { not task.can_be_frozen() }
+  claim @is_searching(task) and @found().extends(task, (old self).found())
+  claim if succeeds {
+    every owner: Object {
+      if owner.frame == frame { @found().has_started(task, owner) }
+    }
+  }
+
+  claim if succeeds { @out == old @out + live_bytes(task, source.plans, frame) }
+
+  plan = source.plans[@places[frame].layout]
+  prove identical(task.layout(frame), plan.layout)
+  proof live_is_needed(task, true)
+  proof plan_is_used(task, frame, plan.live, none, true)
+  proof always_kept_are_needed(task, frame, plan.always_kept)
+  @save(source, frame, 0, plan.live)
+  @keep_all(source, frame, plan.always_kept)
+  proof frame_is_started(task, @found(), frame, plan.live, plan.always_kept)
 }
 
 // Saving a slot may reach more of them, so the list grows as it's read.
@@ -267,18 +291,8 @@ fn Workspace.save_reached(edit self, source: Source, from: Size) fails FreezeErr
     invariant @is_certain or @candidates == old @candidates
 
     id = @reached[done]
-    spec (saved, out) = (objects_of(@reached)[..done], @out)
-    put_number(edit @out, id.frame)
-    put_number(edit @out, id.slot)
-    slot = source.plans[@places[id.frame].layout].slots[id.slot]
-    @keep_all(source, id.frame, slot.ties)
-    match slot.saving {
-      :with_live => panic("a slot in the live plan isn't saved by itself")
-      :whole(plan) => @save(source, id.frame, 0, plan, proof_only(id.slot))
-      :by_item(items) => @save_items(source, id, items.value)
-    }
-
-    prove @out == out + reached_bytes(source.task, source.plans, id.object())
+    spec saved = objects_of(@reached)[..done]
+    @save_slot(source, id)
     prove identical(objects_of(@reached)[..done + 1], saved + [id.object()])
     proof one_more_reached(source.task, source.plans, saved, id.object())
     done += 1
@@ -311,29 +325,99 @@ fn Workspace.save_candidates(edit self, source: Source) fails FreezeError {
   @save_reached(source, from: done)
 }
 
+// Saves a slot by itself, and keeps those that it's tied to.
+inline fn Workspace.save_slot(edit self, source: Source, id: SlotId) fails FreezeError {
+  spec task = source.task
+  spec object = id.object()
+
+  proved require @can_save(task, id) and not task.slot(object).is_always_in_use()
+  claim if fails { @is_certain and not task.can_be_frozen() }
+  claim @is_searching(task) and @found().extends(task, (old self).found())
+  claim @is_certain or @candidates == old @candidates
+  claim if succeeds { @found().has_followed_from(task, object) }
+  claim if succeeds { @out == old @out + reached_bytes(task, source.plans, object) }
+
+  put_number(edit @out, id.frame)
+  put_number(edit @out, id.slot)
+  frame_plan = source.plans[@places[id.frame].layout]
+  slot = frame_plan.slots[id.slot]
+  prove identical(task.layout(id.frame), frame_plan.layout)
+  proof ties_are_listed(task, object, slot.ties)
+  proof ties_are_needed(task, object, @is_certain)
+  @keep_all(source, id.frame, slot.ties)
+  prove @found().has_ties_of(task, object)
+  spec named = @out
+  match slot.saving {
+    :with_live => panic("a slot in the live plan isn't saved by itself")
+    :whole(plan) => {
+      proof plan_is_used(task, id.frame, plan, id.slot, @is_certain)
+      @save(source, id.frame, 0, plan)
+      proof plan_is_followed(task, @found(), id.frame, plan, id.slot)
+      prove @found().has_read(task, object)
+    }
+    :by_item(items) => {
+      proof slot_is_readable(task, object)
+      @save_items(source, id, items.value)
+    }
+  }
+
+  prove @out == named + slot_bytes(task, object, slot.saving)
+  proof unfold reached_bytes(task, source.plans, object)
+}
+
 // Saves how many of a slot's items are in use, and then those items.
 fn Workspace.save_items(edit self, source: Source, id: SlotId, items: ItemPlan) fails FreezeError {
-  bytes = source.stack[@places[id.frame].start..]
-  count = @count_in_use(bytes, id, items)
+  spec task = source.task
+  spec object = id.object()
+
+  proved require @can_save(task, id)
+    and is_readable(task, object)
+    and items.is_for(task.slot(object))
+  claim if fails { @is_certain and not task.can_be_frozen() }
+  claim @is_searching(task) and @found().extends(task, (old self).found())
+  claim @is_certain or @candidates == old @candidates
+  claim if succeeds { @found().has_read(task, object) }
+  claim if succeeds { @out == old @out + items_bytes(task, object, items) }
+
+  count = @count_in_use(source, id, items)
   put_number(edit @out, count)
+  proof use_stays_inside(task, object)
   if items.is_plain() {
-    @out.extend(bytes[items.offset..items.start(count)])
+    proof plain_items_have_no_pointers(task, object, items)
+    start = @places[id.frame].start + items.offset
+    @out.extend(source.stack[start..start + count * items.size])
+    proof unfold items_bytes(task, object, items)
     return
   }
 
+  spec counted = @out
   for item in 0..count {
-    index = @case_in_use(bytes, id, items, item)
-    if items.tag is not none { put_number(edit @out, index) }
-    if items.cases.get(index) is some(case) {
-      @save(source, id.frame, items.start(item), case.plan, proof_only(none))
-    }
+    invariant @out == counted + first_items_bytes(task, object, items, item)
+    invariant @is_searching(task) and @found().extends(task, (old self).found())
+    invariant @is_certain or @candidates == old @candidates
+    invariant every i in 0..item { @found().has_read_item(task, object, i) }
+
+    @save_item(source, id, items, item)
   }
+
+  proof items_are_read(task, @found(), object)
+  proof unfold items_bytes(task, object, items)
 }
 
-fn Workspace.count_in_use(self, bytes: [u8], id: SlotId, items: ItemPlan) -> Size
+fn Workspace.count_in_use(self, source: Source, id: SlotId, items: ItemPlan) -> Size
     fails FreezeError {
+  spec task = source.task
+  spec object = id.object()
+
+  proved require @can_save(task, id)
+    and is_readable(task, object)
+    and items.is_for(task.slot(object))
+  claim fails == (@is_certain and task.length(object) > items.count)
+  claim if fails { task.is_faulty(object) } else { result == task.item_count(object) }
+
   length = items.length else return items.count
-  value = load_unsigned(bytes, length.offset, length.width)
+  value = load_unsigned(source.stack, @places[id.frame].start + length.offset, length.width)
+  prove value == task.number(id.frame, length.offset, length.width)
   if value <= u64(items.count) { return Int(value) }
   if @is_certain {
     fail :length_too_large(LongLength { frame: id.frame, slot: items.listed_at, value })
@@ -342,12 +426,56 @@ fn Workspace.count_in_use(self, bytes: [u8], id: SlotId, items: ItemPlan) -> Siz
   0
 }
 
-// Returns the position of an item's case, which is past the last if it's stale and has none.
-fn Workspace.case_in_use(self, bytes: [u8], id: SlotId, items: ItemPlan, item: Size) -> Size
+inline fn Workspace.save_item(edit self, source: Source, id: SlotId, items: ItemPlan, item: Size)
     fails FreezeError {
+  spec task = source.task
+  spec object = id.object()
+
+  proved require @can_save(task, id)
+    and is_readable(task, object)
+    and items.is_for(task.slot(object))
+  proved require item < task.item_count(object)
+  claim if fails { @is_certain and not task.can_be_frozen() }
+  claim @is_searching(task) and @found().extends(task, (old self).found())
+  claim @is_certain or @candidates == old @candidates
+  claim if succeeds { @found().has_read_item(task, object, item) }
+  claim if succeeds { @out == old @out + item_bytes(task, object, items, item) }
+
+  proof case_is_planned(task, object, items, item)
+  proof item_decides(task, object, item)
+  index = @case_in_use(source, id, items, item)
+  if items.tag is not none { put_number(edit @out, index) }
+  if items.cases.get(index) is some(case) {
+    proof item_is_used(task, object, item, case.plan, @is_certain)
+    @save(source, id.frame, items.start(item), case.plan)
+    proof item_is_followed(task, @found(), object, item, case.plan)
+  }
+
+  proof unfold item_bytes(task, object, items, item)
+}
+
+// Returns the position of an item's case, which is past the last if it's stale and has none.
+fn Workspace.case_in_use(self, source: Source, id: SlotId, items: ItemPlan, item: Size) -> Size
+    fails FreezeError {
+  spec task = source.task
+  spec object = id.object()
+
+  proved require @can_save(task, id)
+    and is_readable(task, object)
+    and items.is_for(task.slot(object))
+  proved require item < task.item_count(object)
+  claim fails == (@is_certain and not task.slot(object).has_case(task.tag(object, item)))
+  claim if fails { task.is_faulty(object) } else { result == case_index(task, object, items, item) }
+
+  proof case_is_planned(task, object, items, item)
+  proof item_decides(task, object, item)
   tag = items.tag else return 0
-  value = load_unsigned(bytes, items.start(item) + tag.offset, tag.width)
+  at = items.start(item) + tag.offset
+  value = load_unsigned(source.stack, @places[id.frame].start + at, tag.width)
+  prove value == task.number(id.frame, at, tag.width)
+  prove value == task.tag(object, item)
   index = items.find_case(value)
+  prove index == case_index(task, object, items, item)
   if index == items.cases.size and @is_certain {
     fail :unknown_tag(UnknownTag { frame: id.frame, slot: items.listed_at, item, value })
   }
@@ -357,41 +485,26 @@ fn Workspace.case_in_use(self, bytes: [u8], id: SlotId, items: ItemPlan, item: S
 
 // Saves the part of a frame that the plan is for, and follows its pointers. The plan's offsets
 // count from `base` in the frame.
-fn Workspace.save(
-  edit self,
-  source: Source,
-  frame: Size,
-  base: Size,
-  plan: Plan,
-  alone: ProofOnly<Int?>,
-) fails FreezeError {
+fn Workspace.save(edit self, source: Source, frame: Size, base: Size, plan: Plan)
+    fails FreezeError {
   spec task = source.task
 
   proved require @is_searching(task) and frame < @places.size
-  proved require plan.saves(task.layout(frame), alone)
-  proved require every slot in 0..task.layout(frame).slots.size {
-    if is_in_part(task.layout(frame), alone, slot) {
-      task.needs(Object { frame, slot }, @is_certain)
-    }
-  }
+  proved require base <= task.layout(frame).size
+    and plan.is_disjoint(task.layout(frame).size - base)
+  proved require uses_pointers_of(task, frame, base, plan, @is_certain)
 
   claim if fails { @is_certain and not task.can_be_frozen() }
   claim @is_searching(task) and @found().extends(task, (old self).found())
   claim @is_certain or @candidates == old @candidates
-  claim if succeeds {
-    every owner: Object {
-      if owner.frame == frame and is_in_part(task.layout(frame), alone, owner.slot) {
-        @found().has_followed_from(task, owner)
-      }
-    }
-  }
-
-  claim if succeeds { @out == old @out + part_bytes(task, frame, plan) }
+  claim if succeeds { @found().has_followed_plan(task, frame, base, plan) }
+  claim if succeeds { @out == old @out + part_bytes(task, frame, base, plan) }
 
   start = @places[frame].start + base
   bytes = source.stack[start..]
   for done, run in plan.runs {
-    invariant @out == old @out + plan.runs[..done].flat_map(each => run_bytes(task, frame, each))
+    invariant @out
+      == old @out + plan.runs[..done].flat_map(each => run_bytes(task, frame, base, each))
 
     @out.extend(bytes[run.offset..run.offset + run.size])
   }
@@ -399,19 +512,18 @@ fn Workspace.save(
   spec with_runs = @out
   for done, field in plan.pointers {
     invariant @out
-      == with_runs
-        + plan.pointers[..done].flat_map(each => saved_pointer(task, pointer_in(task, frame, each)))
+      == with_runs + plan.pointers[..done].flat_map(
+        each => saved_pointer(task, pointer_in(task, frame, base, each))
+      )
     invariant @is_searching(task) and @found().extends(task, (old self).found())
     invariant @is_certain or @candidates == old @candidates
     invariant every i in 0..done {
-      @found().has_dealt_with(task, pointer_in(task, frame, plan.pointers[i]))
+      @found().has_dealt_with(task, pointer_in(task, frame, base, plan.pointers[i]))
     }
 
-    proof plan_has_pointers(task, frame, plan, alone)
+    prove bytes.load_le64(field.offset) == task.word(frame, base + field.offset)
     @save_pointer(source, start + field.offset, bytes.load_le64(field.offset), field.is_cursor)
   }
-
-  proof plan_has_pointers(task, frame, plan, alone)
 }
 
 inline fn Workspace.save_pointer(edit self, source: Source, at: Int, target: u64, is_cursor: Bool)
@@ -480,7 +592,22 @@ fn Workspace.follow(edit self, source: Source, offset: Int, is_cursor: Bool) -> 
 }
 
 inline fn Workspace.keep_all(edit self, source: Source, frame: Size, slots: [Size]) {
-  for slot in slots {
+  spec task = source.task
+
+  proved require @is_searching(task) and frame < @places.size
+  proved require every slot in slots {
+    task.has(Object { frame, slot }) and task.needs(Object { frame, slot }, @is_certain)
+  }
+
+  claim @is_searching(task) and @found().extends(task, (old self).found())
+  claim every slot in slots { task.is_kept(@found().reached, Object { frame, slot }) }
+
+  for done, slot in slots {
+    invariant @is_searching(task) and @found().extends(task, (old self).found())
+    invariant every i in 0..done {
+      task.is_kept(@found().reached, Object { frame, slot: slots[i] })
+    }
+
     @keep(source, SlotId { frame, slot, number: @places[frame].first_slot + slot })
   }
 }

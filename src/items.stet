@@ -1,5 +1,5 @@
 // The plan for a slot whose frame says how much of it is in use.
-import ./layout { Case, Length, Slot, Tag }
+import ./layout { Case, Length, Slot, Tag, end_of, fits, is_listed, words_fit }
 import ./plan { Plan }
 
 // What to save of an item whose tag has this value. Its offsets count from the start of the item.
@@ -20,11 +20,55 @@ pub data ItemPlan {
   cases: List<CasePlan>,
 }
 
+// The plan has each byte in use of an item with this tag exactly once, and no other. Its pointers
+// are just those of the item's case.
+pub spec fn saves_item(plan: Plan, slot: Slot, value: Int) -> Bool {
+  opaque
+  plan.is_disjoint(slot.size)
+    and (every at: Int { plan.covers(at) == slot.item_uses(value, at) })
+    and every at: Int {
+      every is_cursor: Bool {
+        plan.has_pointer(at, is_cursor) == slot.item_has_pointer(value, at, is_cursor)
+      }
+    }
+}
+
+// There's a plan for each of the slot's cases, and for no other value.
+pub spec fn are_cases_of(cases: [CasePlan], slot: Slot) -> Bool {
+  opaque
+  (every j, case in cases {
+    slot.has_case(case.value)
+      and saves_item(case.plan, slot, case.value)
+      and every i in 0..j { cases[i].value <= case.value }
+  })
+    and every value: u64 {
+      if slot.has_case(value) {
+        any case in cases { case.value == value }
+      }
+    }
+}
+
+pub spec fn ItemPlan.is_for(self, slot: Slot) -> Bool {
+  @offset == slot.offset
+    and @size == slot.size
+    and @count == slot.count
+    and @length == slot.length
+    and are_cases_of(@cases, slot)
+    and if slot.tag is some(tag) {
+      @tag is some(place) and place.offset == tag.offset and place.width == tag.width
+    } else {
+      @tag is none and @cases.size == 1 and @cases[0].value == 0
+    }
+}
+
 pub fn ItemPlan.new(slot: Slot, listed_at: Size) -> ItemPlan {
+  proved require fits(slot, end_of(slot))
+  claim result.is_for(slot)
+
   cases: List<CasePlan> = if slot.tag is some(tag) {
-    tag.cases.sorted_by(case => case.value).map(case => tagged_plan(case, tag))
+    tagged_plans(slot, tag)
   } else {
-    [CasePlan { value: 0, plan: plan_of(only_case(slot)) }]
+    [CasePlan { value: 0, plan: plan_of(slot.size, slot.pointers, slot.cursors) }]
   }
 
   ItemPlan {
@@ -38,49 +82,77 @@ pub fn ItemPlan.new(slot: Slot, listed_at: Size) -> ItemPlan {
   }
 }
 
-fn only_case(slot: Slot) -> Case {
-  Case { value: 0, size: slot.size, pointers: slot.pointers, cursors: slot.cursors }
-}
+// The plan for an item's first `size` bytes.
+fn plan_of(size: Size, pointers: [Size], cursors: [Size]) -> Plan {
+  proved require words_fit(pointers + cursors, size)
+  claim result.is_disjoint(size) and every at: Int { result.covers(at) == (0 <= at < size) }
+  claim every at: Int {
+    every is_cursor: Bool {
+      result.has_pointer(at, is_cursor) == is_listed(at, if is_cursor { cursors } else { pointers })
+    }
+  }
 
-fn plan_of(case: Case) -> Plan {
   var plan = Plan {}
-  if case.size > 0 {
-    plan.add_slot(Slot {
-      offset: 0,
-      size: case.size,
-      pointers: case.pointers,
-      cursors: case.cursors,
-      is_live: true,
-    })
+  if size > 0 {
+    plan.add_slot(Slot { offset: 0, size, pointers, cursors, is_live: true })
   }
 
   plan
 }
 
-fn tagged_plan(case: Case, tag: Tag) -> CasePlan {
-  var plan = plan_of(case)
+fn tagged_plans(slot: Slot, tag: Tag) -> List<CasePlan> {
+  proved require slot.tag == tag and tag.fits(slot.size)
+  claim are_cases_of(result, slot)
+
+  var plans = List<CasePlan>()
+  cases = tag.cases.sorted_by(case => case.value)
+  for done, case in cases {
+    invariant plans.size == done and every i, planned in plans {
+      planned.value == cases[i].value and saves_item(planned.plan, slot, planned.value)
+    }
+
+    plans.push(CasePlan { value: case.value, plan: tagged_plan(case, tag, proof_only(slot)) })
+  }
+
+  plans
+}
+
+fn tagged_plan(case: Case, tag: Tag, slot: ProofOnly<Slot>) -> Plan {
+  proved require slot.tag == tag and tag.fits(slot.size) and tag.cases.has(case)
+  claim saves_item(result, slot, case.value)
+
+  var plan = plan_of(case.size, case.pointers, case.cursors)
 
   // Any part of the tag that's in the case's own bytes is saved with them.
   tag_end = tag.offset + tag.width
   if tag_end > case.size { plan.add_run(max(tag.offset, case.size), tag_end) }
-  CasePlan { value: case.value, plan }
+  plan
 }
 
 // Whether the items in use can be copied as one run.
-pub fn ItemPlan.is_plain(self) -> Bool { @tag is none and @cases[0].plan.pointers.is_empty() }
+pub fn ItemPlan.is_plain(self) -> Bool {
+  @tag is none and @cases.all(case => case.plan.pointers.is_empty())
+}
 
 // Where an item starts in its frame.
 pub fn ItemPlan.start(self, item: Size) -> Size { @offset + item * @size }
 
 // Returns the position of the case that has this value, or if none has, the number of cases.
 pub fn ItemPlan.find_case(self, value: u64) -> Size {
+  proved require every j, case in @cases {
+    every i in 0..j { @cases[i].value <= case.value }
+  }
+
+  claim result == (@cases.find_where(case => case.value == value) else @cases.size)
+
   index = @cases.partition_point(case => case.value < value)
   if index < @cases.size and @cases[index].value == value { index } else { @cases.size }
 }
 
 // Reads a length or a tag.
 pub fn load_unsigned(bytes: [u8], at: Int, width: Size) -> u64 {
-  proved require width is 1 | 2 | 4 | 8
+  proved require width is 1 | 2 | 4 | 8 and 0 <= at <= bytes.size - width
+  claim result == little_endian(bytes[at..at + width])
 
   match width {
     1 => bytes[at]

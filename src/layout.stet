@@ -92,7 +92,8 @@ pub fn Slot.is_fixed(self) -> Bool { @length is none and @tag is none }
 
 pub fn Slot.is_always_in_use(self) -> Bool { @is_live and @is_fixed() }
 
-// What a slot says of the byte that's `at` this distance from the start of its frame.
+// What a slot says of the byte that's `at` this distance from the start of its frame, leaving aside
+// any length or tag.
 pub spec fn Slot.holds(self, at: Int) -> Bool { @offset <= at < end_of(self) }
 
 pub spec fn Slot.has_pointer(self, at: Int, is_cursor: Bool) -> Bool {
@@ -110,6 +111,39 @@ pub spec fn Slot.has_plain_byte(self, at: Int) -> Bool {
   }
 }
 
+pub spec fn Slot.item_start(self, item: Int) -> Int { @offset + item * @size }
+
+// What a slot says of an item whose tag has this `value`, and of the byte that's `at` this distance
+// from the item's start. With no tag, the value is 0.
+pub spec fn Slot.has_case(self, value: Int) -> Bool {
+  tag = @tag else return value == 0
+  any case in tag.cases { case.value == value }
+}
+
+pub spec fn Slot.item_uses(self, value: Int, at: Int) -> Bool {
+  tag = @tag else return 0 <= at < @size
+  any case in tag.cases {
+    case.value == value and (0 <= at < case.size or tag.offset <= at < tag.offset + tag.width)
+  }
+}
+
+pub spec fn Slot.item_has_pointer(self, value: Int, at: Int, is_cursor: Bool) -> Bool {
+  tag = @tag else return is_listed(at, if is_cursor { @cursors } else { @pointers })
+  any case in tag.cases {
+    case.value == value and is_listed(at, if is_cursor { case.cursors } else { case.pointers })
+  }
+}
+
+pub spec fn is_listed(at: Int, offsets: [Size]) -> Bool {
+  any offset in offsets { offset == at }
+}
+
+// One of two slots of a frame holds the other's length.
+pub spec fn are_tied(a: Slot, b: Slot) -> Bool {
+  (a.length is some(length) and b.holds(length.offset))
+    or (b.length is some(length) and a.holds(length.offset))
+}
+
 // Each slot is inside the frame, each pointer is inside its item, and no two slots or pointers
 // share a byte.
 pub spec fn is_unambiguous(layout: Layout) -> Bool {
@@ -119,17 +153,31 @@ pub spec fn is_unambiguous(layout: Layout) -> Bool {
 }
 
 pub spec fn is_sound(layout: Layout) -> Bool {
-  layout.alignment.is_power_of_two() and is_unambiguous(layout) and every slot in layout.slots {
-    if slot.length is some(length) { is_well_placed(length, layout) }
+  layout.alignment.is_power_of_two() and is_unambiguous(layout) and has_sound_lengths(layout)
+}
+
+pub spec fn has_sound_lengths(layout: Layout) -> Bool {
+  opaque
+  every slot in layout.slots {
+    if slot.length is some(length) { length.fits(layout) }
   }
 }
 
-// The length lies in the plain bytes of one fixed slot, which therefore isn't its own array.
-pub spec fn is_well_placed(length: Length, layout: Layout) -> Bool {
-  length.width is 1 | 2 | 4 | 8 and any slot in layout.slots {
-    slot.is_fixed()
-      and every at in length.offset..length.offset + length.width { slot.has_plain_byte(at) }
+pub spec fn Length.fits(self, layout: Layout) -> Bool {
+  @width is 1 | 2 | 4 | 8 and any slot in layout.slots { slot.can_hold(self) }
+}
+
+// The slot has no length or tag, so it isn't the length's own array.
+pub spec fn Slot.can_hold(self, length: Length) -> Bool {
+  opaque
+
+  claim if result and length.width > 0 {
+    @holds(length.offset) and @holds(length.offset + length.width - 1)
   }
+
+  @length is none
+    and @tag is none
+    and every at in length.offset..length.offset + length.width { @has_plain_byte(at) }
 }
 
 pub spec fn end_of(slot: Slot) -> Int { slot.offset + slot.size * slot.count }
@@ -162,7 +210,7 @@ pub spec fn Case.fits(self, tag: Tag, item_size: Int) -> Bool {
     }
 }
 
-spec fn words_fit(offsets: [Size], item_size: Int) -> Bool {
+pub spec fn words_fit(offsets: [Size], item_size: Int) -> Bool {
   (every offset in offsets { offset + 8 <= item_size }) and every i, a in offsets {
     every j, b in offsets { i == j or a + 8 <= b or b + 8 <= a }
   }
@@ -192,20 +240,38 @@ pub fn check(layout: Layout) fails BadLayout {
   }
 
   for index, slot in layout.slots {
+    invariant every i in 0..index {
+      if layout.slots[i].length is some(length) { length.fits(layout) }
+    }
+
     if slot.length is some(length) { check_length(length, index, layout, order) }
   }
 }
 
 // `order` has the positions of the layout's slots, from the lowest offset up.
 fn check_length(length: Length, index: Size, layout: Layout, order: [Int]) fails BadLayout {
+  proved require every slot in layout.slots { fits(slot, layout.size) }
+  proved require every i in 0..layout.slots.size { order.has(i) }
+  proved require (every i in order { 0 <= i < layout.slots.size }) and every b in 0..order.size {
+    every a in 0..b {
+      end_of(layout.slots[order[a]]) <= layout.slots[order[b]].offset
+    }
+  }
+
+  claim succeeds == length.fits(layout)
+
   if length.width is not 1 | 2 | 4 | 8 { fail :bad_width(index) }
 
   below = order.partition_point(i => layout.slots[i].end() <= length.offset)
   holder = layout.slots[order.get(below) else fail :length_misplaced(index)]
-  if not holder.is_fixed() { fail :length_misplaced(index) }
-  for at in length.offset..length.offset + length.width {
-    if not holder.is_plain_at(at) { fail :length_misplaced(index) }
-  }
+  if not holder.has_room_for(length) { fail :length_misplaced(index) }
+}
+
+fn Slot.has_room_for(self, length: Length) -> Bool {
+  proved require fits(self, end_of(self))
+  claim result == @can_hold(length)
+
+  @is_fixed() and every at in length.offset..length.offset + length.width { @is_plain_at(at) }
 }
 
 fn Slot.is_plain_at(self, at: Int) -> Bool {
@@ -214,7 +280,32 @@ fn Slot.is_plain_at(self, at: Int) -> Bool {
 
   if not @offset <= at < @end() { return false }
   in_item = (at - @offset) % @size
+  proof pointers_repeat(self, at, in_item)
   not (@pointers + @cursors).any(offset => offset <= in_item < offset + pointer_size)
+}
+
+// A byte is in one of the slot's pointers just if its place in its item is.
+proof fn pointers_repeat(slot: Slot, at: Int, in_item: Int) {
+  spec words = slot.pointers + slot.cursors
+
+  require fits(slot, end_of(slot)) and slot.holds(at) and in_item == (at - slot.offset) % slot.size
+
+  claim slot.has_plain_byte(at) == every offset in words { not offset <= in_item < offset + 8 }
+
+  item = (at - slot.offset) / slot.size
+  prove 0 <= item < slot.count and at == slot.offset + item * slot.size + in_item
+  item_has_pointers(slot, item)
+  prove every other in 0..slot.count {
+    every offset in words {
+      if 0 <= at - (slot.offset + other * slot.size + offset) < 8 { other == item }
+    }
+  }
+}
+
+proof fn item_has_pointers(slot: Slot, item: Int) {
+  require 0 <= item < slot.count
+  claim every offset in slot.pointers { slot.has_pointer(slot.item_start(item) + offset, false) }
+  claim every offset in slot.cursors { slot.has_pointer(slot.item_start(item) + offset, true) }
 }
 
 fn check_slot(slot: Slot, index: Size, frame_size: Size) fails BadLayout {
@@ -240,7 +331,16 @@ fn check_tag(tag: Tag, index: Size, item_size: Size) fails BadLayout {
   if tag.cases.is_empty() { fail :no_cases(index) }
 
   var values = Set<u64>()
-  for case in tag.cases {
+  for done, case in tag.cases {
+    invariant every value: u64 {
+      values.has(value) == any i in 0..done { tag.cases[i].value == value }
+    }
+
+    invariant every b in 0..done {
+      tag.cases[b].fits(tag, item_size)
+        and every a in 0..b { tag.cases[a].value != tag.cases[b].value }
+    }
+
     if values.has(case.value) { fail :duplicate_case(index) }
     values.add(case.value)
     check_case(case, tag, index, item_size)

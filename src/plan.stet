@@ -1,7 +1,9 @@
 // A layout, worked out once into the steps that each freeze and thaw will follow.
 import fnv
 import ./items { ItemPlan }
-import ./layout { BadLayout, Layout, Slot, check, end_of, fits, is_sound, pointer_size }
+import ./layout {
+  BadLayout, Layout, Slot, are_tied, check, has_sound_lengths, end_of, fits, is_sound, pointer_size,
+}
 
 // Bytes that hold no pointer, and are copied as they are.
 pub data Run { offset: Size, size: Size }
@@ -69,6 +71,14 @@ pub spec fn Plan.saves(self, layout: Layout, alone: Int?) -> Bool {
 // A slot that isn't always in use has a plan of its own, for when it's kept.
 pub type Saving = with_live | whole(Plan) | by_item(Box<ItemPlan>)
 
+pub spec fn Saving.is_for(self, layout: Layout, index: Int) -> Bool {
+  layout.slots.get(index) is some(slot) and match self {
+    :with_live => slot.is_always_in_use()
+    :whole(plan) => not slot.is_live and slot.is_fixed() and plan.saves(layout, index)
+    :by_item(items) => not slot.is_fixed() and items.value.is_for(slot)
+  }
+}
+
 pub data PlannedSlot {
   start: Size,
   end: Size,
@@ -81,11 +91,31 @@ spec fn PlannedSlot.is_for(self, layout: Layout, index: Int) -> Bool {
   layout.slots.get(index) is some(slot)
     and @start == slot.offset
     and @end == end_of(slot)
-    and match @saving {
-      :with_live => slot.is_always_in_use()
-      :whole(plan) => not slot.is_live and slot.is_fixed() and plan.saves(layout, index)
-      :by_item(_) => not slot.is_fixed()
+    and are_ties_of(@ties, layout, index)
+    and @saving.is_for(layout, index)
+}
+
+pub spec fn are_ties_of(ties: [Size], layout: Layout, index: Int) -> Bool {
+  opaque
+  layout.slots.get(index) is some(slot)
+    and (every i in ties { i < layout.slots.size and are_tied(slot, layout.slots[i]) })
+    and every i, other in layout.slots {
+      if are_tied(slot, other) { ties.has(i) }
     }
+}
+
+// The slot is live but isn't in the live plan, or else it's tied to one that is.
+pub spec fn is_kept_beside_live(layout: Layout, index: Int) -> Bool {
+  layout.slots.get(index) is some(slot)
+    and ((slot.is_live and not slot.is_fixed())
+      or any other in layout.slots { other.is_always_in_use() and are_tied(other, slot) })
+}
+
+pub spec fn are_always_kept(kept: [Size], layout: Layout) -> Bool {
+  opaque
+  (every i in kept { is_kept_beside_live(layout, i) }) and every i in 0..layout.slots.size {
+    if is_kept_beside_live(layout, i) { kept.has(i) }
+  }
 }
 
 pub type FramePlan {
@@ -106,8 +136,8 @@ pub type FramePlan {
   pub readonly fingerprint: u32,
 }
   claim @size == @layout.size and @alignment == @layout.alignment and @alignment.is_power_of_two()
-  claim is_in_order(@layout)
-  claim @live.saves(@layout, none)
+  claim is_in_order(@layout) and has_sound_lengths(@layout)
+  claim @live.saves(@layout, none) and are_always_kept(@always_kept, @layout)
   claim @slots.size == @layout.slots.size and every i, slot in @slots { slot.is_for(@layout, i) }
   claim is_index_of(@first_slots, @cell_shift, @slots, @size)
 
@@ -148,10 +178,11 @@ pub fn FramePlan.new(layout: Layout) -> FramePlan fails BadLayout {
 
   check(layout)
 
-  order = layout.slots.sorted_indexes((a, b) => a.offset < b.offset)
-  in_order = Layout { ..layout, slots: order.map(index => layout.slots[index]) }
+  in_order = Layout { ..layout, slots: layout.slots.sorted_by(slot => slot.offset) }
+  listed_at = layout.slots.sorted_indexes((a, b) => a.offset < b.offset)
+  proof reordering_keeps_lengths(layout, in_order)
   ties = ties_of(in_order)
-  slots = planned_slots(in_order, order, ties)
+  slots = planned_slots(in_order, listed_at, ties)
   cell_shift = cell_shift_for(layout.size, slots.size)
   FramePlan {
     size: layout.size,
@@ -164,6 +195,14 @@ pub fn FramePlan.new(layout: Layout) -> FramePlan fails BadLayout {
     fingerprint: fingerprint_of(in_order),
     layout: proof_only(in_order),
   }
+}
+
+proof fn reordering_keeps_lengths(layout: Layout, in_order: Layout) {
+  require is_permutation(in_order.slots, layout.slots) and has_sound_lengths(layout)
+  claim has_sound_lengths(in_order)
+
+  prove every slot in layout.slots { in_order.slots.has(slot) }
+  prove every slot in in_order.slots { layout.slots.has(slot) }
 }
 
 // The order that a tag's cases were listed in makes no difference, as they're planned by value.
@@ -204,10 +243,33 @@ fn live_plan(layout: Layout) -> Plan {
 
 // For each slot, the others that it's tied to by a length.
 fn ties_of(layout: Layout) -> List<List<Size>> {
+  proved require is_in_order(layout) and has_sound_lengths(layout)
+  claim result.size == layout.slots.size
+    and every i, ties in result { are_ties_of(ties, layout, i) }
+
   var ties = List.filled(layout.slots.size, List<Size>())
   for index, slot in layout.slots {
+    invariant ties.size == layout.slots.size
+    invariant every i, tied in ties {
+      every j in tied {
+        j < layout.slots.size and are_tied(layout.slots[i], layout.slots[j])
+      }
+    }
+
+    invariant every i in 0..index {
+      every j, other in layout.slots {
+        if layout.slots[i].length is some(length) and other.holds(length.offset) {
+          ties[i].has(j) and ties[j].has(i)
+        }
+      }
+    }
+
     length = slot.length else continue
     holder = layout.slots.partition_point(other => other.end() <= length.offset)
+    prove length.fits(layout)
+    prove holder < layout.slots.size
+      and every j, other in layout.slots { other.holds(length.offset) == (j == holder) }
+
     ties[index].push(holder)
     ties[holder].push(index)
   }
@@ -217,8 +279,21 @@ fn ties_of(layout: Layout) -> List<List<Size>> {
 
 // A slot that's saved by itself keeps its ties then, so only the live plan's are needed here.
 fn always_kept(layout: Layout, ties: [List<Size>]) -> List<Size> {
+  proved require ties.size == layout.slots.size
+    and every i, tied in ties { are_ties_of(tied, layout, i) }
+  claim are_always_kept(result, layout)
+
   var kept = List<Size>()
   for index, slot in layout.slots {
+    invariant every i in kept { is_kept_beside_live(layout, i) }
+    invariant every i in 0..index {
+      if layout.slots[i].is_always_in_use() {
+        every j in ties[i] { kept.has(j) }
+      } else {
+        not layout.slots[i].is_live or kept.has(i)
+      }
+    }
+
     if slot.is_always_in_use() {
       kept.extend(ties[index])
     } else if slot.is_live {
@@ -232,6 +307,8 @@ fn always_kept(layout: Layout, ties: [List<Size>]) -> List<Size> {
 // `listed_at` has each slot's position in the caller's list.
 fn planned_slots(layout: Layout, listed_at: [Int], ties: [List<Size>]) -> List<PlannedSlot> {
   proved require is_in_order(layout)
+  proved require ties.size == layout.slots.size
+    and every i, tied in ties { are_ties_of(tied, layout, i) }
   claim result.size == layout.slots.size and every i, slot in result { slot.is_for(layout, i) }
 
   var slots = List<PlannedSlot>()

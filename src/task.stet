@@ -1,9 +1,9 @@
 // The spec's words, for claims to use. They're about layouts as they were declared, and share no
 // code with freezing or thawing. Nothing here is ever run.
-part proofs/task
+part proofs/task, proofs/in_use
 
 import ./block { Frame }
-import ./layout { Layout, Slot, end_of }
+import ./layout { Layout, Slot, are_tied, end_of, fits }
 
 // A task at a waiting point: its stack, where that is, its frames, and the layouts that they name.
 pub spec data Task { layouts: List<Layout>, stack: List<u8>, address: Int, frames: List<Frame> }
@@ -102,11 +102,69 @@ pub spec fn Task.fits_in(self, size: Int, address: Int) -> Bool {
   0 < address and address + size < 1 << 64 and address % @alignment() == 0 and size >= @room_size()
 }
 
+// ## What's in use
+
+// The length or the tag that's `at` this distance from the start of a frame.
+pub spec fn Task.number(self, frame: Int, at: Int, width: Size) -> Int {
+  opaque
+
+  claim result >= 0
+
+  index = @frame_start(frame) - @address + at
+  if 0 <= index <= @stack.size - width { little_endian(@stack[index..index + width]) } else { 0 }
+}
+
+pub spec fn Task.length(self, object: Object) -> Int {
+  length = @slot(object).length else return @slot(object).count
+  @number(object.frame, length.offset, length.width)
+}
+
+// How many items, from the first, are in use. None are if the length is too large.
+pub spec fn Task.item_count(self, object: Object) -> Int {
+  if @length(object) <= @slot(object).count { @length(object) } else { 0 }
+}
+
+pub spec fn Task.tag(self, object: Object, item: Int) -> Int {
+  tag = @slot(object).tag else return 0
+  @number(object.frame, @slot(object).item_start(item) + tag.offset, tag.width)
+}
+
+// Its length is too large, or an item within that has an unknown tag.
+pub spec fn Task.is_faulty(self, object: Object) -> Bool {
+  opaque
+  @length(object) > @slot(object).count
+    or any item in 0..@item_count(object) { not @slot(object).has_case(@tag(object, item)) }
+}
+
+// What an object makes of the byte that's `at` this distance from the start of its frame.
+pub spec fn Task.is_in_use(self, object: Object, at: Int) -> Bool {
+  opaque
+  slot = @slot(object)
+  any item in 0..@item_count(object) {
+    slot.item_uses(@tag(object, item), at - slot.item_start(item))
+  }
+}
+
+pub spec fn Task.has_pointer(self, object: Object, at: Int, is_cursor: Bool) -> Bool {
+  opaque
+  slot = @slot(object)
+  any item in 0..@item_count(object) {
+    slot.item_has_pointer(@tag(object, item), at - slot.item_start(item), is_cursor)
+  }
+}
+
+// The byte is in use, and isn't part of a pointer.
+pub spec fn Task.has_plain_byte(self, object: Object, at: Int) -> Bool {
+  @is_in_use(object, at) and every start in at - 7..=at {
+    not @has_pointer(object, start, false) and not @has_pointer(object, start, true)
+  }
+}
+
 // ## What's needed
 
 pub spec fn Task.holds(self, owner: Object, pointer: Pointer) -> Bool {
   any at: Int {
-    @slot(owner).has_pointer(at, pointer.is_cursor) and @word(owner.frame, at) == pointer.target
+    @has_pointer(owner, at, pointer.is_cursor) and @word(owner.frame, at) == pointer.target
   }
 }
 
@@ -128,7 +186,8 @@ pub spec fn Task.leads_to(self, pointer: Pointer, object: Object, surely: Bool) 
 
 spec data Chain { objects: List<Object> }
 
-// Whether the object is live, or a chain of pointers of any length leads to it from a live one.
+// Whether the object is live, or a chain of pointers and ties, however long, leads to it from a
+// live one.
 pub spec fn Task.needs(self, object: Object, surely: Bool) -> Bool {
   opaque
   any chain: Chain { @is_chain_to(chain, object, surely) }
@@ -142,8 +201,14 @@ spec fn Task.is_chain_to(self, chain: Chain, end: Object, surely: Bool) -> Bool 
     and every i in 1..objects.size { @links(objects[i - 1], objects[i], surely) }
 }
 
+// One of them holds the other's length.
+pub spec fn Task.ties(self, a: Object, b: Object) -> Bool {
+  opaque
+  a.frame == b.frame and are_tied(@slot(a), @slot(b))
+}
+
 pub spec fn Task.links(self, owner: Object, object: Object, surely: Bool) -> Bool {
-  any pointer: Pointer {
+  @ties(owner, object) or any pointer: Pointer {
     @holds(owner, pointer) and @leads_to(pointer, object, surely)
   }
 }
@@ -159,7 +224,8 @@ pub spec fn Task.is_stray(self, pointer: Pointer) -> Bool {
 
 pub spec fn Task.can_be_frozen(self) -> Bool {
   @is_well_placed()
-    and every pointer: Pointer { not (@uses(pointer, surely: true) and @is_stray(pointer)) }
+    and (every pointer: Pointer { not (@uses(pointer, surely: true) and @is_stray(pointer)) })
+    and every object: Object { not (@needs(object, surely: true) and @is_faulty(object)) }
 }
 
 // ## What a move promises
@@ -175,21 +241,22 @@ pub spec fn Task.has_frames_of(self, earlier: Task) -> Bool {
     }
 }
 
-// Each of the object's bytes that isn't part of a pointer is as it was, whatever it looks like.
+// Each of the object's bytes in use that isn't part of a pointer is as it was, whatever it looks
+// like.
 pub spec fn Task.has_values_of(self, earlier: Task, object: Object) -> Bool {
   every at: Int {
-    if earlier.slot(object).has_plain_byte(at) {
+    if earlier.has_plain_byte(object, at) {
       @byte(object.frame, at) == earlier.byte(object.frame, at)
     }
   }
 }
 
-// Each of the object's pointers leads to the same byte of the same object, or if it led to none, is
-// as it was.
+// Each of the object's pointers in use leads to the same byte of the same object, or if it led to
+// none, is as it was.
 pub spec fn Task.has_pointers_of(self, earlier: Task, owner: Object) -> Bool {
   every at: Int {
     every is_cursor: Bool {
-      if earlier.slot(owner).has_pointer(at, is_cursor) {
+      if earlier.has_pointer(owner, at, is_cursor) {
         @has_repaired(
           earlier,
           Pointer { target: earlier.word(owner.frame, at), is_cursor },
@@ -220,7 +287,9 @@ pub spec fn Task.is_move_of(self, earlier: Task, overwritten: [u8]) -> Bool {
     and @stack.size == overwritten.size
     and every i, byte in @stack {
       byte == overwritten[i] or any object: Object {
-        earlier.needs(object, surely: false) and @start(object) <= @address + i < @end(object)
+        earlier.needs(object, surely: false)
+          and @start(object) <= @address + i < @end(object)
+          and earlier.is_in_use(object, @address + i - @frame_start(object.frame))
       }
     }
 }

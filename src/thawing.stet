@@ -1,5 +1,5 @@
 // Writes a block's frames into a stack.
-part proofs/frames, proofs/parts, proofs/restoring
+part proofs/frames, proofs/items, proofs/parts, proofs/restoring
 
 import ./block { Block, Frame, LayoutId, Room, add_to_hash, is_addressable, masks_align }
 import ./coding {
@@ -8,11 +8,16 @@ import ./coding {
 import ./format {
   Contents, alignment_is_strictest, end_before, hash_of, header_bytes, layout_id, place_bytes,
   places_bytes, room_is_sound, sections_appear, all_live_bytes, all_reached_bytes, live_bytes,
-  part_bytes, pointer_in, reached_bytes, run_bytes, saved_pointer, wrong_layout_shows,
+  part_bytes, pointer_in, reached_bytes, run_bytes, saved_pointer, wrong_layout_shows, case_index,
+  case_is_planned, first_items_bytes, frame_bytes, item_bytes, items_bytes,
+  plain_items_have_no_pointers, slot_bytes,
 }
-import ./items { ItemPlan }
-import ./plan { Field, FramePlan, Plan, Run, is_in_order, is_in_part }
-import ./task { Object, Pointer, Task }
+import ./items { ItemPlan, saves_item }
+import ./plan { Field, FramePlan, Plan, Run, Saving, is_in_order, is_in_part }
+import ./task {
+  Object, Pointer, Task, fixed_slot_is_whole, item_decides, untagged_items_are_whole,
+  use_stays_inside,
+}
 import ./layout { Slot, fits, end_of }
 
 pub type ThawError =
@@ -81,10 +86,18 @@ pub fn thaw(plans: [FramePlan], block: Block, edit stack: [u8], address: u64) ->
       edit stack,
       Int(frame.address - address),
       address,
-      proof_only(Part { task, frame: done, alone: none }),
+      proof_only(Piece { task, frame: done, base: 0 }),
     )
     proof if is_known {
-      restores_live(block.contents, move, before, stack, done, plan)
+      plan_is_step(
+        block.contents,
+        move,
+        before,
+        stack,
+        Part { task, frame: done, alone: none },
+        plan,
+      )
+      restores_live(block.contents, move, before, stack, done)
     }
   }
 
@@ -102,27 +115,17 @@ pub fn thaw(plans: [FramePlan], block: Block, edit stack: [u8], address: u64) ->
     index = read_number(block.bytes, edit at)
     frame = frames[index]
     slot = read_number(block.bytes, edit at)
-    start = Int(frame.address - address)
-    spec part = Part { task, frame: index, alone: slot }
     spec before = stack
-    match plans[Int(frame.layout)].slots[slot].saving {
-      :with_live => panic("a slot in the live plan isn't saved by itself")
-      :whole(plan) => {
-        restore(plan, block.bytes, edit at, edit stack, start, address, proof_only(part))
-        proof if is_known {
-          restores_reached(block.contents, move, before, stack, count, plan)
-        }
-      }
-      :by_item(items) => restore_items(
-        items.value,
-        block.bytes,
-        edit at,
-        edit stack,
-        start,
-        address,
-        proof_only(part),
-      )
-    }
+    restore_slot(
+      plans[Int(frame.layout)].slots[slot].saving,
+      block.bytes,
+      edit at,
+      edit stack,
+      Int(frame.address - address),
+      address,
+      proof_only(Turn { contents: block.contents, move, object: Object { frame: index, slot } }),
+    )
+    proof if is_known { restores_reached(block.contents, move, before, stack, count) }
 
     spec count += 1
   }
@@ -206,7 +209,41 @@ fn read_frames(
   frames
 }
 
-// Writes the items in use of one slot, in the frame that's at `start` in the stack.
+// Writes a slot that was saved by itself, in the frame that's at `start` in the stack.
+inline fn restore_slot(
+  saving: Saving,
+  bytes: [u8],
+  edit at: Int,
+  edit stack: [u8],
+  start: Int,
+  origin: u64,
+  turn: ProofOnly<Turn>,
+) {
+  spec task = turn.move.task
+  spec object = turn.object
+  spec is_next = turn.is_for(start, origin)
+    and saving.is_for(task.layout(object.frame), object.slot)
+    and appears_at(bytes, slot_bytes(task, object, saving), old at)
+
+  claim at >= old at
+  claim if is_next {
+    at == old at + slot_bytes(task, object, saving).size and turn.is_done(old stack, stack)
+  }
+
+  match saving {
+    :with_live => panic("a slot in the live plan isn't saved by itself")
+    :whole(plan) => {
+      spec before = stack
+      proof if is_next { frame_is_planned(turn.contents, object.frame) }
+      restore(plan, bytes, edit at, edit stack, start, origin, proof_only(turn.piece(0)))
+      proof if is_next {
+        plan_is_step(turn.contents, turn.move, before, stack, turn.part(), plan)
+      }
+    }
+    :by_item(items) => restore_items(items.value, bytes, edit at, edit stack, start, origin, turn)
+  }
+}
+
 fn restore_items(
   items: ItemPlan,
   bytes: [u8],
@@ -214,23 +251,62 @@ fn restore_items(
   edit stack: [u8],
   start: Int,
   origin: u64,
-  part: ProofOnly<Part>,
+  turn: ProofOnly<Turn>,
 ) {
+  spec task = turn.move.task
+  spec object = turn.object
+  spec is_next = turn.is_for(start, origin)
+    and items.is_for(task.slot(object))
+    and appears_at(bytes, items_bytes(task, object, items), old at)
+
+  claim at >= old at
+  claim if is_next {
+    at == old at + items_bytes(task, object, items).size and turn.is_done(old stack, stack)
+  }
+
+  proof if is_next { items_appear(turn, items, bytes, at) }
   count = read_number(bytes, edit at)
+  spec (first, before) = (at, stack)
   if items.is_plain() {
     size = count * items.size
     to = start + items.offset
     stack[to..to + size].copy_from(bytes[at..at + size])
     at += size
+    proof if is_next { plain_items_are_restored(turn, items, before, stack) }
     return
   }
 
+  proof if is_next { items_start(turn, stack) }
   for item in 0..count {
+    invariant at >= first
+    invariant if is_next {
+      at == first + first_items_bytes(task, object, items, item).size
+        and turn.has_items(before, stack, item)
+    }
+
+    proof if is_next { item_appears(turn, items, bytes, first, item) }
+    spec earlier = stack
     index = if items.tag is none { 0 } else { read_number(bytes, edit at) }
     if items.cases.get(index) is some(case) {
-      restore(case.plan, bytes, edit at, edit stack, start + items.start(item), origin, part)
+      base = items.start(item)
+      restore(
+        case.plan,
+        bytes,
+        edit at,
+        edit stack,
+        start + base,
+        origin,
+        proof_only(turn.piece(base)),
+      )
+      proof if is_next {
+        item_is_restored(turn, item, case.plan, before, earlier, stack)
+      }
+    } else {
+      proof if is_next { stale_item_is_skipped(turn, item, before, stack) }
     }
   }
+
+  proof if is_next { items_end(turn, before, stack) }
 }
 
 // Writes one part of the frame, or the item, that's at `start` in the stack.
@@ -241,25 +317,22 @@ fn restore(
   edit stack: [u8],
   start: Int,
   origin: u64,
-  part: ProofOnly<Part>,
+  piece: ProofOnly<Piece>,
 ) {
-  spec task = part.task
-  spec frame = part.frame
-  spec is_next = part.is_at(bytes, old at, plan)
+  spec is_next = piece.is_at(bytes, old at, plan)
 
   claim at >= old at
   claim every i in 0..stack.size { plan.covers(i - start) or stack[i] == (old stack)[i] }
   claim if is_next {
-    at == old at + part_bytes(task, frame, plan).size
-      and part.is_written(plan, stack, start, origin)
+    at == old at + piece.bytes(plan).size and piece.is_written(plan, stack, start, origin)
   }
 
   for done, run in plan.runs {
     // Only the runs have been written.
     invariant every i in 0..stack.size { plan.copies(i - start) or stack[i] == (old stack)[i] }
     invariant if is_next {
-      at == old at + part.runs_size(plan, done)
-        and every k in 0..done { part.has_run(plan.runs[k], stack, start) }
+      at == old at + piece.runs_size(plan, done)
+        and every k in 0..done { piece.has_run(plan.runs[k], stack, start) }
     }
 
     to = start + run.offset
@@ -272,11 +345,11 @@ fn restore(
     // No pointer shares a byte with a run, so those stay as they are.
     invariant every i in 0..stack.size { plan.repairs(i - start) or stack[i] == with_runs[i] }
     invariant if is_next {
-      at == old at + part.runs_size(plan, plan.runs.size) + part.pointers_size(plan, done)
-        and every k in 0..done { part.has_field(plan.pointers[k], stack, start, origin) }
+      at == old at + piece.runs_size(plan, plan.runs.size) + piece.pointers_size(plan, done)
+        and every k in 0..done { piece.has_field(plan.pointers[k], stack, start, origin) }
     }
 
-    proof if is_next { field_appears(part, bytes, old at, plan, done) }
+    proof if is_next { field_appears(piece, bytes, old at, plan, done) }
     stack.store_le64(start + field.offset, read_pointer(bytes, edit at, origin))
   }
 }

@@ -70,3 +70,31 @@ pub proof fn wrong_layout_shows(contents: Contents, plans: [FramePlan], wrong: I
     )
   }
 }
+
+// An item's index gives the plan of its case, or no plan if its tag is unknown.
+pub proof fn case_is_planned(task: Task, object: Object, items: ItemPlan, item: Int) {
+  spec (slot, value) = (task.slot(object), task.tag(object, item))
+  spec index = case_index(task, object, items, item)
+
+  require items.is_for(slot) and 0 <= item < task.item_count(object)
+
+  claim (index < items.cases.size) == slot.has_case(value)
+  claim if items.cases.get(index) is some(case) { saves_item(case.plan, slot, value) }
+
+  claim if items.tag is none { index == 0 }
+}
+
+pub proof fn plain_items_have_no_pointers(task: Task, object: Object, items: ItemPlan) {
+  spec slot = task.slot(object)
+
+  require items.is_for(slot) and items.is_plain()
+
+  claim every at: Int {
+    every is_cursor: Bool { not task.has_pointer(object, at, is_cursor) }
+  }
+
+  prove saves_item(items.cases[0].plan, slot, 0)
+  prove every offset in slot.pointers { slot.item_has_pointer(0, offset, false) }
+  prove every offset in slot.cursors { slot.item_has_pointer(0, offset, true) }
+  prove slot.pointers.is_empty() and slot.cursors.is_empty()
+}

@@ -49,9 +49,13 @@ spec fn Workspace.is_searching(self, task: Task) -> Bool {
     and (every id in @reached {
       id.is_in(task, @places)
         and task.needs(id.object(), @is_certain)
-        and not task.slot(id.object()).is_live
+        and not task.slot(id.object()).is_always_in_use()
     })
     and every id in @candidates { id.is_in(task, @places) and task.needs(id.object(), false) }
+}
+
+spec fn Workspace.can_save(self, task: Task, id: SlotId) -> Bool {
+  @is_searching(task) and id.is_in(task, @places) and task.needs(id.object(), @is_certain)
 }
 
 spec data Found { reached: List<Object>, candidates: List<Object>, is_certain: Bool }
@@ -79,18 +83,55 @@ spec fn Found.has_dealt_with(self, task: Task, pointer: Pointer) -> Bool {
   @has_targets(task, pointer) and not (@is_certain and task.is_stray(pointer))
 }
 
-spec fn Found.has_followed_from(self, task: Task, owner: Object) -> Bool {
-  every pointer: Pointer {
+spec fn Found.has_followed_plan(self, task: Task, frame: Int, base: Int, plan: Plan) -> Bool {
+  every field in plan.pointers { @has_dealt_with(task, pointer_in(task, frame, base, field)) }
+}
+
+// Its pointers in use have been followed, and its length and tags have been judged.
+spec fn Found.has_read(self, task: Task, owner: Object) -> Bool {
+  not (@is_certain and task.is_faulty(owner)) and every pointer: Pointer {
     if task.holds(owner, pointer) { @has_dealt_with(task, pointer) }
   }
 }
 
-// The pointers of the live slots have been followed, and so have those of the first `count` others.
+spec fn Found.has_read_item(self, task: Task, owner: Object, item: Int) -> Bool {
+  (not @is_certain or task.slot(owner).has_case(task.tag(owner, item))) and every pointer: Pointer {
+    if item_holds(task, owner, item, pointer) { @has_dealt_with(task, pointer) }
+  }
+}
+
+spec fn item_holds(task: Task, owner: Object, item: Int, pointer: Pointer) -> Bool {
+  opaque
+  slot = task.slot(owner)
+  any at in 0..slot.size {
+    slot.item_has_pointer(task.tag(owner, item), at, pointer.is_cursor)
+      and task.word(owner.frame, slot.item_start(item) + at) == pointer.target
+  }
+}
+
+spec fn Found.has_ties_of(self, task: Task, owner: Object) -> Bool {
+  every object: Object {
+    if task.ties(owner, object) { task.is_kept(@reached, object) }
+  }
+}
+
+spec fn Found.has_followed_from(self, task: Task, owner: Object) -> Bool {
+  @has_read(task, owner) and @has_ties_of(task, owner)
+}
+
+// If the object is live, it has been followed with its frame's live plan, or else waits its turn.
+spec fn Found.has_started(self, task: Task, object: Object) -> Bool {
+  if task.slot(object).is_always_in_use() {
+    @has_followed_from(task, object)
+  } else {
+    not task.slot(object).is_live or @reached.has(object)
+  }
+}
+
+// The live plans have been followed, and so have the first `count` other slots.
 spec fn Found.has_followed(self, task: Task, count: Int) -> Bool {
   count <= @reached.size
-    and (every owner: Object {
-      if task.slot(owner).is_live { @has_followed_from(task, owner) }
-    })
+    and (every owner: Object { @has_started(task, owner) })
     and every i in 0..count { @has_followed_from(task, @reached[i]) }
 }
 
@@ -121,27 +162,11 @@ proof fn search_is_over(task: Task, found: Found) {
     not (found.is_certain and task.uses(pointer, true) and task.is_stray(pointer))
   }
 
+  claim every object: Object {
+    not (found.is_certain and task.needs(object, true) and task.is_faulty(object))
+  }
+
   closed_has_needed(task, found.reached, found.is_certain)
-}
-
-proof fn plan_has_pointers(task: Task, frame: Int, plan: Plan, alone: Int?) {
-  require plan.saves(task.layout(frame), alone)
-  claim every field in plan.pointers {
-    any slot in 0..task.layout(frame).slots.size {
-      is_in_part(task.layout(frame), alone, slot)
-        and task.holds(Object { frame, slot }, pointer_in(task, frame, field))
-    }
-  }
-
-  claim every owner: Object {
-    every pointer: Pointer {
-      if owner.frame == frame
-          and is_in_part(task.layout(frame), alone, owner.slot)
-          and task.holds(owner, pointer) {
-        any field in plan.pointers { pointer_in(task, frame, field) == pointer }
-      }
-    }
-  }
 }
 
 proof fn objects_are_in_stack(source: Source, places: [Place]) {

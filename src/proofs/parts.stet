@@ -1,15 +1,17 @@
 // Why a thaw finds each part of a frame, and each of its runs and pointers, where they were saved.
 part of thawing
 
-// The live slots of one of a task's frames, or else one other slot `alone`.
-spec data Part { task: Task, frame: Int, alone: Int? }
+// What one plan is for: one of a task's frames, from `base` on.
+spec data Piece { task: Task, frame: Int, base: Int }
 
-spec fn Part.is_at(self, bytes: [u8], at: Int, plan: Plan) -> Bool {
+spec fn Piece.bytes(self, plan: Plan) -> List<u8> { part_bytes(@task, @frame, @base, plan) }
+
+spec fn Piece.is_at(self, bytes: [u8], at: Int, plan: Plan) -> Bool {
   @task.is_well_placed()
     and 0 <= @frame < @task.frames.size
-    and is_in_order(@task.layout(@frame))
-    and plan.is_disjoint(@task.layout(@frame).size)
-    and appears_at(bytes, part_bytes(@task, @frame, plan), at)
+    and 0 <= @base
+    and plan.is_disjoint(@task.layout(@frame).size - @base)
+    and appears_at(bytes, @bytes(plan), at)
     and targets_are_above_origin(@task)
 }
 
@@ -20,13 +22,15 @@ spec fn targets_are_above_origin(task: Task) -> Bool {
   }
 }
 
-spec fn Part.runs_size(self, plan: Plan, count: Int) -> Int {
-  plan.runs[..count.clamp(0, plan.runs.size)].flat_map(run => run_bytes(@task, @frame, run)).size
+spec fn Piece.runs_size(self, plan: Plan, count: Int) -> Int {
+  plan.runs[..count.clamp(0, plan.runs.size)].flat_map(
+    run => run_bytes(@task, @frame, @base, run)
+  ).size
 }
 
-spec fn Part.pointers_size(self, plan: Plan, count: Int) -> Int {
+spec fn Piece.pointers_size(self, plan: Plan, count: Int) -> Int {
   plan.pointers[..count.clamp(0, plan.pointers.size)].flat_map(
-    field => saved_pointer(@task, pointer_in(@task, @frame, field))
+    field => saved_pointer(@task, pointer_in(@task, @frame, @base, field))
   ).size
 }
 
@@ -38,47 +42,47 @@ spec fn has_word(stack: [u8], at: Int, word: Int) -> Bool {
   0 <= at <= stack.size - 8 and stack.load_le64(at) == word
 }
 
-spec fn Part.has_run(self, run: Run, stack: [u8], start: Int) -> Bool {
+spec fn Piece.has_run(self, run: Run, stack: [u8], start: Int) -> Bool {
   every i in start + run.offset..start + run.offset + run.size {
-    stack.get(i) == @task.byte(@frame, i - start)
+    stack.get(i) == @task.byte(@frame, @base + i - start)
   }
 }
 
-spec fn Part.has_field(self, field: Field, stack: [u8], start: Int, origin: Int) -> Bool {
+spec fn Piece.has_field(self, field: Field, stack: [u8], start: Int, origin: Int) -> Bool {
   has_word(
     stack,
     start + field.offset,
-    moved_target(@task, pointer_in(@task, @frame, field), origin),
+    moved_target(@task, pointer_in(@task, @frame, @base, field), origin),
   )
 }
 
-spec fn Part.is_written(self, plan: Plan, stack: [u8], start: Int, origin: Int) -> Bool {
+spec fn Piece.is_written(self, plan: Plan, stack: [u8], start: Int, origin: Int) -> Bool {
   (every run in plan.runs { @has_run(run, stack, start) })
     and every field in plan.pointers { @has_field(field, stack, start, origin) }
 }
 
-proof fn field_appears(part: Part, bytes: [u8], at: Int, plan: Plan, index: Int) {
-  spec (task, frame) = (part.task, part.frame)
-  spec first = at + part.runs_size(plan, plan.runs.size)
+proof fn field_appears(piece: Piece, bytes: [u8], at: Int, plan: Plan, index: Int) {
+  spec (task, frame) = (piece.task, piece.frame)
+  spec first = at + piece.runs_size(plan, plan.runs.size)
 
-  require part.is_at(bytes, at, plan) and 0 <= index < plan.pointers.size
+  require piece.is_at(bytes, at, plan) and 0 <= index < plan.pointers.size
 
-  spec pointer = pointer_in(task, frame, plan.pointers[index])
+  spec pointer = pointer_in(task, frame, piece.base, plan.pointers[index])
   spec is_relative = task.points_to_any(pointer)
   spec value = u64.wrap(moved_target(task, pointer, 0))
   claim value == moved_target(task, pointer, 0)
-  claim part.pointers_size(plan, index + 1)
-    == part.pointers_size(plan, index) + pointer_bytes(value, is_relative).size
+  claim piece.pointers_size(plan, index + 1)
+    == piece.pointers_size(plan, index) + pointer_bytes(value, is_relative).size
   claim appears_at(
     bytes,
     pointer_bytes(value, is_relative),
-    first + part.pointers_size(plan, index),
+    first + piece.pointers_size(plan, index),
   )
 
   piece_appears(
     bytes,
     plan.pointers,
-    field => saved_pointer(task, pointer_in(task, frame, field)),
+    field => saved_pointer(task, pointer_in(task, frame, piece.base, field)),
     first,
     index,
   )
@@ -120,8 +124,9 @@ proof fn live_appears(block: Block, frame: Int) {
 
   claim plans.get(layout_id(task, frame)) is some(plan)
     and plan.live.saves(task.layout(frame), none)
-    and Part { task, frame, alone: none }.is_at(block.bytes, live_at(block, frame), plan.live)
-    and live_at(block, frame + 1) == live_at(block, frame) + part_bytes(task, frame, plan.live).size
+    and Piece { task, frame, base: 0 }.is_at(block.bytes, live_at(block, frame), plan.live)
+    and live_at(block, frame + 1)
+      == live_at(block, frame) + part_bytes(task, frame, 0, plan.live).size
 
   frame_is_planned(block.contents, frame)
   frames = range_list(0, task.frames.size)
@@ -149,17 +154,12 @@ proof fn reached_appears(block: Block, count: Int) {
       and 0 <= object.slot <= 1 << 56
       and plans.get(layout_id(task, object.frame)) is some(frame_plan)
       and frame_plan.slots.get(object.slot) is some(slot)
-      and slot.saving is :whole(plan)
-      and plan.saves(task.layout(object.frame), object.slot)
+      and slot.saving.is_for(task.layout(object.frame), object.slot)
       and appears_at(block.bytes, number_bytes(object.frame), at)
       and appears_at(block.bytes, number_bytes(object.slot), at + number_bytes(object.frame).size)
-      and Part { task, frame: object.frame, alone: object.slot }.is_at(
-        block.bytes,
-        at + name_size(object),
-        plan,
-      )
+      and appears_at(block.bytes, slot_bytes(task, object, slot.saving), at + name_size(object))
       and reached_at(block, count + 1)
-        == at + name_size(object) + part_bytes(task, object.frame, plan).size
+        == at + name_size(object) + slot_bytes(task, object, slot.saving).size
   }
 
   sections_appear(block.contents, block.bytes)
@@ -173,14 +173,12 @@ proof fn reached_appears(block: Block, count: Int) {
       count,
     )
     unfold reached_bytes(task, plans, object)
-    if plans[layout_id(task, object.frame)].slots[object.slot].saving is :whole(plan) {
-      both_appear(
-        block.bytes,
-        number_bytes(object.frame) + number_bytes(object.slot),
-        part_bytes(task, object.frame, plan),
-        at,
-      )
-    }
+    both_appear(
+      block.bytes,
+      number_bytes(object.frame) + number_bytes(object.slot),
+      slot_bytes(task, object, plans[layout_id(task, object.frame)].slots[object.slot].saving),
+      at,
+    )
   }
 }
 

@@ -8,35 +8,34 @@ spec data Move { task: Task, address: Int, overwritten: List<u8> }
 spec fn Move.start(self, frame: Int) -> Int { @task.frame_start(frame) - @task.origin() }
 
 spec fn Move.covers(self, object: Object, index: Int) -> Bool {
-  @task.slot(object).holds(index - @start(object.frame))
+  @task.is_in_use(object, index - @start(object.frame))
 }
 
-spec fn Move.has_object(self, stack: [u8], object: Object) -> Bool {
-  opaque
+// If the object has a plain byte `at` this offset in its frame, or a pointer, that's in place.
+spec fn Move.has_value(self, stack: [u8], object: Object, at: Int) -> Bool {
   (task, frame) = (@task, object.frame)
-  (every at: Int {
-    if task.slot(object).has_plain_byte(at) {
-      stack.get(@start(frame) + at) == task.byte(frame, at)
-    }
-  })
-    and every at: Int {
-      every is_cursor: Bool {
-        if task.slot(object).has_pointer(at, is_cursor) {
-          has_word(
-            stack,
-            @start(frame) + at,
-            moved_target(task, Pointer { target: task.word(frame, at), is_cursor }, @address),
-          )
-        }
+  (if task.has_plain_byte(object, at) { stack.get(@start(frame) + at) == task.byte(frame, at) })
+    and every is_cursor: Bool {
+      if task.has_pointer(object, at, is_cursor) {
+        has_word(
+          stack,
+          @start(frame) + at,
+          moved_target(task, Pointer { target: task.word(frame, at), is_cursor }, @address),
+        )
       }
     }
 }
 
-spec fn Move.is_done(self, object: Object, frame_count: Int, reached: [Object]) -> Bool {
-  (object.frame < frame_count and @task.slot(object).is_live) or reached.has(object)
+spec fn Move.has_object(self, stack: [u8], object: Object) -> Bool {
+  opaque
+  every at: Int { @has_value(stack, object, at) }
 }
 
-// The first frames' live slots are in place, and so are these others, and nothing else is written.
+spec fn Move.is_done(self, object: Object, frame_count: Int, reached: [Object]) -> Bool {
+  (object.frame < frame_count and @task.slot(object).is_always_in_use()) or reached.has(object)
+}
+
+// The first frames' live plans are done, and so are these other slots, and nothing else is written.
 spec fn Move.has_restored(self, stack: [u8], frame_count: Int, reached: [Object]) -> Bool {
   stack.size == @overwritten.size
     and (every object: Object {
@@ -49,16 +48,37 @@ spec fn Move.has_restored(self, stack: [u8], frame_count: Int, reached: [Object]
     }
 }
 
+// The slots in the live plan of one of a task's frames, or else one other slot `alone`.
+spec data Part { task: Task, frame: Int, alone: Int? }
+
 spec fn Part.has(self, object: Object) -> Bool {
   object.frame == @frame and is_in_part(@task.layout(@frame), @alone, object.slot)
 }
 
-// What `restore` does.
-spec fn Move.is_step(self, before: [u8], after: [u8], part: Part, plan: Plan) -> Bool {
+// The part's objects are in place, and only their bytes in use have been written.
+spec fn Move.is_step(self, before: [u8], after: [u8], part: Part) -> Bool {
+  identical(part.task, @task)
+    and after.size == before.size
+    and (every object: Object {
+      if part.has(object) { @has_object(after, object) }
+    })
+    and every i in 0..after.size {
+      after[i] == before[i] or any object: Object { part.has(object) and @covers(object, i) }
+    }
+}
+
+// What `restore` does with the plan of some fixed slots.
+spec fn Move.follows(self, before: [u8], after: [u8], part: Part, plan: Plan) -> Bool {
   identical(part.task, @task)
     and 0 <= part.frame < @task.frames.size
     and plan.saves(@task.layout(part.frame), part.alone)
-    and part.is_written(plan, after, @start(part.frame), @address)
+    and (if part.alone is some(slot) { @task.slot(Object { frame: part.frame, slot }).is_fixed() })
+    and Piece { task: @task, frame: part.frame, base: 0 }.is_written(
+      plan,
+      after,
+      @start(part.frame),
+      @address,
+    )
     and after.size == before.size
     and every i in 0..after.size { plan.covers(i - @start(part.frame)) or after[i] == before[i] }
 }
@@ -109,9 +129,15 @@ proof fn step_writes(
   spec start = move.start(object.frame)
 
   require contents.is_complete() and identical(move.task, task)
-  require move.is_step(before, after, part, plan) and part.has(object)
+  require move.follows(before, after, part, plan) and part.has(object)
 
   claim move.has_object(after, object)
+
+  frame_is_planned(contents, part.frame)
+  fixed_slot_is_whole(task, object)
+  prove every at: Int {
+    if task.has_plain_byte(object, at) { task.slot(object).has_plain_byte(at) }
+  }
 
   prove every at: Int {
     if task.slot(object).has_plain_byte(at) { after.get(start + at) == task.byte(object.frame, at) }
@@ -128,7 +154,7 @@ proof fn step_writes(
   unfold move.has_object(after, object)
 }
 
-proof fn step_stays_inside(
+proof fn plan_is_step(
   contents: Contents,
   move: Move,
   before: [u8],
@@ -137,12 +163,28 @@ proof fn step_stays_inside(
   plan: Plan,
 ) {
   require contents.is_complete() and identical(move.task, contents.task)
-  require move.is_step(before, after, part, plan)
-  claim every i in 0..after.size {
-    after[i] == before[i] or any object: Object { part.has(object) and move.covers(object, i) }
+  require move.follows(before, after, part, plan)
+  claim move.is_step(before, after, part)
+
+  prove every object: Object {
+    if part.has(object) { move.has_object(after, object) }
+  } by {
+    step_writes(contents, move, before, after, part, plan, object)
   }
 
   layout = move.task.layout(part.frame)
+  frame_is_planned(contents, part.frame)
+  prove every slot in 0..layout.slots.size {
+    every i in 0..after.size {
+      if is_in_part(layout, part.alone, slot)
+          and layout.slots[slot].holds(i - move.start(part.frame)) {
+        move.covers(Object { frame: part.frame, slot }, i)
+      }
+    }
+  } by {
+    fixed_slot_is_whole(move.task, Object { frame: part.frame, slot })
+  }
+
   prove every i in 0..after.size {
     after[i] == before[i] or any slot in 0..layout.slots.size {
       part.has(Object { frame: part.frame, slot })
@@ -151,94 +193,85 @@ proof fn step_stays_inside(
   }
 }
 
+spec fn Move.spans(self, object: Object, index: Int) -> Bool {
+  @task.slot(object).holds(index - @start(object.frame))
+}
+
+proof fn covered_is_spanned(contents: Contents, move: Move, object: Object) {
+  require contents.is_complete() and identical(move.task, contents.task) and move.task.has(object)
+  claim every i in 0..1 << 56 {
+    if move.covers(object, i) { move.spans(object, i) }
+  }
+
+  frame_is_planned(contents, object.frame)
+  room_is_sound(contents)
+  use_stays_inside(move.task, object)
+}
+
 proof fn step_leaves(
   contents: Contents,
   move: Move,
   before: [u8],
   after: [u8],
   part: Part,
-  plan: Plan,
   object: Object,
 ) {
   spec task = contents.task
 
   require contents.is_complete() and identical(move.task, task) and task.has(object)
-  require move.is_step(before, after, part, plan) and not part.has(object)
+  require move.is_step(before, after, part) and not part.has(object) and after.size <= 1 << 56
   require move.has_object(before, object)
 
   claim move.has_object(after, object)
 
-  step_stays_inside(contents, move, before, after, part, plan)
   prove every other: Object {
-    if part.has(other) {
-      task.end(object) <= task.start(other) or task.end(other) <= task.start(object)
+    every i in 0..after.size {
+      if part.has(other) and move.covers(other, i) { not move.spans(object, i) }
     }
   } by {
     objects_are_apart(contents, object, other)
+    covered_is_spanned(contents, move, other)
   }
 
-  same_bytes_hold(move, before, after, object, task.layout(object.frame).size)
+  objects_are_apart(contents, object, object)
+  same_bytes_hold(move, before, after, object)
 }
 
-proof fn same_bytes_hold(move: Move, before: [u8], after: [u8], object: Object, frame_size: Int) {
+proof fn same_bytes_hold(move: Move, before: [u8], after: [u8], object: Object) {
   spec slot = move.task.slot(object)
 
-  require fits(slot, frame_size) and move.has_object(before, object) and after.size == before.size
-  require every i in 0..after.size { not move.covers(object, i) or after[i] == before[i] }
+  require fits(slot, end_of(slot)) and move.has_object(before, object) and after.size == before.size
+  require every i in 0..after.size { not move.spans(object, i) or after[i] == before[i] }
 
   claim move.has_object(after, object)
+
+  use_stays_inside(move.task, object)
 }
 
-proof fn step_restores(
-  contents: Contents,
-  move: Move,
-  before: [u8],
-  after: [u8],
-  part: Part,
-  plan: Plan,
-) {
+proof fn step_restores(contents: Contents, move: Move, before: [u8], after: [u8], part: Part) {
   require contents.is_complete() and identical(move.task, contents.task)
-  require move.is_step(before, after, part, plan)
+  require move.is_step(before, after, part) and after.size <= 1 << 56
   claim every object: Object {
-    if part.has(object) or (move.task.has(object) and move.has_object(before, object)) {
-      move.has_object(after, object)
-    }
+    if move.task.has(object) and move.has_object(before, object) { move.has_object(after, object) }
   } by {
-    if part.has(object) {
-      step_writes(contents, move, before, after, part, plan, object)
-    } else {
-      step_leaves(contents, move, before, after, part, plan, object)
-    }
+    if not part.has(object) { step_leaves(contents, move, before, after, part, object) }
   }
 }
 
-proof fn restores_live(
-  contents: Contents,
-  move: Move,
-  before: [u8],
-  after: [u8],
-  frame: Int,
-  plan: Plan,
-) {
+proof fn restores_live(contents: Contents, move: Move, before: [u8], after: [u8], frame: Int) {
   spec part = Part { task: move.task, frame, alone: none }
 
   require contents.is_complete() and identical(move.task, contents.task)
-  require move.is_step(before, after, part, plan) and move.has_restored(before, frame, [])
+  require move.is_step(before, after, part)
+    and after.size <= 1 << 56
+    and move.has_restored(before, frame, [])
 
   claim move.has_restored(after, frame + 1, [])
 
-  step_restores(contents, move, before, after, part, plan)
-  step_stays_inside(contents, move, before, after, part, plan)
+  step_restores(contents, move, before, after, part)
 }
 
-proof fn restores_reached(
-  contents: Contents,
-  move: Move,
-  before: [u8],
-  after: [u8],
-  count: Int,
-  plan: Plan,
-) {
+proof fn restores_reached(contents: Contents, move: Move, before: [u8], after: [u8], count: Int) {
   spec (reached, frame_count) = (contents.reached, move.task.frames.size)
 
   require contents.is_complete()
@@ -247,12 +280,13 @@ proof fn restores_reached(
 
   spec part = Part { task: move.task, frame: reached[count].frame, alone: reached[count].slot }
 
-  require move.is_step(before, after, part, plan)
+  require move.is_step(before, after, part)
+    and after.size <= 1 << 56
     and move.has_restored(before, frame_count, reached[..count])
 
   claim move.has_restored(after, frame_count, reached[..count + 1])
 
-  step_restores(contents, move, before, after, part, plan)
+  step_restores(contents, move, before, after, part)
 }
 
 proof fn object_is_moved(move: Move, moved: Task, object: Object) {
@@ -288,10 +322,20 @@ proof fn move_is_done(contents: Contents, move: Move, moved: Task) {
   require moved.has_frames_of(task) and task.fits_in(moved.stack.size, moved.address)
   require move.has_restored(moved.stack, task.frames.size, contents.reached)
 
+  require moved.stack.size <= 1 << 56
+
   claim moved.is_move_of(task, move.overwritten)
 
   moved_is_well_placed(contents, moved)
   objects_move_together(move, moved)
+  prove every object: Object {
+    every i in 0..moved.stack.size {
+      if task.has(object) and move.covers(object, i) { move.spans(object, i) }
+    }
+  } by {
+    covered_is_spanned(contents, move, object)
+  }
+
   prove every object: Object {
     move.is_done(object, task.frames.size, contents.reached) == task.needs(object, false)
   }

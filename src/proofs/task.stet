@@ -2,16 +2,19 @@
 part of task
 
 pub spec fn Task.is_kept(self, reached: [Object], object: Object) -> Bool {
-  @slot(object).is_live or reached.has(object)
+  @slot(object).is_always_in_use() or reached.has(object)
 }
 
-// Whatever a live or a reached object leads to is live or reached too.
+// Each live object is kept, and so is whatever a kept one leads to or is tied to.
 pub spec fn Task.is_closed(self, reached: [Object], surely: Bool) -> Bool {
-  every owner: Object {
-    every object: Object {
-      if @is_kept(reached, owner) and @links(owner, object, surely) { @is_kept(reached, object) }
+  (every object: Object {
+    if @slot(object).is_live { @is_kept(reached, object) }
+  })
+    and every owner: Object {
+      every object: Object {
+        if @is_kept(reached, owner) and @links(owner, object, surely) { @is_kept(reached, object) }
+      }
     }
-  }
 }
 
 proof fn chain_is_needed(task: Task, chain: Chain, object: Object, surely: Bool) {
@@ -49,6 +52,15 @@ pub proof fn targets_are_needed(task: Task, pointer: Pointer, surely: Bool) {
         task.needs(object, surely)
       }
     }
+  } by {
+    link_is_needed(task, owner, object, surely)
+  }
+}
+
+pub proof fn ties_are_needed(task: Task, owner: Object, surely: Bool) {
+  require task.needs(owner, surely)
+  claim every object: Object {
+    if task.ties(owner, object) { task.needs(object, surely) }
   } by {
     link_is_needed(task, owner, object, surely)
   }

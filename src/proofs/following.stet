@@ -1,0 +1,213 @@
+// Why following the plans finds just the pointers that are in use, and the slots that are tied.
+part of freezing
+
+spec fn uses_pointers_of(task: Task, frame: Int, base: Int, plan: Plan, surely: Bool) -> Bool {
+  every field in plan.pointers { task.uses(pointer_in(task, frame, base, field), surely) }
+}
+
+// ## Fixed slots
+
+spec fn is_plan_of_fixed(task: Task, frame: Int, plan: Plan, alone: Int?) -> Bool {
+  is_in_order(task.layout(frame))
+    and plan.saves(task.layout(frame), alone)
+    and if alone is some(slot) { task.slot(Object { frame, slot }).is_fixed() }
+}
+
+proof fn plan_has_pointers(task: Task, frame: Int, plan: Plan, alone: Int?) {
+  spec layout = task.layout(frame)
+
+  require is_plan_of_fixed(task, frame, plan, alone)
+
+  claim every field in plan.pointers {
+    any slot in 0..layout.slots.size {
+      is_in_part(layout, alone, slot)
+        and task.holds(Object { frame, slot }, pointer_in(task, frame, 0, field))
+    }
+  }
+
+  claim every owner: Object {
+    every pointer: Pointer {
+      if owner.frame == frame
+          and is_in_part(layout, alone, owner.slot)
+          and task.holds(owner, pointer) {
+        any field in plan.pointers { pointer_in(task, frame, 0, field) == pointer }
+      }
+    }
+  }
+
+  prove every i, slot in layout.slots {
+    if is_in_part(layout, alone, i) {
+      every at: Int {
+        every is_cursor: Bool {
+          task.has_pointer(Object { frame, slot: i }, at, is_cursor)
+            == slot.has_pointer(at, is_cursor)
+        }
+      }
+    }
+  } by {
+    fixed_slot_is_whole(task, Object { frame, slot: i })
+  }
+
+  prove every field in plan.pointers { plan.has_pointer(field.offset, field.is_cursor) }
+}
+
+proof fn plan_is_used(task: Task, frame: Int, plan: Plan, alone: Int?, surely: Bool) {
+  require is_plan_of_fixed(task, frame, plan, alone)
+  require every slot in 0..task.layout(frame).slots.size {
+    if is_in_part(task.layout(frame), alone, slot) { task.needs(Object { frame, slot }, surely) }
+  }
+
+  claim uses_pointers_of(task, frame, 0, plan, surely) and plan.is_disjoint(task.layout(frame).size)
+
+  plan_has_pointers(task, frame, plan, alone)
+}
+
+proof fn plan_is_followed(task: Task, found: Found, frame: Int, plan: Plan, alone: Int?) {
+  require is_plan_of_fixed(task, frame, plan, alone)
+    and found.has_followed_plan(task, frame, 0, plan)
+  claim every owner: Object {
+    if owner.frame == frame and is_in_part(task.layout(frame), alone, owner.slot) {
+      found.has_read(task, owner)
+    }
+  } by {
+    plan_has_pointers(task, frame, plan, alone)
+    fixed_slot_is_whole(task, owner)
+  }
+}
+
+// ## Ties
+
+proof fn ties_are_listed(task: Task, owner: Object, ties: [Size]) {
+  require are_ties_of(ties, task.layout(owner.frame), owner.slot)
+  claim every slot in ties {
+    task.has(Object { frame: owner.frame, slot })
+      and task.ties(owner, Object { frame: owner.frame, slot })
+  }
+
+  claim every object: Object {
+    if task.ties(owner, object) {
+      object.frame == owner.frame and any slot in ties { slot == object.slot }
+    }
+  }
+}
+
+proof fn always_kept_are_needed(task: Task, frame: Int, kept: [Size]) {
+  spec layout = task.layout(frame)
+
+  require are_always_kept(kept, layout)
+
+  claim every slot in kept {
+    task.has(Object { frame, slot }) and task.needs(Object { frame, slot }, true)
+  }
+
+  live_is_needed(task, true)
+  prove every i, live in layout.slots {
+    every slot, other in layout.slots {
+      if live.is_live and are_tied(live, other) { task.needs(Object { frame, slot }, true) }
+    }
+  } by {
+    prove task.ties(Object { frame, slot: i }, Object { frame, slot })
+    ties_are_needed(task, Object { frame, slot: i }, true)
+  }
+}
+
+proof fn frame_is_started(task: Task, found: Found, frame: Int, live: Plan, kept: [Size]) {
+  spec layout = task.layout(frame)
+
+  require is_plan_of_fixed(task, frame, live, none)
+    and found.has_followed_plan(task, frame, 0, live)
+  require are_always_kept(kept, layout)
+  require every slot in kept { task.is_kept(found.reached, Object { frame, slot }) }
+
+  claim every owner: Object {
+    if owner.frame == frame { found.has_started(task, owner) }
+  }
+
+  plan_is_followed(task, found, frame, live, none)
+  prove every object: Object {
+    if object.frame == frame and is_kept_beside_live(layout, object.slot) {
+      task.is_kept(found.reached, object)
+    }
+  }
+
+  prove every owner: Object {
+    every object: Object {
+      if owner.frame == frame and task.slot(owner).is_always_in_use() and task.ties(owner, object) {
+        object.frame == frame and is_kept_beside_live(layout, object.slot)
+      }
+    }
+  }
+}
+
+// ## Items
+
+// The slot and its length are inside their frame.
+spec fn is_readable(task: Task, object: Object) -> Bool {
+  (slot, size) = (task.slot(object), task.layout(object.frame).size)
+  fits(slot, size)
+    and if slot.length is some(length) {
+      length.width is 1 | 2 | 4 | 8 and length.offset + length.width <= size
+    }
+}
+
+proof fn slot_is_readable(task: Task, object: Object) {
+  spec layout = task.layout(object.frame)
+
+  require task.has(object) and is_in_order(layout) and has_sound_lengths(layout)
+
+  claim is_readable(task, object)
+}
+
+proof fn item_is_used(task: Task, object: Object, item: Int, plan: Plan, surely: Bool) {
+  spec slot = task.slot(object)
+  spec base = slot.item_start(item)
+
+  require is_readable(task, object) and 0 <= item < task.item_count(object)
+  require saves_item(plan, slot, task.tag(object, item)) and task.needs(object, surely)
+
+  claim plan.is_disjoint(task.layout(object.frame).size - base)
+  claim uses_pointers_of(task, object.frame, base, plan, surely)
+
+  item_decides(task, object, item)
+  prove plan.is_disjoint(slot.size)
+  prove every field in plan.pointers {
+    task.holds(object, pointer_in(task, object.frame, base, field))
+  } by {
+    prove plan.has_pointer(field.offset, field.is_cursor)
+    prove task.has_pointer(object, base + field.offset, field.is_cursor)
+  }
+}
+
+proof fn item_is_followed(task: Task, found: Found, object: Object, item: Int, plan: Plan) {
+  spec slot = task.slot(object)
+
+  require saves_item(plan, slot, task.tag(object, item)) and slot.has_case(task.tag(object, item))
+  require found.has_followed_plan(task, object.frame, slot.item_start(item), plan)
+
+  claim found.has_read_item(task, object, item)
+}
+
+proof fn items_are_read(task: Task, found: Found, object: Object) {
+  spec slot = task.slot(object)
+
+  require is_readable(task, object) and not (found.is_certain and task.length(object) > slot.count)
+  require every item in 0..task.item_count(object) { found.has_read_item(task, object, item) }
+
+  claim found.has_read(task, object)
+
+  prove every at: Int {
+    every pointer: Pointer {
+      every item in 0..task.item_count(object) {
+        if slot.item_has_pointer(
+          task.tag(object, item),
+          at - slot.item_start(item),
+          pointer.is_cursor,
+        ) and task.word(object.frame, at) == pointer.target {
+          item_holds(task, object, item, pointer)
+        }
+      }
+    }
+  } by {
+    item_stays_inside(slot, task.tag(object, item), at - slot.item_start(item))
+  }
+}
