@@ -1,9 +1,13 @@
 // Laws about more than one call. This file is only here for its proofs.
 import ./src/coding { put_pointer, read_pointer }
-import ./src/layout { fits }
-import ./src/task { item_decides, live_is_needed, targets_are_needed, untagged_items_are_whole }
+import ./src/layout { end_of, fits, has_sound_lengths }
+import ./src/task {
+  item_decides, length_is_kept, live_is_needed, targets_are_needed, untagged_items_are_whole,
+  use_stays_inside,
+}
+import ./src/plan { is_in_order }
 import ./stackfreeze {
-  BadLayout, Frame, FreezeError, Freezer, Layout, Object, Pointer, Slot, Task, ThawError,
+  BadLayout, Frame, FreezeError, Freezer, Layout, Object, Pointer, Slot, Tag, Task, ThawError,
 }
 
 // Saves a pointer anywhere in a block, and reads it back for frames that now start at `origin`.
@@ -60,6 +64,8 @@ pub fn move_one_frame(layout: Layout, frame: [u8], from: u64, edit memory: [u8],
   claim if succeeds { loses_no_number(layout.slots, frame, memory) }
   claim if succeeds { breaks_no_pointer(layout.slots, frame, from, memory, to) }
   claim writes_only_slots(layout.slots, old memory, memory)
+  claim if succeeds { respects_lengths(layout.slots, frame, old memory, memory) }
+  claim if succeeds { respects_tags(layout.slots, frame, memory) }
 
   var freezer = Freezer.new()
   id = freezer.add_layout(layout)
@@ -67,7 +73,10 @@ pub fn move_one_frame(layout: Layout, frame: [u8], from: u64, edit memory: [u8],
   spec task = freezer.task(frame, from, frames)
   spec before = memory
   moved = move(edit freezer, frame, from, frames, edit memory, to)
-  proof one_frame_is_moved(task, freezer.task(memory, to, moved), before)
+  spec after = freezer.task(memory, to, moved)
+  proof one_frame_is_moved(task, after, before)
+  proof lengths_are_respected(task, after, before)
+  proof tags_are_respected(task, after, before)
 }
 
 // No live slot of numbers is lost or adjusted, up to its length.
@@ -99,6 +108,44 @@ spec fn breaks_no_pointer(slots: [Slot], frame: [u8], from: Int, memory: [u8], t
 spec fn writes_only_slots(slots: [Slot], before: [u8], after: [u8]) -> Bool {
   every i, byte in after {
     before.get(i) == byte or any slot in slots { is_inside(i, slot) }
+  }
+}
+
+// No live array is over its count or comes back with another length, and no array is written past
+// its length.
+spec fn respects_lengths(slots: [Slot], frame: [u8], before: [u8], after: [u8]) -> Bool {
+  every slot in slots {
+    if slot.length is some(length) {
+      (if slot.is_live {
+        number_at(after, length.offset, length.width)
+          == number_at(frame, length.offset, length.width)
+          <= slot.count
+      })
+        and every at in slot.offset + slot.size * items_in_use(slot, frame)
+            ..slot.offset + slot.size * slot.count {
+              after.get(at) == before.get(at)
+            }
+    }
+  }
+}
+
+// Each item in use of a live union has a case. If that has no pointers, none of its bytes is lost
+// or adjusted, whatever the other cases have there.
+spec fn respects_tags(slots: [Slot], frame: [u8], memory: [u8]) -> Bool {
+  every slot in slots {
+    every item in 0..items_in_use(slot, frame) {
+      if slot.is_live and slot.tag is some(tag) {
+        keeps_case(tag, slot.offset + item * slot.size, frame, memory)
+      }
+    }
+  }
+}
+
+spec fn keeps_case(tag: Tag, start: Int, frame: [u8], memory: [u8]) -> Bool {
+  any case in tag.cases {
+    case.value == number_at(frame, start + tag.offset, tag.width)
+      and (case.pointers.size + case.cursors.size > 0
+        or every at in start..start + case.size { memory.get(at) == frame.get(at) })
   }
 }
 
@@ -186,5 +233,115 @@ proof fn one_frame_is_moved(task: Task, moved: Task, overwritten: [u8]) {
     prove task.holds(owner, held) and task.points_to(held, Object { frame: 0, slot: j })
     targets_are_needed(task, held, false)
     prove moved.has_repaired(task, held, moved.word(0, at))
+  }
+}
+
+// A task with one frame, at the start of its stack, was frozen and has moved.
+spec fn is_one_frame_move(task: Task, moved: Task, overwritten: [u8]) -> Bool {
+  task.layouts.size == 1
+    and task.frames.size == 1
+    and task.frames[0].address == task.address
+    and task.can_be_frozen()
+    and moved.is_move_of(task, overwritten)
+    and is_in_order(task.layouts[0])
+    and has_sound_lengths(task.layouts[0])
+}
+
+proof fn slot_is_placed(task: Task, moved: Task, overwritten: [u8], index: Int) {
+  require is_one_frame_move(task, moved, overwritten) and 0 <= index < task.layouts[0].slots.size
+
+  spec (slot, object) = (task.layouts[0].slots[index], Object { frame: 0, slot: index })
+
+  claim identical(task.layout(0), task.layouts[0]) and identical(task.slot(object), slot)
+  claim task.frame_start(0) == task.address and moved.frame_start(0) == moved.address
+  claim items_in_use(slot, task.stack) == task.item_count(object)
+  claim if slot.is_live { task.needs(object, false) and not task.is_faulty(object) }
+
+  live_is_needed(task, false)
+  live_is_needed(task, true)
+}
+
+proof fn lengths_are_respected(task: Task, moved: Task, overwritten: [u8]) {
+  require is_one_frame_move(task, moved, overwritten)
+  claim respects_lengths(task.layouts[0].slots, task.stack, overwritten, moved.stack)
+
+  prove every i, slot in task.layouts[0].slots {
+    if slot.is_live and slot.length is some(length) {
+      number_at(moved.stack, length.offset, length.width)
+        == number_at(task.stack, length.offset, length.width)
+        <= slot.count
+    }
+  } by {
+    slot_is_placed(task, moved, overwritten, i)
+    length_is_kept(task, Object { frame: 0, slot: i })
+    if slot.length is some(length) {
+      prove every at in length.offset..length.offset + length.width {
+        moved.byte(0, at) == task.byte(0, at)
+      }
+
+      same_number(task.stack, moved.stack, length.offset, length.width)
+      prove task.length(Object { frame: 0, slot: i })
+        == number_at(task.stack, length.offset, length.width)
+    }
+  }
+
+  prove every i, slot in task.layouts[0].slots {
+    every at in slot.offset + slot.size * items_in_use(slot, task.stack)..end_of(slot) {
+      moved.stack.get(at) == overwritten.get(at)
+    }
+  } by {
+    slot_is_placed(task, moved, overwritten, i)
+    use_stays_inside(task, Object { frame: 0, slot: i })
+    prove every object: Object {
+      if moved.start(object) <= moved.address + at < moved.end(object) {
+        object == Object { frame: 0, slot: i }
+      }
+    }
+  }
+}
+
+proof fn same_number(a: [u8], b: [u8], at: Int, width: Size) {
+  require 0 <= at and width > 0 and every i in at..at + width { a.get(i) == b.get(i) }
+  claim number_at(a, at, width) == number_at(b, at, width)
+
+  prove a.get(at + width - 1) == b.get(at + width - 1)
+  prove if at + width <= a.size { a[at..at + width] == b[at..at + width] }
+}
+
+proof fn tags_are_respected(task: Task, moved: Task, overwritten: [u8]) {
+  require is_one_frame_move(task, moved, overwritten)
+  claim respects_tags(task.layouts[0].slots, task.stack, moved.stack)
+
+  prove every i, slot in task.layouts[0].slots {
+    every item in 0..items_in_use(slot, task.stack) {
+      if slot.is_live and slot.tag is some(tag) {
+        keeps_case(tag, slot.offset + item * slot.size, task.stack, moved.stack)
+      }
+    }
+  } by {
+    (object, start) = (Object { frame: 0, slot: i }, slot.item_start(item))
+    slot_is_placed(task, moved, overwritten, i)
+    item_decides(task, object, item)
+    prove slot.has_case(task.tag(object, item))
+    prove moved.has_values_of(task, object)
+    if slot.tag is some(tag) {
+      prove task.tag(object, item) == number_at(task.stack, start + tag.offset, tag.width)
+      prove every case in tag.cases {
+        every at in start..start + case.size {
+          if case.value == task.tag(object, item)
+              and case.pointers.is_empty()
+              and case.cursors.is_empty() {
+            moved.stack.get(at) == task.stack.get(at)
+          }
+        }
+      } by {
+        prove case.size <= slot.size
+        prove every other in tag.cases {
+          if other.value == case.value { other == case }
+        }
+
+        prove task.has_plain_byte(object, at)
+      }
+    }
   }
 }

@@ -3,7 +3,7 @@
 part proofs/task, proofs/in_use
 
 import ./block { Frame }
-import ./layout { Layout, Slot, are_tied, end_of, fits }
+import ./layout { Layout, Slot, are_tied, end_of, fits, has_sound_lengths }
 
 // A task at a waiting point: its stack, where that is, its frames, and the layouts that they name.
 pub spec data Task { layouts: List<Layout>, stack: List<u8>, address: Int, frames: List<Frame> }

@@ -134,3 +134,36 @@ pub proof fn fixed_slot_is_whole(task: Task, object: Object) {
 
   untagged_items_are_whole(task, object)
 }
+
+pub spec fn Task.has_sound_frame(self, frame: Int) -> Bool {
+  layout = @layout(frame)
+  has_sound_lengths(layout) and every slot in layout.slots { fits(slot, layout.size) }
+}
+
+// A needed array's length is in the plain bytes of a needed slot.
+pub proof fn length_is_kept(task: Task, array: Object) {
+  require task.has_sound_frame(array.frame) and task.needs(array, false)
+  claim if task.slot(array).length is some(length) {
+    length.width is 1 | 2 | 4 | 8 and any holder: Object {
+      holder.frame == array.frame
+        and task.needs(holder, false)
+        and every at in length.offset..length.offset + length.width {
+          task.has_plain_byte(holder, at)
+        }
+    }
+  }
+
+  if task.slot(array).length is some(length) {
+    layout = task.layout(array.frame)
+    prove length.fits(layout)
+    if layout.slots.find_where(slot => slot.can_hold(length)) is some(slot) {
+      holder = Object { frame: array.frame, slot }
+      prove task.ties(array, holder)
+      ties_are_needed(task, array, false)
+      fixed_slot_is_whole(task, holder)
+      prove every at in length.offset..length.offset + length.width {
+        task.has_plain_byte(holder, at)
+      }
+    }
+  }
+}
