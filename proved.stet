@@ -2,8 +2,8 @@
 import ./src/coding { put_pointer, read_pointer }
 import ./src/layout { end_of, fits, has_sound_lengths }
 import ./src/task {
-  item_decides, length_is_kept, live_is_needed, targets_are_needed, untagged_items_are_whole,
-  use_stays_inside,
+  are_sound_twins, twins_are_accepted_alike, twins_come_back_alike, item_decides, length_is_kept,
+  live_is_needed, targets_are_needed, untagged_items_are_whole, use_stays_inside,
 }
 import ./src/plan { is_in_order }
 import ./stackfreeze {
@@ -53,8 +53,45 @@ pub fn move(
   }
 
   claim if fails { memory == old memory }
+  claim identical(freezer.layouts(), (old freezer).layouts())
 
   freezer.thaw(freezer.freeze(stack, address, frames), edit memory, new_address)
+}
+
+// Moves each of two tasks into its own copy of `memory`, and returns whether they fared alike.
+pub fn move_both(
+  edit freezer: Freezer,
+  first: [u8],
+  second: [u8],
+  address: u64,
+  frames: [Frame],
+  memory: [u8],
+  to: u64,
+) -> Bool {
+  spec a = (old freezer).task(first, address, frames)
+  spec b = (old freezer).task(second, address, frames)
+
+  // Bytes that aren't in use have no effect on whether a task is moved, or on how it comes back.
+  claim if a.is_twin_of(b) { result }
+
+  prove if a.is_twin_of(b) { are_sound_twins(a, b) }
+  var new_a = copy memory, new_b = copy memory
+  frames_a = some(move(edit freezer, first, address, frames, edit new_a, to)) catch _ { none }
+  frames_b = some(move(edit freezer, second, address, frames, edit new_b, to)) catch _ { none }
+  proof if a.is_twin_of(b) {
+    twins_are_accepted_alike(a, b)
+    if frames_a is some(moved_a) and frames_b is some(moved_b) {
+      twins_come_back_alike(
+        a,
+        b,
+        freezer.task(new_a, to, moved_a),
+        freezer.task(new_b, to, moved_b),
+        memory,
+      )
+    }
+  }
+
+  frames_a == frames_b and new_a == new_b
 }
 
 // The claims above are only as good as the words in task.stet. These say what must never happen to

@@ -1,6 +1,6 @@
 // The spec's words, for claims to use. They're about layouts as they were declared, and share no
 // code with freezing or thawing. Nothing here is ever run.
-part proofs/task, proofs/in_use
+part proofs/task, proofs/in_use, proofs/twins
 
 import ./block { Frame }
 import ./layout { Layout, Slot, are_tied, end_of, fits, has_sound_lengths }
@@ -226,6 +226,20 @@ pub spec fn Task.can_be_frozen(self) -> Bool {
   @is_well_placed()
     and (every pointer: Pointer { not (@uses(pointer, surely: true) and @is_stray(pointer)) })
     and every object: Object { not (@needs(object, surely: true) and @is_faulty(object)) }
+}
+
+// The tasks differ only in bytes that neither has in use in an object that it needs.
+pub spec fn Task.is_twin_of(self, other: Task) -> Bool {
+  identical(Task { ..self, stack: other.stack }, other)
+    and @stack.size == other.stack.size
+    and every object: Object {
+      every at: Int {
+        if (@needs(object, surely: false) and @is_in_use(object, at))
+            or (other.needs(object, surely: false) and other.is_in_use(object, at)) {
+          @byte(object.frame, at) == other.byte(object.frame, at)
+        }
+      }
+    }
 }
 
 // ## What a move promises

@@ -1,0 +1,362 @@
+// Why two tasks that differ only in bytes that aren't in use are frozen and moved alike.
+part of task
+
+pub spec fn are_sound_twins(a: Task, b: Task) -> Bool {
+  a.is_twin_of(b) and every layout in a.layouts {
+    has_sound_lengths(layout) and every slot in layout.slots { fits(slot, layout.size) }
+  }
+}
+
+proof fn object_is_sound(a: Task, b: Task, object: Object) {
+  require are_sound_twins(a, b)
+  claim a.has_sound_frame(object.frame) and identical(a.slot(object), b.slot(object))
+  claim if a.has(object) { fits(a.slot(object), a.layout(object.frame).size) }
+}
+
+proof fn number_is_alike(a: Task, b: Task, frame: Int, at: Int, width: Size) {
+  require a.stack.size == b.stack.size
+    and a.frame_start(frame) - a.address == b.frame_start(frame) - b.address
+  require every i in at..at + width { a.byte(frame, i) == b.byte(frame, i) }
+  claim a.number(frame, at, width) == b.number(frame, at, width)
+  claim if width == 8 { a.word(frame, at) == b.word(frame, at) }
+
+  index = a.frame_start(frame) - a.address + at
+  if 0 <= index <= a.stack.size - width {
+    prove every i in 0..width { a.stack[index + i] == b.stack[index + i] } by {
+      prove a.byte(frame, at + i) == b.byte(frame, at + i)
+    }
+
+    prove a.stack[index..index + width] == b.stack[index..index + width]
+  }
+}
+
+proof fn length_is_alike(a: Task, b: Task, object: Object) {
+  require are_sound_twins(a, b) and a.needs(object, false)
+  claim a.length(object) == b.length(object)
+
+  object_is_sound(a, b, object)
+  length_is_kept(a, object)
+  if a.slot(object).length is some(length) {
+    number_is_alike(a, b, object.frame, length.offset, length.width)
+  }
+}
+
+// A tag that either of them knows is in use, and so is the same in both.
+proof fn tag_is_alike(a: Task, b: Task, object: Object, item: Int) {
+  spec slot = a.slot(object)
+
+  require are_sound_twins(a, b) and a.needs(object, false) and b.needs(object, false)
+  require a.has(object) and 0 <= item < a.item_count(object) == b.item_count(object)
+
+  claim a.tag(object, item) == b.tag(object, item)
+    or not (slot.has_case(a.tag(object, item)) or slot.has_case(b.tag(object, item)))
+
+  object_is_sound(a, b, object)
+  item_decides(a, object, item)
+  item_decides(b, object, item)
+  if slot.tag is some(tag)
+      and (slot.has_case(a.tag(object, item)) or slot.has_case(b.tag(object, item))) {
+    start = slot.item_start(item) + tag.offset
+    prove tag.offset + tag.width <= slot.size
+    prove every at in start..start + tag.width {
+      a.is_in_use(object, at) or b.is_in_use(object, at)
+    }
+
+    number_is_alike(a, b, object.frame, start, tag.width)
+  }
+}
+
+pub proof fn pointer_is_in_use(task: Task, object: Object, at: Int, is_cursor: Bool) {
+  spec slot = task.slot(object)
+
+  require fits(slot, end_of(slot)) and task.has_pointer(object, at, is_cursor)
+
+  claim every i in at..at + 8 { task.is_in_use(object, i) }
+
+  prove every item in 0..task.item_count(object) {
+    every i in at..at + 8 {
+      if slot.item_has_pointer(task.tag(object, item), at - slot.item_start(item), is_cursor) {
+        slot.item_uses(task.tag(object, item), i - slot.item_start(item))
+      }
+    }
+  }
+}
+
+spec fn have_alike(a: Task, b: Task, object: Object) -> Bool {
+  a.is_faulty(object) == b.is_faulty(object)
+    and (every at: Int { a.is_in_use(object, at) == b.is_in_use(object, at) })
+    and every at: Int {
+      every is_cursor: Bool {
+        a.has_pointer(object, at, is_cursor) == b.has_pointer(object, at, is_cursor)
+          and if a.has_pointer(object, at, is_cursor) {
+            a.word(object.frame, at) == b.word(object.frame, at)
+          }
+      }
+    }
+}
+
+proof fn object_is_alike(a: Task, b: Task, object: Object) {
+  spec slot = a.slot(object)
+
+  require are_sound_twins(a, b) and a.needs(object, false) and b.needs(object, false)
+
+  claim have_alike(a, b, object)
+
+  object_is_sound(a, b, object)
+  length_is_alike(a, b, object)
+  prove every item in 0..a.item_count(object) {
+    a.tag(object, item) == b.tag(object, item)
+      or not (slot.has_case(a.tag(object, item)) or slot.has_case(b.tag(object, item)))
+  } by {
+    tag_is_alike(a, b, object, item)
+  }
+
+  use_is_alike(a, b, object)
+  prove every at: Int {
+    every is_cursor: Bool {
+      if a.has_pointer(object, at, is_cursor) {
+        a.word(object.frame, at) == b.word(object.frame, at)
+      }
+    }
+  } by {
+    use_stays_inside(a, object)
+    pointer_is_in_use(a, object, at, is_cursor)
+    number_is_alike(a, b, object.frame, at, 8)
+  }
+}
+
+proof fn use_is_alike(a: Task, b: Task, object: Object) {
+  spec slot = a.slot(object)
+
+  require identical(slot, b.slot(object)) and a.length(object) == b.length(object)
+  require every item in 0..a.item_count(object) {
+    a.tag(object, item) == b.tag(object, item)
+      or not (slot.has_case(a.tag(object, item)) or slot.has_case(b.tag(object, item)))
+  }
+
+  claim a.is_faulty(object) == b.is_faulty(object)
+  claim every at: Int { a.is_in_use(object, at) == b.is_in_use(object, at) }
+  claim every at: Int {
+    every is_cursor: Bool {
+      a.has_pointer(object, at, is_cursor) == b.has_pointer(object, at, is_cursor)
+    }
+  }
+}
+
+proof fn places_are_alike(a: Task, b: Task) {
+  require identical(Task { ..a, stack: b.stack }, b) and a.stack.size == b.stack.size
+  claim a.is_well_placed() == b.is_well_placed()
+  claim every pointer: Pointer {
+    every object: Object { a.points_to(pointer, object) == b.points_to(pointer, object) }
+  }
+
+  claim every pointer: Pointer { a.points_to_any(pointer) == b.points_to_any(pointer) }
+}
+
+proof fn alignment_is_alike(a: Task, b: Task, count: Int) {
+  require identical(Task { ..a, stack: b.stack }, b)
+  decreases max(count, 0)
+  claim a.alignment_of_first(count) == b.alignment_of_first(count)
+
+  if count > 0 { alignment_is_alike(a, b, count - 1) }
+}
+
+proof fn chain_is_alike(a: Task, b: Task, chain: Chain, end: Object, surely: Bool, at: Int) {
+  require are_sound_twins(a, b)
+    and a.is_chain_to(chain, end, surely)
+    and 0 <= at < chain.objects.size
+  decreases at
+  claim a.needs(chain.objects[at], surely) and b.needs(chain.objects[at], surely)
+
+  if at == 0 {
+    live_is_needed(a, surely)
+    live_is_needed(b, surely)
+  } else {
+    (owner, object) = (chain.objects[at - 1], chain.objects[at])
+    chain_is_alike(a, b, chain, end, surely, at - 1)
+    surely_needed_is_needed(a)
+    surely_needed_is_needed(b)
+    object_is_alike(a, b, owner)
+    link_is_alike(a, b, owner, object, surely)
+    link_is_needed(a, owner, object, surely)
+    link_is_needed(b, owner, object, surely)
+  }
+}
+
+proof fn link_is_alike(a: Task, b: Task, owner: Object, object: Object, surely: Bool) {
+  require identical(Task { ..a, stack: b.stack }, b) and a.stack.size == b.stack.size
+  require have_alike(a, b, owner) and a.links(owner, object, surely)
+  claim b.links(owner, object, surely)
+
+  places_are_alike(a, b)
+  prove a.ties(owner, object) == b.ties(owner, object)
+  prove every pointer: Pointer {
+    if a.holds(owner, pointer) { b.holds(owner, pointer) }
+  }
+}
+
+// Whatever the first needs, the second needs too, and makes the same of.
+proof fn needs_are_alike(a: Task, b: Task, surely: Bool) {
+  require are_sound_twins(a, b)
+  claim every object: Object {
+    if a.needs(object, surely) { b.needs(object, surely) and have_alike(a, b, object) }
+  } by {
+    prove every chain: Chain {
+      if a.is_chain_to(chain, object, surely) { b.needs(object, surely) }
+    } by {
+      chain_is_alike(a, b, chain, object, surely, chain.objects.size - 1)
+    }
+
+    prove b.needs(object, surely)
+    surely_needed_is_needed(a)
+    surely_needed_is_needed(b)
+    object_is_alike(a, b, object)
+  }
+}
+
+proof fn twin_is_frozen(a: Task, b: Task) {
+  require are_sound_twins(a, b)
+  claim if b.can_be_frozen() { a.can_be_frozen() }
+
+  places_are_alike(a, b)
+  needs_are_alike(a, b, true)
+  prove every pointer: Pointer {
+    if a.uses(pointer, true) { b.uses(pointer, true) }
+  }
+}
+
+pub proof fn twins_are_accepted_alike(a: Task, b: Task) {
+  require are_sound_twins(a, b)
+  claim a.can_be_frozen() == b.can_be_frozen()
+  claim a.alignment() == b.alignment() and a.room_size() == b.room_size()
+
+  prove are_sound_twins(b, a)
+
+  twin_is_frozen(a, b)
+  twin_is_frozen(b, a)
+  alignment_is_alike(a, b, a.frames.size)
+}
+
+// Both have been moved to the same address, over the same bytes.
+pub spec fn are_moves_of_twins(
+  a: Task,
+  b: Task,
+  new_a: Task,
+  new_b: Task,
+  overwritten: [u8],
+) -> Bool {
+  are_sound_twins(a, b)
+    and new_a.is_move_of(a, overwritten)
+    and new_b.is_move_of(b, overwritten)
+    and new_a.address == new_b.address
+    and new_a.frames == new_b.frames
+}
+
+proof fn pointer_comes_back_alike(
+  a: Task,
+  b: Task,
+  new_a: Task,
+  new_b: Task,
+  pointer: Pointer,
+  now_a: Int,
+  now_b: Int,
+) {
+  require identical(Task { ..a, stack: b.stack }, b) and a.stack.size == b.stack.size
+  require identical(Task { ..new_a, stack: new_b.stack }, new_b)
+  require new_a.has_repaired(a, pointer, now_a) and new_b.has_repaired(b, pointer, now_b)
+  claim now_a == now_b
+
+  places_are_alike(a, b)
+}
+
+proof fn word_has_bytes(a: [u8], b: [u8], at: Int) {
+  require 0 <= at <= a.size - 8 and a.size == b.size and a.load_le64(at) == b.load_le64(at)
+  claim every i in at..at + 8 { a[i] == b[i] }
+}
+
+proof fn byte_comes_back_alike(
+  a: Task,
+  b: Task,
+  new_a: Task,
+  new_b: Task,
+  overwritten: [u8],
+  object: Object,
+  at: Int,
+) {
+  spec frame = object.frame
+
+  require are_moves_of_twins(a, b, new_a, new_b, overwritten) and a.has(object)
+  require a.needs(object, false) and a.is_in_use(object, at)
+
+  claim new_a.byte(frame, at) == new_b.byte(frame, at)
+
+  object_is_sound(a, b, object)
+  use_stays_inside(a, object)
+  needs_are_alike(a, b, false)
+  prove b.needs(object, false) and have_alike(a, b, object)
+  prove identical(Task { ..new_a, stack: new_b.stack }, new_b)
+  prove new_a.is_frame_well_placed(frame) and identical(new_a.layout(frame), a.layout(frame))
+  prove every start in at - 7..=at {
+    every is_cursor: Bool {
+      if a.has_pointer(object, start, is_cursor) { new_a.byte(frame, at) == new_b.byte(frame, at) }
+    }
+  } by {
+    pointer = Pointer { target: a.word(frame, start), is_cursor }
+    prove new_a.has_pointers_of(a, object) and new_b.has_pointers_of(b, object)
+    prove b.has_pointer(object, start, is_cursor) and b.word(frame, start) == pointer.target
+    pointer_comes_back_alike(
+      a,
+      b,
+      new_a,
+      new_b,
+      pointer,
+      new_a.word(frame, start),
+      new_b.word(frame, start),
+    )
+    word_has_bytes(new_a.stack, new_b.stack, new_a.frame_start(frame) - new_a.address + start)
+  }
+
+  if a.has_plain_byte(object, at) {
+    prove b.has_plain_byte(object, at)
+    prove new_a.has_values_of(a, object) and new_b.has_values_of(b, object)
+    prove a.byte(frame, at) == b.byte(frame, at)
+  }
+}
+
+proof fn written_bytes_are_alike(a: Task, b: Task, new_a: Task, new_b: Task, overwritten: [u8]) {
+  require are_moves_of_twins(a, b, new_a, new_b, overwritten)
+  claim every i, byte in new_a.stack { byte == overwritten[i] or byte == new_b.stack[i] }
+
+  prove every i, byte in new_a.stack {
+    every object: Object {
+      if a.needs(object, false)
+          and new_a.start(object) <= new_a.address + i < new_a.end(object)
+          and a.is_in_use(object, new_a.address + i - new_a.frame_start(object.frame)) {
+        byte == new_b.stack[i]
+      }
+    }
+  } by {
+    byte_comes_back_alike(
+      a,
+      b,
+      new_a,
+      new_b,
+      overwritten,
+      object,
+      new_a.address + i - new_a.frame_start(object.frame),
+    )
+  }
+}
+
+pub proof fn twins_come_back_alike(a: Task, b: Task, new_a: Task, new_b: Task, overwritten: [u8]) {
+  require are_sound_twins(a, b) and new_a.address == new_b.address
+  require new_a.is_move_of(a, overwritten) and new_b.is_move_of(b, overwritten)
+  claim new_a.stack == new_b.stack and new_a.frames == new_b.frames
+
+  twins_are_accepted_alike(a, b)
+  prove a.origin() == b.origin()
+  prove new_a.frames == new_b.frames
+  prove are_sound_twins(b, a)
+  written_bytes_are_alike(a, b, new_a, new_b, overwritten)
+  written_bytes_are_alike(b, a, new_b, new_a, overwritten)
+}
