@@ -2,8 +2,8 @@
 import ./src/coding { put_pointer, read_pointer }
 import ./src/layout { end_of, fits, has_sound_lengths }
 import ./src/task {
-  are_sound_twins, twins_are_accepted_alike, twins_come_back_alike, item_decides, length_is_kept,
-  live_is_needed, targets_are_needed, untagged_items_are_whole, use_stays_inside,
+  twins_are_accepted_alike, twins_come_back_alike, item_decides, length_is_kept, live_is_needed,
+  targets_are_needed, untagged_items_are_whole, use_stays_inside,
 }
 import ./src/plan { is_in_order }
 import ./stackfreeze {
@@ -74,7 +74,6 @@ pub fn move_both(
   // Bytes that aren't in use have no effect on whether a task is moved, or on how it comes back.
   claim if a.is_twin_of(b) { result }
 
-  prove if a.is_twin_of(b) { are_sound_twins(a, b) }
   var new_a = copy memory, new_b = copy memory
   frames_a = some(move(edit freezer, first, address, frames, edit new_a, to)) catch _ { none }
   frames_b = some(move(edit freezer, second, address, frames, edit new_b, to)) catch _ { none }
@@ -237,9 +236,6 @@ proof fn one_frame_is_moved(task: Task, moved: Task, overwritten: [u8]) {
     if slot.tag is none and slot.pointers.is_empty() and slot.cursors.is_empty() {
       object = Object { frame: 0, slot: i }
       untagged_items_are_whole(task, object)
-      prove every at: Int {
-        every is_cursor: Bool { not task.has_pointer(object, at, is_cursor) }
-      }
 
       prove moved.has_values_of(task, object)
       prove every at in slot.offset..slot.item_start(task.item_count(object)) {
@@ -267,7 +263,6 @@ proof fn one_frame_is_moved(task: Task, moved: Task, overwritten: [u8]) {
     held = Pointer { target: task.word(0, at), is_cursor: false }
     item_decides(task, owner, 0)
     prove task.has_pointer(owner, at, false)
-    prove task.holds(owner, held) and task.points_to(held, Object { frame: 0, slot: j })
     targets_are_needed(task, held, false)
     prove moved.has_repaired(task, held, moved.word(0, at))
   }
@@ -317,8 +312,6 @@ proof fn lengths_are_respected(task: Task, moved: Task, overwritten: [u8]) {
       }
 
       same_number(task.stack, moved.stack, length.offset, length.width)
-      prove task.length(Object { frame: 0, slot: i })
-        == number_at(task.stack, length.offset, length.width)
     }
   }
 
@@ -329,20 +322,12 @@ proof fn lengths_are_respected(task: Task, moved: Task, overwritten: [u8]) {
   } by {
     slot_is_placed(task, moved, overwritten, i)
     use_stays_inside(task, Object { frame: 0, slot: i })
-    prove every object: Object {
-      if moved.start(object) <= moved.address + at < moved.end(object) {
-        object == Object { frame: 0, slot: i }
-      }
-    }
   }
 }
 
 proof fn same_number(a: [u8], b: [u8], at: Int, width: Size) {
   require 0 <= at and width > 0 and every i in at..at + width { a.get(i) == b.get(i) }
   claim number_at(a, at, width) == number_at(b, at, width)
-
-  prove a.get(at + width - 1) == b.get(at + width - 1)
-  prove if at + width <= a.size { a[at..at + width] == b[at..at + width] }
 }
 
 proof fn tags_are_respected(task: Task, moved: Task, overwritten: [u8]) {

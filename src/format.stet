@@ -3,8 +3,8 @@
 part proofs/format
 
 import ./block { add_to_hash, hash_keeps_difference }
-import ./coding { both_appear, number_bytes, pointer_bytes }
-import ./items { ItemPlan, are_cases_of, saves_item }
+import ./coding { number_bytes, pointer_bytes }
+import ./items { ItemPlan, saves_item }
 import ./plan { Field, FramePlan, Plan, Run, Saving, layouts_of }
 import ./task { Object, Pointer, Task }
 

@@ -4,19 +4,18 @@ part proofs/freezing, proofs/following
 import ./block { Block, Frame, Header, Room, add_to_hash, is_addressable, masks_align, put_header }
 import ./coding { put_number, put_pointer }
 import ./format {
-  Contents, all_live_bytes, case_index, case_is_planned, end_before, first_items_bytes, frame_bytes,
-  hash_of, header_bytes, item_bytes, items_bytes, live_bytes, part_bytes, place_bytes, places_bytes,
+  Contents, all_live_bytes, case_index, case_is_planned, end_before, first_items_bytes, hash_of,
+  header_bytes, item_bytes, items_bytes, live_bytes, part_bytes, place_bytes, places_bytes,
   plain_items_have_no_pointers, pointer_in, reached_bytes, run_bytes, saved_pointer, slot_bytes,
 }
-import ./items { ItemPlan, are_cases_of, load_unsigned, saves_item }
-import ./layout { are_tied, end_of, fits, has_sound_lengths }
+import ./items { ItemPlan, load_unsigned, saves_item }
+import ./layout { are_tied, fits, has_sound_lengths }
 import ./plan {
-  Field, FramePlan, Plan, are_always_kept, are_ties_of, is_in_order, is_in_part,
-  is_kept_beside_live, layouts_of, slots_are_few,
+  FramePlan, Plan, are_always_kept, are_ties_of, is_in_order, is_in_part, layouts_of, slots_are_few,
 }
 import ./task {
-  Object, Pointer, Task, closed_has_needed, fixed_slot_is_whole, item_decides, item_stays_inside,
-  live_is_needed, surely_needed_is_needed, targets_are_needed, ties_are_needed, use_stays_inside,
+  Object, Pointer, Task, closed_has_needed, fixed_slot_is_whole, item_decides, live_is_needed,
+  surely_needed_is_needed, targets_are_needed, ties_are_needed, use_stays_inside,
 }
 
 // A case's number is a frame's position in the caller's list.
@@ -231,10 +230,10 @@ fn Workspace.save_live(edit self, source: Source) fails FreezeError {
   claim if succeeds { @out == old @out + all_live_bytes(source.task, source.plans) }
 
   for frame in 0..@places.size {
+    // The block has the live plans of the frames before this one.
     invariant @out
       == old @out
         + range_list(0, frame).flat_map(each => live_bytes(source.task, source.plans, each))
-    invariant @is_searching(source.task)
     invariant every owner: Object {
       if owner.frame < frame { @found().has_started(source.task, owner) }
     }
@@ -258,7 +257,6 @@ inline fn Workspace.save_live_of(edit self, source: Source, frame: Size) fails F
   claim if succeeds { @out == old @out + live_bytes(task, source.plans, frame) }
 
   plan = source.plans[@places[frame].layout]
-  prove identical(task.layout(frame), plan.layout)
   proof live_is_needed(task, true)
   proof plan_is_used(task, frame, plan.live, none, true)
   proof always_kept_are_needed(task, frame, plan.always_kept)
@@ -284,11 +282,12 @@ fn Workspace.save_reached(edit self, source: Source, from: Size) fails FreezeErr
   var done = from
   while done < @reached.size {
     decreases @is_reached.size - done
+
+    // The block is complete up to the slot that's next.
     invariant @has_written(source, done)
     invariant @is_searching(source.task)
       and done <= @reached.size
       and @found().has_followed(source.task, done)
-    invariant @is_certain or @candidates == old @candidates
 
     id = @reached[done]
     spec saved = objects_of(@reached)[..done]
@@ -450,8 +449,6 @@ inline fn Workspace.save_item(edit self, source: Source, id: SlotId, items: Item
     @save(source, id.frame, items.start(item), case.plan)
     proof item_is_followed(task, @found(), object, item, case.plan)
   }
-
-  proof unfold item_bytes(task, object, items, item)
 }
 
 // Returns the position of an item's case, which is past the last if it's stale and has none.
@@ -473,9 +470,7 @@ fn Workspace.case_in_use(self, source: Source, id: SlotId, items: ItemPlan, item
   at = items.start(item) + tag.offset
   value = load_unsigned(source.stack, @places[id.frame].start + at, tag.width)
   prove value == task.number(id.frame, at, tag.width)
-  prove value == task.tag(object, item)
   index = items.find_case(value)
-  prove index == case_index(task, object, items, item)
   if index == items.cases.size and @is_certain {
     fail :unknown_tag(UnknownTag { frame: id.frame, slot: items.listed_at, item, value })
   }
@@ -603,7 +598,6 @@ inline fn Workspace.keep_all(edit self, source: Source, frame: Size, slots: [Siz
   claim every slot in slots { task.is_kept(@found().reached, Object { frame, slot }) }
 
   for done, slot in slots {
-    invariant @is_searching(task) and @found().extends(task, (old self).found())
     invariant every i in 0..done {
       task.is_kept(@found().reached, Object { frame, slot: slots[i] })
     }

@@ -293,13 +293,7 @@ proof fn pointers_repeat(slot: Slot, at: Int, in_item: Int) {
   claim slot.has_plain_byte(at) == every offset in words { not offset <= in_item < offset + 8 }
 
   item = (at - slot.offset) / slot.size
-  prove 0 <= item < slot.count and at == slot.offset + item * slot.size + in_item
   item_has_pointers(slot, item)
-  prove every other in 0..slot.count {
-    every offset in words {
-      if 0 <= at - (slot.offset + other * slot.size + offset) < 8 { other == item }
-    }
-  }
 }
 
 proof fn item_has_pointers(slot: Slot, item: Int) {

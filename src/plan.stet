@@ -180,7 +180,6 @@ pub fn FramePlan.new(layout: Layout) -> FramePlan fails BadLayout {
 
   in_order = Layout { ..layout, slots: layout.slots.sorted_by(slot => slot.offset) }
   listed_at = layout.slots.sorted_indexes((a, b) => a.offset < b.offset)
-  proof reordering_keeps_lengths(layout, in_order)
   ties = ties_of(in_order)
   slots = planned_slots(in_order, listed_at, ties)
   cell_shift = cell_shift_for(layout.size, slots.size)
@@ -195,14 +194,6 @@ pub fn FramePlan.new(layout: Layout) -> FramePlan fails BadLayout {
     fingerprint: fingerprint_of(in_order),
     layout: proof_only(in_order),
   }
-}
-
-proof fn reordering_keeps_lengths(layout: Layout, in_order: Layout) {
-  require is_permutation(in_order.slots, layout.slots) and has_sound_lengths(layout)
-  claim has_sound_lengths(in_order)
-
-  prove every slot in layout.slots { in_order.slots.has(slot) }
-  prove every slot in in_order.slots { layout.slots.has(slot) }
 }
 
 // The order that a tag's cases were listed in makes no difference, as they're planned by value.
@@ -249,7 +240,6 @@ fn ties_of(layout: Layout) -> List<List<Size>> {
 
   var ties = List.filled(layout.slots.size, List<Size>())
   for index, slot in layout.slots {
-    invariant ties.size == layout.slots.size
     invariant every i, tied in ties {
       every j in tied {
         j < layout.slots.size and are_tied(layout.slots[i], layout.slots[j])
@@ -285,7 +275,6 @@ fn always_kept(layout: Layout, ties: [List<Size>]) -> List<Size> {
 
   var kept = List<Size>()
   for index, slot in layout.slots {
-    invariant every i in kept { is_kept_beside_live(layout, i) }
     invariant every i in 0..index {
       if layout.slots[i].is_always_in_use() {
         every j in ties[i] { kept.has(j) }

@@ -2,15 +2,12 @@
 part proofs/frames, proofs/items, proofs/parts, proofs/restoring
 
 import ./block { Block, Frame, LayoutId, Room, add_to_hash, is_addressable, masks_align }
-import ./coding {
-  both_appear, number_bytes, piece_appears, pointer_bytes, read_number, read_pointer,
-}
+import ./coding { number_bytes, piece_appears, pointer_bytes, read_number, read_pointer }
 import ./format {
   Contents, alignment_is_strictest, end_before, hash_of, header_bytes, layout_id, place_bytes,
-  places_bytes, room_is_sound, sections_appear, all_live_bytes, all_reached_bytes, live_bytes,
-  part_bytes, pointer_in, reached_bytes, run_bytes, saved_pointer, wrong_layout_shows, case_index,
-  case_is_planned, first_items_bytes, frame_bytes, item_bytes, items_bytes,
-  plain_items_have_no_pointers, slot_bytes,
+  room_is_sound, sections_appear, all_reached_bytes, live_bytes, part_bytes, pointer_in,
+  reached_bytes, run_bytes, saved_pointer, wrong_layout_shows, case_index, case_is_planned,
+  first_items_bytes, frame_bytes, item_bytes, items_bytes, plain_items_have_no_pointers, slot_bytes,
 }
 import ./items { ItemPlan, saves_item }
 import ./plan { Field, FramePlan, Plan, Run, Saving, is_in_order, is_in_part }
@@ -276,9 +273,7 @@ fn restore_items(
     return
   }
 
-  proof if is_next { items_start(turn, stack) }
   for item in 0..count {
-    invariant at >= first
     invariant if is_next {
       at == first + first_items_bytes(task, object, items, item).size
         and turn.has_items(before, stack, item)

@@ -71,7 +71,6 @@ proof fn plan_is_followed(task: Task, found: Found, frame: Int, plan: Plan, alon
     }
   } by {
     plan_has_pointers(task, frame, plan, alone)
-    fixed_slot_is_whole(task, owner)
   }
 }
 
@@ -106,7 +105,6 @@ proof fn always_kept_are_needed(task: Task, frame: Int, kept: [Size]) {
       if live.is_live and are_tied(live, other) { task.needs(Object { frame, slot }, true) }
     }
   } by {
-    prove task.ties(Object { frame, slot: i }, Object { frame, slot })
     ties_are_needed(task, Object { frame, slot: i }, true)
   }
 }
@@ -124,19 +122,6 @@ proof fn frame_is_started(task: Task, found: Found, frame: Int, live: Plan, kept
   }
 
   plan_is_followed(task, found, frame, live, none)
-  prove every object: Object {
-    if object.frame == frame and is_kept_beside_live(layout, object.slot) {
-      task.is_kept(found.reached, object)
-    }
-  }
-
-  prove every owner: Object {
-    every object: Object {
-      if owner.frame == frame and task.slot(owner).is_always_in_use() and task.ties(owner, object) {
-        object.frame == frame and is_kept_beside_live(layout, object.slot)
-      }
-    }
-  }
 }
 
 // ## Items
@@ -194,20 +179,4 @@ proof fn items_are_read(task: Task, found: Found, object: Object) {
   require every item in 0..task.item_count(object) { found.has_read_item(task, object, item) }
 
   claim found.has_read(task, object)
-
-  prove every at: Int {
-    every pointer: Pointer {
-      every item in 0..task.item_count(object) {
-        if slot.item_has_pointer(
-          task.tag(object, item),
-          at - slot.item_start(item),
-          pointer.is_cursor,
-        ) and task.word(object.frame, at) == pointer.target {
-          item_holds(task, object, item, pointer)
-        }
-      }
-    }
-  } by {
-    item_stays_inside(slot, task.tag(object, item), at - slot.item_start(item))
-  }
 }

@@ -92,9 +92,4 @@ pub proof fn plain_items_have_no_pointers(task: Task, object: Object, items: Ite
   claim every at: Int {
     every is_cursor: Bool { not task.has_pointer(object, at, is_cursor) }
   }
-
-  prove saves_item(items.cases[0].plan, slot, 0)
-  prove every offset in slot.pointers { slot.item_has_pointer(0, offset, false) }
-  prove every offset in slot.cursors { slot.item_has_pointer(0, offset, true) }
-  prove slot.pointers.is_empty() and slot.cursors.is_empty()
 }

@@ -1,19 +1,6 @@
 // Lemmas about which of an object's bytes are in use.
 part of task
 
-pub proof fn item_stays_inside(slot: Slot, value: Int, at: Int) {
-  require fits(slot, end_of(slot))
-  claim if slot.item_uses(value, at) { 0 <= at < slot.size }
-  claim if slot.item_has_pointer(value, at, false) or slot.item_has_pointer(value, at, true) {
-    0 <= at <= slot.size - 8
-  }
-}
-
-pub proof fn items_are_in_order(slot: Slot, a: Int, b: Int) {
-  claim if a <= b { slot.item_start(a) <= slot.item_start(b) }
-  claim if a < b { slot.item_start(a) + slot.size <= slot.item_start(b) }
-}
-
 // No byte or pointer is in use outside the items that are.
 pub proof fn use_stays_inside(task: Task, object: Object) {
   spec slot = task.slot(object)
@@ -30,24 +17,6 @@ pub proof fn use_stays_inside(task: Task, object: Object) {
     every is_cursor: Bool {
       if task.has_pointer(object, at, is_cursor) { slot.offset <= at <= slot.item_start(count) - 8 }
     }
-  }
-
-  items_are_in_order(slot, count, slot.count)
-  prove every at: Int {
-    every item in 0..count {
-      (if slot.item_uses(task.tag(object, item), at - slot.item_start(item)) {
-        slot.offset <= at < slot.item_start(count)
-      })
-        and every is_cursor: Bool {
-          if slot.item_has_pointer(task.tag(object, item), at - slot.item_start(item), is_cursor) {
-            slot.offset <= at <= slot.item_start(count) - 8
-          }
-        }
-    }
-  } by {
-    item_stays_inside(slot, task.tag(object, item), at - slot.item_start(item))
-    items_are_in_order(slot, 0, item)
-    items_are_in_order(slot, item, count)
   }
 }
 
@@ -73,8 +42,6 @@ pub proof fn item_decides(task: Task, object: Object, item: Int) {
     every is_cursor: Bool { not task.has_pointer(object, at, is_cursor) }
   }
 
-  items_are_in_order(slot, 0, item)
-  items_are_in_order(slot, item, slot.count)
   prove every at in base - 7..base + slot.size {
     every other in 0..task.item_count(object) {
       if other != item {
@@ -88,16 +55,6 @@ pub proof fn item_decides(task: Task, object: Object, item: Int) {
           }
       }
     }
-  } by {
-    item_stays_inside(slot, task.tag(object, other), at - slot.item_start(other))
-    items_are_in_order(slot, item, other)
-    items_are_in_order(slot, other, item)
-  }
-
-  prove every at in base - 7..base {
-    every is_cursor: Bool { not slot.item_has_pointer(value, at - base, is_cursor) }
-  } by {
-    item_stays_inside(slot, value, at - base)
   }
 }
 
@@ -111,7 +68,6 @@ pub proof fn untagged_items_are_whole(task: Task, object: Object) {
     task.is_in_use(object, at) == (slot.offset <= at < slot.item_start(count))
   }
 
-  use_stays_inside(task, object)
   prove every at in slot.offset..slot.item_start(count) { task.is_in_use(object, at) } by {
     item = (at - slot.offset) / slot.size
     prove 0 <= item < count and slot.item_uses(task.tag(object, item), at - slot.item_start(item))

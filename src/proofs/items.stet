@@ -49,7 +49,6 @@ proof fn turn_fits(turn: Turn) {
   claim fits(turn.slot(), task.layout(frame).size) and 0 <= turn.count() <= turn.slot().count
   claim 0 <= turn.start() <= 1 << 57
 
-  frame_is_planned(turn.contents, frame)
   room_is_sound(turn.contents)
 }
 
@@ -70,9 +69,6 @@ proof fn items_appear(turn: Turn, items: ItemPlan, bytes: [u8], at: Int) {
   claim if items.is_plain() { rest.size == count * items.size }
 
   turn_fits(turn)
-  use_stays_inside(task, object)
-  unfold items_bytes(task, object, items)
-  both_appear(bytes, number_bytes(count), rest, at)
 }
 
 proof fn item_appears(turn: Turn, items: ItemPlan, bytes: [u8], first: Int, item: Int) {
@@ -96,21 +92,10 @@ proof fn item_appears(turn: Turn, items: ItemPlan, bytes: [u8], first: Int, item
   }
 
   turn_fits(turn)
-  item_decides(task, object, item)
   case_is_planned(task, object, items, item)
   all = range_list(0, turn.count())
   piece_appears(bytes, all, each => item_bytes(task, object, items, each), first, item)
-  prove identical(all[..item], range_list(0, item))
-  prove identical(all[..item + 1], range_list(0, item + 1))
-  prove appears_at(bytes, item_bytes(task, object, items, item), at)
-  unfold item_bytes(task, object, items, item)
-  if items.cases.get(index) is some(case) {
-    prove case.plan.is_disjoint(turn.slot().size)
-    both_appear(bytes, head, piece.bytes(case.plan), at)
-  }
 }
-
-proof fn items_start(turn: Turn, stack: [u8]) { claim turn.has_items(stack, stack, 0) }
 
 proof fn item_is_restored(
   turn: Turn,
@@ -221,6 +206,5 @@ proof fn plain_items_are_restored(turn: Turn, items: ItemPlan, before: [u8], aft
     after.get(turn.start() + at) == task.byte(object.frame, at)
   }
 
-  prove turn.has_items(before, after, turn.count())
   items_end(turn, before, after)
 }

@@ -172,13 +172,6 @@ proof fn reached_appears(block: Block, count: Int) {
       block.contents.reached_at(),
       count,
     )
-    unfold reached_bytes(task, plans, object)
-    both_appear(
-      block.bytes,
-      number_bytes(object.frame) + number_bytes(object.slot),
-      slot_bytes(task, object, plans[layout_id(task, object.frame)].slots[object.slot].saving),
-      at,
-    )
   }
 }
 

@@ -150,8 +150,6 @@ proof fn step_writes(
       if task.slot(object).has_pointer(at, is_cursor) { plan.has_pointer(at, is_cursor) }
     }
   }
-
-  unfold move.has_object(after, object)
 }
 
 proof fn plan_is_step(
@@ -203,8 +201,6 @@ proof fn covered_is_spanned(contents: Contents, move: Move, object: Object) {
     if move.covers(object, i) { move.spans(object, i) }
   }
 
-  frame_is_planned(contents, object.frame)
-  room_is_sound(contents)
   use_stays_inside(move.task, object)
 }
 

@@ -19,26 +19,13 @@ proof fn number_is_alike(a: Task, b: Task, frame: Int, at: Int, width: Size) {
   require every i in at..at + width { a.byte(frame, i) == b.byte(frame, i) }
   claim a.number(frame, at, width) == b.number(frame, at, width)
   claim if width == 8 { a.word(frame, at) == b.word(frame, at) }
-
-  index = a.frame_start(frame) - a.address + at
-  if 0 <= index <= a.stack.size - width {
-    prove every i in 0..width { a.stack[index + i] == b.stack[index + i] } by {
-      prove a.byte(frame, at + i) == b.byte(frame, at + i)
-    }
-
-    prove a.stack[index..index + width] == b.stack[index..index + width]
-  }
 }
 
 proof fn length_is_alike(a: Task, b: Task, object: Object) {
   require are_sound_twins(a, b) and a.needs(object, false)
   claim a.length(object) == b.length(object)
 
-  object_is_sound(a, b, object)
   length_is_kept(a, object)
-  if a.slot(object).length is some(length) {
-    number_is_alike(a, b, object.frame, length.offset, length.width)
-  }
 }
 
 // A tag that either of them knows is in use, and so is the same in both.
@@ -57,10 +44,6 @@ proof fn tag_is_alike(a: Task, b: Task, object: Object, item: Int) {
   if slot.tag is some(tag)
       and (slot.has_case(a.tag(object, item)) or slot.has_case(b.tag(object, item))) {
     start = slot.item_start(item) + tag.offset
-    prove tag.offset + tag.width <= slot.size
-    prove every at in start..start + tag.width {
-      a.is_in_use(object, at) or b.is_in_use(object, at)
-    }
 
     number_is_alike(a, b, object.frame, start, tag.width)
   }
@@ -72,14 +55,6 @@ pub proof fn pointer_is_in_use(task: Task, object: Object, at: Int, is_cursor: B
   require fits(slot, end_of(slot)) and task.has_pointer(object, at, is_cursor)
 
   claim every i in at..at + 8 { task.is_in_use(object, i) }
-
-  prove every item in 0..task.item_count(object) {
-    every i in at..at + 8 {
-      if slot.item_has_pointer(task.tag(object, item), at - slot.item_start(item), is_cursor) {
-        slot.item_uses(task.tag(object, item), i - slot.item_start(item))
-      }
-    }
-  }
 }
 
 spec fn have_alike(a: Task, b: Task, object: Object) -> Bool {
@@ -119,7 +94,6 @@ proof fn object_is_alike(a: Task, b: Task, object: Object) {
       }
     }
   } by {
-    use_stays_inside(a, object)
     pointer_is_in_use(a, object, at, is_cursor)
     number_is_alike(a, b, object.frame, at, 8)
   }
@@ -153,14 +127,6 @@ proof fn places_are_alike(a: Task, b: Task) {
   claim every pointer: Pointer { a.points_to_any(pointer) == b.points_to_any(pointer) }
 }
 
-proof fn alignment_is_alike(a: Task, b: Task, count: Int) {
-  require identical(Task { ..a, stack: b.stack }, b)
-  decreases max(count, 0)
-  claim a.alignment_of_first(count) == b.alignment_of_first(count)
-
-  if count > 0 { alignment_is_alike(a, b, count - 1) }
-}
-
 proof fn chain_is_alike(a: Task, b: Task, chain: Chain, end: Object, surely: Bool, at: Int) {
   require are_sound_twins(a, b)
     and a.is_chain_to(chain, end, surely)
@@ -179,7 +145,6 @@ proof fn chain_is_alike(a: Task, b: Task, chain: Chain, end: Object, surely: Boo
     object_is_alike(a, b, owner)
     link_is_alike(a, b, owner, object, surely)
     link_is_needed(a, owner, object, surely)
-    link_is_needed(b, owner, object, surely)
   }
 }
 
@@ -207,7 +172,6 @@ proof fn needs_are_alike(a: Task, b: Task, surely: Bool) {
       chain_is_alike(a, b, chain, object, surely, chain.objects.size - 1)
     }
 
-    prove b.needs(object, surely)
     surely_needed_is_needed(a)
     surely_needed_is_needed(b)
     object_is_alike(a, b, object)
@@ -232,9 +196,9 @@ pub proof fn twins_are_accepted_alike(a: Task, b: Task) {
 
   prove are_sound_twins(b, a)
 
+  // Being twins goes both ways.
   twin_is_frozen(a, b)
   twin_is_frozen(b, a)
-  alignment_is_alike(a, b, a.frames.size)
 }
 
 // Both have been moved to the same address, over the same bytes.
@@ -265,8 +229,6 @@ proof fn pointer_comes_back_alike(
   require identical(Task { ..new_a, stack: new_b.stack }, new_b)
   require new_a.has_repaired(a, pointer, now_a) and new_b.has_repaired(b, pointer, now_b)
   claim now_a == now_b
-
-  places_are_alike(a, b)
 }
 
 proof fn word_has_bytes(a: [u8], b: [u8], at: Int) {
@@ -316,11 +278,7 @@ proof fn byte_comes_back_alike(
     word_has_bytes(new_a.stack, new_b.stack, new_a.frame_start(frame) - new_a.address + start)
   }
 
-  if a.has_plain_byte(object, at) {
-    prove b.has_plain_byte(object, at)
-    prove new_a.has_values_of(a, object) and new_b.has_values_of(b, object)
-    prove a.byte(frame, at) == b.byte(frame, at)
-  }
+  if a.has_plain_byte(object, at) { prove b.has_plain_byte(object, at) }
 }
 
 proof fn written_bytes_are_alike(a: Task, b: Task, new_a: Task, new_b: Task, overwritten: [u8]) {
@@ -353,10 +311,6 @@ pub proof fn twins_come_back_alike(a: Task, b: Task, new_a: Task, new_b: Task, o
   require new_a.is_move_of(a, overwritten) and new_b.is_move_of(b, overwritten)
   claim new_a.stack == new_b.stack and new_a.frames == new_b.frames
 
-  twins_are_accepted_alike(a, b)
-  prove a.origin() == b.origin()
-  prove new_a.frames == new_b.frames
-  prove are_sound_twins(b, a)
   written_bytes_are_alike(a, b, new_a, new_b, overwritten)
   written_bytes_are_alike(b, a, new_b, new_a, overwritten)
 }
