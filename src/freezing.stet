@@ -1,6 +1,7 @@
 // Turns a stack into a block, in one pass over what's kept.
 part proofs/freezing, proofs/following
 
+import hint
 import ./block { Block, Frame, Header, Room, add_to_hash, is_addressable, masks_align, put_header }
 import ./coding { put_number, put_pointer }
 import ./format {
@@ -261,12 +262,12 @@ inline fn Workspace.save_live_of(edit self, source: Source, frame: Size) fails F
   proof plan_is_used(task, frame, plan.live, none, true)
   proof always_kept_are_needed(task, frame, plan.always_kept)
   @save(source, frame, 0, plan.live)
-  @keep_all(source, frame, plan.always_kept)
+  if not plan.always_kept.is_empty() { @keep_all(source, frame, plan.always_kept) }
   proof frame_is_started(task, @found(), frame, plan.live, plan.always_kept)
 }
 
 // Saving a slot may reach more of them, so the list grows as it's read.
-fn Workspace.save_reached(edit self, source: Source, from: Size) fails FreezeError {
+inline fn Workspace.save_reached(edit self, source: Source, from: Size) fails FreezeError {
   proved require @is_searching(source.task)
     and from <= @reached.size
     and @found().has_followed(source.task, from)
@@ -340,10 +341,11 @@ inline fn Workspace.save_slot(edit self, source: Source, id: SlotId) fails Freez
   put_number(edit @out, id.slot)
   frame_plan = source.plans[@places[id.frame].layout]
   slot = frame_plan.slots[id.slot]
+  ties = frame_plan.tied_to(id.slot)
   prove identical(task.layout(id.frame), frame_plan.layout)
-  proof ties_are_listed(task, object, slot.ties)
+  proof ties_are_listed(task, object, ties)
   proof ties_are_needed(task, object, @is_certain)
-  @keep_all(source, id.frame, slot.ties)
+  if not ties.is_empty() { @keep_all(source, id.frame, ties) }
   prove @found().has_ties_of(task, object)
   spec named = @out
   match slot.saving {
@@ -378,6 +380,8 @@ fn Workspace.save_items(edit self, source: Source, id: SlotId, items: ItemPlan) 
   claim if succeeds { @found().has_read(task, object) }
   claim if succeeds { @out == old @out + items_bytes(task, object, items) }
 
+  // If this were inlined, frames with no lengths or tags would pay for its registers.
+  hint.no_inline()
   count = @count_in_use(source, id, items)
   put_number(edit @out, count)
   proof use_stays_inside(task, object)
@@ -586,7 +590,8 @@ fn Workspace.follow(edit self, source: Source, offset: Int, is_cursor: Bool) -> 
   here is not none or before is not none
 }
 
-inline fn Workspace.keep_all(edit self, source: Source, frame: Size, slots: [Size]) {
+// Callers skip this for an empty list, so that frames with no lengths or tags make no call.
+fn Workspace.keep_all(edit self, source: Source, frame: Size, slots: [Size]) {
   spec task = source.task
 
   proved require @is_searching(task) and frame < @places.size
@@ -597,6 +602,7 @@ inline fn Workspace.keep_all(edit self, source: Source, frame: Size, slots: [Siz
   claim @is_searching(task) and @found().extends(task, (old self).found())
   claim every slot in slots { task.is_kept(@found().reached, Object { frame, slot }) }
 
+  hint.no_inline()
   for done, slot in slots {
     invariant every i in 0..done {
       task.is_kept(@found().reached, Object { frame, slot: slots[i] })

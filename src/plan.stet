@@ -79,19 +79,12 @@ pub spec fn Saving.is_for(self, layout: Layout, index: Int) -> Bool {
   }
 }
 
-pub data PlannedSlot {
-  start: Size,
-  end: Size,
-  saving: Saving,
-  // What's kept with it: the slot that holds its length, or the arrays whose lengths it holds.
-  ties: List<Size>,
-}
+pub data PlannedSlot { start: Size, end: Size, saving: Saving }
 
 spec fn PlannedSlot.is_for(self, layout: Layout, index: Int) -> Bool {
   layout.slots.get(index) is some(slot)
     and @start == slot.offset
     and @end == end_of(slot)
-    and are_ties_of(@ties, layout, index)
     and @saving.is_for(layout, index)
 }
 
@@ -128,6 +121,9 @@ pub type FramePlan {
   // The other slots that are kept whatever the frame holds.
   pub readonly always_kept: List<Size>,
   pub readonly slots: List<PlannedSlot>,
+  // For each slot, the one that holds its length, or the arrays whose lengths it holds. If there
+  // are no lengths, this is empty, so that a freeze has no more memory to read.
+  ties: List<List<Size>>,
   // The frame is cut into cells of 2^cell_shift bytes. For each, the first slot that ends after the
   // cell's start, which is where a search begins.
   first_slots: List<u32>,
@@ -139,6 +135,7 @@ pub type FramePlan {
   claim is_in_order(@layout) and has_sound_lengths(@layout)
   claim @live.saves(@layout, none) and are_always_kept(@always_kept, @layout)
   claim @slots.size == @layout.slots.size and every i, slot in @slots { slot.is_for(@layout, i) }
+  claim every i in 0..@slots.size { are_ties_of(@ties.get(i) else [], @layout, i) }
   claim is_index_of(@first_slots, @cell_shift, @slots, @size)
 
 pub spec fn layouts_of(plans: [FramePlan]) -> List<Layout> { plans.map(plan => plan.layout) }
@@ -181,7 +178,7 @@ pub fn FramePlan.new(layout: Layout) -> FramePlan fails BadLayout {
   in_order = Layout { ..layout, slots: layout.slots.sorted_by(slot => slot.offset) }
   listed_at = layout.slots.sorted_indexes((a, b) => a.offset < b.offset)
   ties = ties_of(in_order)
-  slots = planned_slots(in_order, listed_at, ties)
+  slots = planned_slots(in_order, listed_at)
   cell_shift = cell_shift_for(layout.size, slots.size)
   FramePlan {
     size: layout.size,
@@ -190,6 +187,7 @@ pub fn FramePlan.new(layout: Layout) -> FramePlan fails BadLayout {
     always_kept: always_kept(in_order, ties),
     first_slots: index_of(slots, layout.size, cell_shift),
     slots,
+    ties: if ties.all(tied => tied.is_empty()) { [] } else { ties },
     cell_shift,
     fingerprint: fingerprint_of(in_order),
     layout: proof_only(in_order),
@@ -294,10 +292,8 @@ fn always_kept(layout: Layout, ties: [List<Size>]) -> List<Size> {
 }
 
 // `listed_at` has each slot's position in the caller's list.
-fn planned_slots(layout: Layout, listed_at: [Int], ties: [List<Size>]) -> List<PlannedSlot> {
+fn planned_slots(layout: Layout, listed_at: [Int]) -> List<PlannedSlot> {
   proved require is_in_order(layout)
-  proved require ties.size == layout.slots.size
-    and every i, tied in ties { are_ties_of(tied, layout, i) }
   claim result.size == layout.slots.size and every i, slot in result { slot.is_for(layout, i) }
 
   var slots = List<PlannedSlot>()
@@ -310,7 +306,7 @@ fn planned_slots(layout: Layout, listed_at: [Int], ties: [List<Size>]) -> List<P
       :whole(plan_alone(layout, index))
     }
 
-    slots.push(PlannedSlot { start: slot.offset, end: slot.end(), saving, ties: ties[index] })
+    slots.push(PlannedSlot { start: slot.offset, end: slot.end(), saving })
   }
 
   slots
@@ -353,6 +349,13 @@ pub inline fn FramePlan.slot_at(self, offset: Int) -> Size? {
   }
 
   if index < @slots.size and @slots[index].start <= offset { index } else { none }
+}
+
+// Returns the slots that are kept with this one.
+pub inline fn FramePlan.tied_to(self, slot: Size) -> [Size] {
+  claim if slot < @slots.size { are_ties_of(result, @layout, slot) }
+
+  if slot < @ties.size { @ties[slot] } else { [] }
 }
 
 // The slot has to come after those that were added before.
