@@ -45,32 +45,94 @@ demo/ is a notification service with a million waiting tasks, whose stacks grow 
 - A slot is one object, and is kept or dropped whole. For an array, `size` and `pointers` describe one item, and `count` says how many there are.
 - A slot that isn't live is still kept if a pointer in a kept slot leads to any of its bytes. So declare every slot whose address is taken. A pointer that leads into the stack but to no slot makes `freeze` fail.
 - Pointers have 64 bits, lowest byte first, and needn't be aligned. One that may be just past its object, as the end of a range is, goes in `cursors` and not in `pointers`.
-- A field that's declared as a pointer has to hold one, or null, whenever its slot is kept. There are no unions, so give each case a layout of its own.
+- A field that's declared as a pointer has to hold one, or null, whenever it's in use and its slot is kept. If it only sometimes does, give its slot a length or a tag.
 - Spill the task's registers into a frame before you freeze it. Pointers to the stack from other memory aren't repaired.
 
+## Lengths and tags
+A frame's own contents can say how much of a slot is *in use*. Bytes that aren't in use aren't saved, followed or written by a thaw, so they may hold anything.
+
+```stet
+import scope/stackfreeze { Case, Frame, Freezer, Layout, Length, Slot, Tag }
+
+fn main() {
+  var freezer = Freezer.new()
+  reading = freezer.add_layout(Layout {
+    size: 4120,
+    slots: [
+      // A buffer, with its length in another slot.
+      Slot { offset: 0, size: 8, is_live: true },
+      Slot {
+        offset: 8,
+        size: 1,
+        count: 4096,
+        is_live: true,
+        length: Length { offset: 0, width: 8 },
+      },
+
+      // A union of nothing, an integer and a pointer, with its tag in its first byte.
+      Slot {
+        offset: 4104,
+        size: 16,
+        is_live: true,
+        tag: Tag {
+          offset: 0,
+          width: 1,
+          cases: [
+            Case { value: 0, size: 0 },
+            Case { value: 1, size: 16 },
+            Case { value: 2, size: 16, pointers: [8] },
+          ],
+        },
+      },
+    ],
+  })
+
+  var stack = List.filled(8192, u8(0))
+  stack.store_le64(0, 12)
+  stack[8..20].copy_from("hello, world")
+  stack[4104] = 2
+  stack.store_le64(4112, 0x1000 + 15)  // With the tag 1, this would come back unchanged.
+  block = freezer.freeze(stack, 0x1000, [Frame { layout: reading, address: 0x1000 }])
+
+  var other = List.filled(block.room().size, u8(0))
+  _ = freezer.thaw(block, edit other, 0x9000)
+  pointer = Int(other.load_le64(4112) - 0x9000)
+  Console.print("{block.size()} bytes: {other[pointer..20].utf8_lossy()}")  // 47 bytes: world
+}
+```
+
+- A length or a tag is an unsigned number of 1, 2, 4 or 8 bytes, lowest byte first, at any alignment.
+- **A length** is at an offset in the frame, and says how many items, from the first, are in use. It lies wholly in one other slot, outside its pointers and cursors, and that slot has no length or tag. Arrays may share a length. If an array or its length's slot is kept, so is the other.
+- **A tag** is at an offset in each item, and picks that item's case. The tag and the case's `size` bytes from the item's start are in use, and only that case's `pointers` and `cursors` count. The slot itself declares none. An array may have both a length and a tag.
+- **An item has only one tag.** So a union inside a union, or two in one item, can't be described. Outside an array, give each of a record's unions a slot of its own, though a pointer to one then doesn't keep the others.
+- A pointer to bytes that aren't in use keeps their slot and is repaired, but brings no more of it into use.
+- `freeze` fails with `:length_too_large` if a kept array's length exceeds its `count`, and with `:unknown_tag` if a kept item's tag has no case. Both give the frame, the slot's position in the layout's list and the value, and the second gives the item.
+- A slot that's kept only because a cursor between two slots might belong to it, or through such a slot, may be stale, so it's never refused. There, an array with too large a length, or an item with an unknown tag, has nothing in use.
+
 ## Size and speed
-A block holds the kept slots' plain bytes, 1 to 9 bytes for each pointer (2 or 3 for most that lead into the stack), about 2 for each frame and each slot that only a pointer keeps, and a header of about 8.
+A block holds the kept slots' plain bytes in use, 1 to 9 bytes for each pointer (2 or 3 for most that lead into the stack), about 2 for each frame and each slot that only a pointer keeps, and a header of about 8. A kept slot with a length or a tag takes about 3 more, and each tagged item within its length takes 1, or more if its tag has over 127 cases. Items past a length take no space and no time.
 
 The demo's million tasks wait in 68 bytes each, and the whole run takes 0.7 s and 115 MB. bench/ has varied stacks of eight frames and 1,540 bytes, which become 480. On one core, each takes about 1.1 µs to set up and freeze, and 0.45 µs to thaw.
 
-A freezer keeps up to 32 bytes for each pointer that a layout declares, in every item of an array, whether or not it's live.
+A freezer keeps up to 32 bytes for each pointer that a layout declares, in every item of an array, whether or not it's live. For a slot with a length or a tag, it keeps them for just one item of each case.
 
 ## What's proved
-These are claims on the calls above and on `Block`, for every layout, stack and address. Their words are defined in src/task.stet and src/layout.stet, from the layouts as you declared them. A slot is *needed* if it's live, or if a chain of pointers of any length leads to it from a live one. A cursor that's where two slots touch leads to both.
+These are claims on the calls above and on `Block`, for every layout, stack and address. Their words are defined in src/task.stet and src/layout.stet, from the layouts as you declared them. A slot is *needed* if it's live, or if a chain of pointers in use, however long, leads to it from a live one. A cursor that's where two slots touch leads to both, and an array and its length's slot lead to each other.
 
 After a thaw by the freezer that froze the block, whatever else that has frozen or been given since:
-- **Every value survives.** Each byte of a needed slot that isn't part of a declared pointer is as it was. So an integer that looks like an address is never adjusted.
-- **Each pointer returns to the same byte of the same object.** That holds for every pointer in a needed slot. One that led to no slot, as null and pointers to other memory do, is as it was.
-- **Nothing but the needed slots is written.** Nor does the block hold any other slot.
+- **Every value in use survives.** Each byte in use of a needed slot that isn't part of a pointer in use is as it was. So an integer that looks like an address is never adjusted, even where another case has a pointer.
+- **Each pointer returns to the same byte of the same object.** That holds for every pointer in use in a needed slot. One that led to no slot, as null and pointers to other memory do, is as it was.
+- **Nothing is written but the needed slots' bytes in use.** Nor does the block hold any other slot.
+- **Other bytes have no effect.** Two tasks that differ only in bytes that neither of them needs and has in use are both moved or both refused, and leave the same bytes in the same memory.
 - **The frames** have their layouts, and are aligned, inside the new stack and as far apart as they were.
 
 What's accepted:
-- `add_layout` accepts a layout exactly when its alignment is a power of two, each slot has a byte and is inside the frame, each pointer is inside its item, and no two slots or pointers overlap. A refusal changes nothing.
-- `freeze` accepts a stack exactly when it avoids both ends of the address space, its frames are known, aligned, inside it and in order, and no pointer in a needed slot leads into the stack but to no slot. That last test leaves out slots that are needed only through a cursor between two slots. It always ends, and never panics.
+- `add_layout` accepts a layout exactly when its alignment is a power of two, each slot has a byte and is inside the frame, each pointer is inside its item, no two slots or pointers overlap, and each length and tag keeps the rules above. A tag also has to be inside its item and have cases, each with a value of its own that the tag can hold, no more bytes than the item, and pointers that are inside those bytes, off the tag and apart. A refusal changes nothing.
+- `freeze` accepts a stack exactly when it avoids both ends of the address space, its frames are known, aligned, inside it and in order, and no needed slot has too large a length, an unknown tag within its length, or a pointer in use that leads into the stack but to no slot. That last test leaves out slots that are needed only through a cursor between two slots. It always ends, and never panics.
 - `block.room()` gives the frames' strictest alignment, and the distance from the first frame, rounded down to that, to the end of the last. It never panics.
 - `thaw`, by that freezer, accepts memory exactly when it has that room and avoids both ends of the address space. With any freezer, it ends, never accepts other memory, and writes nothing if it refuses.
 
-proved.stet joins a freeze and a thaw into one claim. As a check on the definitions, it also proves the main promises for one frame in terms of bare bytes.
+proved.stet joins a freeze and a thaw into one claim, and compares the moves of two tasks. As a check on the definitions, it also proves the main promises for one frame in terms of bare bytes, with lengths and tags too.
 
 ## Where the proofs stop
 - They believe your layouts. A pointer that isn't declared is an integer to them, and they can't see pointers into the stack from other memory. An id that came from another freezer means this freezer's layout of that number.
@@ -79,9 +141,10 @@ proved.stet joins a freeze and a thaw into one claim. As a check on the definiti
 - A thaw with the wrong layouts is caught at run time by a 32-bit hash of each layout. If that hash differs for just one frame, the refusal is proved, however many frames there are. Hashes can also match by chance, which was measured at about one mistake in two billion. After such a miss, the thaw may write wrong bytes into the stack, or panic.
 
 ## What's only tested
-- That a second freezer with the same layouts thaws a block, and that other layouts give other hashes.
-- Which error a refusal gives, and the positions and addresses in it.
-- How many bytes a block takes.
-- That a thawed task can be frozen again. Each move that's accepted is proved. Tests have tasks take turns on stacks that are never cleared, and find that many moves give the same bytes as one, in a block of the same size.
+- That a second freezer with the same layouts thaws a block, and that other layouts, lengths, tags or cases give other hashes.
+- Which error a refusal gives, and the positions, addresses and values in it.
+- How many bytes a block takes, and that bytes which aren't in use make no difference to that.
+- That items past a length take no time.
+- That a thawed task can be frozen again. Each move that's accepted is proved. Tests have tasks take turns on stacks that are never cleared, and find that many moves give the same bytes as one, in a block of the same size. That leaves out a task that keeps a stale item with an unknown tag, since a thaw doesn't write that tag.
 
-Tests also compare every byte with a plain model (tests/), on random stacks full of integers that look like addresses. The scripts in test/ run a million tasks, and one stack of a million frames.
+Tests also compare every byte with a plain model (tests/), on random stacks full of integers that look like addresses. The scripts in test/ run a million tasks, one stack of a million frames, and a list of four million unions.

@@ -300,7 +300,7 @@ inline fn Workspace.save_reached(edit self, source: Source, from: Size) fails Fr
 }
 
 // A cursor between two slots belongs to only one of them. The other may be dead and full of stale
-// pointers, which mustn't get a sound stack refused. So these are saved last, and leniently.
+// values, which mustn't get a sound stack refused. So these are saved last, and leniently.
 fn Workspace.save_candidates(edit self, source: Source) fails FreezeError {
   proved require @is_searching(source.task) and @found().has_followed(source.task, @reached.size)
   proved require @has_written(source, @reached.size)

@@ -11,7 +11,7 @@ pub data Slot {
   // The size of one item, which for anything but an array is the size of the slot.
   size: Size,
   // Whether the task may use the slot by name after it resumes. If not, the slot is kept only when
-  // a pointer in a kept slot leads to it.
+  // a pointer in a kept slot leads to it, or it's tied to a kept slot by a length.
   is_live: Bool,
   // The number of items, if it's an array.
   count: Size = 1,
