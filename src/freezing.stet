@@ -1,7 +1,6 @@
 // Turns a stack into a block, in one pass over what's kept.
 part proofs/freezing, proofs/following
 
-import hint
 import ./block { Block, Frame, Header, Room, add_to_hash, is_addressable, masks_align, put_header }
 import ./coding { put_number, put_pointer }
 import ./format {
@@ -380,8 +379,6 @@ fn Workspace.save_items(edit self, source: Source, id: SlotId, items: ItemPlan) 
   claim if succeeds { @found().has_read(task, object) }
   claim if succeeds { @out == old @out + items_bytes(task, object, items) }
 
-  // If this were inlined, frames with no lengths or tags would pay for its registers.
-  hint.no_inline()
   count = @count_in_use(source, id, items)
   put_number(edit @out, count)
   proof use_stays_inside(task, object)
@@ -602,7 +599,6 @@ fn Workspace.keep_all(edit self, source: Source, frame: Size, slots: [Size]) {
   claim @is_searching(task) and @found().extends(task, (old self).found())
   claim every slot in slots { task.is_kept(@found().reached, Object { frame, slot }) }
 
-  hint.no_inline()
   for done, slot in slots {
     invariant every i in 0..done {
       task.is_kept(@found().reached, Object { frame, slot: slots[i] })

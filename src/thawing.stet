@@ -1,7 +1,6 @@
 // Writes a block's frames into a stack.
 part proofs/frames, proofs/items, proofs/parts, proofs/restoring
 
-import hint
 import ./block { Block, Frame, LayoutId, Room, add_to_hash, is_addressable, masks_align }
 import ./coding { number_bytes, piece_appears, pointer_bytes, read_number, read_pointer }
 import ./format {
@@ -262,8 +261,6 @@ fn restore_items(
     at == old at + items_bytes(task, object, items).size and turn.is_done(old stack, stack)
   }
 
-  // If this were inlined, frames with no lengths or tags would pay for its registers.
-  hint.no_inline()
   proof if is_next { items_appear(turn, items, bytes, at) }
   count = read_number(bytes, edit at)
   spec (first, before) = (at, stack)
