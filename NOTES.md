@@ -1,16 +1,18 @@
 # Notes
 
 ## Open questions about the spec
-- **Is a cursor in doubt where an array touches its own length's slot?** Both are kept whichever it belongs to, so they could be judged. But each is kept only because the cursor might belong to it or to the other, so they're taken to be possibly stale. A length that's too large there isn't refused, and the array has nothing in use.
+- **What should a thaw do when a pointer's new address would reach its flag bits?** With 16 of them, that's an address of 2^48 or more. The pointer can't then have both its address (rule 2) and its flags (rule 8), so the thaw is refused with `:bad_stack_address`, and writes nothing. The block can still be thawed lower down.
 
 ## Rules that must always hold
 1. Every value that's in use comes back as it was.
-2. Each pointer into the stack that's in use comes back to the same byte of the same object, at any suitably aligned address.
+2. Each pointer into the stack that's in use comes back to the same byte of the same object, at any suitably aligned address. If its flag bits leave no room for its new address, the thaw is refused.
 3. A slot that can be reached through pointers in use is kept, however long the chain. An array and its length's slot are kept or dropped together.
 4. Nothing else is ever adjusted: not an integer that looks like a stack address, even where another case has a pointer, nor a null pointer, nor a pointer to other memory.
 5. A waiting task doesn't pay for bytes that it can't use.
 6. A thaw writes only the bytes in use of the slots that were kept, and a refused thaw writes nothing.
 7. Bytes that aren't in use have no effect. Two tasks that differ only there are accepted alike, take the same space and come back the same.
+8. A pointer's flags come back exactly as they were.
+9. What the flags hold makes no difference to what's kept, or to whether a freeze is accepted.
 
 ## Other rules
 ### Pointers and cursors
@@ -18,8 +20,15 @@
 - A cursor on the very edge of the stack belongs to the slot there, so one that's really for touching memory is moved. With no slot there, it's left alone at the high edge, and refused at the low edge.
 - A pointer in use that leads into the stack, but to no slot, gets the freeze refused.
 - A slot that's kept only because a cursor might belong to it, or through such a slot, may be stale, and never gets a freeze refused. Its pointers that lead to a slot are repaired, and keep that slot too. One that leads to no slot is saved as it is. An array there with too large a length, or an item with an unknown tag, has nothing in use.
+- Where a cursor alone keeps an array and its length's slot, from just between them, both may be stale. So too large a length there isn't refused.
 - A pointer to other memory that the new stack covers comes back unchanged. The next freeze takes it for a pointer into the stack, which it moves or refuses.
 - Pointers from outside into the stack aren't repaired, and keep nothing.
+
+### Flags
+- A slot says how many top bits of its pointers are flags, from 0, the default, to 16. That holds for its pointers and cursors in every item and every case. A layout that gives more is refused, with the slot and the reason, even if the slot has no pointers.
+- A pointer's address is its value with those bits cleared. The address decides what it leads to and keeps, whether it's repaired and whether the freeze is refused, and is the target that the refusal gives.
+- A repaired pointer comes back with its new address and its old flags, and one that leads to no slot with all 64 bits as they were. Either takes at most 2 bytes more than in a slot without flags.
+- Only a pointer that's repaired can get a thaw refused for its flag bits, though it may be a stale one. The rest of the stack may be at any height.
 
 ### Lengths and tags
 - A length or a tag is an unsigned number of 1, 2, 4 or 8 bytes, lowest byte first, at any alignment.
@@ -36,4 +45,4 @@
 - A thaw leaves dead slots, padding and bytes that aren't in use as it found them, so they may hold another task's old bytes. A caller who minds that clears the stack first.
 - A stack can't start at address 0 or include the highest address, since a pointer into it, or just past it, could be taken for null.
 - A slot has at least one byte. A frame may have none, and a stack may have no frames.
-- A block can be thawed any number of times, by any freezer that was given the same layouts in the same order, with the same lengths, tags and cases. A layout's slots and a tag's cases may be listed in another order, but a slot's or a case's pointers may not. A block lives in memory only, and has no saved form.
+- A block can be thawed any number of times, by any freezer that was given the same layouts in the same order, with the same lengths, tags, cases and numbers of flag bits. A layout's slots and a tag's cases may be listed in another order, but a slot's or a case's pointers may not. A block lives in memory only, and has no saved form.
