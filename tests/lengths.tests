@@ -134,3 +134,8 @@ test "a cursor between an array and its own length leaves both in doubt" {
   (length, last) = each((u64(3), 18), (9, 15))
   expect_moved(layout, stack_with([(0, 0x1010), (8, length)]), [(0, last)], [(0, 0x9010)])
 }
+
+test "such a cursor's array has nothing in use if its length is far too large" {
+  layout = Layout { size: 40, slots: [cursor(0), number(8, false), bytes_at(16, 24, 8, false)] }
+  expect_moved(layout, stack_with([(0, 0x1010), (8, 999)]), [(0, 15)], [(0, 0x9010)])
+}
