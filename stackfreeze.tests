@@ -300,10 +300,11 @@ test "one wrong layout is noticed among several, and so are two that have change
 }
 
 // Each pair of layouts was found by a search, as one that a hash which forgets can't tell apart:
-// the first before a slot's length and tag were hashed too, and the second since.
+// the first before a slot's length and tag were hashed too, the second before its flag bits were,
+// and the third since.
 test "one wrong layout is noticed with 10,000 right ones after it" {
   size = 16_384
-  (right, wrong) = each((10_584, 12_144), (1692, 2896))
+  (right, wrong) = each((10_584, 12_144), (1692, 2896), (364, 496))
   var freezer = freezer_with([number(right)], size), other = freezer_with([number(wrong)], size)
   small = Layout { size: 8, slots: [number(0)] }
   layout = freezer.add_layout(small)

@@ -1,6 +1,7 @@
 // How a caller describes a frame at one waiting point, and what makes such a description unusable.
 
 pub const pointer_size = 8
+pub const max_flag_bits = 16
 
 // A frame at one waiting point. Its slots may be in any order, and bytes in no slot are padding.
 pub data Layout { size: Size, slots: List<Slot>, alignment: Size = 8 }
@@ -24,6 +25,9 @@ pub data Slot {
   length: Length? = none,
   // Where each item says which case it is. The slot then has no `pointers` or `cursors` of its own.
   tag: Tag? = none,
+  // How many top bits of its pointers and cursors are flags, in every item and every case. A
+  // pointer's address is its value with those bits cleared.
+  flag_bits: Size = 0,
 }
 
 // An unsigned number of 1, 2, 4 or 8 bytes, lowest byte first, at this offset in the frame. It lies
@@ -60,6 +64,7 @@ pub type BadLayout =
   | case_larger_than_item(Size)
   | pointer_outside_case(Size)
   | pointer_overlaps_tag(Size)
+  | too_many_flag_bits(Size)
 
 BadLayout is Shown {
   fn text(self) -> Text {
@@ -81,6 +86,7 @@ BadLayout is Shown {
       :case_larger_than_item(slot) => "a case of slot {slot} uses more bytes than its item has"
       :pointer_outside_case(slot) => "a pointer in slot {slot} runs past the bytes of its case"
       :pointer_overlaps_tag(slot) => "a pointer in slot {slot} overlaps its tag"
+      :too_many_flag_bits(slot) => "slot {slot} has more than {max_flag_bits} flag bits"
     }
   }
 }
@@ -184,6 +190,7 @@ pub spec fn end_of(slot: Slot) -> Int { slot.offset + slot.size * slot.count }
 
 pub spec fn fits(slot: Slot, frame_size: Int) -> Bool {
   slot.offset < end_of(slot) <= frame_size
+    and slot.flag_bits <= 16
     and words_fit(slot.pointers + slot.cursors, slot.size)
     and if slot.tag is some(tag) {
       slot.pointers.is_empty() and slot.cursors.is_empty() and tag.fits(slot.size)
@@ -307,6 +314,7 @@ fn check_slot(slot: Slot, index: Size, frame_size: Size) fails BadLayout {
 
   if slot.size == 0 or slot.count == 0 { fail :empty_slot(index) }
   if i128(slot.size) * slot.count > frame_size - slot.offset { fail :slot_outside_frame(index) }
+  if slot.flag_bits > max_flag_bits { fail :too_many_flag_bits(index) }
 
   words = slot.pointers + slot.cursors
   if slot.tag is some(tag) {

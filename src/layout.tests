@@ -146,3 +146,10 @@ test "a slot with a tag has no pointers of its own, and holds no length" {
   expect check_slots([with_words]) fails :pointers_beside_cases(0)
   expect check_slots([tagged, array_with(each(0, 8), 1)]) fails :length_misplaced(1)
 }
+
+test "a slot has at most 16 flag bits, whether or not it has pointers" {
+  slot = each(slot_at(8, 8, pointers: [0]), slot_at(8, 8))
+  check_slots([Slot { ..slot, flag_bits: each(0, 1, 16) }])
+  too_many = Slot { ..slot, flag_bits: each(17, 64, 256, 1 << 56) }
+  expect check_slots([slot_at(16, 8), too_many]) fails :too_many_flag_bits(1)
+}
