@@ -4,7 +4,11 @@
 // A pointer is one byte and then its value, lowest byte first, without the high bytes that are 0.
 // The first byte has the value's length in its low four bits. Its next bit says that the value is
 // relative, which means that it's a distance from the start of the frames and not an address.
+//
+// If its slot has flag bits, two bytes come before that. They're the pointer's top 16 bits, with
+// those of its address cleared.
 import leb128
+import ./layout { FlagBits }
 
 const length_mask: u8 = 0x0f
 const relative_flag: u8 = 0x10
@@ -103,6 +107,25 @@ proof fn mask_recovers(value: u64, loaded: u64, length: Int) {
   }
 
   claim loaded & value_masks[length] == value
+}
+
+// The highest address that a pointer with this many flag bits can hold, which is also its mask.
+pub fn highest_address(flag_bits: FlagBits) -> u64 { u64.max_value() >> flag_bits }
+
+// Saves a pointer's flags, if it has any bits for them, and returns its address.
+pub inline fn put_flags(edit out: List<u8>, word: u64, flag_bits: FlagBits) -> u64 {
+  if flag_bits == 0 { return word }
+  address = word & highest_address(flag_bits)
+  out.put_le16(u16((word - address) >> 48))
+  address
+}
+
+// Returns a saved pointer's flags, in their places at the top of the word.
+pub inline fn read_flags(bytes: [u8], edit at: Int, flag_bits: FlagBits) -> u64 {
+  if flag_bits == 0 { return 0 }
+  top = bytes.load_le16(at)
+  at += 2
+  u64(top) << 48
 }
 
 // A reader finds a joined list one piece at a time.

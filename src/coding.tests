@@ -36,3 +36,16 @@ test "numbers and addresses read back in order" (items: List<(Size, u64)>, origi
 
   expect at == out.size
 }
+
+test "flags take two bytes, or none if there are no bits for them" {
+  (flag_bits, address, saved) = each(
+    (u8(0), u64(0xabcd_0000_0000_1234), List<u8>()),
+    (1, 0x2bcd_0000_0000_1234, [0x00, 0x80]),
+    (12, 0x000d_0000_0000_1234, [0xc0, 0xab]),
+    (16, 0x1234, [0xcd, 0xab]),
+  )
+
+  var out = List<u8>(), at = 0
+  expect put_flags(edit out, 0xabcd_0000_0000_1234, flag_bits) == address and out == saved
+  expect read_flags(out, edit at, flag_bits) == 0xabcd_0000_0000_1234 - address and at == out.size
+}

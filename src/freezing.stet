@@ -2,7 +2,7 @@
 part proofs/freezing, proofs/following
 
 import ./block { Block, Frame, Header, Room, add_to_hash, is_addressable, masks_align, put_header }
-import ./coding { put_number, put_pointer }
+import ./coding { put_flags, put_number, put_pointer }
 import ./format {
   Contents, all_live_bytes, case_index, case_is_planned, end_before, first_items_bytes, hash_of,
   header_bytes, item_bytes, items_bytes, live_bytes, part_bytes, place_bytes, places_bytes,
@@ -30,6 +30,7 @@ pub type FreezeError =
   | unknown_tag(UnknownTag)
 
 // A pointer that leads into the stack but not to a slot, and the address that it's stored at.
+// Its `target` is without any flags.
 pub data StrayPointer { stored_at: u64, target: u64 }
 
 // An array's length that exceeds its count. `slot` is the array's position in its layout's list.
@@ -518,7 +519,8 @@ fn Workspace.save(edit self, source: Source, frame: Size, base: Size, plan: Plan
     }
 
     prove bytes.load_le64(field.offset) == task.word(frame, base + field.offset)
-    @save_pointer(source, start + field.offset, bytes.load_le64(field.offset), field.is_cursor)
+    target = put_flags(edit @out, bytes.load_le64(field.offset), field.flag_bits)
+    @save_pointer(source, start + field.offset, target, field.is_cursor)
   }
 }
 

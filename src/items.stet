@@ -68,7 +68,7 @@ pub fn ItemPlan.new(slot: Slot, listed_at: Size) -> ItemPlan {
   cases: List<CasePlan> = if slot.tag is some(tag) {
     tagged_plans(slot, tag)
   } else {
-    [CasePlan { value: 0, plan: plan_of(slot.size, slot.pointers, slot.cursors) }]
+    [CasePlan { value: 0, plan: plan_of(slot.size, slot.pointers, slot.cursors, slot.flag_bits) }]
   }
 
   ItemPlan {
@@ -83,8 +83,8 @@ pub fn ItemPlan.new(slot: Slot, listed_at: Size) -> ItemPlan {
 }
 
 // The plan for an item's first `size` bytes.
-fn plan_of(size: Size, pointers: [Size], cursors: [Size]) -> Plan {
-  proved require words_fit(pointers + cursors, size)
+fn plan_of(size: Size, pointers: [Size], cursors: [Size], flag_bits: Size) -> Plan {
+  proved require words_fit(pointers + cursors, size) and flag_bits <= 16
   claim result.is_disjoint(size) and every at: Int { result.covers(at) == (0 <= at < size) }
   claim every at: Int {
     every is_cursor: Bool {
@@ -94,7 +94,7 @@ fn plan_of(size: Size, pointers: [Size], cursors: [Size]) -> Plan {
 
   var plan = Plan {}
   if size > 0 {
-    plan.add_slot(Slot { offset: 0, size, pointers, cursors, is_live: true })
+    plan.add_slot(Slot { offset: 0, size, pointers, cursors, flag_bits, is_live: true })
   }
 
   plan
@@ -111,17 +111,17 @@ fn tagged_plans(slot: Slot, tag: Tag) -> List<CasePlan> {
       planned.value == cases[i].value and saves_item(planned.plan, slot, planned.value)
     }
 
-    plans.push(CasePlan { value: case.value, plan: tagged_plan(case, tag, proof_only(slot)) })
+    plans.push(CasePlan { value: case.value, plan: tagged_plan(case, tag, slot) })
   }
 
   plans
 }
 
-fn tagged_plan(case: Case, tag: Tag, slot: ProofOnly<Slot>) -> Plan {
+fn tagged_plan(case: Case, tag: Tag, slot: Slot) -> Plan {
   proved require slot.tag == tag and tag.fits(slot.size) and tag.cases.has(case)
   claim saves_item(result, slot, case.value)
 
-  var plan = plan_of(case.size, case.pointers, case.cursors)
+  var plan = plan_of(case.size, case.pointers, case.cursors, slot.flag_bits)
 
   // Any part of the tag that's in the case's own bytes is saved with them.
   tag_end = tag.offset + tag.width

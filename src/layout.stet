@@ -3,6 +3,9 @@
 pub const pointer_size = 8
 pub const max_flag_bits = 16
 
+// A slot's `flag_bits`, once its layout has been checked.
+pub type FlagBits = u8 where it <= max_flag_bits
+
 // A frame at one waiting point. Its slots may be in any order, and bytes in no slot are padding.
 pub data Layout { size: Size, slots: List<Slot>, alignment: Size = 8 }
 

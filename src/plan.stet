@@ -2,13 +2,14 @@
 import fnv
 import ./items { ItemPlan }
 import ./layout {
-  BadLayout, Layout, Slot, are_tied, check, has_sound_lengths, end_of, fits, is_sound, pointer_size,
+  BadLayout, FlagBits, Layout, Slot, are_tied, check, has_sound_lengths, end_of, fits, is_sound,
+  pointer_size,
 }
 
 // Bytes that hold no pointer, and are copied as they are.
 pub data Run { offset: Size, size: Size }
 
-pub data Field { offset: Size, is_cursor: Bool }
+pub data Field { offset: Size, is_cursor: Bool, flag_bits: FlagBits }
 
 // What to save of one or more slots, or of an item. Its offsets count from the start of the frame,
 // or of that item.
@@ -407,13 +408,17 @@ fn fields_of(slot: Slot) -> List<Field> {
     (if field.is_cursor { slot.cursors } else { slot.pointers }).has(field.offset)
   }
 
-  claim every offset in slot.pointers { result.has(Field { offset, is_cursor: false }) }
-  claim every offset in slot.cursors { result.has(Field { offset, is_cursor: true }) }
+  claim every offset in slot.pointers { result.has(field_of(slot, offset, false)) }
+  claim every offset in slot.cursors { result.has(field_of(slot, offset, true)) }
 
-  var fields = slot.pointers.map(offset => Field { offset, is_cursor: false })
-  fields.append(slot.cursors.map(offset => Field { offset, is_cursor: true }))
+  var fields = slot.pointers.map(offset => field_of(slot, offset, false))
+  fields.append(slot.cursors.map(offset => field_of(slot, offset, true)))
   fields.sort_by(field => field.offset)
   fields
+}
+
+fn field_of(slot: Slot, offset: Size, is_cursor: Bool) -> Field {
+  Field { offset, is_cursor, flag_bits: u8(slot.flag_bits) }
 }
 
 // Adds the pointers of the item that's at `item`, and the plain bytes from `start` up to each.

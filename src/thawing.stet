@@ -2,7 +2,9 @@
 part proofs/frames, proofs/items, proofs/parts, proofs/restoring
 
 import ./block { Block, Frame, LayoutId, Room, add_to_hash, is_addressable, masks_align }
-import ./coding { number_bytes, piece_appears, pointer_bytes, read_number, read_pointer }
+import ./coding {
+  number_bytes, piece_appears, pointer_bytes, read_flags, read_number, read_pointer,
+}
 import ./format {
   Contents, alignment_is_strictest, end_before, hash_of, header_bytes, layout_id, place_bytes,
   room_is_sound, sections_appear, all_reached_bytes, live_bytes, part_bytes, pointer_in,
@@ -345,6 +347,7 @@ fn restore(
     }
 
     proof if is_next { field_appears(piece, bytes, old at, plan, done) }
-    stack.store_le64(start + field.offset, read_pointer(bytes, edit at, origin))
+    flags = read_flags(bytes, edit at, field.flag_bits)
+    stack.store_le64(start + field.offset, flags + read_pointer(bytes, edit at, origin))
   }
 }

@@ -1,0 +1,125 @@
+import stackfreeze { BadLayout, Case, Layout, Length, Slot, StrayPointer, Tag }
+import ./one_frame {
+  cursor, expect_moved, freezer_with, frozen, number, pointer, stack_size, stack_with,
+}
+
+// A live pointer, and two dead numbers.
+fn flagged(flag_bits: Size, first: Slot = pointer(0)) -> Layout {
+  Layout { size: 24, slots: [Slot { ..first, flag_bits }, number(8, false), number(16, false)] }
+}
+
+fn holding(word: u64) -> List<u8> { stack_with([(0, word)]) }
+
+test "a pointer with flags is repaired, if its slot says that it has them" {
+  stack = holding(0x2a00_0000_0000_100b)
+  expect_moved(flagged(8), stack, [(0, 15)], [(0, 0x2a00_0000_0000_900b)])
+  expect frozen(flagged(8), stack).size() <= 23
+  expect_moved(flagged(0), stack, [(0, 7)])
+}
+
+test "only as many bits as the slot says are flags" {
+  written: List<(Int, Int)> = [(0, 7), (16, 23)]
+  expect_moved(flagged(16), holding(0xffff_0000_0000_1010), written, [(0, 0xffff_0000_0000_9010)])
+  expect_moved(flagged(1), holding(0x8000_0000_0000_1010), written, [(0, 0x8000_0000_0000_9010)])
+  expect_moved(flagged(1), holding(0xc000_0000_0000_1010), [(0, 7)])
+}
+
+test "with any number of flag bits, a repaired pointer takes at most 2 bytes more" {
+  flag_bits = each(1..=16)
+  flags = each(u64(0), 1, (1 << flag_bits) - 1) << (64 - flag_bits)
+  stack = holding(flags | 0x1008)
+  expect_moved(flagged(flag_bits), stack, [(0, 15)], [(0, flags | 0x9008)])
+  expect frozen(flagged(flag_bits), stack).size() <= frozen(flagged(0), holding(0x1008)).size() + 2
+
+  // The next bit down is part of the address.
+  expect_moved(flagged(flag_bits), holding(flags | (1 << (63 - flag_bits)) | 0x1008), [(0, 7)])
+}
+
+test "a null with flags, or a pointer to other memory, comes back as it was" {
+  expect_moved(flagged(16), holding(each(0xbeef_0000_0000_0000, 0xbeef_0000_0050_0000)), [(0, 7)])
+}
+
+test "a stray pointer is refused by its address, without its flags" {
+  expect frozen(flagged(16), holding(0xbeef_0000_0000_1800)) fails :stray_pointer(StrayPointer {
+    stored_at: 0x1000,
+    target: 0x1800,
+  })
+}
+
+test "a cursor with flags keeps the slots on both its sides" {
+  stack = holding(0x0001_0000_0000_1010)
+  expect_moved(flagged(16, cursor(0)), stack, [(0, 23)], [(0, 0x0001_0000_0000_9010)])
+}
+
+test "a stale pointer that leads to no slot keeps its flags" {
+  stale = Slot { ..pointer(16), is_live: false, flag_bits: 8 }
+  layout = Layout { size: 24, slots: [cursor(0), number(8, false), stale] }
+  stack = stack_with([(0, 0x1010), (16, 0x2a00_0000_0000_1800)])
+  expect_moved(layout, stack, [(0, 23)], [(0, 0x9010)])
+}
+
+test "a union's word has flags only in a case where it's a pointer" {
+  cases = [Case { value: 0, size: 16 }, Case { value: 1, size: 16, pointers: [8] }]
+  tag = Tag { offset: 0, width: 1, cases }
+  array = Slot { offset: 0, size: 16, count: 2, is_live: true, tag, flag_bits: 8 }
+  layout = Layout { size: 48, slots: [array, number(32, false), number(40, false)] }
+  var stack = stack_with([(8, 0x0700_0000_0000_1020), (24, 0x0700_0000_0000_1028)])
+  stack[0] = 0
+  stack[16] = 1
+  expect_moved(layout, stack, [(0, 31), (40, 47)], [(24, 0x0700_0000_0000_9028)])
+}
+
+test "each slot goes by its own number, in every item" {
+  length = Length { offset: 24, width: 8 }
+  layout = Layout {
+    size: 56,
+    slots: [
+      Slot { ..pointer(0), count: 2, flag_bits: 4 },
+      pointer(16),
+      number(24, false),
+      Slot { ..pointer(32), count: 2, is_live: false, length, flag_bits: 12 },
+      Slot { ..pointer(48), is_live: false, flag_bits: 16 },
+    ],
+  }
+
+  stack = stack_with([
+    (0, 0x1100_0000_0000_1020),
+    (8, 0x1000_0000_0000_1020),
+    (16, 0x1000_0000_0000_1020),
+    (24, 2),
+    (32, 0x1110_0000_0000_1000),
+    (40, 0x2220_0000_0000_1030),
+    (48, 0x3333_0000_0000_1000),
+  ])
+
+  expect_moved(
+    layout,
+    stack,
+    [(0, 55)],
+    [
+      (8, 0x1000_0000_0000_9020),
+      (32, 0x1110_0000_0000_9000),
+      (40, 0x2220_0000_0000_9030),
+      (48, 0x3333_0000_0000_9000),
+    ],
+  )
+}
+
+test "a layout with 17 flag bits is refused" {
+  expect freezer_with(flagged(17)) fails :too_many_flag_bits(0)
+  expect "{BadLayout.too_many_flag_bits(0)}" == "slot 0 has more than 16 flag bits"
+}
+
+test "a second freezer thaws a block only if it has the same number of flag bits" {
+  stack = holding(0x2a00_0000_0000_100b)
+  block = frozen(flagged(8), stack)
+  var memory = List.filled(stack_size, u8(0xee)), expected = copy memory
+  other = freezer_with(flagged(each(7, 0, 9, 16)))
+  expect other.thaw(block, edit memory, 0x9000) fails :other_layouts
+  expect memory == expected
+
+  _ = freezer_with(flagged(8)).thaw(block, edit memory, 0x9000)
+  expected.store_le64(0, 0x2a00_0000_0000_900b)
+  expected[8..16].copy_from(stack[8..16])
+  expect memory == expected
+}
