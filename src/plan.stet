@@ -129,6 +129,8 @@ pub type FramePlan {
   // cell's start, which is where a search begins.
   first_slots: List<u32>,
   cell_shift: Int,
+  // The most that any of its slots has.
+  pub readonly flag_bits: FlagBits,
   // A hash of the layout.
   pub readonly fingerprint: u32,
 }
@@ -190,6 +192,7 @@ pub fn FramePlan.new(layout: Layout) -> FramePlan fails BadLayout {
     slots,
     ties: if ties.all(tied => tied.is_empty()) { [] } else { ties },
     cell_shift,
+    flag_bits: u8(in_order.slots.map(slot => slot.flag_bits).max() else 0),
     fingerprint: fingerprint_of(in_order),
     layout: proof_only(in_order),
   }

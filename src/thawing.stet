@@ -1,9 +1,10 @@
 // Writes a block's frames into a stack.
-part proofs/frames, proofs/items, proofs/parts, proofs/restoring
+part flag_room, proofs/frames, proofs/items, proofs/parts, proofs/restoring
 
 import ./block { Block, Frame, LayoutId, Room, add_to_hash, is_addressable, masks_align }
 import ./coding {
-  number_bytes, piece_appears, pointer_bytes, read_flags, read_number, read_pointer,
+  highest_address, number_bytes, piece_appears, pointer_bytes, read_flags, read_number,
+  read_pointer,
 }
 import ./format {
   Contents, alignment_is_strictest, end_before, hash_of, header_bytes, layout_id, place_bytes,
@@ -17,7 +18,7 @@ import ./task {
   Object, Pointer, Task, fixed_slot_is_whole, item_decides, untagged_items_are_whole,
   use_stays_inside,
 }
-import ./layout { Slot, fits, end_of }
+import ./layout { Slot, fits, end_of, max_flag_bits }
 
 pub type ThawError =
   | bad_stack_address
@@ -28,7 +29,8 @@ pub type ThawError =
 ThawError is Shown {
   fn text(self) -> Text {
     match self {
-      :bad_stack_address => "the stack is at address 0, or reaches the end of the address space"
+      :bad_stack_address =>
+        "the stack is at address 0, or reaches the end of the address space or a pointer's flags"
       :stack_misaligned(room) => "the stack's address isn't a multiple of {room.alignment}"
       :stack_too_small(room) => "the stack is smaller than the {room.size} bytes that are needed"
       :other_layouts => "the block was frozen with layouts that this freezer doesn't have"
@@ -67,6 +69,9 @@ pub fn thaw(plans: [FramePlan], block: Block, edit stack: [u8], address: u64) ->
   header = block.read_header(edit at)
   check_room(header.room, stack.size, address)
   frames = read_frames(plans, block, edit at, header.frame_count, address)
+  if may_reach_flags(plans, frames, address + u64(header.room.size)) {
+    check_flag_room(plans, block, at, frames, address)
+  }
 
   spec move = Move { task, address, overwritten: stack }
 

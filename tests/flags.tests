@@ -1,4 +1,4 @@
-import stackfreeze { BadLayout, Case, Layout, Length, Slot, StrayPointer, Tag }
+import stackfreeze { BadLayout, Block, Case, Layout, Length, Slot, StrayPointer, Tag }
 import ./one_frame {
   cursor, expect_moved, freezer_with, frozen, number, pointer, stack_size, stack_with,
 }
@@ -122,4 +122,69 @@ test "a second freezer thaws a block only if it has the same number of flag bits
   expected.store_le64(0, 0x2a00_0000_0000_900b)
   expected[8..16].copy_from(stack[8..16])
   expect memory == expected
+}
+
+// Returns the first 64 bytes that a thaw at this address leaves. If it's refused, it wrote nothing.
+fn thawed_at(layout: Layout, block: Block, address: u64) -> List<u8> {
+  var memory = List.filled(64, u8(0xee))
+  _ = freezer_with(layout).thaw(block, edit memory, address) catch e {
+    expect memory.all(byte => byte == 0xee)
+    fail e
+  }
+
+  memory
+}
+
+test "a thaw is refused just when a pointer's new address would reach its flag bits" {
+  flag_bits = each(1..=16)
+  limit = u64(1) << (64 - flag_bits)
+  flags = each(0, ~(limit - 1))
+  layout = Layout { ..flagged(flag_bits), alignment: 1 }
+  block = frozen(layout, holding(flags | 0x100b))
+
+  // Only the pointer has to be below the limit, and not the rest of its slot or the stack.
+  expect thawed_at(layout, block, limit - 12).load_le64(0) == flags | (limit - 1)
+  address = each(limit - 11, limit, u64.max_value() - 64)
+  expect thawed_at(layout, block, address) fails :bad_stack_address
+}
+
+test "a cursor just past the frames has to stay out of its flag bits too" {
+  layout = flagged(16, cursor(0))
+  block = frozen(layout, holding(0x1018))
+  expect thawed_at(layout, block, (1 << 48) - 32).load_le64(0) == (1 << 48) - 8
+  expect thawed_at(layout, block, (1 << 48) - 24) fails :bad_stack_address
+}
+
+test "a high stack is accepted if no pointer that's kept and repaired has flag bits" {
+  high: u64 = 0xffff_8000_0000_0000
+  dropped = Slot { ..pointer(16), is_live: false, flag_bits: 16 }
+  layout = Layout { size: 24, slots: [Slot { ..pointer(0), flag_bits: 16 }, pointer(8), dropped] }
+  word: u64 = each(0xbeef_0000_0000_0000, u64.max_value())
+  block = frozen(layout, stack_with([(0, word), (8, 0x1000), (16, 0x1000)]))
+  memory = thawed_at(layout, block, high)
+  expect memory.load_le64(0) == word and memory.load_le64(8) == high
+}
+
+test "a pointer that has no room is found in the last item of the last slot that's reached" {
+  cases = [Case { value: 0, size: 3 }, Case { value: 1, size: 12, pointers: [4] }]
+  tag = Tag { offset: 0, width: 1, cases }
+  length = Length { offset: 8, width: 8 }
+  layout = Layout {
+    size: 64,
+    slots: [
+      pointer(0),
+      Slot { offset: 8, size: 16, pointers: [8], is_live: false },
+      Slot { offset: 24, size: 1, count: 8, is_live: false, length },
+      Slot { offset: 32, size: 16, count: 2, is_live: false, tag, flag_bits: 8 },
+    ],
+  }
+
+  var stack = stack_with([(0, 0x1018), (8, 5), (16, 0x1020), (52, 0x2a00_0000_0000_1000)])
+  stack[32] = 0
+  stack[48] = 1
+  expect thawed_at(layout, frozen(layout, stack), 1 << 56) fails :bad_stack_address
+
+  // In the other case, the same word isn't in use.
+  stack[48] = 0
+  expect thawed_at(layout, frozen(layout, stack), 1 << 56).load_le64(16) == (1 << 56) + 32
 }
