@@ -22,7 +22,7 @@ pub data Object {
   faults: List<FreezeError> = [],
 }
 
-pub data Field { address: u64, is_cursor: Bool }
+pub data Field { address: u64, is_cursor: Bool, flag_bits: Int }
 
 pub fn Task.objects(self) -> List<Object> {
   var objects = List<Object>()
@@ -64,24 +64,31 @@ fn Task.object(self, frame: Size, index: Size) -> Object {
       value = @number(tag_bytes[0], tag.width)
       object.tag_count += 1
       if tag.cases.first_where(case => case.value == value) is some(case) {
-        object.add_item(at, case.size, case.pointers, case.cursors)
+        object.add_item(at, case.size, case.pointers, case.cursors, slot.flag_bits)
         object.used.extend(tag_bytes.filter(byte => byte >= at + u64(case.size)))
       } else {
         object.unknown_tags.extend(tag_bytes)
         object.faults.push(:unknown_tag(UnknownTag { frame, slot: index, item, value }))
       }
     } else {
-      object.add_item(at, slot.size, slot.pointers, slot.cursors)
+      object.add_item(at, slot.size, slot.pointers, slot.cursors, slot.flag_bits)
     }
   }
 
   object
 }
 
-fn Object.add_item(edit self, at: u64, size: Int, pointers: [Size], cursors: [Size]) {
+fn Object.add_item(
+  edit self,
+  at: u64,
+  size: Int,
+  pointers: [Size],
+  cursors: [Size],
+  flag_bits: Int,
+) {
   @used.extend(addresses(at, size))
   for offset in pointers + cursors {
-    @fields.push(Field { address: at + u64(offset), is_cursor: cursors.has(offset) })
+    @fields.push(Field { address: at + u64(offset), is_cursor: cursors.has(offset), flag_bits })
   }
 }
 
@@ -89,7 +96,12 @@ fn Object.holds_length_of(self, array: Object) -> Bool {
   array.length_at is some(address) and @start <= address < @end
 }
 
-fn Task.target(self, field: Field) -> u64 { @stack.load_le64(Int(field.address - @address)) }
+// A word with the field's flag bits cleared.
+pub fn Field.address_in(self, word: u64) -> u64 { (word <<% @flag_bits) >> @flag_bits }
+
+fn Task.word(self, field: Field) -> u64 { @stack.load_le64(Int(field.address - @address)) }
+
+pub fn Task.target(self, field: Field) -> u64 { field.address_in(@word(field)) }
 
 fn Task.leads_to(self, field: Field, object: Object) -> Bool {
   target = @target(field)
@@ -136,6 +148,16 @@ pub fn Task.refusals(self) -> List<FreezeError> {
   refusals
 }
 
+// Whether each pointer that's repaired can hold its new address, once the frames move by `shift`.
+pub fn Task.can_move(self, shift: i128) -> Bool {
+  objects = @objects()
+  @needed().flat_map(object => object.fields).all(field => {
+    if not objects.any(object => @leads_to(field, object)) { return true }
+    moved_target = u64(i128(@target(field)) + shift)
+    field.address_in(moved_target) == moved_target
+  })
+}
+
 // What the memory at `address` should hold once every frame has moved by `shift`.
 pub fn Task.moved(self, take memory: List<u8>, address: u64, shift: i128) -> List<u8> {
   objects = @objects()
@@ -147,7 +169,8 @@ pub fn Task.moved(self, take memory: List<u8>, address: u64, shift: i128) -> Lis
     for field in object.fields {
       if objects.any(other => @leads_to(field, other)) {
         moved_target = u64(i128(@target(field)) + shift)
-        memory.store_le64(Int(i128(field.address) + shift - address), moved_target)
+        flags = @word(field) ^ @target(field)
+        memory.store_le64(Int(i128(field.address) + shift - address), flags | moved_target)
       }
     }
   }

@@ -1,7 +1,7 @@
 // Compares the package with the model, on stacks that are made to be awkward.
 import random { Rng }
 import stackfreeze { Block, Case, Frame, FreezeError, Freezer, Layout, LayoutId, Length, Slot, Tag }
-import ./model { Object, PlacedFrame, Task }
+import ./model { Field, Object, PlacedFrame, Task }
 
 fn pick<T: Copy>(edit rng: Rng, choices: [T]) -> T { choices[rng.below(choices.size)] }
 
@@ -87,8 +87,29 @@ fn random_layout(edit rng: Rng, varies: Bool) -> Layout {
   Layout { size, slots, alignment: pick(edit rng, [1, 1, 8, 16, 64]) }
 }
 
+// Four layouts for a program's tasks to share. If it `has_flags`, most slots have flag bits.
+fn random_layouts(edit rng: Rng, varies: Bool, has_flags: Bool) -> List<Layout> {
+  var layouts = List.filled_by(4, _ => random_layout(edit rng, varies))
+  if not has_flags { return layouts }
+  for edit layout in layouts {
+    for edit slot in layout.slots { slot.flag_bits = pick(edit rng, [0, 8, 16, rng.below(17)]) }
+  }
+
+  layouts
+}
+
+fn Task.has_flags(self) -> Bool {
+  @frames.any(frame => frame.layout.slots.any(slot => slot.flag_bits > 0))
+}
+
 // Returns an aligned address for `size` bytes, which is often at one end of the address space.
-fn random_address(edit rng: Rng, size: Int, alignment: Int) -> u64 {
+// With flags, the bytes often lie across the highest address that some pointers can hold.
+fn random_address(edit rng: Rng, size: Int, alignment: Int, has_flags: Bool) -> u64 {
+  if has_flags and rng.chance(0.4) {
+    limit = u64(1) << pick(edit rng, [48, 48, 56, 48 + rng.below(16)])
+    return (limit - u64(rng.below(size + 1))).round_down(u64(alignment))
+  }
+
   highest = u64.max_value() - u64(size)
   address = pick(edit rng, [u64(alignment), highest, 0x7ffe_0000_0000 + u64(rng.below(4096))])
   address.round_down(u64(alignment))
@@ -105,6 +126,12 @@ fn random_target(edit rng: Rng, task: Task, objects: [Object], is_cursor: Bool) 
     35..=44 => if is_cursor { object.end } else { object.end - 1 }
     else => object.start + u64(rng.below(Int(object.end - object.start)))
   }
+}
+
+fn with_random_flags(edit rng: Rng, field: Field, target: u64) -> u64 {
+  if field.flag_bits == 0 { return target }
+  bits = pick(edit rng, [0, u64.max_value(), rng.next()])
+  (bits ^ field.address_in(bits)) | field.address_in(target)
 }
 
 // Gives a frame's slots lengths and tags that are mostly sound, and less often in dead slots.
@@ -139,7 +166,8 @@ fn random_task(edit rng: Rng, layouts: [Layout]) -> Task {
     frames.push(PlacedFrame { layout, address })
   }
 
-  base = random_address(edit rng, Int(end), 64)
+  has_flags = Task { address: 0, stack: [], frames }.has_flags()
+  base = random_address(edit rng, Int(end), 64, has_flags)
   for edit frame in frames { frame.address += base }
   var task = Task { address: base + start, stack: rng.bytes(Int(end - start)), frames }
 
@@ -163,14 +191,15 @@ fn random_task(edit rng: Rng, layouts: [Layout]) -> Task {
   for object in task.objects() {
     for field in object.fields {
       target = random_target(edit rng, task, objects, field.is_cursor)
-      task.stack.store_le64(Int(field.address - task.address), target)
+      word = with_random_flags(edit rng, field, target)
+      task.stack.store_le64(Int(field.address - task.address), word)
     }
   }
 
   task
 }
 
-// Returns whether the task could be frozen.
+// Returns whether the task could be frozen and thawed.
 fn check_move(edit rng: Rng, edit freezer: Freezer, task: Task, frames: [Frame]) -> Bool {
   block = freezer.freeze(task.stack, task.address, frames) catch e {
     expect task.refusals().has(e)
@@ -183,6 +212,7 @@ fn check_move(edit rng: Rng, edit freezer: Freezer, task: Task, frames: [Frame])
   allowed = task.needed().sum(
     object => object.used.size
       + object.fields.size
+      + 2 * object.fields.count(field => field.flag_bits > 0)
       + object.tag_count
       + if object.length_at is not none or object.tag_count > 0 {
         3
@@ -199,12 +229,16 @@ fn check_move(edit rng: Rng, edit freezer: Freezer, task: Task, frames: [Frame])
   expect room.size < task.stack.size + room.alignment
 
   before = rng.bytes(room.size + random_gap(edit rng))
-  address = random_address(edit rng, before.size, room.alignment)
+  address = random_address(edit rng, before.size, room.alignment, task.has_flags())
+  shift = i128(address) - (frames.first()?.address else 0).round_down(u64(room.alignment))
   var memory = copy before
-  thawed = freezer.thaw(block, edit memory, address)
+  thawed = freezer.thaw(block, edit memory, address) catch e {
+    expect e == :bad_stack_address and not task.can_move(shift) and memory == before
+    return false
+  }
 
+  expect task.can_move(shift)
   expect thawed.map(frame => frame.layout) == frames.map(frame => frame.layout)
-  shift = if frames.is_empty() { 0 } else { i128(thawed[0].address) - frames[0].address }
   for i, frame in task.frames {
     expect thawed[i].address == u64(i128(frame.address) + shift)
     expect thawed[i].address % u64(frame.layout.alignment) == 0
@@ -222,10 +256,10 @@ fn frames_of(task: Task, layouts: [Layout], ids: [LayoutId]) -> List<Frame> {
   })
 }
 
-// Moves several tasks with one freezer, and returns how many could be frozen.
-fn check_program(seed: u32, task_count: Int, varies: Bool) -> Int {
+// Moves several tasks with one freezer, and returns how many could be moved.
+fn check_program(seed: u32, task_count: Int, varies: Bool, has_flags: Bool = false) -> Int {
   var rng = random.new(seed), freezer = Freezer.new(), frozen = 0
-  layouts = List.filled_by(4, _ => random_layout(edit rng, varies))
+  layouts = random_layouts(edit rng, varies, has_flags)
   ids = layouts.map(layout => freezer.add_layout(layout))
   for _ in 0..task_count {
     task = random_task(edit rng, layouts)
@@ -236,7 +270,7 @@ fn check_program(seed: u32, task_count: Int, varies: Bool) -> Int {
 }
 
 test "a moved stack is byte for byte what the model says" (seed: u32) {
-  _ = check_program(seed, 3, varies: each(false, true))
+  _ = check_program(seed, 3, varies: each(false, true), has_flags: each(false, true))
 }
 
 test "most random stacks are moved, and some are refused" {
@@ -247,6 +281,11 @@ test "most random stacks are moved, and some are refused" {
 test "so are most of those with lengths and tags" {
   frozen = List.filled_by(100, seed => check_program(u32(seed), 4, varies: true)).sum()
   expect 280 <= frozen < 380
+}
+
+test "and so are most of those with flags" {
+  moved = List.filled_by(100, seed => check_program(u32(seed), 4, true, has_flags: true)).sum()
+  expect 280 <= moved < 380
 }
 
 // What a caller can see of a move.
@@ -261,7 +300,7 @@ fn outcome(edit freezer: Freezer, task: Task, frames: [Frame]) -> Outcome {
 
 test "bytes that aren't in use have no effect" (seed: u32) {
   var rng = random.new(seed), freezer = Freezer.new()
-  layouts = List.filled_by(4, _ => random_layout(edit rng, varies: true))
+  layouts = random_layouts(edit rng, varies: true, has_flags: each(false, true))
   ids = layouts.map(layout => freezer.add_layout(layout))
   task = random_task(edit rng, layouts)
   frames = frames_of(task, layouts, ids)
@@ -283,15 +322,42 @@ test "bytes that aren't in use have no effect" (seed: u32) {
   expect outcome(edit freezer, other, frames) == outcome(edit freezer, task, frames)
 }
 
+test "what the flags hold changes nothing but the flags that come back" (seed: u32) {
+  var rng = random.new(seed), freezer = Freezer.new()
+  layouts = random_layouts(edit rng, varies: true, has_flags: true)
+  ids = layouts.map(layout => freezer.add_layout(layout))
+  task = random_task(edit rng, layouts)
+  frames = frames_of(task, layouts, ids)
+
+  var other = copy task
+  for field in task.objects().flat_map(object => object.fields) {
+    word = with_random_flags(edit rng, field, task.target(field))
+    other.stack.store_le64(Int(field.address - task.address), word)
+  }
+
+  var expected = outcome(edit freezer, task, frames)
+  if edit expected is :moved(_, memory) and not frames.is_empty() {
+    alignment = task.frames.map(frame => frame.layout.alignment).max() else 1
+    origin = frames[0].address.round_down(u64(alignment))
+    for field in task.needed().flat_map(object => object.fields) {
+      (from, to) = (Int(field.address - task.address), Int(field.address - origin))
+      change = task.stack.load_le64(from) ^ other.stack.load_le64(from)
+      memory.store_le64(to, memory.load_le64(to) ^ change)
+    }
+  }
+
+  expect outcome(edit freezer, other, frames) == expected
+}
+
 // A task as it first was, and as it now waits.
 data Waiter { original: Task, first_size: Size, block: Block }
 
 // Tasks take turns on a few stacks that are never cleared, so each is thawed over the others'
 // pointers and frozen again with those in its dead slots. Each stack has a freezer of its own.
 // Returns how many turns were taken.
-fn check_turns(seed: u32, varies: Bool) -> Int {
+fn check_turns(seed: u32, varies: Bool, has_flags: Bool) -> Int {
   var rng = random.new(seed), freezer = Freezer.new(), waiters = List<Waiter>()
-  layouts = List.filled_by(4, _ => random_layout(edit rng, varies))
+  layouts = random_layouts(edit rng, varies, has_flags)
   ids = layouts.map(layout => freezer.add_layout(layout))
   for _ in 0..3 {
     task = random_task(edit rng, layouts)
@@ -326,10 +392,10 @@ fn check_turns(seed: u32, varies: Bool) -> Int {
 }
 
 test "tasks that wait many times on shared stacks lose nothing and gain nothing" (seed: u32) {
-  _ = check_turns(seed, varies: each(false, true))
+  _ = check_turns(seed, varies: each(false, true), has_flags: each(false, true))
 }
 
 test "most of the tasks that are made for sharing stacks do take turns" {
-  varies = each(false, true)
-  expect List.filled_by(30, seed => check_turns(u32(seed), varies)).sum() >= 200
+  (varies, has_flags) = (each(false, true), each(false, true))
+  expect List.filled_by(30, seed => check_turns(u32(seed), varies, has_flags)).sum() >= 200
 }
