@@ -4,7 +4,7 @@ part flag_room, proofs/frames, proofs/items, proofs/parts, proofs/restoring
 import ./block { Block, Frame, LayoutId, Room, add_to_hash, is_addressable, masks_align }
 import ./coding {
   highest_address, number_bytes, piece_appears, pointer_bytes, read_flags, read_number,
-  read_pointer,
+  read_pointer, read_word,
 }
 import ./format {
   Contents, alignment_is_strictest, end_before, hash_of, header_bytes, layout_id, place_bytes,
@@ -352,7 +352,6 @@ fn restore(
     }
 
     proof if is_next { field_appears(piece, bytes, old at, plan, done) }
-    flags = read_flags(bytes, edit at, field.flag_bits)
-    stack.store_le64(start + field.offset, flags + read_pointer(bytes, edit at, origin))
+    stack.store_le64(start + field.offset, read_word(bytes, edit at, origin, field.flag_bits))
   }
 }
