@@ -1,6 +1,6 @@
 // Laws about more than one call. This file is only here for its proofs.
 import ./src/coding { put_pointer, read_pointer }
-import ./src/layout { end_of, fits, has_sound_lengths }
+import ./src/layout { address_in, end_of, fits, has_sound_lengths }
 import ./src/task {
   twins_are_accepted_alike, twins_come_back_alike, item_decides, length_is_kept, live_is_needed,
   targets_are_needed, untagged_items_are_whole, use_stays_inside,
@@ -47,7 +47,10 @@ pub fn move(
 ) -> List<Frame> fails FreezeError | ThawError {
   spec task = (old freezer).task(stack, address, frames)
 
-  claim succeeds == (task.can_be_frozen() and task.fits_in(memory.size, new_address))
+  claim succeeds
+    == (task.can_be_frozen()
+      and task.fits_in(memory.size, new_address)
+      and task.has_flag_room(new_address))
   claim if succeeds {
     freezer.task(memory, new_address, result).is_move_of(task, old memory)
   }
@@ -123,7 +126,7 @@ spec fn loses_no_number(slots: [Slot], frame: [u8], memory: [u8]) -> Bool {
 }
 
 // No pointer in a live slot's first item is left leading to the old frame, or to numbers that are
-// gone.
+// gone, or has other flags.
 spec fn breaks_no_pointer(slots: [Slot], frame: [u8], from: Int, memory: [u8], to: Int) -> Bool {
   every slot in slots {
     every offset in slot.pointers {
@@ -131,9 +134,10 @@ spec fn breaks_no_pointer(slots: [Slot], frame: [u8], from: Int, memory: [u8], t
         if slot.is_live
             and items_in_use(slot, frame) > 0
             and frame.le64(slot.offset + offset) is some(pointer)
-            and is_inside(pointer - from, target) {
+            and is_inside(low_bits(pointer, slot) - from, target) {
           memory.le64(slot.offset + offset) is some(moved)
             and moved - to == pointer - from
+            and low_bits(moved, slot) - to == low_bits(pointer, slot) - from
             and keeps_numbers(target, frame, memory)
         }
       }
@@ -187,6 +191,15 @@ spec fn keeps_case(tag: Tag, start: Int, frame: [u8], memory: [u8]) -> Bool {
 
 spec fn is_inside(at: Int, slot: Slot) -> Bool {
   slot.offset <= at < slot.offset + slot.size * slot.count
+}
+
+spec fn low_bits(word: u64, slot: Slot) -> Int {
+  opaque
+  word & (u64.max_value() >> min(slot.flag_bits, 16))
+}
+
+proof fn low_bits_are_address(word: u64, slot: Slot) {
+  claim low_bits(word, slot) == address_in(word, slot.flag_bits)
 }
 
 spec fn number_at(frame: [u8], at: Int, width: Size) -> Int {
@@ -250,9 +263,10 @@ proof fn one_frame_is_moved(task: Task, moved: Task, overwritten: [u8]) {
         if slot.is_live
             and items_in_use(slot, task.stack) > 0
             and task.stack.le64(slot.offset + offset) is some(pointer)
-            and is_inside(pointer - task.address, target) {
+            and is_inside(low_bits(pointer, slot) - task.address, target) {
           moved.stack.le64(slot.offset + offset) is some(now)
             and now - moved.address == pointer - task.address
+            and low_bits(now, slot) - moved.address == low_bits(pointer, slot) - task.address
             and task.needs(Object { frame: 0, slot: j }, false)
         }
       }
@@ -260,11 +274,17 @@ proof fn one_frame_is_moved(task: Task, moved: Task, overwritten: [u8]) {
   } by {
     at = slot.offset + offset
     owner = Object { frame: 0, slot: i }
-    held = Pointer { target: task.word(0, at), is_cursor: false }
+    held = Pointer { target: task.target(owner, at), is_cursor: false }
+    low_bits_are_address(task.word(0, at), slot)
+    low_bits_are_address(moved.word(0, at), slot)
     item_decides(task, owner, 0)
     prove task.has_pointer(owner, at, false)
     targets_are_needed(task, held, false)
-    prove moved.has_repaired(task, held, moved.word(0, at))
+    prove moved.has_repaired(task, held, moved.target(owner, at))
+    prove moved.flags(owner, at) == task.flags(owner, at) and identical(moved.slot(owner), slot)
+    prove if is_inside(held.target - task.address, target) {
+      task.points_to(held, Object { frame: 0, slot: j })
+    }
   }
 }
 

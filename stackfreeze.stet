@@ -97,6 +97,7 @@ pub fn Freezer.freeze(edit self, stack: [u8], address: u64, frames: [Frame]) -> 
 
 // Restores the frames at the start of `stack`, and returns where they now are. `block.room()` says
 // how large and how aligned the stack has to be. Bytes that weren't saved aren't written.
+// It also fails if a pointer's new address would reach its flag bits.
 pub fn Freezer.thaw(self, block: Block, edit stack: [u8], address: u64) -> List<Frame>
     fails ThawError {
   claim terminates
@@ -110,7 +111,16 @@ pub fn Freezer.thaw(self, block: Block, edit stack: [u8], address: u64) -> List<
   claim if thawing.has_one_wrong_layout(@plans, block) { fails }
 
   // Memory with enough room is accepted, and the task is then restored as SPEC.md promises.
-  claim if @knows(block) { succeeds == block.task().fits_in(stack.size, address) }
+  claim if @knows(block) {
+    succeeds == (block.task().fits_in(stack.size, address) and block.task().has_flag_room(address))
+  }
+
+  // Flags can't get a thaw refused if every slot's pointers can hold the address where the frames
+  // end, as they always can with no flag bits.
+  claim if @knows(block) and block.task().can_point_at(address + block.task().room_size()) {
+    succeeds == block.task().fits_in(stack.size, address)
+  }
+
   claim if @knows(block) and succeeds {
     Task { ..block.task(), stack, address, frames: result }.is_move_of(block.task(), old stack)
   }

@@ -8,7 +8,7 @@
 // If its slot has flag bits, two bytes come before that. They're the pointer's top 16 bits, with
 // those of its address cleared.
 import leb128
-import ./layout { FlagBits }
+import ./layout { FlagBits, address_in, address_limit, flags_in }
 
 const length_mask: u8 = 0x0f
 const relative_flag: u8 = 0x10
@@ -110,10 +110,27 @@ proof fn mask_recovers(value: u64, loaded: u64, length: Int) {
 }
 
 // The highest address that a pointer with this many flag bits can hold, which is also its mask.
-pub fn highest_address(flag_bits: FlagBits) -> u64 { u64.max_value() >> flag_bits }
+pub fn highest_address(flag_bits: FlagBits) -> u64 {
+  claim result == address_limit(flag_bits) - 1
+
+  u64.max_value() >> flag_bits
+}
+
+pub spec fn flags_bytes(word: u64, flag_bits: Int) -> List<u8> {
+  opaque
+  if flag_bits == 0 { [] } else { u16.wrap(flags_in(word, flag_bits) >> 48).le_bytes() }
+}
+
+proof fn mask_splits(word: u64, flag_bits: FlagBits) {
+  claim word & (u64.max_value() >> flag_bits) == address_in(word, flag_bits)
+  claim u16.wrap(flags_in(word, flag_bits) >> 48) << 48 == flags_in(word, flag_bits)
+}
 
 // Saves a pointer's flags, if it has any bits for them, and returns its address.
 pub inline fn put_flags(edit out: List<u8>, word: u64, flag_bits: FlagBits) -> u64 {
+  claim result == address_in(word, flag_bits) and out == old out + flags_bytes(word, flag_bits)
+
+  proof mask_splits(word, flag_bits)
   if flag_bits == 0 { return word }
   address = word & highest_address(flag_bits)
   out.put_le16(u16((word - address) >> 48))
@@ -122,6 +139,15 @@ pub inline fn put_flags(edit out: List<u8>, word: u64, flag_bits: FlagBits) -> u
 
 // Returns a saved pointer's flags, in their places at the top of the word.
 pub inline fn read_flags(bytes: [u8], edit at: Int, flag_bits: FlagBits) -> u64 {
+  claim at >= old at
+  claim every word: u64 {
+    if appears_at(bytes, flags_bytes(word, flag_bits), old at) {
+      result == flags_in(word, flag_bits) and at == old at + flags_bytes(word, flag_bits).size
+    }
+  } by {
+    mask_splits(word, flag_bits)
+  }
+
   if flag_bits == 0 { return 0 }
   top = bytes.load_le16(at)
   at += 2

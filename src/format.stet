@@ -3,10 +3,11 @@
 part proofs/format
 
 import ./block { add_to_hash, hash_keeps_difference }
-import ./coding { number_bytes, pointer_bytes }
+import ./coding { flags_bytes, number_bytes, pointer_bytes }
 import ./items { ItemPlan, saves_item }
-import ./plan { Field, FramePlan, Plan, Run, Saving, layouts_of }
-import ./task { Object, Pointer, Task }
+import ./layout { Layout, address_in, fits }
+import ./plan { Field, FramePlan, Plan, Run, Saving, is_in_order, is_in_part, layouts_of }
+import ./task { Object, Pointer, Task, fixed_slot_is_whole, item_decides }
 
 // A task, the plans that it was frozen by, and the objects that are saved by themselves.
 pub spec data Contents { task: Task, plans: List<FramePlan>, reached: List<Object> }
@@ -145,7 +146,7 @@ pub spec fn case_index(task: Task, object: Object, items: ItemPlan, item: Int) -
 pub spec fn part_bytes(task: Task, frame: Int, base: Int, plan: Plan) -> List<u8> {
   opaque
   plan.runs.flat_map(run => run_bytes(task, frame, base, run))
-    + plan.pointers.flat_map(field => saved_pointer(task, pointer_in(task, frame, base, field)))
+    + plan.pointers.flat_map(field => field_bytes(task, frame, base, field))
 }
 
 pub spec fn run_bytes(task: Task, frame: Int, base: Int, run: Run) -> List<u8> {
@@ -158,7 +159,14 @@ pub spec fn frame_bytes(task: Task, frame: Int, at: Int, size: Int) -> List<u8> 
 }
 
 pub spec fn pointer_in(task: Task, frame: Int, base: Int, field: Field) -> Pointer {
-  Pointer { target: task.word(frame, base + field.offset), is_cursor: field.is_cursor }
+  target = address_in(task.word(frame, base + field.offset), field.flag_bits)
+  Pointer { target, is_cursor: field.is_cursor }
+}
+
+pub spec fn field_bytes(task: Task, frame: Int, base: Int, field: Field) -> List<u8> {
+  opaque
+  flags_bytes(task.word(frame, base + field.offset), field.flag_bits)
+    + saved_pointer(task, pointer_in(task, frame, base, field))
 }
 
 pub spec fn saved_pointer(task: Task, pointer: Pointer) -> List<u8> {

@@ -4,14 +4,16 @@ part proofs/freezing, proofs/following
 import ./block { Block, Frame, Header, Room, add_to_hash, is_addressable, masks_align, put_header }
 import ./coding { put_flags, put_number, put_pointer }
 import ./format {
-  Contents, all_live_bytes, case_index, case_is_planned, end_before, first_items_bytes, hash_of,
-  header_bytes, item_bytes, items_bytes, live_bytes, part_bytes, place_bytes, places_bytes,
-  plain_items_have_no_pointers, pointer_in, reached_bytes, run_bytes, saved_pointer, slot_bytes,
+  Contents, all_live_bytes, case_index, case_is_planned, end_before, field_bytes, is_plan_of_fixed,
+  item_holds, plan_has_pointers, first_items_bytes, hash_of, header_bytes, item_bytes, items_bytes,
+  live_bytes, part_bytes, place_bytes, places_bytes, plain_items_have_no_pointers, pointer_in,
+  reached_bytes, run_bytes, saved_pointer, slot_bytes,
 }
 import ./items { ItemPlan, load_unsigned, saves_item }
 import ./layout { are_tied, fits, has_sound_lengths }
 import ./plan {
-  FramePlan, Plan, are_always_kept, are_ties_of, is_in_order, is_in_part, layouts_of, slots_are_few,
+  Field, FramePlan, Plan, are_always_kept, are_ties_of, is_in_order, is_in_part, layouts_of,
+  slots_are_few,
 }
 import ./task {
   Object, Pointer, Task, closed_has_needed, fixed_slot_is_whole, item_decides, live_is_needed,
@@ -509,9 +511,7 @@ fn Workspace.save(edit self, source: Source, frame: Size, base: Size, plan: Plan
   spec with_runs = @out
   for done, field in plan.pointers {
     invariant @out
-      == with_runs + plan.pointers[..done].flat_map(
-        each => saved_pointer(task, pointer_in(task, frame, base, each))
-      )
+      == with_runs + plan.pointers[..done].flat_map(each => field_bytes(task, frame, base, each))
     invariant @is_searching(task) and @found().extends(task, (old self).found())
     invariant @is_certain or @candidates == old @candidates
     invariant every i in 0..done {
@@ -521,6 +521,7 @@ fn Workspace.save(edit self, source: Source, frame: Size, base: Size, plan: Plan
     prove bytes.load_le64(field.offset) == task.word(frame, base + field.offset)
     target = put_flags(edit @out, bytes.load_le64(field.offset), field.flag_bits)
     @save_pointer(source, start + field.offset, target, field.is_cursor)
+    proof unfold field_bytes(task, frame, base, field)
   }
 }
 

@@ -21,10 +21,11 @@ pub data ItemPlan {
 }
 
 // The plan has each byte in use of an item with this tag exactly once, and no other. Its pointers
-// are just those of the item's case.
+// are just those of the item's case, with the slot's flag bits.
 pub spec fn saves_item(plan: Plan, slot: Slot, value: Int) -> Bool {
   opaque
   plan.is_disjoint(slot.size)
+    and (every field in plan.pointers { field.flag_bits == slot.flag_bits })
     and (every at: Int { plan.covers(at) == slot.item_uses(value, at) })
     and every at: Int {
       every is_cursor: Bool {
@@ -86,6 +87,7 @@ pub fn ItemPlan.new(slot: Slot, listed_at: Size) -> ItemPlan {
 fn plan_of(size: Size, pointers: [Size], cursors: [Size], flag_bits: Size) -> Plan {
   proved require words_fit(pointers + cursors, size) and flag_bits <= 16
   claim result.is_disjoint(size) and every at: Int { result.covers(at) == (0 <= at < size) }
+  claim every field in result.pointers { field.flag_bits == flag_bits }
   claim every at: Int {
     every is_cursor: Bool {
       result.has_pointer(at, is_cursor) == is_listed(at, if is_cursor { cursors } else { pointers })
@@ -101,7 +103,7 @@ fn plan_of(size: Size, pointers: [Size], cursors: [Size], flag_bits: Size) -> Pl
 }
 
 fn tagged_plans(slot: Slot, tag: Tag) -> List<CasePlan> {
-  proved require slot.tag == tag and tag.fits(slot.size)
+  proved require slot.tag == tag and tag.fits(slot.size) and slot.flag_bits <= 16
   claim are_cases_of(result, slot)
 
   var plans = List<CasePlan>()
@@ -119,6 +121,7 @@ fn tagged_plans(slot: Slot, tag: Tag) -> List<CasePlan> {
 
 fn tagged_plan(case: Case, tag: Tag, slot: Slot) -> Plan {
   proved require slot.tag == tag and tag.fits(slot.size) and tag.cases.has(case)
+  proved require slot.flag_bits <= 16
   claim saves_item(result, slot, case.value)
 
   var plan = plan_of(case.size, case.pointers, case.cursors, slot.flag_bits)

@@ -147,6 +147,39 @@ pub spec fn is_listed(at: Int, offsets: [Size]) -> Bool {
   any offset in offsets { offset == at }
 }
 
+// Every address that a pointer with this many flag bits can hold is below this.
+pub spec fn address_limit(flag_bits: Int) -> Int {
+  opaque
+
+  claim 1 << 48 <= result <= 1 << 64 and (flag_bits != 0 or result == 1 << 64)
+
+  1 << (64 - flag_bits.clamp(0, 16))
+}
+
+pub proof fn limit_falls(fewer: Int, more: Int) {
+  require fewer <= more
+  claim address_limit(more) <= address_limit(fewer)
+}
+
+// A pointer's value with its flag bits cleared.
+pub spec fn address_in(word: u64, flag_bits: Int) -> Int {
+  opaque
+
+  claim 0 <= result <= word and result < address_limit(flag_bits)
+  claim flag_bits != 0 or result == word
+
+  word % address_limit(flag_bits)
+}
+
+// A pointer's value with all its other bits cleared.
+pub spec fn flags_in(word: u64, flag_bits: Int) -> Int { word - address_in(word, flag_bits) }
+
+// An address that fits below a pointer's flags leaves them alone.
+pub proof fn flags_stay_apart(word: u64, flag_bits: Int, address: Int, now: u64) {
+  require 0 <= address < address_limit(flag_bits) and now == flags_in(word, flag_bits) + address
+  claim address_in(now, flag_bits) == address
+}
+
 // One of two slots of a frame holds the other's length.
 pub spec fn are_tied(a: Slot, b: Slot) -> Bool {
   (a.length is some(length) and b.holds(length.offset))

@@ -29,6 +29,15 @@ pub spec fn Plan.has_pointer(self, at: Int, is_cursor: Bool) -> Bool {
   any field in @pointers { field.offset == at and field.is_cursor == is_cursor }
 }
 
+pub spec fn Plan.has_flag_bits_of(self, layout: Layout) -> Bool {
+  opaque
+  every field in @pointers {
+    any slot in layout.slots {
+      slot.holds(field.offset) and field.flag_bits == slot.flag_bits
+    }
+  }
+}
+
 // No byte is saved twice, and none at or after `end`.
 pub spec fn Plan.is_disjoint(self, end: Int) -> Bool {
   (every j, run in @runs {
@@ -53,10 +62,11 @@ pub spec fn is_in_part(layout: Layout, alone: Int?, slot: Int) -> Bool {
 }
 
 // The plan has each byte of that part exactly once, and no other. Its pointers are just those that
-// were declared.
+// were declared, with their slots' flag bits.
 pub spec fn Plan.saves(self, layout: Layout, alone: Int?) -> Bool {
   opaque
   @is_disjoint(layout.size)
+    and @has_flag_bits_of(layout)
     and (every at: Int {
       @covers(at) == any i, slot in layout.slots { is_in_part(layout, alone, i) and slot.holds(at) }
     })
@@ -139,6 +149,7 @@ pub type FramePlan {
   claim @live.saves(@layout, none) and are_always_kept(@always_kept, @layout)
   claim @slots.size == @layout.slots.size and every i, slot in @slots { slot.is_for(@layout, i) }
   claim every i in 0..@slots.size { are_ties_of(@ties.get(i) else [], @layout, i) }
+  claim every slot in @layout.slots { slot.flag_bits <= @flag_bits }
   claim is_index_of(@first_slots, @cell_shift, @slots, @size)
 
 pub spec fn layouts_of(plans: [FramePlan]) -> List<Layout> { plans.map(plan => plan.layout) }
@@ -215,6 +226,7 @@ fn live_plan(layout: Layout) -> Plan {
   var plan = Plan {}
   for done, slot in layout.slots {
     invariant plan.is_disjoint(if done == 0 { 0 } else { end_of(layout.slots[done - 1]) })
+    invariant plan.has_flag_bits_of(layout)
     invariant every at: Int {
       plan.covers(at)
         == any i in 0..done { is_in_part(layout, none, i) and layout.slots[i].holds(at) }
@@ -374,6 +386,10 @@ pub fn Plan.add_slot(edit self, slot: Slot) {
     }
   }
 
+  claim every field in @pointers {
+    (old @pointers).has(field) or (slot.holds(field.offset) and field.flag_bits == slot.flag_bits)
+  }
+
   var start = slot.offset
   fields = fields_of(slot)
 
@@ -393,6 +409,11 @@ pub fn Plan.add_slot(edit self, slot: Slot) {
         }
       }
 
+      invariant every field in @pointers {
+        (old @pointers).has(field)
+          or (slot.holds(field.offset) and field.flag_bits == slot.flag_bits)
+      }
+
       @add_item(slot.offset + item * slot.size, fields, edit start)
     }
   }
@@ -409,6 +430,7 @@ fn fields_of(slot: Slot) -> List<Field> {
 
   claim every field in result {
     (if field.is_cursor { slot.cursors } else { slot.pointers }).has(field.offset)
+      and field.flag_bits == slot.flag_bits
   }
 
   claim every offset in slot.pointers { result.has(field_of(slot, offset, false)) }
@@ -421,6 +443,8 @@ fn fields_of(slot: Slot) -> List<Field> {
 }
 
 fn field_of(slot: Slot, offset: Size, is_cursor: Bool) -> Field {
+  proved require slot.flag_bits <= 16
+
   Field { offset, is_cursor, flag_bits: u8(slot.flag_bits) }
 }
 
@@ -442,6 +466,12 @@ fn Plan.add_item(edit self, item: Size, fields: [Field], edit start: Size) {
       @has_pointer(at, is_cursor)
         == ((old self).has_pointer(at, is_cursor)
           or any field in fields { at == item + field.offset and is_cursor == field.is_cursor })
+    }
+  }
+
+  claim every added in @pointers {
+    (old @pointers).has(added) or any field in fields {
+      added.offset == item + field.offset and added.flag_bits == field.flag_bits
     }
   }
 

@@ -3,7 +3,9 @@
 part proofs/task, proofs/in_use, proofs/twins
 
 import ./block { Frame }
-import ./layout { Layout, Slot, are_tied, end_of, fits, has_sound_lengths }
+import ./layout {
+  Layout, Slot, address_in, address_limit, are_tied, end_of, fits, flags_in, has_sound_lengths,
+}
 
 // A task at a waiting point: its stack, where that is, its frames, and the layouts that they name.
 pub spec data Task { layouts: List<Layout>, stack: List<u8>, address: Int, frames: List<Frame> }
@@ -11,7 +13,7 @@ pub spec data Task { layouts: List<Layout>, stack: List<u8>, address: Int, frame
 // A frame's position in the task's list, and a slot's position in that frame's layout.
 pub spec data Object { frame: Int, slot: Int }
 
-// What a field that's declared as a pointer or a cursor holds.
+// The address that a field which is declared as a pointer or a cursor holds, without its flags.
 pub spec data Pointer { target: Int, is_cursor: Bool }
 
 // ## Where things are
@@ -56,6 +58,15 @@ pub spec fn Task.byte(self, frame: Int, at: Int) -> u8? {
 pub spec fn Task.word(self, frame: Int, at: Int) -> u64 {
   index = @frame_start(frame) - @address + at
   if 0 <= index <= @stack.size - 8 { @stack.load_le64(index) } else { 0 }
+}
+
+// The two parts of an object's pointer that's `at` this distance from the start of its frame.
+pub spec fn Task.target(self, owner: Object, at: Int) -> Int {
+  address_in(@word(owner.frame, at), @slot(owner).flag_bits)
+}
+
+pub spec fn Task.flags(self, owner: Object, at: Int) -> Int {
+  flags_in(@word(owner.frame, at), @slot(owner).flag_bits)
 }
 
 // The stack avoids both ends of the address space, and its frames are known, aligned, inside it,
@@ -164,7 +175,7 @@ pub spec fn Task.has_plain_byte(self, object: Object, at: Int) -> Bool {
 
 pub spec fn Task.holds(self, owner: Object, pointer: Pointer) -> Bool {
   any at: Int {
-    @has_pointer(owner, at, pointer.is_cursor) and @word(owner.frame, at) == pointer.target
+    @has_pointer(owner, at, pointer.is_cursor) and @target(owner, at) == pointer.target
   }
 }
 
@@ -244,6 +255,33 @@ pub spec fn Task.is_twin_of(self, other: Task) -> Bool {
 
 // ## What a move promises
 
+// Where a pointer leads once the frames' origin is at this address.
+pub spec fn Task.moved_target(self, pointer: Pointer, origin: Int) -> Int {
+  if @points_to_any(pointer) { pointer.target - @origin() + origin } else { pointer.target }
+}
+
+// With the frames' origin at this address, no needed pointer's address reaches its flag bits.
+pub spec fn Task.has_flag_room(self, origin: Int) -> Bool {
+  opaque
+  every owner: Object {
+    if @needs(owner, surely: false) { @has_flag_room_in(owner, origin) }
+  }
+}
+
+pub spec fn Task.has_flag_room_in(self, owner: Object, origin: Int) -> Bool {
+  opaque
+  every pointer: Pointer {
+    if @holds(owner, pointer) {
+      @moved_target(pointer, origin) < address_limit(@slot(owner).flag_bits)
+    }
+  }
+}
+
+// Every slot's pointers can hold this address.
+pub spec fn Task.can_point_at(self, address: Int) -> Bool {
+  every object: Object { address < address_limit(@slot(object).flag_bits) }
+}
+
 // The same frames are as far apart as they were, and as near to the start of the stack as the
 // strictest alignment allows.
 pub spec fn Task.has_frames_of(self, earlier: Task) -> Bool {
@@ -266,16 +304,16 @@ pub spec fn Task.has_values_of(self, earlier: Task, object: Object) -> Bool {
 }
 
 // Each of the object's pointers in use leads to the same byte of the same object, or if it led to
-// none, is as it was.
+// none, has the address that it had. Either way, it has the flags that it had.
 pub spec fn Task.has_pointers_of(self, earlier: Task, owner: Object) -> Bool {
   every at: Int {
     every is_cursor: Bool {
       if earlier.has_pointer(owner, at, is_cursor) {
         @has_repaired(
           earlier,
-          Pointer { target: earlier.word(owner.frame, at), is_cursor },
-          @word(owner.frame, at),
-        )
+          Pointer { target: earlier.target(owner, at), is_cursor },
+          @target(owner, at),
+        ) and @flags(owner, at) == earlier.flags(owner, at)
       }
     }
   }

@@ -1,16 +1,18 @@
 // Writes a block's frames into a stack.
-part flag_room, proofs/frames, proofs/items, proofs/parts, proofs/restoring
+part flag_room, proofs/flag_room, proofs/frames, proofs/items, proofs/parts, proofs/restoring
 
 import ./block { Block, Frame, LayoutId, Room, add_to_hash, is_addressable, masks_align }
 import ./coding {
-  highest_address, number_bytes, piece_appears, pointer_bytes, read_flags, read_number,
+  flags_bytes, highest_address, number_bytes, piece_appears, pointer_bytes, read_flags, read_number,
   read_pointer, read_word,
 }
 import ./format {
-  Contents, alignment_is_strictest, end_before, hash_of, header_bytes, layout_id, place_bytes,
-  room_is_sound, sections_appear, all_reached_bytes, live_bytes, part_bytes, pointer_in,
-  reached_bytes, run_bytes, saved_pointer, wrong_layout_shows, case_index, case_is_planned,
-  first_items_bytes, frame_bytes, item_bytes, items_bytes, plain_items_have_no_pointers, slot_bytes,
+  Contents, field_bytes, fields_have_flag_bits, is_plan_of_fixed, item_has_fields, item_holds,
+  items_hold, plan_has_pointers, alignment_is_strictest, end_before, hash_of, header_bytes,
+  layout_id, place_bytes, room_is_sound, sections_appear, all_reached_bytes, live_bytes, part_bytes,
+  pointer_in, reached_bytes, run_bytes, saved_pointer, wrong_layout_shows, case_index,
+  case_is_planned, first_items_bytes, frame_bytes, item_bytes, items_bytes,
+  plain_items_have_no_pointers, slot_bytes,
 }
 import ./items { ItemPlan, saves_item }
 import ./plan { Field, FramePlan, Plan, Run, Saving, is_in_order, is_in_part }
@@ -18,7 +20,10 @@ import ./task {
   Object, Pointer, Task, fixed_slot_is_whole, item_decides, untagged_items_are_whole,
   use_stays_inside,
 }
-import ./layout { Slot, fits, end_of, max_flag_bits }
+import ./layout {
+  Slot, address_in, address_limit, fits, flags_in, flags_stay_apart, limit_falls, end_of,
+  max_flag_bits,
+}
 
 pub type ThawError =
   | bad_stack_address
@@ -60,7 +65,16 @@ pub fn thaw(plans: [FramePlan], block: Block, edit stack: [u8], address: u64) ->
   claim if fails { stack == old stack }
   claim if succeeds { task.fits_in(stack.size, address) }
   claim if has_one_wrong_layout(plans, block) { fails }
-  claim if is_known and task.fits_in(stack.size, address) { succeeds }
+  claim if is_known and task.fits_in(stack.size, address) {
+    succeeds == task.has_flag_room(address)
+  }
+
+  claim if is_known
+      and task.fits_in(stack.size, address)
+      and task.can_point_at(address + task.room_size()) {
+    succeeds
+  }
+
   claim if is_known and succeeds {
     Task { ..task, stack, address, frames: result }.is_move_of(task, old stack)
   }
@@ -69,11 +83,16 @@ pub fn thaw(plans: [FramePlan], block: Block, edit stack: [u8], address: u64) ->
   header = block.read_header(edit at)
   check_room(header.room, stack.size, address)
   frames = read_frames(plans, block, edit at, header.frame_count, address)
-  if may_reach_flags(plans, frames, address + u64(header.room.size)) {
-    check_flag_room(plans, block, at, frames, address)
-  }
 
   spec move = Move { task, address, overwritten: stack }
+
+  proof room_is_sound(block.contents)
+  proof low_frames_have_flag_room(block.contents, address)
+  if may_reach_flags(plans, frames, address + u64(header.room.size)) {
+    check_flag_room(plans, block, at, frames, address, proof_only(move))
+  } else {
+    proof if is_known { frames_are_low(plans, block, frames, address) }
+  }
 
   for done, frame in frames {
     invariant if is_known {

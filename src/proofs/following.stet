@@ -7,50 +7,6 @@ spec fn uses_pointers_of(task: Task, frame: Int, base: Int, plan: Plan, surely: 
 
 // ## Fixed slots
 
-spec fn is_plan_of_fixed(task: Task, frame: Int, plan: Plan, alone: Int?) -> Bool {
-  is_in_order(task.layout(frame))
-    and plan.saves(task.layout(frame), alone)
-    and if alone is some(slot) { task.slot(Object { frame, slot }).is_fixed() }
-}
-
-proof fn plan_has_pointers(task: Task, frame: Int, plan: Plan, alone: Int?) {
-  spec layout = task.layout(frame)
-
-  require is_plan_of_fixed(task, frame, plan, alone)
-
-  claim every field in plan.pointers {
-    any slot in 0..layout.slots.size {
-      is_in_part(layout, alone, slot)
-        and task.holds(Object { frame, slot }, pointer_in(task, frame, 0, field))
-    }
-  }
-
-  claim every owner: Object {
-    every pointer: Pointer {
-      if owner.frame == frame
-          and is_in_part(layout, alone, owner.slot)
-          and task.holds(owner, pointer) {
-        any field in plan.pointers { pointer_in(task, frame, 0, field) == pointer }
-      }
-    }
-  }
-
-  prove every i, slot in layout.slots {
-    if is_in_part(layout, alone, i) {
-      every at: Int {
-        every is_cursor: Bool {
-          task.has_pointer(Object { frame, slot: i }, at, is_cursor)
-            == slot.has_pointer(at, is_cursor)
-        }
-      }
-    }
-  } by {
-    fixed_slot_is_whole(task, Object { frame, slot: i })
-  }
-
-  prove every field in plan.pointers { plan.has_pointer(field.offset, field.is_cursor) }
-}
-
 proof fn plan_is_used(task: Task, frame: Int, plan: Plan, alone: Int?, surely: Bool) {
   require is_plan_of_fixed(task, frame, plan, alone)
   require every slot in 0..task.layout(frame).slots.size {

@@ -30,12 +30,14 @@ spec fn Piece.runs_size(self, plan: Plan, count: Int) -> Int {
 
 spec fn Piece.pointers_size(self, plan: Plan, count: Int) -> Int {
   plan.pointers[..count.clamp(0, plan.pointers.size)].flat_map(
-    field => saved_pointer(@task, pointer_in(@task, @frame, @base, field))
+    field => field_bytes(@task, @frame, @base, field)
   ).size
 }
 
-spec fn moved_target(task: Task, pointer: Pointer, origin: Int) -> Int {
-  if task.points_to_any(pointer) { pointer.target - task.origin() + origin } else { pointer.target }
+// A pointer's old flags and its new address.
+spec fn moved_word(task: Task, word: u64, is_cursor: Bool, flag_bits: Int, origin: Int) -> Int {
+  pointer = Pointer { target: address_in(word, flag_bits), is_cursor }
+  flags_in(word, flag_bits) + task.moved_target(pointer, origin)
 }
 
 spec fn has_word(stack: [u8], at: Int, word: Int) -> Bool {
@@ -49,10 +51,11 @@ spec fn Piece.has_run(self, run: Run, stack: [u8], start: Int) -> Bool {
 }
 
 spec fn Piece.has_field(self, field: Field, stack: [u8], start: Int, origin: Int) -> Bool {
+  word = @task.word(@frame, @base + field.offset)
   has_word(
     stack,
     start + field.offset,
-    moved_target(@task, pointer_in(@task, @frame, @base, field), origin),
+    moved_word(@task, word, field.is_cursor, field.flag_bits, origin),
   )
 }
 
@@ -67,25 +70,29 @@ proof fn field_appears(piece: Piece, bytes: [u8], at: Int, plan: Plan, index: In
 
   require piece.is_at(bytes, at, plan) and 0 <= index < plan.pointers.size
 
-  spec pointer = pointer_in(task, frame, piece.base, plan.pointers[index])
+  spec field = plan.pointers[index]
+  spec flags = flags_bytes(task.word(frame, piece.base + field.offset), field.flag_bits)
+  spec pointer = pointer_in(task, frame, piece.base, field)
   spec is_relative = task.points_to_any(pointer)
-  spec value = u64.wrap(moved_target(task, pointer, 0))
-  claim value == moved_target(task, pointer, 0)
+  spec value = u64.wrap(task.moved_target(pointer, 0))
+  claim value == task.moved_target(pointer, 0)
   claim piece.pointers_size(plan, index + 1)
-    == piece.pointers_size(plan, index) + pointer_bytes(value, is_relative).size
+    == piece.pointers_size(plan, index) + flags.size + pointer_bytes(value, is_relative).size
+  claim appears_at(bytes, flags, first + piece.pointers_size(plan, index))
   claim appears_at(
     bytes,
     pointer_bytes(value, is_relative),
-    first + piece.pointers_size(plan, index),
+    first + piece.pointers_size(plan, index) + flags.size,
   )
 
   piece_appears(
     bytes,
     plan.pointers,
-    field => saved_pointer(task, pointer_in(task, frame, piece.base, field)),
+    each => field_bytes(task, frame, piece.base, each),
     first,
     index,
   )
+  unfold field_bytes(task, frame, piece.base, field)
   unfold saved_pointer(task, pointer)
 }
 

@@ -20,7 +20,7 @@ spec fn Move.has_value(self, stack: [u8], object: Object, at: Int) -> Bool {
         has_word(
           stack,
           @start(frame) + at,
-          moved_target(task, Pointer { target: task.word(frame, at), is_cursor }, @address),
+          moved_word(task, task.word(frame, at), is_cursor, task.slot(object).flag_bits, @address),
         )
       }
     }
@@ -135,6 +135,7 @@ proof fn step_writes(
 
   frame_is_planned(contents, part.frame)
   fixed_slot_is_whole(task, object)
+  fields_have_flag_bits(task.layout(part.frame), plan, part.alone)
   prove every at: Int {
     if task.has_plain_byte(object, at) { task.slot(object).has_plain_byte(at) }
   }
@@ -290,10 +291,31 @@ proof fn object_is_moved(move: Move, moved: Task, object: Object) {
 
   require moved.has_frames_of(task) and moved.address == move.address
   require task.has(object) and move.has_object(moved.stack, object)
+  require task.has_flag_room_in(object, move.address) and targets_are_above_origin(task)
+  require move.address >= 0
 
   claim moved.has_values_of(task, object) and moved.has_pointers_of(task, object)
 
   objects_move_together(move, moved)
+  prove every at: Int {
+    every is_cursor: Bool {
+      if task.has_pointer(object, at, is_cursor) {
+        moved.target(object, at) == task.moved_target(
+          Pointer { target: task.target(object, at), is_cursor },
+          move.address,
+        ) and moved.flags(object, at) == task.flags(object, at)
+      }
+    }
+  } by {
+    pointer = Pointer { target: task.target(object, at), is_cursor }
+    prove task.holds(object, pointer) and move.has_value(moved.stack, object, at)
+    flags_stay_apart(
+      task.word(object.frame, at),
+      task.slot(object).flag_bits,
+      task.moved_target(pointer, move.address),
+      moved.word(object.frame, at),
+    )
+  }
 }
 
 proof fn objects_move_together(move: Move, moved: Task) {
@@ -318,7 +340,7 @@ proof fn move_is_done(contents: Contents, move: Move, moved: Task) {
   require moved.has_frames_of(task) and task.fits_in(moved.stack.size, moved.address)
   require move.has_restored(moved.stack, task.frames.size, contents.reached)
 
-  require moved.stack.size <= 1 << 56
+  require moved.stack.size <= 1 << 56 and task.has_flag_room(move.address)
 
   claim moved.is_move_of(task, move.overwritten)
 
@@ -341,6 +363,7 @@ proof fn move_is_done(contents: Contents, move: Move, moved: Task) {
       moved.has_values_of(task, object) and moved.has_pointers_of(task, object)
     }
   } by {
+    frame_is_planned(contents, object.frame)
     object_is_moved(move, moved, object)
   }
 }

@@ -189,10 +189,27 @@ proof fn twin_is_frozen(a: Task, b: Task) {
   }
 }
 
+proof fn twin_has_flag_room(a: Task, b: Task, origin: Int) {
+  require are_sound_twins(a, b) and a.alignment() == b.alignment()
+  claim if b.has_flag_room(origin) { a.has_flag_room(origin) }
+
+  places_are_alike(a, b)
+  needs_are_alike(a, b, false)
+  prove every owner: Object {
+    every pointer: Pointer {
+      if a.needs(owner, false) and a.holds(owner, pointer) { b.holds(owner, pointer) }
+    }
+  }
+}
+
 pub proof fn twins_are_accepted_alike(a: Task, b: Task) {
   require are_sound_twins(a, b)
   claim a.can_be_frozen() == b.can_be_frozen()
   claim a.alignment() == b.alignment() and a.room_size() == b.room_size()
+  claim every origin: Int { a.has_flag_room(origin) == b.has_flag_room(origin) } by {
+    twin_has_flag_room(a, b, origin)
+    twin_has_flag_room(b, a, origin)
+  }
 
   prove are_sound_twins(b, a)
 
@@ -263,17 +280,17 @@ proof fn byte_comes_back_alike(
       if a.has_pointer(object, start, is_cursor) { new_a.byte(frame, at) == new_b.byte(frame, at) }
     }
   } by {
-    pointer = Pointer { target: a.word(frame, start), is_cursor }
+    pointer = Pointer { target: a.target(object, start), is_cursor }
     prove new_a.has_pointers_of(a, object) and new_b.has_pointers_of(b, object)
-    prove b.has_pointer(object, start, is_cursor) and b.word(frame, start) == pointer.target
+    prove b.has_pointer(object, start, is_cursor) and b.word(frame, start) == a.word(frame, start)
     pointer_comes_back_alike(
       a,
       b,
       new_a,
       new_b,
       pointer,
-      new_a.word(frame, start),
-      new_b.word(frame, start),
+      new_a.target(object, start),
+      new_b.target(object, start),
     )
     word_has_bytes(new_a.stack, new_b.stack, new_a.frame_start(frame) - new_a.address + start)
   }
