@@ -2,12 +2,13 @@
 import ./src/coding { put_pointer, read_pointer }
 import ./src/layout { address_in, end_of, fits, has_sound_lengths }
 import ./src/task {
-  twins_are_accepted_alike, twins_come_back_alike, item_decides, length_is_kept, live_is_needed,
-  targets_are_needed, untagged_items_are_whole, use_stays_inside,
+  matches_are_accepted_alike, twins_match, twins_come_back_alike, item_decides, length_is_kept,
+  live_is_needed, targets_are_needed, untagged_items_are_whole, use_stays_inside,
 }
 import ./src/plan { is_in_order }
 import ./stackfreeze {
-  BadLayout, Frame, FreezeError, Freezer, Layout, Object, Pointer, Slot, Tag, Task, ThawError,
+  BadLayout, Block, Frame, FreezeError, Freezer, Layout, Object, Pointer, Slot, Tag, Task,
+  ThawError,
 }
 
 // Saves a pointer anywhere in a block, and reads it back for frames that now start at `origin`.
@@ -81,7 +82,8 @@ pub fn move_both(
   frames_a = some(move(edit freezer, first, address, frames, edit new_a, to)) catch _ { none }
   frames_b = some(move(edit freezer, second, address, frames, edit new_b, to)) catch _ { none }
   proof if a.is_twin_of(b) {
-    twins_are_accepted_alike(a, b)
+    twins_match(a, b)
+    matches_are_accepted_alike(a, b)
     if frames_a is some(moved_a) and frames_b is some(moved_b) {
       twins_come_back_alike(
         a,
@@ -94,6 +96,29 @@ pub fn move_both(
   }
 
   frames_a == frames_b and new_a == new_b
+}
+
+// Freezes each of two tasks, and returns the blocks of those that were accepted.
+pub fn freeze_both(
+  edit freezer: Freezer,
+  first: [u8],
+  second: [u8],
+  address: u64,
+  frames: [Frame],
+) -> (Block?, Block?) {
+  spec a = (old freezer).task(first, address, frames)
+  spec b = (old freezer).task(second, address, frames)
+
+  // What the flags hold makes no difference to whether a freeze is accepted, or to what's kept.
+  claim if a.matches_but_for_flags(b) { (result.0 is none) == (result.1 is none) }
+  claim if a.matches_but_for_flags(b) and result.0 is some(block_a) and result.1 is some(block_b) {
+    every object: Object { block_a.keeps(object) == block_b.keeps(object) }
+  }
+
+  block_a = some(freezer.freeze(first, address, frames)) catch _ { none }
+  block_b = some(freezer.freeze(second, address, frames)) catch _ { none }
+  proof if a.matches_but_for_flags(b) { matches_are_accepted_alike(a, b) }
+  (block_a, block_b)
 }
 
 // The claims above are only as good as the words in task.stet. These say what must never happen to

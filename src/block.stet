@@ -15,7 +15,7 @@
 // strictest alignment of any frame. So if the origin is aligned, then every frame is.
 import ./coding { both_appear, number_bytes, put_number, read_number }
 import ./format { Contents, header_bytes, room_is_sound, sections_appear }
-import ./task { Task }
+import ./task { Object, Task }
 
 pub type LayoutId = distinct Int
 
@@ -43,6 +43,9 @@ internal fn Block.new(take bytes: List<u8>, contents: ProofOnly<Contents>) -> Bl
 
 // The task that was frozen, as it then was.
 pub spec fn Block.task(self) -> Task { @contents.task }
+
+// Whether the block holds this object of that task.
+pub spec fn Block.keeps(self, object: Object) -> Bool { @task().is_kept(@contents.reached, object) }
 
 // The number of bytes that the block holds.
 pub fn Block.size(self) -> Size { @bytes.size }

@@ -253,6 +253,26 @@ pub spec fn Task.is_twin_of(self, other: Task) -> Bool {
     }
 }
 
+// The tasks differ only in such bytes, and in their pointers' flags.
+pub spec fn Task.matches_but_for_flags(self, other: Task) -> Bool {
+  identical(Task { ..self, stack: other.stack }, other)
+    and @stack.size == other.stack.size
+    and every object: Object {
+      (if @needs(object, surely: false) { @shares_values_with(other, object) })
+        and if other.needs(object, surely: false) { other.shares_values_with(self, object) }
+    }
+}
+
+// The other task has the same plain bytes and addresses, where this one's object has them in use.
+pub spec fn Task.shares_values_with(self, other: Task, object: Object) -> Bool {
+  every at: Int {
+    (if @has_plain_byte(object, at) { @byte(object.frame, at) == other.byte(object.frame, at) })
+      and every is_cursor: Bool {
+        if @has_pointer(object, at, is_cursor) { @target(object, at) == other.target(object, at) }
+      }
+  }
+}
+
 // ## What a move promises
 
 // Where a pointer leads once the frames' origin is at this address.

@@ -1,14 +1,15 @@
-// Why two tasks that differ only in bytes that aren't in use are frozen and moved alike.
+// Why two tasks that differ only in bytes that aren't in use are frozen and moved alike, and are
+// frozen alike even if their flags differ too.
 part of task
 
-pub spec fn are_sound_twins(a: Task, b: Task) -> Bool {
-  a.is_twin_of(b) and every layout in a.layouts {
+pub spec fn are_sound_matches(a: Task, b: Task) -> Bool {
+  a.matches_but_for_flags(b) and every layout in a.layouts {
     has_sound_lengths(layout) and every slot in layout.slots { fits(slot, layout.size) }
   }
 }
 
 proof fn object_is_sound(a: Task, b: Task, object: Object) {
-  require are_sound_twins(a, b)
+  require are_sound_matches(a, b)
   claim a.has_sound_frame(object.frame) and identical(a.slot(object), b.slot(object))
   claim if a.has(object) { fits(a.slot(object), a.layout(object.frame).size) }
 }
@@ -22,7 +23,7 @@ proof fn number_is_alike(a: Task, b: Task, frame: Int, at: Int, width: Size) {
 }
 
 proof fn length_is_alike(a: Task, b: Task, object: Object) {
-  require are_sound_twins(a, b) and a.needs(object, false)
+  require are_sound_matches(a, b) and a.needs(object, false)
   claim a.length(object) == b.length(object)
 
   length_is_kept(a, object)
@@ -32,7 +33,7 @@ proof fn length_is_alike(a: Task, b: Task, object: Object) {
 proof fn tag_is_alike(a: Task, b: Task, object: Object, item: Int) {
   spec slot = a.slot(object)
 
-  require are_sound_twins(a, b) and a.needs(object, false) and b.needs(object, false)
+  require are_sound_matches(a, b) and a.needs(object, false) and b.needs(object, false)
   require a.has(object) and 0 <= item < a.item_count(object) == b.item_count(object)
 
   claim a.tag(object, item) == b.tag(object, item)
@@ -44,7 +45,8 @@ proof fn tag_is_alike(a: Task, b: Task, object: Object, item: Int) {
   if slot.tag is some(tag)
       and (slot.has_case(a.tag(object, item)) or slot.has_case(b.tag(object, item))) {
     start = slot.item_start(item) + tag.offset
-
+    tag_is_plain(a, object, item)
+    tag_is_plain(b, object, item)
     number_is_alike(a, b, object.frame, start, tag.width)
   }
 }
@@ -64,7 +66,7 @@ spec fn have_alike(a: Task, b: Task, object: Object) -> Bool {
       every is_cursor: Bool {
         a.has_pointer(object, at, is_cursor) == b.has_pointer(object, at, is_cursor)
           and if a.has_pointer(object, at, is_cursor) {
-            a.word(object.frame, at) == b.word(object.frame, at)
+            a.target(object, at) == b.target(object, at)
           }
       }
     }
@@ -73,7 +75,7 @@ spec fn have_alike(a: Task, b: Task, object: Object) -> Bool {
 proof fn object_is_alike(a: Task, b: Task, object: Object) {
   spec slot = a.slot(object)
 
-  require are_sound_twins(a, b) and a.needs(object, false) and b.needs(object, false)
+  require are_sound_matches(a, b) and a.needs(object, false) and b.needs(object, false)
 
   claim have_alike(a, b, object)
 
@@ -89,13 +91,8 @@ proof fn object_is_alike(a: Task, b: Task, object: Object) {
   use_is_alike(a, b, object)
   prove every at: Int {
     every is_cursor: Bool {
-      if a.has_pointer(object, at, is_cursor) {
-        a.word(object.frame, at) == b.word(object.frame, at)
-      }
+      if a.has_pointer(object, at, is_cursor) { a.target(object, at) == b.target(object, at) }
     }
-  } by {
-    pointer_is_in_use(a, object, at, is_cursor)
-    number_is_alike(a, b, object.frame, at, 8)
   }
 }
 
@@ -128,7 +125,7 @@ proof fn places_are_alike(a: Task, b: Task) {
 }
 
 proof fn chain_is_alike(a: Task, b: Task, chain: Chain, end: Object, surely: Bool, at: Int) {
-  require are_sound_twins(a, b)
+  require are_sound_matches(a, b)
     and a.is_chain_to(chain, end, surely)
     and 0 <= at < chain.objects.size
   decreases at
@@ -162,7 +159,7 @@ proof fn link_is_alike(a: Task, b: Task, owner: Object, object: Object, surely: 
 
 // Whatever the first needs, the second needs too, and makes the same of.
 proof fn needs_are_alike(a: Task, b: Task, surely: Bool) {
-  require are_sound_twins(a, b)
+  require are_sound_matches(a, b)
   claim every object: Object {
     if a.needs(object, surely) { b.needs(object, surely) and have_alike(a, b, object) }
   } by {
@@ -178,8 +175,8 @@ proof fn needs_are_alike(a: Task, b: Task, surely: Bool) {
   }
 }
 
-proof fn twin_is_frozen(a: Task, b: Task) {
-  require are_sound_twins(a, b)
+proof fn match_is_frozen(a: Task, b: Task) {
+  require are_sound_matches(a, b)
   claim if b.can_be_frozen() { a.can_be_frozen() }
 
   places_are_alike(a, b)
@@ -189,8 +186,8 @@ proof fn twin_is_frozen(a: Task, b: Task) {
   }
 }
 
-proof fn twin_has_flag_room(a: Task, b: Task, origin: Int) {
-  require are_sound_twins(a, b) and a.alignment() == b.alignment()
+proof fn match_has_flag_room(a: Task, b: Task, origin: Int) {
+  require are_sound_matches(a, b) and a.alignment() == b.alignment()
   claim if b.has_flag_room(origin) { a.has_flag_room(origin) }
 
   places_are_alike(a, b)
@@ -202,20 +199,75 @@ proof fn twin_has_flag_room(a: Task, b: Task, origin: Int) {
   }
 }
 
-pub proof fn twins_are_accepted_alike(a: Task, b: Task) {
-  require are_sound_twins(a, b)
+pub proof fn matches_are_accepted_alike(a: Task, b: Task) {
+  require are_sound_matches(a, b)
   claim a.can_be_frozen() == b.can_be_frozen()
   claim a.alignment() == b.alignment() and a.room_size() == b.room_size()
   claim every origin: Int { a.has_flag_room(origin) == b.has_flag_room(origin) } by {
-    twin_has_flag_room(a, b, origin)
-    twin_has_flag_room(b, a, origin)
+    match_has_flag_room(a, b, origin)
+    match_has_flag_room(b, a, origin)
   }
 
-  prove are_sound_twins(b, a)
+  claim every object: Object { a.needs(object, false) == b.needs(object, false) }
 
-  // Being twins goes both ways.
-  twin_is_frozen(a, b)
-  twin_is_frozen(b, a)
+  prove are_sound_matches(b, a)
+
+  needs_are_alike(a, b, false)
+  needs_are_alike(b, a, false)
+
+  // Matching goes both ways.
+  match_is_frozen(a, b)
+  match_is_frozen(b, a)
+}
+
+// ## Twins, which have the same flags too
+
+pub spec fn are_sound_twins(a: Task, b: Task) -> Bool {
+  a.is_twin_of(b) and are_sound_matches(a, b)
+}
+
+pub proof fn twins_match(a: Task, b: Task) {
+  require a.is_twin_of(b) and every layout in a.layouts {
+    every slot in layout.slots { fits(slot, layout.size) }
+  }
+
+  claim a.matches_but_for_flags(b)
+
+  prove b.is_twin_of(a)
+  prove every object: Object {
+    (if a.needs(object, false) { a.shares_values_with(b, object) })
+      and if b.needs(object, false) { b.shares_values_with(a, object) }
+  } by {
+    if a.needs(object, false) { twin_shares_values(a, b, object) }
+    if b.needs(object, false) { twin_shares_values(b, a, object) }
+  }
+}
+
+proof fn twin_shares_values(a: Task, b: Task, object: Object) {
+  require a.is_twin_of(b) and a.needs(object, false)
+  require every layout in a.layouts {
+    every slot in layout.slots { fits(slot, layout.size) }
+  }
+
+  claim a.shares_values_with(b, object)
+  claim every at: Int {
+    every is_cursor: Bool {
+      if a.has_pointer(object, at, is_cursor) {
+        a.word(object.frame, at) == b.word(object.frame, at)
+      }
+    }
+  }
+
+  prove every at: Int {
+    every is_cursor: Bool {
+      if a.has_pointer(object, at, is_cursor) {
+        a.word(object.frame, at) == b.word(object.frame, at)
+      }
+    }
+  } by {
+    pointer_is_in_use(a, object, at, is_cursor)
+    number_is_alike(a, b, object.frame, at, 8)
+  }
 }
 
 // Both have been moved to the same address, over the same bytes.
@@ -272,6 +324,7 @@ proof fn byte_comes_back_alike(
   object_is_sound(a, b, object)
   use_stays_inside(a, object)
   needs_are_alike(a, b, false)
+  twin_shares_values(a, b, object)
   prove b.needs(object, false) and have_alike(a, b, object)
   prove identical(Task { ..new_a, stack: new_b.stack }, new_b)
   prove new_a.is_frame_well_placed(frame) and identical(new_a.layout(frame), a.layout(frame))
