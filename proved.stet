@@ -301,15 +301,10 @@ proof fn one_frame_is_moved(task: Task, moved: Task, overwritten: [u8]) {
     owner = Object { frame: 0, slot: i }
     held = Pointer { target: task.target(owner, at), is_cursor: false }
     low_bits_are_address(task.word(0, at), slot)
-    low_bits_are_address(moved.word(0, at), slot)
-    item_decides(task, owner, 0)
     prove task.has_pointer(owner, at, false)
     targets_are_needed(task, held, false)
     prove moved.has_repaired(task, held, moved.target(owner, at))
     prove moved.flags(owner, at) == task.flags(owner, at) and identical(moved.slot(owner), slot)
-    prove if is_inside(held.target - task.address, target) {
-      task.points_to(held, Object { frame: 0, slot: j })
-    }
   }
 }
 
@@ -390,7 +385,6 @@ proof fn tags_are_respected(task: Task, moved: Task, overwritten: [u8]) {
     slot_is_placed(task, moved, overwritten, i)
     item_decides(task, object, item)
     prove slot.has_case(task.tag(object, item))
-    prove moved.has_values_of(task, object)
     if slot.tag is some(tag) {
       prove task.tag(object, item) == number_at(task.stack, start + tag.offset, tag.width)
       prove every case in tag.cases {

@@ -144,8 +144,6 @@ pub inline fn read_flags(bytes: [u8], edit at: Int, flag_bits: FlagBits) -> u64 
     if appears_at(bytes, flags_bytes(word, flag_bits), old at) {
       result == flags_in(word, flag_bits) and at == old at + flags_bytes(word, flag_bits).size
     }
-  } by {
-    mask_splits(word, flag_bits)
   }
 
   if flag_bits == 0 { return 0 }

@@ -90,7 +90,6 @@ fn check_slot(saving: Saving, bytes: [u8], edit at: Int, origin: u64, turn: Proo
       proof if is_next {
         frame_is_planned(turn.contents, object.frame)
         plan_has_flag_room(turn.contents, turn.part(), plan, origin)
-        prove turn.part().has(object)
       }
 
       check_plan(plan, bytes, edit at, origin, proof_only(turn.piece(0)))

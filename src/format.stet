@@ -7,7 +7,7 @@ import ./coding { flags_bytes, number_bytes, pointer_bytes }
 import ./items { ItemPlan, saves_item }
 import ./layout { Layout, address_in, fits }
 import ./plan { Field, FramePlan, Plan, Run, Saving, is_in_order, is_in_part, layouts_of }
-import ./task { Object, Pointer, Task, fixed_slot_is_whole, item_decides }
+import ./task { Object, Pointer, Task, fixed_slot_is_whole }
 
 // A task, the plans that it was frozen by, and the objects that are saved by themselves.
 pub spec data Contents { task: Task, plans: List<FramePlan>, reached: List<Object> }

@@ -86,7 +86,6 @@ pub fn thaw(plans: [FramePlan], block: Block, edit stack: [u8], address: u64) ->
 
   spec move = Move { task, address, overwritten: stack }
 
-  proof room_is_sound(block.contents)
   proof low_frames_have_flag_room(block.contents, address)
   if may_reach_flags(plans, frames, address + u64(header.room.size)) {
     check_flag_room(plans, block, at, frames, address, proof_only(move))

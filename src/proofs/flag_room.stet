@@ -58,12 +58,9 @@ proof fn item_has_flag_room(turn: Turn, items: ItemPlan, item: Int) {
       turn.piece(slot.item_start(item)).has_flag_room(case.plan, turn.move.address)
     }
 
-  turn_fits(turn)
   case_is_planned(task, object, items, item)
   if items.cases.get(case_index(task, object, items, item)) is some(case) {
     item_has_fields(task, object, item, case.plan)
-  } else {
-    prove every pointer: Pointer { not item_holds(task, object, item, pointer) }
   }
 }
 
@@ -101,7 +98,6 @@ proof fn frames_are_low(plans: [FramePlan], block: Block, frames: [Frame], origi
   prove every object: Object {
     if task.has(object) { end < address_limit(task.slot(object).flag_bits) }
   } by {
-    frame_is_planned(block.contents, object.frame)
     limit_falls(task.slot(object).flag_bits, plans[layout_id(task, object.frame)].flag_bits)
   }
 }
@@ -114,7 +110,6 @@ proof fn low_frames_have_flag_room(contents: Contents, origin: Int) {
 
   claim if task.can_point_at(origin + task.room_size()) { task.has_flag_room(origin) }
 
-  room_is_sound(contents)
   prove every object: Object {
     if task.has(object) { task.end(object) <= task.frame_end(object.frame) }
   } by {

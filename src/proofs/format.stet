@@ -143,8 +143,6 @@ pub proof fn plan_has_pointers(task: Task, frame: Int, plan: Plan, alone: Int?) 
       is_in_part(layout, alone, slot)
         and layout.slots[slot].has_pointer(field.offset, field.is_cursor)
     }
-  } by {
-    prove plan.has_pointer(field.offset, field.is_cursor)
   }
 
   prove every field in plan.pointers {
@@ -208,27 +206,6 @@ pub proof fn items_hold(task: Task, owner: Object) {
     every item in 0..task.item_count(owner) {
       if item_holds(task, owner, item, pointer) { task.holds(owner, pointer) }
     }
-  } by {
-    slot_holds_item(task, owner, item, pointer)
-  }
-}
-
-proof fn slot_holds_item(task: Task, owner: Object, item: Int, pointer: Pointer) {
-  spec slot = task.slot(owner)
-
-  require fits(slot, task.layout(owner.frame).size) and 0 <= item < task.item_count(owner)
-  require item_holds(task, owner, item, pointer)
-
-  claim task.holds(owner, pointer)
-
-  item_decides(task, owner, item)
-  prove every at in 0..slot.size {
-    if slot.item_has_pointer(task.tag(owner, item), at, pointer.is_cursor)
-        and task.target(owner, slot.item_start(item) + at) == pointer.target {
-      task.holds(owner, pointer)
-    }
-  } by {
-    prove task.has_pointer(owner, slot.item_start(item) + at, pointer.is_cursor)
   }
 }
 
@@ -240,8 +217,6 @@ pub proof fn item_has_fields(task: Task, owner: Object, item: Int, plan: Plan) {
   claim every field in plan.pointers {
     item_holds(task, owner, item, pointer_in(task, owner.frame, slot.item_start(item), field))
       and field.flag_bits == slot.flag_bits
-  } by {
-    prove plan.has_pointer(field.offset, field.is_cursor)
   }
 
   claim every pointer: Pointer {

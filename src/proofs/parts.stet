@@ -92,7 +92,6 @@ proof fn field_appears(piece: Piece, bytes: [u8], at: Int, plan: Plan, index: In
     first,
     index,
   )
-  unfold field_bytes(task, frame, piece.base, field)
   unfold saved_pointer(task, pointer)
 }
 
@@ -169,7 +168,6 @@ proof fn reached_appears(block: Block, count: Int) {
         == at + name_size(object) + slot_bytes(task, object, slot.saving).size
   }
 
-  sections_appear(block.contents, block.bytes)
   if reached.get(count) is some(object) {
     frame_is_planned(block.contents, object.frame)
     piece_appears(

@@ -133,7 +133,6 @@ proof fn step_writes(
 
   claim move.has_object(after, object)
 
-  frame_is_planned(contents, part.frame)
   fixed_slot_is_whole(task, object)
   fields_have_flag_bits(task.layout(part.frame), plan, part.alone)
   prove every at: Int {
@@ -363,7 +362,6 @@ proof fn move_is_done(contents: Contents, move: Move, moved: Task) {
       moved.has_values_of(task, object) and moved.has_pointers_of(task, object)
     }
   } by {
-    frame_is_planned(contents, object.frame)
     object_is_moved(move, moved, object)
   }
 }

@@ -39,12 +39,11 @@ proof fn tag_is_alike(a: Task, b: Task, object: Object, item: Int) {
   claim a.tag(object, item) == b.tag(object, item)
     or not (slot.has_case(a.tag(object, item)) or slot.has_case(b.tag(object, item)))
 
-  object_is_sound(a, b, object)
-  item_decides(a, object, item)
-  item_decides(b, object, item)
   if slot.tag is some(tag)
       and (slot.has_case(a.tag(object, item)) or slot.has_case(b.tag(object, item))) {
     start = slot.item_start(item) + tag.offset
+
+    // Either of them may be the one that knows it.
     tag_is_plain(a, object, item)
     tag_is_plain(b, object, item)
     number_is_alike(a, b, object.frame, start, tag.width)
@@ -79,7 +78,6 @@ proof fn object_is_alike(a: Task, b: Task, object: Object) {
 
   claim have_alike(a, b, object)
 
-  object_is_sound(a, b, object)
   length_is_alike(a, b, object)
   prove every item in 0..a.item_count(object) {
     a.tag(object, item) == b.tag(object, item)
@@ -210,12 +208,9 @@ pub proof fn matches_are_accepted_alike(a: Task, b: Task) {
 
   claim every object: Object { a.needs(object, false) == b.needs(object, false) }
 
-  prove are_sound_matches(b, a)
-
+  // Matching goes both ways.
   needs_are_alike(a, b, false)
   needs_are_alike(b, a, false)
-
-  // Matching goes both ways.
   match_is_frozen(a, b)
   match_is_frozen(b, a)
 }
@@ -233,7 +228,6 @@ pub proof fn twins_match(a: Task, b: Task) {
 
   claim a.matches_but_for_flags(b)
 
-  prove b.is_twin_of(a)
   prove every object: Object {
     (if a.needs(object, false) { a.shares_values_with(b, object) })
       and if b.needs(object, false) { b.shares_values_with(a, object) }
@@ -266,7 +260,6 @@ proof fn twin_shares_values(a: Task, b: Task, object: Object) {
     }
   } by {
     pointer_is_in_use(a, object, at, is_cursor)
-    number_is_alike(a, b, object.frame, at, 8)
   }
 }
 
@@ -335,7 +328,6 @@ proof fn byte_comes_back_alike(
   } by {
     pointer = Pointer { target: a.target(object, start), is_cursor }
     prove new_a.has_pointers_of(a, object) and new_b.has_pointers_of(b, object)
-    prove b.has_pointer(object, start, is_cursor) and b.word(frame, start) == a.word(frame, start)
     pointer_comes_back_alike(
       a,
       b,
