@@ -109,10 +109,41 @@ fn main() {
 - `freeze` fails with `:length_too_large` if a kept array's length exceeds its `count`, and with `:unknown_tag` if a kept item's tag has no case. Both give the frame, the slot's position in the layout's list and the value, and the second gives the item.
 - A slot that's kept only because a cursor between two slots might belong to it, or through such a slot, may be stale, so it's never refused. There, an array with too large a length, or an item with an unknown tag, has nothing in use.
 
-## Size and speed
-A block holds the kept slots' plain bytes in use, 1 to 9 bytes for each pointer (2 or 3 for most that lead into the stack), about 2 for each frame and each slot that only a pointer keeps, and a header of about 8. A kept slot with a length or a tag takes about 3 more, and each tagged item within its length takes 1, or more if its tag has over 127 cases. Items past a length take no space and no time.
+## Flags
+A slot can say that up to 16 top bits of its pointers are flags, such as a type code, a memory colour or a counter. Without that, a pointer that has them set is taken to lead to other memory.
 
-The demo's million tasks wait in 68 bytes each, and the whole run takes 0.7 s and 115 MB. bench/ has varied stacks of eight frames and 1,540 bytes, which become 480. On one core, each takes about 1.1 µs to set up and freeze, and 0.45 µs to thaw.
+```stet
+import scope/stackfreeze { Frame, Freezer, Layout, Slot }
+
+fn main() {
+  var freezer = Freezer.new()
+  waiting = freezer.add_layout(Layout {
+    size: 16,
+    slots: [
+      Slot { offset: 0, size: 8, pointers: [0], flag_bits: 8, is_live: true },
+      Slot { offset: 8, size: 8, is_live: false },
+    ],
+  })
+
+  var stack = List.filled(4096, u8(0))
+  stack.store_le64(0, 0x2a00_0000_0000_100b)  // The flags are 0x2a, and the address is 0x100b.
+  block = freezer.freeze(stack, 0x1000, [Frame { layout: waiting, address: 0x1000 }])
+
+  var other = List.filled(block.room().size, u8(0))
+  _ = freezer.thaw(block, edit other, 0x9000)
+  Console.print("{block.size()} bytes: {other.load_le64(0).hex(16)}")  // 23 bytes: 2a0000000000900b
+}
+```
+
+- `flag_bits` is 0 unless you set it, and holds for all the slot's pointers and cursors, in every item and every case. `add_layout` fails with `:too_many_flag_bits` if it's over 16. It's part of the layout, so a freezer that has another number refuses the block.
+- A pointer's *address* is its value with those bits cleared. That alone decides what it leads to and keeps, whether it's repaired and whether the freeze is refused, and it's the `target` of a `:stray_pointer`.
+- A repaired pointer comes back with its new address and its old flags. One that leads to no slot, as a null with flags does, comes back with all 64 bits as they were.
+- **Keep stacks below the flag bits,** which with 16 of them means below 2^48. `thaw` fails with `:bad_stack_address`, and writes nothing, if a repaired pointer's new address would reach its flag bits. `block.room()` doesn't warn of that, and the block can still be thawed lower down.
+
+## Size and speed
+A block holds the kept slots' plain bytes in use, 1 to 9 bytes for each pointer (2 or 3 for most that lead into the stack), about 2 for each frame and each slot that only a pointer keeps, and a header of about 8. A pointer in a slot with flag bits takes 2 more than its address would alone. A kept slot with a length or a tag takes about 3 more, and each tagged item within its length takes 1, or more if its tag has over 127 cases. Items past a length take no space and no time.
+
+The demo's million tasks wait in 68 bytes each, and the whole run takes 0.7 s and 115 MB. bench/ has varied stacks of eight frames and 1,540 bytes, which become 480. On one core, each takes about 1.1 µs to set up and freeze, and 0.45 µs to thaw. A thaw that's high enough to reach some slot's flag bits reads the block twice, to check its pointers before it writes.
 
 A freezer keeps up to 32 bytes for each pointer that a layout declares, in every item of an array, whether or not it's live. For a slot with a length or a tag, it keeps them for just one item of each case.
 
@@ -122,29 +153,32 @@ These are claims on the calls above and on `Block`, for every layout, stack and 
 After a thaw by the freezer that froze the block, whatever else that has frozen or been given since:
 - **Every value in use survives.** Each byte in use of a needed slot that isn't part of a pointer in use is as it was. So an integer that looks like an address is never adjusted, even where another case has a pointer.
 - **Each pointer returns to the same byte of the same object.** That holds for every pointer in use in a needed slot. One that led to no slot, as null and pointers to other memory do, is as it was.
+- **Each of those pointers has the flags that it had.**
 - **Nothing is written but the needed slots' bytes in use.** Nor does the block hold any other slot.
 - **Other bytes have no effect.** Two tasks that differ only in bytes that neither of them needs and has in use are both moved or both refused, and leave the same bytes in the same memory.
 - **The frames** have their layouts, and are aligned, inside the new stack and as far apart as they were.
 
+**What the flags hold makes no difference to a freeze.** Two tasks that differ only in their pointers' flags are both accepted or both refused, and their blocks hold the same slots.
+
 What's accepted:
-- `add_layout` accepts a layout exactly when its alignment is a power of two, each slot has a byte and is inside the frame, each pointer is inside its item, no two slots or pointers overlap, and each length and tag keeps the rules above. A tag also has to be inside its item and have cases, each with a value of its own that the tag can hold, no more bytes than the item, and pointers that are inside those bytes, off the tag and apart. A refusal changes nothing.
+- `add_layout` accepts a layout exactly when its alignment is a power of two, each slot has a byte, is inside the frame and has at most 16 flag bits, each pointer is inside its item, no two slots or pointers overlap, and each length and tag keeps the rules above. A tag also has to be inside its item and have cases, each with a value of its own that the tag can hold, no more bytes than the item, and pointers that are inside those bytes, off the tag and apart. A refusal changes nothing.
 - `freeze` accepts a stack exactly when it avoids both ends of the address space, its frames are known, aligned, inside it and in order, and no needed slot has too large a length, an unknown tag within its length, or a pointer in use that leads into the stack but to no slot. That last test leaves out slots that are needed only through a cursor between two slots. It always ends, and never panics.
 - `block.room()` gives the frames' strictest alignment, and the distance from the first frame, rounded down to that, to the end of the last. It never panics.
-- `thaw`, by that freezer, accepts memory exactly when it has that room and avoids both ends of the address space. With any freezer, it ends, never accepts other memory, and writes nothing if it refuses.
+- `thaw`, by that freezer, accepts memory exactly when it has that room, avoids both ends of the address space, and gives no pointer in use in a needed slot an address that reaches its flag bits. That last can't happen without flag bits, or if every slot's pointers can hold the address where the frames end. With any freezer, it ends, never accepts memory that fails the first two tests, and writes nothing if it refuses.
 
-proved.stet joins a freeze and a thaw into one claim, and compares the moves of two tasks. As a check on the definitions, it also proves the main promises for one frame in terms of bare bytes, with lengths and tags too.
+proved.stet joins a freeze and a thaw into one claim, and compares the freezes and the moves of two tasks. As a check on the definitions, it also proves the main promises for one frame in terms of bare bytes, with lengths, tags and flags too.
 
 ## Where the proofs stop
 - They believe your layouts. A pointer that isn't declared is an integer to them, and they can't see pointers into the stack from other memory. An id that came from another freezer means this freezer's layout of that number.
-- They know a pointer only by its address at the freeze. A pointer to other memory is taken for a stack pointer if a thaw has put the stack over its target, and so is a cursor that's on the stack's edge. So keep a gap between a stack and anything else that its task points to.
+- They know a pointer only by its address at the freeze. A pointer to other memory is taken for a stack pointer if a thaw has put the stack over its target, and so is a cursor that's on the stack's edge. So keep a gap between a stack and anything else that its task points to. If a task runs on a stack that's above a slot's flag bits, that slot's pointers can't lead into it, and are taken to lead to other memory.
 - They're about calls that return, and don't cover running out of memory. That `add_layout` and `thaw` don't panic is only tested, and their unproved indexes and sums are checked at run time.
 - A thaw with the wrong layouts is caught at run time by a 32-bit hash of each layout. If that hash differs for just one frame, the refusal is proved, however many frames there are. Hashes can also match by chance, which was measured at about one mistake in two billion. After such a miss, the thaw may write wrong bytes into the stack, or panic.
 
 ## What's only tested
-- That a second freezer with the same layouts thaws a block, and that other layouts, lengths, tags or cases give other hashes.
+- That a second freezer with the same layouts thaws a block, and that other layouts, lengths, tags, cases or numbers of flag bits give other hashes.
 - Which error a refusal gives, and the positions, addresses and values in it.
-- How many bytes a block takes, and that bytes which aren't in use make no difference to that.
+- How many bytes a block takes, that flags add at most 2 to a pointer, and that bytes which aren't in use make no difference to that.
 - That items past a length take no time.
 - That a thawed task can be frozen again. Each move that's accepted is proved. Tests have tasks take turns on stacks that are never cleared, and find that many moves give the same bytes as one, in a block of the same size. That leaves out a task that keeps a stale item with an unknown tag, since a thaw doesn't write that tag.
 
-Tests also compare every byte with a plain model (tests/), on random stacks full of integers that look like addresses. The scripts in test/ run a million tasks, one stack of a million frames, and a list of four million unions.
+Tests also compare every byte with a plain model (tests/), on random stacks full of integers that look like addresses. The scripts in test/ run a million tasks, one stack of a million frames, a list of four million unions, and one of four million pointers with flags.

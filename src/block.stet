@@ -4,7 +4,7 @@
 //   - for each frame, its layout and the gap before it
 //   - four bytes of a hash of those layouts
 //   - for each frame, its slots that are live and fixed: first their plain bytes, and then their
-//     pointers
+//     pointers, each with its flags
 //   - for each other slot that's kept, its frame, its index, and its contents likewise
 //
 // The contents of a slot with a length or a tag are the number of items in use, and then each of
