@@ -43,7 +43,7 @@ demo/ is a notification service with a million waiting tasks, whose stacks grow 
 
 ## Describing a frame
 - A slot is one object, and is kept or dropped whole. For an array, `size` and `pointers` describe one item, and `count` says how many there are.
-- A slot that isn't live is still kept if a pointer in a kept slot leads to any of its bytes. So declare every slot whose address is taken. A pointer that leads into the stack but to no slot makes `freeze` fail.
+- A slot that isn't live is still kept if a pointer in a kept slot leads to any of its bytes. So declare every slot whose address is taken. A pointer that leads into the stack but to no slot makes `freeze` fail, unless its own slot is [in doubt](#where-the-proofs-stop).
 - Pointers have 64 bits, lowest byte first, and needn't be aligned. One that may be just past its object, as the end of a range is, goes in `cursors` and not in `pointers`.
 - A field that's declared as a pointer has to hold one, or null, whenever it's in use and its slot is kept. If it only sometimes does, give its slot a length or a tag.
 - Spill the task's registers into a frame before you freeze it. Pointers to the stack from other memory aren't repaired.
@@ -150,27 +150,40 @@ A freezer keeps up to 32 bytes for each pointer that a layout declares, in every
 ## What's proved
 These are claims on the calls above and on `Block`, for every layout, stack and address. Their words are defined in src/task.stet and src/layout.stet, from the layouts as you declared them. A slot is *needed* if it's live, or if a chain of pointers in use, however long, leads to it from a live one. A cursor that's where two slots touch leads to both, and an array and its length's slot lead to each other.
 
-After a thaw by the freezer that froze the block, whatever else that has frozen or been given since:
+After a thaw by the freezer that froze the block, even if it has since frozen other tasks or been given more layouts:
 - **Every value in use survives.** Each byte in use of a needed slot that isn't part of a pointer in use is as it was. So an integer that looks like an address is never adjusted, even where another case has a pointer.
 - **Each pointer returns to the same byte of the same object.** That holds for every pointer in use in a needed slot. One that led to no slot, as null and pointers to other memory do, is as it was.
 - **Each of those pointers has the flags that it had.**
 - **Nothing is written but the needed slots' bytes in use.** Nor does the block hold any other slot.
-- **Other bytes have no effect.** Two tasks that differ only in bytes that neither of them needs and has in use are both moved or both refused, and leave the same bytes in the same memory.
+- **Other bytes have no effect.** Take two tasks that agree on every byte that either has in use in a needed slot. Both are moved or both are refused, and they leave the same bytes in the same memory.
 - **The frames** have their layouts, and are aligned, inside the new stack and as far apart as they were.
 
 **What the flags hold makes no difference to a freeze.** Two tasks that differ only in their pointers' flags are both accepted or both refused, and their blocks hold the same slots.
 
 What's accepted:
-- `add_layout` accepts a layout exactly when its alignment is a power of two, each slot has a byte, is inside the frame and has at most 16 flag bits, each pointer is inside its item, no two slots or pointers overlap, and each length and tag keeps the rules above. A tag also has to be inside its item and have cases, each with a value of its own that the tag can hold, no more bytes than the item, and pointers that are inside those bytes, off the tag and apart. A refusal changes nothing.
-- `freeze` accepts a stack exactly when it avoids both ends of the address space, its frames are known, aligned, inside it and in order, and no needed slot has too large a length, an unknown tag within its length, or a pointer in use that leads into the stack but to no slot. That last test leaves out slots that are needed only through a cursor between two slots. It always ends, and never panics.
+- `add_layout` changes nothing if it refuses. It accepts a layout exactly when:
+  - its alignment is a power of two
+  - each slot has a byte, is inside the frame and has at most 16 flag bits
+  - each pointer is inside its item, and no two slots or pointers overlap
+  - each length and tag keeps the rules above, and each tag is inside its item and has cases
+  - each case has a value of its own that the tag can hold, no more bytes than the item, and pointers that are inside those bytes, off the tag and apart.
+- `freeze` always ends, and never panics. It accepts a stack exactly when:
+  - the stack avoids both ends of the address space
+  - its frames are known, aligned, inside it and in order
+  - no needed slot has a fault, leaving aside those that are in doubt (see below). A *fault* is too large a length, an unknown tag within the length, or a pointer in use that leads into the stack but to no slot.
 - `block.room()` gives the frames' strictest alignment, and the distance from the first frame, rounded down to that, to the end of the last. It never panics.
-- `thaw`, by that freezer, accepts memory exactly when it has that room, avoids both ends of the address space, and gives no pointer in use in a needed slot an address that reaches its flag bits. That last can't happen without flag bits, or if every slot's pointers can hold the address where the frames end. With any freezer, it ends, never accepts memory that fails the first two tests, and writes nothing if it refuses.
+- `thaw`, by the freezer that froze the block, accepts memory exactly when:
+  - it has that size and alignment, and avoids both ends of the address space
+  - no repaired pointer's new address would reach its flag bits. None can if there are no flag bits, or if the address just past the frames is below every slot's flag bits.
+- With any freezer, `thaw` ends, never accepts memory that fails the first of those tests, and writes nothing if it refuses.
 
-proved.stet joins a freeze and a thaw into one claim, and compares the freezes and the moves of two tasks. As a check on the definitions, it also proves the main promises for one frame in terms of bare bytes, with lengths, tags and flags too.
+proved.stet joins a freeze and a thaw into one claim, and compares the freezes and the moves of two tasks. As a check on the definitions, it also proves some of these promises again for a single frame, in terms of bare bytes.
 
 ## Where the proofs stop
 - They believe your layouts. A pointer that isn't declared is an integer to them, and they can't see pointers into the stack from other memory. An id that came from another freezer means this freezer's layout of that number.
-- They know a pointer only by its address at the freeze. A pointer to other memory is taken for a stack pointer if a thaw has put the stack over its target, and so is a cursor that's on the stack's edge. So keep a gap between a stack and anything else that its task points to. If a task runs on a stack that's above a slot's flag bits, that slot's pointers can't lead into it, and are taken to lead to other memory.
+- **A fault in a slot that's in doubt is passed over, with no error.** A slot is *in doubt* if it's needed only through a cursor that's where two slots touch, as a cursor at an array's first byte often is. There, a pointer that leads into the stack but to no slot still leads to the old stack after a thaw. An array with too large a length, or an item with an unknown tag, counts as not in use, so it isn't saved. To have a slot always checked, make it live.
+- They know a pointer only by its address at the freeze. A pointer to other memory is taken for a stack pointer if a thaw has put the stack over its target, and so is a cursor that's on the stack's edge. So keep a gap between a stack and anything else that its task points to.
+- If a task runs on a stack that's above a slot's flag bits, that slot's pointers are taken to lead to other memory. They aren't repaired, they keep nothing, and `freeze` gives no error. `thaw` can put a task on such a stack, as it checks only the pointers that it repairs.
 - They're about calls that return, and don't cover running out of memory. That `add_layout` and `thaw` don't panic is only tested, and their unproved indexes and sums are checked at run time.
 - A thaw with the wrong layouts is caught at run time by a 32-bit hash of each layout. If that hash differs for just one frame, the refusal is proved, however many frames there are. Hashes can also match by chance, which was measured at about one mistake in two billion. After such a miss, the thaw may write wrong bytes into the stack, or panic.
 
