@@ -1,4 +1,4 @@
-import stackfreeze { BadLayout, Block, Case, Layout, Length, Slot, StrayPointer, Tag }
+import stackfreeze { BadLayout, Block, Case, Frame, Layout, Length, Slot, StrayPointer, Tag }
 import ./one_frame {
   cursor, expect_moved, freezer_with, frozen, number, pointer, stack_size, stack_with,
 }
@@ -124,15 +124,60 @@ test "a second freezer thaws a block only if it has the same number of flag bits
   expect memory == expected
 }
 
-// Returns the first 64 bytes that a thaw at this address leaves. If it's refused, it wrote nothing.
-fn thawed_at(layout: Layout, block: Block, address: u64) -> List<u8> {
-  var memory = List.filled(64, u8(0xee))
+// Returns what a thaw leaves in `size` bytes at this address. If it's refused, it wrote nothing.
+fn thawed_at(layout: Layout, block: Block, address: u64, size: Size = 64) -> List<u8> {
+  var memory = List.filled(size, u8(0xee))
   _ = freezer_with(layout).thaw(block, edit memory, address) catch e {
     expect memory.all(byte => byte == 0xee)
     fail e
   }
 
   memory
+}
+
+test "a freeze is refused on a stack that's above its flag bits" {
+  (address, too_many, few_enough) =
+    each((u64(0x1_0000_0000_1000), 16, 8), (0xffff_8000_0000_1000, 8, 0))
+  stack = holding(address + 8)
+  expect frozen(flagged(too_many), stack, address) fails :bad_stack_address
+  expect_moved(flagged(few_enough), stack, [(0, 15)], [(0, 0x9008)], from: address)
+}
+
+test "both calls go by the address just past the whole stack, even if the pointers are null" {
+  (layout, limit) = (flagged(16), u64(1) << 48)
+  expect frozen(layout, holding(0), limit - 8192) fails :bad_stack_address
+
+  block = frozen(layout, holding(0), limit - 8200)
+  expect thawed_at(layout, block, limit - 32, size: 24)
+    == List.filled(8, u8(0)) + List.filled(16, u8(0xee))
+  expect thawed_at(layout, block, limit - 24, size: 24) fails :bad_stack_address
+  expect thawed_at(layout, block, limit - 32, size: 8192) fails :bad_stack_address
+}
+
+const stale_flags = Layout {
+  size: 32,
+  slots: [
+    cursor(0),
+    number(8, false),
+    Slot { ..pointer(16), is_live: false, flag_bits: 16 },
+    number(24, false),
+  ],
+}
+
+test "a dead slot's flag bits count, whatever it holds and whether or not it's kept" {
+  block = frozen(stale_flags, stack_with([(0, each(0x1010, 0)), (16, each(0x1018, 0))]))
+  expect thawed_at(stale_flags, block, 1 << 48, size: stack_size) fails :bad_stack_address
+}
+
+test "the flag bits of a layout that the task doesn't use don't count" {
+  var freezer = freezer_with(stale_flags), memory = List.filled(stack_size, u8(0xee))
+  (layout, high) = (freezer.add_layout(flagged(0)), u64(1) << 48)
+  block = freezer.freeze(holding(0x1008), 0x1000, [Frame { layout, address: 0x1000 }])
+  frames = freezer.thaw(block, edit memory, high)
+  expect memory.load_le64(0) == high + 8
+
+  _ = freezer.thaw(freezer.freeze(memory, high, frames), edit memory, 0x9000)
+  expect memory.load_le64(0) == 0x9008
 }
 
 test "a thaw is refused just when a pointer's new address would reach its flag bits" {

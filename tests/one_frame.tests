@@ -1,4 +1,4 @@
-// Helpers that move one frame, from the start of 8,192 bytes at 0x1000 to 0x9000.
+// Helpers that move one frame from the start of 8,192 bytes, at 0x1000 by default, to 0x9000.
 import stackfreeze { Block, Frame, Freezer, Layout, LayoutId, Slot }
 
 pub const stack_size = 8192
@@ -25,9 +25,9 @@ pub fn freezer_with(layout: Layout) -> Freezer {
   freezer
 }
 
-pub fn frozen(layout: Layout, stack: [u8]) -> Block {
+pub fn frozen(layout: Layout, stack: [u8], address: u64 = 0x1000) -> Block {
   var freezer = freezer_with(layout)
-  freezer.freeze(stack, 0x1000, [Frame { layout: LayoutId(0), address: 0x1000 }])
+  freezer.freeze(stack, address, [Frame { layout: LayoutId(0), address }])
 }
 
 // Expects a thaw to write just the bytes in the `written` ranges, which include both their ends.
@@ -37,11 +37,12 @@ pub fn expect_moved(
   stack: [u8],
   written: [(Int, Int)],
   changed: [(Int, u64)] = [],
+  from: u64 = 0x1000,
 ) {
   // The second filling shows a write of the first one's own byte.
   for filling in [u8(0xee), 0x11] {
     var memory = List.filled(stack_size, filling), expected = copy memory
-    _ = freezer_with(layout).thaw(frozen(layout, stack), edit memory, 0x9000)
+    _ = freezer_with(layout).thaw(frozen(layout, stack, from), edit memory, 0x9000)
     for (first, last) in written { expected[first..last + 1].copy_from(stack[first..last + 1]) }
     expect memory == with_words(expected, changed)
   }
