@@ -125,6 +125,8 @@ pub fn freeze_both(
 // one frame without them, in terms of just the layout that was passed in and the bytes.
 pub fn move_one_frame(layout: Layout, frame: [u8], from: u64, edit memory: [u8], to: u64)
     fails BadLayout | FreezeError | ThawError {
+  claim if succeeds { can_address(layout.slots, from, frame.size) }
+  claim if succeeds { can_address(layout.slots, to, memory.size) }
   claim if succeeds { loses_no_number(layout.slots, frame, memory) }
   claim if succeeds { breaks_no_pointer(layout.slots, frame, from, memory, to) }
   claim writes_only_slots(layout.slots, old memory, memory)
@@ -141,6 +143,15 @@ pub fn move_one_frame(layout: Layout, frame: [u8], from: u64, edit memory: [u8],
   proof one_frame_is_moved(task, after, before)
   proof lengths_are_respected(task, after, before)
   proof tags_are_respected(task, after, before)
+}
+
+// No address in a stack, or just past it, has a bit that any slot would take for a flag.
+spec fn can_address(slots: [Slot], start: u64, size: Int) -> Bool {
+  every slot in slots {
+    every address: u64 {
+      if start <= address <= start + size { low_bits(address, slot) == address }
+    }
+  }
 }
 
 // No live slot of numbers is lost or adjusted, up to its length.

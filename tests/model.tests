@@ -131,9 +131,20 @@ pub fn Task.needed(self, only_certain: Bool = false) -> List<Object> {
   }
 }
 
-// Every reason to refuse the freeze: a pointer in use that leads into the stack but to no object,
-// too large a length, or an unknown tag.
+// The most flag bits that any slot of any of its frames has.
+pub fn Task.flag_bits(self) -> Int {
+  @frames.flat_map(frame => frame.layout.slots).map(slot => slot.flag_bits).max() else 0
+}
+
+// Whether the address just past this many bytes at this address stays out of all its flag bits.
+pub fn Task.can_run_at(self, address: u64, size: Int) -> Bool {
+  (address + u64(size)).bit_width() + @flag_bits() <= 64
+}
+
+// Every reason to refuse the freeze: too high a stack, or else a pointer in use that leads into the
+// stack but to no object, too large a length, or an unknown tag.
 pub fn Task.refusals(self) -> List<FreezeError> {
+  if not @can_run_at(@address, @stack.size) { return [:bad_stack_address] }
   objects = @objects()
   certain = @needed(only_certain: true)
   var refusals = certain.flat_map(object => object.faults)
@@ -146,16 +157,6 @@ pub fn Task.refusals(self) -> List<FreezeError> {
   }
 
   refusals
-}
-
-// Whether each pointer that's repaired can hold its new address, once the frames move by `shift`.
-pub fn Task.can_move(self, shift: i128) -> Bool {
-  objects = @objects()
-  @needed().flat_map(object => object.fields).all(field => {
-    if not objects.any(object => @leads_to(field, object)) { return true }
-    moved_target = u64(i128(@target(field)) + shift)
-    field.address_in(moved_target) == moved_target
-  })
 }
 
 // What the memory at `address` should hold once every frame has moved by `shift`.

@@ -98,19 +98,17 @@ fn random_layouts(edit rng: Rng, varies: Bool, has_flags: Bool) -> List<Layout> 
   layouts
 }
 
-fn Task.has_flags(self) -> Bool {
-  @frames.any(frame => frame.layout.slots.any(slot => slot.flag_bits > 0))
-}
-
-// Returns an aligned address for `size` bytes, which is often at one end of the address space.
-// With flags, the bytes often lie across the highest address that some pointers can hold.
-fn random_address(edit rng: Rng, size: Int, alignment: Int, has_flags: Bool) -> u64 {
-  if has_flags and rng.chance(0.4) {
-    limit = u64(1) << pick(edit rng, [48, 48, 56, 48 + rng.below(16)])
-    return (limit - u64(rng.below(size + 1))).round_down(u64(alignment))
+// Returns an aligned address for `size` bytes, which is often at one end of what pointers with this
+// many flag bits can address. With flags, the bytes sometimes reach such a limit, or are far above.
+fn random_address(edit rng: Rng, size: Int, alignment: Int, flag_bits: Int) -> u64 {
+  if flag_bits > 0 and rng.chance(0.1) {
+    limit = u64(1) << pick(edit rng, [64 - flag_bits, 48, 56, 48 + rng.below(16)])
+    across = limit - u64(rng.below(size + 1))
+    address = pick(edit rng, [limit - u64(size), across, u64.max_value() - u64(size)])
+    return address.round_down(u64(alignment))
   }
 
-  highest = u64.max_value() - u64(size)
+  highest = (u64.max_value() >> flag_bits) - u64(size)
   address = pick(edit rng, [u64(alignment), highest, 0x7ffe_0000_0000 + u64(rng.below(4096))])
   address.round_down(u64(alignment))
 }
@@ -166,8 +164,8 @@ fn random_task(edit rng: Rng, layouts: [Layout]) -> Task {
     frames.push(PlacedFrame { layout, address })
   }
 
-  has_flags = Task { address: 0, stack: [], frames }.has_flags()
-  base = random_address(edit rng, Int(end), 64, has_flags)
+  flag_bits = Task { address: 0, stack: [], frames }.flag_bits()
+  base = random_address(edit rng, Int(end), 64, flag_bits)
   for edit frame in frames { frame.address += base }
   var task = Task { address: base + start, stack: rng.bytes(Int(end - start)), frames }
 
@@ -229,15 +227,17 @@ fn check_move(edit rng: Rng, edit freezer: Freezer, task: Task, frames: [Frame])
   expect room.size < task.stack.size + room.alignment
 
   before = rng.bytes(room.size + random_gap(edit rng))
-  address = random_address(edit rng, before.size, room.alignment, task.has_flags())
+  address = random_address(edit rng, before.size, room.alignment, task.flag_bits())
   shift = i128(address) - (frames.first()?.address else 0).round_down(u64(room.alignment))
   var memory = copy before
   thawed = freezer.thaw(block, edit memory, address) catch e {
-    expect e == :bad_stack_address and not task.can_move(shift) and memory == before
+    expect e == :bad_stack_address
+      and not task.can_run_at(address, before.size)
+      and memory == before
     return false
   }
 
-  expect task.can_move(shift)
+  expect task.can_run_at(address, before.size)
   expect thawed.map(frame => frame.layout) == frames.map(frame => frame.layout)
   for i, frame in task.frames {
     expect thawed[i].address == u64(i128(frame.address) + shift)
