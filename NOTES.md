@@ -1,11 +1,11 @@
 # Notes
 
 ## Open questions about the spec
-- **What should a thaw do when a pointer's new address would reach its flag bits?** With 16 of them, that's an address of 2^48 or more. The pointer can't then have both its address (rule 2) and its flags (rule 8), so the thaw is refused with `:bad_stack_address`, and writes nothing. The block can still be thawed lower down.
+None.
 
 ## Rules that must always hold
 1. Every value that's in use comes back as it was.
-2. Each pointer into the stack that's in use comes back to the same byte of the same object, at any suitably aligned address. If its flag bits leave no room for its new address, the thaw is refused.
+2. Each pointer into the stack that's in use comes back to the same byte of the same object, at any suitably aligned address.
 3. A slot that can be reached through pointers in use is kept, however long the chain. An array and its length's slot are kept or dropped together.
 4. Nothing else is ever adjusted: not an integer that looks like a stack address, even where another case has a pointer, nor a null pointer, nor a pointer to other memory.
 5. A waiting task doesn't pay for bytes that it can't use.
@@ -13,6 +13,7 @@
 7. Bytes that aren't in use have no effect. Two tasks that differ only there are accepted alike, take the same space and come back the same.
 8. A pointer's flags come back exactly as they were.
 9. What the flags hold makes no difference to what's kept, or to whether a freeze is accepted.
+10. A task is never frozen from, or thawed into, a stack that its pointers can't address.
 
 ## Other rules
 ### Pointers and cursors
@@ -28,7 +29,8 @@
 - A slot says how many top bits of its pointers are flags, from 0, the default, to 16. That holds for its pointers and cursors in every item and every case. A layout that gives more is refused, with the slot and the reason, even if the slot has no pointers.
 - A pointer's address is its value with those bits cleared. The address decides what it leads to and keeps, whether it's repaired and whether the freeze is refused, and is the target that the refusal gives.
 - A repaired pointer comes back with its new address and its old flags, and one that leads to no slot with all 64 bits as they were. Either takes at most 2 bytes more than in a slot without flags.
-- Only a pointer that's repaired can get a thaw refused for its flag bits, though it may be a stale one. The rest of the stack may be at any height.
+- A freeze or a thaw is refused with `:bad_stack_address` if the address just past the whole stack that it's given would reach the flag bits of any slot in the task's frames. What the slots hold, whether they have pointers and whether they're kept make no difference. Layouts that the task doesn't use don't count.
+- That's judged last of the stack's placement, so a misplaced frame, too little room or the wrong layouts get their own errors.
 
 ### Lengths and tags
 - A length or a tag is an unsigned number of 1, 2, 4 or 8 bytes, lowest byte first, at any alignment.

@@ -138,12 +138,12 @@ fn main() {
 - `flag_bits` is 0 unless you set it, and holds for all the slot's pointers and cursors, in every item and every case. `add_layout` fails with `:too_many_flag_bits` if it's over 16. It's part of the layout, so a freezer that has another number refuses the block.
 - A pointer's *address* is its value with those bits cleared. That alone decides what it leads to and keeps, whether it's repaired and whether the freeze is refused, and it's the `target` of a `:stray_pointer`.
 - A repaired pointer comes back with its new address and its old flags. One that leads to no slot, as a null with flags does, comes back with all 64 bits as they were.
-- **Keep stacks below the flag bits,** which with 16 of them means below 2^48. `thaw` fails with `:bad_stack_address`, and writes nothing, if a repaired pointer's new address would reach its flag bits. `block.room()` doesn't warn of that, and the block can still be thawed lower down.
+- **Keep stacks below the flag bits,** which with 16 of them means below 2^48. `freeze` and `thaw` fail with `:bad_stack_address` if the address just past the whole stack that you pass would reach the flag bits of any slot in the task's frames. What the slots hold, and whether they're kept, makes no difference, and layouts that the task doesn't use don't count. `block.room()` doesn't warn of that, but a refused thaw writes nothing, and the block can still be thawed lower down.
 
 ## Size and speed
 A block holds the kept slots' plain bytes in use, 1 to 9 bytes for each pointer (2 or 3 for most that lead into the stack), about 2 for each frame and each slot that only a pointer keeps, and a header of about 8. A pointer in a slot with flag bits takes 2 more than its address would alone. A kept slot with a length or a tag takes about 3 more, and each tagged item within its length takes 1, or more if its tag has over 127 cases. Items past a length take no space and no time.
 
-The demo's million tasks wait in 68 bytes each, and the whole run takes 0.7 s and 115 MB. bench/ has varied stacks of eight frames and 1,540 bytes, which become 480. On one core, each takes about 1.1 µs to set up and freeze, and 0.45 µs to thaw. A thaw that's high enough to reach some slot's flag bits reads the block twice, to check its pointers before it writes.
+The demo's million tasks wait in 68 bytes each, and the whole run takes 0.7 s and 115 MB. bench/ has varied stacks of eight frames and 1,540 bytes, which become 480. On one core, each takes about 1.1 µs to set up and freeze, and 0.45 µs to thaw.
 
 A freezer keeps up to 32 bytes for each pointer that a layout declares, in every item of an array, whether or not it's live. For a slot with a length or a tag, it keeps them for just one item of each case.
 
@@ -170,11 +170,12 @@ What's accepted:
 - `freeze` always ends, and never panics. It accepts a stack exactly when:
   - the stack avoids both ends of the address space
   - its frames are known, aligned, inside it and in order
+  - the address just past it is below the flag bits of every slot in those frames
   - no needed slot has a fault, leaving aside those that are in doubt (see below). A *fault* is too large a length, an unknown tag within the length, or a pointer in use that leads into the stack but to no slot.
 - `block.room()` gives the frames' strictest alignment, and the distance from the first frame, rounded down to that, to the end of the last. It never panics.
 - `thaw`, by the freezer that froze the block, accepts memory exactly when:
   - it has that size and alignment, and avoids both ends of the address space
-  - no repaired pointer's new address would reach its flag bits. None can if there are no flag bits, or if the address just past the frames is below every slot's flag bits.
+  - the address just past it is below the flag bits of every slot in the task's frames.
 - With any freezer, `thaw` ends, never accepts memory that fails the first of those tests, and writes nothing if it refuses.
 
 proved.stet joins a freeze and a thaw into one claim, and compares the freezes and the moves of two tasks. As a check on the definitions, it also proves some of these promises again for a single frame, in terms of bare bytes.
@@ -183,7 +184,6 @@ proved.stet joins a freeze and a thaw into one claim, and compares the freezes a
 - They believe your layouts. A pointer that isn't declared is an integer to them, and they can't see pointers into the stack from other memory. An id that came from another freezer means this freezer's layout of that number.
 - **A fault in a slot that's in doubt is passed over, with no error.** A slot is *in doubt* if it's needed only through a cursor that's where two slots touch, as a cursor at an array's first byte often is. There, a pointer that leads into the stack but to no slot still leads to the old stack after a thaw. An array with too large a length, or an item with an unknown tag, counts as not in use, so it isn't saved. To have a slot always checked, make it live.
 - They know a pointer only by its address at the freeze. A pointer to other memory is taken for a stack pointer if a thaw has put the stack over its target, and so is a cursor that's on the stack's edge. So keep a gap between a stack and anything else that its task points to.
-- If a task runs on a stack that's above a slot's flag bits, that slot's pointers are taken to lead to other memory. They aren't repaired, they keep nothing, and `freeze` gives no error. `thaw` can put a task on such a stack, as it checks only the pointers that it repairs.
 - They're about calls that return, and don't cover running out of memory. That `add_layout` and `thaw` don't panic is only tested, and their unproved indexes and sums are checked at run time.
 - A thaw with the wrong layouts is caught at run time by a 32-bit hash of each layout. If that hash differs for just one frame, the refusal is proved, however many frames there are. Hashes can also match by chance, which was measured at about one mistake in two billion. After such a miss, the thaw may write wrong bytes into the stack, or panic.
 

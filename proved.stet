@@ -51,7 +51,7 @@ pub fn move(
   claim succeeds
     == (task.can_be_frozen()
       and task.fits_in(memory.size, new_address)
-      and task.has_flag_room(new_address))
+      and task.can_point_at(new_address + memory.size))
   claim if succeeds {
     freezer.task(memory, new_address, result).is_move_of(task, old memory)
   }
@@ -140,6 +140,8 @@ pub fn move_one_frame(layout: Layout, frame: [u8], from: u64, edit memory: [u8],
   spec before = memory
   moved = move(edit freezer, frame, from, frames, edit memory, to)
   spec after = freezer.task(memory, to, moved)
+  proof stack_is_addressed(task, from, frame.size)
+  proof stack_is_addressed(task, to, memory.size)
   proof one_frame_is_moved(task, after, before)
   proof lengths_are_respected(task, after, before)
   proof tags_are_respected(task, after, before)
@@ -254,6 +256,20 @@ spec fn keeps_numbers(slot: Slot, frame: [u8], memory: [u8]) -> Bool {
     or every at in slot.offset..slot.offset + slot.size * items_in_use(slot, frame) {
       at < frame.size and at < memory.size and memory[at] == frame[at]
     }
+}
+
+proof fn stack_is_addressed(task: Task, start: u64, size: Int) {
+  require task.can_point_at(start + size)
+  claim can_address(task.layout(0).slots, start, size)
+
+  prove every i, slot in task.layout(0).slots {
+    every address: u64 {
+      if address <= start + size { low_bits(address, slot) == address }
+    }
+  } by {
+    prove identical(task.slot(Object { frame: 0, slot: i }), slot)
+    low_bits_are_address(address, slot)
+  }
 }
 
 proof fn one_frame_is_moved(task: Task, moved: Task, overwritten: [u8]) {

@@ -79,6 +79,7 @@ pub fn Freezer.add_layout(edit self, layout: Layout) -> LayoutId fails BadLayout
 
 // Saves what the task can still use of its frames, which are listed from the lowest address up.
 // Pass the whole stack, since a pointer that leads outside it is taken to be to other memory.
+// The address just past it must be below the flag bits of every slot in those frames.
 pub fn Freezer.freeze(edit self, stack: [u8], address: u64, frames: [Frame]) -> Block
     fails FreezeError {
   claim never panics
@@ -97,7 +98,7 @@ pub fn Freezer.freeze(edit self, stack: [u8], address: u64, frames: [Frame]) -> 
 
 // Restores the frames at the start of `stack`, and returns where they now are. `block.room()` says
 // how large and how aligned the stack has to be. Bytes that weren't saved aren't written.
-// It also fails if a pointer's new address would reach its flag bits.
+// As for a freeze, all of `stack` and the address just past it must be below the frames' flag bits.
 pub fn Freezer.thaw(self, block: Block, edit stack: [u8], address: u64) -> List<Frame>
     fails ThawError {
   claim terminates
@@ -112,13 +113,9 @@ pub fn Freezer.thaw(self, block: Block, edit stack: [u8], address: u64) -> List<
 
   // Memory with enough room is accepted, and the task is then restored as SPEC.md promises.
   claim if @knows(block) {
-    succeeds == (block.task().fits_in(stack.size, address) and block.task().has_flag_room(address))
-  }
-
-  // Flags can't get a thaw refused if every slot's pointers can hold the address where the frames
-  // end, as they always can with no flag bits.
-  claim if @knows(block) and block.task().can_point_at(address + block.task().room_size()) {
-    succeeds == block.task().fits_in(stack.size, address)
+    succeeds
+      == (block.task().fits_in(stack.size, address)
+        and block.task().can_point_at(address + stack.size))
   }
 
   claim if @knows(block) and succeeds {

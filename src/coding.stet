@@ -138,7 +138,7 @@ pub inline fn put_flags(edit out: List<u8>, word: u64, flag_bits: FlagBits) -> u
 }
 
 // Returns a saved pointer's flags, in their places at the top of the word.
-pub inline fn read_flags(bytes: [u8], edit at: Int, flag_bits: FlagBits) -> u64 {
+inline fn read_flags(bytes: [u8], edit at: Int, flag_bits: FlagBits) -> u64 {
   claim at >= old at
   claim every word: u64 {
     if appears_at(bytes, flags_bytes(word, flag_bits), old at) {

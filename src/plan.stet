@@ -150,6 +150,7 @@ pub type FramePlan {
   claim @slots.size == @layout.slots.size and every i, slot in @slots { slot.is_for(@layout, i) }
   claim every i in 0..@slots.size { are_ties_of(@ties.get(i) else [], @layout, i) }
   claim every slot in @layout.slots { slot.flag_bits <= @flag_bits }
+  claim @flag_bits == 0 or any slot in @layout.slots { slot.flag_bits == @flag_bits }
   claim is_index_of(@first_slots, @cell_shift, @slots, @size)
 
 pub spec fn layouts_of(plans: [FramePlan]) -> List<Layout> { plans.map(plan => plan.layout) }

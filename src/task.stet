@@ -87,6 +87,11 @@ pub spec fn Task.is_frame_well_placed(self, frame: Int) -> Bool {
     and every earlier in 0..frame { @frame_end(earlier) <= @frame_start(frame) }
 }
 
+// Every slot's pointers can hold this address, whether or not the slot has any, or is needed.
+pub spec fn Task.can_point_at(self, address: Int) -> Bool {
+  every object: Object { address < address_limit(@slot(object).flag_bits) }
+}
+
 // ## The room that the frames need
 
 // The strictest alignment of any frame.
@@ -235,6 +240,7 @@ pub spec fn Task.is_stray(self, pointer: Pointer) -> Bool {
 
 pub spec fn Task.can_be_frozen(self) -> Bool {
   @is_well_placed()
+    and @can_point_at(@address + @stack.size)
     and (every pointer: Pointer { not (@uses(pointer, surely: true) and @is_stray(pointer)) })
     and every object: Object { not (@needs(object, surely: true) and @is_faulty(object)) }
 }
@@ -278,28 +284,6 @@ pub spec fn Task.shares_values_with(self, other: Task, object: Object) -> Bool {
 // Where a pointer leads once the frames' origin is at this address.
 pub spec fn Task.moved_target(self, pointer: Pointer, origin: Int) -> Int {
   if @points_to_any(pointer) { pointer.target - @origin() + origin } else { pointer.target }
-}
-
-// With the frames' origin at this address, no needed pointer's address reaches its flag bits.
-pub spec fn Task.has_flag_room(self, origin: Int) -> Bool {
-  opaque
-  every owner: Object {
-    if @needs(owner, surely: false) { @has_flag_room_in(owner, origin) }
-  }
-}
-
-pub spec fn Task.has_flag_room_in(self, owner: Object, origin: Int) -> Bool {
-  opaque
-  every pointer: Pointer {
-    if @holds(owner, pointer) {
-      @moved_target(pointer, origin) < address_limit(@slot(owner).flag_bits)
-    }
-  }
-}
-
-// Every slot's pointers can hold this address.
-pub spec fn Task.can_point_at(self, address: Int) -> Bool {
-  every object: Object { address < address_limit(@slot(object).flag_bits) }
 }
 
 // The same frames are as far apart as they were, and as near to the start of the stack as the

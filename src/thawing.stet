@@ -1,18 +1,18 @@
 // Writes a block's frames into a stack.
-part flag_room, proofs/flag_room, proofs/frames, proofs/items, proofs/parts, proofs/restoring
+part proofs/frames, proofs/items, proofs/parts, proofs/restoring
 
 import ./block { Block, Frame, LayoutId, Room, add_to_hash, is_addressable, masks_align }
 import ./coding {
-  flags_bytes, highest_address, number_bytes, piece_appears, pointer_bytes, read_flags, read_number,
+  flags_bytes, highest_address, number_bytes, piece_appears, pointer_bytes, read_number,
   read_pointer, read_word,
 }
+import ./flag_room { has_flag_room, plans_give_flag_room }
 import ./format {
-  Contents, field_bytes, fields_have_flag_bits, is_plan_of_fixed, item_has_fields, item_holds,
-  items_hold, plan_has_pointers, alignment_is_strictest, end_before, hash_of, header_bytes,
-  layout_id, place_bytes, room_is_sound, sections_appear, all_reached_bytes, live_bytes, part_bytes,
-  pointer_in, reached_bytes, run_bytes, saved_pointer, wrong_layout_shows, case_index,
-  case_is_planned, first_items_bytes, frame_bytes, item_bytes, items_bytes,
-  plain_items_have_no_pointers, slot_bytes,
+  Contents, field_bytes, fields_have_flag_bits, is_plan_of_fixed, plan_has_pointers,
+  alignment_is_strictest, end_before, hash_of, header_bytes, layout_id, place_bytes, room_is_sound,
+  sections_appear, all_reached_bytes, live_bytes, part_bytes, pointer_in, reached_bytes, run_bytes,
+  saved_pointer, wrong_layout_shows, case_index, case_is_planned, first_items_bytes, frame_bytes,
+  item_bytes, items_bytes, plain_items_have_no_pointers, slot_bytes,
 }
 import ./items { ItemPlan, saves_item }
 import ./plan { Field, FramePlan, Plan, Run, Saving, is_in_order, is_in_part }
@@ -35,7 +35,7 @@ ThawError is Shown {
   fn text(self) -> Text {
     match self {
       :bad_stack_address =>
-        "the stack is at address 0, or reaches the end of the address space or a pointer's flags"
+        "the stack is at address 0, or reaches the end of the address space or a slot's flag bits"
       :stack_misaligned(room) => "the stack's address isn't a multiple of {room.alignment}"
       :stack_too_small(room) => "the stack is smaller than the {room.size} bytes that are needed"
       :other_layouts => "the block was frozen with layouts that this freezer doesn't have"
@@ -66,13 +66,7 @@ pub fn thaw(plans: [FramePlan], block: Block, edit stack: [u8], address: u64) ->
   claim if succeeds { task.fits_in(stack.size, address) }
   claim if has_one_wrong_layout(plans, block) { fails }
   claim if is_known and task.fits_in(stack.size, address) {
-    succeeds == task.has_flag_room(address)
-  }
-
-  claim if is_known
-      and task.fits_in(stack.size, address)
-      and task.can_point_at(address + task.room_size()) {
-    succeeds
+    succeeds == task.can_point_at(address + stack.size)
   }
 
   claim if is_known and succeeds {
@@ -83,15 +77,13 @@ pub fn thaw(plans: [FramePlan], block: Block, edit stack: [u8], address: u64) ->
   header = block.read_header(edit at)
   check_room(header.room, stack.size, address)
   frames = read_frames(plans, block, edit at, header.frame_count, address)
+  proof if is_known {
+    plans_give_flag_room(task, plans, frames, address + stack.size)
+  }
+
+  if not has_flag_room(plans, frames, address + u64(stack.size)) { fail :bad_stack_address }
 
   spec move = Move { task, address, overwritten: stack }
-
-  proof low_frames_have_flag_room(block.contents, address)
-  if may_reach_flags(plans, frames, address + u64(header.room.size)) {
-    check_flag_room(plans, block, at, frames, address, proof_only(move))
-  } else {
-    proof if is_known { frames_are_low(plans, block, frames, address) }
-  }
 
   for done, frame in frames {
     invariant if is_known {

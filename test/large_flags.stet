@@ -1,5 +1,5 @@
 // Flags at full size: a list of four million pointers with 16 flag bits, each to itself. It's
-// thawed at the highest address that its last pointer can hold, and then refused one word higher.
+// thawed at the highest address that those allow its stack, and then refused one word higher.
 import stackfreeze { Frame, Freezer, Layout, Length, Slot }
 
 const count = 4_000_000
@@ -33,10 +33,10 @@ fn main() -> u8 {
   layout = Layout { size: frame_size, slots: [Slot { offset: 0, size: 8, is_live: true }, list] }
   frames = [Frame { layout: freezer.add_layout(layout), address: old_address }]
 
-  // If checking unused items took any time, the million thaws of a short list would never end.
+  // If unused items took any time, the million thaws of a short list would never end.
   for (length, thaw_count) in [(count, 1), (1, 1_000_000)] {
     block = freezer.freeze(frame_at(old_address, length), old_address, frames)
-    highest = limit - u64(8 + 8 * length)
+    highest = limit - u64(frame_size + 8)
     var memory = List.filled(frame_size, u8(0xee))
     for _ in 0..thaw_count { _ = freezer.thaw(block, edit memory, highest) }
 

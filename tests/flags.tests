@@ -1,4 +1,6 @@
-import stackfreeze { BadLayout, Block, Case, Frame, Layout, Length, Slot, StrayPointer, Tag }
+import stackfreeze {
+  BadLayout, Block, Case, Frame, Freezer, Layout, LayoutId, Length, Slot, StrayPointer, Tag,
+}
 import ./one_frame {
   cursor, expect_moved, freezer_with, frozen, number, pointer, stack_size, stack_with,
 }
@@ -180,56 +182,34 @@ test "the flag bits of a layout that the task doesn't use don't count" {
   expect memory.load_le64(0) == 0x9008
 }
 
-test "a thaw is refused just when a pointer's new address would reach its flag bits" {
+test "with any number of flag bits, a stack is refused just when its end would reach them" {
   flag_bits = each(1..=16)
   limit = u64(1) << (64 - flag_bits)
   flags = each(0, ~(limit - 1))
-  layout = Layout { ..flagged(flag_bits), alignment: 1 }
-  block = frozen(layout, holding(flags | 0x100b))
+  layout = Layout { ..flagged(flag_bits, cursor(0)), alignment: 1 }
 
-  // Only the pointer has to be below the limit, and not the rest of its slot or the stack.
-  expect thawed_at(layout, block, limit - 12).load_le64(0) == flags | (limit - 1)
-  address = each(limit - 11, limit, u64.max_value() - 64)
-  expect thawed_at(layout, block, address) fails :bad_stack_address
+  // The cursor is just past the stack, which is the highest address that it can be given.
+  block = frozen(layout, holding(flags | (limit - 1))[..24], limit - 25)
+  expect thawed_at(layout, block, 0x9000).load_le64(0) == flags | 0x9018
+  expect thawed_at(layout, block, limit - 25, size: 24).load_le64(0) == flags | (limit - 1)
+
+  address = each(limit - 24, limit, u64.max_value() - 24)
+  expect frozen(layout, holding(flags)[..24], address) fails :bad_stack_address
+  expect thawed_at(layout, block, address, size: 24) fails :bad_stack_address
 }
 
-test "a cursor just past the frames has to stay out of its flag bits too" {
-  layout = flagged(16, cursor(0))
-  block = frozen(layout, holding(0x1018))
-  expect thawed_at(layout, block, (1 << 48) - 32).load_le64(0) == (1 << 48) - 8
-  expect thawed_at(layout, block, (1 << 48) - 24) fails :bad_stack_address
+test "flag bits count in any frame, even in a dead slot that has no pointers" {
+  var freezer = Freezer.new(), memory = List.filled(stack_size, u8(0xee))
+  plain = freezer.add_layout(flagged(0))
+  unused = freezer.add_layout(flagged(8, number(0, false)))
+  ids = each([unused, plain, plain], [plain, unused, plain], [plain, plain, unused])
+  (low, high) = (u64(0x1000), u64(1) << 56)
+  stack = List.filled(stack_size, u8(0))
+  block = freezer.freeze(stack, low, frames_at(low, ids))
+  expect freezer.freeze(stack, high, frames_at(high, ids)) fails :bad_stack_address
+  expect freezer.thaw(block, edit memory, high) fails :bad_stack_address
 }
 
-test "a high stack is accepted if no pointer that's kept and repaired has flag bits" {
-  high: u64 = 0xffff_8000_0000_0000
-  dropped = Slot { ..pointer(16), is_live: false, flag_bits: 16 }
-  layout = Layout { size: 24, slots: [Slot { ..pointer(0), flag_bits: 16 }, pointer(8), dropped] }
-  word: u64 = each(0xbeef_0000_0000_0000, u64.max_value())
-  block = frozen(layout, stack_with([(0, word), (8, 0x1000), (16, 0x1000)]))
-  memory = thawed_at(layout, block, high)
-  expect memory.load_le64(0) == word and memory.load_le64(8) == high
-}
-
-test "a pointer that has no room is found in the last item of the last slot that's reached" {
-  cases = [Case { value: 0, size: 3 }, Case { value: 1, size: 12, pointers: [4] }]
-  tag = Tag { offset: 0, width: 1, cases }
-  length = Length { offset: 8, width: 8 }
-  layout = Layout {
-    size: 64,
-    slots: [
-      pointer(0),
-      Slot { offset: 8, size: 16, pointers: [8], is_live: false },
-      Slot { offset: 24, size: 1, count: 8, is_live: false, length },
-      Slot { offset: 32, size: 16, count: 2, is_live: false, tag, flag_bits: 8 },
-    ],
-  }
-
-  var stack = stack_with([(0, 0x1018), (8, 5), (16, 0x1020), (52, 0x2a00_0000_0000_1000)])
-  stack[32] = 0
-  stack[48] = 1
-  expect thawed_at(layout, frozen(layout, stack), 1 << 56) fails :bad_stack_address
-
-  // In the other case, the same word isn't in use.
-  stack[48] = 0
-  expect thawed_at(layout, frozen(layout, stack), 1 << 56).load_le64(16) == (1 << 56) + 32
+fn frames_at(address: u64, layouts: [LayoutId]) -> List<Frame> {
+  List.filled_by(layouts.size, i => Frame { layout: layouts[i], address: address + u64(24 * i) })
 }

@@ -194,36 +194,3 @@ pub spec fn item_holds(task: Task, owner: Object, item: Int, pointer: Pointer) -
       and task.target(owner, slot.item_start(item) + at) == pointer.target
   }
 }
-
-pub proof fn items_hold(task: Task, owner: Object) {
-  require fits(task.slot(owner), task.layout(owner.frame).size)
-  claim every pointer: Pointer {
-    task.holds(owner, pointer)
-      == any item in 0..task.item_count(owner) { item_holds(task, owner, item, pointer) }
-  }
-
-  prove every pointer: Pointer {
-    every item in 0..task.item_count(owner) {
-      if item_holds(task, owner, item, pointer) { task.holds(owner, pointer) }
-    }
-  }
-}
-
-pub proof fn item_has_fields(task: Task, owner: Object, item: Int, plan: Plan) {
-  spec slot = task.slot(owner)
-
-  require saves_item(plan, slot, task.tag(owner, item))
-
-  claim every field in plan.pointers {
-    item_holds(task, owner, item, pointer_in(task, owner.frame, slot.item_start(item), field))
-      and field.flag_bits == slot.flag_bits
-  }
-
-  claim every pointer: Pointer {
-    if item_holds(task, owner, item, pointer) {
-      any field in plan.pointers {
-        pointer_in(task, owner.frame, slot.item_start(item), field) == pointer
-      }
-    }
-  }
-}

@@ -115,6 +115,7 @@ proof fn use_is_alike(a: Task, b: Task, object: Object) {
 proof fn places_are_alike(a: Task, b: Task) {
   require identical(Task { ..a, stack: b.stack }, b) and a.stack.size == b.stack.size
   claim a.is_well_placed() == b.is_well_placed()
+  claim every end: Int { a.can_point_at(end) == b.can_point_at(end) }
   claim every pointer: Pointer {
     every object: Object { a.points_to(pointer, object) == b.points_to(pointer, object) }
   }
@@ -184,29 +185,14 @@ proof fn match_is_frozen(a: Task, b: Task) {
   }
 }
 
-proof fn match_has_flag_room(a: Task, b: Task, origin: Int) {
-  require are_sound_matches(a, b) and a.alignment() == b.alignment()
-  claim if b.has_flag_room(origin) { a.has_flag_room(origin) }
-
-  places_are_alike(a, b)
-  needs_are_alike(a, b, false)
-  prove every owner: Object {
-    every pointer: Pointer {
-      if a.needs(owner, false) and a.holds(owner, pointer) { b.holds(owner, pointer) }
-    }
-  }
-}
-
 pub proof fn matches_are_accepted_alike(a: Task, b: Task) {
   require are_sound_matches(a, b)
   claim a.can_be_frozen() == b.can_be_frozen()
   claim a.alignment() == b.alignment() and a.room_size() == b.room_size()
-  claim every origin: Int { a.has_flag_room(origin) == b.has_flag_room(origin) } by {
-    match_has_flag_room(a, b, origin)
-    match_has_flag_room(b, a, origin)
-  }
-
+  claim every end: Int { a.can_point_at(end) == b.can_point_at(end) }
   claim every object: Object { a.needs(object, false) == b.needs(object, false) }
+
+  places_are_alike(a, b)
 
   // Matching goes both ways.
   needs_are_alike(a, b, false)
