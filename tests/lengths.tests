@@ -139,3 +139,50 @@ test "such a cursor's array has nothing in use if its length is far too large" {
   layout = Layout { size: 40, slots: [cursor(0), number(8, false), bytes_at(16, 24, 8, false)] }
   expect_moved(layout, stack_with([(0, 0x1010), (8, 999)]), [(0, 15)], [(0, 0x9010)])
 }
+
+test "a live length doesn't keep a dead array, or get it judged" {
+  layout = Layout { size: 4104, slots: [number(0), bytes_at(8, 4096, 0, false)] }
+  stack = stack_with([(0, each(4096, 4097))])
+  expect frozen(layout, stack).size() <= 24
+  expect_moved(layout, stack, [(0, 7)])
+}
+
+// The slot at 0 has the lengths of a live array of numbers, and of a dead array of pointers.
+fn two_arrays(are_lengths_live: Bool = true) -> Layout {
+  numbers = Slot { ..number(8), count: 2, length: Length { offset: 0, width: 4 } }
+  pointers = Slot {
+    ..pointer(24),
+    count: 2,
+    is_live: false,
+    length: Length { offset: 4, width: 4 },
+  }
+
+  Layout { size: 48, slots: [number(0, are_lengths_live), numbers, pointers, pointer(40)] }
+}
+
+test "a live array keeps its length's slot, and not a dead array that has its length there" {
+  stack = stack_with([(0, (each(u64(1), 2457) << 32) | 1), (24, 0x1800), (40, 0)])
+  expect_moved(two_arrays(each(true, false)), stack, [(0, 15), (40, 47)])
+}
+
+test "a pointer to a live length or a live array keeps the dead array too" {
+  offset: u64 = each(0, 8, 24)
+  words: List<(Int, u64)> = [(0, 0x1_0000_0001), (40, 0x1000 + offset)]
+  expect frozen(two_arrays(), stack_with(words + [(24, 0x1800)])) fails :stray_pointer(
+    StrayPointer { stored_at: 0x1018, target: 0x1800 }
+  )
+
+  expect_moved(
+    two_arrays(),
+    stack_with(words + [(24, 0x1008)]),
+    [(0, 15), (24, 31), (40, 47)],
+    [(24, 0x9008), (40, 0x9000 + offset)],
+  )
+}
+
+test "a cursor between a live length and a live array keeps the dead array, but in doubt" {
+  layout = Layout { size: 48, slots: two_arrays().slots[..3] + [cursor(40)] }
+  (length, last) = each((u64(1), 31), (2457, 23))
+  stack = stack_with([(0, (length << 32) | 2), (24, 0x1800), (40, 0x1008)])
+  expect_moved(layout, stack, [(0, last), (40, 47)], [(40, 0x9008)])
+}
