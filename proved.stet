@@ -131,6 +131,10 @@ pub fn move_one_frame(layout: Layout, frame: [u8], from: u64, edit memory: [u8],
   claim if succeeds { breaks_no_pointer(layout.slots, frame, from, memory, to) }
   claim writes_only_slots(layout.slots, old memory, memory)
   claim if succeeds { respects_lengths(layout.slots, frame, old memory, memory) }
+  claim if succeeds {
+    drops_dead_arrays(layout.slots, frame, from, old memory, memory)
+  }
+
   claim if succeeds { respects_tags(layout.slots, frame, memory) }
 
   var freezer = Freezer.new()
@@ -164,7 +168,7 @@ spec fn loses_no_number(slots: [Slot], frame: [u8], memory: [u8]) -> Bool {
 }
 
 // No pointer in a live slot's first item is left leading to the old frame, or to numbers that are
-// gone, or has other flags.
+// gone, or has other flags. Nor are the numbers gone from a slot that a length joins to its target.
 spec fn breaks_no_pointer(slots: [Slot], frame: [u8], from: Int, memory: [u8], to: Int) -> Bool {
   every slot in slots {
     every offset in slot.pointers {
@@ -177,6 +181,9 @@ spec fn breaks_no_pointer(slots: [Slot], frame: [u8], from: Int, memory: [u8], t
             and moved - to == pointer - from
             and low_bits(moved, slot) - to == low_bits(pointer, slot) - from
             and keeps_numbers(target, frame, memory)
+            and every other in slots {
+              if are_joined(slots, target, other) { keeps_numbers(other, frame, memory) }
+            }
         }
       }
     }
@@ -207,6 +214,32 @@ spec fn respects_lengths(slots: [Slot], frame: [u8], before: [u8], after: [u8]) 
   }
 }
 
+// If nothing in the frame could be taken for a pointer into it, no dead array is written, whatever
+// else is live.
+spec fn drops_dead_arrays(
+  slots: [Slot],
+  frame: [u8],
+  from: Int,
+  before: [u8],
+  after: [u8],
+) -> Bool {
+  has_own_address(slots, frame, from) or every slot in slots {
+    if slot.length is not none and not slot.is_live {
+      every at in slot.offset..slot.offset + slot.size * slot.count {
+        after.get(at) == before.get(at)
+      }
+    }
+  }
+}
+
+spec fn has_own_address(slots: [Slot], frame: [u8], from: Int) -> Bool {
+  any slot in slots {
+    any at in 0..frame.size {
+      frame.le64(at) is some(word) and from <= low_bits(word, slot) <= from + frame.size
+    }
+  }
+}
+
 // Each item in use of a live union has a case. If that has no pointers, none of its bytes is lost
 // or adjusted, whatever the other cases have there.
 spec fn respects_tags(slots: [Slot], frame: [u8], memory: [u8]) -> Bool {
@@ -229,6 +262,18 @@ spec fn keeps_case(tag: Tag, start: Int, frame: [u8], memory: [u8]) -> Bool {
 
 spec fn is_inside(at: Int, slot: Slot) -> Bool {
   slot.offset <= at < slot.offset + slot.size * slot.count
+}
+
+// One of them has the other's length in it, or a third slot has both their lengths.
+spec fn are_joined(slots: [Slot], a: Slot, b: Slot) -> Bool {
+  opaque
+  is_counted_in(a, b)
+    or is_counted_in(b, a)
+    or any third in slots { is_counted_in(a, third) and is_counted_in(b, third) }
+}
+
+spec fn is_counted_in(array: Slot, slot: Slot) -> Bool {
+  array.length is some(length) and is_inside(length.offset, slot)
 }
 
 spec fn low_bits(word: u64, slot: Slot) -> Int {

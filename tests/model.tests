@@ -108,22 +108,25 @@ fn Task.leads_to(self, field: Field, object: Object) -> Bool {
   object.start <= target < object.end or (field.is_cursor and target == object.end)
 }
 
-// The live objects, and all that they lead to or are tied to by a length. With `only_certain`, a
-// pointer that could belong to two objects isn't followed.
+// The live objects, the lengths of the live arrays, and all that their pointers keep. With
+// `only_certain`, a pointer that could belong to two objects isn't followed.
 pub fn Task.needed(self, only_certain: Bool = false) -> List<Object> {
   objects = @objects()
-  var needed = objects.filter(object => object.is_live)
+  live = objects.filter(object => object.is_live)
+  var needed =
+    objects.filter(object => object.is_live or live.any(array => object.holds_length_of(array)))
   loop {
     size_before = needed.size
     for field in needed.flat_map(object => object.fields) {
       targets = objects.filter(object => @leads_to(field, object))
       if only_certain and targets.size > 1 { continue }
-      for target in targets { needed.push_unique(target) }
-    }
-
-    for object in objects {
-      if needed.any(other => other.holds_length_of(object) or object.holds_length_of(other)) {
-        needed.push_unique(object)
+      for target in targets {
+        // A pointer to an array, or to its length's slot, keeps that slot and all its arrays.
+        holder = objects.first_where(object => object.holds_length_of(target)) else target
+        needed.push_unique(holder)
+        for object in objects {
+          if holder.holds_length_of(object) { needed.push_unique(object) }
+        }
       }
     }
 
