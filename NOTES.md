@@ -6,9 +6,9 @@ None.
 ## Rules that must always hold
 1. Every value that's in use comes back as it was.
 2. Each pointer into the stack that's in use comes back to the same byte of the same object, at any suitably aligned address.
-3. A slot that can be reached through pointers in use is kept, however long the chain. An array and its length's slot are kept or dropped together.
+3. A slot that can be reached through pointers in use is kept, however long the chain. So are the arrays and the length that go with it, and a live array's length.
 4. Nothing else is ever adjusted: not an integer that looks like a stack address, even where another case has a pointer, nor a null pointer, nor a pointer to other memory.
-5. A waiting task doesn't pay for bytes that it can't use.
+5. A waiting task doesn't pay for bytes that it can't use. A dead array that no pointer reaches in that way takes no space, and never gets a freeze refused.
 6. A thaw writes only the bytes in use of the slots that were kept, and a refused thaw writes nothing.
 7. Bytes that aren't in use have no effect. Two tasks that differ only there are accepted alike, take the same space and come back the same.
 8. A pointer's flags come back exactly as they were.
@@ -36,7 +36,9 @@ None.
 - A length or a tag is an unsigned number of 1, 2, 4 or 8 bytes, lowest byte first, at any alignment.
 - Only as many items as an array's length says, from the first, are in use. Of a tagged item, the tag and its case's bytes are in use, and only that case's pointers and cursors count.
 - Bytes that aren't in use aren't saved, followed or written, and items past a length take no time. A pointer or a cursor to such bytes keeps their slot and is repaired, but brings no more of it into use.
-- All the arrays whose lengths are in one slot are kept together, whether or not it's the same length. Each is judged against its own count.
+- A live array keeps its length's slot. A dead array isn't kept because that slot is live, or because a live array has its length there too.
+- A pointer or a cursor that leads to an array, or to its length's slot, keeps that slot and every array whose length is in it, whether or not it's the same length. That holds even if what it leads to is live. Each array is judged against its own count.
+- A dead array is in doubt if every such pointer or cursor is, even where its length's slot is live.
 - A freeze is refused if a kept array's length exceeds its count, or a kept item's tag has no case. The error gives the frame, the slot as it was listed, the value and, for a tag, the item. Dropped slots and items past the length aren't judged.
 - A stale item's unknown tag isn't in use, so a thaw doesn't write it. The next freeze goes by whatever the new stack held there, and its block may be larger.
 - A layout is refused, with its slot and the reason, for another width, a length that isn't wholly in one other slot or is in its pointers or cursors, a length in a slot that has a length or a tag, a tag outside its item, no cases, two cases of one value, a value too large for the tag, a case larger than the item, pointers or cursors declared beside cases, or a case's pointer or cursor that leaves its bytes or overlaps the tag or another.

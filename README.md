@@ -102,7 +102,9 @@ fn main() {
 ```
 
 - A length or a tag is an unsigned number of 1, 2, 4 or 8 bytes, lowest byte first, at any alignment.
-- **A length** is at an offset in the frame, and says how many items, from the first, are in use. It lies wholly in one other slot, outside its pointers and cursors, and that slot has no length or tag. Arrays may share a length. If an array or its length's slot is kept, so is the other.
+- **A length** is at an offset in the frame, and says how many items, from the first, are in use. It lies wholly in one other slot, outside its pointers and cursors, and that slot has no length or tag. Arrays may share a length.
+- **Declare an array live if the task uses it directly,** and not only through a pointer. A live array keeps its length's slot, but a live length doesn't keep an array, and nor does another live array that has its length there. A dead array that no pointer reaches is dropped, and its length and items aren't judged.
+- A pointer or a cursor that leads to an array, or to its length's slot, keeps that slot and every array whose length is in it. That holds even if what it leads to is live.
 - **A tag** is at an offset in each item, and picks that item's case. The tag and the case's `size` bytes from the item's start are in use, and only that case's `pointers` and `cursors` count. The slot itself declares none. An array may have both a length and a tag.
 - **An item has only one tag.** So a union inside a union, or two in one item, can't be described. Outside an array, give each of a record's unions a slot of its own, though a pointer to one then doesn't keep the others.
 - A pointer to bytes that aren't in use keeps their slot and is repaired, but brings no more of it into use.
@@ -148,7 +150,7 @@ The demo's million tasks wait in 68 bytes each, and the whole run takes 0.7 s an
 A freezer keeps up to 32 bytes for each pointer that a layout declares, in every item of an array, whether or not it's live. For a slot with a length or a tag, it keeps them for just one item of each case.
 
 ## What's proved
-These are claims on the calls above and on `Block`, for every layout, stack and address. Their words are defined in src/task.stet and src/layout.stet, from the layouts as you declared them. A slot is *needed* if it's live, or if a chain of pointers in use, however long, leads to it from a live one. A cursor that's where two slots touch leads to both, and an array and its length's slot lead to each other.
+These are claims on the calls above and on `Block`, for every layout, stack and address. Their words are defined in src/task.stet and src/layout.stet, from the layouts as you declared them. A slot is *needed* if it's live, if it holds a needed array's length, or if a pointer in use in a needed slot reaches it, however long the chain. A pointer *reaches* the slot that it leads to. If that's an array or holds a length, it reaches the length's slot and every array whose length is in it. A cursor that's where two slots touch leads to both.
 
 After a thaw by the freezer that froze the block, even if it has since frozen other tasks or been given more layouts:
 - **Every value in use survives.** Each byte in use of a needed slot that isn't part of a pointer in use is as it was. So an integer that looks like an address is never adjusted, even where another case has a pointer.

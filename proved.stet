@@ -3,7 +3,8 @@ import ./src/coding { put_pointer, read_pointer }
 import ./src/layout { address_in, end_of, fits, has_sound_lengths }
 import ./src/task {
   matches_are_accepted_alike, twins_match, twins_come_back_alike, item_decides, length_is_kept,
-  live_is_needed, targets_are_needed, untagged_items_are_whole, use_stays_inside,
+  length_slot_is_sound, only_pointers_keep_dead_arrays, live_is_needed, targets_are_needed,
+  untagged_items_are_whole, use_stays_inside,
 }
 import ./src/plan { is_in_order }
 import ./stackfreeze {
@@ -148,6 +149,7 @@ pub fn move_one_frame(layout: Layout, frame: [u8], from: u64, edit memory: [u8],
   proof stack_is_addressed(task, to, memory.size)
   proof one_frame_is_moved(task, after, before)
   proof lengths_are_respected(task, after, before)
+  proof dead_arrays_are_dropped(task, after, before)
   proof tags_are_respected(task, after, before)
 }
 
@@ -266,7 +268,6 @@ spec fn is_inside(at: Int, slot: Slot) -> Bool {
 
 // One of them has the other's length in it, or a third slot has both their lengths.
 spec fn are_joined(slots: [Slot], a: Slot, b: Slot) -> Bool {
-  opaque
   is_counted_in(a, b)
     or is_counted_in(b, a)
     or any third in slots { is_counted_in(a, third) and is_counted_in(b, third) }
@@ -325,7 +326,7 @@ proof fn one_frame_is_moved(task: Task, moved: Task, overwritten: [u8]) {
 
   spec layout = task.layouts[0]
 
-  require layout.size <= 1 << 56 and every slot in layout.slots { fits(slot, layout.size) }
+  require layout.size <= 1 << 56 and task.has_sound_frame(0)
 
   claim loses_no_number(layout.slots, task.stack, moved.stack)
   claim breaks_no_pointer(layout.slots, task.stack, task.address, moved.stack, moved.address)
@@ -364,7 +365,7 @@ proof fn one_frame_is_moved(task: Task, moved: Task, overwritten: [u8]) {
           moved.stack.le64(slot.offset + offset) is some(now)
             and now - moved.address == pointer - task.address
             and low_bits(now, slot) - moved.address == low_bits(pointer, slot) - task.address
-            and task.needs(Object { frame: 0, slot: j }, false)
+            and task.needs_all_with(Object { frame: 0, slot: j }, false)
         }
       }
     }
@@ -378,6 +379,39 @@ proof fn one_frame_is_moved(task: Task, moved: Task, overwritten: [u8]) {
     prove moved.has_repaired(task, held, moved.target(owner, at))
     prove moved.flags(owner, at) == task.flags(owner, at) and identical(moved.slot(owner), slot)
   }
+
+  prove every j, target in layout.slots {
+    every k, other in layout.slots {
+      if task.needs_all_with(Object { frame: 0, slot: j }, false)
+          and (j == k or are_joined(layout.slots, target, other)) {
+        task.needs(Object { frame: 0, slot: k }, false)
+      }
+    }
+  } by {
+    joined_are_needed(task, j, k)
+  }
+}
+
+proof fn joined_are_needed(task: Task, a: Int, b: Int) {
+  spec slots = task.layout(0).slots
+
+  require task.has_sound_frame(0) and 0 <= a < slots.size and 0 <= b < slots.size
+  require task.needs_all_with(Object { frame: 0, slot: a }, false)
+  require a == b or are_joined(slots, slots[a], slots[b])
+
+  claim task.needs(Object { frame: 0, slot: b }, false)
+
+  prove every i, array in slots {
+    every j, slot in slots {
+      if is_counted_in(array, slot) {
+        task.goes_with(Object { frame: 0, slot: i }, Object { frame: 0, slot: j })
+      }
+    }
+  } by {
+    length_slot_is_sound(task, Object { frame: 0, slot: i })
+  }
+
+  prove task.goes_with(Object { frame: 0, slot: a }, Object { frame: 0, slot: b })
 }
 
 // A task with one frame, at the start of its stack, was frozen and has moved.
@@ -434,6 +468,59 @@ proof fn lengths_are_respected(task: Task, moved: Task, overwritten: [u8]) {
   } by {
     slot_is_placed(task, moved, overwritten, i)
     use_stays_inside(task, Object { frame: 0, slot: i })
+  }
+}
+
+proof fn dead_arrays_are_dropped(task: Task, moved: Task, overwritten: [u8]) {
+  spec slots = task.layouts[0].slots
+
+  require is_one_frame_move(task, moved, overwritten)
+
+  claim drops_dead_arrays(slots, task.stack, task.address, overwritten, moved.stack)
+
+  prove identical(task.layout(0), task.layouts[0]) and identical(moved.layout(0), task.layouts[0])
+  prove moved.frame_start(0) == moved.address
+  if not has_own_address(slots, task.stack, task.address) {
+    prove every owner: Object {
+      every pointer: Pointer {
+        not (task.holds(owner, pointer) and task.points_to_any(pointer))
+      }
+    } by {
+      pointer_is_own_address(task, moved, overwritten, owner, pointer)
+    }
+
+    prove every i, slot in slots {
+      if slot.is_dead_array() { not task.needs(Object { frame: 0, slot: i }, false) }
+    } by {
+      only_pointers_keep_dead_arrays(task, Object { frame: 0, slot: i })
+    }
+  }
+}
+
+proof fn pointer_is_own_address(
+  task: Task,
+  moved: Task,
+  overwritten: [u8],
+  owner: Object,
+  pointer: Pointer,
+) {
+  require is_one_frame_move(task, moved, overwritten)
+  require task.holds(owner, pointer) and task.points_to_any(pointer)
+  claim has_own_address(task.layouts[0].slots, task.stack, task.address)
+
+  prove task.has(owner) and owner.frame == 0 and task.is_frame_well_placed(0)
+
+  slot_is_placed(task, moved, overwritten, owner.slot)
+  use_stays_inside(task, owner)
+  prove task.address <= pointer.target <= task.address + task.stack.size
+  prove every at: Int {
+    if task.has_pointer(owner, at, pointer.is_cursor) {
+      0 <= at < task.stack.size
+        and task.stack.le64(at) is some(word)
+        and low_bits(word, task.slot(owner)) == task.target(owner, at)
+    }
+  } by {
+    low_bits_are_address(task.word(0, at), task.slot(owner))
   }
 }
 

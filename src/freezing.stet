@@ -11,14 +11,15 @@ import ./format {
   reached_bytes, run_bytes, saved_pointer, slot_bytes,
 }
 import ./items { ItemPlan, load_unsigned, saves_item }
-import ./layout { are_tied, fits, has_sound_lengths }
+import ./layout { fits, has_sound_lengths, length_slot_of }
 import ./plan {
-  Field, FramePlan, Plan, are_always_kept, are_ties_of, is_in_order, is_in_part, layouts_of,
+  Field, FramePlan, Plan, are_always_kept, are_dead_arrays_of, is_in_order, is_in_part, layouts_of,
   slots_are_few,
 }
 import ./task {
   Object, Pointer, Task, closed_has_needed, fixed_slot_is_whole, item_decides, live_is_needed,
-  surely_needed_is_needed, targets_are_needed, ties_are_needed, use_stays_inside,
+  surely_needed_is_needed, targets_are_needed, length_slot_is_needed, length_slot_is_sound,
+  use_stays_inside,
 }
 
 // A case's number is a frame's position in the caller's list.
@@ -268,7 +269,9 @@ inline fn Workspace.save_live_of(edit self, source: Source, frame: Size) fails F
   proof plan_is_used(task, frame, plan.live, none, true)
   proof always_kept_are_needed(task, frame, plan.always_kept)
   @save(source, frame, 0, plan.live)
+  spec earlier = @found()
   if not plan.always_kept.is_empty() { @keep_all(source, frame, plan.always_kept) }
+  proof arrays_stay_together(task, earlier, @found())
   proof frame_is_started(task, @found(), frame, plan.live, plan.always_kept)
 }
 
@@ -324,19 +327,20 @@ fn Workspace.save_candidates(edit self, source: Source) fails FreezeError {
     invariant @is_searching(source.task) and @found().has_followed(source.task, done)
 
     spec earlier = Found { ..@found(), candidates: objects_of(@candidates + [id]) }
-    @keep(source, id)
+    @reach(source, id)
     proof finds_add_up(source.task, earlier, @found())
   }
 
   @save_reached(source, from: done)
 }
 
-// Saves a slot by itself, and keeps those that it's tied to.
+// Saves a slot by itself, and keeps its length's slot.
 inline fn Workspace.save_slot(edit self, source: Source, id: SlotId) fails FreezeError {
   spec task = source.task
   spec object = id.object()
 
   proved require @can_save(task, id) and not task.slot(object).is_always_in_use()
+  proved require @found().reached.has(object)
   claim if fails { @is_certain and not task.can_be_frozen() }
   claim @is_searching(task) and @found().extends(task, (old self).found())
   claim @is_certain or @candidates == old @candidates
@@ -347,12 +351,14 @@ inline fn Workspace.save_slot(edit self, source: Source, id: SlotId) fails Freez
   put_number(edit @out, id.slot)
   frame_plan = source.plans[@places[id.frame].layout]
   slot = frame_plan.slots[id.slot]
-  ties = frame_plan.tied_to(id.slot)
+  length_slot = frame_plan.length_slot(id.slot)
   prove identical(task.layout(id.frame), frame_plan.layout)
-  proof ties_are_listed(task, object, ties)
-  proof ties_are_needed(task, object, @is_certain)
-  if not ties.is_empty() { @keep_all(source, id.frame, ties) }
-  prove @found().has_ties_of(task, object)
+  proof length_slot_is_needed(task, object, @is_certain)
+  proof length_slot_is_sound(task, object)
+  spec earlier = @found()
+  if length_slot != id.slot { @keep(source, @id_of(id.frame, length_slot)) }
+  proof arrays_stay_together(task, earlier, @found())
+  prove task.is_kept(@found().reached, task.length_slot(object))
   spec named = @out
   match slot.saving {
     :with_live => panic("a slot in the live plan isn't saved by itself")
@@ -588,48 +594,89 @@ fn Workspace.follow(edit self, source: Source, offset: Int, is_cursor: Bool) -> 
     return true
   }
 
-  if here is some(id) { @keep(source, id) }
-  if before is some(id) { @keep(source, id) }
+  if here is some(id) { @reach(source, id) }
+  if before is some(id) { @reach(source, id) }
   prove @found().has_targets(task, pointer)
   here is not none or before is not none
+}
+
+// Keeps a slot that a pointer leads to, live or not, and the dead arrays that go with it. Each
+// array keeps its length's slot when it's saved.
+inline fn Workspace.reach(edit self, source: Source, id: SlotId) {
+  spec task = source.task
+  spec object = id.object()
+
+  proved require @is_searching(task) and id.is_in(task, @places)
+  proved require task.needs_all_with(object, @is_certain)
+  claim @is_searching(task) and @found().extends(task, (old self).found())
+  claim @found().has_reached(task, object)
+
+  plan = source.plans[@places[id.frame].layout]
+  arrays = plan.dead_arrays_with(id.slot)
+  prove identical(task.layout(id.frame), plan.layout)
+  proof dead_arrays_are_listed(task, object, arrays, @is_certain)
+
+  // They're only ever kept together, so the first one says whether an earlier pointer kept them.
+  if arrays.first() is some(first) and not @is_reached[@id_of(id.frame, first).number] {
+    @keep_all(source, id.frame, arrays)
+  } else {
+    proof if arrays.first() is some(first) {
+      prove (old self).found().reached.has(Object { frame: id.frame, slot: first })
+      first_array_tells(task, @found(), object, Object { frame: id.frame, slot: first })
+    }
+  }
+
+  prove has_arrays_with(task, @found().reached, object)
+  @keep(source, id)
+  proof arrays_are_added(task, (old self).found(), @found(), object)
 }
 
 // Callers skip this for an empty list, so that frames with no lengths or tags make no call.
 fn Workspace.keep_all(edit self, source: Source, frame: Size, slots: [Size]) {
   spec task = source.task
 
-  proved require @is_searching(task) and frame < @places.size
+  proved require @has_only_needed(task) and frame < @places.size
   proved require every slot in slots {
     task.has(Object { frame, slot }) and task.needs(Object { frame, slot }, @is_certain)
   }
 
-  claim @is_searching(task) and @found().extends(task, (old self).found())
+  claim @has_only_needed(task) and @found().extends(task, (old self).found())
   claim every slot in slots { task.is_kept(@found().reached, Object { frame, slot }) }
+  claim every object in @found().reached {
+    (old self).found().reached.has(object) or any slot in slots { object == Object { frame, slot } }
+  }
 
   for done, slot in slots {
     invariant every i in 0..done {
       task.is_kept(@found().reached, Object { frame, slot: slots[i] })
     }
 
-    @keep(source, SlotId { frame, slot, number: @places[frame].first_slot + slot })
+    @keep(source, @id_of(frame, slot))
   }
 }
 
-fn Workspace.keep(edit self, source: Source, id: SlotId) {
+inline fn Workspace.keep(edit self, source: Source, id: SlotId) {
   spec task = source.task
 
-  proved require @is_searching(task)
+  proved require @has_only_needed(task)
     and id.is_in(task, @places)
     and task.needs(id.object(), @is_certain)
-  claim @is_searching(task)
+  claim @has_only_needed(task)
     and @found().extends(task, (old self).found())
     and task.is_kept(objects_of(@reached), id.object())
+  claim every object in @found().reached {
+    (old self).found().reached.has(object) or object == id.object()
+  }
 
   is_saved = source.plans[@places[id.frame].layout].slots[id.slot].saving is :with_live
   if is_saved or @is_reached[id.number] { return }
   @is_reached[id.number] = true
   @reached.push(id)
   proof finds_add_up(task, (old self).found(), @found())
+}
+
+inline fn Workspace.id_of(self, frame: Size, slot: Size) -> SlotId {
+  SlotId { frame, slot, number: @places[frame].first_slot + slot }
 }
 
 inline fn Workspace.slot_at(self, source: Source, offset: Int) -> SlotId? {

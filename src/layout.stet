@@ -15,7 +15,8 @@ pub data Slot {
   // The size of one item, which for anything but an array is the size of the slot.
   size: Size,
   // Whether the task may use the slot by name after it resumes. If not, the slot is kept only when
-  // a pointer in a kept slot leads to it, or it's tied to a kept slot by a length.
+  // it holds a kept array's length, or a pointer in a kept slot leads to it. A pointer to an array,
+  // or to its length's slot, keeps that slot and every array whose length is in it.
   is_live: Bool,
   // The number of items, if it's an array.
   count: Size = 1,
@@ -34,7 +35,7 @@ pub data Slot {
 }
 
 // An unsigned number of 1, 2, 4 or 8 bytes, lowest byte first, at this offset in the frame. It lies
-// in one other slot, outside its pointers, and that slot is kept or dropped with the array.
+// in one other slot, outside its pointers, and that slot is kept whenever the array is.
 pub data Length { offset: Size, width: Size }
 
 // A number like a length, but at this offset in each item. The tag and its case's bytes are in use.
@@ -100,6 +101,8 @@ pub fn Slot.end(self) -> Size { @offset + @size * @count }
 pub fn Slot.is_fixed(self) -> Bool { @length is none and @tag is none }
 
 pub fn Slot.is_always_in_use(self) -> Bool { @is_live and @is_fixed() }
+
+pub spec fn Slot.is_dead_array(self) -> Bool { @length is not none and not @is_live }
 
 // What a slot says of the byte that's `at` this distance from the start of its frame, leaving aside
 // any length or tag.
@@ -180,10 +183,12 @@ pub proof fn flags_stay_apart(word: u64, flag_bits: Int, address: Int, now: u64)
   claim address_in(now, flag_bits) == address
 }
 
-// One of two slots of a frame holds the other's length.
-pub spec fn are_tied(a: Slot, b: Slot) -> Bool {
-  (a.length is some(length) and b.holds(length.offset))
-    or (b.length is some(length) and a.holds(length.offset))
+// The position of the slot that holds this one's length, or if it has none, its own.
+pub spec fn length_slot_of(layout: Layout, index: Int) -> Int {
+  opaque
+  slot = layout.slots.get(index) else return index
+  length = slot.length else return index
+  layout.slots.find_where(other => other.holds(length.offset)) else index
 }
 
 // Each slot is inside the frame, each pointer is inside its item, and no two slots or pointers

@@ -2,8 +2,8 @@
 import fnv
 import ./items { ItemPlan }
 import ./layout {
-  BadLayout, FlagBits, Layout, Slot, are_tied, check, has_sound_lengths, end_of, fits, is_sound,
-  pointer_size,
+  BadLayout, FlagBits, Layout, Slot, length_slot_of, check, has_sound_lengths, end_of, fits,
+  is_sound, pointer_size,
 }
 
 // Bytes that hold no pointer, and are copied as they are.
@@ -99,20 +99,41 @@ spec fn PlannedSlot.is_for(self, layout: Layout, index: Int) -> Bool {
     and @saving.is_for(layout, index)
 }
 
-pub spec fn are_ties_of(ties: [Size], layout: Layout, index: Int) -> Bool {
+// How lengths tie one slot to the others.
+data Ties {
+  // The slot that holds its length, or if it has none, itself.
+  length_slot: Size,
+  // The arrays that aren't live, and whose lengths it holds.
+  dead_arrays: List<Size> = [],
+}
+
+pub spec fn are_dead_arrays_of(arrays: [Size], layout: Layout, holder: Int) -> Bool {
   opaque
-  layout.slots.get(index) is some(slot)
-    and (every i in ties { i < layout.slots.size and are_tied(slot, layout.slots[i]) })
-    and every i, other in layout.slots {
-      if are_tied(slot, other) { ties.has(i) }
+  (every i in arrays {
+    i < layout.slots.size
+      and layout.slots[i].is_dead_array()
+      and length_slot_of(layout, i) == holder
+  })
+    and every i, slot in layout.slots {
+      if slot.is_dead_array() and length_slot_of(layout, i) == holder { arrays.has(i) }
     }
 }
 
-// The slot is live but isn't in the live plan, or else it's tied to one that is.
+spec fn are_ties_of(ties: [Ties], layout: Layout) -> Bool {
+  opaque
+  if ties.is_empty() {
+    every slot in layout.slots { slot.length is none }
+  } else {
+    ties.size == layout.slots.size and every i, tied in ties {
+      tied.length_slot == length_slot_of(layout, i) < ties.size
+        and are_dead_arrays_of(tied.dead_arrays, layout, i)
+    }
+  }
+}
+
+// The slot is live, but isn't in the live plan.
 pub spec fn is_kept_beside_live(layout: Layout, index: Int) -> Bool {
-  layout.slots.get(index) is some(slot)
-    and ((slot.is_live and not slot.is_fixed())
-      or any other in layout.slots { other.is_always_in_use() and are_tied(other, slot) })
+  layout.slots.get(index) is some(slot) and slot.is_live and not slot.is_fixed()
 }
 
 pub spec fn are_always_kept(kept: [Size], layout: Layout) -> Bool {
@@ -129,12 +150,12 @@ pub type FramePlan {
   pub readonly alignment: Size,
   // All the slots that are live and fixed, so that neighbors are copied as one run.
   pub readonly live: Plan,
-  // The other slots that are kept whatever the frame holds.
+  // The other live slots, which have lengths or tags.
   pub readonly always_kept: List<Size>,
   pub readonly slots: List<PlannedSlot>,
-  // For each slot, the one that holds its length, or the arrays whose lengths it holds. If there
-  // are no lengths, this is empty, so that a freeze has no more memory to read.
-  ties: List<List<Size>>,
+  // For each slot. If there are no lengths, this is empty, so that a freeze has no more memory to
+  // read.
+  ties: List<Ties>,
   // The frame is cut into cells of 2^cell_shift bytes. For each, the first slot that ends after the
   // cell's start, which is where a search begins.
   first_slots: List<u32>,
@@ -148,7 +169,7 @@ pub type FramePlan {
   claim is_in_order(@layout) and has_sound_lengths(@layout)
   claim @live.saves(@layout, none) and are_always_kept(@always_kept, @layout)
   claim @slots.size == @layout.slots.size and every i, slot in @slots { slot.is_for(@layout, i) }
-  claim every i in 0..@slots.size { are_ties_of(@ties.get(i) else [], @layout, i) }
+  claim are_ties_of(@ties, @layout)
   claim every slot in @layout.slots { slot.flag_bits <= @flag_bits }
   claim @flag_bits == 0 or any slot in @layout.slots { slot.flag_bits == @flag_bits }
   claim is_index_of(@first_slots, @cell_shift, @slots, @size)
@@ -192,17 +213,16 @@ pub fn FramePlan.new(layout: Layout) -> FramePlan fails BadLayout {
 
   in_order = Layout { ..layout, slots: layout.slots.sorted_by(slot => slot.offset) }
   listed_at = layout.slots.sorted_indexes((a, b) => a.offset < b.offset)
-  ties = ties_of(in_order)
   slots = planned_slots(in_order, listed_at)
   cell_shift = cell_shift_for(layout.size, slots.size)
   FramePlan {
     size: layout.size,
     alignment: layout.alignment,
     live: live_plan(in_order),
-    always_kept: always_kept(in_order, ties),
+    always_kept: always_kept(in_order),
     first_slots: index_of(slots, layout.size, cell_shift),
     slots,
-    ties: if ties.all(tied => tied.is_empty()) { [] } else { ties },
+    ties: ties_of(in_order),
     cell_shift,
     flag_bits: u8(in_order.slots.map(slot => slot.flag_bits).max() else 0),
     fingerprint: fingerprint_of(in_order),
@@ -247,62 +267,63 @@ fn live_plan(layout: Layout) -> Plan {
   plan
 }
 
-// For each slot, the others that it's tied to by a length.
-fn ties_of(layout: Layout) -> List<List<Size>> {
+fn ties_of(layout: Layout) -> List<Ties> {
   proved require is_in_order(layout) and has_sound_lengths(layout)
-  claim result.size == layout.slots.size
-    and every i, ties in result { are_ties_of(ties, layout, i) }
+  claim are_ties_of(result, layout)
 
-  var ties = List.filled(layout.slots.size, List<Size>())
+  if layout.slots.all(slot => slot.length is none) { return [] }
+  var ties =
+    List.filled_by(layout.slots.size, i => Ties { length_slot: find_length_slot(layout, i) })
   for index, slot in layout.slots {
-    invariant every i, tied in ties {
-      every j in tied {
-        j < layout.slots.size and are_tied(layout.slots[i], layout.slots[j])
+    invariant ties.size == layout.slots.size
+      and every i, tied in ties { tied.length_slot == length_slot_of(layout, i) < ties.size }
+
+    invariant every holder, tied in ties {
+      every i in tied.dead_arrays {
+        i < layout.slots.size
+          and layout.slots[i].is_dead_array()
+          and length_slot_of(layout, i) == holder
       }
     }
 
     invariant every i in 0..index {
-      every j, other in layout.slots {
-        if layout.slots[i].length is some(length) and other.holds(length.offset) {
-          ties[i].has(j) and ties[j].has(i)
-        }
-      }
+      if layout.slots[i].is_dead_array() { ties[ties[i].length_slot].dead_arrays.has(i) }
     }
 
-    length = slot.length else continue
-    holder = layout.slots.partition_point(other => other.end() <= length.offset)
-    prove length.fits(layout)
-    prove holder < layout.slots.size
-      and every j, other in layout.slots { other.holds(length.offset) == (j == holder) }
-
-    ties[index].push(holder)
-    ties[holder].push(index)
+    if slot.length is not none and not slot.is_live {
+      holder = ties[index].length_slot
+      ties[holder].dead_arrays.push(index)
+    }
   }
 
   ties
 }
 
-// A slot that's saved by itself keeps its ties then, so only the live plan's are needed here.
-fn always_kept(layout: Layout, ties: [List<Size>]) -> List<Size> {
-  proved require ties.size == layout.slots.size
-    and every i, tied in ties { are_ties_of(tied, layout, i) }
+fn find_length_slot(layout: Layout, index: Int) -> Size {
+  proved require is_in_order(layout)
+    and has_sound_lengths(layout)
+    and 0 <= index < layout.slots.size
+  claim result == length_slot_of(layout, index) < layout.slots.size
+
+  length = layout.slots[index].length else return index
+  holder = layout.slots.partition_point(other => other.end() <= length.offset)
+  prove length.fits(layout)
+  prove holder < layout.slots.size
+    and every j, other in layout.slots { other.holds(length.offset) == (j == holder) }
+
+  holder
+}
+
+fn always_kept(layout: Layout) -> List<Size> {
   claim are_always_kept(result, layout)
 
   var kept = List<Size>()
   for index, slot in layout.slots {
     invariant every i in 0..index {
-      if layout.slots[i].is_always_in_use() {
-        every j in ties[i] { kept.has(j) }
-      } else {
-        not layout.slots[i].is_live or kept.has(i)
-      }
+      if is_kept_beside_live(layout, i) { kept.has(i) }
     }
 
-    if slot.is_always_in_use() {
-      kept.extend(ties[index])
-    } else if slot.is_live {
-      kept.push(index)
-    }
+    if slot.is_live and not slot.is_fixed() { kept.push(index) }
   }
 
   kept
@@ -368,11 +389,20 @@ pub inline fn FramePlan.slot_at(self, offset: Int) -> Size? {
   if index < @slots.size and @slots[index].start <= offset { index } else { none }
 }
 
-// Returns the slots that are kept with this one.
-pub inline fn FramePlan.tied_to(self, slot: Size) -> [Size] {
-  claim if slot < @slots.size { are_ties_of(result, @layout, slot) }
+// Returns the slot that holds this one's length, or if it has none, itself.
+pub inline fn FramePlan.length_slot(self, slot: Size) -> Size {
+  proved require slot < @slots.size
+  claim result == length_slot_of(@layout, slot) < @slots.size
 
-  if slot < @ties.size { @ties[slot] } else { [] }
+  if @ties.is_empty() { slot } else { @ties[slot].length_slot }
+}
+
+// Returns the dead arrays that a pointer to this slot keeps.
+pub inline fn FramePlan.dead_arrays_with(self, slot: Size) -> [Size] {
+  proved require slot < @slots.size
+  claim are_dead_arrays_of(result, @layout, length_slot_of(@layout, slot))
+
+  if @ties.is_empty() { [] } else { @ties[@length_slot(slot)].dead_arrays }
 }
 
 // The slot has to come after those that were added before.

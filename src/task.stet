@@ -4,8 +4,10 @@ part proofs/task, proofs/in_use, proofs/twins
 
 import ./block { Frame }
 import ./layout {
-  Layout, Slot, address_in, address_limit, are_tied, end_of, fits, flags_in, has_sound_lengths,
+  Layout, Slot, address_in, address_limit, length_slot_of, end_of, fits, flags_in,
+  has_sound_lengths,
 }
+import ./plan { is_in_order }
 
 // A task at a waiting point: its stack, where that is, its frames, and the layouts that they name.
 pub spec data Task { layouts: List<Layout>, stack: List<u8>, address: Int, frames: List<Frame> }
@@ -202,7 +204,7 @@ pub spec fn Task.leads_to(self, pointer: Pointer, object: Object, surely: Bool) 
 
 spec data Chain { objects: List<Object> }
 
-// Whether the object is live, or a chain of pointers and ties, however long, leads to it from a
+// Whether the object is live, or a chain of pointers and lengths, however long, leads to it from a
 // live one.
 pub spec fn Task.needs(self, object: Object, surely: Bool) -> Bool {
   opaque
@@ -217,16 +219,27 @@ spec fn Task.is_chain_to(self, chain: Chain, end: Object, surely: Bool) -> Bool 
     and every i in 1..objects.size { @links(objects[i - 1], objects[i], surely) }
 }
 
-// One of them holds the other's length.
-pub spec fn Task.ties(self, a: Object, b: Object) -> Bool {
-  opaque
-  a.frame == b.frame and are_tied(@slot(a), @slot(b))
+// The object that holds this one's length, or if it has none, itself.
+pub spec fn Task.length_slot(self, object: Object) -> Object {
+  Object { ..object, slot: length_slot_of(@layout(object.frame), object.slot) }
 }
 
-pub spec fn Task.links(self, owner: Object, object: Object, surely: Bool) -> Bool {
-  @ties(owner, object) or any pointer: Pointer {
-    @holds(owner, pointer) and @leads_to(pointer, object, surely)
+// They're one object, or an array and its length's slot, or arrays whose lengths are in one slot.
+pub spec fn Task.goes_with(self, a: Object, b: Object) -> Bool {
+  @length_slot(a) == @length_slot(b)
+}
+
+// A pointer reaches what it leads to, and all that goes with that.
+pub spec fn Task.reaches(self, pointer: Pointer, object: Object, surely: Bool) -> Bool {
+  any target: Object {
+    @leads_to(pointer, target, surely) and @goes_with(target, object)
   }
+}
+
+// An array keeps its length's slot, but only a pointer keeps an array.
+pub spec fn Task.links(self, owner: Object, object: Object, surely: Bool) -> Bool {
+  object == @length_slot(owner)
+    or any pointer: Pointer { @holds(owner, pointer) and @reaches(pointer, object, surely) }
 }
 
 pub spec fn Task.uses(self, pointer: Pointer, surely: Bool) -> Bool {

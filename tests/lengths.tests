@@ -91,24 +91,31 @@ test "a layout with a length in a pointer is refused" {
   expect freezer_with(dead_buffer(length_at: 0)) fails :length_misplaced(2)
 }
 
-test "one live slot keeps a length's slot, and every array that has a length there" {
-  live = each(0..4)
+test "a live slot keeps no other array that has a length there, and a pointer to it keeps them all" {
+  (live, offset, alone) =
+    each((0, 0, (0, 1)), (1, 8, (8, 15)), (2, 16, (16, 17)), (3, 24, (24, 28)))
   layout = Layout {
-    size: 32,
+    size: 40,
     slots: [
       bytes_at(0, 8, 8, live == 0, width: 4),
       number(8, live == 1),
       bytes_at(16, 8, 8, live == 2, width: 4),
       bytes_at(24, 8, 12, live == 3, width: 4),
+      pointer(32),
     ],
   }
 
-  expect_moved(layout, stack_with([(8, 0x5_0000_0002)]), [(0, 1), (8, 17), (24, 28)])
-  expect frozen(layout, stack_with([(8, 0x9_0000_0002)])) fails :length_too_large(LongLength {
-    frame: 0,
-    slot: 3,
-    value: 9,
-  })
+  expect_moved(layout, stack_with([(8, 0x5_0000_0002), (32, 0)]), [alone, (8, 15), (32, 39)])
+  expect_moved(
+    layout,
+    stack_with([(8, 0x5_0000_0002), (32, 0x1000 + u64(offset))]),
+    [(0, 1), (8, 17), (24, 28), (32, 39)],
+    [(32, 0x9000 + u64(offset))],
+  )
+  expect frozen(layout, stack_with([
+    (8, 0x9_0000_0002),
+    (32, 0x1000 + u64(offset)),
+  ])) fails :length_too_large(LongLength { frame: 0, slot: 3, value: 9 })
 }
 
 test "the pointers in a length's slot are followed when only its array is live" {

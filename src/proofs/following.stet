@@ -1,4 +1,4 @@
-// Why following the plans finds just the pointers that are in use, and the slots that are tied.
+// Why following the plans finds just the pointers that are in use, and the slots that go with them.
 part of freezing
 
 spec fn uses_pointers_of(task: Task, frame: Int, base: Int, plan: Plan, surely: Bool) -> Bool {
@@ -30,39 +30,62 @@ proof fn plan_is_followed(task: Task, found: Found, frame: Int, plan: Plan, alon
   }
 }
 
-// ## Ties
+// ## Lengths
 
-proof fn ties_are_listed(task: Task, owner: Object, ties: [Size]) {
-  require are_ties_of(ties, task.layout(owner.frame), owner.slot)
-  claim every slot in ties {
-    task.has(Object { frame: owner.frame, slot })
-      and task.ties(owner, Object { frame: owner.frame, slot })
+proof fn dead_arrays_are_listed(task: Task, target: Object, arrays: [Size], surely: Bool) {
+  spec frame = target.frame
+
+  require are_dead_arrays_of(arrays, task.layout(frame), task.length_slot(target).slot)
+  require task.needs_all_with(target, surely)
+
+  claim task.needs(target, surely)
+  claim every slot in arrays {
+    task.slot(Object { frame, slot }).is_dead_array()
+      and task.goes_with(target, Object { frame, slot })
+      and task.needs(Object { frame, slot }, surely)
   }
 
-  claim every object: Object {
-    if task.ties(owner, object) {
-      object.frame == owner.frame and any slot in ties { slot == object.slot }
+  claim every array: Object {
+    if task.slot(array).is_dead_array() and task.goes_with(target, array) {
+      any slot in arrays { array == Object { frame, slot } }
     }
   }
 }
 
+proof fn first_array_tells(task: Task, found: Found, target: Object, first: Object) {
+  require keeps_arrays_together(task, found.reached) and found.reached.has(first)
+  require task.slot(first).is_dead_array() and task.goes_with(target, first)
+  claim has_arrays_with(task, found.reached, target)
+}
+
+proof fn arrays_stay_together(task: Task, earlier: Found, later: Found) {
+  require keeps_arrays_together(task, earlier.reached)
+    and earlier.reached.is_prefix_of(later.reached)
+  require every object in later.reached {
+    earlier.reached.has(object) or not task.slot(object).is_dead_array()
+  }
+
+  claim keeps_arrays_together(task, later.reached)
+}
+
+proof fn arrays_are_added(task: Task, earlier: Found, later: Found, target: Object) {
+  require keeps_arrays_together(task, earlier.reached)
+    and earlier.reached.is_prefix_of(later.reached)
+  require has_arrays_with(task, later.reached, target)
+  require every object in later.reached {
+    earlier.reached.has(object) or task.goes_with(target, object)
+  }
+
+  claim keeps_arrays_together(task, later.reached)
+}
+
 proof fn always_kept_are_needed(task: Task, frame: Int, kept: [Size]) {
-  spec layout = task.layout(frame)
-
-  require are_always_kept(kept, layout)
-
+  require are_always_kept(kept, task.layout(frame))
   claim every slot in kept {
-    task.has(Object { frame, slot }) and task.needs(Object { frame, slot }, true)
+    task.slot(Object { frame, slot }).is_live and task.needs(Object { frame, slot }, true)
   }
 
   live_is_needed(task, true)
-  prove every i, live in layout.slots {
-    every slot, other in layout.slots {
-      if live.is_live and are_tied(live, other) { task.needs(Object { frame, slot }, true) }
-    }
-  } by {
-    ties_are_needed(task, Object { frame, slot: i }, true)
-  }
 }
 
 proof fn frame_is_started(task: Task, found: Found, frame: Int, live: Plan, kept: [Size]) {

@@ -42,8 +42,12 @@ spec fn marks_match(marks: [Bool], reached: [SlotId]) -> Bool {
   }
 }
 
-// All that has been found is needed.
 spec fn Workspace.is_searching(self, task: Task) -> Bool {
+  @has_only_needed(task) and keeps_arrays_together(task, objects_of(@reached))
+}
+
+// All that has been found is needed.
+spec fn Workspace.has_only_needed(self, task: Task) -> Bool {
   are_places_of(task, @places)
     and has_marks_for(task, @places, @is_reached.size)
     and (every id in @reached {
@@ -51,7 +55,9 @@ spec fn Workspace.is_searching(self, task: Task) -> Bool {
         and task.needs(id.object(), @is_certain)
         and not task.slot(id.object()).is_always_in_use()
     })
-    and every id in @candidates { id.is_in(task, @places) and task.needs(id.object(), false) }
+    and every id in @candidates {
+      id.is_in(task, @places) and task.needs_all_with(id.object(), false)
+    }
 }
 
 spec fn Workspace.can_save(self, task: Task, id: SlotId) -> Bool {
@@ -68,12 +74,30 @@ spec fn Workspace.found(self) -> Found {
   }
 }
 
-// What the pointer leads to is kept, or else it's in doubt and is a candidate.
+// The dead arrays that go with the object have been found.
+spec fn has_arrays_with(task: Task, reached: [Object], object: Object) -> Bool {
+  every array: Object {
+    if task.slot(array).is_dead_array() and task.goes_with(object, array) { reached.has(array) }
+  }
+}
+
+spec fn keeps_arrays_together(task: Task, reached: [Object]) -> Bool {
+  opaque
+  every array in reached {
+    if task.slot(array).is_dead_array() { has_arrays_with(task, reached, array) }
+  }
+}
+
+spec fn Found.has_reached(self, task: Task, target: Object) -> Bool {
+  task.is_kept(@reached, target) and has_arrays_with(task, @reached, target)
+}
+
+// What the pointer leads to has been reached, or else it's in doubt and is a candidate.
 spec fn Found.has_targets(self, task: Task, pointer: Pointer) -> Bool {
   opaque
   every object: Object {
     if task.points_to(pointer, object) {
-      task.is_kept(@reached, object)
+      @has_reached(task, object)
         or (not task.leads_to(pointer, object, true) and @candidates.has(object))
     }
   }
@@ -100,14 +124,8 @@ spec fn Found.has_read_item(self, task: Task, owner: Object, item: Int) -> Bool 
   }
 }
 
-spec fn Found.has_ties_of(self, task: Task, owner: Object) -> Bool {
-  every object: Object {
-    if task.ties(owner, object) { task.is_kept(@reached, object) }
-  }
-}
-
 spec fn Found.has_followed_from(self, task: Task, owner: Object) -> Bool {
-  @has_read(task, owner) and @has_ties_of(task, owner)
+  @has_read(task, owner) and task.is_kept(@reached, task.length_slot(owner))
 }
 
 // If the object is live, it has been followed with its frame's live plan, or else waits its turn.
@@ -135,7 +153,7 @@ spec fn Found.extends(self, task: Task, earlier: Found) -> Bool {
 proof fn finds_add_up(task: Task, earlier: Found, later: Found) {
   require earlier.reached.is_prefix_of(later.reached)
   require every object in earlier.candidates {
-    later.candidates.has(object) or task.is_kept(later.reached, object)
+    later.candidates.has(object) or later.has_reached(task, object)
   }
 
   claim later.extends(task, earlier)

@@ -93,7 +93,24 @@ pub proof fn fixed_slot_is_whole(task: Task, object: Object) {
 
 pub spec fn Task.has_sound_frame(self, frame: Int) -> Bool {
   layout = @layout(frame)
-  has_sound_lengths(layout) and every slot in layout.slots { fits(slot, layout.size) }
+  has_sound_lengths(layout) and is_in_order(layout)
+}
+
+// An array's length is in just one slot, which has no length of its own.
+pub proof fn length_slot_is_sound(task: Task, array: Object) {
+  spec layout = task.layout(array.frame)
+
+  require task.has_sound_frame(array.frame)
+
+  claim task.slot(task.length_slot(array)).length is none
+  claim task.length_slot(task.length_slot(array)) == task.length_slot(array)
+  claim if task.slot(array).length is some(length) {
+    every i, slot in layout.slots {
+      slot.holds(length.offset) == (i == task.length_slot(array).slot)
+    }
+  }
+
+  if task.slot(array).length is some(length) { prove length.fits(layout) }
 }
 
 // A needed array's length is in the plain bytes of a needed slot.
@@ -114,8 +131,8 @@ pub proof fn length_is_kept(task: Task, array: Object) {
     prove length.fits(layout)
     if layout.slots.find_where(slot => slot.can_hold(length)) is some(slot) {
       holder = Object { frame: array.frame, slot }
-      prove task.ties(array, holder)
-      ties_are_needed(task, array, false)
+      prove task.length_slot(array) == holder
+      length_slot_is_needed(task, array, false)
       fixed_slot_is_whole(task, holder)
       prove every at in length.offset..length.offset + length.width {
         task.has_plain_byte(holder, at)

@@ -5,7 +5,7 @@ pub spec fn Task.is_kept(self, reached: [Object], object: Object) -> Bool {
   @slot(object).is_always_in_use() or reached.has(object)
 }
 
-// Each live object is kept, and so is whatever a kept one leads to or is tied to.
+// Each live object is kept, and so is whatever a kept one links to.
 pub spec fn Task.is_closed(self, reached: [Object], surely: Bool) -> Bool {
   (every object: Object {
     if @slot(object).is_live { @is_kept(reached, object) }
@@ -40,15 +40,24 @@ proof fn link_is_needed(task: Task, owner: Object, object: Object, surely: Bool)
   }
 }
 
+pub spec fn Task.needs_all_with(self, target: Object, surely: Bool) -> Bool {
+  opaque
+  every object: Object {
+    if @goes_with(target, object) { @needs(object, surely) }
+  }
+}
+
 pub proof fn targets_are_needed(task: Task, pointer: Pointer, surely: Bool) {
   require task.uses(pointer, surely)
-  claim every object: Object {
-    if task.leads_to(pointer, object, surely) { task.needs(object, surely) }
+  claim every target: Object {
+    if task.leads_to(pointer, target, surely) { task.needs_all_with(target, surely) }
   }
 
   prove every owner: Object {
     every object: Object {
-      if task.needs(owner, surely) and task.links(owner, object, surely) {
+      if task.needs(owner, surely)
+          and task.holds(owner, pointer)
+          and task.reaches(pointer, object, surely) {
         task.needs(object, surely)
       }
     }
@@ -57,12 +66,31 @@ pub proof fn targets_are_needed(task: Task, pointer: Pointer, surely: Bool) {
   }
 }
 
-pub proof fn ties_are_needed(task: Task, owner: Object, surely: Bool) {
-  require task.needs(owner, surely)
-  claim every object: Object {
-    if task.ties(owner, object) { task.needs(object, surely) }
-  } by {
-    link_is_needed(task, owner, object, surely)
+pub proof fn length_slot_is_needed(task: Task, array: Object, surely: Bool) {
+  require task.needs(array, surely)
+  claim task.needs(task.length_slot(array), surely)
+
+  link_is_needed(task, array, task.length_slot(array), surely)
+}
+
+pub proof fn only_pointers_keep_dead_arrays(task: Task, array: Object) {
+  require task.has_sound_frame(array.frame)
+    and task.slot(array).is_dead_array()
+    and task.needs(array, false)
+  claim any owner: Object {
+    any pointer: Pointer {
+      task.holds(owner, pointer) and task.reaches(pointer, array, false)
+    }
+  }
+
+  prove every owner: Object { task.length_slot(owner) != array } by {
+    if owner.frame == array.frame { length_slot_is_sound(task, owner) }
+  }
+
+  prove every chain: Chain {
+    if task.is_chain_to(chain, array, false) {
+      chain.objects.size > 1 and task.links(chain.objects[chain.objects.size - 2], array, false)
+    }
   }
 }
 

@@ -3,9 +3,8 @@
 part of task
 
 pub spec fn are_sound_matches(a: Task, b: Task) -> Bool {
-  a.matches_but_for_flags(b) and every layout in a.layouts {
-    has_sound_lengths(layout) and every slot in layout.slots { fits(slot, layout.size) }
-  }
+  a.matches_but_for_flags(b)
+    and every layout in a.layouts { has_sound_lengths(layout) and is_in_order(layout) }
 }
 
 proof fn object_is_sound(a: Task, b: Task, object: Object) {
@@ -150,7 +149,11 @@ proof fn link_is_alike(a: Task, b: Task, owner: Object, object: Object, surely: 
   claim b.links(owner, object, surely)
 
   places_are_alike(a, b)
-  prove a.ties(owner, object) == b.ties(owner, object)
+  prove every each: Object { a.length_slot(each) == b.length_slot(each) }
+  prove every pointer: Pointer {
+    if a.reaches(pointer, object, surely) { b.reaches(pointer, object, surely) }
+  }
+
   prove every pointer: Pointer {
     if a.holds(owner, pointer) { b.holds(owner, pointer) }
   }
