@@ -14,6 +14,7 @@ None.
 8. A pointer's flags come back exactly as they were.
 9. What the flags hold makes no difference to what's kept, or to whether a freeze is accepted.
 10. A task is never frozen from, or thawed into, a stack that its pointers can't address.
+11. Once a freeze has returned, accepted or refused, a freezer holds at most 4 MB more than it did with its layouts alone.
 
 ## Other rules
 ### Pointers and cursors

@@ -149,6 +149,8 @@ The demo's million tasks wait in 68 bytes each, and the whole run takes 0.7 s an
 
 A freezer keeps up to 32 bytes for each pointer that a layout declares, in every item of an array, whether or not it's live. For a slot with a length or a tag, it keeps them for just one item of each case.
 
+Once a freeze has returned, accepted or refused, the freezer holds at most 4 MB more than it did with its layouts alone. It reuses that memory, and frees it after a large freeze. The runtime may cache what's freed, so the process doesn't always shrink by as much.
+
 ## What's proved
 These are claims on the calls above and on `Block`, for every layout, stack and address. Their words are defined in src/task.stet and src/layout.stet, from the layouts as you declared them. A slot is *needed* if it's live, if it holds a needed array's length, or if a pointer in use in a needed slot reaches it, however long the chain. A pointer *reaches* the slot that it leads to. If that's an array or holds a length, it reaches the length's slot and every array whose length is in it. A cursor that's where two slots touch leads to both.
 
@@ -194,6 +196,7 @@ proved.stet joins a freeze and a thaw into one claim, and compares the freezes a
 - Which error a refusal gives, and the positions, addresses and values in it.
 - How many bytes a block takes, that flags add at most 2 to a pointer, and that bytes which aren't in use make no difference to that.
 - That items past a length take no time.
+- How much memory a freezer holds after a freeze.
 - That a thawed task can be frozen again. Each move that's accepted is proved. Tests have tasks take turns on stacks that are never cleared, and find that many moves give the same bytes as one, in a block of the same size. That leaves out a task that keeps a stale item with an unknown tag, since a thaw doesn't write that tag.
 
 Tests also compare every byte with a plain model (tests/), on random stacks full of integers that look like addresses. The scripts in test/ run a million tasks, one stack of a million frames, a list of four million unions, and one of four million pointers with flags.

@@ -74,7 +74,8 @@ type Source { plans: [FramePlan], stack: [u8], address: u64, origin: u64, task: 
   claim identical(@task.layouts, layouts_of(@plans)) and @task.stack == @stack
   claim @task.address == @address and @task.is_well_placed() and @task.origin() == @origin
 
-// Memory that's reused by each freeze, so that the block is its only allocation.
+// Memory that's reused by each freeze, so that the block is usually its only allocation. No list
+// may shrink during a freeze, since `release_if_large` goes by their sizes.
 pub type Workspace {
   out: List<u8> = [],
   places: List<Place> = [],
@@ -95,6 +96,41 @@ pub type Workspace {
 pub fn Workspace.new() -> Workspace { Workspace {} }
 
 pub fn Workspace.freeze(
+  edit self,
+  plans: [FramePlan],
+  stack: [u8],
+  address: u64,
+  frames: [Frame],
+) -> Block fails FreezeError {
+  spec task = Task { layouts: layouts_of(plans), stack, address, frames }
+
+  claim succeeds == task.can_be_frozen()
+  claim if succeeds {
+    identical(result.contents.task, task) and identical(result.contents.plans, plans)
+  }
+
+  block = @make_block(plans, stack, address, frames) catch e {
+    @release_if_large()
+    fail e
+  }
+
+  @release_if_large()
+  block
+}
+
+// A list may have room for twice its size, and a Place and two SlotIds take 80 bytes. So these
+// leave a workspace with at most 3.6 MB, even if each of its lists was at its limit in some freeze.
+const most_kept_bytes = 400_000
+const most_kept_records = 12_000
+
+inline fn Workspace.release_if_large(edit self) {
+  if max(@out.size, @is_reached.size) > most_kept_bytes
+      or max(@places.size, max(@reached.size, @candidates.size)) > most_kept_records {
+    self = Workspace.new()
+  }
+}
+
+inline fn Workspace.make_block(
   edit self,
   plans: [FramePlan],
   stack: [u8],
@@ -287,6 +323,7 @@ inline fn Workspace.save_reached(edit self, source: Source, from: Size) fails Fr
   }
 
   claim @is_certain or @candidates == old @candidates
+  claim (old self).found().reached.is_prefix_of(@found().reached)
   claim if succeeds { @has_written(source, @reached.size) }
 
   var done = from
@@ -316,19 +353,19 @@ fn Workspace.save_candidates(edit self, source: Source) fails FreezeError {
   claim succeeds
     and @is_searching(source.task)
     and @found().has_followed(source.task, @reached.size)
-  claim @candidates.is_empty() and not @is_certain and @has_written(source, @reached.size)
+  claim @found().has_reached_candidates(source.task, @candidates.size)
+  claim not @is_certain and @has_written(source, @reached.size)
 
   done = @reached.size
   proof surely_needed_is_needed(source.task)
   @is_certain = false
-  while @candidates.pop() is some(id) {
+  for index in 0..@candidates.size {
     invariant @found().reached.size >= done
       and identical(objects_of(@reached)[..done], objects_of(old @reached))
     invariant @is_searching(source.task) and @found().has_followed(source.task, done)
+    invariant @candidates == old @candidates and @found().has_reached_candidates(source.task, index)
 
-    spec earlier = Found { ..@found(), candidates: objects_of(@candidates + [id]) }
-    @reach(source, id)
-    proof finds_add_up(source.task, earlier, @found())
+    @reach(source, @candidates[index])
   }
 
   @save_reached(source, from: done)

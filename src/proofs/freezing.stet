@@ -92,6 +92,10 @@ spec fn Found.has_reached(self, task: Task, target: Object) -> Bool {
   task.is_kept(@reached, target) and has_arrays_with(task, @reached, target)
 }
 
+spec fn Found.has_reached_candidates(self, task: Task, count: Int) -> Bool {
+  count <= @candidates.size and every i in 0..count { @has_reached(task, @candidates[i]) }
+}
+
 // What the pointer leads to has been reached, or else it's in doubt and is a candidate.
 spec fn Found.has_targets(self, task: Task, pointer: Pointer) -> Bool {
   opaque
@@ -152,17 +156,14 @@ spec fn Found.extends(self, task: Task, earlier: Found) -> Bool {
 
 proof fn finds_add_up(task: Task, earlier: Found, later: Found) {
   require earlier.reached.is_prefix_of(later.reached)
-  require every object in earlier.candidates {
-    later.candidates.has(object) or later.has_reached(task, object)
-  }
-
+  require earlier.candidates.is_prefix_of(later.candidates)
   claim later.extends(task, earlier)
 }
 
 // Once every pointer has been followed, nothing that's needed is left out.
 proof fn search_is_over(task: Task, found: Found) {
   require found.has_followed(task, found.reached.size)
-  require found.is_certain or found.candidates.is_empty()
+  require found.is_certain or found.has_reached_candidates(task, found.candidates.size)
   claim every object: Object {
     if task.needs(object, found.is_certain) { task.is_kept(found.reached, object) }
   }
