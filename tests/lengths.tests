@@ -193,3 +193,11 @@ test "a cursor between a live length and a live array keeps the dead array, but 
   stack = stack_with([(0, (length << 32) | 2), (24, 0x1800), (40, 0x1008)])
   expect_moved(layout, stack, [(0, last), (40, 47)], [(40, 0x9008)])
 }
+
+// Going through the record's pointers for each length would take far longer than a test may.
+test "a record with 40,000 pointers and the lengths of 40,000 arrays is accepted quickly" {
+  (count, size) = (40_000, 640_000)
+  record = Slot { offset: 0, size, pointers: List.filled_by(count, i => 16 * i), is_live: true }
+  arrays = List.filled_by(count, i => bytes_at(size + 16 * i, 16, 16 * i + 8, false))
+  _ = freezer_with(Layout { size: 2 * size, slots: [record] + arrays })
+}
