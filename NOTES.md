@@ -1,7 +1,7 @@
 # Notes
 
 ## Open questions about the spec
-None.
+- **Should an array of pointers with no length or tag be planned by one item?** `add_layout` should take time in step with the description. Such an array still counts as declaring a pointer in every item, as it does for a freezer's memory, so ten million items take about 50 ms. Planning it as arrays with lengths are planned would make its blocks larger, and no block may grow.
 
 ## Rules that must always hold
 1. Every value that's in use comes back as it was.

@@ -147,7 +147,7 @@ A block holds the kept slots' plain bytes in use, 1 to 9 bytes for each pointer 
 
 The demo's million tasks wait in 68 bytes each, and the whole run takes 0.7 s and 115 MB. bench/ has varied stacks of eight frames and 1,540 bytes, which become 480. On one core, each takes about 1.1 µs to set up and freeze, and 0.45 µs to thaw.
 
-A freezer keeps up to 32 bytes for each pointer that a layout declares, in every item of an array, whether or not it's live. For a slot with a length or a tag, it keeps them for just one item of each case.
+A freezer keeps up to 32 bytes for each pointer that a layout declares, in every item of an array, whether or not it's live. For a slot with a length or a tag, it keeps them for just one item of each case. The time that `add_layout` takes grows about in step with the layout's slots, its cases and those pointers. One record with 40,000 pointers and the lengths of 40,000 arrays takes about 60 ms.
 
 Once a freeze has returned, accepted or refused, the freezer holds at most 4 MB more than it did with its layouts alone. It reuses that memory, and frees it after a large freeze. The runtime may cache what's freed, so the process doesn't always shrink by as much.
 
@@ -196,7 +196,7 @@ proved.stet joins a freeze and a thaw into one claim, and compares the freezes a
 - Which error a refusal gives, and the positions, addresses and values in it.
 - How many bytes a block takes, that flags add at most 2 to a pointer, and that bytes which aren't in use make no difference to that.
 - That items past a length take no time.
-- How much memory a freezer holds after a freeze.
+- How much memory a freezer holds after a freeze, and how the work of adding a layout grows.
 - That a thawed task can be frozen again. Each move that's accepted is proved. Tests have tasks take turns on stacks that are never cleared, and find that many moves give the same bytes as one, in a block of the same size. That leaves out a task that keeps a stale item with an unknown tag, since a thaw doesn't write that tag.
 
 Tests also compare every byte with a plain model (tests/), on random stacks full of integers that look like addresses. The scripts in test/ run a million tasks, one stack of a million frames, a list of four million unions, and one of four million pointers with flags.

@@ -287,17 +287,39 @@ pub fn check(layout: Layout) fails BadLayout {
     if layout.slots[lower].end() > layout.slots[upper].offset { fail :slots_overlap(lower, upper) }
   }
 
+  // One slot may hold any number of lengths, so its pointers are sorted just once for them all.
+  words = layout.slots.map(slot => slot.sorted_words())
   for index, slot in layout.slots {
     invariant every i in 0..index {
       if layout.slots[i].length is some(length) { length.fits(layout) }
     }
 
-    if slot.length is some(length) { check_length(length, index, layout, order) }
+    if slot.length is some(length) { check_length(length, index, layout, order, words) }
   }
 }
 
-// `order` has the positions of the layout's slots, from the lowest offset up.
-fn check_length(length: Length, index: Size, layout: Layout, order: [Int]) fails BadLayout {
+// The offsets of an item's pointers and cursors, from the lowest up.
+fn Slot.sorted_words(self) -> List<Size> {
+  claim are_words_of(result, self)
+
+  (@pointers + @cursors).sorted()
+}
+
+spec fn are_words_of(words: [Size], slot: Slot) -> Bool {
+  opaque
+  (every offset in words { (slot.pointers + slot.cursors).has(offset) })
+    and (every offset in slot.pointers + slot.cursors { words.has(offset) })
+    and every j, offset in words {
+      every i in 0..j { words[i] <= offset }
+    }
+}
+
+// `order` has the positions of the layout's slots, from the lowest offset up, and `words` has each
+// slot's `sorted_words`.
+fn check_length(length: Length, index: Size, layout: Layout, order: [Int], words: [List<Size>])
+    fails BadLayout {
+  proved require words.size == layout.slots.size
+    and every i, slot in layout.slots { are_words_of(words[i], slot) }
   proved require every slot in layout.slots { fits(slot, layout.size) }
   proved require every i in 0..layout.slots.size { order.has(i) }
   proved require (every i in order { 0 <= i < layout.slots.size }) and every b in 0..order.size {
@@ -311,25 +333,27 @@ fn check_length(length: Length, index: Size, layout: Layout, order: [Int]) fails
   if length.width is not 1 | 2 | 4 | 8 { fail :bad_width(index) }
 
   below = order.partition_point(i => layout.slots[i].end() <= length.offset)
-  holder = layout.slots[order.get(below) else fail :length_misplaced(index)]
-  if not holder.has_room_for(length) { fail :length_misplaced(index) }
+  holder = order.get(below) else fail :length_misplaced(index)
+  if not layout.slots[holder].has_room_for(length, words[holder]) { fail :length_misplaced(index) }
 }
 
-fn Slot.has_room_for(self, length: Length) -> Bool {
-  proved require fits(self, end_of(self))
+fn Slot.has_room_for(self, length: Length, words: [Size]) -> Bool {
+  proved require fits(self, end_of(self)) and are_words_of(words, self)
   claim result == @can_hold(length)
 
-  @is_fixed() and every at in length.offset..length.offset + length.width { @is_plain_at(at) }
+  @is_fixed()
+    and every at in length.offset..length.offset + length.width { @is_plain_at(at, words) }
 }
 
-fn Slot.is_plain_at(self, at: Int) -> Bool {
-  proved require fits(self, end_of(self))
+fn Slot.is_plain_at(self, at: Int, words: [Size]) -> Bool {
+  proved require fits(self, end_of(self)) and are_words_of(words, self)
   claim result == @has_plain_byte(at)
 
   if not @offset <= at < @end() { return false }
   in_item = (at - @offset) % @size
   proof pointers_repeat(self, at, in_item)
-  not (@pointers + @cursors).any(offset => offset <= in_item < offset + pointer_size)
+  below = words.partition_point(offset => offset + pointer_size <= in_item)
+  below == words.size or in_item < words[below]
 }
 
 // A byte is in one of the slot's pointers just if its place in its item is.
