@@ -19,6 +19,7 @@
 ## Other rules
 ### Pointers and cursors
 - The layout says whether an address just past an array belongs to it. A field listed in `pointers` names the byte at its address. One listed in `cursors` may also be just past its slot, and where two slots touch it keeps both, even if the other is a large dead buffer.
+- A cursor just before an array, where a backward loop ends, leads to whatever is at its address, and doesn't keep the array.
 - A cursor on the very edge of the stack belongs to the slot there, so one that's really for touching memory is moved. With no slot there, it's left alone at the high edge, and refused at the low edge.
 - A pointer in use that leads into the stack, but to no slot, gets the freeze refused.
 - A slot that's kept only because a cursor might belong to it, or through such a slot, may be stale, and never gets a freeze refused. Its pointers that lead to a slot are repaired, and keep that slot too. One that leads to no slot is saved as it is. An array there with too large a length, or an item with an unknown tag, has nothing in use.

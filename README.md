@@ -45,6 +45,7 @@ demo/ is a notification service with a million waiting tasks, whose stacks grow 
 - A slot is one object, and is kept or dropped whole. For an array, `size` and `pointers` describe one item, and `count` says how many there are.
 - A slot that isn't live is still kept if a pointer in a kept slot leads to any of its bytes. So declare every slot whose address is taken. A pointer that leads into the stack but to no slot makes `freeze` fail, unless its own slot is [in doubt](#where-the-proofs-stop).
 - Pointers have 64 bits, lowest byte first, and needn't be aligned. One that may be just past its object, as the end of a range is, goes in `cursors` and not in `pointers`.
+- **An address just before an array doesn't keep it,** even in a cursor. That's where a backward loop ends, but the address can't say which slot is meant. So the neighbor there is kept, and the array is dropped with no error. To keep the array, declare it live, or keep a pointer to it in a live slot. The cursor is still repaired only if it leads to a slot, so declare a dead one for any padding just before the array. In padding, the cursor makes `freeze` fail, and below the stack, it's left as it was.
 - A field that's declared as a pointer has to hold one, or null, whenever it's in use and its slot is kept. If it only sometimes does, give its slot a length or a tag.
 - Spill the task's registers into a frame before you freeze it. Pointers to the stack from other memory aren't repaired.
 

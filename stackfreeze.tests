@@ -178,6 +178,21 @@ test "a cursor keeps its array from the first byte to just past the last" {
   expect moved(slots, [old_address + each(u64(15), 33), 1, 2, 3, 4]) fails :stray_pointer(_)
 }
 
+test "a backward loop's cursor keeps the neighbor, so its array has to be kept another way" {
+  (neighbor, array) =
+    (number(16, is_live: false), Slot { offset: 24, size: 1, count: 8, is_live: false })
+  slots = [cursor(0), pointer(8), neighbor]
+  before = new_address + 23
+  expect moved(slots + [array], [0x1017, 0, 1, 2]) == [before, 0, 1, untouched]
+  expect moved(slots + [Slot { ..array, is_live: true }], [0x1017, 0, 1, 2]) == [before, 0, 1, 2]
+  expect moved(slots + [array], [0x1017, 0x1018, 1, 2]) == [before, before + 1, 1, 2]
+}
+
+test "such a cursor is refused in padding, and isn't repaired below the stack" {
+  expect moved([cursor(0), number(16)], [0x100f, 1, 2]) fails :stray_pointer(_)
+  expect moved([number(0), cursor(8)], [1, 0xfff]) == [1, 0xfff]
+}
+
 test "a cursor at the end of the stack moves only if a slot ends there" {
   expect moved([cursor(0), number(8, is_live: false)], [0x1010, 1]) == [new_address + 16, 1]
   expect moved([cursor(0)], [0x1010, 1]) == [0x1010, untouched]
