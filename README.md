@@ -200,4 +200,4 @@ proved.stet joins a freeze and a thaw into one claim, and compares the freezes a
 - How much memory a freezer holds after a freeze, and how the work of adding a layout grows.
 - That a thawed task can be frozen again. Each move that's accepted is proved. Tests have tasks take turns on stacks that are never cleared, and find that many moves give the same bytes as one, in a block of the same size. That leaves out a task that keeps a stale item with an unknown tag, since a thaw doesn't write that tag.
 
-Tests also compare every byte with a plain model (tests/), on random stacks full of integers that look like addresses. The scripts in test/ run a million tasks, one stack of a million frames, a list of four million unions, and one of four million pointers with flags.
+Tests also compare every byte with a plain model (tests/), on random stacks full of integers that look like addresses. The scripts in test/ run a million tasks, one stack of a million frames, a list of four million unions, and one of four million pointers with flags. Another measures a freezer after freezes of many shapes and sizes.
