@@ -1,10 +1,10 @@
 // Laws about more than one call. This file is only here for its proofs.
 import ./src/coding { put_pointer, read_pointer }
-import ./src/layout { address_in, end_of, fits, has_sound_lengths }
+import ./src/layout { address_in, end_of, has_sound_lengths }
 import ./src/task {
   matches_are_accepted_alike, twins_match, twins_come_back_alike, item_decides, length_is_kept,
-  length_slot_is_sound, only_pointers_keep_dead_arrays, live_is_needed, targets_are_needed,
-  untagged_items_are_whole, use_stays_inside,
+  only_pointers_keep_dead_arrays, live_is_needed, targets_are_needed, untagged_items_are_whole,
+  use_stays_inside,
 }
 import ./src/plan { is_in_order }
 import ./stackfreeze {
@@ -400,18 +400,6 @@ proof fn joined_are_needed(task: Task, a: Int, b: Int) {
   require a == b or are_joined(slots, slots[a], slots[b])
 
   claim task.needs(Object { frame: 0, slot: b }, false)
-
-  prove every i, array in slots {
-    every j, slot in slots {
-      if is_counted_in(array, slot) {
-        task.goes_with(Object { frame: 0, slot: i }, Object { frame: 0, slot: j })
-      }
-    }
-  } by {
-    length_slot_is_sound(task, Object { frame: 0, slot: i })
-  }
-
-  prove task.goes_with(Object { frame: 0, slot: a }, Object { frame: 0, slot: b })
 }
 
 // A task with one frame, at the start of its stack, was frozen and has moved.
@@ -478,7 +466,6 @@ proof fn dead_arrays_are_dropped(task: Task, moved: Task, overwritten: [u8]) {
 
   claim drops_dead_arrays(slots, task.stack, task.address, overwritten, moved.stack)
 
-  prove identical(task.layout(0), task.layouts[0]) and identical(moved.layout(0), task.layouts[0])
   prove moved.frame_start(0) == moved.address
   if not has_own_address(slots, task.stack, task.address) {
     prove every owner: Object {
@@ -510,7 +497,6 @@ proof fn pointer_is_own_address(
 
   prove task.has(owner) and owner.frame == 0 and task.is_frame_well_placed(0)
 
-  slot_is_placed(task, moved, overwritten, owner.slot)
   use_stays_inside(task, owner)
   prove task.address <= pointer.target <= task.address + task.stack.size
   prove every at: Int {

@@ -2,7 +2,7 @@
 // pointer into any other stack would have part of its address taken for flags.
 import ./block { Frame }
 import ./coding { highest_address }
-import ./layout { address_limit, limit_falls, max_flag_bits }
+import ./layout { address_limit, max_flag_bits }
 import ./plan { FramePlan }
 import ./task { Object, Task }
 
@@ -29,14 +29,6 @@ pub proof fn plans_give_flag_room(task: Task, plans: [FramePlan], frames: [Frame
   }
 
   claim are_below_flags(plans, frames, end) == task.can_point_at(end)
-
-  prove every object: Object {
-    if are_below_flags(plans, frames, end) and task.has(object) {
-      end < address_limit(task.slot(object).flag_bits)
-    }
-  } by {
-    limit_falls(task.slot(object).flag_bits, plans[Int(frames[object.frame].layout)].flag_bits)
-  }
 
   prove every frame in 0..frames.size {
     every i, slot in task.layout(frame).slots {

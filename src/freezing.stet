@@ -11,15 +11,14 @@ import ./format {
   reached_bytes, run_bytes, saved_pointer, slot_bytes,
 }
 import ./items { ItemPlan, load_unsigned, saves_item }
-import ./layout { fits, has_sound_lengths, length_slot_of }
+import ./layout { fits, has_sound_lengths }
 import ./plan {
-  Field, FramePlan, Plan, are_always_kept, are_dead_arrays_of, is_in_order, is_in_part, layouts_of,
+  FramePlan, Plan, are_always_kept, are_dead_arrays_of, is_in_order, is_in_part, layouts_of,
   slots_are_few,
 }
 import ./task {
-  Object, Pointer, Task, closed_has_needed, fixed_slot_is_whole, item_decides, live_is_needed,
-  surely_needed_is_needed, targets_are_needed, length_slot_is_needed, length_slot_is_sound,
-  use_stays_inside,
+  Object, Pointer, Task, closed_has_needed, item_decides, live_is_needed, surely_needed_is_needed,
+  targets_are_needed, length_slot_is_needed, length_slot_is_sound, use_stays_inside,
 }
 
 // A case's number is a frame's position in the caller's list.

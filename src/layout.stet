@@ -159,11 +159,6 @@ pub spec fn address_limit(flag_bits: Int) -> Int {
   1 << (64 - flag_bits.clamp(0, 16))
 }
 
-pub proof fn limit_falls(fewer: Int, more: Int) {
-  require fewer <= more
-  claim address_limit(more) <= address_limit(fewer)
-}
-
 // A pointer's value with its flag bits cleared.
 pub spec fn address_in(word: u64, flag_bits: Int) -> Int {
   opaque

@@ -275,9 +275,6 @@ fn ties_of(layout: Layout) -> List<Ties> {
   var ties =
     List.filled_by(layout.slots.size, i => Ties { length_slot: find_length_slot(layout, i) })
   for index, slot in layout.slots {
-    invariant ties.size == layout.slots.size
-      and every i, tied in ties { tied.length_slot == length_slot_of(layout, i) < ties.size }
-
     invariant every holder, tied in ties {
       every i in tied.dead_arrays {
         i < layout.slots.size
@@ -306,12 +303,7 @@ fn find_length_slot(layout: Layout, index: Int) -> Size {
   claim result == length_slot_of(layout, index) < layout.slots.size
 
   length = layout.slots[index].length else return index
-  holder = layout.slots.partition_point(other => other.end() <= length.offset)
-  prove length.fits(layout)
-  prove holder < layout.slots.size
-    and every j, other in layout.slots { other.holds(length.offset) == (j == holder) }
-
-  holder
+  layout.slots.partition_point(other => other.end() <= length.offset)
 }
 
 fn always_kept(layout: Layout) -> List<Size> {
@@ -319,10 +311,6 @@ fn always_kept(layout: Layout) -> List<Size> {
 
   var kept = List<Size>()
   for index, slot in layout.slots {
-    invariant every i in 0..index {
-      if is_kept_beside_live(layout, i) { kept.has(i) }
-    }
-
     if slot.is_live and not slot.is_fixed() { kept.push(index) }
   }
 

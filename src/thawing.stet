@@ -2,17 +2,14 @@
 part proofs/frames, proofs/items, proofs/parts, proofs/restoring
 
 import ./block { Block, Frame, LayoutId, Room, add_to_hash, is_addressable, masks_align }
-import ./coding {
-  flags_bytes, highest_address, number_bytes, piece_appears, pointer_bytes, read_number,
-  read_pointer, read_word,
-}
+import ./coding { flags_bytes, number_bytes, piece_appears, pointer_bytes, read_number, read_word }
 import ./flag_room { has_flag_room, plans_give_flag_room }
 import ./format {
-  Contents, field_bytes, fields_have_flag_bits, is_plan_of_fixed, plan_has_pointers,
-  alignment_is_strictest, end_before, hash_of, header_bytes, layout_id, place_bytes, room_is_sound,
-  sections_appear, all_reached_bytes, live_bytes, part_bytes, pointer_in, reached_bytes, run_bytes,
-  saved_pointer, wrong_layout_shows, case_index, case_is_planned, first_items_bytes, frame_bytes,
-  item_bytes, items_bytes, plain_items_have_no_pointers, slot_bytes,
+  Contents, field_bytes, fields_have_flag_bits, alignment_is_strictest, end_before, hash_of,
+  header_bytes, layout_id, place_bytes, room_is_sound, sections_appear, all_reached_bytes,
+  live_bytes, part_bytes, pointer_in, reached_bytes, run_bytes, saved_pointer, wrong_layout_shows,
+  case_index, case_is_planned, first_items_bytes, frame_bytes, item_bytes, items_bytes,
+  plain_items_have_no_pointers, slot_bytes,
 }
 import ./items { ItemPlan, saves_item }
 import ./plan { Field, FramePlan, Plan, Run, Saving, is_in_order, is_in_part }
@@ -20,10 +17,7 @@ import ./task {
   Object, Pointer, Task, fixed_slot_is_whole, item_decides, untagged_items_are_whole,
   use_stays_inside,
 }
-import ./layout {
-  Slot, address_in, address_limit, fits, flags_in, flags_stay_apart, limit_falls, end_of,
-  max_flag_bits,
-}
+import ./layout { Slot, address_in, address_limit, fits, flags_in, flags_stay_apart, end_of }
 
 pub type ThawError =
   | bad_stack_address

@@ -1,6 +1,6 @@
 // A slow, plain version of moving a stack, written from the spec. It works on whole addresses, one
 // byte at a time, and shares no code with the package.
-import stackfreeze { Case, FreezeError, Layout, LongLength, Slot, StrayPointer, UnknownTag }
+import stackfreeze { FreezeError, Layout, LongLength, StrayPointer, UnknownTag }
 
 pub data PlacedFrame { layout: Layout, address: u64 }
 

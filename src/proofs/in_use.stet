@@ -109,8 +109,6 @@ pub proof fn length_slot_is_sound(task: Task, array: Object) {
       slot.holds(length.offset) == (i == task.length_slot(array).slot)
     }
   }
-
-  if task.slot(array).length is some(length) { prove length.fits(layout) }
 }
 
 // A needed array's length is in the plain bytes of a needed slot.
@@ -131,7 +129,6 @@ pub proof fn length_is_kept(task: Task, array: Object) {
     prove length.fits(layout)
     if layout.slots.find_where(slot => slot.can_hold(length)) is some(slot) {
       holder = Object { frame: array.frame, slot }
-      prove task.length_slot(array) == holder
       length_slot_is_needed(task, array, false)
       fixed_slot_is_whole(task, holder)
       prove every at in length.offset..length.offset + length.width {

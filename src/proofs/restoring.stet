@@ -298,7 +298,6 @@ proof fn no_target_is_past_frames(contents: Contents) {
 
   claim targets_are_in_room(task)
 
-  room_is_sound(contents)
   prove every object: Object {
     if task.has(object) { task.end(object) <= task.frame_end(object.frame) }
   } by {

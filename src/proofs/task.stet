@@ -83,15 +83,7 @@ pub proof fn only_pointers_keep_dead_arrays(task: Task, array: Object) {
     }
   }
 
-  prove every owner: Object { task.length_slot(owner) != array } by {
-    if owner.frame == array.frame { length_slot_is_sound(task, owner) }
-  }
-
-  prove every chain: Chain {
-    if task.is_chain_to(chain, array, false) {
-      chain.objects.size > 1 and task.links(chain.objects[chain.objects.size - 2], array, false)
-    }
-  }
+  prove every owner: Object { task.length_slot(owner) != array }
 }
 
 pub proof fn closed_has_needed(task: Task, reached: [Object], surely: Bool) {

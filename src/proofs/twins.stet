@@ -195,8 +195,6 @@ pub proof fn matches_are_accepted_alike(a: Task, b: Task) {
   claim every end: Int { a.can_point_at(end) == b.can_point_at(end) }
   claim every object: Object { a.needs(object, false) == b.needs(object, false) }
 
-  places_are_alike(a, b)
-
   // Matching goes both ways.
   needs_are_alike(a, b, false)
   needs_are_alike(b, a, false)
