@@ -1,49 +1,36 @@
+import ./tests/helpers {
+  bytes_of, checked_thaw, cursor, freezer_with, frozen, moved, number, pointer, thawed,
+}
+
 const old_address: u64 = 0x1000
 const new_address: u64 = 0x7f00_0000_0040
 
 // What a stack holds before anything is thawed into it.
 const untouched: u64 = 0xeeee_eeee_eeee_eeee
 
-fn bytes_of(words: [u64]) -> List<u8> { words.flat_map(word => word.le_bytes().list()) }
-
-fn number(offset: Size, is_live: Bool = true) -> Slot { Slot { offset, size: 8, is_live } }
-
-fn pointer(offset: Size, is_live: Bool = true) -> Slot {
-  Slot { offset, size: 8, pointers: [0], is_live }
-}
-
-fn cursor(offset: Size, is_live: Bool = true) -> Slot {
-  Slot { offset, size: 8, cursors: [0], is_live }
-}
-
-// Moves a stack that's one frame from the old address to the new, and returns its words.
-fn moved(slots: [Slot], words: [u64]) -> List<u64> {
-  var freezer = Freezer.new()
-  layout = freezer.add_layout(Layout { size: 8 * words.size, slots })
-  block = freezer.freeze(bytes_of(words), old_address, [Frame { layout, address: old_address }])
-
-  var stack = bytes_of(words.map(_ => untouched))
-  _ = freezer.thaw(block, edit stack, new_address)
-  stack.load_le64s(word => word)
+// The words that a move to the new address leaves, for a stack that's just one frame.
+fn moved_words(slots: [Slot], words: [u64]) -> List<u64> {
+  layout = Layout { size: 8 * words.size, slots }
+  moved(layout, bytes_of(words), old_address, new_address).load_le64s(word => word)
 }
 
 test "live values come back, and dead slots and padding aren't written" {
-  expect moved([number(0), number(8, is_live: false), number(24)], [1, 2, 3, 4])
+  expect moved_words([number(0), number(8, is_live: false), number(24)], [1, 2, 3, 4])
     == [1, untouched, untouched, 4]
 }
 
 test "a pointer moves, and an integer with the same bits doesn't" {
-  expect moved([number(0), pointer(8), number(16)], [7, 0x1003, 0x1003])
+  expect moved_words([number(0), pointer(8), number(16)], [7, 0x1003, 0x1003])
     == [7, new_address + 3, 0x1003]
 }
 
 test "a pointer that's null or leads to other memory doesn't move" {
   target: u64 = each(0, 0xfff, 0x1008, new_address, u64.max_value())
-  expect moved([pointer(0)], [target]) == [target]
+  expect moved_words([pointer(0)], [target]) == [target]
 }
 
 test "a pointer into padding is refused" {
-  expect moved([number(0), pointer(16)], [1, 2, 0x1008]) fails :stray_pointer(StrayPointer {
+  expect moved_words([number(0), pointer(16)], [1, 2, 0x1008]) fails :stray_pointer(StrayPointer {
     stored_at: 0x1010,
     target: 0x1008,
   })
@@ -103,42 +90,41 @@ test "a pointer to a part of the stack that no frame is using is refused" {
 }
 
 test "a thaw into an unsuitable stack is refused, and writes nothing" {
-  var freezer = Freezer.new(), stack = bytes_of([1, 2, 3, 4])
+  var freezer = Freezer.new()
   block = freeze_at(edit freezer, 0x1000, [0x1000, 0x1010])
-  expect freezer.thaw(block, edit stack, 0) fails :bad_stack_address
-  expect freezer.thaw(block, edit stack, u64.max_value() - 31) fails :bad_stack_address
-  expect freezer.thaw(block, edit stack, 0x2004) fails :stack_misaligned(_)
-  expect freezer.thaw(block, edit stack[..31], 0x2000) fails :stack_too_small(_)
-  expect stack == bytes_of([1, 2, 3, 4])
+  expect thawed(freezer, block, 0, size: 32) fails :bad_stack_address
+  expect thawed(freezer, block, u64.max_value() - 31, size: 32) fails :bad_stack_address
+  expect thawed(freezer, block, 0x2004, size: 32) fails :stack_misaligned(_)
+  expect thawed(freezer, block, 0x2000, size: 31) fails :stack_too_small(_)
 }
 
 test "a pointer into the middle of a dead array keeps all of it, and not its neighbors" {
   array = Slot { offset: 16, size: 8, count: 3, is_live: false }
   slots = [pointer(0), number(8, is_live: false), array, number(40, is_live: false)]
   byte = u64(each(16, 27, 39))
-  expect moved(slots, [old_address + byte, 1, 2, 3, 4, 5])
+  expect moved_words(slots, [old_address + byte, 1, 2, 3, 4, 5])
     == [new_address + byte, untouched, 2, 3, 4, untouched]
 }
 
 test "the pointers in a reached array of records are followed too" {
   records = Slot { offset: 8, size: 16, count: 2, pointers: [8], is_live: false }
   slots = [pointer(0), records, number(40, is_live: false), number(48, is_live: false)]
-  expect moved(slots, [0x1008, 0x1028, 0, 6, 0x1030, 7, 8])
+  expect moved_words(slots, [0x1008, 0x1028, 0, 6, 0x1030, 7, 8])
     == [new_address + 8, 0x1028, 0, 6, new_address + 48, untouched, 8]
 }
 
 test "a cycle is kept only if a live pointer leads into it" {
   slots = [pointer(0), pointer(8, is_live: false), pointer(16, is_live: false)]
-  expect moved(slots, [0x1010, 0x1010, 0x1008])
+  expect moved_words(slots, [0x1010, 0x1010, 0x1008])
     == [new_address + 16, new_address + 16, new_address + 8]
 
-  expect moved(slots, [0, 0x1010, 0x1008]) == [0, untouched, untouched]
+  expect moved_words(slots, [0, 0x1010, 0x1008]) == [0, untouched, untouched]
 }
 
 test "a dead pointer may hold anything, unless it's reached" {
   slots = [pointer(0), pointer(8, is_live: false)]
-  expect moved(slots, [0, 0x1010, 0]) == [0, untouched, untouched]
-  expect moved(slots, [0x1008, 0x1010, 0]) fails :stray_pointer(_)
+  expect moved_words(slots, [0, 0x1010, 0]) == [0, untouched, untouched]
+  expect moved_words(slots, [0x1008, 0x1010, 0]) fails :stray_pointer(_)
 }
 
 test "a refused freeze leaves nothing behind for the next" {
@@ -172,10 +158,10 @@ test "a chain through 100,000 frames is kept to its end" {
 test "a cursor keeps its array from the first byte to just past the last" {
   slots = [cursor(0), Slot { offset: 16, size: 8, count: 2, is_live: false }]
   byte = u64(each(16, 24, 32))
-  expect moved(slots, [old_address + byte, 1, 2, 3, 4])
+  expect moved_words(slots, [old_address + byte, 1, 2, 3, 4])
     == [new_address + byte, untouched, 2, 3, untouched]
 
-  expect moved(slots, [old_address + each(u64(15), 33), 1, 2, 3, 4]) fails :stray_pointer(_)
+  expect moved_words(slots, [old_address + each(u64(15), 33), 1, 2, 3, 4]) fails :stray_pointer(_)
 }
 
 test "a backward loop's cursor keeps the neighbor, so its array has to be kept another way" {
@@ -183,62 +169,56 @@ test "a backward loop's cursor keeps the neighbor, so its array has to be kept a
     (number(16, is_live: false), Slot { offset: 24, size: 1, count: 8, is_live: false })
   slots = [cursor(0), pointer(8), neighbor]
   before = new_address + 23
-  expect moved(slots + [array], [0x1017, 0, 1, 2]) == [before, 0, 1, untouched]
-  expect moved(slots + [Slot { ..array, is_live: true }], [0x1017, 0, 1, 2]) == [before, 0, 1, 2]
-  expect moved(slots + [array], [0x1017, 0x1018, 1, 2]) == [before, before + 1, 1, 2]
+  expect moved_words(slots + [array], [0x1017, 0, 1, 2]) == [before, 0, 1, untouched]
+  expect moved_words(slots + [Slot { ..array, is_live: true }], [0x1017, 0, 1, 2])
+    == [before, 0, 1, 2]
+  expect moved_words(slots + [array], [0x1017, 0x1018, 1, 2]) == [before, before + 1, 1, 2]
 }
 
 test "such a cursor is refused in padding, and isn't repaired below the stack" {
-  expect moved([cursor(0), number(16)], [0x100f, 1, 2]) fails :stray_pointer(_)
-  expect moved([number(0), cursor(8)], [1, 0xfff]) == [1, 0xfff]
+  expect moved_words([cursor(0), number(16)], [0x100f, 1, 2]) fails :stray_pointer(_)
+  expect moved_words([number(0), cursor(8)], [1, 0xfff]) == [1, 0xfff]
 }
 
 test "a cursor at the end of the stack moves only if a slot ends there" {
-  expect moved([cursor(0), number(8, is_live: false)], [0x1010, 1]) == [new_address + 16, 1]
-  expect moved([cursor(0)], [0x1010, 1]) == [0x1010, untouched]
+  expect moved_words([cursor(0), number(8, is_live: false)], [0x1010, 1]) == [new_address + 16, 1]
+  expect moved_words([cursor(0)], [0x1010, 1]) == [0x1010, untouched]
 }
 
 test "a cursor between two slots keeps both, and a pointer there only the second" {
   dead = [number(8, is_live: false), number(16, is_live: false)]
-  expect moved([cursor(0)] + dead, [0x1010, 1, 2]) == [new_address + 16, 1, 2]
-  expect moved([pointer(0)] + dead, [0x1010, 1, 2]) == [new_address + 16, untouched, 2]
+  expect moved_words([cursor(0)] + dead, [0x1010, 1, 2]) == [new_address + 16, 1, 2]
+  expect moved_words([pointer(0)] + dead, [0x1010, 1, 2]) == [new_address + 16, untouched, 2]
 }
 
 test "a stale pointer in a cursor's neighbor is refused only if something else reaches it" {
   slots = [cursor(0), pointer(8), number(16, is_live: false), pointer(24, is_live: false)]
-  expect moved(slots, [0x1018, 0, 1, 0x1020, 0]) == [new_address + 24, 0, 1, 0x1020, untouched]
-  expect moved(slots, [0x1018, 0x1018, 1, 0x1020, 0]) fails :stray_pointer(_)
-}
-
-fn freezer_with(slots: [Slot], size: Size = 16) -> Freezer {
-  var freezer = Freezer.new()
-  _ = freezer.add_layout(Layout { size, slots })
-  freezer
+  expect moved_words(slots, [0x1018, 0, 1, 0x1020, 0])
+    == [new_address + 24, 0, 1, 0x1020, untouched]
+  expect moved_words(slots, [0x1018, 0x1018, 1, 0x1020, 0]) fails :stray_pointer(_)
 }
 
 test "another freezer thaws a block only if it has the same layouts" {
-  var freezer = freezer_with([number(0), pointer(8)]), stack = bytes_of([1, 2])
-  frames = [Frame { layout: LayoutId(0), address: old_address }]
-  block = freezer.freeze(bytes_of([5, old_address]), old_address, frames)
+  layout = Layout { size: 16, slots: [number(0), pointer(8)] }
+  block = frozen(layout, bytes_of([5, old_address]))
 
   for other in [
     Freezer.new(),
-    freezer_with([number(0), number(8)]),
-    freezer_with([number(0), cursor(8)]),
-    freezer_with([number(0, is_live: false), pointer(8)]),
-    freezer_with([number(0), pointer(8)], size: 1 << 50),
+    freezer_with(Layout { ..layout, slots: [number(0), number(8)] }),
+    freezer_with(Layout { ..layout, slots: [number(0), cursor(8)] }),
+    freezer_with(Layout { ..layout, slots: [number(0, is_live: false), pointer(8)] }),
+    freezer_with(Layout { ..layout, size: 1 << 50 }),
   ] {
-    expect other.thaw(block, edit stack, u64.max_value() - 23) fails :other_layouts
-    expect stack == bytes_of([1, 2])
+    expect thawed(other, block, u64.max_value() - 23, size: 16) fails :other_layouts
   }
 
-  _ = freezer_with([pointer(8), number(0)]).thaw(block, edit stack, new_address)
-  expect stack == bytes_of([5, new_address])
+  reordered = freezer_with(Layout { ..layout, slots: [pointer(8), number(0)] })
+  expect thawed(reordered, block, new_address, size: 16) == bytes_of([5, new_address])
 }
 
 test "a cursor inside a record leaves no doubt, so a stray pointer there is refused" {
   record = Slot { offset: 8, size: 16, pointers: [0], is_live: false }
-  expect moved([cursor(0), record], [0x1010, 0x1018, 1, 2]) fails :stray_pointer(_)
+  expect moved_words([cursor(0), record], [0x1010, 0x1018, 1, 2]) fails :stray_pointer(_)
 }
 
 test "a task waits again at another point, with another task's old bytes in its dead slots" {
@@ -287,14 +267,12 @@ test "a block still thaws after more layouts are added and other tasks are froze
   _ = freeze_at(edit freezer, 0x2000, [0x2000, 0x2020], word: 0x2020)
 
   for address in [old_address, new_address, new_address] {
-    var stack = bytes_of([untouched; 2])
-    _ = freezer.thaw(block, edit stack, address)
-    expect stack == bytes_of([address + 4, untouched])
+    expect thawed(freezer, block, address, size: 16) == bytes_of([address + 4, untouched])
   }
 }
 
 test "one wrong layout is noticed among several, and so are two that have changed places" {
-  var freezer = Freezer.new(), other = Freezer.new(), stack = bytes_of([1, 2, 3])
+  var freezer = Freezer.new(), other = Freezer.new()
   right = [number(0), pointer(0), number(0, is_live: false)]
   wrong = each(
     [cursor(0), right[1], right[2]],
@@ -310,8 +288,7 @@ test "one wrong layout is noticed among several, and so are two that have change
   })
 
   block = freezer.freeze(bytes_of([5, old_address, 6]), old_address, frames)
-  expect other.thaw(block, edit stack, new_address) fails :other_layouts
-  expect stack == bytes_of([1, 2, 3])
+  expect thawed(other, block, new_address, size: 24) fails :other_layouts
 }
 
 // Each pair of layouts was found by a search, as one that a hash which forgets can't tell apart:
@@ -320,7 +297,8 @@ test "one wrong layout is noticed among several, and so are two that have change
 test "one wrong layout is noticed with 10,000 right ones after it" {
   size = 16_384
   (right, wrong) = each((10_584, 12_144), (1692, 2896), (364, 496))
-  var freezer = freezer_with([number(right)], size), other = freezer_with([number(wrong)], size)
+  var freezer = freezer_with(Layout { size, slots: [number(right)] })
+  var other = freezer_with(Layout { size, slots: [number(wrong)] })
   small = Layout { size: 8, slots: [number(0)] }
   layout = freezer.add_layout(small)
   _ = other.add_layout(small)
@@ -329,5 +307,5 @@ test "one wrong layout is noticed with 10,000 right ones after it" {
 
   var stack = List.filled(size + 8 * 10_000, u8(1))
   block = freezer.freeze(stack, old_address, frames)
-  expect other.thaw(block, edit stack, new_address) fails :other_layouts
+  expect checked_thaw(other, block, edit stack, new_address) fails :other_layouts
 }

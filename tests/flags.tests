@@ -1,8 +1,9 @@
 import stackfreeze {
-  BadLayout, Block, Case, Frame, Freezer, Layout, LayoutId, Length, Slot, StrayPointer, Tag,
+  BadLayout, Case, Frame, Freezer, Layout, LayoutId, Length, Slot, StrayPointer, Tag,
 }
-import ./one_frame {
-  cursor, expect_moved, freezer_with, frozen, number, pointer, stack_size, stack_with,
+import ./helpers {
+  cursor, expect_moved, freezer_with, frozen, memory_with, number, pointer, stack_size, stack_with,
+  thawed,
 }
 
 // A live pointer, and two dead numbers.
@@ -54,7 +55,7 @@ test "a cursor with flags keeps the slots on both its sides" {
 }
 
 test "a stale pointer that leads to no slot keeps its flags" {
-  stale = Slot { ..pointer(16), is_live: false, flag_bits: 8 }
+  stale = Slot { ..pointer(16, false), flag_bits: 8 }
   layout = Layout { size: 24, slots: [cursor(0), number(8, false), stale] }
   stack = stack_with([(0, 0x1010), (16, 0x2a00_0000_0000_1800)])
   expect_moved(layout, stack, [(0, 23)], [(0, 0x9010)])
@@ -79,8 +80,8 @@ test "each slot goes by its own number, in every item" {
       Slot { ..pointer(0), count: 2, flag_bits: 4 },
       pointer(16),
       number(24, false),
-      Slot { ..pointer(32), count: 2, is_live: false, length, flag_bits: 12 },
-      Slot { ..pointer(48), is_live: false, flag_bits: 16 },
+      Slot { ..pointer(32, false), count: 2, length, flag_bits: 12 },
+      Slot { ..pointer(48, false), flag_bits: 16 },
     ],
   }
 
@@ -115,26 +116,9 @@ test "a layout with 17 flag bits is refused" {
 test "a second freezer thaws a block only if it has the same number of flag bits" {
   stack = holding(0x2a00_0000_0000_100b)
   block = frozen(flagged(8), stack)
-  var memory = List.filled(stack_size, u8(0xee)), expected = copy memory
-  other = freezer_with(flagged(each(7, 0, 9, 16)))
-  expect other.thaw(block, edit memory, 0x9000) fails :other_layouts
-  expect memory == expected
-
-  _ = freezer_with(flagged(8)).thaw(block, edit memory, 0x9000)
-  expected.store_le64(0, 0x2a00_0000_0000_900b)
-  expected[8..16].copy_from(stack[8..16])
-  expect memory == expected
-}
-
-// Returns what a thaw leaves in `size` bytes at this address. If it's refused, it wrote nothing.
-fn thawed_at(layout: Layout, block: Block, address: u64, size: Size = 64) -> List<u8> {
-  var memory = List.filled(size, u8(0xee))
-  _ = freezer_with(layout).thaw(block, edit memory, address) catch e {
-    expect memory.all(byte => byte == 0xee)
-    fail e
-  }
-
-  memory
+  expect thawed(freezer_with(flagged(each(7, 0, 9, 16))), block) fails :other_layouts
+  expect thawed(freezer_with(flagged(8)), block)
+    == memory_with(stack, [(0, 15)], [(0, 0x2a00_0000_0000_900b)])
 }
 
 test "a freeze is refused on a stack that's above its flag bits" {
@@ -150,10 +134,11 @@ test "both calls go by the address just past the whole stack, even if the pointe
   expect frozen(layout, holding(0), limit - 8192) fails :bad_stack_address
 
   block = frozen(layout, holding(0), limit - 8200)
-  expect thawed_at(layout, block, limit - 32, size: 24)
+  freezer = freezer_with(layout)
+  expect thawed(freezer, block, limit - 32, size: 24)
     == List.filled(8, u8(0)) + List.filled(16, u8(0xee))
-  expect thawed_at(layout, block, limit - 24, size: 24) fails :bad_stack_address
-  expect thawed_at(layout, block, limit - 32, size: 8192) fails :bad_stack_address
+  expect thawed(freezer, block, limit - 24, size: 24) fails :bad_stack_address
+  expect thawed(freezer, block, limit - 32, size: 8192) fails :bad_stack_address
 }
 
 const stale_flags = Layout {
@@ -161,14 +146,14 @@ const stale_flags = Layout {
   slots: [
     cursor(0),
     number(8, false),
-    Slot { ..pointer(16), is_live: false, flag_bits: 16 },
+    Slot { ..pointer(16, false), flag_bits: 16 },
     number(24, false),
   ],
 }
 
 test "a dead slot's flag bits count, whatever it holds and whether or not it's kept" {
   block = frozen(stale_flags, stack_with([(0, each(0x1010, 0)), (16, each(0x1018, 0))]))
-  expect thawed_at(stale_flags, block, 1 << 48, size: stack_size) fails :bad_stack_address
+  expect thawed(freezer_with(stale_flags), block, 1 << 48) fails :bad_stack_address
 }
 
 test "the flag bits of a layout that the task doesn't use don't count" {
@@ -187,19 +172,20 @@ test "with any number of flag bits, a stack is refused just when its end would r
   limit = u64(1) << (64 - flag_bits)
   flags = each(0, ~(limit - 1))
   layout = Layout { ..flagged(flag_bits, cursor(0)), alignment: 1 }
+  freezer = freezer_with(layout)
 
   // The cursor is just past the stack, which is the highest address that it can be given.
   block = frozen(layout, holding(flags | (limit - 1))[..24], limit - 25)
-  expect thawed_at(layout, block, 0x9000).load_le64(0) == flags | 0x9018
-  expect thawed_at(layout, block, limit - 25, size: 24).load_le64(0) == flags | (limit - 1)
+  expect thawed(freezer, block, 0x9000, size: 64).load_le64(0) == flags | 0x9018
+  expect thawed(freezer, block, limit - 25, size: 24).load_le64(0) == flags | (limit - 1)
 
   address = each(limit - 24, limit, u64.max_value() - 24)
   expect frozen(layout, holding(flags)[..24], address) fails :bad_stack_address
-  expect thawed_at(layout, block, address, size: 24) fails :bad_stack_address
+  expect thawed(freezer, block, address, size: 24) fails :bad_stack_address
 }
 
 test "flag bits count in any frame, even in a dead slot that has no pointers" {
-  var freezer = Freezer.new(), memory = List.filled(stack_size, u8(0xee))
+  var freezer = Freezer.new()
   plain = freezer.add_layout(flagged(0))
   unused = freezer.add_layout(flagged(8, number(0, false)))
   ids = each([unused, plain, plain], [plain, unused, plain], [plain, plain, unused])
@@ -207,7 +193,7 @@ test "flag bits count in any frame, even in a dead slot that has no pointers" {
   stack = List.filled(stack_size, u8(0))
   block = freezer.freeze(stack, low, frames_at(low, ids))
   expect freezer.freeze(stack, high, frames_at(high, ids)) fails :bad_stack_address
-  expect freezer.thaw(block, edit memory, high) fails :bad_stack_address
+  expect thawed(freezer, block, high) fails :bad_stack_address
 }
 
 fn frames_at(address: u64, layouts: [LayoutId]) -> List<Frame> {

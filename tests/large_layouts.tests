@@ -3,7 +3,7 @@
 import random
 import runtime
 import stackfreeze { Case, Layout, Length, Slot, Tag }
-import ./one_frame { freezer_with }
+import ./helpers { freezer_with }
 
 // Which lists in a description are long. The others have one entry.
 data Shape {

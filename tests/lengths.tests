@@ -1,7 +1,5 @@
 import stackfreeze { Frame, Freezer, Layout, Length, LongLength, Slot, StrayPointer }
-import ./one_frame {
-  cursor, expect_moved, freezer_with, frozen, number, pointer, stack_size, stack_with,
-}
+import ./helpers { cursor, expect_moved, freezer_with, frozen, number, pointer, stack_with, thawed }
 
 fn bytes_at(offset: Size, count: Size, length_at: Size, is_live: Bool, width: Size = 8) -> Slot {
   Slot { offset, size: 1, count, is_live, length: Length { offset: length_at, width } }
@@ -68,9 +66,7 @@ test "a freezer with another length refuses the block" {
   block = frozen(buffer(), stack_with([(0, 12)]))
   fixed = Layout { size: 4104, slots: [number(0), Slot { ..buffer().slots[1], length: none }] }
   other = each(buffer(width: 4), buffer(4, 4), fixed)
-  var memory = List.filled(stack_size, u8(0xee))
-  expect freezer_with(other).thaw(block, edit memory, 0x9000) fails :other_layouts
-  expect memory.all(byte => byte == 0xee)
+  expect thawed(freezer_with(other), block) fails :other_layouts
 }
 
 fn dead_buffer(length_at: Size = 8) -> Layout {

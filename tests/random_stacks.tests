@@ -1,6 +1,7 @@
 // Compares the package with the model, on stacks that are made to be awkward.
 import random { Rng }
 import stackfreeze { Block, Case, Frame, FreezeError, Freezer, Layout, LayoutId, Length, Slot, Tag }
+import ./helpers { checked_thaw, thawed }
 import ./model { Field, Object, PlacedFrame, Task }
 
 fn pick<T: Copy>(edit rng: Rng, choices: [T]) -> T { choices[rng.below(choices.size)] }
@@ -230,19 +231,17 @@ fn check_move(edit rng: Rng, edit freezer: Freezer, task: Task, frames: [Frame])
   address = random_address(edit rng, before.size, room.alignment, task.flag_bits())
   shift = i128(address) - (frames.first()?.address else 0).round_down(u64(room.alignment))
   var memory = copy before
-  thawed = freezer.thaw(block, edit memory, address) catch e {
-    expect e == :bad_stack_address
-      and not task.can_run_at(address, before.size)
-      and memory == before
+  new_frames = checked_thaw(freezer, block, edit memory, address) catch e {
+    expect e == :bad_stack_address and not task.can_run_at(address, before.size)
     return false
   }
 
   expect task.can_run_at(address, before.size)
-  expect thawed.map(frame => frame.layout) == frames.map(frame => frame.layout)
+  expect new_frames.map(frame => frame.layout) == frames.map(frame => frame.layout)
   for i, frame in task.frames {
-    expect thawed[i].address == u64(i128(frame.address) + shift)
-    expect thawed[i].address % u64(frame.layout.alignment) == 0
-    expect Int(thawed[i].address - address) + frame.layout.size <= room.size
+    expect new_frames[i].address == u64(i128(frame.address) + shift)
+    expect new_frames[i].address % u64(frame.layout.alignment) == 0
+    expect Int(new_frames[i].address - address) + frame.layout.size <= room.size
   }
 
   expect memory == task.moved(before, address, shift)
@@ -293,9 +292,7 @@ type Outcome = refused(FreezeError) | moved(Size, List<u8>)
 
 fn outcome(edit freezer: Freezer, task: Task, frames: [Frame]) -> Outcome {
   block = freezer.freeze(task.stack, task.address, frames) catch e { return :refused(e) }
-  var memory = List.filled(block.room().size, u8(0xee))
-  _ = freezer.thaw(block, edit memory, 0x9000)
-  :moved(block.size(), memory)
+  :moved(block.size(), thawed(freezer, block, size: block.room().size))
 }
 
 test "bytes that aren't in use have no effect" (seed: u32) {

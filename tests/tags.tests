@@ -1,6 +1,6 @@
 import stackfreeze { Case, Frame, Freezer, Layout, Length, Slot, Tag, UnknownTag }
-import ./one_frame {
-  cursor, expect_moved, freezer_with, frozen, number, pointer, stack_size, stack_with,
+import ./helpers {
+  cursor, expect_moved, freezer_with, frozen, memory_with, number, pointer, stack_with, thawed,
 }
 
 const cases: List<Case> = [
@@ -135,14 +135,9 @@ test "a layout with a misplaced pointer, or a value that its tag can't hold, is 
 }
 
 test "a second freezer with the same cases thaws a block, in whatever order it lists them" {
-  var memory = List.filled(stack_size, u8(0xee)), expected = copy memory
   other = freezer_with(union(each(cases, [cases[2], cases[0], cases[1]])))
-  _ = other.thaw(frozen(union(), tagged(1)), edit memory, 0x9000)
-
-  expected[..8].copy_from(tagged(1)[..8])
-  expected.store_le64(8, 0x9400)
-  expected[1024..1032].copy_from(tagged(1)[1024..1032])
-  expect memory == expected
+  expect thawed(other, frozen(union(), tagged(1)))
+    == memory_with(tagged(1), [(0, 15), (1024, 1031)], [(8, 0x9400)])
 }
 
 test "a freezer with another tag or other cases refuses the block, and writes nothing" {
@@ -156,8 +151,5 @@ test "a freezer with another tag or other cases refuses the block, and writes no
     union(width: 2),
   )
 
-  var memory = List.filled(stack_size, u8(0xee))
-  expect freezer_with(other)
-    .thaw(frozen(union(), tagged(1)), edit memory, 0x9000) fails :other_layouts
-  expect memory.all(byte => byte == 0xee)
+  expect thawed(freezer_with(other), frozen(union(), tagged(1))) fails :other_layouts
 }
