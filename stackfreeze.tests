@@ -175,7 +175,7 @@ test "a backward loop's cursor keeps the neighbor, so its array has to be kept a
   expect moved_words(slots + [array], [0x1017, 0x1018, 1, 2]) == [before, before + 1, 1, 2]
 }
 
-test "such a cursor is refused in padding, and isn't repaired below the stack" {
+test "a cursor just before a slot is refused in padding, and isn't repaired below the stack" {
   expect moved_words([cursor(0), number(16)], [0x100f, 1, 2]) fails :stray_pointer(_)
   expect moved_words([number(0), cursor(8)], [1, 0xfff]) == [1, 0xfff]
 }

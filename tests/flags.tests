@@ -72,7 +72,7 @@ test "a union's word has flags only in a case where it's a pointer" {
   expect_moved(layout, stack, [(0, 31), (40, 47)], [(24, 0x0700_0000_0000_9028)])
 }
 
-test "each slot goes by its own number, in every item" {
+test "each slot goes by its own number of flag bits, in every item" {
   length = Length { offset: 24, width: 8 }
   layout = Layout {
     size: 56,
@@ -129,7 +129,7 @@ test "a freeze is refused on a stack that's above its flag bits" {
   expect_moved(flagged(few_enough), stack, [(0, 15)], [(0, 0x9008)], from: address)
 }
 
-test "both calls go by the address just past the whole stack, even if the pointers are null" {
+test "a freeze and a thaw judge the address just past the whole stack, even with null pointers" {
   (layout, limit) = (flagged(16), u64(1) << 48)
   expect frozen(layout, holding(0), limit - 8192) fails :bad_stack_address
 

@@ -64,7 +64,7 @@ fn steps_to_add(layout: Layout) -> Int {
   steps_so_far() - before
 }
 
-test "lists that are 16 times as long take at most 32 times the work" (
+test "a layout whose lists are 16 times as long takes at most 32 times the work" (
   shape: Shape,
   is_live: Bool,
 ) {

@@ -47,7 +47,7 @@ test "a stale item in a list of pointers isn't followed" {
   })
 }
 
-test "a refusal gives the frame, and the slot as it was listed" {
+test "a refusal for a length gives the frame, and the slot as it was listed" {
   var freezer = Freezer.new()
   slots = [number(16), number(0), bytes_at(8, 4, 0, true), number(24)]
   layout = freezer.add_layout(Layout { size: 32, slots })
@@ -120,7 +120,7 @@ test "the pointers in a length's slot are followed when only its array is live" 
   expect_moved(layout, stack_with([(8, 0), (16, 0x1018)]), [(8, 31)], [(16, 0x9018)])
 }
 
-test "too large a length is refused only if its array is surely kept" {
+test "too large a length is refused only if its array is kept beyond doubt" {
   neighbor = Slot { offset: 8, size: 24, is_live: false }
   slots = [cursor(0), neighbor, bytes_at(32, 24, 56, false), number(56, false)]
   layout = Layout { size: 64, slots }
@@ -138,7 +138,7 @@ test "a cursor between an array and its own length leaves both in doubt" {
   expect_moved(layout, stack_with([(0, 0x1010), (8, length)]), [(0, last)], [(0, 0x9010)])
 }
 
-test "such a cursor's array has nothing in use if its length is far too large" {
+test "an array that's in doubt has nothing in use if its length is far too large" {
   layout = Layout { size: 40, slots: [cursor(0), number(8, false), bytes_at(16, 24, 8, false)] }
   expect_moved(layout, stack_with([(0, 0x1010), (8, 999)]), [(0, 15)], [(0, 0x9010)])
 }

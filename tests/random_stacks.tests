@@ -78,12 +78,12 @@ test "most random stacks are moved, and some are refused" {
   expect 320 <= moved < 400
 }
 
-test "so are most of those with lengths and tags" {
+test "most random stacks with lengths and tags are moved, and some are refused" {
   moved = List.filled_by(100, seed => check_program(u32(seed), 4, varies: true)).sum()
   expect 280 <= moved < 380
 }
 
-test "and so are most of those with flags" {
+test "most random stacks with flags are moved, and some are refused" {
   moved = List.filled_by(100, seed => check_program(u32(seed), 4, true, has_flags: true)).sum()
   expect 280 <= moved < 380
 }

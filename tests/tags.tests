@@ -74,7 +74,7 @@ test "all of a wide tag is in use, wherever its case's bytes end" {
   expect_moved(layout, stack_with([(3, value)]), [(0, size - 1), (3, 10)])
 }
 
-test "each of many cases is found" {
+test "each of a tag's many cases is found" {
   many = List.filled_by(1000, i => Case { value: u64(i * 37 % 1000 * 3), size: i })
   case = many[each(0, 27, 500, 999)]
   stack = stack_with([(1022, case.value)])
@@ -95,7 +95,7 @@ test "a pointer to bytes that no case uses keeps their slot, and no more of it" 
   expect_moved(dead_unions(pointer(0)), stack, [(0, 7), (24, 24), (40, 40)], [(0, 0x9020)])
 }
 
-test "an unknown tag is refused only if its slot is surely kept" {
+test "an unknown tag is refused only if its slot is kept beyond doubt" {
   layout = dead_unions(cursor(0))
   items: List<(Int, u64)> = [(24, 7), (32, 0x1038), (40, 1), (48, 0x1038)]
   expect_moved(layout, stack_with(items + [(0, 0)]), [(0, 7)])
@@ -115,7 +115,7 @@ test "an unknown tag is refused only if its slot is surely kept" {
   )
 }
 
-test "a refusal gives the frame, and the slot as it was listed" {
+test "a refusal for a tag gives the frame, and the slot as it was listed" {
   var freezer = Freezer.new()
   layout = freezer.add_layout(dead_unions(pointer(0)))
   frames = [Frame { layout, address: 0x1000 }, Frame { layout, address: 0x1040 }]
