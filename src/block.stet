@@ -120,18 +120,3 @@ proof fn products_differ(a: u32, b: u32) {
   prove a *% hash_multiplier *% 0x0e8b_2f51 == a
   prove b *% hash_multiplier *% 0x0e8b_2f51 == b
 }
-
-// Whether memory of this size can be at this address. No byte of a stack may have the address 0,
-// and nor may the one after its last, since a pointer to it would be taken for null.
-pub fn is_addressable(address: u64, size: Int) -> Bool {
-  address != 0 and u64(size) <= u64.max_value() - address
-}
-
-// The code tests and rounds addresses with masks, where claims use remainders.
-pub proof fn masks_align(address: u64, alignment: Size) {
-  require alignment.is_power_of_two()
-  claim address & u64(alignment - 1) == address % alignment
-  claim address & ~u64(alignment - 1) == address - address % alignment
-
-  prove u64(alignment).is_power_of_two()
-}

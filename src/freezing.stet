@@ -1,9 +1,8 @@
 // Turns a stack into a block, in one pass over what's kept.
 part proofs/freezing, proofs/following
 
-import ./block { Block, Frame, Header, Room, add_to_hash, is_addressable, masks_align, put_header }
+import ./block { Block, Frame, Header, Room, add_to_hash, put_header }
 import ./coding { put_flags, put_number, put_pointer }
-import ./flag_room { has_flag_room, plans_give_flag_room }
 import ./format {
   Contents, all_live_bytes, case_index, case_is_planned, end_before, field_bytes, is_plan_of_fixed,
   item_holds, plan_has_pointers, first_items_bytes, hash_of, header_bytes, item_bytes, items_bytes,
@@ -15,6 +14,9 @@ import ./layout { fits, has_sound_lengths }
 import ./plan {
   FramePlan, Plan, are_always_kept, are_dead_arrays_of, is_in_order, is_in_part, layouts_of,
   slots_are_few,
+}
+import ./stack_address {
+  bad_stack_address_text, is_addressable, is_below_flags, masks_align, plans_give_flag_limit,
 }
 import ./task {
   Object, Pointer, Task, closed_has_needed, item_decides, live_is_needed, surely_needed_is_needed,
@@ -45,8 +47,7 @@ pub data UnknownTag { frame: Size, slot: Size, item: Size, value: u64 }
 FreezeError is Shown {
   fn text(self) -> Text {
     match self {
-      :bad_stack_address =>
-        "the stack is at address 0, or reaches the end of the address space or a slot's flag bits"
+      :bad_stack_address => bad_stack_address_text
       :unknown_layout(frame) => "frame {frame} has a layout that wasn't added to this freezer"
       :frame_misaligned(frame) => "frame {frame} isn't aligned as its layout asks"
       :frame_outside_stack(frame) => "frame {frame} isn't wholly inside the stack"
@@ -146,8 +147,8 @@ inline fn Workspace.make_block(
   if not is_addressable(address, stack.size) { fail :bad_stack_address }
   @reset()
   alignment = @place_frames(plans, stack.size, address, frames, proof_only(task))
-  proof plans_give_flag_room(task, plans, frames, address + stack.size)
-  if not has_flag_room(plans, frames, address + u64(stack.size)) { fail :bad_stack_address }
+  proof plans_give_flag_limit(task, plans, frames, address + stack.size)
+  if not is_below_flags(plans, frames, address + u64(stack.size)) { fail :bad_stack_address }
   proof masks_align(frames.first()?.address else address, alignment)
   origin = (frames.first()?.address else address) & ~u64(alignment - 1)
   source = Source { plans, stack, address, origin, task: proof_only(task) }

@@ -1,9 +1,8 @@
 // Writes a block's frames into a stack.
 part proofs/frames, proofs/items, proofs/parts, proofs/restoring
 
-import ./block { Block, Frame, LayoutId, Room, add_to_hash, is_addressable, masks_align }
+import ./block { Block, Frame, LayoutId, Room, add_to_hash }
 import ./coding { flags_bytes, number_bytes, piece_appears, pointer_bytes, read_number, read_word }
-import ./flag_room { has_flag_room, plans_give_flag_room }
 import ./format {
   Contents, field_bytes, fields_have_flag_bits, alignment_is_strictest, end_before, hash_of,
   header_bytes, layout_id, place_bytes, room_is_sound, sections_appear, all_reached_bytes,
@@ -13,6 +12,9 @@ import ./format {
 }
 import ./items { ItemPlan, saves_item }
 import ./plan { Field, FramePlan, Plan, Run, Saving, is_in_order, is_in_part }
+import ./stack_address {
+  bad_stack_address_text, is_addressable, is_below_flags, masks_align, plans_give_flag_limit,
+}
 import ./task {
   Object, Pointer, Task, fixed_slot_is_whole, item_decides, untagged_items_are_whole,
   use_stays_inside,
@@ -28,8 +30,7 @@ pub type ThawError =
 ThawError is Shown {
   fn text(self) -> Text {
     match self {
-      :bad_stack_address =>
-        "the stack is at address 0, or reaches the end of the address space or a slot's flag bits"
+      :bad_stack_address => bad_stack_address_text
       :stack_misaligned(room) => "the stack's address isn't a multiple of {room.alignment}"
       :stack_too_small(room) => "the stack is smaller than the {room.size} bytes that are needed"
       :other_layouts => "the block was frozen with layouts that this freezer doesn't have"
@@ -72,10 +73,10 @@ pub fn thaw(plans: [FramePlan], block: Block, edit stack: [u8], address: u64) ->
   check_room(header.room, stack.size, address)
   frames = read_frames(plans, block, edit at, header.frame_count, address)
   proof if is_known {
-    plans_give_flag_room(task, plans, frames, address + stack.size)
+    plans_give_flag_limit(task, plans, frames, address + stack.size)
   }
 
-  if not has_flag_room(plans, frames, address + u64(stack.size)) { fail :bad_stack_address }
+  if not is_below_flags(plans, frames, address + u64(stack.size)) { fail :bad_stack_address }
 
   spec move = Move { task, address, overwritten: stack }
 
