@@ -23,7 +23,7 @@ import ./task {
   targets_are_needed, length_slot_is_needed, length_slot_is_sound, use_stays_inside,
 }
 
-// A case's number is a frame's position in the caller's list.
+// An error's number is a frame's position in the caller's list.
 pub type FreezeError =
   | bad_stack_address
   | unknown_layout(Size)

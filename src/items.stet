@@ -1,5 +1,5 @@
 // The plan for a slot whose frame says how much of it is in use.
-import ./layout { Case, Length, Slot, Tag, end_of, fits, is_listed, words_fit }
+import ./layout { Case, Length, Slot, Tag, end_of, fits, is_listed, max_flag_bits, words_fit }
 import ./plan { Plan }
 
 // What to save of an item whose tag has this value. Its offsets count from the start of the item.
@@ -85,7 +85,7 @@ pub fn ItemPlan.new(slot: Slot, listed_at: Size) -> ItemPlan {
 
 // The plan for an item's first `size` bytes.
 fn plan_of(size: Size, pointers: [Size], cursors: [Size], flag_bits: Size) -> Plan {
-  proved require words_fit(pointers + cursors, size) and flag_bits <= 16
+  proved require words_fit(pointers + cursors, size) and flag_bits <= max_flag_bits
   claim result.is_disjoint(size) and every at: Int { result.covers(at) == (0 <= at < size) }
   claim every field in result.pointers { field.flag_bits == flag_bits }
   claim every at: Int {
@@ -103,7 +103,7 @@ fn plan_of(size: Size, pointers: [Size], cursors: [Size], flag_bits: Size) -> Pl
 }
 
 fn tagged_plans(slot: Slot, tag: Tag) -> List<CasePlan> {
-  proved require slot.tag == tag and tag.fits(slot.size) and slot.flag_bits <= 16
+  proved require slot.tag == tag and tag.fits(slot.size) and slot.flag_bits <= max_flag_bits
   claim are_cases_of(result, slot)
 
   var plans = List<CasePlan>()
@@ -121,7 +121,7 @@ fn tagged_plans(slot: Slot, tag: Tag) -> List<CasePlan> {
 
 fn tagged_plan(case: Case, tag: Tag, slot: Slot) -> Plan {
   proved require slot.tag == tag and tag.fits(slot.size) and tag.cases.has(case)
-  proved require slot.flag_bits <= 16
+  proved require slot.flag_bits <= max_flag_bits
   claim saves_item(result, slot, case.value)
 
   var plan = plan_of(case.size, case.pointers, case.cursors, slot.flag_bits)

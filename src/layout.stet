@@ -9,7 +9,8 @@ pub type FlagBits = u8 where it <= max_flag_bits
 // A frame at one waiting point. Its slots may be in any order, and bytes in no slot are padding.
 pub data Layout { size: Size, slots: List<Slot>, alignment: Size = 8 }
 
-// One object in a frame: a number, a pointer, a record or an array. It's kept or dropped whole.
+// One object in a frame: a number, a pointer, a record or an array. A freeze keeps it or drops it.
+// All of a kept slot is saved, unless its `length` or its `tag` says that less is in use.
 pub data Slot {
   offset: Size,
   // The size of one item, which for anything but an array is the size of the slot.

@@ -3,7 +3,7 @@ import fnv
 import ./items { ItemPlan }
 import ./layout {
   BadLayout, FlagBits, Layout, Slot, length_slot_of, check, has_sound_lengths, end_of, fits,
-  is_sound, pointer_size,
+  is_sound, max_flag_bits, pointer_size,
 }
 
 // Bytes that hold no pointer, and are copied as they are.
@@ -462,7 +462,7 @@ fn fields_of(slot: Slot) -> List<Field> {
 }
 
 fn field_of(slot: Slot, offset: Size, is_cursor: Bool) -> Field {
-  proved require slot.flag_bits <= 16
+  proved require slot.flag_bits <= max_flag_bits
 
   Field { offset, is_cursor, flag_bits: u8(slot.flag_bits) }
 }
