@@ -334,13 +334,13 @@ proof fn one_frame_is_moved(task: Task, moved: Task, overwritten: [u8]) {
 
   prove identical(task.layout(0), layout) and identical(moved.layout(0), layout)
   prove moved.frame_start(0) == moved.address
-  live_is_needed(task, false)
+  live_is_needed(task, :even_in_doubt)
   prove every i, slot in layout.slots {
     items_in_use(slot, task.stack) == task.item_count(Object { frame: 0, slot: i })
   }
 
   prove every i, slot in layout.slots {
-    if task.needs(Object { frame: 0, slot: i }, false) {
+    if task.needs(Object { frame: 0, slot: i }, :even_in_doubt) {
       keeps_numbers(slot, task.stack, moved.stack)
     }
   } by {
@@ -365,7 +365,7 @@ proof fn one_frame_is_moved(task: Task, moved: Task, overwritten: [u8]) {
           moved.stack.le64(slot.offset + offset) is some(now)
             and now - moved.address == pointer - task.address
             and low_bits(now, slot) - moved.address == low_bits(pointer, slot) - task.address
-            and task.needs_all_with(Object { frame: 0, slot: j }, false)
+            and task.needs_all_with(Object { frame: 0, slot: j }, :even_in_doubt)
         }
       }
     }
@@ -375,16 +375,16 @@ proof fn one_frame_is_moved(task: Task, moved: Task, overwritten: [u8]) {
     held = Pointer { target: task.target(owner, at), is_cursor: false }
     low_bits_are_address(task.word(0, at), slot)
     prove task.has_pointer(owner, at, false)
-    targets_are_needed(task, held, false)
+    targets_are_needed(task, held, :even_in_doubt)
     prove moved.has_repaired(task, held, moved.target(owner, at))
     prove moved.flags(owner, at) == task.flags(owner, at) and identical(moved.slot(owner), slot)
   }
 
   prove every j, target in layout.slots {
     every k, other in layout.slots {
-      if task.needs_all_with(Object { frame: 0, slot: j }, false)
+      if task.needs_all_with(Object { frame: 0, slot: j }, :even_in_doubt)
           and (j == k or are_joined(layout.slots, target, other)) {
-        task.needs(Object { frame: 0, slot: k }, false)
+        task.needs(Object { frame: 0, slot: k }, :even_in_doubt)
       }
     }
   } by {
@@ -396,10 +396,10 @@ proof fn joined_are_needed(task: Task, a: Int, b: Int) {
   spec slots = task.layout(0).slots
 
   require task.has_sound_frame(0) and 0 <= a < slots.size and 0 <= b < slots.size
-  require task.needs_all_with(Object { frame: 0, slot: a }, false)
+  require task.needs_all_with(Object { frame: 0, slot: a }, :even_in_doubt)
   require a == b or are_joined(slots, slots[a], slots[b])
 
-  claim task.needs(Object { frame: 0, slot: b }, false)
+  claim task.needs(Object { frame: 0, slot: b }, :even_in_doubt)
 }
 
 // A task with one frame, at the start of its stack, was frozen and has moved.
@@ -421,10 +421,12 @@ proof fn slot_is_placed(task: Task, moved: Task, overwritten: [u8], index: Int) 
   claim identical(task.layout(0), task.layouts[0]) and identical(task.slot(object), slot)
   claim task.frame_start(0) == task.address and moved.frame_start(0) == moved.address
   claim items_in_use(slot, task.stack) == task.item_count(object)
-  claim if slot.is_live { task.needs(object, false) and not task.is_faulty(object) }
+  claim if slot.is_live {
+    task.needs(object, :even_in_doubt) and not task.is_faulty(object)
+  }
 
-  live_is_needed(task, false)
-  live_is_needed(task, true)
+  live_is_needed(task, :even_in_doubt)
+  live_is_needed(task, :beyond_doubt)
 }
 
 proof fn lengths_are_respected(task: Task, moved: Task, overwritten: [u8]) {
@@ -477,7 +479,7 @@ proof fn dead_arrays_are_dropped(task: Task, moved: Task, overwritten: [u8]) {
     }
 
     prove every i, slot in slots {
-      if slot.is_dead_array() { not task.needs(Object { frame: 0, slot: i }, false) }
+      if slot.is_dead_array() { not task.needs(Object { frame: 0, slot: i }, :even_in_doubt) }
     } by {
       only_pointers_keep_dead_arrays(task, Object { frame: 0, slot: i })
     }

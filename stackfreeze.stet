@@ -33,6 +33,7 @@ pub type ThawError = thawing.ThawError
 pub type Task = task.Task
 pub type Object = task.Object
 pub type Pointer = task.Pointer
+pub type Scope = task.Scope
 
 // Knows the layout of each waiting point in a program. One freezer serves any number of tasks.
 pub type Freezer { plans: List<FramePlan>, workspace: freezing.Workspace }

@@ -19,7 +19,7 @@ pub spec fn Contents.is_complete(self) -> Bool {
     and @task.stack.size <= 1 << 56
     and @task.frames.size <= 1 << 56
     and (every object: Object {
-      @task.is_kept(@reached, object) == @task.needs(object, false)
+      @task.is_kept(@reached, object) == @task.needs(object, :even_in_doubt)
     })
     and every object in @reached {
       @task.has(object) and not @task.slot(object).is_always_in_use()

@@ -19,7 +19,7 @@ import ./stack_address {
   bad_stack_address_text, is_addressable, is_below_flags, masks_align, plans_give_flag_limit,
 }
 import ./task {
-  Object, Pointer, Task, closed_has_needed, item_decides, live_is_needed, surely_needed_is_needed,
+  Object, Pointer, Scope, Task, closed_has_needed, item_decides, live_is_needed, doubt_only_adds,
   targets_are_needed, length_slot_is_needed, length_slot_is_sound, use_stays_inside,
 }
 
@@ -85,9 +85,9 @@ pub type Workspace {
   // By a slot's number, whether it's in `reached`.
   is_reached: List<Bool> = [],
   // The slots on both sides of each cursor that's where two slots touch.
-  candidates: List<SlotId> = [],
-  // False once all that's left to save is what the candidates lead to.
-  is_certain: Bool = true,
+  in_doubt: List<SlotId> = [],
+  // It widens once all that's left to save is in doubt.
+  scope: Scope = :beyond_doubt,
 }
   claim marks_match(@is_reached, @reached)
   // So no slot is reached twice, and the search ends.
@@ -125,7 +125,7 @@ const most_kept_records = 12_000
 
 inline fn Workspace.release_if_large(edit self) {
   if max(@out.size, @is_reached.size) > most_kept_bytes
-      or max(@places.size, max(@reached.size, @candidates.size)) > most_kept_records {
+      or max(@places.size, max(@reached.size, @in_doubt.size)) > most_kept_records {
     self = Workspace.new()
   }
 }
@@ -158,15 +158,15 @@ inline fn Workspace.make_block(
   prove @has_written(source, 0)
   @save_reached(source, from: 0)
   proof search_is_over(task, @found())
-  @save_candidates(source)
+  @save_in_doubt(source)
   proof search_is_over(task, @found())
-  proof live_is_needed(task, false)
+  proof live_is_needed(task, :even_in_doubt)
   Block.new(copy @out[..], proof_only(Contents { task, plans, reached: objects_of(@reached) }))
 }
 
 // This comes first and not last, so that a freeze that was refused leaves nothing for the next.
 fn Workspace.reset(edit self) {
-  claim @reached.is_empty() and @candidates.is_empty() and @is_certain
+  claim @reached.is_empty() and @in_doubt.is_empty() and @scope is :beyond_doubt
   claim @places.is_empty() and @out.is_empty()
 
   for done, id in @reached {
@@ -180,8 +180,8 @@ fn Workspace.reset(edit self) {
   }
 
   @reached.clear()
-  @candidates.clear()
-  @is_certain = true
+  @in_doubt.clear()
+  @scope = :beyond_doubt
   @places.clear()
   @out.clear()
 }
@@ -265,7 +265,7 @@ fn Workspace.put_places(edit self, source: Source, alignment: Size) {
 }
 
 fn Workspace.save_live(edit self, source: Source) fails FreezeError {
-  proved require @is_searching(source.task) and @is_certain
+  proved require @is_searching(source.task) and @scope is :beyond_doubt
   claim if fails { not source.task.can_be_frozen() }
   claim if succeeds {
     @is_searching(source.task) and @found().has_followed(source.task, 0)
@@ -289,7 +289,7 @@ fn Workspace.save_live(edit self, source: Source) fails FreezeError {
 inline fn Workspace.save_live_of(edit self, source: Source, frame: Size) fails FreezeError {
   spec task = source.task
 
-  proved require @is_searching(task) and @is_certain and frame < @places.size
+  proved require @is_searching(task) and @scope is :beyond_doubt and frame < @places.size
   claim if fails { not task.can_be_frozen() }
   claim @is_searching(task) and @found().extends(task, (old self).found())
   claim if succeeds {
@@ -301,8 +301,8 @@ inline fn Workspace.save_live_of(edit self, source: Source, frame: Size) fails F
   claim if succeeds { @out == old @out + live_bytes(task, source.plans, frame) }
 
   plan = source.plans[@places[frame].layout]
-  proof live_is_needed(task, true)
-  proof plan_is_used(task, frame, plan.live, none, true)
+  proof live_is_needed(task, :beyond_doubt)
+  proof plan_is_used(task, frame, plan.live, none, :beyond_doubt)
   proof always_kept_are_needed(task, frame, plan.always_kept)
   @save(source, frame, 0, plan.live)
   spec earlier = @found()
@@ -317,12 +317,12 @@ inline fn Workspace.save_reached(edit self, source: Source, from: Size) fails Fr
     and from <= @reached.size
     and @found().has_followed(source.task, from)
   proved require @has_written(source, from)
-  claim if fails { @is_certain and not source.task.can_be_frozen() }
+  claim if fails { @scope is :beyond_doubt and not source.task.can_be_frozen() }
   claim if succeeds {
     @is_searching(source.task) and @found().has_followed(source.task, @reached.size)
   }
 
-  claim @is_certain or @candidates == old @candidates
+  claim @scope is :beyond_doubt or @in_doubt == old @in_doubt
   claim (old self).found().reached.is_prefix_of(@found().reached)
   claim if succeeds { @has_written(source, @reached.size) }
 
@@ -347,25 +347,25 @@ inline fn Workspace.save_reached(edit self, source: Source, from: Size) fails Fr
 
 // A cursor between two slots belongs to only one of them. The other may be dead and full of stale
 // values, which mustn't get a sound stack refused. So these are saved last, and leniently.
-fn Workspace.save_candidates(edit self, source: Source) fails FreezeError {
+fn Workspace.save_in_doubt(edit self, source: Source) fails FreezeError {
   proved require @is_searching(source.task) and @found().has_followed(source.task, @reached.size)
   proved require @has_written(source, @reached.size)
   claim succeeds
     and @is_searching(source.task)
     and @found().has_followed(source.task, @reached.size)
-  claim @found().has_reached_candidates(source.task, @candidates.size)
-  claim not @is_certain and @has_written(source, @reached.size)
+  claim @found().has_reached_in_doubt(source.task, @in_doubt.size)
+  claim @scope is :even_in_doubt and @has_written(source, @reached.size)
 
   done = @reached.size
-  proof surely_needed_is_needed(source.task)
-  @is_certain = false
-  for index in 0..@candidates.size {
+  proof doubt_only_adds(source.task)
+  @scope = :even_in_doubt
+  for index in 0..@in_doubt.size {
     invariant @found().reached.size >= done
       and identical(objects_of(@reached)[..done], objects_of(old @reached))
     invariant @is_searching(source.task) and @found().has_followed(source.task, done)
-    invariant @candidates == old @candidates and @found().has_reached_candidates(source.task, index)
+    invariant @in_doubt == old @in_doubt and @found().has_reached_in_doubt(source.task, index)
 
-    @reach(source, @candidates[index])
+    @reach(source, @in_doubt[index])
   }
 
   @save_reached(source, from: done)
@@ -378,9 +378,9 @@ inline fn Workspace.save_slot(edit self, source: Source, id: SlotId) fails Freez
 
   proved require @can_save(task, id) and not task.slot(object).is_always_in_use()
   proved require @found().reached.has(object)
-  claim if fails { @is_certain and not task.can_be_frozen() }
+  claim if fails { @scope is :beyond_doubt and not task.can_be_frozen() }
   claim @is_searching(task) and @found().extends(task, (old self).found())
-  claim @is_certain or @candidates == old @candidates
+  claim @scope is :beyond_doubt or @in_doubt == old @in_doubt
   claim if succeeds { @found().has_followed_from(task, object) }
   claim if succeeds { @out == old @out + reached_bytes(task, source.plans, object) }
 
@@ -390,7 +390,7 @@ inline fn Workspace.save_slot(edit self, source: Source, id: SlotId) fails Freez
   slot = frame_plan.slots[id.slot]
   length_slot = frame_plan.length_slot(id.slot)
   prove identical(task.layout(id.frame), frame_plan.layout)
-  proof length_slot_is_needed(task, object, @is_certain)
+  proof length_slot_is_needed(task, object, @scope)
   proof length_slot_is_sound(task, object)
   spec earlier = @found()
   if length_slot != id.slot { @keep(source, @id_of(id.frame, length_slot)) }
@@ -400,7 +400,7 @@ inline fn Workspace.save_slot(edit self, source: Source, id: SlotId) fails Freez
   match slot.saving {
     :with_live => panic("a slot in the live plan isn't saved by itself")
     :whole(plan) => {
-      proof plan_is_used(task, id.frame, plan, id.slot, @is_certain)
+      proof plan_is_used(task, id.frame, plan, id.slot, @scope)
       @save(source, id.frame, 0, plan)
       proof plan_is_followed(task, @found(), id.frame, plan, id.slot)
       prove @found().has_read(task, object)
@@ -423,9 +423,9 @@ fn Workspace.save_items(edit self, source: Source, id: SlotId, items: ItemPlan) 
   proved require @can_save(task, id)
     and is_readable(task, object)
     and items.is_for(task.slot(object))
-  claim if fails { @is_certain and not task.can_be_frozen() }
+  claim if fails { @scope is :beyond_doubt and not task.can_be_frozen() }
   claim @is_searching(task) and @found().extends(task, (old self).found())
-  claim @is_certain or @candidates == old @candidates
+  claim @scope is :beyond_doubt or @in_doubt == old @in_doubt
   claim if succeeds { @found().has_read(task, object) }
   claim if succeeds { @out == old @out + items_bytes(task, object, items) }
 
@@ -444,7 +444,7 @@ fn Workspace.save_items(edit self, source: Source, id: SlotId, items: ItemPlan) 
   for item in 0..count {
     invariant @out == counted + first_items_bytes(task, object, items, item)
     invariant @is_searching(task) and @found().extends(task, (old self).found())
-    invariant @is_certain or @candidates == old @candidates
+    invariant @scope is :beyond_doubt or @in_doubt == old @in_doubt
     invariant every i in 0..item { @found().has_read_item(task, object, i) }
 
     @save_item(source, id, items, item)
@@ -462,14 +462,14 @@ fn Workspace.count_in_use(self, source: Source, id: SlotId, items: ItemPlan) -> 
   proved require @can_save(task, id)
     and is_readable(task, object)
     and items.is_for(task.slot(object))
-  claim fails == (@is_certain and task.length(object) > items.count)
+  claim fails == (@scope is :beyond_doubt and task.length(object) > items.count)
   claim if fails { task.is_faulty(object) } else { result == task.item_count(object) }
 
   length = items.length else return items.count
   value = load_unsigned(source.stack, @places[id.frame].start + length.offset, length.width)
   prove value == task.number(id.frame, length.offset, length.width)
   if value <= u64(items.count) { return Int(value) }
-  if @is_certain {
+  if @scope is :beyond_doubt {
     fail :length_too_large(LongLength { frame: id.frame, slot: items.listed_at, value })
   }
 
@@ -485,9 +485,9 @@ inline fn Workspace.save_item(edit self, source: Source, id: SlotId, items: Item
     and is_readable(task, object)
     and items.is_for(task.slot(object))
   proved require item < task.item_count(object)
-  claim if fails { @is_certain and not task.can_be_frozen() }
+  claim if fails { @scope is :beyond_doubt and not task.can_be_frozen() }
   claim @is_searching(task) and @found().extends(task, (old self).found())
-  claim @is_certain or @candidates == old @candidates
+  claim @scope is :beyond_doubt or @in_doubt == old @in_doubt
   claim if succeeds { @found().has_read_item(task, object, item) }
   claim if succeeds { @out == old @out + item_bytes(task, object, items, item) }
 
@@ -496,7 +496,7 @@ inline fn Workspace.save_item(edit self, source: Source, id: SlotId, items: Item
   index = @case_in_use(source, id, items, item)
   if items.tag is not none { put_number(edit @out, index) }
   if items.cases.get(index) is some(case) {
-    proof item_is_used(task, object, item, case.plan, @is_certain)
+    proof item_is_used(task, object, item, case.plan, @scope)
     @save(source, id.frame, items.start(item), case.plan)
     proof item_is_followed(task, @found(), object, item, case.plan)
   }
@@ -512,7 +512,8 @@ fn Workspace.case_in_use(self, source: Source, id: SlotId, items: ItemPlan, item
     and is_readable(task, object)
     and items.is_for(task.slot(object))
   proved require item < task.item_count(object)
-  claim fails == (@is_certain and not task.slot(object).has_case(task.tag(object, item)))
+  claim fails
+    == (@scope is :beyond_doubt and not task.slot(object).has_case(task.tag(object, item)))
   claim if fails { task.is_faulty(object) } else { result == case_index(task, object, items, item) }
 
   proof case_is_planned(task, object, items, item)
@@ -522,7 +523,7 @@ fn Workspace.case_in_use(self, source: Source, id: SlotId, items: ItemPlan, item
   value = load_unsigned(source.stack, @places[id.frame].start + at, tag.width)
   prove value == task.number(id.frame, at, tag.width)
   index = items.find_case(value)
-  if index == items.cases.size and @is_certain {
+  if index == items.cases.size and @scope is :beyond_doubt {
     fail :unknown_tag(UnknownTag { frame: id.frame, slot: items.listed_at, item, value })
   }
 
@@ -538,11 +539,11 @@ fn Workspace.save(edit self, source: Source, frame: Size, base: Size, plan: Plan
   proved require @is_searching(task) and frame < @places.size
   proved require base <= task.layout(frame).size
     and plan.is_disjoint(task.layout(frame).size - base)
-  proved require uses_pointers_of(task, frame, base, plan, @is_certain)
+  proved require uses_pointers_of(task, frame, base, plan, @scope)
 
-  claim if fails { @is_certain and not task.can_be_frozen() }
+  claim if fails { @scope is :beyond_doubt and not task.can_be_frozen() }
   claim @is_searching(task) and @found().extends(task, (old self).found())
-  claim @is_certain or @candidates == old @candidates
+  claim @scope is :beyond_doubt or @in_doubt == old @in_doubt
   claim if succeeds { @found().has_followed_plan(task, frame, base, plan) }
   claim if succeeds { @out == old @out + part_bytes(task, frame, base, plan) }
 
@@ -560,7 +561,7 @@ fn Workspace.save(edit self, source: Source, frame: Size, base: Size, plan: Plan
     invariant @out
       == with_runs + plan.pointers[..done].flat_map(each => field_bytes(task, frame, base, each))
     invariant @is_searching(task) and @found().extends(task, (old self).found())
-    invariant @is_certain or @candidates == old @candidates
+    invariant @scope is :beyond_doubt or @in_doubt == old @in_doubt
     invariant every i in 0..done {
       @found().has_dealt_with(task, pointer_in(task, frame, base, plan.pointers[i]))
     }
@@ -577,10 +578,10 @@ inline fn Workspace.save_pointer(edit self, source: Source, at: Int, target: u64
   spec task = source.task
   spec pointer = Pointer { target, is_cursor }
 
-  proved require @is_searching(task) and task.uses(pointer, @is_certain)
-  claim fails == (@is_certain and task.is_stray(pointer))
+  proved require @is_searching(task) and task.uses(pointer, @scope)
+  claim fails == (@scope is :beyond_doubt and task.is_stray(pointer))
   claim @is_searching(task) and @found().extends(task, (old self).found())
-  claim @is_certain or @candidates == old @candidates
+  claim @scope is :beyond_doubt or @in_doubt == old @in_doubt
   claim if succeeds { @found().has_dealt_with(task, pointer) }
   claim if succeeds { @out == old @out + saved_pointer(task, pointer) }
 
@@ -591,7 +592,7 @@ inline fn Workspace.save_pointer(edit self, source: Source, at: Int, target: u64
   size = u64(source.stack.size)
   if distance <= size and @follow(source, Int(distance), is_cursor) {
     put_pointer(edit @out, target - source.origin, true)
-  } else if distance < size and @is_certain {
+  } else if distance < size and @scope is :beyond_doubt {
     fail :stray_pointer(StrayPointer { stored_at: source.address + u64(at), target })
   } else {
     put_pointer(edit @out, target, false)
@@ -603,9 +604,9 @@ fn Workspace.follow(edit self, source: Source, offset: Int, is_cursor: Bool) -> 
   spec task = source.task
   spec pointer = Pointer { target: source.address + offset, is_cursor }
 
-  proved require @is_searching(task) and task.uses(pointer, @is_certain)
+  proved require @is_searching(task) and task.uses(pointer, @scope)
   claim result == task.points_to_any(pointer)
-  claim @is_certain or @candidates == old @candidates
+  claim @scope is :beyond_doubt or @in_doubt == old @in_doubt
   claim @is_searching(task)
     and @found().extends(task, (old self).found())
     and @found().has_targets(task, pointer)
@@ -616,16 +617,15 @@ fn Workspace.follow(edit self, source: Source, offset: Int, is_cursor: Bool) -> 
     task.points_to(pointer, object) == (names(here, object) or names(before, object))
   }
 
-  proof surely_needed_is_needed(task)
-  proof targets_are_needed(task, pointer, @is_certain)
-  proof targets_are_needed(task, pointer, false)
+  proof doubt_only_adds(task)
+  proof targets_are_needed(task, pointer, @scope)
+  proof targets_are_needed(task, pointer, :even_in_doubt)
 
-  if here is some(upper) and before is some(lower) and lower != upper and @is_certain {
+  if here is some(upper) and before is some(lower) and lower != upper and @scope is :beyond_doubt {
     prove task.points_to(pointer, lower.object()) and task.points_to(pointer, upper.object())
     prove lower.object() != upper.object()
-    @candidates.extend([lower, upper])
-    prove objects_of(@candidates).has(lower.object())
-      and objects_of(@candidates).has(upper.object())
+    @in_doubt.extend([lower, upper])
+    prove objects_of(@in_doubt).has(lower.object()) and objects_of(@in_doubt).has(upper.object())
     prove @found().has_targets(task, pointer)
     proof finds_add_up(task, (old self).found(), @found())
     return true
@@ -644,14 +644,14 @@ inline fn Workspace.reach(edit self, source: Source, id: SlotId) {
   spec object = id.object()
 
   proved require @is_searching(task) and id.is_in(task, @places)
-  proved require task.needs_all_with(object, @is_certain)
+  proved require task.needs_all_with(object, @scope)
   claim @is_searching(task) and @found().extends(task, (old self).found())
   claim @found().has_reached(task, object)
 
   plan = source.plans[@places[id.frame].layout]
   arrays = plan.dead_arrays_with(id.slot)
   prove identical(task.layout(id.frame), plan.layout)
-  proof dead_arrays_are_listed(task, object, arrays, @is_certain)
+  proof dead_arrays_are_listed(task, object, arrays, @scope)
 
   // They're only ever kept together, so the first one says whether an earlier pointer kept them.
   if arrays.first() is some(first) and not @is_reached[@id_of(id.frame, first).number] {
@@ -674,7 +674,7 @@ fn Workspace.keep_all(edit self, source: Source, frame: Size, slots: [Size]) {
 
   proved require @has_only_needed(task) and frame < @places.size
   proved require every slot in slots {
-    task.has(Object { frame, slot }) and task.needs(Object { frame, slot }, @is_certain)
+    task.has(Object { frame, slot }) and task.needs(Object { frame, slot }, @scope)
   }
 
   claim @has_only_needed(task) and @found().extends(task, (old self).found())
@@ -697,7 +697,7 @@ inline fn Workspace.keep(edit self, source: Source, id: SlotId) {
 
   proved require @has_only_needed(task)
     and id.is_in(task, @places)
-    and task.needs(id.object(), @is_certain)
+    and task.needs(id.object(), @scope)
   claim @has_only_needed(task)
     and @found().extends(task, (old self).found())
     and task.is_kept(objects_of(@reached), id.object())

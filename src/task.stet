@@ -196,27 +196,31 @@ pub spec fn Task.points_to_any(self, pointer: Pointer) -> Bool {
   any object: Object { @points_to(pointer, object) }
 }
 
-// A cursor that's where two objects touch leads to both, but to neither of them `surely`.
-pub spec fn Task.leads_to(self, pointer: Pointer, object: Object, surely: Bool) -> Bool {
+// A cursor that's where two objects touch belongs to only one of them, and nothing says which. So
+// it leads to both, but leaves them in doubt. A scope says whether such a cursor is followed.
+pub type Scope = beyond_doubt | even_in_doubt
+
+pub spec fn Task.leads_to(self, pointer: Pointer, object: Object, scope: Scope) -> Bool {
   @points_to(pointer, object)
-    and (not surely or every other: Object { other == object or not @points_to(pointer, other) })
+    and (scope is :even_in_doubt
+      or every other: Object { other == object or not @points_to(pointer, other) })
 }
 
 spec data Chain { objects: List<Object> }
 
 // Whether the object is live, or a chain of pointers and lengths, however long, leads to it from a
 // live one.
-pub spec fn Task.needs(self, object: Object, surely: Bool) -> Bool {
+pub spec fn Task.needs(self, object: Object, scope: Scope) -> Bool {
   opaque
-  any chain: Chain { @is_chain_to(chain, object, surely) }
+  any chain: Chain { @is_chain_to(chain, object, scope) }
 }
 
-spec fn Task.is_chain_to(self, chain: Chain, end: Object, surely: Bool) -> Bool {
+spec fn Task.is_chain_to(self, chain: Chain, end: Object, scope: Scope) -> Bool {
   objects = chain.objects
   objects.size > 0
     and @slot(objects[0]).is_live
     and objects[objects.size - 1] == end
-    and every i in 1..objects.size { @links(objects[i - 1], objects[i], surely) }
+    and every i in 1..objects.size { @links(objects[i - 1], objects[i], scope) }
 }
 
 // The object that holds this one's length, or if it has none, itself.
@@ -230,20 +234,20 @@ pub spec fn Task.goes_with(self, a: Object, b: Object) -> Bool {
 }
 
 // A pointer reaches what it leads to, and all that goes with that.
-pub spec fn Task.reaches(self, pointer: Pointer, object: Object, surely: Bool) -> Bool {
+pub spec fn Task.reaches(self, pointer: Pointer, object: Object, scope: Scope) -> Bool {
   any target: Object {
-    @leads_to(pointer, target, surely) and @goes_with(target, object)
+    @leads_to(pointer, target, scope) and @goes_with(target, object)
   }
 }
 
 // An array keeps its length's slot, but only a pointer keeps an array.
-pub spec fn Task.links(self, owner: Object, object: Object, surely: Bool) -> Bool {
+pub spec fn Task.links(self, owner: Object, object: Object, scope: Scope) -> Bool {
   object == @length_slot(owner)
-    or any pointer: Pointer { @holds(owner, pointer) and @reaches(pointer, object, surely) }
+    or any pointer: Pointer { @holds(owner, pointer) and @reaches(pointer, object, scope) }
 }
 
-pub spec fn Task.uses(self, pointer: Pointer, surely: Bool) -> Bool {
-  any owner: Object { @needs(owner, surely) and @holds(owner, pointer) }
+pub spec fn Task.uses(self, pointer: Pointer, scope: Scope) -> Bool {
+  any owner: Object { @needs(owner, scope) and @holds(owner, pointer) }
 }
 
 // It leads into the stack, but to no object.
@@ -254,8 +258,8 @@ pub spec fn Task.is_stray(self, pointer: Pointer) -> Bool {
 pub spec fn Task.can_be_frozen(self) -> Bool {
   @is_well_placed()
     and @can_point_at(@address + @stack.size)
-    and (every pointer: Pointer { not (@uses(pointer, surely: true) and @is_stray(pointer)) })
-    and every object: Object { not (@needs(object, surely: true) and @is_faulty(object)) }
+    and (every pointer: Pointer { not (@uses(pointer, :beyond_doubt) and @is_stray(pointer)) })
+    and every object: Object { not (@needs(object, :beyond_doubt) and @is_faulty(object)) }
 }
 
 // The tasks differ only in bytes that neither has in use in an object that it needs.
@@ -264,8 +268,8 @@ pub spec fn Task.is_twin_of(self, other: Task) -> Bool {
     and @stack.size == other.stack.size
     and every object: Object {
       every at: Int {
-        if (@needs(object, surely: false) and @is_in_use(object, at))
-            or (other.needs(object, surely: false) and other.is_in_use(object, at)) {
+        if (@needs(object, :even_in_doubt) and @is_in_use(object, at))
+            or (other.needs(object, :even_in_doubt) and other.is_in_use(object, at)) {
           @byte(object.frame, at) == other.byte(object.frame, at)
         }
       }
@@ -277,8 +281,8 @@ pub spec fn Task.matches_but_for_flags(self, other: Task) -> Bool {
   identical(Task { ..self, stack: other.stack }, other)
     and @stack.size == other.stack.size
     and every object: Object {
-      (if @needs(object, surely: false) { @shares_values_with(other, object) })
-        and if other.needs(object, surely: false) { other.shares_values_with(self, object) }
+      (if @needs(object, :even_in_doubt) { @shares_values_with(other, object) })
+        and if other.needs(object, :even_in_doubt) { other.shares_values_with(self, object) }
     }
 }
 
@@ -349,14 +353,14 @@ pub spec fn Task.is_move_of(self, earlier: Task, overwritten: [u8]) -> Bool {
   @has_frames_of(earlier)
     and @is_well_placed()
     and (every object: Object {
-      if earlier.needs(object, surely: false) {
+      if earlier.needs(object, :even_in_doubt) {
         @has_values_of(earlier, object) and @has_pointers_of(earlier, object)
       }
     })
     and @stack.size == overwritten.size
     and every i, byte in @stack {
       byte == overwritten[i] or any object: Object {
-        earlier.needs(object, surely: false)
+        earlier.needs(object, :even_in_doubt)
           and @start(object) <= @address + i < @end(object)
           and earlier.is_in_use(object, @address + i - @frame_start(object.frame))
       }

@@ -109,8 +109,8 @@ fn Task.leads_to(self, field: Field, object: Object) -> Bool {
 }
 
 // The live objects, the lengths of the live arrays, and all that their pointers keep. With
-// `only_certain`, a pointer that could belong to two objects isn't followed.
-pub fn Task.needed(self, only_certain: Bool = false) -> List<Object> {
+// `beyond_doubt`, a pointer that could belong to two objects isn't followed.
+pub fn Task.needed(self, beyond_doubt: Bool = false) -> List<Object> {
   objects = @objects()
   live = objects.filter(object => object.is_live)
   var needed =
@@ -119,7 +119,7 @@ pub fn Task.needed(self, only_certain: Bool = false) -> List<Object> {
     size_before = needed.size
     for field in needed.flat_map(object => object.fields) {
       targets = objects.filter(object => @leads_to(field, object))
-      if only_certain and targets.size > 1 { continue }
+      if beyond_doubt and targets.size > 1 { continue }
       for target in targets {
         // A pointer to an array, or to its length's slot, keeps that slot and all its arrays.
         holder = objects.first_where(object => object.holds_length_of(target)) else target
@@ -149,9 +149,9 @@ pub fn Task.can_run_at(self, address: u64, size: Int) -> Bool {
 pub fn Task.refusals(self) -> List<FreezeError> {
   if not @can_run_at(@address, @stack.size) { return [:bad_stack_address] }
   objects = @objects()
-  certain = @needed(only_certain: true)
-  var refusals = certain.flat_map(object => object.faults)
-  for field in certain.flat_map(object => object.fields) {
+  judged = @needed(beyond_doubt: true)
+  var refusals = judged.flat_map(object => object.faults)
+  for field in judged.flat_map(object => object.fields) {
     target = @target(field)
     is_inside = @address <= target < @address + u64(@stack.size)
     if is_inside and not objects.any(object => @leads_to(field, object)) {

@@ -1,19 +1,19 @@
 // Why following the plans finds just the pointers that are in use, and the slots that go with them.
 part of freezing
 
-spec fn uses_pointers_of(task: Task, frame: Int, base: Int, plan: Plan, surely: Bool) -> Bool {
-  every field in plan.pointers { task.uses(pointer_in(task, frame, base, field), surely) }
+spec fn uses_pointers_of(task: Task, frame: Int, base: Int, plan: Plan, scope: Scope) -> Bool {
+  every field in plan.pointers { task.uses(pointer_in(task, frame, base, field), scope) }
 }
 
 // ## Fixed slots
 
-proof fn plan_is_used(task: Task, frame: Int, plan: Plan, alone: Int?, surely: Bool) {
+proof fn plan_is_used(task: Task, frame: Int, plan: Plan, alone: Int?, scope: Scope) {
   require is_plan_of_fixed(task, frame, plan, alone)
   require every slot in 0..task.layout(frame).slots.size {
-    if is_in_part(task.layout(frame), alone, slot) { task.needs(Object { frame, slot }, surely) }
+    if is_in_part(task.layout(frame), alone, slot) { task.needs(Object { frame, slot }, scope) }
   }
 
-  claim uses_pointers_of(task, frame, 0, plan, surely) and plan.is_disjoint(task.layout(frame).size)
+  claim uses_pointers_of(task, frame, 0, plan, scope) and plan.is_disjoint(task.layout(frame).size)
 
   plan_has_pointers(task, frame, plan, alone)
 }
@@ -32,17 +32,17 @@ proof fn plan_is_followed(task: Task, found: Found, frame: Int, plan: Plan, alon
 
 // ## Lengths
 
-proof fn dead_arrays_are_listed(task: Task, target: Object, arrays: [Size], surely: Bool) {
+proof fn dead_arrays_are_listed(task: Task, target: Object, arrays: [Size], scope: Scope) {
   spec frame = target.frame
 
   require are_dead_arrays_of(arrays, task.layout(frame), task.length_slot(target).slot)
-  require task.needs_all_with(target, surely)
+  require task.needs_all_with(target, scope)
 
-  claim task.needs(target, surely)
+  claim task.needs(target, scope)
   claim every slot in arrays {
     task.slot(Object { frame, slot }).is_dead_array()
       and task.goes_with(target, Object { frame, slot })
-      and task.needs(Object { frame, slot }, surely)
+      and task.needs(Object { frame, slot }, scope)
   }
 
   claim every array: Object {
@@ -82,10 +82,10 @@ proof fn arrays_are_added(task: Task, earlier: Found, later: Found, target: Obje
 proof fn always_kept_are_needed(task: Task, frame: Int, kept: [Size]) {
   require are_always_kept(kept, task.layout(frame))
   claim every slot in kept {
-    task.slot(Object { frame, slot }).is_live and task.needs(Object { frame, slot }, true)
+    task.slot(Object { frame, slot }).is_live and task.needs(Object { frame, slot }, :beyond_doubt)
   }
 
-  live_is_needed(task, true)
+  live_is_needed(task, :beyond_doubt)
 }
 
 proof fn frame_is_started(task: Task, found: Found, frame: Int, live: Plan, kept: [Size]) {
@@ -122,15 +122,15 @@ proof fn slot_is_readable(task: Task, object: Object) {
   claim is_readable(task, object)
 }
 
-proof fn item_is_used(task: Task, object: Object, item: Int, plan: Plan, surely: Bool) {
+proof fn item_is_used(task: Task, object: Object, item: Int, plan: Plan, scope: Scope) {
   spec slot = task.slot(object)
   spec base = slot.item_start(item)
 
   require is_readable(task, object) and 0 <= item < task.item_count(object)
-  require saves_item(plan, slot, task.tag(object, item)) and task.needs(object, surely)
+  require saves_item(plan, slot, task.tag(object, item)) and task.needs(object, scope)
 
   claim plan.is_disjoint(task.layout(object.frame).size - base)
-  claim uses_pointers_of(task, object.frame, base, plan, surely)
+  claim uses_pointers_of(task, object.frame, base, plan, scope)
 
   item_decides(task, object, item)
   prove plan.is_disjoint(slot.size)
@@ -154,7 +154,8 @@ proof fn item_is_followed(task: Task, found: Found, object: Object, item: Int, p
 proof fn items_are_read(task: Task, found: Found, object: Object) {
   spec slot = task.slot(object)
 
-  require is_readable(task, object) and not (found.is_certain and task.length(object) > slot.count)
+  require is_readable(task, object)
+    and not (found.scope is :beyond_doubt and task.length(object) > slot.count)
   require every item in 0..task.item_count(object) { found.has_read_item(task, object, item) }
 
   claim found.has_read(task, object)

@@ -52,26 +52,22 @@ spec fn Workspace.has_only_needed(self, task: Task) -> Bool {
     and has_marks_for(task, @places, @is_reached.size)
     and (every id in @reached {
       id.is_in(task, @places)
-        and task.needs(id.object(), @is_certain)
+        and task.needs(id.object(), @scope)
         and not task.slot(id.object()).is_always_in_use()
     })
-    and every id in @candidates {
-      id.is_in(task, @places) and task.needs_all_with(id.object(), false)
+    and every id in @in_doubt {
+      id.is_in(task, @places) and task.needs_all_with(id.object(), :even_in_doubt)
     }
 }
 
 spec fn Workspace.can_save(self, task: Task, id: SlotId) -> Bool {
-  @is_searching(task) and id.is_in(task, @places) and task.needs(id.object(), @is_certain)
+  @is_searching(task) and id.is_in(task, @places) and task.needs(id.object(), @scope)
 }
 
-spec data Found { reached: List<Object>, candidates: List<Object>, is_certain: Bool }
+spec data Found { reached: List<Object>, in_doubt: List<Object>, scope: Scope }
 
 spec fn Workspace.found(self) -> Found {
-  Found {
-    reached: objects_of(@reached),
-    candidates: objects_of(@candidates),
-    is_certain: @is_certain,
-  }
+  Found { reached: objects_of(@reached), in_doubt: objects_of(@in_doubt), scope: @scope }
 }
 
 // The dead arrays that go with the object have been found.
@@ -92,23 +88,23 @@ spec fn Found.has_reached(self, task: Task, target: Object) -> Bool {
   task.is_kept(@reached, target) and has_arrays_with(task, @reached, target)
 }
 
-spec fn Found.has_reached_candidates(self, task: Task, count: Int) -> Bool {
-  count <= @candidates.size and every i in 0..count { @has_reached(task, @candidates[i]) }
+spec fn Found.has_reached_in_doubt(self, task: Task, count: Int) -> Bool {
+  count <= @in_doubt.size and every i in 0..count { @has_reached(task, @in_doubt[i]) }
 }
 
-// What the pointer leads to has been reached, or else it's in doubt and is a candidate.
+// What the pointer leads to has been reached, or else it's listed as in doubt.
 spec fn Found.has_targets(self, task: Task, pointer: Pointer) -> Bool {
   opaque
   every object: Object {
     if task.points_to(pointer, object) {
       @has_reached(task, object)
-        or (not task.leads_to(pointer, object, true) and @candidates.has(object))
+        or (not task.leads_to(pointer, object, :beyond_doubt) and @in_doubt.has(object))
     }
   }
 }
 
 spec fn Found.has_dealt_with(self, task: Task, pointer: Pointer) -> Bool {
-  @has_targets(task, pointer) and not (@is_certain and task.is_stray(pointer))
+  @has_targets(task, pointer) and not (@scope is :beyond_doubt and task.is_stray(pointer))
 }
 
 spec fn Found.has_followed_plan(self, task: Task, frame: Int, base: Int, plan: Plan) -> Bool {
@@ -117,15 +113,16 @@ spec fn Found.has_followed_plan(self, task: Task, frame: Int, base: Int, plan: P
 
 // Its pointers in use have been followed, and its length and tags have been judged.
 spec fn Found.has_read(self, task: Task, owner: Object) -> Bool {
-  not (@is_certain and task.is_faulty(owner)) and every pointer: Pointer {
+  not (@scope is :beyond_doubt and task.is_faulty(owner)) and every pointer: Pointer {
     if task.holds(owner, pointer) { @has_dealt_with(task, pointer) }
   }
 }
 
 spec fn Found.has_read_item(self, task: Task, owner: Object, item: Int) -> Bool {
-  (not @is_certain or task.slot(owner).has_case(task.tag(owner, item))) and every pointer: Pointer {
-    if item_holds(task, owner, item, pointer) { @has_dealt_with(task, pointer) }
-  }
+  (@scope is :even_in_doubt or task.slot(owner).has_case(task.tag(owner, item)))
+    and every pointer: Pointer {
+      if item_holds(task, owner, item, pointer) { @has_dealt_with(task, pointer) }
+    }
 }
 
 spec fn Found.has_followed_from(self, task: Task, owner: Object) -> Bool {
@@ -156,27 +153,31 @@ spec fn Found.extends(self, task: Task, earlier: Found) -> Bool {
 
 proof fn finds_add_up(task: Task, earlier: Found, later: Found) {
   require earlier.reached.is_prefix_of(later.reached)
-  require earlier.candidates.is_prefix_of(later.candidates)
+  require earlier.in_doubt.is_prefix_of(later.in_doubt)
   claim later.extends(task, earlier)
 }
 
 // Once every pointer has been followed, nothing that's needed is left out.
 proof fn search_is_over(task: Task, found: Found) {
   require found.has_followed(task, found.reached.size)
-  require found.is_certain or found.has_reached_candidates(task, found.candidates.size)
+  require found.scope is :beyond_doubt or found.has_reached_in_doubt(task, found.in_doubt.size)
   claim every object: Object {
-    if task.needs(object, found.is_certain) { task.is_kept(found.reached, object) }
+    if task.needs(object, found.scope) { task.is_kept(found.reached, object) }
   }
 
   claim every pointer: Pointer {
-    not (found.is_certain and task.uses(pointer, true) and task.is_stray(pointer))
+    not (found.scope is :beyond_doubt
+      and task.uses(pointer, :beyond_doubt)
+      and task.is_stray(pointer))
   }
 
   claim every object: Object {
-    not (found.is_certain and task.needs(object, true) and task.is_faulty(object))
+    not (found.scope is :beyond_doubt
+      and task.needs(object, :beyond_doubt)
+      and task.is_faulty(object))
   }
 
-  closed_has_needed(task, found.reached, found.is_certain)
+  closed_has_needed(task, found.reached, found.scope)
 }
 
 proof fn objects_are_in_stack(source: Source, places: [Place]) {

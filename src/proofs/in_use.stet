@@ -113,11 +113,11 @@ pub proof fn length_slot_is_sound(task: Task, array: Object) {
 
 // A needed array's length is in the plain bytes of a needed slot.
 pub proof fn length_is_kept(task: Task, array: Object) {
-  require task.has_sound_frame(array.frame) and task.needs(array, false)
+  require task.has_sound_frame(array.frame) and task.needs(array, :even_in_doubt)
   claim if task.slot(array).length is some(length) {
     length.width is 1 | 2 | 4 | 8 and any holder: Object {
       holder.frame == array.frame
-        and task.needs(holder, false)
+        and task.needs(holder, :even_in_doubt)
         and every at in length.offset..length.offset + length.width {
           task.has_plain_byte(holder, at)
         }
@@ -129,7 +129,7 @@ pub proof fn length_is_kept(task: Task, array: Object) {
     prove length.fits(layout)
     if layout.slots.find_where(slot => slot.can_hold(length)) is some(slot) {
       holder = Object { frame: array.frame, slot }
-      length_slot_is_needed(task, array, false)
+      length_slot_is_needed(task, array, :even_in_doubt)
       fixed_slot_is_whole(task, holder)
       prove every at in length.offset..length.offset + length.width {
         task.has_plain_byte(holder, at)

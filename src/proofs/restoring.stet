@@ -376,11 +376,11 @@ proof fn move_is_done(contents: Contents, move: Move, moved: Task) {
   }
 
   prove every object: Object {
-    move.is_done(object, task.frames.size, contents.reached) == task.needs(object, false)
+    move.is_done(object, task.frames.size, contents.reached) == task.needs(object, :even_in_doubt)
   }
 
   prove every object: Object {
-    if task.needs(object, false) {
+    if task.needs(object, :even_in_doubt) {
       moved.has_values_of(task, object) and moved.has_pointers_of(task, object)
     }
   } by {

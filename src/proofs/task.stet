@@ -6,98 +6,98 @@ pub spec fn Task.is_kept(self, reached: [Object], object: Object) -> Bool {
 }
 
 // Each live object is kept, and so is whatever a kept one links to.
-pub spec fn Task.is_closed(self, reached: [Object], surely: Bool) -> Bool {
+pub spec fn Task.is_closed(self, reached: [Object], scope: Scope) -> Bool {
   (every object: Object {
     if @slot(object).is_live { @is_kept(reached, object) }
   })
     and every owner: Object {
       every object: Object {
-        if @is_kept(reached, owner) and @links(owner, object, surely) { @is_kept(reached, object) }
+        if @is_kept(reached, owner) and @links(owner, object, scope) { @is_kept(reached, object) }
       }
     }
 }
 
-proof fn chain_is_needed(task: Task, chain: Chain, object: Object, surely: Bool) {
-  claim if task.is_chain_to(chain, object, surely) { task.needs(object, surely) }
+proof fn chain_is_needed(task: Task, chain: Chain, object: Object, scope: Scope) {
+  claim if task.is_chain_to(chain, object, scope) { task.needs(object, scope) }
 }
 
-pub proof fn live_is_needed(task: Task, surely: Bool) {
+pub proof fn live_is_needed(task: Task, scope: Scope) {
   claim every object: Object {
-    if task.slot(object).is_live { task.needs(object, surely) }
+    if task.slot(object).is_live { task.needs(object, scope) }
   } by {
-    chain_is_needed(task, Chain { objects: [object] }, object, surely)
+    chain_is_needed(task, Chain { objects: [object] }, object, scope)
   }
 }
 
-proof fn link_is_needed(task: Task, owner: Object, object: Object, surely: Bool) {
-  require task.needs(owner, surely) and task.links(owner, object, surely)
-  claim task.needs(object, surely)
+proof fn link_is_needed(task: Task, owner: Object, object: Object, scope: Scope) {
+  require task.needs(owner, scope) and task.links(owner, object, scope)
+  claim task.needs(object, scope)
 
   prove every chain: Chain {
-    if task.is_chain_to(chain, owner, surely) { task.needs(object, surely) }
+    if task.is_chain_to(chain, owner, scope) { task.needs(object, scope) }
   } by {
-    chain_is_needed(task, Chain { objects: chain.objects + [object] }, object, surely)
+    chain_is_needed(task, Chain { objects: chain.objects + [object] }, object, scope)
   }
 }
 
-pub spec fn Task.needs_all_with(self, target: Object, surely: Bool) -> Bool {
+pub spec fn Task.needs_all_with(self, target: Object, scope: Scope) -> Bool {
   opaque
   every object: Object {
-    if @goes_with(target, object) { @needs(object, surely) }
+    if @goes_with(target, object) { @needs(object, scope) }
   }
 }
 
-pub proof fn targets_are_needed(task: Task, pointer: Pointer, surely: Bool) {
-  require task.uses(pointer, surely)
+pub proof fn targets_are_needed(task: Task, pointer: Pointer, scope: Scope) {
+  require task.uses(pointer, scope)
   claim every target: Object {
-    if task.leads_to(pointer, target, surely) { task.needs_all_with(target, surely) }
+    if task.leads_to(pointer, target, scope) { task.needs_all_with(target, scope) }
   }
 
   prove every owner: Object {
     every object: Object {
-      if task.needs(owner, surely)
+      if task.needs(owner, scope)
           and task.holds(owner, pointer)
-          and task.reaches(pointer, object, surely) {
-        task.needs(object, surely)
+          and task.reaches(pointer, object, scope) {
+        task.needs(object, scope)
       }
     }
   } by {
-    link_is_needed(task, owner, object, surely)
+    link_is_needed(task, owner, object, scope)
   }
 }
 
-pub proof fn length_slot_is_needed(task: Task, array: Object, surely: Bool) {
-  require task.needs(array, surely)
-  claim task.needs(task.length_slot(array), surely)
+pub proof fn length_slot_is_needed(task: Task, array: Object, scope: Scope) {
+  require task.needs(array, scope)
+  claim task.needs(task.length_slot(array), scope)
 
-  link_is_needed(task, array, task.length_slot(array), surely)
+  link_is_needed(task, array, task.length_slot(array), scope)
 }
 
 pub proof fn only_pointers_keep_dead_arrays(task: Task, array: Object) {
   require task.has_sound_frame(array.frame)
     and task.slot(array).is_dead_array()
-    and task.needs(array, false)
+    and task.needs(array, :even_in_doubt)
   claim any owner: Object {
     any pointer: Pointer {
-      task.holds(owner, pointer) and task.reaches(pointer, array, false)
+      task.holds(owner, pointer) and task.reaches(pointer, array, :even_in_doubt)
     }
   }
 
   prove every owner: Object { task.length_slot(owner) != array }
 }
 
-pub proof fn closed_has_needed(task: Task, reached: [Object], surely: Bool) {
-  require task.is_closed(reached, surely)
+pub proof fn closed_has_needed(task: Task, reached: [Object], scope: Scope) {
+  require task.is_closed(reached, scope)
   claim every object: Object {
-    if task.needs(object, surely) { task.is_kept(reached, object) }
+    if task.needs(object, scope) { task.is_kept(reached, object) }
   }
 
   prove every chain: Chain {
     every object: Object {
-      if task.is_chain_to(chain, object, surely) { task.is_kept(reached, object) }
+      if task.is_chain_to(chain, object, scope) { task.is_kept(reached, object) }
     }
   } by {
-    closed_has_chain(task, reached, chain, object, surely, chain.objects.size - 1)
+    closed_has_chain(task, reached, chain, object, scope, chain.objects.size - 1)
   }
 }
 
@@ -106,19 +106,20 @@ proof fn closed_has_chain(
   reached: [Object],
   chain: Chain,
   end: Object,
-  surely: Bool,
+  scope: Scope,
   at: Int,
 ) {
-  require task.is_closed(reached, surely) and task.is_chain_to(chain, end, surely)
+  require task.is_closed(reached, scope) and task.is_chain_to(chain, end, scope)
   require 0 <= at < chain.objects.size
   decreases at
   claim task.is_kept(reached, chain.objects[at])
 
-  if at > 0 { closed_has_chain(task, reached, chain, end, surely, at - 1) }
+  if at > 0 { closed_has_chain(task, reached, chain, end, scope, at - 1) }
 }
 
-pub proof fn surely_needed_is_needed(task: Task) {
+// What's needed beyond doubt is still needed in the wider scope.
+pub proof fn doubt_only_adds(task: Task) {
   claim every object: Object {
-    if task.needs(object, true) { task.needs(object, false) }
+    if task.needs(object, :beyond_doubt) { task.needs(object, :even_in_doubt) }
   }
 }

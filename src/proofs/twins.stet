@@ -22,7 +22,7 @@ proof fn number_is_alike(a: Task, b: Task, frame: Int, at: Int, width: Size) {
 }
 
 proof fn length_is_alike(a: Task, b: Task, object: Object) {
-  require are_sound_matches(a, b) and a.needs(object, false)
+  require are_sound_matches(a, b) and a.needs(object, :even_in_doubt)
   claim a.length(object) == b.length(object)
 
   length_is_kept(a, object)
@@ -32,7 +32,9 @@ proof fn length_is_alike(a: Task, b: Task, object: Object) {
 proof fn tag_is_alike(a: Task, b: Task, object: Object, item: Int) {
   spec slot = a.slot(object)
 
-  require are_sound_matches(a, b) and a.needs(object, false) and b.needs(object, false)
+  require are_sound_matches(a, b)
+    and a.needs(object, :even_in_doubt)
+    and b.needs(object, :even_in_doubt)
   require a.has(object) and 0 <= item < a.item_count(object) == b.item_count(object)
 
   claim a.tag(object, item) == b.tag(object, item)
@@ -73,7 +75,9 @@ spec fn have_alike(a: Task, b: Task, object: Object) -> Bool {
 proof fn object_is_alike(a: Task, b: Task, object: Object) {
   spec slot = a.slot(object)
 
-  require are_sound_matches(a, b) and a.needs(object, false) and b.needs(object, false)
+  require are_sound_matches(a, b)
+    and a.needs(object, :even_in_doubt)
+    and b.needs(object, :even_in_doubt)
 
   claim have_alike(a, b, object)
 
@@ -122,36 +126,36 @@ proof fn places_are_alike(a: Task, b: Task) {
   claim every pointer: Pointer { a.points_to_any(pointer) == b.points_to_any(pointer) }
 }
 
-proof fn chain_is_alike(a: Task, b: Task, chain: Chain, end: Object, surely: Bool, at: Int) {
+proof fn chain_is_alike(a: Task, b: Task, chain: Chain, end: Object, scope: Scope, at: Int) {
   require are_sound_matches(a, b)
-    and a.is_chain_to(chain, end, surely)
+    and a.is_chain_to(chain, end, scope)
     and 0 <= at < chain.objects.size
   decreases at
-  claim a.needs(chain.objects[at], surely) and b.needs(chain.objects[at], surely)
+  claim a.needs(chain.objects[at], scope) and b.needs(chain.objects[at], scope)
 
   if at == 0 {
-    live_is_needed(a, surely)
-    live_is_needed(b, surely)
+    live_is_needed(a, scope)
+    live_is_needed(b, scope)
   } else {
     (owner, object) = (chain.objects[at - 1], chain.objects[at])
-    chain_is_alike(a, b, chain, end, surely, at - 1)
-    surely_needed_is_needed(a)
-    surely_needed_is_needed(b)
+    chain_is_alike(a, b, chain, end, scope, at - 1)
+    doubt_only_adds(a)
+    doubt_only_adds(b)
     object_is_alike(a, b, owner)
-    link_is_alike(a, b, owner, object, surely)
-    link_is_needed(a, owner, object, surely)
+    link_is_alike(a, b, owner, object, scope)
+    link_is_needed(a, owner, object, scope)
   }
 }
 
-proof fn link_is_alike(a: Task, b: Task, owner: Object, object: Object, surely: Bool) {
+proof fn link_is_alike(a: Task, b: Task, owner: Object, object: Object, scope: Scope) {
   require identical(Task { ..a, stack: b.stack }, b) and a.stack.size == b.stack.size
-  require have_alike(a, b, owner) and a.links(owner, object, surely)
-  claim b.links(owner, object, surely)
+  require have_alike(a, b, owner) and a.links(owner, object, scope)
+  claim b.links(owner, object, scope)
 
   places_are_alike(a, b)
   prove every each: Object { a.length_slot(each) == b.length_slot(each) }
   prove every pointer: Pointer {
-    if a.reaches(pointer, object, surely) { b.reaches(pointer, object, surely) }
+    if a.reaches(pointer, object, scope) { b.reaches(pointer, object, scope) }
   }
 
   prove every pointer: Pointer {
@@ -160,19 +164,19 @@ proof fn link_is_alike(a: Task, b: Task, owner: Object, object: Object, surely: 
 }
 
 // Whatever the first needs, the second needs too, and makes the same of.
-proof fn needs_are_alike(a: Task, b: Task, surely: Bool) {
+proof fn needs_are_alike(a: Task, b: Task, scope: Scope) {
   require are_sound_matches(a, b)
   claim every object: Object {
-    if a.needs(object, surely) { b.needs(object, surely) and have_alike(a, b, object) }
+    if a.needs(object, scope) { b.needs(object, scope) and have_alike(a, b, object) }
   } by {
     prove every chain: Chain {
-      if a.is_chain_to(chain, object, surely) { b.needs(object, surely) }
+      if a.is_chain_to(chain, object, scope) { b.needs(object, scope) }
     } by {
-      chain_is_alike(a, b, chain, object, surely, chain.objects.size - 1)
+      chain_is_alike(a, b, chain, object, scope, chain.objects.size - 1)
     }
 
-    surely_needed_is_needed(a)
-    surely_needed_is_needed(b)
+    doubt_only_adds(a)
+    doubt_only_adds(b)
     object_is_alike(a, b, object)
   }
 }
@@ -182,9 +186,9 @@ proof fn match_is_frozen(a: Task, b: Task) {
   claim if b.can_be_frozen() { a.can_be_frozen() }
 
   places_are_alike(a, b)
-  needs_are_alike(a, b, true)
+  needs_are_alike(a, b, :beyond_doubt)
   prove every pointer: Pointer {
-    if a.uses(pointer, true) { b.uses(pointer, true) }
+    if a.uses(pointer, :beyond_doubt) { b.uses(pointer, :beyond_doubt) }
   }
 }
 
@@ -193,11 +197,13 @@ pub proof fn matches_are_accepted_alike(a: Task, b: Task) {
   claim a.can_be_frozen() == b.can_be_frozen()
   claim a.alignment() == b.alignment() and a.room_size() == b.room_size()
   claim every end: Int { a.can_point_at(end) == b.can_point_at(end) }
-  claim every object: Object { a.needs(object, false) == b.needs(object, false) }
+  claim every object: Object {
+    a.needs(object, :even_in_doubt) == b.needs(object, :even_in_doubt)
+  }
 
   // Matching goes both ways.
-  needs_are_alike(a, b, false)
-  needs_are_alike(b, a, false)
+  needs_are_alike(a, b, :even_in_doubt)
+  needs_are_alike(b, a, :even_in_doubt)
   match_is_frozen(a, b)
   match_is_frozen(b, a)
 }
@@ -216,16 +222,16 @@ pub proof fn twins_match(a: Task, b: Task) {
   claim a.matches_but_for_flags(b)
 
   prove every object: Object {
-    (if a.needs(object, false) { a.shares_values_with(b, object) })
-      and if b.needs(object, false) { b.shares_values_with(a, object) }
+    (if a.needs(object, :even_in_doubt) { a.shares_values_with(b, object) })
+      and if b.needs(object, :even_in_doubt) { b.shares_values_with(a, object) }
   } by {
-    if a.needs(object, false) { twin_shares_values(a, b, object) }
-    if b.needs(object, false) { twin_shares_values(b, a, object) }
+    if a.needs(object, :even_in_doubt) { twin_shares_values(a, b, object) }
+    if b.needs(object, :even_in_doubt) { twin_shares_values(b, a, object) }
   }
 }
 
 proof fn twin_shares_values(a: Task, b: Task, object: Object) {
-  require a.is_twin_of(b) and a.needs(object, false)
+  require a.is_twin_of(b) and a.needs(object, :even_in_doubt)
   require every layout in a.layouts {
     every slot in layout.slots { fits(slot, layout.size) }
   }
@@ -297,15 +303,15 @@ proof fn byte_comes_back_alike(
   spec frame = object.frame
 
   require are_moves_of_twins(a, b, new_a, new_b, overwritten) and a.has(object)
-  require a.needs(object, false) and a.is_in_use(object, at)
+  require a.needs(object, :even_in_doubt) and a.is_in_use(object, at)
 
   claim new_a.byte(frame, at) == new_b.byte(frame, at)
 
   object_is_sound(a, b, object)
   use_stays_inside(a, object)
-  needs_are_alike(a, b, false)
+  needs_are_alike(a, b, :even_in_doubt)
   twin_shares_values(a, b, object)
-  prove b.needs(object, false) and have_alike(a, b, object)
+  prove b.needs(object, :even_in_doubt) and have_alike(a, b, object)
   prove identical(Task { ..new_a, stack: new_b.stack }, new_b)
   prove new_a.is_frame_well_placed(frame) and identical(new_a.layout(frame), a.layout(frame))
   prove every start in at - 7..=at {
@@ -336,7 +342,7 @@ proof fn written_bytes_are_alike(a: Task, b: Task, new_a: Task, new_b: Task, ove
 
   prove every i, byte in new_a.stack {
     every object: Object {
-      if a.needs(object, false)
+      if a.needs(object, :even_in_doubt)
           and new_a.start(object) <= new_a.address + i < new_a.end(object)
           and a.is_in_use(object, new_a.address + i - new_a.frame_start(object.frame)) {
         byte == new_b.stack[i]
