@@ -45,7 +45,9 @@ internal fn Block.new(take bytes: List<u8>, contents: ProofOnly<Contents>) -> Bl
 pub spec fn Block.task(self) -> Task { @contents.task }
 
 // Whether the block holds this object of that task.
-pub spec fn Block.keeps(self, object: Object) -> Bool { @task().is_kept(@contents.reached, object) }
+pub spec fn Block.keeps(self, object: Object) -> Bool {
+  @task().is_kept(@contents.kept_alone, object)
+}
 
 // The number of bytes that the block holds.
 pub fn Block.size(self) -> Size { @bytes.size }

@@ -9,8 +9,9 @@ import ./layout { Layout, address_in }
 import ./plan { Field, FramePlan, Plan, Run, Saving, is_in_order, is_in_part, layouts_of }
 import ./task { Object, Pointer, Task, fixed_slot_is_whole }
 
-// A task, the plans that it was frozen by, and the objects that are saved by themselves.
-pub spec data Contents { task: Task, plans: List<FramePlan>, reached: List<Object> }
+// A task, the plans that it was frozen by, and the objects that it keeps alone: those that
+// aren't in a live plan, and so are saved one by one.
+pub spec data Contents { task: Task, plans: List<FramePlan>, kept_alone: List<Object> }
 
 // The objects that are saved are exactly those that the task needs.
 pub spec fn Contents.is_complete(self) -> Bool {
@@ -19,9 +20,9 @@ pub spec fn Contents.is_complete(self) -> Bool {
     and @task.stack.size <= 1 << 56
     and @task.frames.size <= 1 << 56
     and (every object: Object {
-      @task.is_kept(@reached, object) == @task.needs(object, :even_in_doubt)
+      @task.is_kept(@kept_alone, object) == @task.needs(object, :even_in_doubt)
     })
-    and every object in @reached {
+    and every object in @kept_alone {
       @task.has(object) and not @task.slot(object).is_always_in_use()
     }
 }
@@ -31,7 +32,7 @@ pub spec fn Contents.bytes(self) -> List<u8> {
   header_bytes(@task)
     + places_bytes(@task, @plans)
     + all_live_bytes(@task, @plans)
-    + all_reached_bytes(@task, @plans, @reached)
+    + all_alone_bytes(@task, @plans, @kept_alone)
 }
 
 pub spec fn header_bytes(task: Task) -> List<u8> {
@@ -89,11 +90,11 @@ pub spec fn live_bytes(task: Task, plans: [FramePlan], frame: Int) -> List<u8> {
   }
 }
 
-pub spec fn all_reached_bytes(task: Task, plans: [FramePlan], reached: [Object]) -> List<u8> {
-  reached.flat_map(object => reached_bytes(task, plans, object))
+pub spec fn all_alone_bytes(task: Task, plans: [FramePlan], kept_alone: [Object]) -> List<u8> {
+  kept_alone.flat_map(object => alone_bytes(task, plans, object))
 }
 
-pub spec fn reached_bytes(task: Task, plans: [FramePlan], object: Object) -> List<u8> {
+pub spec fn alone_bytes(task: Task, plans: [FramePlan], object: Object) -> List<u8> {
   opaque
   frame_plan = plans.get(layout_id(task, object.frame)) else return []
   slot = frame_plan.slots.get(object.slot) else return []

@@ -7,12 +7,12 @@ import ./format {
   Contents, all_live_bytes, case_index, case_is_planned, end_before, field_bytes, is_plan_of_fixed,
   item_holds, plan_has_pointers, first_items_bytes, hash_of, header_bytes, item_bytes, items_bytes,
   live_bytes, part_bytes, place_bytes, places_bytes, plain_items_have_no_pointers, pointer_in,
-  reached_bytes, run_bytes, saved_pointer, slot_bytes,
+  alone_bytes, run_bytes, saved_pointer, slot_bytes,
 }
 import ./items { ItemPlan, load_unsigned, saves_item }
 import ./layout { fits, has_sound_lengths }
 import ./plan {
-  FramePlan, Plan, are_always_kept, are_dead_arrays_of, is_in_order, is_in_part, layouts_of,
+  FramePlan, Plan, are_live_by_item, are_dead_arrays_of, is_in_order, is_in_part, layouts_of,
   slots_are_few,
 }
 import ./stack_address {
@@ -81,17 +81,17 @@ pub type Workspace {
   places: List<Place> = [],
   // The slots that are kept but aren't in their frame's live plan, in the order that they were
   // found.
-  reached: List<SlotId> = [],
-  // By a slot's number, whether it's in `reached`.
-  is_reached: List<Bool> = [],
+  kept_alone: List<SlotId> = [],
+  // By a slot's number, whether it's in `kept_alone`.
+  is_kept_alone: List<Bool> = [],
   // The slots on both sides of each cursor that's where two slots touch.
   in_doubt: List<SlotId> = [],
   // It widens once all that's left to save is in doubt.
   scope: Scope = :beyond_doubt,
 }
-  claim marks_match(@is_reached, @reached)
-  // So no slot is reached twice, and the search ends.
-  claim @reached.size == @is_reached.count(is_marked => is_marked)
+  claim marks_match(@is_kept_alone, @kept_alone)
+  // So no slot is kept twice, and the search ends.
+  claim @kept_alone.size == @is_kept_alone.count(is_marked => is_marked)
 
 pub fn Workspace.new() -> Workspace { Workspace {} }
 
@@ -124,8 +124,8 @@ const most_kept_bytes = 400_000
 const most_kept_records = 12_000
 
 inline fn Workspace.release_if_large(edit self) {
-  if max(@out.size, @is_reached.size) > most_kept_bytes
-      or max(@places.size, max(@reached.size, @in_doubt.size)) > most_kept_records {
+  if max(@out.size, @is_kept_alone.size) > most_kept_bytes
+      or max(@places.size, max(@kept_alone.size, @in_doubt.size)) > most_kept_records {
     self = Workspace.new()
   }
 }
@@ -156,30 +156,33 @@ inline fn Workspace.make_block(
   @put_places(source, alignment)
   @save_live(source)
   prove @has_written(source, 0)
-  @save_reached(source, from: 0)
+  @save_alone(source, from: 0)
   proof search_is_over(task, @found())
   @save_in_doubt(source)
   proof search_is_over(task, @found())
   proof live_is_needed(task, :even_in_doubt)
-  Block.new(copy @out[..], proof_only(Contents { task, plans, reached: objects_of(@reached) }))
+  Block.new(
+    copy @out[..],
+    proof_only(Contents { task, plans, kept_alone: objects_of(@kept_alone) }),
+  )
 }
 
 // This comes first and not last, so that a freeze that was refused leaves nothing for the next.
 fn Workspace.reset(edit self) {
-  claim @reached.is_empty() and @in_doubt.is_empty() and @scope is :beyond_doubt
+  claim @kept_alone.is_empty() and @in_doubt.is_empty() and @scope is :beyond_doubt
   claim @places.is_empty() and @out.is_empty()
 
-  for done, id in @reached {
-    invariant every number, is_marked in @is_reached {
+  for done, id in @kept_alone {
+    invariant every number, is_marked in @is_kept_alone {
       if is_marked {
-        any i in done..@reached.size { @reached[i].number == number }
+        any i in done..@kept_alone.size { @kept_alone[i].number == number }
       }
     }
 
-    @is_reached[id.number] = false
+    @is_kept_alone[id.number] = false
   }
 
-  @reached.clear()
+  @kept_alone.clear()
   @in_doubt.clear()
   @scope = :beyond_doubt
   @places.clear()
@@ -200,7 +203,7 @@ fn Workspace.place_frames(
   proved require is_addressable(address, stack_size) and @places.is_empty()
   claim succeeds == task.is_well_placed()
   claim if succeeds {
-    are_places_of(task, @places) and has_marks_for(task, @places, @is_reached.size)
+    are_places_of(task, @places) and has_marks_for(task, @places, @is_kept_alone.size)
   }
 
   claim if succeeds { result == task.alignment() and result.is_power_of_two() }
@@ -233,7 +236,7 @@ fn Workspace.place_frames(
     slot_count += plan.slots.size
   }
 
-  @is_reached.grow_to(slot_count, false)
+  @is_kept_alone.grow_to(slot_count, false)
   alignment
 }
 
@@ -303,44 +306,44 @@ inline fn Workspace.save_live_of(edit self, source: Source, frame: Size) fails F
   plan = source.plans[@places[frame].layout]
   proof live_is_needed(task, :beyond_doubt)
   proof plan_is_used(task, frame, plan.live, none, :beyond_doubt)
-  proof always_kept_are_needed(task, frame, plan.always_kept)
+  proof live_by_item_are_needed(task, frame, plan.live_by_item)
   @save(source, frame, 0, plan.live)
   spec earlier = @found()
-  if not plan.always_kept.is_empty() { @keep_all(source, frame, plan.always_kept) }
+  if not plan.live_by_item.is_empty() { @keep_all(source, frame, plan.live_by_item) }
   proof arrays_stay_together(task, earlier, @found())
-  proof frame_is_started(task, @found(), frame, plan.live, plan.always_kept)
+  proof frame_is_started(task, @found(), frame, plan.live, plan.live_by_item)
 }
 
-// Saving a slot may reach more of them, so the list grows as it's read.
-inline fn Workspace.save_reached(edit self, source: Source, from: Size) fails FreezeError {
+// Saving a slot may keep more of them, so the list grows as it's read.
+inline fn Workspace.save_alone(edit self, source: Source, from: Size) fails FreezeError {
   proved require @is_searching(source.task)
-    and from <= @reached.size
+    and from <= @kept_alone.size
     and @found().has_followed(source.task, from)
   proved require @has_written(source, from)
   claim if fails { @scope is :beyond_doubt and not source.task.can_be_frozen() }
   claim if succeeds {
-    @is_searching(source.task) and @found().has_followed(source.task, @reached.size)
+    @is_searching(source.task) and @found().has_followed(source.task, @kept_alone.size)
   }
 
   claim @scope is :beyond_doubt or @in_doubt == old @in_doubt
-  claim (old self).found().reached.is_prefix_of(@found().reached)
-  claim if succeeds { @has_written(source, @reached.size) }
+  claim (old self).found().kept_alone.is_prefix_of(@found().kept_alone)
+  claim if succeeds { @has_written(source, @kept_alone.size) }
 
   var done = from
-  while done < @reached.size {
-    decreases @is_reached.size - done
+  while done < @kept_alone.size {
+    decreases @is_kept_alone.size - done
 
     // The block is complete up to the slot that's next.
     invariant @has_written(source, done)
     invariant @is_searching(source.task)
-      and done <= @reached.size
+      and done <= @kept_alone.size
       and @found().has_followed(source.task, done)
 
-    id = @reached[done]
-    spec saved = objects_of(@reached)[..done]
+    id = @kept_alone[done]
+    spec saved = objects_of(@kept_alone)[..done]
     @save_slot(source, id)
-    prove identical(objects_of(@reached)[..done + 1], saved + [id.object()])
-    proof one_more_reached(source.task, source.plans, saved, id.object())
+    prove identical(objects_of(@kept_alone)[..done + 1], saved + [id.object()])
+    proof one_more_alone(source.task, source.plans, saved, id.object())
     done += 1
   }
 }
@@ -348,27 +351,27 @@ inline fn Workspace.save_reached(edit self, source: Source, from: Size) fails Fr
 // A cursor between two slots belongs to only one of them. The other may be dead and full of stale
 // values, which mustn't get a sound stack refused. So these are saved last, and leniently.
 fn Workspace.save_in_doubt(edit self, source: Source) fails FreezeError {
-  proved require @is_searching(source.task) and @found().has_followed(source.task, @reached.size)
-  proved require @has_written(source, @reached.size)
+  proved require @is_searching(source.task) and @found().has_followed(source.task, @kept_alone.size)
+  proved require @has_written(source, @kept_alone.size)
   claim succeeds
     and @is_searching(source.task)
-    and @found().has_followed(source.task, @reached.size)
+    and @found().has_followed(source.task, @kept_alone.size)
   claim @found().has_reached_in_doubt(source.task, @in_doubt.size)
-  claim @scope is :even_in_doubt and @has_written(source, @reached.size)
+  claim @scope is :even_in_doubt and @has_written(source, @kept_alone.size)
 
-  done = @reached.size
+  done = @kept_alone.size
   proof doubt_only_adds(source.task)
   @scope = :even_in_doubt
   for index in 0..@in_doubt.size {
-    invariant @found().reached.size >= done
-      and identical(objects_of(@reached)[..done], objects_of(old @reached))
+    invariant @found().kept_alone.size >= done
+      and identical(objects_of(@kept_alone)[..done], objects_of(old @kept_alone))
     invariant @is_searching(source.task) and @found().has_followed(source.task, done)
     invariant @in_doubt == old @in_doubt and @found().has_reached_in_doubt(source.task, index)
 
     @reach(source, @in_doubt[index])
   }
 
-  @save_reached(source, from: done)
+  @save_alone(source, from: done)
 }
 
 // Saves a slot by itself, and keeps its length's slot.
@@ -377,12 +380,12 @@ inline fn Workspace.save_slot(edit self, source: Source, id: SlotId) fails Freez
   spec object = id.object()
 
   proved require @can_save(task, id) and not task.slot(object).is_always_in_use()
-  proved require @found().reached.has(object)
+  proved require @found().kept_alone.has(object)
   claim if fails { @scope is :beyond_doubt and not task.can_be_frozen() }
   claim @is_searching(task) and @found().extends(task, (old self).found())
   claim @scope is :beyond_doubt or @in_doubt == old @in_doubt
   claim if succeeds { @found().has_followed_from(task, object) }
-  claim if succeeds { @out == old @out + reached_bytes(task, source.plans, object) }
+  claim if succeeds { @out == old @out + alone_bytes(task, source.plans, object) }
 
   put_number(edit @out, id.frame)
   put_number(edit @out, id.slot)
@@ -395,7 +398,7 @@ inline fn Workspace.save_slot(edit self, source: Source, id: SlotId) fails Freez
   spec earlier = @found()
   if length_slot != id.slot { @keep(source, @id_of(id.frame, length_slot)) }
   proof arrays_stay_together(task, earlier, @found())
-  prove task.is_kept(@found().reached, task.length_slot(object))
+  prove task.is_kept(@found().kept_alone, task.length_slot(object))
   spec named = @out
   match slot.saving {
     :with_live => panic("a slot in the live plan isn't saved by itself")
@@ -412,7 +415,7 @@ inline fn Workspace.save_slot(edit self, source: Source, id: SlotId) fails Freez
   }
 
   prove @out == named + slot_bytes(task, object, slot.saving)
-  proof unfold reached_bytes(task, source.plans, object)
+  proof unfold alone_bytes(task, source.plans, object)
 }
 
 // Saves how many of a slot's items are in use, and then those items.
@@ -654,16 +657,16 @@ inline fn Workspace.reach(edit self, source: Source, id: SlotId) {
   proof dead_arrays_are_listed(task, object, arrays, @scope)
 
   // They're only ever kept together, so the first one says whether an earlier pointer kept them.
-  if arrays.first() is some(first) and not @is_reached[@id_of(id.frame, first).number] {
+  if arrays.first() is some(first) and not @is_kept_alone[@id_of(id.frame, first).number] {
     @keep_all(source, id.frame, arrays)
   } else {
     proof if arrays.first() is some(first) {
-      prove (old self).found().reached.has(Object { frame: id.frame, slot: first })
+      prove (old self).found().kept_alone.has(Object { frame: id.frame, slot: first })
       first_array_tells(task, @found(), object, Object { frame: id.frame, slot: first })
     }
   }
 
-  prove has_arrays_with(task, @found().reached, object)
+  prove has_arrays_with(task, @found().kept_alone, object)
   @keep(source, id)
   proof arrays_are_added(task, (old self).found(), @found(), object)
 }
@@ -678,14 +681,15 @@ fn Workspace.keep_all(edit self, source: Source, frame: Size, slots: [Size]) {
   }
 
   claim @has_only_needed(task) and @found().extends(task, (old self).found())
-  claim every slot in slots { task.is_kept(@found().reached, Object { frame, slot }) }
-  claim every object in @found().reached {
-    (old self).found().reached.has(object) or any slot in slots { object == Object { frame, slot } }
+  claim every slot in slots { task.is_kept(@found().kept_alone, Object { frame, slot }) }
+  claim every object in @found().kept_alone {
+    (old self).found().kept_alone.has(object)
+      or any slot in slots { object == Object { frame, slot } }
   }
 
   for done, slot in slots {
     invariant every i in 0..done {
-      task.is_kept(@found().reached, Object { frame, slot: slots[i] })
+      task.is_kept(@found().kept_alone, Object { frame, slot: slots[i] })
     }
 
     @keep(source, @id_of(frame, slot))
@@ -700,15 +704,15 @@ inline fn Workspace.keep(edit self, source: Source, id: SlotId) {
     and task.needs(id.object(), @scope)
   claim @has_only_needed(task)
     and @found().extends(task, (old self).found())
-    and task.is_kept(objects_of(@reached), id.object())
-  claim every object in @found().reached {
-    (old self).found().reached.has(object) or object == id.object()
+    and task.is_kept(objects_of(@kept_alone), id.object())
+  claim every object in @found().kept_alone {
+    (old self).found().kept_alone.has(object) or object == id.object()
   }
 
   is_saved = source.plans[@places[id.frame].layout].slots[id.slot].saving is :with_live
-  if is_saved or @is_reached[id.number] { return }
-  @is_reached[id.number] = true
-  @reached.push(id)
+  if is_saved or @is_kept_alone[id.number] { return }
+  @is_kept_alone[id.number] = true
+  @kept_alone.push(id)
   proof finds_add_up(task, (old self).found(), @found())
 }
 
@@ -719,7 +723,7 @@ inline fn Workspace.id_of(self, frame: Size, slot: Size) -> SlotId {
 inline fn Workspace.slot_at(self, source: Source, offset: Int) -> SlotId? {
   spec task = source.task
 
-  proved require are_places_of(task, @places) and has_marks_for(task, @places, @is_reached.size)
+  proved require are_places_of(task, @places) and has_marks_for(task, @places, @is_kept_alone.size)
   claim if result is some(id) { id.is_in(task, @places) }
   claim every object: Object {
     (task.start(object) <= source.address + offset < task.end(object)) == names(result, object)

@@ -131,15 +131,15 @@ spec fn are_ties_of(ties: [Ties], layout: Layout) -> Bool {
   }
 }
 
-// The slot is live, but isn't in the live plan.
-pub spec fn is_kept_beside_live(layout: Layout, index: Int) -> Bool {
+// The slot is live, but has a length or a tag, so it's saved by item and not by the live plan.
+pub spec fn is_live_by_item(layout: Layout, index: Int) -> Bool {
   layout.slots.get(index) is some(slot) and slot.is_live and not slot.is_fixed()
 }
 
-pub spec fn are_always_kept(kept: [Size], layout: Layout) -> Bool {
+pub spec fn are_live_by_item(kept: [Size], layout: Layout) -> Bool {
   opaque
-  (every i in kept { is_kept_beside_live(layout, i) }) and every i in 0..layout.slots.size {
-    if is_kept_beside_live(layout, i) { kept.has(i) }
+  (every i in kept { is_live_by_item(layout, i) }) and every i in 0..layout.slots.size {
+    if is_live_by_item(layout, i) { kept.has(i) }
   }
 }
 
@@ -150,8 +150,8 @@ pub type FramePlan {
   pub readonly alignment: Size,
   // All the slots that are live and fixed, so that neighbors are copied as one run.
   pub readonly live: Plan,
-  // The other live slots, which have lengths or tags.
-  pub readonly always_kept: List<Size>,
+  // The other live slots, which have lengths or tags, and so are saved by item.
+  pub readonly live_by_item: List<Size>,
   pub readonly slots: List<PlannedSlot>,
   // For each slot. If there are no lengths, this is empty, so that a freeze has no more memory to
   // read.
@@ -167,7 +167,7 @@ pub type FramePlan {
 }
   claim @size == @layout.size and @alignment == @layout.alignment and @alignment.is_power_of_two()
   claim is_in_order(@layout) and has_sound_lengths(@layout)
-  claim @live.saves(@layout, none) and are_always_kept(@always_kept, @layout)
+  claim @live.saves(@layout, none) and are_live_by_item(@live_by_item, @layout)
   claim @slots.size == @layout.slots.size and every i, slot in @slots { slot.is_for(@layout, i) }
   claim are_ties_of(@ties, @layout)
   claim every slot in @layout.slots { slot.flag_bits <= @flag_bits }
@@ -219,7 +219,7 @@ pub fn FramePlan.new(layout: Layout) -> FramePlan fails BadLayout {
     size: layout.size,
     alignment: layout.alignment,
     live: live_plan(in_order),
-    always_kept: always_kept(in_order),
+    live_by_item: live_by_item(in_order),
     first_slots: index_of(slots, layout.size, cell_shift),
     slots,
     ties: ties_of(in_order),
@@ -306,8 +306,8 @@ fn find_length_slot(layout: Layout, index: Int) -> Size {
   layout.slots.partition_point(other => other.end() <= length.offset)
 }
 
-fn always_kept(layout: Layout) -> List<Size> {
-  claim are_always_kept(result, layout)
+fn live_by_item(layout: Layout) -> List<Size> {
+  claim are_live_by_item(result, layout)
 
   var kept = List<Size>()
   for index, slot in layout.slots {

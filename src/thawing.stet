@@ -5,9 +5,9 @@ import ./block { Block, Frame, LayoutId, Room, add_to_hash }
 import ./coding { flags_bytes, number_bytes, piece_appears, pointer_bytes, read_number, read_word }
 import ./format {
   Contents, field_bytes, fields_have_flag_bits, alignment_is_strictest, end_before, hash_of,
-  header_bytes, layout_id, place_bytes, room_is_sound, sections_appear, all_reached_bytes,
-  live_bytes, part_bytes, pointer_in, reached_bytes, run_bytes, saved_pointer, wrong_layout_shows,
-  case_index, case_is_planned, first_items_bytes, frame_bytes, item_bytes, items_bytes,
+  header_bytes, layout_id, place_bytes, room_is_sound, sections_appear, all_alone_bytes, live_bytes,
+  part_bytes, pointer_in, alone_bytes, run_bytes, saved_pointer, wrong_layout_shows, case_index,
+  case_is_planned, first_items_bytes, frame_bytes, item_bytes, items_bytes,
   plain_items_have_no_pointers, slot_bytes,
 }
 import ./items { ItemPlan, saves_item }
@@ -110,17 +110,17 @@ pub fn thaw(plans: [FramePlan], block: Block, edit stack: [u8], address: u64) ->
     }
   }
 
-  spec reached = block.contents.reached
+  spec kept_alone = block.contents.kept_alone
   spec var count = 0
   while at < block.bytes.size {
     decreases block.bytes.size - at
     invariant if is_known {
-      0 <= count <= reached.size
-        and at == reached_at(block, count)
-        and move.has_restored(stack, frames.size, reached[..count])
+      0 <= count <= kept_alone.size
+        and at == alone_at(block, count)
+        and move.has_restored(stack, frames.size, kept_alone[..count])
     }
 
-    proof if is_known { reached_appears(block, count) }
+    proof if is_known { alone_appears(block, count) }
     index = read_number(block.bytes, edit at)
     frame = frames[index]
     slot = read_number(block.bytes, edit at)
@@ -134,13 +134,13 @@ pub fn thaw(plans: [FramePlan], block: Block, edit stack: [u8], address: u64) ->
       address,
       proof_only(Turn { contents: block.contents, move, object: Object { frame: index, slot } }),
     )
-    proof if is_known { restores_reached(block.contents, move, before, stack, count) }
+    proof if is_known { restores_alone(block.contents, move, before, stack, count) }
 
     spec count += 1
   }
 
   proof if is_known {
-    reached_appears(block, count)
+    alone_appears(block, count)
     move_is_done(block.contents, move, Task { ..task, stack, address, frames })
   }
 

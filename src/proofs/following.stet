@@ -53,34 +53,34 @@ proof fn dead_arrays_are_listed(task: Task, target: Object, arrays: [Size], scop
 }
 
 proof fn first_array_tells(task: Task, found: Found, target: Object, first: Object) {
-  require keeps_arrays_together(task, found.reached) and found.reached.has(first)
+  require keeps_arrays_together(task, found.kept_alone) and found.kept_alone.has(first)
   require task.slot(first).is_dead_array() and task.goes_with(target, first)
-  claim has_arrays_with(task, found.reached, target)
+  claim has_arrays_with(task, found.kept_alone, target)
 }
 
 proof fn arrays_stay_together(task: Task, earlier: Found, later: Found) {
-  require keeps_arrays_together(task, earlier.reached)
-    and earlier.reached.is_prefix_of(later.reached)
-  require every object in later.reached {
-    earlier.reached.has(object) or not task.slot(object).is_dead_array()
+  require keeps_arrays_together(task, earlier.kept_alone)
+    and earlier.kept_alone.is_prefix_of(later.kept_alone)
+  require every object in later.kept_alone {
+    earlier.kept_alone.has(object) or not task.slot(object).is_dead_array()
   }
 
-  claim keeps_arrays_together(task, later.reached)
+  claim keeps_arrays_together(task, later.kept_alone)
 }
 
 proof fn arrays_are_added(task: Task, earlier: Found, later: Found, target: Object) {
-  require keeps_arrays_together(task, earlier.reached)
-    and earlier.reached.is_prefix_of(later.reached)
-  require has_arrays_with(task, later.reached, target)
-  require every object in later.reached {
-    earlier.reached.has(object) or task.goes_with(target, object)
+  require keeps_arrays_together(task, earlier.kept_alone)
+    and earlier.kept_alone.is_prefix_of(later.kept_alone)
+  require has_arrays_with(task, later.kept_alone, target)
+  require every object in later.kept_alone {
+    earlier.kept_alone.has(object) or task.goes_with(target, object)
   }
 
-  claim keeps_arrays_together(task, later.reached)
+  claim keeps_arrays_together(task, later.kept_alone)
 }
 
-proof fn always_kept_are_needed(task: Task, frame: Int, kept: [Size]) {
-  require are_always_kept(kept, task.layout(frame))
+proof fn live_by_item_are_needed(task: Task, frame: Int, kept: [Size]) {
+  require are_live_by_item(kept, task.layout(frame))
   claim every slot in kept {
     task.slot(Object { frame, slot }).is_live and task.needs(Object { frame, slot }, :beyond_doubt)
   }
@@ -93,8 +93,8 @@ proof fn frame_is_started(task: Task, found: Found, frame: Int, live: Plan, kept
 
   require is_plan_of_fixed(task, frame, live, none)
     and found.has_followed_plan(task, frame, 0, live)
-  require are_always_kept(kept, layout)
-  require every slot in kept { task.is_kept(found.reached, Object { frame, slot }) }
+  require are_live_by_item(kept, layout)
+  require every slot in kept { task.is_kept(found.kept_alone, Object { frame, slot }) }
 
   claim every owner: Object {
     if owner.frame == frame { found.has_started(task, owner) }

@@ -6,7 +6,7 @@ pub spec fn Contents.live_at(self) -> Int {
   header_bytes(@task).size + places_bytes(@task, @plans).size
 }
 
-pub spec fn Contents.reached_at(self) -> Int { @live_at() + all_live_bytes(@task, @plans).size }
+pub spec fn Contents.alone_at(self) -> Int { @live_at() + all_live_bytes(@task, @plans).size }
 
 pub proof fn sections_appear(contents: Contents, bytes: [u8]) {
   spec (task, plans) = (contents.task, contents.plans)
@@ -16,8 +16,8 @@ pub proof fn sections_appear(contents: Contents, bytes: [u8]) {
   claim appears_at(bytes, header_bytes(task), 0)
   claim appears_at(bytes, places_bytes(task, plans), header_bytes(task).size)
   claim appears_at(bytes, all_live_bytes(task, plans), contents.live_at())
-  claim appears_at(bytes, all_reached_bytes(task, plans, contents.reached), contents.reached_at())
-  claim bytes.size == contents.reached_at() + all_reached_bytes(task, plans, contents.reached).size
+  claim appears_at(bytes, all_alone_bytes(task, plans, contents.kept_alone), contents.alone_at())
+  claim bytes.size == contents.alone_at() + all_alone_bytes(task, plans, contents.kept_alone).size
 }
 
 pub proof fn room_is_sound(contents: Contents) {

@@ -34,23 +34,23 @@ spec fn has_marks_for(task: Task, places: [Place], mark_count: Int) -> Bool {
   every i, place in places { place.first_slot + task.layout(i).slots.size <= mark_count }
 }
 
-spec fn marks_match(marks: [Bool], reached: [SlotId]) -> Bool {
-  (every id in reached { marks.get(id.number) == true }) and every number, is_marked in marks {
+spec fn marks_match(marks: [Bool], kept_alone: [SlotId]) -> Bool {
+  (every id in kept_alone { marks.get(id.number) == true }) and every number, is_marked in marks {
     if is_marked {
-      any id in reached { id.number == number }
+      any id in kept_alone { id.number == number }
     }
   }
 }
 
 spec fn Workspace.is_searching(self, task: Task) -> Bool {
-  @has_only_needed(task) and keeps_arrays_together(task, objects_of(@reached))
+  @has_only_needed(task) and keeps_arrays_together(task, objects_of(@kept_alone))
 }
 
 // All that has been found is needed.
 spec fn Workspace.has_only_needed(self, task: Task) -> Bool {
   are_places_of(task, @places)
-    and has_marks_for(task, @places, @is_reached.size)
-    and (every id in @reached {
+    and has_marks_for(task, @places, @is_kept_alone.size)
+    and (every id in @kept_alone {
       id.is_in(task, @places)
         and task.needs(id.object(), @scope)
         and not task.slot(id.object()).is_always_in_use()
@@ -64,28 +64,28 @@ spec fn Workspace.can_save(self, task: Task, id: SlotId) -> Bool {
   @is_searching(task) and id.is_in(task, @places) and task.needs(id.object(), @scope)
 }
 
-spec data Found { reached: List<Object>, in_doubt: List<Object>, scope: Scope }
+spec data Found { kept_alone: List<Object>, in_doubt: List<Object>, scope: Scope }
 
 spec fn Workspace.found(self) -> Found {
-  Found { reached: objects_of(@reached), in_doubt: objects_of(@in_doubt), scope: @scope }
+  Found { kept_alone: objects_of(@kept_alone), in_doubt: objects_of(@in_doubt), scope: @scope }
 }
 
 // The dead arrays that go with the object have been found.
-spec fn has_arrays_with(task: Task, reached: [Object], object: Object) -> Bool {
+spec fn has_arrays_with(task: Task, kept_alone: [Object], object: Object) -> Bool {
   every array: Object {
-    if task.slot(array).is_dead_array() and task.goes_with(object, array) { reached.has(array) }
+    if task.slot(array).is_dead_array() and task.goes_with(object, array) { kept_alone.has(array) }
   }
 }
 
-spec fn keeps_arrays_together(task: Task, reached: [Object]) -> Bool {
+spec fn keeps_arrays_together(task: Task, kept_alone: [Object]) -> Bool {
   opaque
-  every array in reached {
-    if task.slot(array).is_dead_array() { has_arrays_with(task, reached, array) }
+  every array in kept_alone {
+    if task.slot(array).is_dead_array() { has_arrays_with(task, kept_alone, array) }
   }
 }
 
 spec fn Found.has_reached(self, task: Task, target: Object) -> Bool {
-  task.is_kept(@reached, target) and has_arrays_with(task, @reached, target)
+  task.is_kept(@kept_alone, target) and has_arrays_with(task, @kept_alone, target)
 }
 
 spec fn Found.has_reached_in_doubt(self, task: Task, count: Int) -> Bool {
@@ -126,7 +126,7 @@ spec fn Found.has_read_item(self, task: Task, owner: Object, item: Int) -> Bool 
 }
 
 spec fn Found.has_followed_from(self, task: Task, owner: Object) -> Bool {
-  @has_read(task, owner) and task.is_kept(@reached, task.length_slot(owner))
+  @has_read(task, owner) and task.is_kept(@kept_alone, task.length_slot(owner))
 }
 
 // If the object is live, it has been followed with its frame's live plan, or else waits its turn.
@@ -134,35 +134,35 @@ spec fn Found.has_started(self, task: Task, object: Object) -> Bool {
   if task.slot(object).is_always_in_use() {
     @has_followed_from(task, object)
   } else {
-    not task.slot(object).is_live or @reached.has(object)
+    not task.slot(object).is_live or @kept_alone.has(object)
   }
 }
 
 // The live plans have been followed, and so have the first `count` other slots.
 spec fn Found.has_followed(self, task: Task, count: Int) -> Bool {
-  count <= @reached.size
+  count <= @kept_alone.size
     and (every owner: Object { @has_started(task, owner) })
-    and every i in 0..count { @has_followed_from(task, @reached[i]) }
+    and every i in 0..count { @has_followed_from(task, @kept_alone[i]) }
 }
 
 spec fn Found.extends(self, task: Task, earlier: Found) -> Bool {
-  earlier.reached.is_prefix_of(@reached) and every pointer: Pointer {
+  earlier.kept_alone.is_prefix_of(@kept_alone) and every pointer: Pointer {
     if earlier.has_targets(task, pointer) { @has_targets(task, pointer) }
   }
 }
 
 proof fn finds_add_up(task: Task, earlier: Found, later: Found) {
-  require earlier.reached.is_prefix_of(later.reached)
+  require earlier.kept_alone.is_prefix_of(later.kept_alone)
   require earlier.in_doubt.is_prefix_of(later.in_doubt)
   claim later.extends(task, earlier)
 }
 
 // Once every pointer has been followed, nothing that's needed is left out.
 proof fn search_is_over(task: Task, found: Found) {
-  require found.has_followed(task, found.reached.size)
+  require found.has_followed(task, found.kept_alone.size)
   require found.scope is :beyond_doubt or found.has_reached_in_doubt(task, found.in_doubt.size)
   claim every object: Object {
-    if task.needs(object, found.scope) { task.is_kept(found.reached, object) }
+    if task.needs(object, found.scope) { task.is_kept(found.kept_alone, object) }
   }
 
   claim every pointer: Pointer {
@@ -177,7 +177,7 @@ proof fn search_is_over(task: Task, found: Found) {
       and task.is_faulty(object))
   }
 
-  closed_has_needed(task, found.reached, found.scope)
+  closed_has_needed(task, found.kept_alone, found.scope)
 }
 
 proof fn objects_are_in_stack(source: Source, places: [Place]) {
@@ -193,18 +193,18 @@ proof fn objects_are_in_stack(source: Source, places: [Place]) {
   }
 }
 
-// What `out` holds once the first `count` of the reached slots have been saved.
+// What `out` holds once the first `count` of the slots that are kept alone have been saved.
 spec fn Workspace.has_written(self, source: Source, count: Int) -> Bool {
-  0 <= count <= @reached.size
+  0 <= count <= @kept_alone.size
     and @out
       == Contents {
         task: source.task,
         plans: source.plans,
-        reached: objects_of(@reached)[..count],
+        kept_alone: objects_of(@kept_alone)[..count],
       }.bytes()
 }
 
-proof fn one_more_reached(task: Task, plans: [FramePlan], reached: [Object], object: Object) {
-  claim Contents { task, plans, reached: reached + [object] }.bytes()
-    == Contents { task, plans, reached }.bytes() + reached_bytes(task, plans, object)
+proof fn one_more_alone(task: Task, plans: [FramePlan], kept_alone: [Object], object: Object) {
+  claim Contents { task, plans, kept_alone: kept_alone + [object] }.bytes()
+    == Contents { task, plans, kept_alone }.bytes() + alone_bytes(task, plans, object)
 }

@@ -103,13 +103,13 @@ spec fn live_at(block: Block, frame: Int) -> Int {
     + range_list(0, frame).flat_map(each => live_bytes(contents.task, contents.plans, each)).size
 }
 
-spec fn reached_at(block: Block, count: Int) -> Int {
+spec fn alone_at(block: Block, count: Int) -> Int {
   contents = block.contents
-  contents.reached_at()
-    + all_reached_bytes(
+  contents.alone_at()
+    + all_alone_bytes(
       contents.task,
       contents.plans,
-      contents.reached[..count.clamp(0, contents.reached.size)],
+      contents.kept_alone[..count.clamp(0, contents.kept_alone.size)],
     ).size
 }
 
@@ -147,14 +147,15 @@ proof fn live_appears(block: Block, frame: Int) {
   prove identical(frames[..frame + 1], range_list(0, frame + 1))
 }
 
-proof fn reached_appears(block: Block, count: Int) {
-  spec (task, plans, reached) = (block.contents.task, block.contents.plans, block.contents.reached)
-  spec at = reached_at(block, count)
+proof fn alone_appears(block: Block, count: Int) {
+  spec (task, plans, kept_alone) =
+    (block.contents.task, block.contents.plans, block.contents.kept_alone)
+  spec at = alone_at(block, count)
 
-  require 0 <= count <= reached.size
+  require 0 <= count <= kept_alone.size
 
-  claim (at < block.bytes.size) == (count < reached.size)
-  claim if reached.get(count) is some(object) {
+  claim (at < block.bytes.size) == (count < kept_alone.size)
+  claim if kept_alone.get(count) is some(object) {
     0 <= object.frame < task.frames.size
       and object.frame <= 1 << 56
       and 0 <= object.slot <= 1 << 56
@@ -164,17 +165,17 @@ proof fn reached_appears(block: Block, count: Int) {
       and appears_at(block.bytes, number_bytes(object.frame), at)
       and appears_at(block.bytes, number_bytes(object.slot), at + number_bytes(object.frame).size)
       and appears_at(block.bytes, slot_bytes(task, object, slot.saving), at + name_size(object))
-      and reached_at(block, count + 1)
+      and alone_at(block, count + 1)
         == at + name_size(object) + slot_bytes(task, object, slot.saving).size
   }
 
-  if reached.get(count) is some(object) {
+  if kept_alone.get(count) is some(object) {
     frame_is_planned(block.contents, object.frame)
     piece_appears(
       block.bytes,
-      reached,
-      each => reached_bytes(task, plans, each),
-      block.contents.reached_at(),
+      kept_alone,
+      each => alone_bytes(task, plans, each),
+      block.contents.alone_at(),
       count,
     )
   }

@@ -1,18 +1,20 @@
 // Lemmas about what a task needs.
 part of task
 
-pub spec fn Task.is_kept(self, reached: [Object], object: Object) -> Bool {
-  @slot(object).is_always_in_use() or reached.has(object)
+pub spec fn Task.is_kept(self, kept_alone: [Object], object: Object) -> Bool {
+  @slot(object).is_always_in_use() or kept_alone.has(object)
 }
 
 // Each live object is kept, and so is whatever a kept one links to.
-pub spec fn Task.is_closed(self, reached: [Object], scope: Scope) -> Bool {
+pub spec fn Task.is_closed(self, kept_alone: [Object], scope: Scope) -> Bool {
   (every object: Object {
-    if @slot(object).is_live { @is_kept(reached, object) }
+    if @slot(object).is_live { @is_kept(kept_alone, object) }
   })
     and every owner: Object {
       every object: Object {
-        if @is_kept(reached, owner) and @links(owner, object, scope) { @is_kept(reached, object) }
+        if @is_kept(kept_alone, owner) and @links(owner, object, scope) {
+          @is_kept(kept_alone, object)
+        }
       }
     }
 }
@@ -86,35 +88,37 @@ pub proof fn only_pointers_keep_dead_arrays(task: Task, array: Object) {
   prove every owner: Object { task.length_slot(owner) != array }
 }
 
-pub proof fn closed_has_needed(task: Task, reached: [Object], scope: Scope) {
-  require task.is_closed(reached, scope)
+pub proof fn closed_has_needed(task: Task, kept_alone: [Object], scope: Scope) {
+  require task.is_closed(kept_alone, scope)
   claim every object: Object {
-    if task.needs(object, scope) { task.is_kept(reached, object) }
+    if task.needs(object, scope) { task.is_kept(kept_alone, object) }
   }
 
   prove every chain: Chain {
     every object: Object {
-      if task.is_chain_to(chain, object, scope) { task.is_kept(reached, object) }
+      if task.is_chain_to(chain, object, scope) { task.is_kept(kept_alone, object) }
     }
   } by {
-    closed_has_chain(task, reached, chain, object, scope, chain.objects.size - 1)
+    closed_has_chain(task, kept_alone, chain, object, scope, chain.objects.size - 1)
   }
 }
 
 proof fn closed_has_chain(
   task: Task,
-  reached: [Object],
+  kept_alone: [Object],
   chain: Chain,
   end: Object,
   scope: Scope,
   at: Int,
 ) {
-  require task.is_closed(reached, scope) and task.is_chain_to(chain, end, scope)
+  require task.is_closed(kept_alone, scope) and task.is_chain_to(chain, end, scope)
   require 0 <= at < chain.objects.size
   decreases at
-  claim task.is_kept(reached, chain.objects[at])
+  claim task.is_kept(kept_alone, chain.objects[at])
 
-  if at > 0 { closed_has_chain(task, reached, chain, end, scope, at - 1) }
+  if at > 0 {
+    closed_has_chain(task, kept_alone, chain, end, scope, at - 1)
+  }
 }
 
 // What's needed beyond doubt is still needed in the wider scope.
