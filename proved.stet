@@ -374,7 +374,7 @@ proof fn one_frame_is_moved(task: Task, moved: Task, overwritten: [u8]) {
     owner = Object { frame: 0, slot: i }
     held = Pointer { target: task.target(owner, at), is_cursor: false }
     low_bits_are_address(task.word(0, at), slot)
-    prove task.has_pointer(owner, at, false)
+    prove task.has_pointer(owner, at, is_cursor: false)
     targets_are_needed(task, held, :even_in_doubt)
     prove moved.has_repaired(task, held, moved.target(owner, at))
     prove moved.flags(owner, at) == task.flags(owner, at) and identical(moved.slot(owner), slot)
@@ -472,7 +472,7 @@ proof fn dead_arrays_are_dropped(task: Task, moved: Task, overwritten: [u8]) {
   if not has_own_address(slots, task.stack, task.address) {
     prove every owner: Object {
       every pointer: Pointer {
-        not (task.holds(owner, pointer) and task.points_to_any(pointer))
+        not (task.stores_pointer(owner, pointer) and task.points_to_any(pointer))
       }
     } by {
       pointer_is_own_address(task, moved, overwritten, owner, pointer)
@@ -494,7 +494,7 @@ proof fn pointer_is_own_address(
   pointer: Pointer,
 ) {
   require is_one_frame_move(task, moved, overwritten)
-  require task.holds(owner, pointer) and task.points_to_any(pointer)
+  require task.stores_pointer(owner, pointer) and task.points_to_any(pointer)
   claim has_own_address(task.layouts[0].slots, task.stack, task.address)
 
   prove task.has(owner) and owner.frame == 0 and task.is_frame_well_placed(0)

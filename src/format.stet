@@ -173,8 +173,8 @@ pub spec fn field_bytes(task: Task, frame: Int, base: Int, field: Field) -> List
 pub spec fn saved_pointer(task: Task, pointer: Pointer) -> List<u8> {
   opaque
   if task.points_to_any(pointer) {
-    pointer_bytes(u64.wrap(pointer.target - task.origin()), true)
+    pointer_bytes(u64.wrap(pointer.target - task.origin()), is_relative: true)
   } else {
-    pointer_bytes(u64.wrap(pointer.target), false)
+    pointer_bytes(u64.wrap(pointer.target), is_relative: false)
   }
 }

@@ -5,9 +5,9 @@ import ./block { Block, Frame, Header, Room, add_to_hash, put_header }
 import ./coding { put_flags, put_number, put_pointer }
 import ./format {
   Contents, all_live_bytes, case_index, case_is_planned, end_before, field_bytes, is_plan_of_fixed,
-  item_holds, plan_has_pointers, first_items_bytes, hash_of, header_bytes, item_bytes, items_bytes,
-  live_bytes, part_bytes, place_bytes, places_bytes, plain_items_have_no_pointers, pointer_in,
-  alone_bytes, run_bytes, saved_pointer, slot_bytes,
+  item_stores_pointer, plan_has_pointers, first_items_bytes, hash_of, header_bytes, item_bytes,
+  items_bytes, live_bytes, part_bytes, place_bytes, places_bytes, plain_items_have_no_pointers,
+  pointer_in, alone_bytes, run_bytes, saved_pointer, slot_bytes,
 }
 import ./items { ItemPlan, load_unsigned, saves_item }
 import ./layout { fits, has_sound_lengths }
@@ -594,11 +594,11 @@ inline fn Workspace.save_pointer(edit self, source: Source, at: Int, target: u64
   distance = target -% source.address
   size = u64(source.stack.size)
   if distance <= size and @follow(source, Int(distance), is_cursor) {
-    put_pointer(edit @out, target - source.origin, true)
+    put_pointer(edit @out, target - source.origin, is_relative: true)
   } else if distance < size and @scope is :beyond_doubt {
     fail :stray_pointer(StrayPointer { stored_at: source.address + u64(at), target })
   } else {
-    put_pointer(edit @out, target, false)
+    put_pointer(edit @out, target, is_relative: false)
   }
 }
 

@@ -1,5 +1,5 @@
 // The plan for a slot whose frame says how much of it is in use.
-import ./layout { Case, Length, Slot, Tag, end_of, fits, is_listed, max_flag_bits, words_fit }
+import ./layout { Case, Length, Slot, Tag, end_of, fits, is_listed, max_flag_bits, pointers_fit }
 import ./plan { Plan }
 
 // What to save of an item whose tag has this value. Its offsets count from the start of the item.
@@ -85,7 +85,7 @@ pub fn ItemPlan.new(slot: Slot, listed_at: Size) -> ItemPlan {
 
 // The plan for an item's first `size` bytes.
 fn plan_of(size: Size, pointers: [Size], cursors: [Size], flag_bits: Size) -> Plan {
-  proved require words_fit(pointers + cursors, size) and flag_bits <= max_flag_bits
+  proved require pointers_fit(pointers + cursors, size) and flag_bits <= max_flag_bits
   claim result.is_disjoint(size) and every at: Int { result.covers(at) == (0 <= at < size) }
   claim every field in result.pointers { field.flag_bits == flag_bits }
   claim every at: Int {

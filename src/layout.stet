@@ -107,9 +107,16 @@ pub spec fn Slot.is_dead_array(self) -> Bool { @length is not none and not @is_l
 
 // What a slot says of the byte that's `at` this distance from the start of its frame, leaving aside
 // any length or tag.
-pub spec fn Slot.holds(self, at: Int) -> Bool { @offset <= at < end_of(self) }
+pub spec fn Slot.has_byte(self, at: Int) -> Bool { @offset <= at < end_of(self) }
 
-pub spec fn Slot.has_pointer(self, at: Int, is_cursor: Bool) -> Bool {
+// There are three ways to ask whether a pointer starts at a byte:
+//   - `Slot.declares_pointer` goes by the layout alone, and counts every item but no tag's cases.
+//     It's for plans of fixed slots, and for where a length may be.
+//   - `Slot.item_has_pointer` is about one item, given its tag. It's for plans of items.
+//   - `Task.has_pointer` reads the length and the tags in a task's stack, so it finds just the
+//     pointers that are in use. Use that one in any claim about a freeze or a thaw.
+// For a fixed slot, the first and the last agree, as `fixed_slot_is_whole` shows.
+pub spec fn Slot.declares_pointer(self, at: Int, is_cursor: Bool) -> Bool {
   any item in 0..@count {
     any offset in (if is_cursor { @cursors } else { @pointers }) {
       at == @offset + item * @size + offset
@@ -119,8 +126,8 @@ pub spec fn Slot.has_pointer(self, at: Int, is_cursor: Bool) -> Bool {
 
 // The byte is in the slot, and isn't part of a pointer.
 pub spec fn Slot.has_plain_byte(self, at: Int) -> Bool {
-  @holds(at) and every start in at - 7..=at {
-    not @has_pointer(start, false) and not @has_pointer(start, true)
+  @has_byte(at) and every start in at - 7..=at {
+    not @declares_pointer(start, is_cursor: false) and not @declares_pointer(start, is_cursor: true)
   }
 }
 
@@ -184,7 +191,7 @@ pub spec fn length_slot_of(layout: Layout, index: Int) -> Int {
   opaque
   slot = layout.slots.get(index) else return index
   length = slot.length else return index
-  layout.slots.find_where(other => other.holds(length.offset)) else index
+  layout.slots.find_where(other => other.has_byte(length.offset)) else index
 }
 
 // Each slot is inside the frame, each pointer is inside its item, and no two slots or pointers
@@ -207,15 +214,15 @@ pub spec fn has_sound_lengths(layout: Layout) -> Bool {
 }
 
 pub spec fn Length.fits(self, layout: Layout) -> Bool {
-  @width is 1 | 2 | 4 | 8 and any slot in layout.slots { slot.can_hold(self) }
+  @width is 1 | 2 | 4 | 8 and any slot in layout.slots { slot.can_store_length(self) }
 }
 
 // The slot has no length or tag, so it isn't the length's own array.
-pub spec fn Slot.can_hold(self, length: Length) -> Bool {
+pub spec fn Slot.can_store_length(self, length: Length) -> Bool {
   opaque
 
   claim if result and length.width > 0 {
-    @holds(length.offset) and @holds(length.offset + length.width - 1)
+    @has_byte(length.offset) and @has_byte(length.offset + length.width - 1)
   }
 
   @length is none
@@ -228,7 +235,7 @@ pub spec fn end_of(slot: Slot) -> Int { slot.offset + slot.size * slot.count }
 pub spec fn fits(slot: Slot, frame_size: Int) -> Bool {
   slot.offset < end_of(slot) <= frame_size
     and slot.flag_bits <= 16
-    and words_fit(slot.pointers + slot.cursors, slot.size)
+    and pointers_fit(slot.pointers + slot.cursors, slot.size)
     and if slot.tag is some(tag) {
       slot.pointers.is_empty() and slot.cursors.is_empty() and tag.fits(slot.size)
     }
@@ -248,13 +255,13 @@ pub spec fn Tag.fits(self, item_size: Int) -> Bool {
 pub spec fn Case.fits(self, tag: Tag, item_size: Int) -> Bool {
   @value < 1 << (8 * tag.width)
     and @size <= item_size
-    and words_fit(@pointers + @cursors, @size)
+    and pointers_fit(@pointers + @cursors, @size)
     and every offset in @pointers + @cursors {
       offset + 8 <= tag.offset or tag.offset + tag.width <= offset
     }
 }
 
-pub spec fn words_fit(offsets: [Size], item_size: Int) -> Bool {
+pub spec fn pointers_fit(offsets: [Size], item_size: Int) -> Bool {
   (every offset in offsets { offset + 8 <= item_size }) and every i, a in offsets {
     every j, b in offsets { i == j or a + 8 <= b or b + 8 <= a }
   }
@@ -284,38 +291,38 @@ pub fn check(layout: Layout) fails BadLayout {
   }
 
   // One slot may hold any number of lengths, so its pointers are sorted just once for them all.
-  words = layout.slots.map(slot => slot.sorted_words())
+  offsets = layout.slots.map(slot => slot.pointer_offsets())
   for index, slot in layout.slots {
     invariant every i in 0..index {
       if layout.slots[i].length is some(length) { length.fits(layout) }
     }
 
-    if slot.length is some(length) { check_length(length, index, layout, order, words) }
+    if slot.length is some(length) { check_length(length, index, layout, order, offsets) }
   }
 }
 
 // The offsets of an item's pointers and cursors, from the lowest up.
-fn Slot.sorted_words(self) -> List<Size> {
-  claim are_words_of(result, self)
+fn Slot.pointer_offsets(self) -> List<Size> {
+  claim are_pointer_offsets_of(result, self)
 
   (@pointers + @cursors).sorted()
 }
 
-spec fn are_words_of(words: [Size], slot: Slot) -> Bool {
+spec fn are_pointer_offsets_of(offsets: [Size], slot: Slot) -> Bool {
   opaque
-  (every offset in words { (slot.pointers + slot.cursors).has(offset) })
-    and (every offset in slot.pointers + slot.cursors { words.has(offset) })
-    and every j, offset in words {
-      every i in 0..j { words[i] <= offset }
+  (every offset in offsets { (slot.pointers + slot.cursors).has(offset) })
+    and (every offset in slot.pointers + slot.cursors { offsets.has(offset) })
+    and every j, offset in offsets {
+      every i in 0..j { offsets[i] <= offset }
     }
 }
 
-// `order` has the positions of the layout's slots, from the lowest offset up, and `words` has each
-// slot's `sorted_words`.
-fn check_length(length: Length, index: Size, layout: Layout, order: [Int], words: [List<Size>])
+// `order` has the positions of the layout's slots, from the lowest offset up, and `offsets` has
+// each slot's `pointer_offsets`.
+fn check_length(length: Length, index: Size, layout: Layout, order: [Int], offsets: [List<Size>])
     fails BadLayout {
-  proved require words.size == layout.slots.size
-    and every i, slot in layout.slots { are_words_of(words[i], slot) }
+  proved require offsets.size == layout.slots.size
+    and every i, slot in layout.slots { are_pointer_offsets_of(offsets[i], slot) }
   proved require every slot in layout.slots { fits(slot, layout.size) }
   proved require every i in 0..layout.slots.size { order.has(i) }
   proved require (every i in order { 0 <= i < layout.slots.size }) and every b in 0..order.size {
@@ -330,35 +337,39 @@ fn check_length(length: Length, index: Size, layout: Layout, order: [Int], words
 
   below = order.partition_point(i => layout.slots[i].end() <= length.offset)
   holder = order.get(below) else fail :length_misplaced(index)
-  if not layout.slots[holder].has_room_for(length, words[holder]) { fail :length_misplaced(index) }
+  if not layout.slots[holder].accepts_length(length, offsets[holder]) {
+    fail :length_misplaced(index)
+  }
 }
 
-fn Slot.has_room_for(self, length: Length, words: [Size]) -> Bool {
-  proved require fits(self, end_of(self)) and are_words_of(words, self)
-  claim result == @can_hold(length)
+fn Slot.accepts_length(self, length: Length, offsets: [Size]) -> Bool {
+  proved require fits(self, end_of(self)) and are_pointer_offsets_of(offsets, self)
+  claim result == @can_store_length(length)
 
   @is_fixed()
-    and every at in length.offset..length.offset + length.width { @is_plain_at(at, words) }
+    and every at in length.offset..length.offset + length.width { @is_plain_at(at, offsets) }
 }
 
-fn Slot.is_plain_at(self, at: Int, words: [Size]) -> Bool {
-  proved require fits(self, end_of(self)) and are_words_of(words, self)
+fn Slot.is_plain_at(self, at: Int, offsets: [Size]) -> Bool {
+  proved require fits(self, end_of(self)) and are_pointer_offsets_of(offsets, self)
   claim result == @has_plain_byte(at)
 
   if not @offset <= at < @end() { return false }
   in_item = (at - @offset) % @size
   proof pointers_repeat(self, at, in_item)
-  below = words.partition_point(offset => offset + pointer_size <= in_item)
-  below == words.size or in_item < words[below]
+  below = offsets.partition_point(offset => offset + pointer_size <= in_item)
+  below == offsets.size or in_item < offsets[below]
 }
 
 // A byte is in one of the slot's pointers just if its place in its item is.
 proof fn pointers_repeat(slot: Slot, at: Int, in_item: Int) {
-  spec words = slot.pointers + slot.cursors
+  spec offsets = slot.pointers + slot.cursors
 
-  require fits(slot, end_of(slot)) and slot.holds(at) and in_item == (at - slot.offset) % slot.size
+  require fits(slot, end_of(slot))
+    and slot.has_byte(at)
+    and in_item == (at - slot.offset) % slot.size
 
-  claim slot.has_plain_byte(at) == every offset in words { not offset <= in_item < offset + 8 }
+  claim slot.has_plain_byte(at) == every offset in offsets { not offset <= in_item < offset + 8 }
 
   item = (at - slot.offset) / slot.size
   item_has_pointers(slot, item)
@@ -366,8 +377,13 @@ proof fn pointers_repeat(slot: Slot, at: Int, in_item: Int) {
 
 proof fn item_has_pointers(slot: Slot, item: Int) {
   require 0 <= item < slot.count
-  claim every offset in slot.pointers { slot.has_pointer(slot.item_start(item) + offset, false) }
-  claim every offset in slot.cursors { slot.has_pointer(slot.item_start(item) + offset, true) }
+  claim every offset in slot.pointers {
+    slot.declares_pointer(slot.item_start(item) + offset, is_cursor: false)
+  }
+
+  claim every offset in slot.cursors {
+    slot.declares_pointer(slot.item_start(item) + offset, is_cursor: true)
+  }
 }
 
 fn check_slot(slot: Slot, index: Size, frame_size: Size) fails BadLayout {
@@ -377,13 +393,13 @@ fn check_slot(slot: Slot, index: Size, frame_size: Size) fails BadLayout {
   if i128(slot.size) * slot.count > frame_size - slot.offset { fail :slot_outside_frame(index) }
   if slot.flag_bits > max_flag_bits { fail :too_many_flag_bits(index) }
 
-  words = slot.pointers + slot.cursors
+  offsets = slot.pointers + slot.cursors
   if slot.tag is some(tag) {
-    if not words.is_empty() { fail :pointers_beside_cases(index) }
+    if not offsets.is_empty() { fail :pointers_beside_cases(index) }
     check_tag(tag, index, slot.size)
   }
 
-  check_words(words, index, slot.size, if_outside: :pointer_outside_item(index))
+  check_pointers(offsets, index, slot.size, if_outside: :pointer_outside_item(index))
 }
 
 fn check_tag(tag: Tag, index: Size, item_size: Size) fails BadLayout {
@@ -417,23 +433,23 @@ fn check_case(case: Case, tag: Tag, index: Size, item_size: Size) fails BadLayou
   if case.value > u64.max_value() >> (64 - 8 * tag.width) { fail :case_value_too_large(index) }
   if case.size > item_size { fail :case_larger_than_item(index) }
 
-  words = case.pointers + case.cursors
-  check_words(words, index, case.size, if_outside: :pointer_outside_case(index))
-  if words.any(offset => tag.offset - pointer_size < offset < tag.offset + tag.width) {
+  offsets = case.pointers + case.cursors
+  check_pointers(offsets, index, case.size, if_outside: :pointer_outside_case(index))
+  if offsets.any(offset => tag.offset - pointer_size < offset < tag.offset + tag.width) {
     fail :pointer_overlaps_tag(index)
   }
 }
 
 // Fails unless the pointers at these offsets are apart, and within `size` bytes.
-fn check_words(words: [Size], index: Size, size: Size, if_outside: BadLayout) fails BadLayout {
-  claim succeeds == words_fit(words, size)
+fn check_pointers(offsets: [Size], index: Size, size: Size, if_outside: BadLayout) fails BadLayout {
+  claim succeeds == pointers_fit(offsets, size)
 
   var previous_end = 0
-  offsets = words.sorted()
-  for done, offset in offsets {
-    invariant previous_end == if done == 0 { 0 } else { offsets[done - 1] + 8 }
+  sorted = offsets.sorted()
+  for done, offset in sorted {
+    invariant previous_end == if done == 0 { 0 } else { sorted[done - 1] + 8 }
     invariant every b in 0..done {
-      offsets[b] + 8 <= size and every a in 0..b { offsets[a] + 8 <= offsets[b] }
+      sorted[b] + 8 <= size and every a in 0..b { sorted[a] + 8 <= sorted[b] }
     }
 
     if offset + pointer_size > size { fail if_outside }

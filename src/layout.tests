@@ -142,8 +142,8 @@ test "a case's pointers and cursors stay in its bytes, off the tag and apart" {
 
 test "a slot with a tag has no pointers of its own, and holds no length" {
   tagged = Slot { ..slot_at(0, 24), tag: Tag { offset: 0, width: 1, cases: [empty_case] } }
-  with_words = each(Slot { ..tagged, pointers: [8] }, Slot { ..tagged, cursors: [8] })
-  expect check_slots([with_words]) fails :pointers_beside_cases(0)
+  with_pointers = each(Slot { ..tagged, pointers: [8] }, Slot { ..tagged, cursors: [8] })
+  expect check_slots([with_pointers]) fails :pointers_beside_cases(0)
   expect check_slots([tagged, array_with(each(0, 8), 1)]) fails :length_misplaced(1)
 }
 

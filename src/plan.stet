@@ -33,7 +33,7 @@ pub spec fn Plan.has_flag_bits_of(self, layout: Layout) -> Bool {
   opaque
   every field in @pointers {
     any slot in layout.slots {
-      slot.holds(field.offset) and field.flag_bits == slot.flag_bits
+      slot.has_byte(field.offset) and field.flag_bits == slot.flag_bits
     }
   }
 }
@@ -68,12 +68,13 @@ pub spec fn Plan.saves(self, layout: Layout, alone: Int?) -> Bool {
   @is_disjoint(layout.size)
     and @has_flag_bits_of(layout)
     and (every at: Int {
-      @covers(at) == any i, slot in layout.slots { is_in_part(layout, alone, i) and slot.holds(at) }
+      @covers(at)
+        == any i, slot in layout.slots { is_in_part(layout, alone, i) and slot.has_byte(at) }
     })
     and every at: Int {
       every is_cursor: Bool {
         @has_pointer(at, is_cursor) == any i, slot in layout.slots {
-          is_in_part(layout, alone, i) and slot.has_pointer(at, is_cursor)
+          is_in_part(layout, alone, i) and slot.declares_pointer(at, is_cursor)
         }
       }
     }
@@ -250,13 +251,13 @@ fn live_plan(layout: Layout) -> Plan {
     invariant plan.has_flag_bits_of(layout)
     invariant every at: Int {
       plan.covers(at)
-        == any i in 0..done { is_in_part(layout, none, i) and layout.slots[i].holds(at) }
+        == any i in 0..done { is_in_part(layout, none, i) and layout.slots[i].has_byte(at) }
     }
 
     invariant every at: Int {
       every is_cursor: Bool {
         plan.has_pointer(at, is_cursor) == any i in 0..done {
-          is_in_part(layout, none, i) and layout.slots[i].has_pointer(at, is_cursor)
+          is_in_part(layout, none, i) and layout.slots[i].declares_pointer(at, is_cursor)
         }
       }
     }
@@ -365,7 +366,7 @@ fn cell_shift_for(frame_size: Size, slot_count: Size) -> Int {
 pub inline fn FramePlan.slot_at(self, offset: Int) -> Size? {
   claim if result is some(found) { found < @slots.size }
   claim every i, slot in @layout.slots {
-    slot.holds(offset) == (result is some(found) and found == i)
+    slot.has_byte(offset) == (result is some(found) and found == i)
   }
 
   // It's nearly always the cell's first slot, but a large cell can hold any number of them.
@@ -397,16 +398,17 @@ pub inline fn FramePlan.dead_arrays_with(self, slot: Size) -> [Size] {
 pub fn Plan.add_slot(edit self, slot: Slot) {
   proved require fits(slot, end_of(slot)) and @is_disjoint(slot.offset)
   claim @is_disjoint(end_of(slot))
-  claim every at: Int { @covers(at) == ((old self).covers(at) or slot.holds(at)) }
+  claim every at: Int { @covers(at) == ((old self).covers(at) or slot.has_byte(at)) }
   claim every at: Int {
     every is_cursor: Bool {
       @has_pointer(at, is_cursor)
-        == ((old self).has_pointer(at, is_cursor) or slot.has_pointer(at, is_cursor))
+        == ((old self).has_pointer(at, is_cursor) or slot.declares_pointer(at, is_cursor))
     }
   }
 
   claim every field in @pointers {
-    (old @pointers).has(field) or (slot.holds(field.offset) and field.flag_bits == slot.flag_bits)
+    (old @pointers).has(field)
+      or (slot.has_byte(field.offset) and field.flag_bits == slot.flag_bits)
   }
 
   var start = slot.offset
@@ -424,13 +426,13 @@ pub fn Plan.add_slot(edit self, slot: Slot) {
         every is_cursor: Bool {
           @has_pointer(at, is_cursor)
             == ((old self).has_pointer(at, is_cursor)
-              or Slot { ..slot, count: item }.has_pointer(at, is_cursor))
+              or Slot { ..slot, count: item }.declares_pointer(at, is_cursor))
         }
       }
 
       invariant every field in @pointers {
         (old @pointers).has(field)
-          or (slot.holds(field.offset) and field.flag_bits == slot.flag_bits)
+          or (slot.has_byte(field.offset) and field.flag_bits == slot.flag_bits)
       }
 
       @add_item(slot.offset + item * slot.size, fields, edit start)
@@ -452,11 +454,11 @@ fn fields_of(slot: Slot) -> List<Field> {
       and field.flag_bits == slot.flag_bits
   }
 
-  claim every offset in slot.pointers { result.has(field_of(slot, offset, false)) }
-  claim every offset in slot.cursors { result.has(field_of(slot, offset, true)) }
+  claim every offset in slot.pointers { result.has(field_of(slot, offset, is_cursor: false)) }
+  claim every offset in slot.cursors { result.has(field_of(slot, offset, is_cursor: true)) }
 
-  var fields = slot.pointers.map(offset => field_of(slot, offset, false))
-  fields.append(slot.cursors.map(offset => field_of(slot, offset, true)))
+  var fields = slot.pointers.map(offset => field_of(slot, offset, is_cursor: false))
+  fields.append(slot.cursors.map(offset => field_of(slot, offset, is_cursor: true)))
   fields.sort_by(field => field.offset)
   fields
 }

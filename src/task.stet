@@ -163,6 +163,7 @@ pub spec fn Task.is_in_use(self, object: Object, at: Int) -> Bool {
   }
 }
 
+// A pointer in use starts there. `Slot.declares_pointer` says how this differs from a slot's view.
 pub spec fn Task.has_pointer(self, object: Object, at: Int, is_cursor: Bool) -> Bool {
   opaque
   slot = @slot(object)
@@ -174,13 +175,15 @@ pub spec fn Task.has_pointer(self, object: Object, at: Int, is_cursor: Bool) -> 
 // The byte is in use, and isn't part of a pointer.
 pub spec fn Task.has_plain_byte(self, object: Object, at: Int) -> Bool {
   @is_in_use(object, at) and every start in at - 7..=at {
-    not @has_pointer(object, start, false) and not @has_pointer(object, start, true)
+    not @has_pointer(object, start, is_cursor: false)
+      and not @has_pointer(object, start, is_cursor: true)
   }
 }
 
 // ## What's needed
 
-pub spec fn Task.holds(self, owner: Object, pointer: Pointer) -> Bool {
+// One of the owner's pointers in use, wherever it is, has this value.
+pub spec fn Task.stores_pointer(self, owner: Object, pointer: Pointer) -> Bool {
   any at: Int {
     @has_pointer(owner, at, pointer.is_cursor) and @target(owner, at) == pointer.target
   }
@@ -242,12 +245,13 @@ pub spec fn Task.reaches(self, pointer: Pointer, object: Object, scope: Scope) -
 
 // An array keeps its length's slot, but only a pointer keeps an array.
 pub spec fn Task.links(self, owner: Object, object: Object, scope: Scope) -> Bool {
-  object == @length_slot(owner)
-    or any pointer: Pointer { @holds(owner, pointer) and @reaches(pointer, object, scope) }
+  object == @length_slot(owner) or any pointer: Pointer {
+    @stores_pointer(owner, pointer) and @reaches(pointer, object, scope)
+  }
 }
 
 pub spec fn Task.uses(self, pointer: Pointer, scope: Scope) -> Bool {
-  any owner: Object { @needs(owner, scope) and @holds(owner, pointer) }
+  any owner: Object { @needs(owner, scope) and @stores_pointer(owner, pointer) }
 }
 
 // It leads into the stack, but to no object.

@@ -19,8 +19,8 @@ data Shape {
 // a union. The slots and their pointers are listed in no order.
 fn Shape.layout(self, long: Size, record_count: Size, is_live: Bool) -> Layout {
   var rng = random.new(1)
-  pointers = words(edit rng, if @pointers { long } else { 1 }, first: 0)
-  cursors = words(edit rng, if @cursors { long } else { 1 }, first: 8)
+  pointers = shuffled_offsets(edit rng, if @pointers { long } else { 1 }, first: 0)
+  cursors = shuffled_offsets(edit rng, if @cursors { long } else { 1 }, first: 8)
   var slots: List<Slot> = [
     Slot { offset: 0, size: 24 * long, count: record_count, pointers, cursors, is_live },
   ]
@@ -32,7 +32,7 @@ fn Shape.layout(self, long: Size, record_count: Size, is_live: Bool) -> Layout {
 
   var cases =
     List.filled_by(if @cases { long } else { 1 }, i => Case { value: u64(i), size: 24 * long })
-  cases[0].pointers = words(edit rng, if @case_pointers { long } else { 1 }, first: 8)
+  cases[0].pointers = shuffled_offsets(edit rng, if @case_pointers { long } else { 1 }, first: 8)
   rng.shuffle(edit cases)
   tag = Tag { offset: 0, width: 4, cases }
   slots.push(Slot { offset: end_of(slots), size: 24 * long, count: long, tag, is_live })
@@ -48,7 +48,7 @@ fn Shape.layout(self, long: Size, record_count: Size, is_live: Bool) -> Layout {
 
 fn end_of(slots: [Slot]) -> Size { slots[slots.size - 1].end() }
 
-fn words(edit rng: random.Rng, count: Size, first: Size) -> List<Size> {
+fn shuffled_offsets(edit rng: random.Rng, count: Size, first: Size) -> List<Size> {
   var offsets: List<Size> = List.filled_by(count, i => first + 24 * i)
   rng.shuffle(edit offsets)
   offsets

@@ -135,7 +135,7 @@ proof fn item_is_used(task: Task, object: Object, item: Int, plan: Plan, scope: 
   item_decides(task, object, item)
   prove plan.is_disjoint(slot.size)
   prove every field in plan.pointers {
-    task.holds(object, pointer_in(task, object.frame, base, field))
+    task.stores_pointer(object, pointer_in(task, object.frame, base, field))
   } by {
     prove plan.has_pointer(field.offset, field.is_cursor)
     prove task.has_pointer(object, base + field.offset, field.is_cursor)

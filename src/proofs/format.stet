@@ -99,7 +99,7 @@ pub proof fn fields_have_flag_bits(layout: Layout, plan: Plan, alone: Int?) {
   require is_in_order(layout) and plan.saves(layout, alone)
   claim every field in plan.pointers {
     every slot in layout.slots {
-      if slot.has_pointer(field.offset, field.is_cursor) { field.flag_bits == slot.flag_bits }
+      if slot.declares_pointer(field.offset, field.is_cursor) { field.flag_bits == slot.flag_bits }
     }
   }
 }
@@ -118,7 +118,7 @@ pub proof fn plan_has_pointers(task: Task, frame: Int, plan: Plan, alone: Int?) 
   claim every field in plan.pointers {
     any slot in 0..layout.slots.size {
       is_in_part(layout, alone, slot)
-        and task.holds(Object { frame, slot }, pointer_in(task, frame, 0, field))
+        and task.stores_pointer(Object { frame, slot }, pointer_in(task, frame, 0, field))
         and field.flag_bits == layout.slots[slot].flag_bits
     }
   }
@@ -127,7 +127,7 @@ pub proof fn plan_has_pointers(task: Task, frame: Int, plan: Plan, alone: Int?) 
     every pointer: Pointer {
       if owner.frame == frame
           and is_in_part(layout, alone, owner.slot)
-          and task.holds(owner, pointer) {
+          and task.stores_pointer(owner, pointer) {
         any field in plan.pointers {
           pointer_in(task, frame, 0, field) == pointer
             and field.flag_bits == task.slot(owner).flag_bits
@@ -141,15 +141,15 @@ pub proof fn plan_has_pointers(task: Task, frame: Int, plan: Plan, alone: Int?) 
   prove every field in plan.pointers {
     any slot in 0..layout.slots.size {
       is_in_part(layout, alone, slot)
-        and layout.slots[slot].has_pointer(field.offset, field.is_cursor)
+        and layout.slots[slot].declares_pointer(field.offset, field.is_cursor)
     }
   }
 
   prove every field in plan.pointers {
     every slot in 0..layout.slots.size {
       if is_in_part(layout, alone, slot)
-          and layout.slots[slot].has_pointer(field.offset, field.is_cursor) {
-        task.holds(Object { frame, slot }, pointer_in(task, frame, 0, field))
+          and layout.slots[slot].declares_pointer(field.offset, field.is_cursor) {
+        task.stores_pointer(Object { frame, slot }, pointer_in(task, frame, 0, field))
           and field.flag_bits == layout.slots[slot].flag_bits
       }
     }
@@ -164,7 +164,7 @@ proof fn pointer_is_planned(task: Task, plan: Plan, alone: Int?, owner: Object, 
   spec layout = task.layout(owner.frame)
 
   require is_plan_of_fixed(task, owner.frame, plan, alone)
-  require is_in_part(layout, alone, owner.slot) and task.holds(owner, pointer)
+  require is_in_part(layout, alone, owner.slot) and task.stores_pointer(owner, pointer)
 
   claim any field in plan.pointers {
     pointer_in(task, owner.frame, 0, field) == pointer
@@ -186,7 +186,7 @@ proof fn pointer_is_planned(task: Task, plan: Plan, alone: Int?, owner: Object, 
   }
 }
 
-pub spec fn item_holds(task: Task, owner: Object, item: Int, pointer: Pointer) -> Bool {
+pub spec fn item_stores_pointer(task: Task, owner: Object, item: Int, pointer: Pointer) -> Bool {
   opaque
   slot = task.slot(owner)
   any at in 0..slot.size {

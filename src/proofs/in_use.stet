@@ -81,10 +81,10 @@ pub proof fn fixed_slot_is_whole(task: Task, object: Object) {
   require fits(slot, end_of(slot)) and slot.is_fixed()
 
   claim not task.is_faulty(object)
-  claim every at: Int { task.is_in_use(object, at) == slot.holds(at) }
+  claim every at: Int { task.is_in_use(object, at) == slot.has_byte(at) }
   claim every at: Int {
     every is_cursor: Bool {
-      task.has_pointer(object, at, is_cursor) == slot.has_pointer(at, is_cursor)
+      task.has_pointer(object, at, is_cursor) == slot.declares_pointer(at, is_cursor)
     }
   }
 
@@ -106,7 +106,7 @@ pub proof fn length_slot_is_sound(task: Task, array: Object) {
   claim task.length_slot(task.length_slot(array)) == task.length_slot(array)
   claim if task.slot(array).length is some(length) {
     every i, slot in layout.slots {
-      slot.holds(length.offset) == (i == task.length_slot(array).slot)
+      slot.has_byte(length.offset) == (i == task.length_slot(array).slot)
     }
   }
 }
@@ -127,7 +127,7 @@ pub proof fn length_is_kept(task: Task, array: Object) {
   if task.slot(array).length is some(length) {
     layout = task.layout(array.frame)
     prove length.fits(layout)
-    if layout.slots.find_where(slot => slot.can_hold(length)) is some(slot) {
+    if layout.slots.find_where(slot => slot.can_store_length(length)) is some(slot) {
       holder = Object { frame: array.frame, slot }
       length_slot_is_needed(task, array, :even_in_doubt)
       fixed_slot_is_whole(task, holder)

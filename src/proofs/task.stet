@@ -58,7 +58,7 @@ pub proof fn targets_are_needed(task: Task, pointer: Pointer, scope: Scope) {
   prove every owner: Object {
     every object: Object {
       if task.needs(owner, scope)
-          and task.holds(owner, pointer)
+          and task.stores_pointer(owner, pointer)
           and task.reaches(pointer, object, scope) {
         task.needs(object, scope)
       }
@@ -81,7 +81,7 @@ pub proof fn only_pointers_keep_dead_arrays(task: Task, array: Object) {
     and task.needs(array, :even_in_doubt)
   claim any owner: Object {
     any pointer: Pointer {
-      task.holds(owner, pointer) and task.reaches(pointer, array, :even_in_doubt)
+      task.stores_pointer(owner, pointer) and task.reaches(pointer, array, :even_in_doubt)
     }
   }
 

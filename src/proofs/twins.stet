@@ -159,7 +159,7 @@ proof fn link_is_alike(a: Task, b: Task, owner: Object, object: Object, scope: S
   }
 
   prove every pointer: Pointer {
-    if a.holds(owner, pointer) { b.holds(owner, pointer) }
+    if a.stores_pointer(owner, pointer) { b.stores_pointer(owner, pointer) }
   }
 }
 
