@@ -1,12 +1,11 @@
 // Laws about more than one call. This file is only here for its proofs.
 import ./src/coding { put_pointer, read_pointer }
-import ./src/layout { address_in, end_of, has_sound_lengths }
+import ./src/layout { address_in, end_of, has_sound_lengths, is_in_order }
 import ./src/task {
   matches_are_accepted_alike, twins_match, twins_come_back_alike, item_decides, length_is_kept,
   only_pointers_keep_dead_arrays, live_is_needed, targets_are_needed, untagged_items_are_whole,
   use_stays_inside,
 }
-import ./src/plan { is_in_order }
 import ./stackfreeze {
   BadLayout, Block, Frame, FreezeError, Freezer, Layout, Object, Pointer, Slot, Tag, Task,
   ThawError,

@@ -5,8 +5,8 @@ part proofs/format
 import ./block { add_to_hash, hash_keeps_difference }
 import ./coding { flags_bytes, number_bytes, pointer_bytes }
 import ./items { ItemPlan, saves_item }
-import ./layout { Layout, address_in }
-import ./plan { Field, FramePlan, Plan, Run, Saving, is_in_order, is_in_part, layouts_of }
+import ./layout { Layout, address_in, is_in_order }
+import ./plan { Field, FramePlan, Plan, Run, Saving, is_in_part, layouts_of }
 import ./task { Object, Pointer, Task, fixed_slot_is_whole }
 
 // A task, the plans that it was frozen by, and the objects that it keeps alone: those that

@@ -10,11 +10,8 @@ import ./format {
   pointer_in, alone_bytes, run_bytes, saved_pointer, slot_bytes,
 }
 import ./items { ItemPlan, load_unsigned, saves_item }
-import ./layout { fits, has_sound_lengths }
-import ./plan {
-  FramePlan, Plan, are_live_by_item, are_dead_arrays_of, is_in_order, is_in_part, layouts_of,
-  slots_are_few,
-}
+import ./layout { fits, has_sound_lengths, is_in_order, slots_are_few }
+import ./plan { FramePlan, Plan, are_live_by_item, are_dead_arrays_of, is_in_part, layouts_of }
 import ./stack_address {
   bad_stack_address_text, is_addressable, is_below_flags, masks_align, plans_give_flag_limit,
 }

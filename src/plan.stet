@@ -2,9 +2,10 @@
 import fnv
 import ./items { ItemPlan }
 import ./layout {
-  BadLayout, FlagBits, Layout, Slot, length_slot_of, check, has_sound_lengths, end_of, fits,
+  BadLayout, FlagBits, Layout, Slot, length_slot_of, is_in_order, has_sound_lengths, end_of, fits,
   is_sound, max_flag_bits, pointer_size,
 }
+import ./layout_check { check }
 
 // Bytes that hold no pointer, and are copied as they are.
 pub data Run { offset: Size, size: Size }
@@ -176,21 +177,6 @@ pub type FramePlan {
   claim is_index_of(@first_slots, @cell_shift, @slots, @size)
 
 pub spec fn layouts_of(plans: [FramePlan]) -> List<Layout> { plans.map(plan => plan.layout) }
-
-pub spec fn is_in_order(layout: Layout) -> Bool {
-  every j, slot in layout.slots {
-    fits(slot, layout.size) and every i in 0..j { end_of(layout.slots[i]) <= slot.offset }
-  }
-}
-
-// Each slot has a byte of its own.
-pub proof fn slots_are_few(layout: Layout, count: Int) {
-  require is_in_order(layout) and 0 <= count <= layout.slots.size
-  decreases count
-  claim count <= layout.size and (count == 0 or count <= end_of(layout.slots[count - 1]))
-
-  if count > 0 { slots_are_few(layout, count - 1) }
-}
 
 // The table covers the frame, and a search that starts from it skips no slot that it needs.
 spec fn is_index_of(first_slots: [u32], cell_shift: Int, slots: [PlannedSlot], size: Int) -> Bool {

@@ -5,9 +5,8 @@ part proofs/task, proofs/in_use, proofs/twins
 import ./block { Frame }
 import ./layout {
   Layout, Slot, address_in, address_limit, length_slot_of, end_of, fits, flags_in,
-  has_sound_lengths,
+  has_sound_lengths, is_in_order,
 }
-import ./plan { is_in_order }
 
 // A task at a waiting point: its stack, where that is, its frames, and the layouts that they name.
 pub spec data Task { layouts: List<Layout>, stack: List<u8>, address: Int, frames: List<Frame> }

@@ -11,7 +11,7 @@ import ./format {
   plain_items_have_no_pointers, slot_bytes,
 }
 import ./items { ItemPlan, saves_item }
-import ./plan { Field, FramePlan, Plan, Run, Saving, is_in_order, is_in_part }
+import ./plan { Field, FramePlan, Plan, Run, Saving, is_in_part }
 import ./stack_address {
   bad_stack_address_text, is_addressable, is_below_flags, masks_align, plans_give_flag_limit,
 }
@@ -19,7 +19,9 @@ import ./task {
   Object, Pointer, Task, fixed_slot_is_whole, item_decides, untagged_items_are_whole,
   use_stays_inside,
 }
-import ./layout { Slot, address_in, address_limit, fits, flags_in, flags_stay_apart, end_of }
+import ./layout {
+  Slot, address_in, address_limit, fits, flags_in, flags_stay_apart, end_of, is_in_order,
+}
 
 pub type ThawError =
   | bad_stack_address
