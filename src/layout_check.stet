@@ -1,12 +1,32 @@
 // Refuses a layout that gives a byte more than one meaning, and says why.
 import ./layout {
-  BadLayout, Case, Layout, Length, Slot, Tag, end_of, fits, is_sound, max_flag_bits, pointer_size,
-  pointers_fit,
+  BadLayout, Case, Layout, Length, Slot, Tag, end_of, fits, has_sound_lengths, is_in_order,
+  is_sound, is_unambiguous, max_flag_bits, pointer_size, pointers_fit,
+}
+
+// A layout whose slots each fit and are apart, with those slots in order of offset.
+pub type SortedLayout {
+  pub readonly layout: Layout,
+  // Each slot's position in the caller's list, which is what errors give.
+  pub readonly listed_at: List<Int>,
+  // One slot may hold any number of lengths, so its pointers are sorted just once for them all.
+  pointer_offsets: List<List<Size>>,
+}
+  claim is_in_order(@layout)
+  claim @pointer_offsets.size == @layout.slots.size
+    and every i, slot in @layout.slots { are_pointer_offsets_of(@pointer_offsets[i], slot) }
+
+// The layouts differ only in the order that they list their slots in.
+pub spec fn is_reordering(a: Layout, b: Layout) -> Bool {
+  a.size == b.size and a.alignment == b.alignment and is_permutation(a.slots, b.slots)
 }
 
 // Fails unless each byte of the frame has at most one meaning.
-pub fn check(layout: Layout) fails BadLayout {
+pub fn check(layout: Layout) -> SortedLayout fails BadLayout {
   claim succeeds == is_sound(layout)
+  claim if succeeds {
+    is_reordering(result.layout, layout) and has_sound_lengths(result.layout)
+  }
 
   if not layout.alignment.is_power_of_two() { fail :alignment_not_power_of_two }
   for index, slot in layout.slots {
@@ -14,6 +34,24 @@ pub fn check(layout: Layout) fails BadLayout {
 
     check_slot(slot, index, layout.size)
   }
+
+  sorted = SortedLayout.new(layout)
+  for index, slot in layout.slots {
+    invariant every i in 0..index {
+      if layout.slots[i].length is some(length) { length.fits(sorted.layout) }
+    }
+
+    if slot.length is some(length) { sorted.check_length(length, index) }
+  }
+
+  sorted
+}
+
+// Fails if two slots overlap.
+fn SortedLayout.new(layout: Layout) -> SortedLayout fails BadLayout {
+  proved require every slot in layout.slots { fits(slot, layout.size) }
+  claim succeeds == is_unambiguous(layout)
+  claim if succeeds { is_reordering(result.layout, layout) }
 
   order = layout.slots.sorted_indexes((a, b) => a.offset < b.offset)
   for i in 1..order.size {
@@ -27,15 +65,33 @@ pub fn check(layout: Layout) fails BadLayout {
     if layout.slots[lower].end() > layout.slots[upper].offset { fail :slots_overlap(lower, upper) }
   }
 
-  // One slot may hold any number of lengths, so its pointers are sorted just once for them all.
-  offsets = layout.slots.map(slot => pointer_offsets(slot))
-  for index, slot in layout.slots {
-    invariant every i in 0..index {
-      if layout.slots[i].length is some(length) { length.fits(layout) }
-    }
-
-    if slot.length is some(length) { check_length(length, index, layout, order, offsets) }
+  slots = order.map(i => layout.slots[i])
+  SortedLayout {
+    pointer_offsets: slots.map(slot => pointer_offsets(slot)),
+    layout: Layout { ..layout, slots },
+    listed_at: order,
   }
+}
+
+// Returns the position of the only slot that a length can be in, which is the first that ends after
+// its offset. If there's none, that's the number of slots.
+pub fn SortedLayout.slot_for(self, length: Length) -> Size {
+  claim every i, slot in @layout.slots {
+    if slot.has_byte(length.offset) { result == i }
+  }
+
+  @layout.slots.partition_point(slot => slot.end() <= length.offset)
+}
+
+// `index` is the position of the length's array in the caller's list.
+fn SortedLayout.check_length(self, length: Length, index: Size) fails BadLayout {
+  claim succeeds == length.fits(@layout)
+
+  if length.width is not 1 | 2 | 4 | 8 { fail :bad_width(index) }
+
+  holder = @slot_for(length)
+  slot = @layout.slots.get(holder) else fail :length_misplaced(index)
+  if not accepts_length(slot, length, @pointer_offsets[holder]) { fail :length_misplaced(index) }
 }
 
 // The offsets of an item's pointers and cursors, from the lowest up.
@@ -52,31 +108,6 @@ spec fn are_pointer_offsets_of(offsets: [Size], slot: Slot) -> Bool {
     and every j, offset in offsets {
       every i in 0..j { offsets[i] <= offset }
     }
-}
-
-// `order` has the positions of the layout's slots, from the lowest offset up, and `offsets` has
-// each slot's `pointer_offsets`.
-fn check_length(length: Length, index: Size, layout: Layout, order: [Int], offsets: [List<Size>])
-    fails BadLayout {
-  proved require offsets.size == layout.slots.size
-    and every i, slot in layout.slots { are_pointer_offsets_of(offsets[i], slot) }
-  proved require every slot in layout.slots { fits(slot, layout.size) }
-  proved require every i in 0..layout.slots.size { order.has(i) }
-  proved require (every i in order { 0 <= i < layout.slots.size }) and every b in 0..order.size {
-    every a in 0..b {
-      end_of(layout.slots[order[a]]) <= layout.slots[order[b]].offset
-    }
-  }
-
-  claim succeeds == length.fits(layout)
-
-  if length.width is not 1 | 2 | 4 | 8 { fail :bad_width(index) }
-
-  below = order.partition_point(i => layout.slots[i].end() <= length.offset)
-  holder = order.get(below) else fail :length_misplaced(index)
-  if not accepts_length(layout.slots[holder], length, offsets[holder]) {
-    fail :length_misplaced(index)
-  }
 }
 
 fn accepts_length(slot: Slot, length: Length, offsets: [Size]) -> Bool {

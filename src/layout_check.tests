@@ -2,7 +2,7 @@ fn slot_at(offset: Size, size: Size, count: Size = 1, pointers: [Size] = []) -> 
   Slot { offset, size, count, pointers, is_live: true }
 }
 
-fn check_slots(slots: [Slot]) { check(Layout { size: 32, slots }) }
+fn check_slots(slots: [Slot]) { _ = check(Layout { size: 32, slots }) }
 
 test "slots may touch, fill the frame and come in any order" {
   check_slots([])

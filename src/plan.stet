@@ -5,7 +5,7 @@ import ./layout {
   BadLayout, FlagBits, Layout, Slot, length_slot_of, is_in_order, has_sound_lengths, end_of, fits,
   is_sound, max_flag_bits, pointer_size,
 }
-import ./layout_check { check }
+import ./layout_check { SortedLayout, check, is_reordering }
 
 // Bytes that hold no pointer, and are copied as they are.
 pub data Run { offset: Size, size: Size }
@@ -190,17 +190,11 @@ spec fn is_index_of(first_slots: [u32], cell_shift: Int, slots: [PlannedSlot], s
 
 pub fn FramePlan.new(layout: Layout) -> FramePlan fails BadLayout {
   claim succeeds == is_sound(layout)
-  claim if succeeds {
-    result.size == layout.size
-      and result.alignment == layout.alignment
-      and is_permutation(result.layout.slots, layout.slots)
-  }
+  claim if succeeds { is_reordering(result.layout, layout) }
 
-  check(layout)
-
-  in_order = Layout { ..layout, slots: layout.slots.sorted_by(slot => slot.offset) }
-  listed_at = layout.slots.sorted_indexes((a, b) => a.offset < b.offset)
-  slots = planned_slots(in_order, listed_at)
+  sorted = check(layout)
+  in_order = sorted.layout
+  slots = planned_slots(sorted)
   cell_shift = cell_shift_for(layout.size, slots.size)
   FramePlan {
     size: layout.size,
@@ -209,7 +203,7 @@ pub fn FramePlan.new(layout: Layout) -> FramePlan fails BadLayout {
     live_by_item: live_by_item(in_order),
     first_slots: index_of(slots, layout.size, cell_shift),
     slots,
-    ties: ties_of(in_order),
+    ties: ties_of(sorted),
     cell_shift,
     flag_bits: u8(in_order.slots.map(slot => slot.flag_bits).max() else 0),
     fingerprint: fingerprint_of(in_order),
@@ -254,13 +248,13 @@ fn live_plan(layout: Layout) -> Plan {
   plan
 }
 
-fn ties_of(layout: Layout) -> List<Ties> {
-  proved require is_in_order(layout) and has_sound_lengths(layout)
-  claim are_ties_of(result, layout)
+fn ties_of(sorted: SortedLayout) -> List<Ties> {
+  proved require has_sound_lengths(sorted.layout)
+  claim are_ties_of(result, sorted.layout)
 
+  layout = sorted.layout
   if layout.slots.all(slot => slot.length is none) { return [] }
-  var ties =
-    List.filled_by(layout.slots.size, i => Ties { length_slot: find_length_slot(layout, i) })
+  var ties = List.filled_by(layout.slots.size, i => Ties { length_slot: length_slot_in(sorted, i) })
   for index, slot in layout.slots {
     invariant every holder, tied in ties {
       every i in tied.dead_arrays {
@@ -283,14 +277,12 @@ fn ties_of(layout: Layout) -> List<Ties> {
   ties
 }
 
-fn find_length_slot(layout: Layout, index: Int) -> Size {
-  proved require is_in_order(layout)
-    and has_sound_lengths(layout)
-    and 0 <= index < layout.slots.size
-  claim result == length_slot_of(layout, index) < layout.slots.size
+fn length_slot_in(sorted: SortedLayout, index: Int) -> Size {
+  proved require has_sound_lengths(sorted.layout) and 0 <= index < sorted.layout.slots.size
+  claim result == length_slot_of(sorted.layout, index) < sorted.layout.slots.size
 
-  length = layout.slots[index].length else return index
-  layout.slots.partition_point(other => other.end() <= length.offset)
+  length = sorted.layout.slots[index].length else return index
+  sorted.slot_for(length)
 }
 
 fn live_by_item(layout: Layout) -> List<Size> {
@@ -304,15 +296,15 @@ fn live_by_item(layout: Layout) -> List<Size> {
   kept
 }
 
-// `listed_at` has each slot's position in the caller's list.
-fn planned_slots(layout: Layout, listed_at: [Int]) -> List<PlannedSlot> {
-  proved require is_in_order(layout)
-  claim result.size == layout.slots.size and every i, slot in result { slot.is_for(layout, i) }
+fn planned_slots(sorted: SortedLayout) -> List<PlannedSlot> {
+  claim result.size == sorted.layout.slots.size
+    and every i, slot in result { slot.is_for(sorted.layout, i) }
 
+  layout = sorted.layout
   var slots = List<PlannedSlot>()
   for index, slot in layout.slots {
     saving: Saving = if not slot.is_fixed() {
-      :by_item(Box.of(ItemPlan.new(slot, listed_at[index])))
+      :by_item(Box.of(ItemPlan.new(slot, sorted.listed_at[index])))
     } else if slot.is_live {
       :with_live
     } else {
