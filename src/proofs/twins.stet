@@ -188,7 +188,11 @@ proof fn match_is_frozen(a: Task, b: Task) {
   places_are_alike(a, b)
   needs_are_alike(a, b, :beyond_doubt)
   prove every pointer: Pointer {
-    if a.uses(pointer, :beyond_doubt) { b.uses(pointer, :beyond_doubt) }
+    every owner: Object {
+      if a.needs(owner, :beyond_doubt) and a.stores_pointer(owner, pointer) {
+        b.needs(owner, :beyond_doubt) and b.stores_pointer(owner, pointer)
+      }
+    }
   }
 }
 
