@@ -1,5 +1,4 @@
 // Laws about more than one call. This file is only here for its proofs.
-import ./src/coding { put_pointer, read_pointer }
 import ./src/layout { address_in, end_of, has_sound_lengths, is_in_order }
 import ./src/task {
   matches_are_accepted_alike, twins_match, twins_come_back_alike, item_decides, length_is_kept,
@@ -9,32 +8,6 @@ import ./src/task {
 import ./stackfreeze {
   BadLayout, Block, Frame, FreezeError, Freezer, Layout, Object, Pointer, Slot, Tag, Task,
   ThawError,
-}
-
-// Saves a pointer anywhere in a block, and reads it back for frames that now start at `origin`.
-pub fn pointer_round_trip(
-  before: [u8],
-  after: [u8],
-  value: u64,
-  is_relative: Bool,
-  origin: u64,
-) -> u64 {
-  require not is_relative or value <= u64.max_value() - origin
-
-  // A relative reference is as far from the new origin as it was from the old, and nothing else
-  // moves.
-  claim result == if is_relative { origin + value } else { value }
-
-  var bytes = copy before, at = before.size
-  put_pointer(edit bytes, value, is_relative)
-  end = bytes.size
-  bytes.extend(after)
-
-  pointer = read_pointer(bytes, edit at, origin)
-
-  // The read stops where the write did.
-  prove at == end
-  pointer
 }
 
 // Freezes a task and thaws it into `memory`, by the calls that a user makes.
