@@ -6,6 +6,7 @@
 pub module
 
 import ./src/block as blocks
+import ./src/freeze_error
 import ./src/freezing
 import ./src/layout as layouts
 import ./src/plan { FramePlan, layouts_of }
@@ -23,10 +24,10 @@ pub type Block = blocks.Block
 pub type Room = blocks.Room
 
 pub type BadLayout = layouts.BadLayout
-pub type FreezeError = freezing.FreezeError
-pub type StrayPointer = freezing.StrayPointer
-pub type LongLength = freezing.LongLength
-pub type UnknownTag = freezing.UnknownTag
+pub type FreezeError = freeze_error.FreezeError
+pub type StrayPointer = freeze_error.StrayPointer
+pub type LongLength = freeze_error.LongLength
+pub type UnknownTag = freeze_error.UnknownTag
 pub type ThawError = thawing.ThawError
 
 // These are only for claims. src/task.stet defines them, and the words that the claims below use.

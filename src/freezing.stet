@@ -9,54 +9,14 @@ import ./format {
   items_bytes, live_bytes, part_bytes, place_bytes, places_bytes, plain_items_have_no_pointers,
   pointer_in, alone_bytes, run_bytes, saved_pointer, slot_bytes,
 }
+import ./freeze_error { FreezeError, LongLength, StrayPointer, UnknownTag }
 import ./items { ItemPlan, load_unsigned, saves_item }
 import ./layout { fits, has_sound_lengths, is_in_order, slots_are_few }
 import ./plan { FramePlan, Plan, are_live_by_item, are_dead_arrays_of, is_in_part, layouts_of }
-import ./stack_address {
-  bad_stack_address_text, is_addressable, is_below_flags, masks_align, plans_give_flag_limit,
-}
+import ./stack_address { is_addressable, is_below_flags, masks_align, plans_give_flag_limit }
 import ./task {
   Object, Pointer, Scope, Task, closed_has_needed, item_decides, live_is_needed, doubt_only_adds,
   targets_are_needed, length_slot_is_needed, length_slot_is_sound, use_stays_inside,
-}
-
-// An error's number is a frame's position in the caller's list.
-pub type FreezeError =
-  | bad_stack_address
-  | unknown_layout(Size)
-  | frame_misaligned(Size)
-  | frame_outside_stack(Size)
-  | frame_out_of_order(Size)
-  | stray_pointer(StrayPointer)
-  | length_too_large(LongLength)
-  | unknown_tag(UnknownTag)
-
-// A pointer that leads into the stack but not to a slot, and the address that it's stored at.
-// Its `target` is without any flags.
-pub data StrayPointer { stored_at: u64, target: u64 }
-
-// An array's length that exceeds its count. `slot` is the array's position in its layout's list.
-pub data LongLength { frame: Size, slot: Size, value: u64 }
-
-// An item's tag that has no case. `slot` is a position in its layout's list.
-pub data UnknownTag { frame: Size, slot: Size, item: Size, value: u64 }
-
-FreezeError is Shown {
-  fn text(self) -> Text {
-    match self {
-      :bad_stack_address => bad_stack_address_text
-      :unknown_layout(frame) => "frame {frame} has a layout that wasn't added to this freezer"
-      :frame_misaligned(frame) => "frame {frame} isn't aligned as its layout asks"
-      :frame_outside_stack(frame) => "frame {frame} isn't wholly inside the stack"
-      :frame_out_of_order(frame) => "frame {frame} starts below the end of the one before it"
-      :stray_pointer(stray) =>
-        "the pointer at 0x{stray.stored_at.hex(1)} leads to 0x{stray.target.hex(1)}, in no slot"
-      :length_too_large(array) =>
-        "slot {array.slot} of frame {array.frame} has a length of {array.value}, over its count"
-      :unknown_tag(tag) =>
-        "item {tag.item} in slot {tag.slot} of frame {tag.frame} has the unknown tag {tag.value}"
-    }
-  }
 }
 
 // Where a frame is, in bytes from the start of the stack. The stack's slots are numbered through
