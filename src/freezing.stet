@@ -1,56 +1,16 @@
-// Turns a stack into a block, in one pass over what's kept.
-part proofs/freezing, proofs/following
-
-import ./block { Block, Frame, Header, Room, add_to_hash, put_header }
-import ./coding { put_flags, put_number, put_pointer }
-import ./format {
-  Contents, all_live_bytes, case_index, case_is_planned, end_before, field_bytes, is_plan_of_fixed,
-  item_stores_pointer, plan_has_pointers, first_items_bytes, hash_of, header_bytes, item_bytes,
-  items_bytes, live_bytes, part_bytes, place_bytes, places_bytes, plain_items_have_no_pointers,
-  pointer_in, alone_bytes, run_bytes, saved_pointer, slot_bytes,
-}
-import ./freeze_error { FreezeError, LongLength, StrayPointer, UnknownTag }
-import ./items { ItemPlan, load_unsigned, saves_item }
-import ./layout { fits, has_sound_lengths, is_in_order, slots_are_few }
-import ./plan { FramePlan, Plan, are_live_by_item, are_dead_arrays_of, is_in_part, layouts_of }
-import ./stack_address { is_addressable, is_below_flags, masks_align, plans_give_flag_limit }
-import ./task {
-  Object, Pointer, Scope, Task, closed_has_needed, item_decides, live_is_needed, doubt_only_adds,
-  targets_are_needed, length_slot_is_needed, length_slot_is_sound, use_stays_inside,
-}
-
-// Where a frame is, in bytes from the start of the stack. The stack's slots are numbered through
-// all its frames, and this frame's begin at `first_slot`.
-data Place { layout: Size, start: Size, end: Size, first_slot: Size }
-
-// A frame's position in the stack, and a slot's position in that frame and in the whole stack.
-data SlotId { frame: Size, slot: Size, number: Size }
-
-// What one freeze reads, and the task that this is to a proof.
-type Source { plans: [FramePlan], stack: [u8], address: u64, origin: u64, task: ProofOnly<Task> }
-  claim identical(@task.layouts, layouts_of(@plans)) and @task.stack == @stack
-  claim @task.address == @address and @task.is_well_placed() and @task.origin() == @origin
+// Turns a stack into a block, and limits the working memory that a freezer keeps between freezes.
+import ./block { Block, Frame }
+import ./freeze_error { FreezeError }
+import ./places { Place, Source, place_frames }
+import ./plan { FramePlan, layouts_of }
+import ./saving { Writer }
+import ./task { Task }
 
 // Memory that's reused by each freeze, so that the block is usually its only allocation. No list
 // may shrink during a freeze, since `release_if_large` goes by their sizes.
-pub type Workspace {
-  out: List<u8> = [],
-  places: List<Place> = [],
-  // The slots that are kept but aren't in their frame's live plan, in the order that they were
-  // found.
-  kept_alone: List<SlotId> = [],
-  // By a slot's number, whether it's in `kept_alone`.
-  is_kept_alone: List<Bool> = [],
-  // The slots on both sides of each cursor that's where two slots touch.
-  in_doubt: List<SlotId> = [],
-  // It widens once all that's left to save is in doubt.
-  scope: Scope = :beyond_doubt,
-}
-  claim marks_match(@is_kept_alone, @kept_alone)
-  // So no slot is kept twice, and the search ends.
-  claim @kept_alone.size == @is_kept_alone.count(is_marked => is_marked)
+pub type Workspace { places: List<Place>, writer: Writer }
 
-pub fn Workspace.new() -> Workspace { Workspace {} }
+pub fn Workspace.new() -> Workspace { Workspace { places: [], writer: Writer.new() } }
 
 pub fn Workspace.freeze(
   edit self,
@@ -66,7 +26,10 @@ pub fn Workspace.freeze(
     identical(result.contents.task, task) and identical(result.contents.plans, plans)
   }
 
-  block = @make_block(plans, stack, address, frames) catch e {
+  block = {
+    totals = place_frames(edit @places, plans, stack, address, frames)
+    @writer.make_block(Source.new(plans, stack, address, frames, @places, totals))
+  } catch e {
     @release_if_large()
     fail e
   }
@@ -81,614 +44,8 @@ const most_kept_bytes = 400_000
 const most_kept_records = 12_000
 
 inline fn Workspace.release_if_large(edit self) {
-  if max(@out.size, @is_kept_alone.size) > most_kept_bytes
-      or max(@places.size, max(@kept_alone.size, @in_doubt.size)) > most_kept_records {
+  if @writer.byte_count() > most_kept_bytes
+      or max(@places.size, @writer.record_count()) > most_kept_records {
     self = Workspace.new()
   }
-}
-
-inline fn Workspace.make_block(
-  edit self,
-  plans: [FramePlan],
-  stack: [u8],
-  address: u64,
-  frames: [Frame],
-) -> Block fails FreezeError {
-  spec task = Task { layouts: layouts_of(plans), stack, address, frames }
-
-  claim succeeds == task.can_be_frozen()
-  claim if succeeds {
-    identical(result.contents.task, task) and identical(result.contents.plans, plans)
-  }
-
-  if not is_addressable(address, stack.size) { fail :bad_stack_address }
-  @reset()
-  alignment = @place_frames(plans, stack.size, address, frames, proof_only(task))
-  proof plans_give_flag_limit(task, plans, frames, address + stack.size)
-  if not is_below_flags(plans, frames, address + u64(stack.size)) { fail :bad_stack_address }
-  proof masks_align(frames.first()?.address else address, alignment)
-  origin = (frames.first()?.address else address) & ~u64(alignment - 1)
-  source = Source { plans, stack, address, origin, task: proof_only(task) }
-
-  @put_places(source, alignment)
-  @save_live(source)
-  prove @has_written(source, 0)
-  @save_alone(source, from: 0)
-  proof search_is_over(task, @found())
-  @save_in_doubt(source)
-  proof search_is_over(task, @found())
-  proof live_is_needed(task, :even_in_doubt)
-  Block.new(
-    copy @out[..],
-    proof_only(Contents { task, plans, kept_alone: objects_of(@kept_alone) }),
-  )
-}
-
-// This comes first and not last, so that a freeze that was refused leaves nothing for the next.
-fn Workspace.reset(edit self) {
-  claim @kept_alone.is_empty() and @in_doubt.is_empty() and @scope is :beyond_doubt
-  claim @places.is_empty() and @out.is_empty()
-
-  for done, id in @kept_alone {
-    invariant every number, is_marked in @is_kept_alone {
-      if is_marked {
-        any i in done..@kept_alone.size { @kept_alone[i].number == number }
-      }
-    }
-
-    @is_kept_alone[id.number] = false
-  }
-
-  @kept_alone.clear()
-  @in_doubt.clear()
-  @scope = :beyond_doubt
-  @places.clear()
-  @out.clear()
-}
-
-// Checks where the caller says that the frames are, and returns their strictest alignment.
-fn Workspace.place_frames(
-  edit self,
-  plans: [FramePlan],
-  stack_size: Size,
-  address: u64,
-  frames: [Frame],
-  task: ProofOnly<Task>,
-) -> Size fails FreezeError {
-  proved require identical(task.layouts, layouts_of(plans)) and task.frames == frames
-  proved require task.stack.size == stack_size and task.address == address
-  proved require is_addressable(address, stack_size) and @places.is_empty()
-  claim succeeds == task.is_well_placed()
-  claim if succeeds {
-    are_places_of(task, @places) and has_marks_for(task, @places, @is_kept_alone.size)
-  }
-
-  claim if succeeds { result == task.alignment() and result.is_power_of_two() }
-
-  var alignment: Size = 1, previous_end = 0, slot_count: Size = 0
-  for index, frame in frames {
-    invariant @places.size == index and every i in 0..index {
-      task.is_frame_well_placed(i)
-        and is_place_of(task, @places, i)
-        and @places[i].end <= previous_end
-        and @places[i].first_slot + task.layout(i).slots.size <= slot_count
-    }
-
-    invariant slot_count <= previous_end
-    invariant previous_end == if index == 0 { 0 } else { @places[index - 1].end }
-
-    layout = Int(frame.layout)
-    plan = plans.get(layout) else fail :unknown_layout(index)
-    prove identical(task.layout(index), plan.layout)
-    proof masks_align(frame.address, plan.alignment)
-    if frame.address & u64(plan.alignment - 1) != 0 { fail :frame_misaligned(index) }
-    start = i128(frame.address) - address
-    if not 0 <= start <= stack_size - plan.size { fail :frame_outside_stack(index) }
-    if start < previous_end { fail :frame_out_of_order(index) }
-
-    previous_end = Int(start) + plan.size
-    alignment = max(alignment, plan.alignment)
-    @places.push(Place { layout, start: Int(start), end: previous_end, first_slot: slot_count })
-    proof slots_are_few(plan.layout, plan.slots.size)
-    slot_count += plan.slots.size
-  }
-
-  @is_kept_alone.grow_to(slot_count, false)
-  alignment
-}
-
-fn Workspace.put_places(edit self, source: Source, alignment: Size) {
-  spec task = source.task
-
-  proved require are_places_of(task, @places) and alignment == task.alignment() and @out.is_empty()
-  claim @out == header_bytes(task) + places_bytes(task, source.plans)
-
-  // This is negative if rounding down took the origin out of the stack.
-  origin = Int(i128(source.origin) - source.address)
-  size = if @places.last() is some(last) { last.end - origin } else { 0 }
-  put_header(edit @out, Header { room: Room { size, alignment }, frame_count: @places.size })
-
-  var previous_end = origin, hash = u32(0)
-  for done, place in @places {
-    invariant @out
-      == header_bytes(task) + range_list(0, done).flat_map(frame => place_bytes(task, frame))
-    invariant previous_end == end_before(task, done) - task.address
-    invariant hash == hash_of(task, source.plans, done)
-
-    put_number(edit @out, place.layout)
-    put_number(edit @out, place.start - previous_end)
-    previous_end = place.end
-    hash = add_to_hash(hash, source.plans[place.layout].fingerprint)
-  }
-
-  @out.put_le32(hash)
-}
-
-fn Workspace.save_live(edit self, source: Source) fails FreezeError {
-  proved require @is_searching(source.task) and @scope is :beyond_doubt
-  claim if fails { not source.task.can_be_frozen() }
-  claim if succeeds {
-    @is_searching(source.task) and @found().has_followed(source.task, 0)
-  }
-
-  claim if succeeds { @out == old @out + all_live_bytes(source.task, source.plans) }
-
-  for frame in 0..@places.size {
-    // The block has the live plans of the frames before this one.
-    invariant @out
-      == old @out
-        + range_list(0, frame).flat_map(each => live_bytes(source.task, source.plans, each))
-    invariant every owner: Object {
-      if owner.frame < frame { @found().has_started(source.task, owner) }
-    }
-
-    @save_live_of(source, frame)
-  }
-}
-
-inline fn Workspace.save_live_of(edit self, source: Source, frame: Size) fails FreezeError {
-  spec task = source.task
-
-  proved require @is_searching(task) and @scope is :beyond_doubt and frame < @places.size
-  claim if fails { not task.can_be_frozen() }
-  claim @is_searching(task) and @found().extends(task, (old self).found())
-  claim if succeeds {
-    every owner: Object {
-      if owner.frame == frame { @found().has_started(task, owner) }
-    }
-  }
-
-  claim if succeeds { @out == old @out + live_bytes(task, source.plans, frame) }
-
-  plan = source.plans[@places[frame].layout]
-  proof live_is_needed(task, :beyond_doubt)
-  proof plan_is_used(task, frame, plan.live, none, :beyond_doubt)
-  proof live_by_item_are_needed(task, frame, plan.live_by_item)
-  @save(source, frame, 0, plan.live)
-  spec earlier = @found()
-  if not plan.live_by_item.is_empty() { @keep_all(source, frame, plan.live_by_item) }
-  proof arrays_stay_together(task, earlier, @found())
-  proof frame_is_started(task, @found(), frame, plan.live, plan.live_by_item)
-}
-
-// Saving a slot may keep more of them, so the list grows as it's read.
-inline fn Workspace.save_alone(edit self, source: Source, from: Size) fails FreezeError {
-  proved require @is_searching(source.task)
-    and from <= @kept_alone.size
-    and @found().has_followed(source.task, from)
-  proved require @has_written(source, from)
-  claim if fails { @scope is :beyond_doubt and not source.task.can_be_frozen() }
-  claim if succeeds {
-    @is_searching(source.task) and @found().has_followed(source.task, @kept_alone.size)
-  }
-
-  claim @scope is :beyond_doubt or @in_doubt == old @in_doubt
-  claim (old self).found().kept_alone.is_prefix_of(@found().kept_alone)
-  claim if succeeds { @has_written(source, @kept_alone.size) }
-
-  var done = from
-  while done < @kept_alone.size {
-    decreases @is_kept_alone.size - done
-
-    // The block is complete up to the slot that's next.
-    invariant @has_written(source, done)
-    invariant @is_searching(source.task)
-      and done <= @kept_alone.size
-      and @found().has_followed(source.task, done)
-
-    id = @kept_alone[done]
-    spec saved = objects_of(@kept_alone)[..done]
-    @save_slot(source, id)
-    prove identical(objects_of(@kept_alone)[..done + 1], saved + [id.object()])
-    proof one_more_alone(source.task, source.plans, saved, id.object())
-    done += 1
-  }
-}
-
-// A cursor between two slots belongs to only one of them. The other may be dead and full of stale
-// values, which mustn't get a sound stack refused. So these are saved last, and leniently.
-fn Workspace.save_in_doubt(edit self, source: Source) fails FreezeError {
-  proved require @is_searching(source.task) and @found().has_followed(source.task, @kept_alone.size)
-  proved require @has_written(source, @kept_alone.size)
-  claim succeeds
-    and @is_searching(source.task)
-    and @found().has_followed(source.task, @kept_alone.size)
-  claim @found().has_reached_in_doubt(source.task, @in_doubt.size)
-  claim @scope is :even_in_doubt and @has_written(source, @kept_alone.size)
-
-  done = @kept_alone.size
-  proof doubt_only_adds(source.task)
-  @scope = :even_in_doubt
-  for index in 0..@in_doubt.size {
-    invariant @found().kept_alone.size >= done
-      and identical(objects_of(@kept_alone)[..done], objects_of(old @kept_alone))
-    invariant @is_searching(source.task) and @found().has_followed(source.task, done)
-    invariant @in_doubt == old @in_doubt and @found().has_reached_in_doubt(source.task, index)
-
-    @reach(source, @in_doubt[index])
-  }
-
-  @save_alone(source, from: done)
-}
-
-// Saves a slot by itself, and keeps its length's slot.
-inline fn Workspace.save_slot(edit self, source: Source, id: SlotId) fails FreezeError {
-  spec task = source.task
-  spec object = id.object()
-
-  proved require @can_save(task, id) and not task.slot(object).is_always_in_use()
-  proved require @found().kept_alone.has(object)
-  claim if fails { @scope is :beyond_doubt and not task.can_be_frozen() }
-  claim @is_searching(task) and @found().extends(task, (old self).found())
-  claim @scope is :beyond_doubt or @in_doubt == old @in_doubt
-  claim if succeeds { @found().has_followed_from(task, object) }
-  claim if succeeds { @out == old @out + alone_bytes(task, source.plans, object) }
-
-  put_number(edit @out, id.frame)
-  put_number(edit @out, id.slot)
-  frame_plan = source.plans[@places[id.frame].layout]
-  slot = frame_plan.slots[id.slot]
-  length_slot = frame_plan.length_slot(id.slot)
-  prove identical(task.layout(id.frame), frame_plan.layout)
-  proof length_slot_is_needed(task, object, @scope)
-  proof length_slot_is_sound(task, object)
-  spec earlier = @found()
-  if length_slot != id.slot { @keep(source, @id_of(id.frame, length_slot)) }
-  proof arrays_stay_together(task, earlier, @found())
-  prove task.is_kept(@found().kept_alone, task.length_slot(object))
-  spec named = @out
-  match slot.saving {
-    :with_live => panic("a slot in the live plan isn't saved by itself")
-    :whole(plan) => {
-      proof plan_is_used(task, id.frame, plan, id.slot, @scope)
-      @save(source, id.frame, 0, plan)
-      proof plan_is_followed(task, @found(), id.frame, plan, id.slot)
-      prove @found().has_read(task, object)
-    }
-    :by_item(items) => {
-      proof slot_is_readable(task, object)
-      @save_items(source, id, items.value)
-    }
-  }
-
-  prove @out == named + slot_bytes(task, object, slot.saving)
-  proof unfold alone_bytes(task, source.plans, object)
-}
-
-// Saves how many of a slot's items are in use, and then those items.
-fn Workspace.save_items(edit self, source: Source, id: SlotId, items: ItemPlan) fails FreezeError {
-  spec task = source.task
-  spec object = id.object()
-
-  proved require @can_save(task, id)
-    and is_readable(task, object)
-    and items.is_for(task.slot(object))
-  claim if fails { @scope is :beyond_doubt and not task.can_be_frozen() }
-  claim @is_searching(task) and @found().extends(task, (old self).found())
-  claim @scope is :beyond_doubt or @in_doubt == old @in_doubt
-  claim if succeeds { @found().has_read(task, object) }
-  claim if succeeds { @out == old @out + items_bytes(task, object, items) }
-
-  count = @count_in_use(source, id, items)
-  put_number(edit @out, count)
-  proof use_stays_inside(task, object)
-  if items.is_plain() {
-    proof plain_items_have_no_pointers(task, object, items)
-    start = @places[id.frame].start + items.offset
-    @out.extend(source.stack[start..start + count * items.size])
-    proof unfold items_bytes(task, object, items)
-    return
-  }
-
-  spec counted = @out
-  for item in 0..count {
-    invariant @out == counted + first_items_bytes(task, object, items, item)
-    invariant @is_searching(task) and @found().extends(task, (old self).found())
-    invariant @scope is :beyond_doubt or @in_doubt == old @in_doubt
-    invariant every i in 0..item { @found().has_read_item(task, object, i) }
-
-    @save_item(source, id, items, item)
-  }
-
-  proof items_are_read(task, @found(), object)
-  proof unfold items_bytes(task, object, items)
-}
-
-fn Workspace.count_in_use(self, source: Source, id: SlotId, items: ItemPlan) -> Size
-    fails FreezeError {
-  spec task = source.task
-  spec object = id.object()
-
-  proved require @can_save(task, id)
-    and is_readable(task, object)
-    and items.is_for(task.slot(object))
-  claim fails == (@scope is :beyond_doubt and task.length(object) > items.count)
-  claim if fails { task.is_faulty(object) } else { result == task.item_count(object) }
-
-  length = items.length else return items.count
-  value = load_unsigned(source.stack, @places[id.frame].start + length.offset, length.width)
-  prove value == task.number(id.frame, length.offset, length.width)
-  if value <= u64(items.count) { return Int(value) }
-  if @scope is :beyond_doubt {
-    fail :length_too_large(LongLength { frame: id.frame, slot: items.listed_at, value })
-  }
-
-  0
-}
-
-inline fn Workspace.save_item(edit self, source: Source, id: SlotId, items: ItemPlan, item: Size)
-    fails FreezeError {
-  spec task = source.task
-  spec object = id.object()
-
-  proved require @can_save(task, id)
-    and is_readable(task, object)
-    and items.is_for(task.slot(object))
-  proved require item < task.item_count(object)
-  claim if fails { @scope is :beyond_doubt and not task.can_be_frozen() }
-  claim @is_searching(task) and @found().extends(task, (old self).found())
-  claim @scope is :beyond_doubt or @in_doubt == old @in_doubt
-  claim if succeeds { @found().has_read_item(task, object, item) }
-  claim if succeeds { @out == old @out + item_bytes(task, object, items, item) }
-
-  proof case_is_planned(task, object, items, item)
-  proof item_decides(task, object, item)
-  index = @case_in_use(source, id, items, item)
-  if items.tag is not none { put_number(edit @out, index) }
-  if items.cases.get(index) is some(case) {
-    proof item_is_used(task, object, item, case.plan, @scope)
-    @save(source, id.frame, items.start(item), case.plan)
-    proof item_is_followed(task, @found(), object, item, case.plan)
-  }
-}
-
-// Returns the position of an item's case, which is past the last if it's stale and has none.
-fn Workspace.case_in_use(self, source: Source, id: SlotId, items: ItemPlan, item: Size) -> Size
-    fails FreezeError {
-  spec task = source.task
-  spec object = id.object()
-
-  proved require @can_save(task, id)
-    and is_readable(task, object)
-    and items.is_for(task.slot(object))
-  proved require item < task.item_count(object)
-  claim fails
-    == (@scope is :beyond_doubt and not task.slot(object).has_case(task.tag(object, item)))
-  claim if fails { task.is_faulty(object) } else { result == case_index(task, object, items, item) }
-
-  proof case_is_planned(task, object, items, item)
-  proof item_decides(task, object, item)
-  tag = items.tag else return 0
-  at = items.start(item) + tag.offset
-  value = load_unsigned(source.stack, @places[id.frame].start + at, tag.width)
-  prove value == task.number(id.frame, at, tag.width)
-  index = items.find_case(value)
-  if index == items.cases.size and @scope is :beyond_doubt {
-    fail :unknown_tag(UnknownTag { frame: id.frame, slot: items.listed_at, item, value })
-  }
-
-  index
-}
-
-// Saves the part of a frame that the plan is for, and follows its pointers. The plan's offsets
-// count from `base` in the frame.
-fn Workspace.save(edit self, source: Source, frame: Size, base: Size, plan: Plan)
-    fails FreezeError {
-  spec task = source.task
-
-  proved require @is_searching(task) and frame < @places.size
-  proved require base <= task.layout(frame).size
-    and plan.is_disjoint(task.layout(frame).size - base)
-  proved require uses_pointers_of(task, frame, base, plan, @scope)
-
-  claim if fails { @scope is :beyond_doubt and not task.can_be_frozen() }
-  claim @is_searching(task) and @found().extends(task, (old self).found())
-  claim @scope is :beyond_doubt or @in_doubt == old @in_doubt
-  claim if succeeds { @found().has_followed_plan(task, frame, base, plan) }
-  claim if succeeds { @out == old @out + part_bytes(task, frame, base, plan) }
-
-  start = @places[frame].start + base
-  bytes = source.stack[start..]
-  for done, run in plan.runs {
-    invariant @out
-      == old @out + plan.runs[..done].flat_map(each => run_bytes(task, frame, base, each))
-
-    @out.extend(bytes[run.offset..run.offset + run.size])
-  }
-
-  spec with_runs = @out
-  for done, field in plan.pointers {
-    invariant @out
-      == with_runs + plan.pointers[..done].flat_map(each => field_bytes(task, frame, base, each))
-    invariant @is_searching(task) and @found().extends(task, (old self).found())
-    invariant @scope is :beyond_doubt or @in_doubt == old @in_doubt
-    invariant every i in 0..done {
-      @found().has_dealt_with(task, pointer_in(task, frame, base, plan.pointers[i]))
-    }
-
-    prove bytes.load_le64(field.offset) == task.word(frame, base + field.offset)
-    target = put_flags(edit @out, bytes.load_le64(field.offset), field.flag_bits)
-    @save_pointer(source, start + field.offset, target, field.is_cursor)
-    proof unfold field_bytes(task, frame, base, field)
-  }
-}
-
-inline fn Workspace.save_pointer(edit self, source: Source, at: Int, target: u64, is_cursor: Bool)
-    fails FreezeError {
-  spec task = source.task
-  spec pointer = Pointer { target, is_cursor }
-
-  proved require @is_searching(task) and task.uses(pointer, @scope)
-  claim fails == (@scope is :beyond_doubt and task.is_stray(pointer))
-  claim @is_searching(task) and @found().extends(task, (old self).found())
-  claim @scope is :beyond_doubt or @in_doubt == old @in_doubt
-  claim if succeeds { @found().has_dealt_with(task, pointer) }
-  claim if succeeds { @out == old @out + saved_pointer(task, pointer) }
-
-  proof objects_are_in_stack(source, @places)
-
-  // An address below the stack wraps around, to a distance that's beyond it.
-  distance = target -% source.address
-  size = u64(source.stack.size)
-  if distance <= size and @follow(source, Int(distance), is_cursor) {
-    put_pointer(edit @out, target - source.origin, is_relative: true)
-  } else if distance < size and @scope is :beyond_doubt {
-    fail :stray_pointer(StrayPointer { stored_at: source.address + u64(at), target })
-  } else {
-    put_pointer(edit @out, target, is_relative: false)
-  }
-}
-
-// Keeps what a pointer to this offset in the stack leads to. Returns false if that's no slot.
-fn Workspace.follow(edit self, source: Source, offset: Int, is_cursor: Bool) -> Bool {
-  spec task = source.task
-  spec pointer = Pointer { target: source.address + offset, is_cursor }
-
-  proved require @is_searching(task) and task.uses(pointer, @scope)
-  claim result == task.points_to_any(pointer)
-  claim @scope is :beyond_doubt or @in_doubt == old @in_doubt
-  claim @is_searching(task)
-    and @found().extends(task, (old self).found())
-    and @found().has_targets(task, pointer)
-
-  here = @slot_at(source, offset)
-  before = if is_cursor { @slot_at(source, offset - 1) } else { none }
-  prove every object: Object {
-    task.points_to(pointer, object) == (names(here, object) or names(before, object))
-  }
-
-  proof doubt_only_adds(task)
-  proof targets_are_needed(task, pointer, @scope)
-  proof targets_are_needed(task, pointer, :even_in_doubt)
-
-  if here is some(upper) and before is some(lower) and lower != upper and @scope is :beyond_doubt {
-    prove task.points_to(pointer, lower.object()) and task.points_to(pointer, upper.object())
-    prove lower.object() != upper.object()
-    @in_doubt.extend([lower, upper])
-    prove objects_of(@in_doubt).has(lower.object()) and objects_of(@in_doubt).has(upper.object())
-    prove @found().has_targets(task, pointer)
-    proof finds_add_up(task, (old self).found(), @found())
-    return true
-  }
-
-  if here is some(id) { @reach(source, id) }
-  if before is some(id) { @reach(source, id) }
-  prove @found().has_targets(task, pointer)
-  here is not none or before is not none
-}
-
-// Keeps a slot that a pointer leads to, live or not, and the dead arrays that go with it. Each
-// array keeps its length's slot when it's saved.
-inline fn Workspace.reach(edit self, source: Source, id: SlotId) {
-  spec task = source.task
-  spec object = id.object()
-
-  proved require @is_searching(task) and id.is_in(task, @places)
-  proved require task.needs_all_with(object, @scope)
-  claim @is_searching(task) and @found().extends(task, (old self).found())
-  claim @found().has_reached(task, object)
-
-  plan = source.plans[@places[id.frame].layout]
-  arrays = plan.dead_arrays_with(id.slot)
-  prove identical(task.layout(id.frame), plan.layout)
-  proof dead_arrays_are_listed(task, object, arrays, @scope)
-
-  // They're only ever kept together, so the first one says whether an earlier pointer kept them.
-  if arrays.first() is some(first) and not @is_kept_alone[@id_of(id.frame, first).number] {
-    @keep_all(source, id.frame, arrays)
-  } else {
-    proof if arrays.first() is some(first) {
-      prove (old self).found().kept_alone.has(Object { frame: id.frame, slot: first })
-      first_array_tells(task, @found(), object, Object { frame: id.frame, slot: first })
-    }
-  }
-
-  prove has_arrays_with(task, @found().kept_alone, object)
-  @keep(source, id)
-  proof arrays_are_added(task, (old self).found(), @found(), object)
-}
-
-// Callers skip this for an empty list, so that frames with no lengths or tags make no call.
-fn Workspace.keep_all(edit self, source: Source, frame: Size, slots: [Size]) {
-  spec task = source.task
-
-  proved require @has_only_needed(task) and frame < @places.size
-  proved require every slot in slots {
-    task.has(Object { frame, slot }) and task.needs(Object { frame, slot }, @scope)
-  }
-
-  claim @has_only_needed(task) and @found().extends(task, (old self).found())
-  claim every slot in slots { task.is_kept(@found().kept_alone, Object { frame, slot }) }
-  claim every object in @found().kept_alone {
-    (old self).found().kept_alone.has(object)
-      or any slot in slots { object == Object { frame, slot } }
-  }
-
-  for done, slot in slots {
-    invariant every i in 0..done {
-      task.is_kept(@found().kept_alone, Object { frame, slot: slots[i] })
-    }
-
-    @keep(source, @id_of(frame, slot))
-  }
-}
-
-inline fn Workspace.keep(edit self, source: Source, id: SlotId) {
-  spec task = source.task
-
-  proved require @has_only_needed(task)
-    and id.is_in(task, @places)
-    and task.needs(id.object(), @scope)
-  claim @has_only_needed(task)
-    and @found().extends(task, (old self).found())
-    and task.is_kept(objects_of(@kept_alone), id.object())
-  claim every object in @found().kept_alone {
-    (old self).found().kept_alone.has(object) or object == id.object()
-  }
-
-  is_saved = source.plans[@places[id.frame].layout].slots[id.slot].saving is :with_live
-  if is_saved or @is_kept_alone[id.number] { return }
-  @is_kept_alone[id.number] = true
-  @kept_alone.push(id)
-  proof finds_add_up(task, (old self).found(), @found())
-}
-
-inline fn Workspace.id_of(self, frame: Size, slot: Size) -> SlotId {
-  SlotId { frame, slot, number: @places[frame].first_slot + slot }
-}
-
-inline fn Workspace.slot_at(self, source: Source, offset: Int) -> SlotId? {
-  spec task = source.task
-
-  proved require are_places_of(task, @places) and has_marks_for(task, @places, @is_kept_alone.size)
-  claim if result is some(id) { id.is_in(task, @places) }
-  claim every object: Object {
-    (task.start(object) <= source.address + offset < task.end(object)) == names(result, object)
-  }
-
-  proof objects_are_in_stack(source, @places)
-  frame = @places.partition_point(place => place.end <= offset)
-  place = try @places.get(frame)
-  slot = try source.plans[place.layout].slot_at(offset - place.start)
-  SlotId { frame, slot, number: place.first_slot + slot }
 }

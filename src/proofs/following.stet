@@ -1,5 +1,5 @@
 // Why following the plans finds just the pointers that are in use, and the slots that go with them.
-part of freezing
+part of saving
 
 spec fn uses_pointers_of(task: Task, frame: Int, base: Int, plan: Plan, scope: Scope) -> Bool {
   every field in plan.pointers { task.uses(pointer_in(task, frame, base, field), scope) }

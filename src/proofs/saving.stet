@@ -1,38 +1,5 @@
 // What holds while a freeze searches for the slots to keep.
-part of freezing
-
-spec fn are_places_of(task: Task, places: [Place]) -> Bool {
-  places.size == task.frames.size and every i in 0..places.size { is_place_of(task, places, i) }
-}
-
-spec fn is_place_of(task: Task, places: [Place], frame: Int) -> Bool {
-  places.get(frame) is some(place)
-    and task.frames.get(frame) is some(found)
-    and place.layout == Int(found.layout)
-    and place.start == task.frame_start(frame) - task.address
-    and place.end == task.frame_end(frame) - task.address
-    and every i in 0..frame {
-      places[i].first_slot + task.layout(i).slots.size <= place.first_slot
-    }
-}
-
-spec fn SlotId.object(self) -> Object { Object { frame: @frame, slot: @slot } }
-
-spec fn SlotId.is_in(self, task: Task, places: [Place]) -> Bool {
-  places.get(@frame) is some(place)
-    and @slot < task.layout(@frame).slots.size
-    and @number == place.first_slot + @slot
-}
-
-spec fn objects_of(ids: [SlotId]) -> List<Object> { ids.map(id => id.object()) }
-
-spec fn names(id: SlotId?, object: Object) -> Bool {
-  id is some(found) and found.object() == object
-}
-
-spec fn has_marks_for(task: Task, places: [Place], mark_count: Int) -> Bool {
-  every i, place in places { place.first_slot + task.layout(i).slots.size <= mark_count }
-}
+part of saving
 
 spec fn marks_match(marks: [Bool], kept_alone: [SlotId]) -> Bool {
   (every id in kept_alone { marks.get(id.number) == true }) and every number, is_marked in marks {
@@ -42,31 +9,33 @@ spec fn marks_match(marks: [Bool], kept_alone: [SlotId]) -> Bool {
   }
 }
 
-spec fn Workspace.is_searching(self, task: Task) -> Bool {
-  @has_only_needed(task) and keeps_arrays_together(task, objects_of(@kept_alone))
+spec fn Writer.is_searching(self, source: Source) -> Bool {
+  @has_only_needed(source) and keeps_arrays_together(source.task, objects_of(@kept_alone))
 }
 
 // All that has been found is needed.
-spec fn Workspace.has_only_needed(self, task: Task) -> Bool {
-  are_places_of(task, @places)
-    and has_marks_for(task, @places, @is_kept_alone.size)
+spec fn Writer.has_only_needed(self, source: Source) -> Bool {
+  task = source.task
+  source.slot_count <= @is_kept_alone.size
     and (every id in @kept_alone {
-      id.is_in(task, @places)
+      id.is_in(task, source.places)
         and task.needs(id.object(), @scope)
         and not task.slot(id.object()).is_always_in_use()
     })
     and every id in @in_doubt {
-      id.is_in(task, @places) and task.needs_all_with(id.object(), :even_in_doubt)
+      id.is_in(task, source.places) and task.needs_all_with(id.object(), :even_in_doubt)
     }
 }
 
-spec fn Workspace.can_save(self, task: Task, id: SlotId) -> Bool {
-  @is_searching(task) and id.is_in(task, @places) and task.needs(id.object(), @scope)
+spec fn Writer.can_save(self, source: Source, id: SlotId) -> Bool {
+  @is_searching(source)
+    and id.is_in(source.task, source.places)
+    and source.task.needs(id.object(), @scope)
 }
 
 spec data Found { kept_alone: List<Object>, in_doubt: List<Object>, scope: Scope }
 
-spec fn Workspace.found(self) -> Found {
+spec fn Writer.found(self) -> Found {
   Found { kept_alone: objects_of(@kept_alone), in_doubt: objects_of(@in_doubt), scope: @scope }
 }
 
@@ -180,21 +149,8 @@ proof fn search_is_over(task: Task, found: Found) {
   closed_has_needed(task, found.kept_alone, found.scope)
 }
 
-proof fn objects_are_in_stack(source: Source, places: [Place]) {
-  require are_places_of(source.task, places)
-  claim every object: Object {
-    if source.task.start(object) < source.task.end(object) {
-      0 <= object.frame < places.size
-        and source.address + places[object.frame].start <= source.task.start(object)
-        and source.task.end(object)
-          <= source.address + places[object.frame].end
-          <= source.address + source.stack.size
-    }
-  }
-}
-
 // What `out` holds once the first `count` of the slots that are kept alone have been saved.
-spec fn Workspace.has_written(self, source: Source, count: Int) -> Bool {
+spec fn Writer.has_written(self, source: Source, count: Int) -> Bool {
   0 <= count <= @kept_alone.size
     and @out
       == Contents {

@@ -1,0 +1,563 @@
+// Writes a task's block, in one pass over what's kept.
+part proofs/saving, proofs/following
+
+import ./block { Block, Header, Room, add_to_hash, put_header }
+import ./coding { put_flags, put_number, put_pointer }
+import ./format {
+  Contents, all_live_bytes, case_index, case_is_planned, end_before, field_bytes, is_plan_of_fixed,
+  item_stores_pointer, plan_has_pointers, first_items_bytes, hash_of, header_bytes, item_bytes,
+  items_bytes, live_bytes, part_bytes, place_bytes, places_bytes, plain_items_have_no_pointers,
+  pointer_in, alone_bytes, run_bytes, saved_pointer, slot_bytes,
+}
+import ./freeze_error { FreezeError, LongLength, StrayPointer, UnknownTag }
+import ./items { ItemPlan, load_unsigned, saves_item }
+import ./layout { fits, has_sound_lengths, is_in_order }
+import ./places { SlotId, Source, names, objects_are_in_stack, objects_of }
+import ./plan { FramePlan, Plan, are_live_by_item, are_dead_arrays_of, is_in_part }
+import ./task {
+  Object, Pointer, Scope, Task, closed_has_needed, item_decides, live_is_needed, doubt_only_adds,
+  targets_are_needed, length_slot_is_needed, length_slot_is_sound, use_stays_inside,
+}
+
+// A block as it's being written, and the search for what goes in it.
+pub type Writer {
+  out: List<u8> = [],
+  // The slots that are kept but aren't in their frame's live plan, in the order that they were
+  // found.
+  kept_alone: List<SlotId> = [],
+  // By a slot's number, whether it's in `kept_alone`.
+  is_kept_alone: List<Bool> = [],
+  // The slots on both sides of each cursor that's where two slots touch.
+  in_doubt: List<SlotId> = [],
+  // It widens once all that's left to save is in doubt.
+  scope: Scope = :beyond_doubt,
+}
+  claim marks_match(@is_kept_alone, @kept_alone)
+  // So no slot is kept twice, and the search ends.
+  claim @kept_alone.size == @is_kept_alone.count(is_marked => is_marked)
+
+pub fn Writer.new() -> Writer { Writer {} }
+
+pub fn Writer.byte_count(self) -> Size { max(@out.size, @is_kept_alone.size) }
+
+pub fn Writer.record_count(self) -> Size { max(@kept_alone.size, @in_doubt.size) }
+
+pub inline fn Writer.make_block(edit self, source: Source) -> Block fails FreezeError {
+  spec task = source.task
+
+  proved require task.can_point_at(source.address + source.stack.size)
+  claim succeeds == task.can_be_frozen()
+  claim if succeeds {
+    identical(result.contents.task, task) and identical(result.contents.plans, source.plans)
+  }
+
+  @reset(source)
+  @put_places(source)
+  @save_live(source)
+  prove @has_written(source, 0)
+  @save_alone(source, from: 0)
+  proof search_is_over(task, @found())
+  @save_in_doubt(source)
+  proof search_is_over(task, @found())
+  proof live_is_needed(task, :even_in_doubt)
+  Block.new(
+    copy @out[..],
+    proof_only(Contents { task, plans: source.plans, kept_alone: objects_of(@kept_alone) }),
+  )
+}
+
+// This comes first and not last, so that a freeze that was refused leaves nothing for the next.
+fn Writer.reset(edit self, source: Source) {
+  claim @kept_alone.is_empty() and @in_doubt.is_empty() and @scope is :beyond_doubt
+  claim @out.is_empty() and @is_kept_alone.size >= source.slot_count
+
+  for done, id in @kept_alone {
+    invariant every number, is_marked in @is_kept_alone {
+      if is_marked {
+        any i in done..@kept_alone.size { @kept_alone[i].number == number }
+      }
+    }
+
+    @is_kept_alone[id.number] = false
+  }
+
+  @kept_alone.clear()
+  @in_doubt.clear()
+  @scope = :beyond_doubt
+  @is_kept_alone.grow_to(source.slot_count, false)
+  @out.clear()
+}
+
+fn Writer.put_places(edit self, source: Source) {
+  spec task = source.task
+
+  proved require @out.is_empty()
+  claim @out == header_bytes(task) + places_bytes(task, source.plans)
+
+  // This is negative if rounding down took the origin out of the stack.
+  origin = Int(i128(source.origin) - source.address)
+  size = if source.places.last() is some(last) { last.end - origin } else { 0 }
+  put_header(edit @out, Header {
+    room: Room { size, alignment: source.alignment },
+    frame_count: source.places.size,
+  })
+
+  var previous_end = origin, hash = u32(0)
+  for done, place in source.places {
+    invariant @out
+      == header_bytes(task) + range_list(0, done).flat_map(frame => place_bytes(task, frame))
+    invariant previous_end == end_before(task, done) - task.address
+    invariant hash == hash_of(task, source.plans, done)
+
+    put_number(edit @out, place.layout)
+    put_number(edit @out, place.start - previous_end)
+    previous_end = place.end
+    hash = add_to_hash(hash, source.plans[place.layout].fingerprint)
+  }
+
+  @out.put_le32(hash)
+}
+
+fn Writer.save_live(edit self, source: Source) fails FreezeError {
+  proved require @is_searching(source) and @scope is :beyond_doubt
+  claim if fails { not source.task.can_be_frozen() }
+  claim if succeeds {
+    @is_searching(source) and @found().has_followed(source.task, 0)
+  }
+
+  claim if succeeds { @out == old @out + all_live_bytes(source.task, source.plans) }
+
+  for frame in 0..source.places.size {
+    // The block has the live plans of the frames before this one.
+    invariant @out
+      == old @out
+        + range_list(0, frame).flat_map(each => live_bytes(source.task, source.plans, each))
+    invariant every owner: Object {
+      if owner.frame < frame { @found().has_started(source.task, owner) }
+    }
+
+    @save_live_of(source, frame)
+  }
+}
+
+inline fn Writer.save_live_of(edit self, source: Source, frame: Size) fails FreezeError {
+  spec task = source.task
+
+  proved require @is_searching(source) and @scope is :beyond_doubt and frame < source.places.size
+  claim if fails { not task.can_be_frozen() }
+  claim @is_searching(source) and @found().extends(task, (old self).found())
+  claim if succeeds {
+    every owner: Object {
+      if owner.frame == frame { @found().has_started(task, owner) }
+    }
+  }
+
+  claim if succeeds { @out == old @out + live_bytes(task, source.plans, frame) }
+
+  plan = source.plan(frame)
+  proof live_is_needed(task, :beyond_doubt)
+  proof plan_is_used(task, frame, plan.live, none, :beyond_doubt)
+  proof live_by_item_are_needed(task, frame, plan.live_by_item)
+  @save(source, frame, 0, plan.live)
+  spec earlier = @found()
+  if not plan.live_by_item.is_empty() { @keep_all(source, frame, plan.live_by_item) }
+  proof arrays_stay_together(task, earlier, @found())
+  proof frame_is_started(task, @found(), frame, plan.live, plan.live_by_item)
+}
+
+// Saving a slot may keep more of them, so the list grows as it's read.
+inline fn Writer.save_alone(edit self, source: Source, from: Size) fails FreezeError {
+  proved require @is_searching(source)
+    and from <= @kept_alone.size
+    and @found().has_followed(source.task, from)
+  proved require @has_written(source, from)
+  claim if fails { @scope is :beyond_doubt and not source.task.can_be_frozen() }
+  claim if succeeds {
+    @is_searching(source) and @found().has_followed(source.task, @kept_alone.size)
+  }
+
+  claim @scope is :beyond_doubt or @in_doubt == old @in_doubt
+  claim (old self).found().kept_alone.is_prefix_of(@found().kept_alone)
+  claim if succeeds { @has_written(source, @kept_alone.size) }
+
+  var done = from
+  while done < @kept_alone.size {
+    decreases @is_kept_alone.size - done
+
+    // The block is complete up to the slot that's next.
+    invariant @has_written(source, done)
+    invariant @is_searching(source)
+      and done <= @kept_alone.size
+      and @found().has_followed(source.task, done)
+
+    id = @kept_alone[done]
+    spec saved = objects_of(@kept_alone)[..done]
+    @save_slot(source, id)
+    prove identical(objects_of(@kept_alone)[..done + 1], saved + [id.object()])
+    proof one_more_alone(source.task, source.plans, saved, id.object())
+    done += 1
+  }
+}
+
+// A cursor between two slots belongs to only one of them. The other may be dead and full of stale
+// values, which mustn't get a sound stack refused. So these are saved last, and leniently.
+fn Writer.save_in_doubt(edit self, source: Source) fails FreezeError {
+  proved require @is_searching(source) and @found().has_followed(source.task, @kept_alone.size)
+  proved require @has_written(source, @kept_alone.size)
+  claim succeeds and @is_searching(source) and @found().has_followed(source.task, @kept_alone.size)
+  claim @found().has_reached_in_doubt(source.task, @in_doubt.size)
+  claim @scope is :even_in_doubt and @has_written(source, @kept_alone.size)
+
+  done = @kept_alone.size
+  proof doubt_only_adds(source.task)
+  @scope = :even_in_doubt
+  for index in 0..@in_doubt.size {
+    invariant @found().kept_alone.size >= done
+      and identical(objects_of(@kept_alone)[..done], objects_of(old @kept_alone))
+    invariant @is_searching(source) and @found().has_followed(source.task, done)
+    invariant @in_doubt == old @in_doubt and @found().has_reached_in_doubt(source.task, index)
+
+    @reach(source, @in_doubt[index])
+  }
+
+  @save_alone(source, from: done)
+}
+
+// Saves a slot by itself, and keeps its length's slot.
+inline fn Writer.save_slot(edit self, source: Source, id: SlotId) fails FreezeError {
+  spec task = source.task
+  spec object = id.object()
+
+  proved require @can_save(source, id) and not task.slot(object).is_always_in_use()
+  proved require @found().kept_alone.has(object)
+  claim if fails { @scope is :beyond_doubt and not task.can_be_frozen() }
+  claim @is_searching(source) and @found().extends(task, (old self).found())
+  claim @scope is :beyond_doubt or @in_doubt == old @in_doubt
+  claim if succeeds { @found().has_followed_from(task, object) }
+  claim if succeeds { @out == old @out + alone_bytes(task, source.plans, object) }
+
+  put_number(edit @out, id.frame)
+  put_number(edit @out, id.slot)
+  frame_plan = source.plan(id.frame)
+  slot = frame_plan.slots[id.slot]
+  length_slot = frame_plan.length_slot(id.slot)
+  proof length_slot_is_needed(task, object, @scope)
+  proof length_slot_is_sound(task, object)
+  spec earlier = @found()
+  if length_slot != id.slot { @keep(source, source.id_of(id.frame, length_slot)) }
+  proof arrays_stay_together(task, earlier, @found())
+  prove task.is_kept(@found().kept_alone, task.length_slot(object))
+  spec named = @out
+  match slot.saving {
+    :with_live => panic("a slot in the live plan isn't saved by itself")
+    :whole(plan) => {
+      proof plan_is_used(task, id.frame, plan, id.slot, @scope)
+      @save(source, id.frame, 0, plan)
+      proof plan_is_followed(task, @found(), id.frame, plan, id.slot)
+      prove @found().has_read(task, object)
+    }
+    :by_item(items) => {
+      proof slot_is_readable(task, object)
+      @save_items(source, id, items.value)
+    }
+  }
+
+  prove @out == named + slot_bytes(task, object, slot.saving)
+  proof unfold alone_bytes(task, source.plans, object)
+}
+
+// Saves how many of a slot's items are in use, and then those items.
+fn Writer.save_items(edit self, source: Source, id: SlotId, items: ItemPlan) fails FreezeError {
+  spec task = source.task
+  spec object = id.object()
+
+  proved require @can_save(source, id)
+    and is_readable(task, object)
+    and items.is_for(task.slot(object))
+  claim if fails { @scope is :beyond_doubt and not task.can_be_frozen() }
+  claim @is_searching(source) and @found().extends(task, (old self).found())
+  claim @scope is :beyond_doubt or @in_doubt == old @in_doubt
+  claim if succeeds { @found().has_read(task, object) }
+  claim if succeeds { @out == old @out + items_bytes(task, object, items) }
+
+  count = @count_in_use(source, id, items)
+  put_number(edit @out, count)
+  proof use_stays_inside(task, object)
+  if items.is_plain() {
+    proof plain_items_have_no_pointers(task, object, items)
+    start = source.places[id.frame].start + items.offset
+    @out.extend(source.stack[start..start + count * items.size])
+    proof unfold items_bytes(task, object, items)
+    return
+  }
+
+  spec counted = @out
+  for item in 0..count {
+    invariant @out == counted + first_items_bytes(task, object, items, item)
+    invariant @is_searching(source) and @found().extends(task, (old self).found())
+    invariant @scope is :beyond_doubt or @in_doubt == old @in_doubt
+    invariant every i in 0..item { @found().has_read_item(task, object, i) }
+
+    @save_item(source, id, items, item)
+  }
+
+  proof items_are_read(task, @found(), object)
+  proof unfold items_bytes(task, object, items)
+}
+
+fn Writer.count_in_use(self, source: Source, id: SlotId, items: ItemPlan) -> Size
+    fails FreezeError {
+  spec task = source.task
+  spec object = id.object()
+
+  proved require @can_save(source, id)
+    and is_readable(task, object)
+    and items.is_for(task.slot(object))
+  claim fails == (@scope is :beyond_doubt and task.length(object) > items.count)
+  claim if fails { task.is_faulty(object) } else { result == task.item_count(object) }
+
+  length = items.length else return items.count
+  value = load_unsigned(source.stack, source.places[id.frame].start + length.offset, length.width)
+  prove value == task.number(id.frame, length.offset, length.width)
+  if value <= u64(items.count) { return Int(value) }
+  if @scope is :beyond_doubt {
+    fail :length_too_large(LongLength { frame: id.frame, slot: items.listed_at, value })
+  }
+
+  0
+}
+
+inline fn Writer.save_item(edit self, source: Source, id: SlotId, items: ItemPlan, item: Size)
+    fails FreezeError {
+  spec task = source.task
+  spec object = id.object()
+
+  proved require @can_save(source, id)
+    and is_readable(task, object)
+    and items.is_for(task.slot(object))
+  proved require item < task.item_count(object)
+  claim if fails { @scope is :beyond_doubt and not task.can_be_frozen() }
+  claim @is_searching(source) and @found().extends(task, (old self).found())
+  claim @scope is :beyond_doubt or @in_doubt == old @in_doubt
+  claim if succeeds { @found().has_read_item(task, object, item) }
+  claim if succeeds { @out == old @out + item_bytes(task, object, items, item) }
+
+  proof case_is_planned(task, object, items, item)
+  proof item_decides(task, object, item)
+  index = @case_in_use(source, id, items, item)
+  if items.tag is not none { put_number(edit @out, index) }
+  if items.cases.get(index) is some(case) {
+    proof item_is_used(task, object, item, case.plan, @scope)
+    @save(source, id.frame, items.start(item), case.plan)
+    proof item_is_followed(task, @found(), object, item, case.plan)
+  }
+}
+
+// Returns the position of an item's case, which is past the last if it's stale and has none.
+fn Writer.case_in_use(self, source: Source, id: SlotId, items: ItemPlan, item: Size) -> Size
+    fails FreezeError {
+  spec task = source.task
+  spec object = id.object()
+
+  proved require @can_save(source, id)
+    and is_readable(task, object)
+    and items.is_for(task.slot(object))
+  proved require item < task.item_count(object)
+  claim fails
+    == (@scope is :beyond_doubt and not task.slot(object).has_case(task.tag(object, item)))
+  claim if fails { task.is_faulty(object) } else { result == case_index(task, object, items, item) }
+
+  proof case_is_planned(task, object, items, item)
+  proof item_decides(task, object, item)
+  tag = items.tag else return 0
+  at = items.start(item) + tag.offset
+  value = load_unsigned(source.stack, source.places[id.frame].start + at, tag.width)
+  prove value == task.number(id.frame, at, tag.width)
+  index = items.find_case(value)
+  if index == items.cases.size and @scope is :beyond_doubt {
+    fail :unknown_tag(UnknownTag { frame: id.frame, slot: items.listed_at, item, value })
+  }
+
+  index
+}
+
+// Saves the part of a frame that the plan is for, and follows its pointers. The plan's offsets
+// count from `base` in the frame.
+fn Writer.save(edit self, source: Source, frame: Size, base: Size, plan: Plan) fails FreezeError {
+  spec task = source.task
+
+  proved require @is_searching(source) and frame < source.places.size
+  proved require base <= task.layout(frame).size
+    and plan.is_disjoint(task.layout(frame).size - base)
+  proved require uses_pointers_of(task, frame, base, plan, @scope)
+
+  claim if fails { @scope is :beyond_doubt and not task.can_be_frozen() }
+  claim @is_searching(source) and @found().extends(task, (old self).found())
+  claim @scope is :beyond_doubt or @in_doubt == old @in_doubt
+  claim if succeeds { @found().has_followed_plan(task, frame, base, plan) }
+  claim if succeeds { @out == old @out + part_bytes(task, frame, base, plan) }
+
+  start = source.places[frame].start + base
+  bytes = source.stack[start..]
+  for done, run in plan.runs {
+    invariant @out
+      == old @out + plan.runs[..done].flat_map(each => run_bytes(task, frame, base, each))
+
+    @out.extend(bytes[run.offset..run.offset + run.size])
+  }
+
+  spec with_runs = @out
+  for done, field in plan.pointers {
+    invariant @out
+      == with_runs + plan.pointers[..done].flat_map(each => field_bytes(task, frame, base, each))
+    invariant @is_searching(source) and @found().extends(task, (old self).found())
+    invariant @scope is :beyond_doubt or @in_doubt == old @in_doubt
+    invariant every i in 0..done {
+      @found().has_dealt_with(task, pointer_in(task, frame, base, plan.pointers[i]))
+    }
+
+    prove bytes.load_le64(field.offset) == task.word(frame, base + field.offset)
+    target = put_flags(edit @out, bytes.load_le64(field.offset), field.flag_bits)
+    @save_pointer(source, start + field.offset, target, field.is_cursor)
+    proof unfold field_bytes(task, frame, base, field)
+  }
+}
+
+inline fn Writer.save_pointer(edit self, source: Source, at: Int, target: u64, is_cursor: Bool)
+    fails FreezeError {
+  spec task = source.task
+  spec pointer = Pointer { target, is_cursor }
+
+  proved require @is_searching(source) and task.uses(pointer, @scope)
+  claim fails == (@scope is :beyond_doubt and task.is_stray(pointer))
+  claim @is_searching(source) and @found().extends(task, (old self).found())
+  claim @scope is :beyond_doubt or @in_doubt == old @in_doubt
+  claim if succeeds { @found().has_dealt_with(task, pointer) }
+  claim if succeeds { @out == old @out + saved_pointer(task, pointer) }
+
+  proof objects_are_in_stack(source)
+
+  // An address below the stack wraps around, to a distance that's beyond it.
+  distance = target -% source.address
+  size = u64(source.stack.size)
+  if distance <= size and @follow(source, Int(distance), is_cursor) {
+    put_pointer(edit @out, target - source.origin, is_relative: true)
+  } else if distance < size and @scope is :beyond_doubt {
+    fail :stray_pointer(StrayPointer { stored_at: source.address + u64(at), target })
+  } else {
+    put_pointer(edit @out, target, is_relative: false)
+  }
+}
+
+// Keeps what a pointer to this offset in the stack leads to. Returns false if that's no slot.
+fn Writer.follow(edit self, source: Source, offset: Int, is_cursor: Bool) -> Bool {
+  spec task = source.task
+  spec pointer = Pointer { target: source.address + offset, is_cursor }
+
+  proved require @is_searching(source) and task.uses(pointer, @scope)
+  claim result == task.points_to_any(pointer)
+  claim @scope is :beyond_doubt or @in_doubt == old @in_doubt
+  claim @is_searching(source)
+    and @found().extends(task, (old self).found())
+    and @found().has_targets(task, pointer)
+
+  here = source.slot_at(offset)
+  before = if is_cursor { source.slot_at(offset - 1) } else { none }
+  prove every object: Object {
+    task.points_to(pointer, object) == (names(here, object) or names(before, object))
+  }
+
+  proof doubt_only_adds(task)
+  proof targets_are_needed(task, pointer, @scope)
+  proof targets_are_needed(task, pointer, :even_in_doubt)
+
+  if here is some(upper) and before is some(lower) and lower != upper and @scope is :beyond_doubt {
+    prove task.points_to(pointer, lower.object()) and task.points_to(pointer, upper.object())
+    prove lower.object() != upper.object()
+    @in_doubt.extend([lower, upper])
+    prove objects_of(@in_doubt).has(lower.object()) and objects_of(@in_doubt).has(upper.object())
+    prove @found().has_targets(task, pointer)
+    proof finds_add_up(task, (old self).found(), @found())
+    return true
+  }
+
+  if here is some(id) { @reach(source, id) }
+  if before is some(id) { @reach(source, id) }
+  prove @found().has_targets(task, pointer)
+  here is not none or before is not none
+}
+
+// Keeps a slot that a pointer leads to, live or not, and the dead arrays that go with it. Each
+// array keeps its length's slot when it's saved.
+inline fn Writer.reach(edit self, source: Source, id: SlotId) {
+  spec task = source.task
+  spec object = id.object()
+
+  proved require @is_searching(source) and id.is_in(task, source.places)
+  proved require task.needs_all_with(object, @scope)
+  claim @is_searching(source) and @found().extends(task, (old self).found())
+  claim @found().has_reached(task, object)
+
+  plan = source.plan(id.frame)
+  arrays = plan.dead_arrays_with(id.slot)
+  proof dead_arrays_are_listed(task, object, arrays, @scope)
+
+  // They're only ever kept together, so the first one says whether an earlier pointer kept them.
+  if arrays.first() is some(first) and not @is_kept_alone[source.id_of(id.frame, first).number] {
+    @keep_all(source, id.frame, arrays)
+  } else {
+    proof if arrays.first() is some(first) {
+      prove (old self).found().kept_alone.has(Object { frame: id.frame, slot: first })
+      first_array_tells(task, @found(), object, Object { frame: id.frame, slot: first })
+    }
+  }
+
+  prove has_arrays_with(task, @found().kept_alone, object)
+  @keep(source, id)
+  proof arrays_are_added(task, (old self).found(), @found(), object)
+}
+
+// Callers skip this for an empty list, so that frames with no lengths or tags make no call.
+fn Writer.keep_all(edit self, source: Source, frame: Size, slots: [Size]) {
+  spec task = source.task
+
+  proved require @has_only_needed(source) and frame < source.places.size
+  proved require every slot in slots {
+    task.has(Object { frame, slot }) and task.needs(Object { frame, slot }, @scope)
+  }
+
+  claim @has_only_needed(source) and @found().extends(task, (old self).found())
+  claim every slot in slots { task.is_kept(@found().kept_alone, Object { frame, slot }) }
+  claim every object in @found().kept_alone {
+    (old self).found().kept_alone.has(object)
+      or any slot in slots { object == Object { frame, slot } }
+  }
+
+  for done, slot in slots {
+    invariant every i in 0..done {
+      task.is_kept(@found().kept_alone, Object { frame, slot: slots[i] })
+    }
+
+    @keep(source, source.id_of(frame, slot))
+  }
+}
+
+inline fn Writer.keep(edit self, source: Source, id: SlotId) {
+  spec task = source.task
+
+  proved require @has_only_needed(source)
+    and id.is_in(task, source.places)
+    and task.needs(id.object(), @scope)
+  claim @has_only_needed(source)
+    and @found().extends(task, (old self).found())
+    and task.is_kept(objects_of(@kept_alone), id.object())
+  claim every object in @found().kept_alone {
+    (old self).found().kept_alone.has(object) or object == id.object()
+  }
+
+  is_saved = source.plan(id.frame).slots[id.slot].saving is :with_live
+  if is_saved or @is_kept_alone[id.number] { return }
+  @is_kept_alone[id.number] = true
+  @kept_alone.push(id)
+  proof finds_add_up(task, (old self).found(), @found())
+}
