@@ -9,8 +9,9 @@ import ./format {
   items_bytes, live_bytes, part_bytes, place_bytes, places_bytes, plain_items_have_no_pointers,
   pointer_in, alone_bytes, run_bytes, saved_pointer, slot_bytes,
 }
-import ./freeze_error { FreezeError, LongLength, StrayPointer, UnknownTag }
-import ./items { ItemPlan, load_unsigned, saves_item }
+import ./freeze_error { FreezeError, StrayPointer }
+import ./item_reader { ItemReader, is_readable }
+import ./items { saves_item }
 import ./layout { fits, has_sound_lengths, is_in_order }
 import ./places { SlotId, Source, names, objects_are_in_stack, objects_of }
 import ./plan { FramePlan, Plan, are_live_by_item, are_dead_arrays_of, is_in_part }
@@ -256,10 +257,7 @@ inline fn Writer.save_slot(edit self, source: Source, id: SlotId) fails FreezeEr
       proof plan_is_followed(task, @found(), id.frame, plan, id.slot)
       prove @found().has_read(task, object)
     }
-    :by_item(items) => {
-      proof slot_is_readable(task, object)
-      @save_items(source, id, items.value)
-    }
+    :by_item(items) => @save_items(ItemReader.new(source, id, items.value))
   }
 
   prove @out == named + slot_bytes(task, object, slot.saving)
@@ -267,118 +265,65 @@ inline fn Writer.save_slot(edit self, source: Source, id: SlotId) fails FreezeEr
 }
 
 // Saves how many of a slot's items are in use, and then those items.
-fn Writer.save_items(edit self, source: Source, id: SlotId, items: ItemPlan) fails FreezeError {
-  spec task = source.task
-  spec object = id.object()
+fn Writer.save_items(edit self, reader: ItemReader) fails FreezeError {
+  spec task = reader.source.task
+  spec object = reader.id.object()
 
-  proved require @can_save(source, id)
-    and is_readable(task, object)
-    and items.is_for(task.slot(object))
+  proved require @can_save(reader.source, reader.id)
   claim if fails { @scope is :beyond_doubt and not task.can_be_frozen() }
-  claim @is_searching(source) and @found().extends(task, (old self).found())
+  claim @is_searching(reader.source) and @found().extends(task, (old self).found())
   claim @scope is :beyond_doubt or @in_doubt == old @in_doubt
   claim if succeeds { @found().has_read(task, object) }
-  claim if succeeds { @out == old @out + items_bytes(task, object, items) }
+  claim if succeeds { @out == old @out + items_bytes(task, object, reader.plan) }
 
-  count = @count_in_use(source, id, items)
+  count = reader.count(@scope)
   put_number(edit @out, count)
   proof use_stays_inside(task, object)
-  if items.is_plain() {
-    proof plain_items_have_no_pointers(task, object, items)
-    start = source.places[id.frame].start + items.offset
-    @out.extend(source.stack[start..start + count * items.size])
-    proof unfold items_bytes(task, object, items)
+  if reader.plan.is_plain() {
+    proof plain_items_have_no_pointers(task, object, reader.plan)
+    start = reader.frame_start() + reader.plan.offset
+    @out.extend(reader.source.stack[start..start + count * reader.plan.size])
+    proof unfold items_bytes(task, object, reader.plan)
     return
   }
 
   spec counted = @out
   for item in 0..count {
-    invariant @out == counted + first_items_bytes(task, object, items, item)
-    invariant @is_searching(source) and @found().extends(task, (old self).found())
+    invariant @out == counted + first_items_bytes(task, object, reader.plan, item)
+    invariant @is_searching(reader.source) and @found().extends(task, (old self).found())
     invariant @scope is :beyond_doubt or @in_doubt == old @in_doubt
     invariant every i in 0..item { @found().has_read_item(task, object, i) }
 
-    @save_item(source, id, items, item)
+    @save_item(reader, item)
   }
 
   proof items_are_read(task, @found(), object)
-  proof unfold items_bytes(task, object, items)
+  proof unfold items_bytes(task, object, reader.plan)
 }
 
-fn Writer.count_in_use(self, source: Source, id: SlotId, items: ItemPlan) -> Size
-    fails FreezeError {
-  spec task = source.task
-  spec object = id.object()
+inline fn Writer.save_item(edit self, reader: ItemReader, item: Size) fails FreezeError {
+  spec task = reader.source.task
+  spec object = reader.id.object()
 
-  proved require @can_save(source, id)
-    and is_readable(task, object)
-    and items.is_for(task.slot(object))
-  claim fails == (@scope is :beyond_doubt and task.length(object) > items.count)
-  claim if fails { task.is_faulty(object) } else { result == task.item_count(object) }
-
-  length = items.length else return items.count
-  value = load_unsigned(source.stack, source.places[id.frame].start + length.offset, length.width)
-  prove value == task.number(id.frame, length.offset, length.width)
-  if value <= u64(items.count) { return Int(value) }
-  if @scope is :beyond_doubt {
-    fail :length_too_large(LongLength { frame: id.frame, slot: items.listed_at, value })
-  }
-
-  0
-}
-
-inline fn Writer.save_item(edit self, source: Source, id: SlotId, items: ItemPlan, item: Size)
-    fails FreezeError {
-  spec task = source.task
-  spec object = id.object()
-
-  proved require @can_save(source, id)
-    and is_readable(task, object)
-    and items.is_for(task.slot(object))
+  proved require @can_save(reader.source, reader.id)
   proved require item < task.item_count(object)
   claim if fails { @scope is :beyond_doubt and not task.can_be_frozen() }
-  claim @is_searching(source) and @found().extends(task, (old self).found())
+  claim @is_searching(reader.source) and @found().extends(task, (old self).found())
   claim @scope is :beyond_doubt or @in_doubt == old @in_doubt
   claim if succeeds { @found().has_read_item(task, object, item) }
-  claim if succeeds { @out == old @out + item_bytes(task, object, items, item) }
+  claim if succeeds {
+    @out == old @out + item_bytes(task, object, reader.plan, item)
+  }
 
-  proof case_is_planned(task, object, items, item)
+  proof case_is_planned(task, object, reader.plan, item)
   proof item_decides(task, object, item)
-  index = @case_in_use(source, id, items, item)
-  if items.tag is not none { put_number(edit @out, index) }
-  if items.cases.get(index) is some(case) {
+  index = reader.case_of(item, @scope)
+  if reader.plan.tag is not none { put_number(edit @out, index) }
+  if reader.plan.cases.get(index) is some(case) {
     proof item_is_used(task, object, item, case.plan, @scope)
-    @save(source, id.frame, items.start(item), case.plan)
+    @save(reader.source, reader.id.frame, reader.plan.start(item), case.plan)
     proof item_is_followed(task, @found(), object, item, case.plan)
   }
-}
-
-// Returns the position of an item's case, which is past the last if it's stale and has none.
-fn Writer.case_in_use(self, source: Source, id: SlotId, items: ItemPlan, item: Size) -> Size
-    fails FreezeError {
-  spec task = source.task
-  spec object = id.object()
-
-  proved require @can_save(source, id)
-    and is_readable(task, object)
-    and items.is_for(task.slot(object))
-  proved require item < task.item_count(object)
-  claim fails
-    == (@scope is :beyond_doubt and not task.slot(object).has_case(task.tag(object, item)))
-  claim if fails { task.is_faulty(object) } else { result == case_index(task, object, items, item) }
-
-  proof case_is_planned(task, object, items, item)
-  proof item_decides(task, object, item)
-  tag = items.tag else return 0
-  at = items.start(item) + tag.offset
-  value = load_unsigned(source.stack, source.places[id.frame].start + at, tag.width)
-  prove value == task.number(id.frame, at, tag.width)
-  index = items.find_case(value)
-  if index == items.cases.size and @scope is :beyond_doubt {
-    fail :unknown_tag(UnknownTag { frame: id.frame, slot: items.listed_at, item, value })
-  }
-
-  index
 }
 
 // Saves the part of a frame that the plan is for, and follows its pointers. The plan's offsets

@@ -105,23 +105,6 @@ proof fn frame_is_started(task: Task, found: Found, frame: Int, live: Plan, kept
 
 // ## Items
 
-// The slot and its length are inside their frame.
-spec fn is_readable(task: Task, object: Object) -> Bool {
-  (slot, size) = (task.slot(object), task.layout(object.frame).size)
-  fits(slot, size)
-    and if slot.length is some(length) {
-      length.width is 1 | 2 | 4 | 8 and length.offset + length.width <= size
-    }
-}
-
-proof fn slot_is_readable(task: Task, object: Object) {
-  spec layout = task.layout(object.frame)
-
-  require task.has(object) and is_in_order(layout) and has_sound_lengths(layout)
-
-  claim is_readable(task, object)
-}
-
 proof fn item_is_used(task: Task, object: Object, item: Int, plan: Plan, scope: Scope) {
   spec slot = task.slot(object)
   spec base = slot.item_start(item)
