@@ -12,6 +12,7 @@ import ./format {
 import ./freeze_error { FreezeError, StrayPointer }
 import ./item_reader { ItemReader, is_readable }
 import ./items { saves_item }
+import ./kept_slots { KeptSlots, arrays_stay_together, has_arrays_with, keeps_arrays_together }
 import ./layout { fits, has_sound_lengths, is_in_order }
 import ./places { SlotId, Source, names, objects_are_in_stack, objects_of }
 import ./plan { FramePlan, Plan, are_live_by_item, are_dead_arrays_of, is_in_part }
@@ -23,25 +24,18 @@ import ./task {
 // A block as it's being written, and the search for what goes in it.
 pub type Writer {
   out: List<u8> = [],
-  // The slots that are kept but aren't in their frame's live plan, in the order that they were
-  // found.
-  kept_alone: List<SlotId> = [],
-  // By a slot's number, whether it's in `kept_alone`.
-  is_kept_alone: List<Bool> = [],
+  kept_alone: KeptSlots,
   // The slots on both sides of each cursor that's where two slots touch.
   in_doubt: List<SlotId> = [],
   // It widens once all that's left to save is in doubt.
   scope: Scope = :beyond_doubt,
 }
-  claim marks_match(@is_kept_alone, @kept_alone)
-  // So no slot is kept twice, and the search ends.
-  claim @kept_alone.size == @is_kept_alone.count(is_marked => is_marked)
 
-pub fn Writer.new() -> Writer { Writer {} }
+pub fn Writer.new() -> Writer { Writer { kept_alone: KeptSlots.new() } }
 
-pub fn Writer.byte_count(self) -> Size { max(@out.size, @is_kept_alone.size) }
+pub fn Writer.byte_count(self) -> Size { max(@out.size, @kept_alone.mark_count()) }
 
-pub fn Writer.record_count(self) -> Size { max(@kept_alone.size, @in_doubt.size) }
+pub fn Writer.record_count(self) -> Size { max(@kept_alone.ids.size, @in_doubt.size) }
 
 pub inline fn Writer.make_block(edit self, source: Source) -> Block fails FreezeError {
   spec task = source.task
@@ -63,29 +57,18 @@ pub inline fn Writer.make_block(edit self, source: Source) -> Block fails Freeze
   proof live_is_needed(task, :even_in_doubt)
   Block.new(
     copy @out[..],
-    proof_only(Contents { task, plans: source.plans, kept_alone: objects_of(@kept_alone) }),
+    proof_only(Contents { task, plans: source.plans, kept_alone: @kept_alone.objects() }),
   )
 }
 
 // This comes first and not last, so that a freeze that was refused leaves nothing for the next.
 fn Writer.reset(edit self, source: Source) {
-  claim @kept_alone.is_empty() and @in_doubt.is_empty() and @scope is :beyond_doubt
-  claim @out.is_empty() and @is_kept_alone.size >= source.slot_count
+  claim @kept_alone.ids.is_empty() and @in_doubt.is_empty() and @scope is :beyond_doubt
+  claim @out.is_empty() and @kept_alone.is_for(source)
 
-  for done, id in @kept_alone {
-    invariant every number, is_marked in @is_kept_alone {
-      if is_marked {
-        any i in done..@kept_alone.size { @kept_alone[i].number == number }
-      }
-    }
-
-    @is_kept_alone[id.number] = false
-  }
-
-  @kept_alone.clear()
+  @kept_alone.reset(source)
   @in_doubt.clear()
   @scope = :beyond_doubt
-  @is_kept_alone.grow_to(source.slot_count, false)
   @out.clear()
 }
 
@@ -161,40 +144,40 @@ inline fn Writer.save_live_of(edit self, source: Source, frame: Size) fails Free
   proof live_by_item_are_needed(task, frame, plan.live_by_item)
   @save(source, frame, 0, plan.live)
   spec earlier = @found()
-  if not plan.live_by_item.is_empty() { @keep_all(source, frame, plan.live_by_item) }
-  proof arrays_stay_together(task, earlier, @found())
+  if not plan.live_by_item.is_empty() { @kept_alone.keep_all(source, frame, plan.live_by_item) }
+  proof arrays_stay_together(task, earlier.kept_alone, @kept_alone.objects())
   proof frame_is_started(task, @found(), frame, plan.live, plan.live_by_item)
 }
 
 // Saving a slot may keep more of them, so the list grows as it's read.
 inline fn Writer.save_alone(edit self, source: Source, from: Size) fails FreezeError {
   proved require @is_searching(source)
-    and from <= @kept_alone.size
+    and from <= @kept_alone.ids.size
     and @found().has_followed(source.task, from)
   proved require @has_written(source, from)
   claim if fails { @scope is :beyond_doubt and not source.task.can_be_frozen() }
   claim if succeeds {
-    @is_searching(source) and @found().has_followed(source.task, @kept_alone.size)
+    @is_searching(source) and @found().has_followed(source.task, @kept_alone.ids.size)
   }
 
   claim @scope is :beyond_doubt or @in_doubt == old @in_doubt
   claim (old self).found().kept_alone.is_prefix_of(@found().kept_alone)
-  claim if succeeds { @has_written(source, @kept_alone.size) }
+  claim if succeeds { @has_written(source, @kept_alone.ids.size) }
 
   var done = from
-  while done < @kept_alone.size {
-    decreases @is_kept_alone.size - done
+  while done < @kept_alone.ids.size {
+    decreases @kept_alone.mark_count() - done
 
     // The block is complete up to the slot that's next.
     invariant @has_written(source, done)
     invariant @is_searching(source)
-      and done <= @kept_alone.size
+      and done <= @kept_alone.ids.size
       and @found().has_followed(source.task, done)
 
-    id = @kept_alone[done]
-    spec saved = objects_of(@kept_alone)[..done]
+    id = @kept_alone.ids[done]
+    spec saved = @kept_alone.objects()[..done]
     @save_slot(source, id)
-    prove identical(objects_of(@kept_alone)[..done + 1], saved + [id.object()])
+    prove identical(@kept_alone.objects()[..done + 1], saved + [id.object()])
     proof one_more_alone(source.task, source.plans, saved, id.object())
     done += 1
   }
@@ -203,22 +186,24 @@ inline fn Writer.save_alone(edit self, source: Source, from: Size) fails FreezeE
 // A cursor between two slots belongs to only one of them. The other may be dead and full of stale
 // values, which mustn't get a sound stack refused. So these are saved last, and leniently.
 fn Writer.save_in_doubt(edit self, source: Source) fails FreezeError {
-  proved require @is_searching(source) and @found().has_followed(source.task, @kept_alone.size)
-  proved require @has_written(source, @kept_alone.size)
-  claim succeeds and @is_searching(source) and @found().has_followed(source.task, @kept_alone.size)
+  proved require @is_searching(source) and @found().has_followed(source.task, @kept_alone.ids.size)
+  proved require @has_written(source, @kept_alone.ids.size)
+  claim succeeds
+    and @is_searching(source)
+    and @found().has_followed(source.task, @kept_alone.ids.size)
   claim @found().has_reached_in_doubt(source.task, @in_doubt.size)
-  claim @scope is :even_in_doubt and @has_written(source, @kept_alone.size)
+  claim @scope is :even_in_doubt and @has_written(source, @kept_alone.ids.size)
 
-  done = @kept_alone.size
+  done = @kept_alone.ids.size
   proof doubt_only_adds(source.task)
   @scope = :even_in_doubt
   for index in 0..@in_doubt.size {
     invariant @found().kept_alone.size >= done
-      and identical(objects_of(@kept_alone)[..done], objects_of(old @kept_alone))
+      and identical(@kept_alone.objects()[..done], (old @kept_alone).objects())
     invariant @is_searching(source) and @found().has_followed(source.task, done)
     invariant @in_doubt == old @in_doubt and @found().has_reached_in_doubt(source.task, index)
 
-    @reach(source, @in_doubt[index])
+    @kept_alone.reach(source, @in_doubt[index])
   }
 
   @save_alone(source, from: done)
@@ -245,8 +230,11 @@ inline fn Writer.save_slot(edit self, source: Source, id: SlotId) fails FreezeEr
   proof length_slot_is_needed(task, object, @scope)
   proof length_slot_is_sound(task, object)
   spec earlier = @found()
-  if length_slot != id.slot { @keep(source, source.id_of(id.frame, length_slot)) }
-  proof arrays_stay_together(task, earlier, @found())
+  if length_slot != id.slot {
+    @kept_alone.keep(source, source.id_of(id.frame, length_slot))
+  }
+
+  proof arrays_stay_together(task, earlier.kept_alone, @kept_alone.objects())
   prove task.is_kept(@found().kept_alone, task.length_slot(object))
   spec named = @out
   match slot.saving {
@@ -426,83 +414,8 @@ fn Writer.follow(edit self, source: Source, offset: Int, is_cursor: Bool) -> Boo
     return true
   }
 
-  if here is some(id) { @reach(source, id) }
-  if before is some(id) { @reach(source, id) }
+  if here is some(id) { @kept_alone.reach(source, id) }
+  if before is some(id) { @kept_alone.reach(source, id) }
   prove @found().has_targets(task, pointer)
   here is not none or before is not none
-}
-
-// Keeps a slot that a pointer leads to, live or not, and the dead arrays that go with it. Each
-// array keeps its length's slot when it's saved.
-inline fn Writer.reach(edit self, source: Source, id: SlotId) {
-  spec task = source.task
-  spec object = id.object()
-
-  proved require @is_searching(source) and id.is_in(task, source.places)
-  proved require task.needs_all_with(object, @scope)
-  claim @is_searching(source) and @found().extends(task, (old self).found())
-  claim @found().has_reached(task, object)
-
-  plan = source.plan(id.frame)
-  arrays = plan.dead_arrays_with(id.slot)
-  proof dead_arrays_are_listed(task, object, arrays, @scope)
-
-  // They're only ever kept together, so the first one says whether an earlier pointer kept them.
-  if arrays.first() is some(first) and not @is_kept_alone[source.id_of(id.frame, first).number] {
-    @keep_all(source, id.frame, arrays)
-  } else {
-    proof if arrays.first() is some(first) {
-      prove (old self).found().kept_alone.has(Object { frame: id.frame, slot: first })
-      first_array_tells(task, @found(), object, Object { frame: id.frame, slot: first })
-    }
-  }
-
-  prove has_arrays_with(task, @found().kept_alone, object)
-  @keep(source, id)
-  proof arrays_are_added(task, (old self).found(), @found(), object)
-}
-
-// Callers skip this for an empty list, so that frames with no lengths or tags make no call.
-fn Writer.keep_all(edit self, source: Source, frame: Size, slots: [Size]) {
-  spec task = source.task
-
-  proved require @has_only_needed(source) and frame < source.places.size
-  proved require every slot in slots {
-    task.has(Object { frame, slot }) and task.needs(Object { frame, slot }, @scope)
-  }
-
-  claim @has_only_needed(source) and @found().extends(task, (old self).found())
-  claim every slot in slots { task.is_kept(@found().kept_alone, Object { frame, slot }) }
-  claim every object in @found().kept_alone {
-    (old self).found().kept_alone.has(object)
-      or any slot in slots { object == Object { frame, slot } }
-  }
-
-  for done, slot in slots {
-    invariant every i in 0..done {
-      task.is_kept(@found().kept_alone, Object { frame, slot: slots[i] })
-    }
-
-    @keep(source, source.id_of(frame, slot))
-  }
-}
-
-inline fn Writer.keep(edit self, source: Source, id: SlotId) {
-  spec task = source.task
-
-  proved require @has_only_needed(source)
-    and id.is_in(task, source.places)
-    and task.needs(id.object(), @scope)
-  claim @has_only_needed(source)
-    and @found().extends(task, (old self).found())
-    and task.is_kept(objects_of(@kept_alone), id.object())
-  claim every object in @found().kept_alone {
-    (old self).found().kept_alone.has(object) or object == id.object()
-  }
-
-  is_saved = source.plan(id.frame).slots[id.slot].saving is :with_live
-  if is_saved or @is_kept_alone[id.number] { return }
-  @is_kept_alone[id.number] = true
-  @kept_alone.push(id)
-  proof finds_add_up(task, (old self).found(), @found())
 }

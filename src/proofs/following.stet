@@ -32,53 +32,6 @@ proof fn plan_is_followed(task: Task, found: Found, frame: Int, plan: Plan, alon
 
 // ## Lengths
 
-proof fn dead_arrays_are_listed(task: Task, target: Object, arrays: [Size], scope: Scope) {
-  spec frame = target.frame
-
-  require are_dead_arrays_of(arrays, task.layout(frame), task.length_slot(target).slot)
-  require task.needs_all_with(target, scope)
-
-  claim task.needs(target, scope)
-  claim every slot in arrays {
-    task.slot(Object { frame, slot }).is_dead_array()
-      and task.goes_with(target, Object { frame, slot })
-      and task.needs(Object { frame, slot }, scope)
-  }
-
-  claim every array: Object {
-    if task.slot(array).is_dead_array() and task.goes_with(target, array) {
-      any slot in arrays { array == Object { frame, slot } }
-    }
-  }
-}
-
-proof fn first_array_tells(task: Task, found: Found, target: Object, first: Object) {
-  require keeps_arrays_together(task, found.kept_alone) and found.kept_alone.has(first)
-  require task.slot(first).is_dead_array() and task.goes_with(target, first)
-  claim has_arrays_with(task, found.kept_alone, target)
-}
-
-proof fn arrays_stay_together(task: Task, earlier: Found, later: Found) {
-  require keeps_arrays_together(task, earlier.kept_alone)
-    and earlier.kept_alone.is_prefix_of(later.kept_alone)
-  require every object in later.kept_alone {
-    earlier.kept_alone.has(object) or not task.slot(object).is_dead_array()
-  }
-
-  claim keeps_arrays_together(task, later.kept_alone)
-}
-
-proof fn arrays_are_added(task: Task, earlier: Found, later: Found, target: Object) {
-  require keeps_arrays_together(task, earlier.kept_alone)
-    and earlier.kept_alone.is_prefix_of(later.kept_alone)
-  require has_arrays_with(task, later.kept_alone, target)
-  require every object in later.kept_alone {
-    earlier.kept_alone.has(object) or task.goes_with(target, object)
-  }
-
-  claim keeps_arrays_together(task, later.kept_alone)
-}
-
 proof fn live_by_item_are_needed(task: Task, frame: Int, kept: [Size]) {
   require are_live_by_item(kept, task.layout(frame))
   claim every slot in kept {

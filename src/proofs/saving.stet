@@ -1,27 +1,12 @@
 // What holds while a freeze searches for the slots to keep.
 part of saving
 
-spec fn marks_match(marks: [Bool], kept_alone: [SlotId]) -> Bool {
-  (every id in kept_alone { marks.get(id.number) == true }) and every number, is_marked in marks {
-    if is_marked {
-      any id in kept_alone { id.number == number }
-    }
-  }
-}
-
-spec fn Writer.is_searching(self, source: Source) -> Bool {
-  @has_only_needed(source) and keeps_arrays_together(source.task, objects_of(@kept_alone))
-}
-
 // All that has been found is needed.
-spec fn Writer.has_only_needed(self, source: Source) -> Bool {
+spec fn Writer.is_searching(self, source: Source) -> Bool {
   task = source.task
-  source.slot_count <= @is_kept_alone.size
-    and (every id in @kept_alone {
-      id.is_in(task, source.places)
-        and task.needs(id.object(), @scope)
-        and not task.slot(id.object()).is_always_in_use()
-    })
+  @kept_alone.is_for(source)
+    and keeps_arrays_together(task, @kept_alone.objects())
+    and (every object in @kept_alone.objects() { task.needs(object, @scope) })
     and every id in @in_doubt {
       id.is_in(task, source.places) and task.needs_all_with(id.object(), :even_in_doubt)
     }
@@ -36,21 +21,7 @@ spec fn Writer.can_save(self, source: Source, id: SlotId) -> Bool {
 spec data Found { kept_alone: List<Object>, in_doubt: List<Object>, scope: Scope }
 
 spec fn Writer.found(self) -> Found {
-  Found { kept_alone: objects_of(@kept_alone), in_doubt: objects_of(@in_doubt), scope: @scope }
-}
-
-// The dead arrays that go with the object have been found.
-spec fn has_arrays_with(task: Task, kept_alone: [Object], object: Object) -> Bool {
-  every array: Object {
-    if task.slot(array).is_dead_array() and task.goes_with(object, array) { kept_alone.has(array) }
-  }
-}
-
-spec fn keeps_arrays_together(task: Task, kept_alone: [Object]) -> Bool {
-  opaque
-  every array in kept_alone {
-    if task.slot(array).is_dead_array() { has_arrays_with(task, kept_alone, array) }
-  }
+  Found { kept_alone: @kept_alone.objects(), in_doubt: objects_of(@in_doubt), scope: @scope }
 }
 
 spec fn Found.has_reached(self, task: Task, target: Object) -> Bool {
@@ -151,12 +122,12 @@ proof fn search_is_over(task: Task, found: Found) {
 
 // What `out` holds once the first `count` of the slots that are kept alone have been saved.
 spec fn Writer.has_written(self, source: Source, count: Int) -> Bool {
-  0 <= count <= @kept_alone.size
+  0 <= count <= @kept_alone.ids.size
     and @out
       == Contents {
         task: source.task,
         plans: source.plans,
-        kept_alone: objects_of(@kept_alone)[..count],
+        kept_alone: @kept_alone.objects()[..count],
       }.bytes()
 }
 
