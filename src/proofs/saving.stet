@@ -1,133 +1,102 @@
-// What holds while a freeze searches for the slots to keep.
+// Why following the plans finds just the pointers that are in use, and writes the whole block.
 part of saving
 
-// All that has been found is needed.
-spec fn Writer.is_searching(self, source: Source) -> Bool {
-  task = source.task
-  @kept_alone.is_for(source)
-    and keeps_arrays_together(task, @kept_alone.objects())
-    and (every object in @kept_alone.objects() { task.needs(object, @scope) })
-    and every id in @in_doubt {
-      id.is_in(task, source.places) and task.needs_all_with(id.object(), :even_in_doubt)
+spec fn uses_pointers_of(task: Task, frame: Int, base: Int, plan: Plan, scope: Scope) -> Bool {
+  every field in plan.pointers { task.uses(pointer_in(task, frame, base, field), scope) }
+}
+
+// ## Fixed slots
+
+proof fn plan_is_used(task: Task, frame: Int, plan: Plan, alone: Int?, scope: Scope) {
+  require is_plan_of_fixed(task, frame, plan, alone)
+  require every slot in 0..task.layout(frame).slots.size {
+    if is_in_part(task.layout(frame), alone, slot) { task.needs(Object { frame, slot }, scope) }
+  }
+
+  claim uses_pointers_of(task, frame, 0, plan, scope) and plan.is_disjoint(task.layout(frame).size)
+
+  plan_has_pointers(task, frame, plan, alone)
+}
+
+proof fn plan_is_followed(task: Task, found: Found, frame: Int, plan: Plan, alone: Int?) {
+  require is_plan_of_fixed(task, frame, plan, alone)
+    and found.has_followed_plan(task, frame, 0, plan)
+  claim every owner: Object {
+    if owner.frame == frame and is_in_part(task.layout(frame), alone, owner.slot) {
+      found.has_read(task, owner)
     }
+  } by {
+    plan_has_pointers(task, frame, plan, alone)
+  }
 }
 
-spec fn Writer.can_save(self, source: Source, id: SlotId) -> Bool {
-  @is_searching(source)
-    and id.is_in(source.task, source.places)
-    and source.task.needs(id.object(), @scope)
-}
-
-spec data Found { kept_alone: List<Object>, in_doubt: List<Object>, scope: Scope }
-
-spec fn Writer.found(self) -> Found {
-  Found { kept_alone: @kept_alone.objects(), in_doubt: objects_of(@in_doubt), scope: @scope }
-}
-
-spec fn Found.has_reached(self, task: Task, target: Object) -> Bool {
-  task.is_kept(@kept_alone, target) and has_arrays_with(task, @kept_alone, target)
-}
-
-spec fn Found.has_reached_in_doubt(self, task: Task, count: Int) -> Bool {
-  count <= @in_doubt.size and every i in 0..count { @has_reached(task, @in_doubt[i]) }
-}
-
-// What the pointer leads to has been reached, or else it's listed as in doubt.
-spec fn Found.has_targets(self, task: Task, pointer: Pointer) -> Bool {
-  opaque
-  every object: Object {
-    if task.points_to(pointer, object) {
-      @has_reached(task, object)
-        or (not task.leads_to(pointer, object, :beyond_doubt) and @in_doubt.has(object))
+proof fn frame_is_started(task: Task, found: Found, frame: Int, live: Plan) {
+  require is_plan_of_fixed(task, frame, live, none)
+    and found.has_followed_plan(task, frame, 0, live)
+  require every object: Object {
+    if object.frame == frame and task.slot(object).is_live {
+      task.is_kept(found.kept_alone, object)
     }
   }
+
+  claim every owner: Object {
+    if owner.frame == frame { found.has_started(task, owner) }
+  }
+
+  plan_is_followed(task, found, frame, live, none)
 }
 
-spec fn Found.has_dealt_with(self, task: Task, pointer: Pointer) -> Bool {
-  @has_targets(task, pointer) and not (@scope is :beyond_doubt and task.is_stray(pointer))
-}
+// ## Items
 
-spec fn Found.has_followed_plan(self, task: Task, frame: Int, base: Int, plan: Plan) -> Bool {
-  every field in plan.pointers { @has_dealt_with(task, pointer_in(task, frame, base, field)) }
-}
+proof fn item_is_used(task: Task, object: Object, item: Int, plan: Plan, scope: Scope) {
+  spec slot = task.slot(object)
+  spec base = slot.item_start(item)
 
-// Its pointers in use have been followed, and its length and tags have been judged.
-spec fn Found.has_read(self, task: Task, owner: Object) -> Bool {
-  not (@scope is :beyond_doubt and task.is_faulty(owner)) and every pointer: Pointer {
-    if task.stores_pointer(owner, pointer) { @has_dealt_with(task, pointer) }
+  require is_readable(task, object) and 0 <= item < task.item_count(object)
+  require saves_item(plan, slot, task.tag(object, item)) and task.needs(object, scope)
+
+  claim plan.is_disjoint(task.layout(object.frame).size - base)
+  claim uses_pointers_of(task, object.frame, base, plan, scope)
+
+  item_decides(task, object, item)
+  prove plan.is_disjoint(slot.size)
+  prove every field in plan.pointers {
+    task.stores_pointer(object, pointer_in(task, object.frame, base, field))
+  } by {
+    prove plan.has_pointer(field.offset, field.is_cursor)
+    prove task.has_pointer(object, base + field.offset, field.is_cursor)
   }
 }
 
-spec fn Found.has_read_item(self, task: Task, owner: Object, item: Int) -> Bool {
-  (@scope is :even_in_doubt or task.slot(owner).has_case(task.tag(owner, item)))
-    and every pointer: Pointer {
-      if item_stores_pointer(task, owner, item, pointer) { @has_dealt_with(task, pointer) }
-    }
+proof fn item_is_followed(task: Task, found: Found, object: Object, item: Int, plan: Plan) {
+  spec slot = task.slot(object)
+
+  require saves_item(plan, slot, task.tag(object, item)) and slot.has_case(task.tag(object, item))
+  require found.has_followed_plan(task, object.frame, slot.item_start(item), plan)
+
+  claim found.has_read_item(task, object, item)
 }
 
-spec fn Found.has_followed_from(self, task: Task, owner: Object) -> Bool {
-  @has_read(task, owner) and task.is_kept(@kept_alone, task.length_slot(owner))
+proof fn items_are_read(task: Task, found: Found, object: Object) {
+  spec slot = task.slot(object)
+
+  require is_readable(task, object)
+    and not (found.scope is :beyond_doubt and task.length(object) > slot.count)
+  require every item in 0..task.item_count(object) { found.has_read_item(task, object, item) }
+
+  claim found.has_read(task, object)
 }
 
-// If the object is live, it has been followed with its frame's live plan, or else waits its turn.
-spec fn Found.has_started(self, task: Task, object: Object) -> Bool {
-  if task.slot(object).is_always_in_use() {
-    @has_followed_from(task, object)
-  } else {
-    not task.slot(object).is_live or @kept_alone.has(object)
-  }
-}
-
-// The live plans have been followed, and so have the first `count` other slots.
-spec fn Found.has_followed(self, task: Task, count: Int) -> Bool {
-  count <= @kept_alone.size
-    and (every owner: Object { @has_started(task, owner) })
-    and every i in 0..count { @has_followed_from(task, @kept_alone[i]) }
-}
-
-spec fn Found.extends(self, task: Task, earlier: Found) -> Bool {
-  earlier.kept_alone.is_prefix_of(@kept_alone) and every pointer: Pointer {
-    if earlier.has_targets(task, pointer) { @has_targets(task, pointer) }
-  }
-}
-
-proof fn finds_add_up(task: Task, earlier: Found, later: Found) {
-  require earlier.kept_alone.is_prefix_of(later.kept_alone)
-  require earlier.in_doubt.is_prefix_of(later.in_doubt)
-  claim later.extends(task, earlier)
-}
-
-// Once every pointer has been followed, nothing that's needed is left out.
-proof fn search_is_over(task: Task, found: Found) {
-  require found.has_followed(task, found.kept_alone.size)
-  require found.scope is :beyond_doubt or found.has_reached_in_doubt(task, found.in_doubt.size)
-  claim every object: Object {
-    if task.needs(object, found.scope) { task.is_kept(found.kept_alone, object) }
-  }
-
-  claim every pointer: Pointer {
-    not (found.scope is :beyond_doubt
-      and task.uses(pointer, :beyond_doubt)
-      and task.is_stray(pointer))
-  }
-
-  claim every object: Object {
-    not (found.scope is :beyond_doubt
-      and task.needs(object, :beyond_doubt)
-      and task.is_faulty(object))
-  }
-
-  closed_has_needed(task, found.kept_alone, found.scope)
-}
+// ## The block so far
 
 // What `out` holds once the first `count` of the slots that are kept alone have been saved.
 spec fn Writer.has_written(self, source: Source, count: Int) -> Bool {
-  0 <= count <= @kept_alone.ids.size
+  0 <= count <= @search.kept_alone.ids.size
     and @out
       == Contents {
         task: source.task,
         plans: source.plans,
-        kept_alone: @kept_alone.objects()[..count],
+        kept_alone: @search.kept_alone.objects()[..count],
       }.bytes()
 }
 
