@@ -48,13 +48,19 @@ pub fn place_frames(
     prove identical(task.layout(index), plan.layout)
     proof masks_align(frame.address, plan.alignment)
     if frame.address & u64(plan.alignment - 1) != 0 { fail :frame_misaligned(index) }
-    start = i128(frame.address) - address
-    if not 0 <= start <= stack.size - plan.size { fail :frame_outside_stack(index) }
+
+    // An address below the stack wraps around, to a distance that's beyond it.
+    distance = frame.address -% address
+    if plan.size > stack.size or distance > u64(stack.size - plan.size) {
+      fail :frame_outside_stack(index)
+    }
+
+    start = Int(distance)
     if start < previous_end { fail :frame_out_of_order(index) }
 
-    previous_end = Int(start) + plan.size
+    previous_end = start + plan.size
     alignment = max(alignment, plan.alignment)
-    places.push(Place { layout, start: Int(start), end: previous_end, first_slot: slot_count })
+    places.push(Place { layout, start, end: previous_end, first_slot: slot_count })
     proof slots_are_few(plan.layout, plan.slots.size)
     slot_count += plan.slots.size
   }

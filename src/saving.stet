@@ -34,7 +34,7 @@ pub fn Writer.byte_count(self) -> Size { max(@out.size, @search.kept_alone.mark_
 
 pub fn Writer.record_count(self) -> Size { max(@search.kept_alone.ids.size, @search.in_doubt.size) }
 
-pub inline fn Writer.make_block(edit self, source: Source) -> Block fails FreezeError {
+pub fn Writer.make_block(edit self, source: Source) -> Block fails FreezeError {
   spec task = source.task
 
   proved require task.can_point_at(source.address + source.stack.size)
@@ -130,7 +130,7 @@ inline fn Writer.save_live_of(edit self, source: Source, frame: Size) fails Free
   proof live_is_needed(task, :beyond_doubt)
   proof plan_is_used(task, frame, plan.live, none, :beyond_doubt)
   @save(source, frame, 0, plan.live)
-  @search.keep_live_by_item(source, frame)
+  @search.keep_live_by_item(source, frame, plan.live_by_item)
   proof frame_is_started(task, @search.found(), frame, plan.live)
 }
 

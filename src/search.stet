@@ -60,17 +60,17 @@ pub inline fn Search.start(edit self, source: Source) {
 }
 
 // Keeps a frame's live slots that have lengths or tags.
-pub inline fn Search.keep_live_by_item(edit self, source: Source, frame: Size) {
+pub inline fn Search.keep_live_by_item(edit self, source: Source, frame: Size, slots: [Size]) {
   spec task = source.task
 
   proved require @is_for(source) and @scope is :beyond_doubt and frame < source.places.size
+  proved require are_live_by_item(slots, task.layout(frame))
   claim every object: Object {
     if object.frame == frame and task.slot(object).is_live {
       task.is_kept(@found().kept_alone, object)
     }
   }
 
-  slots = source.plan(frame).live_by_item
   proof live_by_item_are_needed(task, frame, slots)
   if not slots.is_empty() { @kept_alone.keep_all(source, frame, slots) }
   proof arrays_stay_together(task, (old self).found().kept_alone, @kept_alone.objects())
