@@ -29,11 +29,13 @@ pub type Writer { out: List<u8>, search: Search }
 
 pub fn Writer.new() -> Writer { Writer { out: [], search: Search.new() } }
 
-// The size of its longest list of bytes, and of its longest list of SlotIds.
+// The size of its longest list of bytes or marks.
 pub fn Writer.byte_count(self) -> Size { max(@out.size, @search.kept_alone.mark_count()) }
 
+// The size of its longest list of SlotIds.
 pub fn Writer.record_count(self) -> Size { max(@search.kept_alone.ids.size, @search.in_doubt.size) }
 
+// Saves the frames' live plans, then each other slot that's needed beyond doubt, and then the rest.
 pub fn Writer.make_block(edit self, source: Source) -> Block fails FreezeError {
   spec task = source.task
 
@@ -64,6 +66,7 @@ pub fn Writer.make_block(edit self, source: Source) -> Block fails FreezeError {
   Block.new(copy @out[..], proof_only(contents))
 }
 
+// Writes the header, each frame's layout and place, and the hash of those layouts.
 fn put_places(edit out: List<u8>, source: Source) {
   spec task = source.task
 
@@ -85,8 +88,11 @@ fn put_places(edit out: List<u8>, source: Source) {
     invariant previous_end == end_before(task, done) - task.address
     invariant hash == hash_of(task, source.plans, done)
 
+    spec before = out
     put_number(edit out, place.layout)
     put_number(edit out, place.start - previous_end)
+    proof unfold place_bytes(task, done)
+    prove out == before + place_bytes(task, done)
     previous_end = place.end
     hash = add_to_hash(hash, source.plans[place.layout].fingerprint)
   }
