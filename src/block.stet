@@ -118,7 +118,9 @@ pub proof fn hash_keeps_difference(hash: u32, other_hash: u32, layout: u32, othe
 proof fn products_differ(a: u32, b: u32) {
   claim if a != b { a *% hash_multiplier != b *% hash_multiplier }
 
-  // The multiplier is odd, so it has an inverse, which gives both numbers back.
+  // The multiplier is odd, so it has an inverse, which gives the first number back.
   prove a *% hash_multiplier *% 0x0e8b_2f51 == a
+
+  // The same inverse gives the second back, so equal products would mean equal numbers.
   prove b *% hash_multiplier *% 0x0e8b_2f51 == b
 }

@@ -90,7 +90,6 @@ pub inline fn KeptSlots.reach(edit self, source: Source, id: SlotId) {
   } else {
     proof if arrays.first() is some(first) {
       prove (old self).objects().has(Object { frame: id.frame, slot: first })
-      first_array_tells(task, @objects(), target, Object { frame: id.frame, slot: first })
     }
   }
 
@@ -112,11 +111,7 @@ pub fn KeptSlots.keep_all(edit self, source: Source, frame: Size, slots: [Size])
   }
 
   hint.no_inline()
-  for done, slot in slots {
-    invariant every i in 0..done { task.is_kept(@objects(), Object { frame, slot: slots[i] }) }
-
-    @keep(source, source.id_of(frame, slot))
-  }
+  for slot in slots { @keep(source, source.id_of(frame, slot)) }
 }
 
 // Adds a slot, unless it's here already or is in its frame's live plan.

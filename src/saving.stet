@@ -55,9 +55,7 @@ pub fn Writer.make_block(edit self, source: Source) -> Block fails FreezeError {
   proof search_is_over(task, @search.found())
 
   done = @search.kept_alone.ids.size
-  spec saved = @search.kept_alone.objects()
   @search.widen(source)
-  prove identical(@search.kept_alone.objects()[..done], saved)
   @save_alone(source, from: done)
   proof search_is_over(task, @search.found())
 
@@ -91,7 +89,6 @@ fn put_places(edit out: List<u8>, source: Source) {
     spec before = out
     put_number(edit out, place.layout)
     put_number(edit out, place.start - previous_end)
-    proof unfold place_bytes(task, done)
     prove out == before + place_bytes(task, done)
     previous_end = place.end
     hash = add_to_hash(hash, source.plans[place.layout].fingerprint)

@@ -150,9 +150,7 @@ pub fn Search.widen(edit self, source: Source) {
 
   proof doubt_only_adds(task)
   for index, id in @in_doubt {
-    invariant @kept_alone.extends(old @kept_alone)
     invariant every object in @kept_alone.objects() { task.needs(object, :even_in_doubt) }
-    invariant keeps_arrays_together(task, @kept_alone.objects())
     invariant every i in 0..index {
       task.is_kept(@kept_alone.objects(), @in_doubt[i].object())
         and has_arrays_with(task, @kept_alone.objects(), @in_doubt[i].object())

@@ -305,8 +305,6 @@ proof fn no_target_is_past_frames(contents: Contents) {
 
   prove every object: Object {
     if task.has(object) { task.end(object) <= task.frame_end(object.frame) }
-  } by {
-    frame_is_planned(contents, object.frame)
   }
 }
 

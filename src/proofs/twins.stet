@@ -209,6 +209,8 @@ pub proof fn matches_are_accepted_alike(a: Task, b: Task) {
   needs_are_alike(a, b, :even_in_doubt)
   needs_are_alike(b, a, :even_in_doubt)
   match_is_frozen(a, b)
+
+  // That accepts the first if the second is accepted, and this is the other way round.
   match_is_frozen(b, a)
 }
 
