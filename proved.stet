@@ -4,9 +4,9 @@ part laws/one_frame, laws/one_frame_lemmas
 
 import ./src/layout { address_in, end_of, has_sound_lengths, is_in_order }
 import ./src/task {
-  matches_are_accepted_alike, twins_match, twins_come_back_alike, item_decides, length_is_kept,
-  only_pointers_keep_dead_arrays, live_is_needed, targets_are_needed, untagged_items_are_whole,
-  use_stays_inside,
+  item_decides, length_is_kept, live_is_needed, matches_are_accepted_alike,
+  only_pointers_keep_dead_arrays, targets_are_needed, twins_come_back_alike, twins_match,
+  untagged_items_are_whole, use_stays_inside,
 }
 import ./stackfreeze {
   BadLayout, Block, Frame, FreezeError, Freezer, Layout, Object, Pointer, Slot, Tag, Task,

@@ -2,8 +2,8 @@
 import fnv
 import ./items { ItemPlan }
 import ./layout {
-  BadLayout, FlagBits, Layout, Slot, length_slot_of, is_in_order, has_sound_lengths, end_of, fits,
-  is_sound, max_flag_bits, pointer_size,
+  BadLayout, FlagBits, Layout, Slot, end_of, fits, has_sound_lengths, is_in_order, is_sound,
+  length_slot_of, max_flag_bits, pointer_size,
 }
 import ./layout_check { SortedLayout, check, is_reordering }
 

@@ -4,10 +4,10 @@ part proofs/saving
 import ./block { Block, Header, Room, add_to_hash, put_header }
 import ./coding { put_flags, put_number, put_pointer }
 import ./format {
-  Contents, all_live_bytes, case_index, case_is_planned, end_before, field_bytes, is_plan_of_fixed,
-  item_stores_pointer, plan_has_pointers, first_items_bytes, hash_of, header_bytes, item_bytes,
-  items_bytes, live_bytes, part_bytes, place_bytes, places_bytes, plain_items_have_no_pointers,
-  pointer_in, alone_bytes, run_bytes, saved_pointer, slot_bytes,
+  Contents, all_live_bytes, alone_bytes, case_is_planned, end_before, field_bytes,
+  first_items_bytes, hash_of, header_bytes, is_plan_of_fixed, item_bytes, items_bytes, live_bytes,
+  part_bytes, place_bytes, places_bytes, plain_items_have_no_pointers, plan_has_pointers,
+  pointer_in, run_bytes, saved_pointer, slot_bytes,
 }
 import ./freeze_error { FreezeError, StrayPointer }
 import ./item_reader { ItemReader, is_readable }

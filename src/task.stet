@@ -4,8 +4,8 @@ part proofs/task, proofs/in_use, proofs/twins
 
 import ./block { Frame }
 import ./layout {
-  Layout, Slot, address_in, address_limit, length_slot_of, end_of, fits, flags_in,
-  has_sound_lengths, is_in_order,
+  Layout, Slot, address_in, address_limit, end_of, fits, flags_in, has_sound_lengths, is_in_order,
+  length_slot_of,
 }
 
 // A task at a waiting point: its stack, where that is, its frames, and the layouts that they name.

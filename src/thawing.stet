@@ -4,13 +4,16 @@ part proofs/frames, proofs/items, proofs/parts, proofs/restoring
 import ./block { Block, Frame, LayoutId, Room, add_to_hash }
 import ./coding { flags_bytes, number_bytes, piece_appears, pointer_bytes, read_number, read_word }
 import ./format {
-  Contents, field_bytes, fields_have_flag_bits, alignment_is_strictest, end_before, hash_of,
-  header_bytes, layout_id, place_bytes, room_is_sound, sections_appear, all_alone_bytes, live_bytes,
-  part_bytes, pointer_in, alone_bytes, run_bytes, saved_pointer, wrong_layout_shows, case_index,
-  case_is_planned, first_items_bytes, frame_bytes, item_bytes, items_bytes,
-  plain_items_have_no_pointers, slot_bytes,
+  Contents, alignment_is_strictest, all_alone_bytes, alone_bytes, case_index, case_is_planned,
+  end_before, field_bytes, fields_have_flag_bits, first_items_bytes, frame_bytes, hash_of,
+  header_bytes, item_bytes, items_bytes, layout_id, live_bytes, part_bytes, place_bytes,
+  plain_items_have_no_pointers, pointer_in, room_is_sound, run_bytes, saved_pointer,
+  sections_appear, slot_bytes, wrong_layout_shows,
 }
 import ./items { ItemPlan, saves_item }
+import ./layout {
+  Slot, address_in, address_limit, end_of, fits, flags_in, flags_stay_apart, is_in_order,
+}
 import ./plan { Field, FramePlan, Plan, Run, Saving, is_in_part }
 import ./stack_address {
   bad_stack_address_text, is_addressable, is_below_flags, masks_align, plans_give_flag_limit,
@@ -18,9 +21,6 @@ import ./stack_address {
 import ./task {
   Object, Pointer, Task, fixed_slot_is_whole, item_decides, untagged_items_are_whole,
   use_stays_inside,
-}
-import ./layout {
-  Slot, address_in, address_limit, fits, flags_in, flags_stay_apart, end_of, is_in_order,
 }
 
 pub type ThawError =
