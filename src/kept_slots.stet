@@ -1,7 +1,6 @@
 // The slots that a freeze keeps alone, which are all that it keeps outside its frames' live plans.
 part proofs/kept_slots
 
-import hint
 import ./places { Place, SlotId, Source, are_numbered_below, objects_of }
 import ./plan { are_dead_arrays_of }
 import ./task { Object, Task }
@@ -99,7 +98,6 @@ pub inline fn KeptSlots.reach(edit self, source: Source, id: SlotId) {
 }
 
 // Callers skip this for an empty list, so that frames with no lengths or tags make no call.
-// Inlining it would slow down the loop that saves every pointer.
 pub fn KeptSlots.keep_all(edit self, source: Source, frame: Size, slots: [Size]) {
   spec task = source.task
 
@@ -110,7 +108,6 @@ pub fn KeptSlots.keep_all(edit self, source: Source, frame: Size, slots: [Size])
     (old self).objects().has(object) or any slot in slots { object == Object { frame, slot } }
   }
 
-  hint.no_inline()
   for slot in slots { @keep(source, source.id_of(frame, slot)) }
 }
 

@@ -102,15 +102,22 @@ pub fn Search.follow(edit self, source: Source, offset: Int, is_cursor: Bool) ->
   proved require @is_for(source) and task.uses(pointer, @scope)
   claim result == task.points_to_any(pointer) and @found().has_targets(task, pointer)
 
-  here = source.slot_at(offset)
-  before = if is_cursor { source.slot_at(offset - 1) } else { none }
-  prove every object: Object {
-    task.points_to(pointer, object) == (names(here, object) or names(before, object))
-  }
-
   proof doubt_only_adds(task)
   proof targets_are_needed(task, pointer, @scope)
   proof targets_are_needed(task, pointer, :even_in_doubt)
+
+  here = source.slot_at(offset)
+  if not is_cursor {
+    prove every object: Object { task.points_to(pointer, object) == names(here, object) }
+    if here is some(id) { @reach(source, id) }
+    prove @found().has_targets(task, pointer)
+    return here is not none
+  }
+
+  before = source.slot_at(offset - 1)
+  prove every object: Object {
+    task.points_to(pointer, object) == (names(here, object) or names(before, object))
+  }
 
   if here is some(upper) and before is some(lower) and lower != upper and @scope is :beyond_doubt {
     prove task.points_to(pointer, lower.object()) and task.points_to(pointer, upper.object())
